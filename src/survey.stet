@@ -1,0 +1,86 @@
+// The check that's made of a case before and after it's copied.
+//
+// A survey reads no contents. It relies on the change time (ctime), which Linux moves at every
+// write, rename and change of mode, and which a program can't put back.
+import bytes { Bytes }
+import codec
+import file_details
+import io
+import sha256
+import system { FileTime }
+
+pub type Kind = folder | file | link
+
+// What the system says of one file, folder or link.
+pub data Entry {
+  suffix: Text,  // What follows the case's name in its path: "/orders/1.odt", or "" for the case.
+  kind: Kind,
+  size: Int,
+  mode: Int,
+  user: Int,
+  group: Int,
+  inode: Int,
+  modified: FileTime,
+  changed: FileTime,
+}
+
+// All that's in a case, with each folder before its contents.
+pub data Survey { entries: List<Entry> }
+
+Survey is Bytes
+
+// A hash that stands for a survey, where there are too many to keep.
+pub data Fingerprint { hex: Text }
+
+// Pipes, sockets and devices have no kind, since they hold nothing to copy.
+pub table kind_of(kind: system.FileKind) -> Kind? {
+  :folder => :folder
+  :file   => :file
+  :link   => :link
+  else    => none
+}
+
+// Surveys the case `name`. Returns none if something in it moved away during the survey.
+pub fn of(tree: io.Folder, name: Str) -> Survey? {
+  var entries = List<Entry>(), pending: List<Text> = [""]
+  while pending.pop() is some(suffix) {
+    path = "{name}{suffix}"
+    {
+      found = file_details.metadata_in(tree, path) else {
+        return if suffix == "" { Survey { entries: [] } } else { none }
+      }
+
+      kind = kind_of(found.kind) else continue
+      entries.push(Entry {
+        suffix,
+        kind,
+        size: found.size,
+        mode: found.mode,
+        user: found.user,
+        group: found.group,
+        inode: found.inode,
+        modified: found.modified,
+        changed: found.changed,
+      })
+
+      // A folder's times are read before its names, so a name that's missed here shows up as a
+      // change in the next survey.
+      if kind is :folder {
+        for child in tree.list_names(path).reversed() { pending.push("{suffix}/{child}") }
+      }
+    } catch io.Error { reason: :missing | :not_folder | :link, .. } {
+      return none
+    }
+  }
+
+  Survey { entries }
+}
+
+pub fn Survey.is_absent(self) -> Bool { @entries.is_empty() }
+
+// When the case last changed, by the clock of the machine that stores it.
+pub fn Survey.last_change(self) -> Moment? { @entries.map(entry => entry.changed.moment()).max() }
+
+pub fn Survey.fingerprint(self) -> Fingerprint {
+  Fingerprint { hex: codec.hex(sha256.sha256(bytes.encode(self))) }
+}
