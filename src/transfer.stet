@@ -1,0 +1,91 @@
+// Copies what a survey lists from one tree to another.
+import file_details
+import io
+import system
+import tasks
+import unix
+import ./survey { Entry, Survey }
+
+const piece_bytes = 1 << 20
+const root_user = 0
+
+// Copies the case `name` to the new name `to`. Nothing is synced, and a failure leaves part of it.
+pub fn copy_case(source: io.Folder, name: Str, listed: Survey, target: io.Folder, to: Str) {
+  if target.exists(to) { fail target.error(to, :exists) }
+  keeps_owner = Process.user() == root_user
+  for entry in listed.entries {
+    if not tasks.yield_now() { fail source.error(name, :canceled) }
+    from_path = "{name}{entry.suffix}"
+    to_path = "{to}{entry.suffix}"
+    match entry.kind {
+      :folder => target.make_folders(to_path, mode: 0o700, durable: false)
+      :link => copy_link(source, from_path, target, to_path)
+      :file => {
+        original = source.open(from_path)
+        file = target.create_new(to_path, none, mode: 0o600)
+        copy_contents(original, file, entry.size)
+        file.close()
+      }
+    }
+  }
+
+  // This comes last because filling a folder moves its time. It goes from the inside out, so that
+  // nothing is touched in a folder that has been given to a typist.
+  for entry in reverse listed.entries {
+    file_details.set_metadata(
+      target,
+      "{to}{entry.suffix}",
+      mode: mode_of_copy(entry.kind, entry.mode, keeps_owner),
+      modified: entry.modified,
+      user: if keeps_owner { entry.user } else { none },
+      group: if keeps_owner { entry.group } else { none },
+    )
+  }
+}
+
+fn mode_of_copy(kind: survey.Kind, mode: Int, keeps_owner: Bool) -> Int? {
+  match kind {
+    :link => none
+    // A folder that its owner can't write couldn't be moved into place, or replaced tomorrow.
+    :folder => mode | 0o700
+    // A set-ID bit on a file with a new owner would lend out that owner's rights.
+    :file => if keeps_owner { mode } else { mode & 0o777 }
+  }
+}
+
+fn copy_link(source: io.Folder, from: Str, target: io.Folder, to: Str) {
+  leads_to = file_details.link_target_in(source, from)
+  target.with_parent(to, (parent, name) => {
+    made = FileControl.any_link_in(leads_to, parent.handle, system.raw_name_bytes(name))
+    if made is :failed(reason) { fail reason }
+  })
+}
+
+// Copies exactly `size` bytes, so that a file that keeps growing can't keep it going.
+fn copy_contents(from: io.File, to: io.File, size: Int) {
+  var at = copy_in_kernel(from, to, size)
+  while at < size {
+    if not tasks.yield_now() { fail from.error(:canceled) }
+    piece = from.read_exact(at, min(size - at, piece_bytes)) else fail from.error(:changed)
+    to.write_at(at, piece)
+    at += piece.size
+  }
+}
+
+// Copies as much as copy_file_range will, and returns how much that was.
+fn copy_in_kernel(from: io.File, to: io.File, size: Int) -> Int {
+  var at = 0
+  while at < size {
+    match Disk.copy_range(from.handle, at, to.handle, at, size - at) {
+      :ok(0) | :failed(:cross_device | :invalid | :unsupported) => break
+      :ok(count) => at += count
+      :failed(reason) if reason is :full | :read_only | :too_large => fail to.error(reason)
+      :failed(reason) => fail from.error(reason)
+      :timed_out => fail from.error(:busy)
+      :canceled => fail from.error(:canceled)
+      :malformed => fail from.error(:other)
+    }
+  }
+
+  at
+}

@@ -1,0 +1,80 @@
+import system { FakeDisk, FileTime }
+
+fn disk_with_a_case() -> FakeDisk {
+  var disk = FakeDisk.new()
+  disk.write_file("court/OS-1/orders/1", "adjourned")
+  disk.write_file("backup/other", "")
+  disk
+}
+
+with Fs, Disk, FileInfo, FileControl = disk_with_a_case(), Process = unix.FakeProcess.new()
+
+// Surveys the case, lets `meanwhile` change it, and copies it to backup/new.
+fn copy_after<E>(meanwhile: fn() fails E) {
+  source = io.Folder.open_to_read("court")
+  listed = survey.of(source, "OS-1") else panic("nothing moves during the survey")
+  meanwhile()
+  copy_case(source, "OS-1", listed, io.Folder.open_to_edit("backup"), "new")
+}
+
+fn copy_now() {
+  copy_after(() => {})
+}
+
+fn metadata(path: Path) -> unix.Metadata {
+  file_details.metadata(path, false) else panic("it was copied")
+}
+
+test "contents arrive whole, on the same disk or another" {
+  if each(false, true) { Fs.mount("backup") }
+  scan = List.filled_by(each(0, 1, piece_bytes + 1), i => u8(i % 251))
+  io.save("court/OS-1/scan", scan)
+  copy_now()
+  expect io.read("backup/new/scan") == scan
+  expect io.read_text("backup/new/orders/1") == "adjourned"
+}
+
+test "empty folders and links are kept, wherever the links lead" {
+  io.make_folders("court/OS-1/exhibits")
+  file_details.make_symlink("../../nowhere", "court/OS-1/related")
+  copy_now()
+  expect io.list_names("backup/new/exhibits") == []
+  expect file_details.link_target_in(io.Folder.open_to_read("backup"), "new/related")
+    == "../../nowhere".bytes
+}
+
+test "modes, owners and times are kept" {
+  typed_at = FileTime.from_seconds(1_700_000_000, 5)
+  court = io.Folder.open_to_edit("court")
+  path = each("orders", "orders/1")
+  file_details.set_metadata(court, "OS-1/{path}", 0o750, modified: typed_at, user: 1001, group: 50)
+  copy_now()
+  copied = file_details.metadata_in(io.Folder.open_to_read("backup"), "new/{path}")
+  expect copied.map(found => (found.mode, found.user, found.group, found.modified))
+    == (0o750, 1001, 50, typed_at)
+}
+
+test mode_of_copy {
+  :file, 0o4755, true    => 0o4755
+  :file, 0o6755, false   => 0o755
+  :file, 0o444, false    => 0o444
+  :folder, 0o2555, false => 0o2755
+  :link, 0o777, true     => none
+}
+
+test "a file that has shrunk fails the copy" {
+  expect copy_after(() => io.save("court/OS-1/orders/1", "a")) fails io.Error {
+    reason: :changed,
+    ..,
+  }
+}
+
+test "a file that has grown is copied only as far as it was surveyed" {
+  copy_after(() => io.save("court/OS-1/orders/1", "adjourned to Monday"))
+  expect metadata("backup/new/orders/1").size == 9
+}
+
+test "a copy is never mixed into an older one" {
+  io.make_folders("backup/new")
+  expect copy_now() fails io.Error { reason: :exists, .. }
+}
