@@ -1,0 +1,113 @@
+// The folder that holds the copy. A case's new copy is built aside, and then takes the old one's
+// place in one step.
+//
+//     cases/                   the copy of the typists' tree
+//     .evening-copy/depth      the depth of its cases
+//     .evening-copy/staging/   copies that are being built, and old ones that are being removed
+import codec
+import io
+import sha256
+import ./survey { Survey }
+import ./transfer
+
+const cases = "cases"
+const own_folder = ".evening-copy"
+const depth_file = "{own_folder}/depth"
+const staging = "{own_folder}/staging"
+
+// How far below the top of a tree its case folders are.
+pub type Depth = Int where it >= 1
+
+pub table Refusal | message: Str {
+  not_an_archive  | "it has other files in it, and isn't an earlier evening's copy"
+  in_use          | "another run is using it"
+  other_depth     | "it was made with another --depth"
+  no_swaps        | "its disk can't exchange two folders in one step"
+  other_kind      | "it's no longer a folder, so move its old copy away"
+}
+
+// An open archive, which no other run can use until this is dropped.
+pub type Archive { folder: io.Folder, lock: io.Lock }
+
+pub fn open(path: Path, depth: Depth) -> Archive {
+  folder = io.Folder.open_or_create(path)
+  lock = folder.lock(wait: 0s) catch io.Error { reason: :busy, .. } { fail Refusal.in_use }
+  names = folder.list_names()
+  if not names.has(own_folder) and names.any(name => name != "lost+found") {
+    fail Refusal.not_an_archive
+  }
+
+  // These are private because the files in them may still belong to the typists.
+  folder.make_folders(own_folder, mode: 0o700)
+  folder.make_folders(staging, mode: 0o700)
+  folder.make_folders(cases, mode: 0o700)
+
+  archive = Archive { folder, lock }
+  archive.keep_to_depth(depth)
+  archive.clear_staging()
+  archive.try_swapping()
+  archive
+}
+
+// At a smaller depth a folder of cases would be replaced as one, with the old cases that it keeps.
+fn Archive.keep_to_depth(self, depth: Depth) {
+  if not @folder.exists(depth_file) { @folder.save(depth_file, "{depth}\n") }
+  if @folder.read_text(depth_file).trim() != "{depth}" { fail Refusal.other_depth }
+}
+
+fn Archive.clear_staging(self) {
+  leftovers = @folder.list_names(staging)
+
+  // A run that was killed may not have synced its last swap. If the old copy were emptied first, a
+  // power cut could put it back in place.
+  if not leftovers.is_empty() { @folder.sync_tree() }
+  for name in leftovers { @folder.remove_tree("{staging}/{name}", durable: false) }
+}
+
+// Refuses an unfit disk on the first evening, instead of when a case first has to be replaced.
+fn Archive.try_swapping(self) {
+  trial = "{staging}/trial"
+  @folder.make_folders("{trial}/a", durable: false)
+  @folder.make_folders("{trial}/b", durable: false)
+  can_swap = @folder.swap("{trial}/a", "{trial}/b", durable: false)
+  @folder.remove_tree(trial, durable: false)
+  if not can_swap { fail Refusal.no_swaps }
+}
+
+// A file name for a case whose own name may be long, or have slashes.
+fn key_of(name: Str) -> Text { codec.hex(sha256.sha256(name)) }
+
+fn staged_path(name: Str) -> Text { "{staging}/{key_of(name)}" }
+
+// Builds a new copy of a case, and leaves the old one alone.
+pub fn Archive.stage(self, source: io.Folder, name: Str, listed: Survey) {
+  transfer.copy_case(source, name, listed, @folder, staged_path(name))
+}
+
+// Puts the staged copy in place, durably. The old copy, if any, is left for `discard`.
+//
+// After a failure it isn't known which of the two a power cut would leave in place, so don't
+// discard then. The next run will.
+pub fn Archive.install(self, name: Str) {
+  staged = staged_path(name)
+  place = "{cases}/{name}"
+  is_folder = @folder.stat(staged)?.kind == :folder
+  if is_folder { @folder.sync_tree(staged) } else { @sync_loose(staged) }
+
+  if @folder.stat(place) is some(previous) {
+    // A folder of cases that's been moved elsewhere and linked to mustn't cost us their copies.
+    if previous.kind is :folder and not is_folder { fail Refusal.other_kind }
+    if not @folder.swap(staged, place) { fail Refusal.no_swaps }
+  } else {
+    @folder.make_folders(place.cut_last('/').0, mode: 0o700)
+    @folder.rename_new(staged, place)
+  }
+}
+
+// A link can't be opened to be synced, so it's saved with its folder.
+fn Archive.sync_loose(self, staged: Str) {
+  @folder.sync(if @folder.stat(staged)?.kind == :link { staging } else { staged })
+}
+
+// Removes whatever is staged for a case.
+pub fn Archive.discard(self, name: Str) { @folder.remove_tree(staged_path(name), durable: false) }
