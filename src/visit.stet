@@ -1,0 +1,76 @@
+// One try at one case: check it, copy it, check it again, and accept it if the checks agree.
+import io
+import ./archive { Archive }
+import ./pacing { Activity, Retry, Sighting }
+import ./survey { Survey }
+
+// Why a case can't be accepted yet.
+pub type Unrest = changing | open_for_writing(path: Text)
+
+pub type Finding = copied | absent | unsettled(Unrest, Retry)
+
+pub fn visit(source: io.Folder, store: Archive, name: Str, edit activity: Activity) -> Finding {
+  // What's copied is what the check before the copy found.
+  claim before Archive.stage(_, _, staged, listed) {
+    staged == name and last survey.of(name: name) returned found and found == listed
+  }
+
+  // A case is accepted only once it's been copied, and a check that began after that has agreed.
+  claim before Archive.install(_, installed) {
+    installed == name
+      and last Archive.stage returned _
+      and after Archive.stage(_, _, _, listed) returned _ {
+        last survey.of(name: name) returned found and found == listed
+      }
+  }
+
+  // The old copy is replaced if the case is said to be copied, and otherwise that isn't even tried.
+  claim if succeeds {
+    if result is :copied { Archive.install returned _ } else { Archive.install never called }
+  }
+
+  first = survey.of(source, name) else return :unsettled(:changing, activity.found_in_use())
+  if activity.see(sighting(first)) is some(retry) { return :unsettled(:changing, retry) }
+  if first.is_absent() { return :absent }
+  if find_open_file(source, name, first) is some(path) {
+    return :unsettled(:open_for_writing(path), activity.found_in_use())
+  }
+
+  checks_agree = copy_and_check(source, store, name, first) catch e {
+    store.discard(name)
+    fail e
+  }
+
+  if checks_agree { store.install(name) }
+  store.discard(name)
+  if checks_agree { :copied } else { :unsettled(:changing, activity.spoiled_copy()) }
+}
+
+fn sighting(found: Survey) -> Sighting {
+  // A case that's absent has no timestamps, and may have been renamed only for a moment.
+  age = if found.last_change() is some(changed) { Clock.now() - changed } else { 0s }
+  Sighting { state: found.fingerprint(), at: Clock.monotonic(), age }
+}
+
+// Timestamps don't show a save that has stalled halfway, or one that goes through a memory map.
+// Where Linux won't say who has a file open, they're all that there is to go by.
+fn find_open_file(source: io.Folder, name: Str, listed: Survey) -> Text? {
+  for entry in listed.entries {
+    path = "{name}{entry.suffix}"
+    if entry.kind is :file and source.is_open_for_writing(path) == true { return path }
+  }
+
+  none
+}
+
+// Stages a copy, and returns whether the case is still as it was `first` found.
+fn copy_and_check(source: io.Folder, store: Archive, name: Str, first: Survey) -> Bool {
+  store.stage(source, name, first) catch e {
+    // A file that vanishes or shrinks is a typist at work. It's a fault only if nothing has
+    // changed.
+    if survey.of(source, name) == first { fail e }
+    return false
+  }
+
+  survey.of(source, name) == first
+}
