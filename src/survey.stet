@@ -33,7 +33,7 @@ Survey is Bytes
 pub data Fingerprint { hex: Text }
 
 // Pipes, sockets and devices have no kind, since they hold nothing to copy.
-pub table kind_of(kind: system.FileKind) -> Kind? {
+table kind_of(kind: system.FileKind) -> Kind? {
   :folder => :folder
   :file   => :file
   :link   => :link

@@ -1,0 +1,44 @@
+// Finds the cases in a tree.
+import io
+
+pub data Listing {
+  // Everything at the cases' depth, and each loose file or link above it.
+  cases: List<Text> = [],
+
+  // The folders above the cases, such as one for each year. Each comes before those inside it.
+  groups: List<Text> = [],
+
+  // The groups whose cases couldn't be listed.
+  unreadable: Map<Text, io.Error> = Map(),
+}
+
+// Fails only if the top of the tree can't be listed.
+pub fn of(tree: io.Folder, depth: Int) -> Listing {
+  var listing = Listing {}, names = tree.list_names(), level = 1
+  while level < depth and not names.is_empty() {
+    var below = List<Text>()
+    for name in names {
+      below.append(listing.enter(tree, name)) catch e { listing.unreadable[name] = e }
+    }
+
+    names = below
+    level += 1
+  }
+
+  // These aren't looked up, so that a case on a disk that has hung doesn't stop the listing.
+  listing.cases.append(names)
+  listing
+}
+
+// Adds something that's above the cases' depth, and returns the paths of what it holds.
+fn Listing.enter(edit self, tree: io.Folder, name: Str) -> List<Text> {
+  found = tree.stat(name) else return []
+  if found.kind is not :folder {
+    @cases.push(name)
+    return []
+  }
+
+  children = tree.list_names(name)
+  @groups.push(name)
+  children.map(child => "{name}/{child}")
+}
