@@ -1,0 +1,53 @@
+// What became of each case, and the list of those that weren't brought up to date.
+import printf
+import ./visit { Unrest }
+
+pub type Outcome = copied | gone | postponed(Unrest) | failed(reason: Text) | unfinished
+
+pub data Case { name: Text, outcome: Outcome }
+
+// Whether the typists may have work in the case that the copy lacks.
+table is_behind(outcome: Outcome) -> Bool {
+  :copied or :gone                           => false
+  :postponed(_) or :failed(_) or :unfinished => true
+}
+
+// Why a case is on the list, or none if it isn't.
+fn explanation(outcome: Outcome) -> Text? {
+  match outcome {
+    :copied => none
+    :gone => "it's no longer in the typists' tree"
+    :postponed(:changing) => "it kept changing"
+    :postponed(:open_for_writing(path)) => "{path} is open for writing"
+    :failed(reason) => reason
+    :unfinished => "the run ended first"
+  }
+}
+
+pub fn is_complete(cases: [Case]) -> Bool {
+  claim result == every case in cases { case.outcome is :copied | :gone }
+
+  not cases.any(case => is_behind(case.outcome))
+}
+
+// A line for each case that isn't up to date, with tabs between its columns.
+fn lines(cases: [Case]) -> List<Text> {
+  claim result.size == cases.count(case => case.outcome is not :copied)
+
+  cases.filter_map(line)
+}
+
+fn line(case: Case) -> Text? {
+  why = try explanation(case.outcome)
+  columns: List<Text> = [case.outcome.name, case.name, why]
+  columns.map(column => printf.replace_control_chars(column)).join("\t")
+}
+
+pub fn text(cases: [Case]) -> Text {
+  copied = cases.count(case => case.outcome is :copied)
+  behind = cases.count(case => is_behind(case.outcome))
+  gone = cases.count(case => case.outcome is :gone)
+  var report = "{copied} copied, {behind} left behind, {gone} gone\n"
+  for listed in lines(cases.sorted_by(case => case.name[..])) { report.add("{listed}\n") }
+  report
+}
