@@ -1,0 +1,117 @@
+// One evening's run. One task keeps the agenda, and hands each case to a worker when it's due.
+import cores
+import io
+import queue
+import tasks
+import ./agenda { Agenda, Appointment }
+import ./archive { Archive, Depth }
+import ./listing { Listing }
+import ./pacing { Activity, Pace }
+import ./report { Outcome }
+import ./visit
+
+// A case is with one worker at a time, so a huge or stalled one leaves the others free.
+const workers = 4
+
+type Reply = again(Appointment) | decided(name: Text, outcome: Outcome)
+
+shared port Jobs = queue.Queue<Appointment> { handle }
+shared port Replies = queue.Queue<Reply> { handle }
+
+fn jobs(take request: queue.Request<Appointment>) -> queue.Response<Appointment> {
+  Jobs.handle(request)
+}
+
+fn replies(take request: queue.Request<Reply>) -> queue.Response<Reply> { Replies.handle(request) }
+
+type Evening {
+  pace: Pace,
+  agenda: Agenda = Agenda(),
+  visits_under_way: Int = 0,
+
+  // A case is entered as unfinished when it's found, so that it's reported however the run ends.
+  outcomes: Map<Text, Outcome> = Map(),
+}
+
+pub fn run(source: io.Folder, store: Archive, depth: Depth, pace: Pace) -> List<report.Case> {
+  var evening = Evening { pace }
+  evening.admit(listing.of(source, depth))
+  with Jobs = queue.Queue<Appointment>.new(workers), Replies = queue.Queue<Reply>.new(workers) {
+    _ = tasks.all(
+      () => evening.conduct(),
+      () => tasks.each_index(workers, _ => work(source, store)),
+    )
+  }
+
+  evening.outcomes.map((name, outcome) => report.Case { name, outcome })
+}
+
+fn Evening.admit(edit self, found: Listing) {
+  for name, e in found.unreadable { @outcomes[name] = :failed(e.unquoted()) }
+  for name in found.cases {
+    @outcomes[name] = :unfinished
+    @agenda.add(Appointment { due: Clock.monotonic(), name, activity: Activity(@pace) })
+  }
+}
+
+fn Evening.conduct(edit self) {
+  while not @is_idle() and not tasks.is_canceled() {
+    @hand_out_due_cases()
+    if tasks.limit_waits(@time_to_spare(), () => queue.pop(replies)) is :ok(reply) { @hear(reply) }
+  }
+
+  queue.close(jobs)
+}
+
+fn Evening.is_idle(self) -> Bool { @visits_under_way == 0 and @agenda.next_due() is none }
+
+fn Evening.hand_out_due_cases(edit self) {
+  while @visits_under_way < workers and @agenda.take_due(Clock.monotonic()) is some(appointment) {
+    if not queue.try_put(jobs, appointment) { panic("the queue has room for each worker's job") }
+    @visits_under_way += 1
+  }
+}
+
+// How long it is until another case could be handed out, if no reply comes first.
+fn Evening.time_to_spare(self) -> Duration {
+  if @visits_under_way < workers and @agenda.next_due() is some(due) {
+    due - Clock.monotonic()
+  } else {
+    forever
+  }
+}
+
+fn Evening.hear(edit self, take reply: Reply) {
+  @visits_under_way -= 1
+  match take reply {
+    :again(appointment) => @agenda.add(appointment)
+    :decided(name, outcome) => @outcomes[name] = outcome
+  }
+}
+
+fn work(source: io.Folder, store: Archive) {
+  while queue.pop(jobs) is :ok(appointment) {
+    // Calls on files would otherwise block every worker. This fails only if the run is canceled.
+    reply = cores.without_blocking(() => attend(source, store, appointment)) catch _ { return }
+    if not queue.try_put(replies, reply) { panic("the queue has room for each worker's reply") }
+  }
+}
+
+fn attend(source: io.Folder, store: Archive, appointment: Appointment) -> Reply {
+  name = appointment.name
+  var activity = appointment.activity
+  finding = visit.visit(source, store, name, edit activity) catch failure {
+    return match failure {
+      io.Error(e) => :decided(name, :failed(e.unquoted()))
+      archive.Refusal(refusal) => :decided(name, :failed(refusal.message))
+    }
+  }
+
+  match finding {
+    :copied => :decided(name, :copied)
+    :absent => :decided(name, :gone)
+    :unsettled(unrest, :give_up) => :decided(name, :postponed(unrest))
+    :unsettled(_, :after(pause)) =>
+      :again(Appointment { due: Clock.monotonic() + pause, name, activity })
+  }
+}
