@@ -1,6 +1,9 @@
 // These tests run the real main on a simulated machine.
+import sim
+import tasks
 import server/scenarios {
-  CommandResult, main_host, read_file, run_command, start_command, wait, write_file,
+  CommandResult, main_host, power_loss, read_file, remove_file, run_command, set_disk_fault,
+  start_command, wait, write_file,
 }
 
 const command = "court backup --patience 2m"
@@ -54,5 +57,119 @@ test "a mistaken command is refused" with scenarios {
     expect_refusal("court backup --quiet 1s", "at least 2s")
     expect_refusal("court backup --patience 10s", "shorter than --quiet")
     expect has_copy("OS-1", "Mon") and read_file("court/OS-1/index") == "Tue"
+  })
+}
+
+// Saves in the cases every five seconds, for that long.
+fn keep_typing(names: [Str], time: Duration) {
+  for draft in 0..time / 5s {
+    for name in names { type_case(name, "draft {draft}") }
+    wait(5s)
+  }
+}
+
+test "busy cases keep Monday's copy, and don't hold up a quiet one" with scenarios {
+  busy: [Str] = ["OS-1", "OS-2", "OS-3", "OS-4", "OS-5"]  // More than there are workers.
+  on_tuesday(busy + ["OS-6"], () => {
+    keep_typing(busy, 5s)
+    copying = start_command(command)
+    keep_typing(busy, 5s)
+    expect has_copy("OS-6", "Tue")
+
+    keep_typing(busy, 110s)
+    expect copying.exit_code() is none
+    keep_typing(busy, 10s)
+    expect copying.exit_code() == 1
+    for name in busy {
+      expect has_copy(name, "Mon")
+      expect copying.stdout().contains("postponed\t{name}\tit kept changing")
+    }
+  })
+}
+
+test "a case is copied as soon as its typist has rested" with scenarios {
+  on_tuesday(["OS-1"], () => {
+    copying = start_command(command)
+    keep_typing(["OS-1"], 45s)
+    type_case("OS-1", "final")
+    wait(29s)
+    expect has_copy("OS-1", "Mon")
+    expect copying.wait_for_exit(3s) == 0
+    expect has_copy("OS-1", "final")
+  })
+}
+
+test "a case on a disk that has hung doesn't hold up the others" with scenarios {
+  on_tuesday(["OS-1", "OS-2"], () => {
+    set_disk_fault(:stalled("court/OS-1"))
+    copying = start_command(command)
+    wait(5s)
+    expect has_copy("OS-1", "Mon") and has_copy("OS-2", "Tue")
+    set_disk_fault(:ok)
+    expect copying.wait_for_exit(1m) == 0
+    expect has_copy("OS-1", "Tue")
+  })
+}
+
+test "a save at any point of the copy never leaves a mixed case" with scenarios {
+  on_tuesday(["OS-1"], () => {
+    write_file("court/OS-1/lock", "")
+    operation = each(1..=300)
+    removes_a_file = each(false, true)
+    (ended, saved) = sim.pause_at_file_operation(
+      operation,
+      1m,
+      () => run_command(command),
+      _ => {
+        type_case("OS-1", "Wed")
+        if removes_a_file { remove_file("court/OS-1/lock") }
+      },
+    )
+
+    if operation == 300 { expect saved is none }  // So no operation was left out.
+    expect ended.exit_code == 0
+    has_lock = read_file("backup/cases/OS-1/lock") is not none
+    expect (has_copy("OS-1", "Tue") and has_lock)
+      or (has_copy("OS-1", "Wed") and has_lock != removes_a_file)
+  })
+}
+
+test "whatever fails, each case is whole, and the next run catches up" with scenarios {
+  set_time_limit(120s)
+  names: [Str] = ["OS-1", "OS-2"]
+  on_tuesday(names, () => {
+    ended = simulate(() => run_command(command))
+    for name in names {
+      expect has_copy(name, "Tue") or (has_copy(name, "Mon") and ended.exit_code != 0)
+    }
+
+    expect run_command(command).exit_code == 0
+    power_loss()
+    for name in names { expect has_copy(name, "Tue") }
+  })
+}
+
+test "a case that doesn't fit or can't be read is listed, and the rest are copied" with scenarios {
+  on_tuesday(["OS-1", "OS-2", "OS-3"], () => {
+    write_file("court/OS-1/scan", "x".repeat(20_000))
+    main_host().edit_disk(disk => {
+      disk.free_bytes = 10_000
+      disk.denied = ["court/OS-2/orders"]
+    })
+
+    ended = run_command(command)
+    expect ended.exit_code == 1
+    expect ended.stdout.contains("failed\tOS-1\t") and ended.stdout.contains("failed\tOS-2\t")
+    expect has_copy("OS-1", "Mon") and has_copy("OS-2", "Mon") and has_copy("OS-3", "Tue")
+  })
+}
+
+test "a second run at the same time is refused" with scenarios {
+  on_tuesday(["OS-1"], () => {
+    copying = start_command(command)
+    wait(1s)
+    expect_refusal(command, "another run is using it")
+    expect copying.wait_for_exit(1m) == 0
+    expect has_copy("OS-1", "Tue")
   })
 }
