@@ -4,16 +4,19 @@
 //     cases/                   the copy of the typists' tree
 //     .evening-copy/depth      the depth of its cases
 //     .evening-copy/staging/   copies that are being built, and old ones that are being removed
+//     .evening-copy/receipts/  for each case, what it was copied from
+import bytes { Bytes }
 import codec
 import io
 import sha256
-import ./survey { Survey }
+import ./survey { Fingerprint, Survey }
 import ./transfer
 
 const cases = "cases"
 const own_folder = ".evening-copy"
 const depth_file = "{own_folder}/depth"
 const staging = "{own_folder}/staging"
+const receipts = "{own_folder}/receipts"
 
 // How far below the top of a tree its case folders are.
 pub type Depth = Int where it >= 1
@@ -40,6 +43,7 @@ pub fn open(path: Path, depth: Depth) -> Archive {
   // These are private because the files in them may still belong to the typists.
   folder.make_folders(own_folder, mode: 0o700)
   folder.make_folders(staging, mode: 0o700)
+  folder.make_folders(receipts, mode: 0o700)
   folder.make_folders(cases, mode: 0o700)
 
   archive = Archive { folder, lock }
@@ -77,6 +81,8 @@ fn Archive.try_swapping(self) {
 // A file name for a case whose own name may be long, or have slashes.
 fn key_of(name: Str) -> Text { codec.hex(sha256.sha256(name)) }
 
+fn place_of(name: Str) -> Text { "{cases}/{name}" }
+
 fn staged_path(name: Str) -> Text { "{staging}/{key_of(name)}" }
 
 // Builds a new copy of a case, and leaves the old one alone.
@@ -90,7 +96,7 @@ pub fn Archive.stage(self, source: io.Folder, name: Str, listed: Survey) {
 // discard then. The next run will.
 pub fn Archive.install(self, name: Str) {
   staged = staged_path(name)
-  place = "{cases}/{name}"
+  place = place_of(name)
   is_folder = @folder.stat(staged)?.kind == :folder
   if is_folder { @folder.sync_tree(staged) } else { @sync_loose(staged) }
 
@@ -111,3 +117,32 @@ fn Archive.sync_loose(self, staged: Str) {
 
 // Removes whatever is staged for a case.
 pub fn Archive.discard(self, name: Str) { @folder.remove_tree(staged_path(name), durable: false) }
+
+// Says that a copy in one state was made from a case in another. It names both, so one that's out
+// of date matches nothing, and one that's lost or damaged costs only a new copy.
+data Receipt { original: Fingerprint, duplicate: Fingerprint }
+
+Receipt is Bytes { is_saved = true }
+
+fn receipt_path(name: Str) -> Text { "{receipts}/{key_of(name)}" }
+
+fn Archive.receipt(self, name: Str) -> Receipt? {
+  saved = @folder.read(receipt_path(name)) catch io.Error { reason: :missing, .. } { return none }
+  bytes.try_decode<Receipt>(saved)
+}
+
+fn Archive.survey_copy(self, name: Str) -> Survey {
+  survey.of(@folder, place_of(name)) else fail @folder.error(place_of(name), :changed)
+}
+
+// Records what the copy that's just been installed was made from.
+pub fn Archive.write_receipt(self, name: Str, original: Fingerprint) {
+  receipt = Receipt { original, duplicate: @survey_copy(name).fingerprint() }
+  @folder.save(receipt_path(name), bytes.encode(receipt), durable: false)
+}
+
+// Whether the case was copied in just this state, and nobody has touched the copy since.
+pub fn Archive.is_current(self, name: Str, original: Fingerprint) -> Bool {
+  receipt = @receipt(name) else return false
+  receipt.original == original and receipt.duplicate == @survey_copy(name).fingerprint()
+}

@@ -107,3 +107,16 @@ test "a disk that can't swap is refused" {
   Fs.supports_swaps = false
   expect open("backup", 1) fails Refusal.no_swaps
 }
+
+test "a damaged receipt vouches for nothing" {
+  type_case("Monday")
+  copy_case()
+  archive = open("backup", 2)
+  original = Fingerprint { hex: "00" }
+  archive.write_receipt(case, original)
+  expect archive.is_current(case, original)
+
+  saved = archive.folder.read(receipt_path(case))
+  archive.folder.save(receipt_path(case), saved[..each(0, 1, saved.size / 2)])
+  expect not archive.is_current(case, original)
+}

@@ -109,6 +109,7 @@ fn attend(source: io.Folder, store: Archive, appointment: Appointment) -> Reply 
 
   match finding {
     :copied => :decided(name, :copied)
+    :unchanged => :decided(name, :unchanged)
     :absent => :decided(name, :gone)
     :unsettled(unrest, :give_up) => :decided(name, :postponed(unrest))
     :unsettled(_, :after(pause)) =>

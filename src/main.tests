@@ -32,7 +32,8 @@ fn on_tuesday(names: [Str], scene: fn()) {
 test "a quiet tree is copied in full" with scenarios {
   on_tuesday(["OS-1", "OS-2"], () => {
     write_file("court/cause-list", "OS-1")
-    expect run_command(command) == CommandResult { stdout: "3 copied, 0 left behind, 0 gone\n" }
+    expect run_command(command)
+      == CommandResult { stdout: "3 copied, 0 unchanged, 0 left behind, 0 gone\n" }
     expect has_copy("OS-1", "Tue") and has_copy("OS-2", "Tue")
     expect read_file("backup/cases/cause-list") == "OS-1"
   })
@@ -171,5 +172,16 @@ test "a second run at the same time is refused" with scenarios {
     expect_refusal(command, "another run is using it")
     expect copying.wait_for_exit(1m) == 0
     expect has_copy("OS-1", "Tue")
+  })
+}
+
+test "a case is copied again only if it or its copy has changed" with scenarios {
+  on_tuesday(["OS-1", "OS-2", "OS-3"], () => {
+    expect run_command(command).stdout.contains("3 copied, 0 unchanged")
+    wait(1m)
+    type_case("OS-1", "Wed")
+    write_file("backup/cases/OS-2/orders/1", "???")
+    expect run_command(command).stdout.contains("2 copied, 1 unchanged")
+    expect has_copy("OS-1", "Wed") and has_copy("OS-2", "Tue") and has_copy("OS-3", "Tue")
   })
 }

@@ -2,20 +2,20 @@
 import printf
 import ./visit { Unrest }
 
-pub type Outcome = copied | gone | postponed(Unrest) | failed(reason: Text) | unfinished
+pub type Outcome = copied | unchanged | gone | postponed(Unrest) | failed(reason: Text) | unfinished
 
 pub data Case { name: Text, outcome: Outcome }
 
 // Whether the typists may have work in the case that the copy lacks.
 table is_behind(outcome: Outcome) -> Bool {
-  :copied or :gone                           => false
+  :copied or :unchanged or :gone             => false
   :postponed(_) or :failed(_) or :unfinished => true
 }
 
 // Why a case is on the list, or none if it isn't.
 fn explanation(outcome: Outcome) -> Text? {
   match outcome {
-    :copied => none
+    :copied | :unchanged => none
     :gone => "it's no longer in the typists' tree"
     :postponed(:changing) => "it kept changing"
     :postponed(:open_for_writing(path)) => "{path} is open for writing"
@@ -25,14 +25,14 @@ fn explanation(outcome: Outcome) -> Text? {
 }
 
 pub fn is_complete(cases: [Case]) -> Bool {
-  claim result == every case in cases { case.outcome is :copied | :gone }
+  claim result == every case in cases { case.outcome is :copied | :unchanged | :gone }
 
   not cases.any(case => is_behind(case.outcome))
 }
 
 // A line for each case that isn't up to date, with tabs between its columns.
 fn lines(cases: [Case]) -> List<Text> {
-  claim result.size == cases.count(case => case.outcome is not :copied)
+  claim result.size == cases.count(case => case.outcome is not :copied | :unchanged)
 
   cases.filter_map(line)
 }
@@ -45,9 +45,10 @@ fn line(case: Case) -> Text? {
 
 pub fn text(cases: [Case]) -> Text {
   copied = cases.count(case => case.outcome is :copied)
+  unchanged = cases.count(case => case.outcome is :unchanged)
   behind = cases.count(case => is_behind(case.outcome))
   gone = cases.count(case => case.outcome is :gone)
-  var report = "{copied} copied, {behind} left behind, {gone} gone\n"
+  var report = "{copied} copied, {unchanged} unchanged, {behind} left behind, {gone} gone\n"
   for listed in lines(cases.sorted_by(case => case.name[..])) { report.add("{listed}\n") }
   report
 }

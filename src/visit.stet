@@ -7,7 +7,7 @@ import ./survey { Survey }
 // Why a case can't be accepted yet.
 pub type Unrest = changing | open_for_writing(path: Text)
 
-pub type Finding = copied | absent | unsettled(Unrest, Retry)
+pub type Finding = copied | unchanged | absent | unsettled(Unrest, Retry)
 
 pub fn visit(source: io.Folder, store: Archive, name: Str, edit activity: Activity) -> Finding {
   // What's copied is what the check before the copy found.
@@ -30,7 +30,9 @@ pub fn visit(source: io.Folder, store: Archive, name: Str, edit activity: Activi
   }
 
   first = survey.of(source, name) else return :unsettled(:changing, activity.found_in_use())
-  if activity.see(sighting(first)) is some(retry) { return :unsettled(:changing, retry) }
+  seen = sighting(first)
+  if store.is_current(name, seen.state) { return :unchanged }
+  if activity.see(seen) is some(retry) { return :unsettled(:changing, retry) }
   if first.is_absent() { return :absent }
   if find_open_file(source, name, first) is some(path) {
     return :unsettled(:open_for_writing(path), activity.found_in_use())
@@ -43,7 +45,9 @@ pub fn visit(source: io.Folder, store: Archive, name: Str, edit activity: Activi
 
   if checks_agree { store.install(name) }
   store.discard(name)
-  if checks_agree { :copied } else { :unsettled(:changing, activity.spoiled_copy()) }
+  if not checks_agree { return :unsettled(:changing, activity.spoiled_copy()) }
+  store.write_receipt(name, seen.state)
+  :copied
 }
 
 fn sighting(found: Survey) -> Sighting {

@@ -21,3 +21,6 @@ grep -q '^5 copied' out
 diff -r --no-dereference court backup/cases
 describe backup/cases | diff before -
 describe court | diff before -
+
+"$PROGRAM" court backup > out
+grep -q '^0 copied, 5 unchanged' out
