@@ -2,13 +2,16 @@
 // place in one step.
 //
 //     cases/                   the copy of the typists' tree
+//     report.txt               the latest run's report
 //     .evening-copy/depth      the depth of its cases
 //     .evening-copy/staging/   copies that are being built, and old ones that are being removed
 //     .evening-copy/receipts/  for each case, what it was copied from
 import bytes { Bytes }
 import codec
+import file_details
 import io
 import sha256
+import system { FileTime }
 import ./survey { Fingerprint, Survey }
 import ./transfer
 
@@ -120,7 +123,11 @@ pub fn Archive.discard(self, name: Str) { @folder.remove_tree(staged_path(name),
 
 // Says that a copy in one state was made from a case in another. It names both, so one that's out
 // of date matches nothing, and one that's lost or damaged costs only a new copy.
-data Receipt { original: Fingerprint, duplicate: Fingerprint }
+data Receipt {
+  original: Fingerprint,
+  duplicate: Fingerprint,
+  placed_at: FileTime,  // The change time that the copy got when it was put in place.
+}
 
 Receipt is Bytes { is_saved = true }
 
@@ -137,7 +144,9 @@ fn Archive.survey_copy(self, name: Str) -> Survey {
 
 // Records what the copy that's just been installed was made from.
 pub fn Archive.write_receipt(self, name: Str, original: Fingerprint) {
-  receipt = Receipt { original, duplicate: @survey_copy(name).fingerprint() }
+  installed = @survey_copy(name)
+  top = installed.entries.first() else fail @folder.error(place_of(name), :missing)
+  receipt = Receipt { original, duplicate: installed.fingerprint(), placed_at: top.changed }
   @folder.save(receipt_path(name), bytes.encode(receipt), durable: false)
 }
 
@@ -146,3 +155,17 @@ pub fn Archive.is_current(self, name: Str, original: Fingerprint) -> Bool {
   receipt = @receipt(name) else return false
   receipt.original == original and receipt.duplicate == @survey_copy(name).fingerprint()
 }
+
+// What the archive has of a case.
+pub type Kept = nothing | made_at(Moment) | undated | unreadable
+
+pub fn Archive.kept(self, name: Str) -> Kept {
+  {
+    top = file_details.metadata_in(@folder, place_of(name)) else return :nothing
+    if @receipt(name)?.placed_at == top.changed { :made_at(top.changed.moment()) } else { :undated }
+  } catch _ {
+    :unreadable
+  }
+}
+
+pub fn Archive.save_report(self, text: Str) { @folder.save("report.txt", text, mode: 0o600) }

@@ -43,7 +43,7 @@ pub fn run(source: io.Folder, store: Archive, depth: Depth, pace: Pace) -> List<
     )
   }
 
-  evening.outcomes.map((name, outcome) => report.Case { name, outcome })
+  evening.outcomes.map((name, outcome) => report.Case { name, outcome, kept: store.kept(name) })
 }
 
 fn Evening.admit(edit self, found: Listing) {

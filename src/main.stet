@@ -2,6 +2,7 @@
 import cli
 import io
 import system
+import zone
 import ./archive
 import ./evening
 import ./pacing
@@ -36,10 +37,22 @@ fn run(options: Options) -> Bool {
   if io.is_within(to, from) or io.is_within(from, to) { fail Mistake.nested }
   if source.list_names().is_empty() { fail Mistake.empty_source }
 
+  local = zone.local(system.time_zone())
+  started = Clock.now()
   store = archive.open(to, options.depth)
+  store.save_report(report.placeholder(started, local))
+
   pace = pacing.Pace { quiet: options.quiet, patience: options.patience }
   cases = evening.run(source, store, options.depth, pace)
-  io.write_stdout(report.text(cases))
+  text = report.text(cases, started, local)
+
+  // A full disk is when the list is most needed, so it's printed even if it can't be saved.
+  store.save_report(text) catch e {
+    io.write_stdout(text)
+    fail e
+  }
+
+  io.write_stdout(text)
   report.is_complete(cases)
 }
 
@@ -48,6 +61,7 @@ fn main() -> u8 {
   is_complete = run(options) catch failure {
     message: Text = match failure {
       io.Error(e) => e.unquoted()
+      zone.UnknownZone(e) => "{e}"
       Mistake(mistake) => mistake.message
       archive.Refusal(refusal) => "can't use COPY: {refusal.message}"
     }

@@ -2,8 +2,8 @@
 import sim
 import tasks
 import server/scenarios {
-  CommandResult, main_host, power_loss, read_file, remove_file, run_command, set_disk_fault,
-  start_command, wait, write_file,
+  CommandResult, main_host, move_clock, power_loss, read_file, remove_file, run_command,
+  set_disk_fault, start_command, wait, write_file,
 }
 
 const command = "court backup --patience 2m"
@@ -32,8 +32,10 @@ fn on_tuesday(names: [Str], scene: fn()) {
 test "a quiet tree is copied in full" with scenarios {
   on_tuesday(["OS-1", "OS-2"], () => {
     write_file("court/cause-list", "OS-1")
-    expect run_command(command)
-      == CommandResult { stdout: "3 copied, 0 unchanged, 0 left behind, 0 gone\n" }
+    expect run_command(command) == CommandResult {
+      stdout: "Evening copy of 2027-03-01 09:01 UTC\n3 copied, 0 unchanged, 0 left behind, 0 gone\n",
+    }
+
     expect has_copy("OS-1", "Tue") and has_copy("OS-2", "Tue")
     expect read_file("backup/cases/cause-list") == "OS-1"
   })
@@ -183,5 +185,21 @@ test "a case is copied again only if it or its copy has changed" with scenarios 
     write_file("backup/cases/OS-2/orders/1", "???")
     expect run_command(command).stdout.contains("2 copied, 1 unchanged")
     expect has_copy("OS-1", "Wed") and has_copy("OS-2", "Tue") and has_copy("OS-3", "Tue")
+  })
+}
+
+test "the report is saved, with the date of each copy that was left" with scenarios {
+  on_tuesday(["OS-1", "OS-2"], () => {
+    move_clock(24h)
+    copying = start_command("TZ=IST-5:30 {command}")
+    keep_typing(["OS-1"], 1m)
+    expect read_file("backup/report.txt")?.contains("This run hasn't finished") == true
+    keep_typing(["OS-1"], 70s)
+    expect copying.stdout().lines() == [
+      "Evening copy of 2027-03-02 14:31 IST",
+      "1 copied, 0 unchanged, 1 left behind, 0 gone",
+      "postponed\tOS-1\tit kept changing\tcopy made 2027-03-01 14:30 IST",
+    ]
+    expect read_file("backup/report.txt") == copying.stdout()
   })
 }

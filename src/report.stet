@@ -1,10 +1,14 @@
 // What became of each case, and the list of those that weren't brought up to date.
 import printf
+import zone { Zone }
+import ./archive { Kept }
 import ./visit { Unrest }
 
 pub type Outcome = copied | unchanged | gone | postponed(Unrest) | failed(reason: Text) | unfinished
 
-pub data Case { name: Text, outcome: Outcome }
+pub data Case { name: Text, outcome: Outcome, kept: Kept }
+
+const time_pattern = "%Y-%m-%d %H:%M %Z"
 
 // Whether the typists may have work in the case that the copy lacks.
 table is_behind(outcome: Outcome) -> Bool {
@@ -31,24 +35,41 @@ pub fn is_complete(cases: [Case]) -> Bool {
 }
 
 // A line for each case that isn't up to date, with tabs between its columns.
-fn lines(cases: [Case]) -> List<Text> {
+fn lines(cases: [Case], local: Zone) -> List<Text> {
   claim result.size == cases.count(case => case.outcome is not :copied | :unchanged)
 
-  cases.filter_map(line)
+  cases.filter_map(case => line(case, local))
 }
 
-fn line(case: Case) -> Text? {
+fn line(case: Case, local: Zone) -> Text? {
   why = try explanation(case.outcome)
-  columns: List<Text> = [case.outcome.name, case.name, why]
+  kept: Text = match case.kept {
+    :nothing => "no copy"
+    :made_at(time) => "copy made {local.format(time_pattern, time)}"
+    :undated => "copy of unknown date"
+    :unreadable => "copy can't be read"
+  }
+
+  columns: List<Text> = [case.outcome.name, case.name, why, kept]
   columns.map(column => printf.replace_control_chars(column)).join("\t")
 }
 
-pub fn text(cases: [Case]) -> Text {
+fn heading(started: Moment, local: Zone) -> Text {
+  "Evening copy of {local.format(time_pattern, started)}\n"
+}
+
+// Stands in for the report during a run, so that after a crash nobody goes by yesterday's.
+pub fn placeholder(started: Moment, local: Zone) -> Text {
+  "{heading(started, local)}This run hasn't finished, so any case may be at an earlier state.\n"
+}
+
+pub fn text(cases: [Case], started: Moment, local: Zone) -> Text {
   copied = cases.count(case => case.outcome is :copied)
   unchanged = cases.count(case => case.outcome is :unchanged)
   behind = cases.count(case => is_behind(case.outcome))
   gone = cases.count(case => case.outcome is :gone)
-  var report = "{copied} copied, {unchanged} unchanged, {behind} left behind, {gone} gone\n"
-  for listed in lines(cases.sorted_by(case => case.name[..])) { report.add("{listed}\n") }
+  var report = heading(started, local)
+  report += "{copied} copied, {unchanged} unchanged, {behind} left behind, {gone} gone\n"
+  for listed in lines(cases.sorted_by(case => case.name[..]), local) { report.add("{listed}\n") }
   report
 }
