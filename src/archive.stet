@@ -12,6 +12,7 @@ import file_details
 import io
 import sha256
 import system { FileTime }
+import ./listing { Listing }
 import ./survey { Fingerprint, Survey }
 import ./transfer
 
@@ -167,5 +168,7 @@ pub fn Archive.kept(self, name: Str) -> Kept {
     :unreadable
   }
 }
+
+pub fn Archive.list(self, depth: Depth) -> Listing { listing.of(@folder.subfolder(cases), depth) }
 
 pub fn Archive.save_report(self, text: Str) { @folder.save("report.txt", text, mode: 0o600) }

@@ -35,7 +35,15 @@ type Evening {
 
 pub fn run(source: io.Folder, store: Archive, depth: Depth, pace: Pace) -> List<report.Case> {
   var evening = Evening { pace }
-  evening.admit(listing.of(source, depth))
+  present = listing.of(source, depth)
+  evening.admit(present)
+
+  // The archive's cases are visited too, to find those that have left the tree.
+  var archived = store.list(depth)
+  groups = Set.of(present.groups)
+  archived.cases.retain(name => not groups.has(name))
+  evening.admit(archived)
+
   with Jobs = queue.Queue<Appointment>.new(workers), Replies = queue.Queue<Reply>.new(workers) {
     _ = tasks.all(
       () => evening.conduct(),
@@ -43,12 +51,16 @@ pub fn run(source: io.Folder, store: Archive, depth: Depth, pace: Pace) -> List<
     )
   }
 
-  evening.outcomes.map((name, outcome) => report.Case { name, outcome, kept: store.kept(name) })
+  // What came and went without being copied, as a lock file does, is of no interest.
+  evening.outcomes
+    .map((name, outcome) => report.Case { name, outcome, kept: store.kept(name) })
+    .filter(case => not (case.outcome is :gone and case.kept is :nothing))
 }
 
 fn Evening.admit(edit self, found: Listing) {
   for name, e in found.unreadable { @outcomes[name] = :failed(e.unquoted()) }
   for name in found.cases {
+    if @outcomes.has(name) { continue }
     @outcomes[name] = :unfinished
     @agenda.add(Appointment { due: Clock.monotonic(), name, activity: Activity(@pace) })
   }

@@ -203,3 +203,20 @@ test "the report is saved, with the date of each copy that was left" with scenar
     expect read_file("backup/report.txt") == copying.stdout()
   })
 }
+
+test "a case that has left the tree is kept and listed" with scenarios {
+  on_tuesday(["OS-1", "OS-2"], () => {
+    main_host().run_function(() => io.remove_tree("court/OS-1") catch e { panic("{e}") })
+    write_file("court/lock", "")
+    copying = start_command(command)
+    wait(1s)
+    remove_file("court/lock")
+
+    expect copying.wait_for_exit(2m) == 0
+    expect copying.stdout().lines()[1..] == [
+      "1 copied, 0 unchanged, 0 left behind, 1 gone",
+      "gone\tOS-1\tit's no longer in the typists' tree\tcopy made 2027-03-01 09:00 UTC",
+    ]
+    expect has_copy("OS-1", "Mon")
+  })
+}

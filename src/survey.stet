@@ -46,10 +46,7 @@ pub fn of(tree: io.Folder, name: Str) -> Survey? {
   while pending.pop() is some(suffix) {
     path = "{name}{suffix}"
     {
-      found = file_details.metadata_in(tree, path) else {
-        return if suffix == "" { Survey { entries: [] } } else { none }
-      }
-
+      found = file_details.metadata_in(tree, path) else fail tree.error(path, :missing)
       kind = kind_of(found.kind) else continue
       entries.push(Entry {
         suffix,
@@ -69,7 +66,7 @@ pub fn of(tree: io.Folder, name: Str) -> Survey? {
         for child in tree.list_names(path).reversed() { pending.push("{suffix}/{child}") }
       }
     } catch io.Error { reason: :missing | :not_folder | :link, .. } {
-      return none
+      if not entries.is_empty() { return none }
     }
   }
 

@@ -25,6 +25,8 @@ test "a survey lists each folder before its contents, and follows no link" {
 test "a case that isn't there is absent" {
   expect surveyed("OS-3").is_absent()
   expect surveyed("2025/OS-3").is_absent()
+  file_details.make_symlink(".", "court/2026")
+  expect surveyed("2026/OS-1").is_absent()
   expect not surveyed("OS-1").is_absent()
 }
 
