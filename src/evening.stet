@@ -13,6 +13,8 @@ import ./visit
 // A case is with one worker at a time, so a huge or stalled one leaves the others free.
 const workers = 4
 
+const listing_interval = 1m
+
 type Reply = again(Appointment) | decided(name: Text, outcome: Outcome)
 
 shared port Jobs = queue.Queue<Appointment> { handle }
@@ -26,6 +28,10 @@ fn replies(take request: queue.Request<Reply>) -> queue.Response<Reply> { Replie
 
 type Evening {
   pace: Pace,
+  next_listing: MonotonicTime,
+
+  // A case that's found after this is only listed, or new ones could keep the run going forever.
+  last_admission: MonotonicTime,
   agenda: Agenda = Agenda(),
   visits_under_way: Int = 0,
 
@@ -34,19 +40,25 @@ type Evening {
 }
 
 pub fn run(source: io.Folder, store: Archive, depth: Depth, pace: Pace) -> List<report.Case> {
-  var evening = Evening { pace }
   present = listing.of(source, depth)
-  evening.admit(present)
 
   // The archive's cases are visited too, to find those that have left the tree.
   var archived = store.list(depth)
   groups = Set.of(present.groups)
   archived.cases.retain(name => not groups.has(name))
-  evening.admit(archived)
 
+  now = Clock.monotonic()
+  var evening = Evening {
+    pace,
+    next_listing: now + listing_interval,
+    last_admission: now + pace.patience,
+  }
+
+  evening.admit(present, now)
+  evening.admit(archived, now)
   with Jobs = queue.Queue<Appointment>.new(workers), Replies = queue.Queue<Reply>.new(workers) {
     _ = tasks.all(
-      () => evening.conduct(),
+      () => evening.conduct(source, depth),
       () => tasks.each_index(workers, _ => work(source, store)),
     )
   }
@@ -57,22 +69,34 @@ pub fn run(source: io.Folder, store: Archive, depth: Depth, pace: Pace) -> List<
     .filter(case => not (case.outcome is :gone and case.kept is :nothing))
 }
 
-fn Evening.admit(edit self, found: Listing) {
+fn Evening.admit(edit self, found: Listing, now: MonotonicTime) {
   for name, e in found.unreadable { @outcomes[name] = :failed(e.unquoted()) }
   for name in found.cases {
     if @outcomes.has(name) { continue }
     @outcomes[name] = :unfinished
-    @agenda.add(Appointment { due: Clock.monotonic(), name, activity: Activity(@pace) })
+    if now <= @last_admission {
+      @agenda.add(Appointment { due: now, name, activity: Activity(@pace) })
+    }
   }
 }
 
-fn Evening.conduct(edit self) {
+fn Evening.conduct(edit self, source: io.Folder, depth: Depth) {
   while not @is_idle() and not tasks.is_canceled() {
     @hand_out_due_cases()
     if tasks.limit_waits(@time_to_spare(), () => queue.pop(replies)) is :ok(reply) { @hear(reply) }
+    if @is_idle() or Clock.monotonic() >= @next_listing { @look_for_arrivals(source, depth) }
   }
 
   queue.close(jobs)
+}
+
+fn Evening.look_for_arrivals(edit self, source: io.Folder, depth: Depth) {
+  @admit(listing.of(source, depth), Clock.monotonic()) catch e {
+    @outcomes["."] = :failed(e.unquoted())
+  }
+
+  next = Clock.monotonic() + listing_interval
+  @next_listing = if next < @last_admission { next } else { MonotonicTime.distant_future() }
 }
 
 fn Evening.is_idle(self) -> Bool { @visits_under_way == 0 and @agenda.next_due() is none }
@@ -84,13 +108,10 @@ fn Evening.hand_out_due_cases(edit self) {
   }
 }
 
-// How long it is until another case could be handed out, if no reply comes first.
+// How long it is until there's something to do, if no reply comes first.
 fn Evening.time_to_spare(self) -> Duration {
-  if @visits_under_way < workers and @agenda.next_due() is some(due) {
-    due - Clock.monotonic()
-  } else {
-    forever
-  }
+  due = if @visits_under_way < workers { @agenda.next_due() } else { none }
+  min(due else @next_listing, @next_listing) - Clock.monotonic()
 }
 
 fn Evening.hear(edit self, take reply: Reply) {

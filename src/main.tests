@@ -220,3 +220,27 @@ test "a case that has left the tree is kept and listed" with scenarios {
     expect has_copy("OS-1", "Mon")
   })
 }
+
+test "a case that's filed during the run is copied too" with scenarios {
+  on_tuesday(["OS-1"], () => {
+    copying = start_command(command)
+    wait(1s)
+    type_case("OS-2", "Tue")
+    if each(false, true) { keep_typing(["OS-1"], 70s) } else { wait(70s) }
+    expect has_copy("OS-2", "Tue")
+    expect copying.wait_for_exit(1m) == 0
+  })
+}
+
+test "a stream of new cases doesn't keep the run going" with scenarios {
+  on_tuesday(["OS-1"], () => {
+    copying = start_command(command)
+    for number in 0..20 {
+      type_case("new-{number}", "Tue")
+      wait(10s)
+    }
+
+    expect copying.exit_code() == 1
+    expect copying.stdout().contains("unfinished\tnew-12\tthe run ended first\tno copy")
+  })
+}
