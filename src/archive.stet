@@ -89,6 +89,11 @@ fn place_of(name: Str) -> Text { "{cases}/{name}" }
 
 fn staged_path(name: Str) -> Text { "{staging}/{key_of(name)}" }
 
+// Makes one of the folders above the cases, so that it's there even if it has none.
+pub fn Archive.add_group(self, source: io.Folder, name: Str) {
+  transfer.copy_folder_alone(source, name, @folder, place_of(name))
+}
+
 // Builds a new copy of a case, and leaves the old one alone.
 pub fn Archive.stage(self, source: io.Folder, name: Str, listed: Survey) {
   transfer.copy_case(source, name, listed, @folder, staged_path(name))

@@ -34,6 +34,7 @@ type Evening {
   last_admission: MonotonicTime,
   agenda: Agenda = Agenda(),
   visits_under_way: Int = 0,
+  groups: List<Text>,  // The folders above the cases, in the latest listing of the tree.
 
   // A case is entered as unfinished when it's found, so that it's reported however the run ends.
   outcomes: Map<Text, Outcome> = Map(),
@@ -52,6 +53,7 @@ pub fn run(source: io.Folder, store: Archive, depth: Depth, pace: Pace) -> List<
     pace,
     next_listing: now + listing_interval,
     last_admission: now + pace.patience,
+    groups: present.groups,
   }
 
   evening.admit(present, now)
@@ -61,6 +63,10 @@ pub fn run(source: io.Folder, store: Archive, depth: Depth, pace: Pace) -> List<
       () => evening.conduct(source, depth),
       () => tasks.each_index(workers, _ => work(source, store)),
     )
+  }
+
+  for name in evening.groups {
+    store.add_group(source, name) catch e { evening.outcomes[name] = :failed(e.unquoted()) }
   }
 
   // What came and went without being copied, as a lock file does, is of no interest.
@@ -91,7 +97,11 @@ fn Evening.conduct(edit self, source: io.Folder, depth: Depth) {
 }
 
 fn Evening.look_for_arrivals(edit self, source: io.Folder, depth: Depth) {
-  @admit(listing.of(source, depth), Clock.monotonic()) catch e {
+  {
+    present = listing.of(source, depth)
+    @admit(present, Clock.monotonic())
+    @groups = present.groups
+  } catch e {
     @outcomes["."] = :failed(e.unquoted())
   }
 

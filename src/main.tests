@@ -244,3 +244,17 @@ test "a stream of new cases doesn't keep the run going" with scenarios {
     expect copying.stdout().contains("unfinished\tnew-12\tthe run ended first\tno copy")
   })
 }
+
+test "with --depth, a busy case doesn't hold up the rest of its year" with scenarios {
+  scenarios.run(main, autostart: false, () => {
+    type_case("2027/OS-2", "Tue")
+    main_host().edit_disk(disk => disk.folders["court/2028"] = true)
+    copying = start_command("{command} --depth 2")
+    keep_typing(["2027/OS-1"], 4m)
+    expect copying.exit_code() == 1
+    expect copying.stdout().contains("postponed\t2027/OS-1\tit kept changing\tno copy")
+    expect has_copy("2027/OS-2", "Tue")
+    expect main_host().edit_disk(disk => disk.is_folder("backup/cases/2028"))
+    expect not main_host().edit_disk(disk => disk.is_folder("backup/cases/2027/OS-1"))
+  })
+}

@@ -43,6 +43,20 @@ pub fn copy_case(source: io.Folder, name: Str, listed: Survey, target: io.Folder
   }
 }
 
+// Makes `to` a folder with the permissions of the folder `name`, and copies none of its contents.
+pub fn copy_folder_alone(source: io.Folder, name: Str, target: io.Folder, to: Str) {
+  original = file_details.metadata_of(source.subfolder(name))
+  keeps_owner = Process.user() == root_user
+  target.make_folders(to, mode: 0o700)
+  file_details.set_metadata(
+    target,
+    to,
+    mode: mode_of_copy(:folder, original.mode, keeps_owner),
+    user: if keeps_owner { original.user } else { none },
+    group: if keeps_owner { original.group } else { none },
+  )
+}
+
 fn mode_of_copy(kind: survey.Kind, mode: Int, keeps_owner: Bool) -> Int? {
   match kind {
     :link => none

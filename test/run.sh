@@ -24,3 +24,8 @@ describe court | diff before -
 
 "$PROGRAM" court backup > out
 grep -q '^0 copied, 5 unchanged' out
+
+chmod 750 court/OS-1
+"$PROGRAM" court deep --depth 2 --quiet 2s > out
+diff -r --no-dereference court deep/cases
+[ "$(stat -c %a deep/cases/OS-1)" = 750 ]
