@@ -2,6 +2,7 @@
 import cores
 import io
 import queue
+import sockets
 import tasks
 import ./agenda { Agenda, Appointment }
 import ./archive { Archive, Depth }
@@ -14,6 +15,7 @@ import ./visit
 const workers = 4
 
 const listing_interval = 1m
+const time_to_stop = 30s
 
 type Reply = again(Appointment) | decided(name: Text, outcome: Outcome)
 
@@ -40,29 +42,20 @@ type Evening {
   outcomes: Map<Text, Outcome> = Map(),
 }
 
+// Visits the cases until each is decided, or a signal asks the program to stop.
 pub fn run(source: io.Folder, store: Archive, depth: Depth, pace: Pace) -> List<report.Case> {
-  present = listing.of(source, depth)
-
-  // The archive's cases are visited too, to find those that have left the tree.
-  var archived = store.list(depth)
-  groups = Set.of(present.groups)
-  archived.cases.retain(name => not groups.has(name))
-
-  now = Clock.monotonic()
-  var evening = Evening {
-    pace,
-    next_listing: now + listing_interval,
-    last_admission: now + pace.patience,
-    groups: present.groups,
-  }
-
-  evening.admit(present, now)
-  evening.admit(archived, now)
+  var evening = Evening(pace, listing.of(source, depth), store.list(depth), Clock.monotonic())
   with Jobs = queue.Queue<Appointment>.new(workers), Replies = queue.Queue<Reply>.new(workers) {
-    _ = tasks.all(
-      () => evening.conduct(source, depth),
-      () => tasks.each_index(workers, _ => work(source, store)),
+    _ = sockets.until_signal(
+      [:int, :term, :hup],
+      time_to_stop,
+      () => tasks.all(
+        () => evening.conduct(source, depth),
+        () => tasks.each_index(workers, _ => work(source, store)),
+      ),
     )
+
+    for reply in queue.drain(replies) { evening.hear(reply) }
   }
 
   for name in evening.groups {
@@ -73,6 +66,28 @@ pub fn run(source: io.Folder, store: Archive, depth: Depth, pace: Pace) -> List<
   evening.outcomes
     .map((name, outcome) => report.Case { name, outcome, kept: store.kept(name) })
     .filter(case => not (case.outcome is :gone and case.kept is :nothing))
+}
+
+fn Evening.new(
+  pace: Pace,
+  present: Listing,
+  take archived: Listing,
+  now: MonotonicTime,
+) -> Evening {
+  var evening = Evening {
+    pace,
+    next_listing: now + listing_interval,
+    last_admission: now + pace.patience,
+    groups: present.groups,
+  }
+
+  evening.admit(present, now)
+
+  // The archive's cases are visited too, to find those that have left the tree.
+  groups = Set.of(present.groups)
+  archived.cases.retain(name => not groups.has(name))
+  evening.admit(archived, now)
+  evening
 }
 
 fn Evening.admit(edit self, found: Listing, now: MonotonicTime) {

@@ -258,3 +258,22 @@ test "with --depth, a busy case doesn't hold up the rest of its year" with scena
     expect not main_host().edit_disk(disk => disk.is_folder("backup/cases/2027/OS-1"))
   })
 }
+
+test "a run that's told to stop lists what it hadn't finished" with scenarios {
+  on_tuesday(["OS-1", "OS-2", "OS-3"], () => {
+    type_case("OS-1", "draft")
+    set_disk_fault(:stalled("court/OS-2"))
+    copying = start_command(command)
+    wait(10s)
+    copying.signal(each(:int, :term, :hup))
+
+    expect copying.wait_for_exit(1s) == 1
+    expect copying.stdout().lines()[1..] == [
+      "1 copied, 0 unchanged, 2 left behind, 0 gone",
+      "unfinished\tOS-1\tthe run ended first\tcopy made 2027-03-01 09:00 UTC",
+      "unfinished\tOS-2\tthe run ended first\tcopy made 2027-03-01 09:00 UTC",
+    ]
+    expect read_file("backup/report.txt") == copying.stdout()
+    expect has_copy("OS-1", "Mon") and has_copy("OS-2", "Mon") and has_copy("OS-3", "Tue")
+  })
+}
