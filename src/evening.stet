@@ -8,7 +8,7 @@ import ./agenda { Agenda, Appointment }
 import ./archive { Archive, Depth }
 import ./listing { Listing }
 import ./pacing { Activity, Pace }
-import ./report { Outcome }
+import ./report { Case, Outcome }
 import ./visit
 
 // A case is with one worker at a time, so a huge or stalled one leaves the others free.
@@ -19,8 +19,8 @@ const time_to_stop = 30s
 
 type Reply = again(Appointment) | decided(name: Text, outcome: Outcome)
 
-shared port Jobs = queue.Queue<Appointment> { handle }
-shared port Replies = queue.Queue<Reply> { handle }
+locked port Jobs = queue.Queue<Appointment> { handle }
+locked port Replies = queue.Queue<Reply> { handle }
 
 fn jobs(take request: queue.Request<Appointment>) -> queue.Response<Appointment> {
   Jobs.handle(request)
@@ -42,30 +42,41 @@ type Evening {
   outcomes: Map<Text, Outcome> = Map(),
 }
 
-// Visits the cases until each is decided, or a signal asks the program to stop.
-pub fn run(source: io.Folder, store: Archive, depth: Depth, pace: Pace) -> List<report.Case> {
-  var evening = Evening(pace, listing.of(source, depth), store.list(depth), Clock.monotonic())
+// Visits the cases until each is decided, or a signal asks the program to stop. Then it passes them
+// to `conclude`, which returns the program's exit code.
+pub fn run(
+  source: io.Folder,
+  store: Archive,
+  depth: Depth,
+  pace: Pace,
+  conclude: concurrent fn([Case]) -> u8,
+) -> u8 {
+  (present, archived) = (listing.of(source, depth), store.list(depth))
   with Jobs = queue.Queue<Appointment>.new(workers), Replies = queue.Queue<Reply>.new(workers) {
-    _ = sockets.until_signal(
+    ((_, exit_code), _) = sockets.until_signal(
       [:int, :term, :hup],
       time_to_stop,
       () => tasks.all(
-        () => evening.conduct(source, depth),
-        () => tasks.each_index(workers, _ => work(source, store)),
+        // Calls on files block their thread, so each worker has its own. The agenda has the first.
+        () => cores.each(workers + 1, core => if core > 0 { work(source, store) }),
+        () => {
+          var evening = Evening(pace, present, archived, Clock.monotonic())
+          evening.conduct(source, depth)
+          code = tasks.uncanceled(forever, () => {
+            evening.copy_groups(source, store)
+            conclude(evening.cases(store))
+          })
+
+          // After a signal, the workers aren't waited for. One may be on a disk that has hung, and
+          // a visit is safe to cut off at any point.
+          if evening.visits_under_way > 0 { tasks.quit(code) }
+          code
+        },
       ),
     )
 
-    for reply in queue.drain(replies) { evening.hear(reply) }
+    exit_code
   }
-
-  for name in evening.groups {
-    store.add_group(source, name) catch e { evening.outcomes[name] = :failed(e.unquoted()) }
-  }
-
-  // What came and went without being copied, as a lock file does, is of no interest.
-  evening.outcomes
-    .map((name, outcome) => report.Case { name, outcome, kept: store.kept(name) })
-    .filter(case => not (case.outcome is :gone and case.kept is :nothing))
 }
 
 fn Evening.new(
@@ -109,6 +120,7 @@ fn Evening.conduct(edit self, source: io.Folder, depth: Depth) {
   }
 
   queue.close(jobs)
+  for reply in queue.drain(replies) { @hear(reply) }
 }
 
 fn Evening.look_for_arrivals(edit self, source: io.Folder, depth: Depth) {
@@ -147,10 +159,23 @@ fn Evening.hear(edit self, take reply: Reply) {
   }
 }
 
+fn Evening.copy_groups(edit self, source: io.Folder, store: Archive) {
+  for name in @groups {
+    store.add_group(source, name) catch e { @outcomes[name] = :failed(e.unquoted()) }
+  }
+}
+
+// Leaves out what came and went without being copied, as a lock file does.
+fn Evening.cases(self, store: Archive) -> List<Case> {
+  @outcomes
+    .map((name, outcome) => Case { name, outcome, kept: store.kept(name) })
+    .filter(case => not (case.outcome is :gone and case.kept is :nothing))
+}
+
 fn work(source: io.Folder, store: Archive) {
   while queue.pop(jobs) is :ok(appointment) {
-    // Calls on files would otherwise block every worker. This fails only if the run is canceled.
-    reply = cores.without_blocking(() => attend(source, store, appointment)) catch _ { return }
+    // A signal would make the visit fail. It's left as unfinished, and ends with the program.
+    reply = tasks.uncanceled(forever, () => attend(source, store, appointment))
     if not queue.try_put(replies, reply) { panic("the queue has room for each worker's reply") }
   }
 }

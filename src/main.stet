@@ -30,8 +30,7 @@ table Mistake  | message: Str {
   empty_source | "SOURCE is empty, so its disk may not be mounted"
 }
 
-// Returns whether every case is up to date.
-fn run(options: Options) -> Bool {
+fn run(options: Options) -> u8 {
   (from, to) = (options.source.path(), options.destination.path())
   source = io.Folder.open_to_read(from)
   if io.is_within(to, from) or io.is_within(from, to) { fail Mistake.nested }
@@ -43,9 +42,13 @@ fn run(options: Options) -> Bool {
   store.save_report(report.placeholder(started, local))
 
   pace = pacing.Pace { quiet: options.quiet, patience: options.patience }
-  cases = evening.run(source, store, options.depth, pace)
-  text = report.text(cases, started, local)
+  evening.run(source, store, options.depth, pace, cases => {
+    publish(store, report.text(cases, started, local)) catch e { return complain(e.unquoted()) }
+    if report.is_complete(cases) { 0 } else { exit_left_behind }
+  })
+}
 
+fn publish(store: archive.Archive, text: Str) {
   // A full disk is when the list is most needed, so it's printed even if it can't be saved.
   store.save_report(text) catch e {
     io.write_stdout(text)
@@ -53,21 +56,20 @@ fn run(options: Options) -> Bool {
   }
 
   io.write_stdout(text)
-  report.is_complete(cases)
+}
+
+fn complain(message: Str) -> u8 {
+  io.report(exit_trouble, "evening-copy: {system.unquoted_line(message)}")
 }
 
 fn main() -> u8 {
   options = cli.read<Options>("evening-copy") catch e { return cli.report(e) }
-  is_complete = run(options) catch failure {
-    message: Text = match failure {
-      io.Error(e) => e.unquoted()
-      zone.UnknownZone(e) => "{e}"
-      Mistake(mistake) => mistake.message
-      archive.Refusal(refusal) => "can't use COPY: {refusal.message}"
+  run(options) catch failure {
+    match failure {
+      io.Error(e) => complain(e.unquoted())
+      zone.UnknownZone(e) => complain("{e}")
+      Mistake(mistake) => complain(mistake.message)
+      archive.Refusal(refusal) => complain("can't use COPY: {refusal.message}")
     }
-
-    return io.report(exit_trouble, "evening-copy: {system.unquoted_line(message)}")
   }
-
-  if is_complete { 0 } else { exit_left_behind }
 }

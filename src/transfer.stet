@@ -2,7 +2,6 @@
 import file_details
 import io
 import system
-import tasks
 import unix
 import ./survey { Entry, Survey }
 
@@ -14,7 +13,6 @@ pub fn copy_case(source: io.Folder, name: Str, listed: Survey, target: io.Folder
   if target.exists(to) { fail target.error(to, :exists) }
   keeps_owner = Process.user() == root_user
   for entry in listed.entries {
-    if not tasks.yield_now() { fail source.error(name, :canceled) }
     from_path = "{name}{entry.suffix}"
     to_path = "{to}{entry.suffix}"
     match entry.kind {
@@ -79,7 +77,6 @@ fn copy_link(source: io.Folder, from: Str, target: io.Folder, to: Str) {
 fn copy_contents(from: io.File, to: io.File, size: Int) {
   var at = copy_in_kernel(from, to, size)
   while at < size {
-    if not tasks.yield_now() { fail from.error(:canceled) }
     piece = from.read_exact(at, min(size - at, piece_bytes)) else fail from.error(:changed)
     to.write_at(at, piece)
     at += piece.size
