@@ -107,7 +107,7 @@ pub fn Archive.install(self, name: Str) {
   staged = staged_path(name)
   place = place_of(name)
   is_folder = @folder.stat(staged)?.kind == :folder
-  if is_folder { @folder.sync_tree(staged) } else { @sync_loose(staged) }
+  @sync_staged(staged)
 
   if @folder.stat(place) is some(previous) {
     // A folder of cases that's been moved elsewhere and linked to mustn't cost us their copies.
@@ -119,9 +119,21 @@ pub fn Archive.install(self, name: Str) {
   }
 }
 
-// A link can't be opened to be synced, so it's saved with its folder.
-fn Archive.sync_loose(self, staged: Str) {
-  @folder.sync(if @folder.stat(staged)?.kind == :link { staging } else { staged })
+// For a large case `sync_tree` would sync the whole disk, and so wait for all that a busy case has
+// written. A link is saved with the folder that holds it.
+fn Archive.sync_staged(self, path: Str) {
+  for entry in @survey(path).entries {
+    if entry.kind is not :link {
+      @folder.sync("{path}{entry.suffix}")
+    } else if entry.suffix == "" {
+      @folder.sync(staging)
+    }
+  }
+}
+
+// Nothing else should be changing the archive, so here that's a failure.
+fn Archive.survey(self, path: Str) -> Survey {
+  survey.of(@folder, path) else fail @folder.error(path, :changed)
 }
 
 // Removes whatever is staged for a case.
@@ -144,13 +156,9 @@ fn Archive.receipt(self, name: Str) -> Receipt? {
   bytes.try_decode<Receipt>(saved)
 }
 
-fn Archive.survey_copy(self, name: Str) -> Survey {
-  survey.of(@folder, place_of(name)) else fail @folder.error(place_of(name), :changed)
-}
-
 // Records what the copy that's just been installed was made from.
 pub fn Archive.write_receipt(self, name: Str, original: Fingerprint) {
-  installed = @survey_copy(name)
+  installed = @survey(place_of(name))
   top = installed.entries.first() else fail @folder.error(place_of(name), :missing)
   receipt = Receipt { original, duplicate: installed.fingerprint(), placed_at: top.changed }
   @folder.save(receipt_path(name), bytes.encode(receipt), durable: false)
@@ -159,7 +167,7 @@ pub fn Archive.write_receipt(self, name: Str, original: Fingerprint) {
 // Whether the case was copied in just this state, and nobody has touched the copy since.
 pub fn Archive.is_current(self, name: Str, original: Fingerprint) -> Bool {
   receipt = @receipt(name) else return false
-  receipt.original == original and receipt.duplicate == @survey_copy(name).fingerprint()
+  receipt.original == original and receipt.duplicate == @survey(place_of(name)).fingerprint()
 }
 
 // What the archive has of a case.

@@ -120,3 +120,16 @@ test "a damaged receipt vouches for nothing" {
   archive.folder.save(receipt_path(case), saved[..each(0, 1, saved.size / 2)])
   expect not archive.is_current(case, original)
 }
+
+test "cleaning up after a run that broke off is safe against a power cut" {
+  type_case("Monday")
+  copy_case()
+  type_case("Tuesday")
+  Fs.failing_changes = [each(0..=70)]
+  copy_case() catch _ {}
+  Fs.failing_changes = []
+
+  _ = open("backup", 2)
+  Disk.restart(each(0..6))
+  expect copied() == ("Monday", "Monday") or copied() == ("Tuesday", "Tuesday")
+}

@@ -1,0 +1,39 @@
+#!/usr/bin/env python3
+"""Copies a large tree with the built program, $PROGRAM, and kills it partway through."""
+import os
+import subprocess
+import time
+from pathlib import Path
+
+COMMAND = [os.environ["PROGRAM"], "court", "backup", "--depth", "2", "--quiet", "2s"]
+
+
+def summary():
+    run = subprocess.run(COMMAND, check=True, timeout=300, capture_output=True, text=True)
+    return run.stdout.splitlines()[1]
+
+
+def contents(top):
+    return {path.relative_to(top): path.read_bytes() for path in top.rglob("*") if path.is_file()}
+
+
+for number in range(1000):
+    case = Path(f"court/{2023 + number % 5}/OS-{number}")
+    case.mkdir(parents=True)
+    for order in range(500 if number == 999 else 4):
+        (case / f"order-{order}").write_text(f"{number} {order}")
+Path("court/2023/OS-0/scan").write_bytes(os.urandom(64 << 20))
+
+run = subprocess.Popen(COMMAND, stdout=subprocess.DEVNULL)
+while run.poll() is None and not Path("backup/cases/2024").exists():
+    time.sleep(0.01)
+run.kill()
+run.wait()
+for copy in Path("backup/cases").glob("*/*"):
+    assert contents(copy) == contents("court" / copy.relative_to("backup/cases")), copy
+
+summary()
+assert contents(Path("backup/cases")) == contents(Path("court"))
+
+Path("court/2024/OS-1/order-0").write_text("amended")
+assert summary() == "1 copied, 999 unchanged, 0 left behind, 0 gone"
