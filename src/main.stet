@@ -7,6 +7,17 @@ import ./archive
 import ./evening
 import ./pacing
 import ./report
+import ./transfer
+import ./visit
+
+// A case is put in place only by a visit, whose claims say when it may be.
+claim never uses archive.Archive.install except [visit.visit]
+claim never uses io.Folder.swap except [archive.Archive.install, archive.Archive.try_swapping]
+claim never uses io.Folder.rename_new except [archive.Archive.install]
+
+// Copies are built and removed only in the staging folder, and never where they're kept.
+claim before transfer.copy_case(_, _, _, _, to) { to.starts_with(".evening-copy/staging/") }
+claim before io.Folder.remove_tree(_, path, _) { path.starts_with(".evening-copy/staging/") }
 
 // Copies each case folder of SOURCE into COPY/cases once it has settled, and lists those that
 // didn't.
