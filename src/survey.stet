@@ -27,7 +27,7 @@ pub data Entry {
 // All that's in a case, with each folder before its contents.
 pub data Survey { entries: List<Entry> }
 
-Survey is Bytes
+Survey is Bytes { is_saved = false }
 
 // A hash that stands for a survey, where there are too many to keep.
 pub data Fingerprint { hex: Text }
