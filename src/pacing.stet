@@ -32,6 +32,8 @@ pub type Activity {
 pub type Retry = after(Duration) | give_up
 
 pub fn Activity.new(pace: Pace) -> Activity {
+  claim result.pace == pace and result.watch is none and result.waited == 0s
+
   Activity { pace, watch: none, rest_wanted: pace.quiet, waited: 0s }
 }
 
@@ -45,7 +47,14 @@ spec fn is_charged(retry: Retry, was: Activity, now: Activity) -> Bool {
 
 // Records a sighting. Returns none if the case has rested enough to be copied now.
 pub fn Activity.see(edit self, seen: Sighting) -> Retry? {
-  claim if result is some(retry) { is_charged(retry, old self, self) }
+  claim if result is some(retry) {
+    is_charged(retry, old self, self)
+  } else {
+    @waited == old @waited and @pace == old @pace
+  }
+
+  // The watch starts again whenever the case is seen to have changed.
+  claim @watch == seen or (@watch == old @watch and @watch?.state == seen.state)
 
   // Whatever its timestamps say, a case isn't copied while a save could hide behind the last one.
   claim if result is none {
@@ -70,7 +79,7 @@ pub fn Activity.see(edit self, seen: Sighting) -> Retry? {
 
 // Records that a typist was caught at work on the case, before any copy had been begun.
 pub fn Activity.found_in_use(edit self) -> Retry {
-  claim is_charged(result, old self, self)
+  claim is_charged(result, old self, self) and @watch == old @watch
 
   @pause(@pace.quiet)
 }
@@ -78,7 +87,7 @@ pub fn Activity.found_in_use(edit self) -> Retry {
 // Records that the case changed during its copy. Its last rest proved too short, so it has to rest
 // twice as long before it takes up the disk again.
 pub fn Activity.spoiled_copy(edit self) -> Retry {
-  claim is_charged(result, old self, self)
+  claim is_charged(result, old self, self) and @watch is none
 
   @watch = none
   @rest_wanted = @rest_wanted * 2
