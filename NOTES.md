@@ -12,3 +12,19 @@
 4. Every case that wasn't brought up to date is on the list.
 5. No case is waited for without end.
 6. The typists' tree is never changed.
+
+## Other rules
+- A file or link that's outside any case folder is treated as a case of its own.
+- A file that's removed from a case leaves the copy when that case is next accepted.
+- Links are copied as links, and never followed. Pipes, sockets and devices are left out. Hard links become separate files.
+- Modes and modification times are kept, and so are owners if root runs the program. ACLs and extended attributes aren't, and nor are the times of the folders above the cases.
+- A copied folder can always be written by its owner. Unless root runs the program, files lose their set-ID bits.
+- Only the user who runs the program can open COPY/cases and the report.
+- A file that's open for writing is noticed only on a local disk, and only if root or the file's owner runs the program.
+- A case that fails isn't tried again until the next run.
+- A folder's copy is never replaced by a file or a link. The case is listed as failed until someone moves the old copy away.
+- Patience counts only a case's own pauses, and not time spent copying or in line. At its last try, a case needs only `--quiet` of rest, however many of its copies were spoiled.
+- New cases are looked for each minute and at the end. One that's found more than `--patience` after the start is listed as unfinished.
+- A case that's gone doesn't count as left behind, and isn't listed if it was never copied.
+- During a run, and after one that was killed, report.txt says only that the run hasn't finished.
+- A run is refused if SOURCE is empty, if one folder is inside the other, or if COPY is in use, was made with another `--depth`, or is someone else's folder that isn't empty.
