@@ -17,6 +17,7 @@ import ./survey { Fingerprint, Survey }
 import ./transfer
 
 const cases = "cases"
+const report_file = "report.txt"
 const own_folder = ".evening-copy"
 const depth_file = "{own_folder}/depth"
 const staging = "{own_folder}/staging"
@@ -36,6 +37,7 @@ pub table Refusal | message: Str {
 // An open archive, which no other run can use until this is dropped.
 pub type Archive { folder: io.Folder, lock: io.Lock }
 
+// Opens an archive, or makes one. It has to be prepared before a case is staged.
 pub fn open(path: Path, depth: Depth) -> Archive {
   folder = io.Folder.open_or_create(path)
   lock = folder.lock(wait: 0s) catch io.Error { reason: :busy, .. } { fail Refusal.in_use }
@@ -52,9 +54,13 @@ pub fn open(path: Path, depth: Depth) -> Archive {
 
   archive = Archive { folder, lock }
   archive.keep_to_depth(depth)
-  archive.clear_staging()
-  archive.try_swapping()
   archive
+}
+
+// Removes what a run that broke off has left, which may take long, and tries the disk.
+pub fn Archive.prepare(self) {
+  @clear_staging()
+  @try_swapping()
 }
 
 // At a smaller depth a folder of cases would be replaced as one, with the old cases that it keeps.
@@ -184,4 +190,15 @@ pub fn Archive.kept(self, name: Str) -> Kept {
 
 pub fn Archive.list(self, depth: Depth) -> Listing { listing.of(@folder.subfolder(cases), depth) }
 
-pub fn Archive.save_report(self, text: Str) { @folder.save("report.txt", text, mode: 0o600) }
+pub fn Archive.save_report(self, text: Str) { @folder.save(report_file, text, mode: 0o600) }
+
+// Takes the earlier run's report away, even if the disk has no room for the placeholder.
+pub fn Archive.withdraw_report(self, placeholder: Str) {
+  @save_report(placeholder) catch _ {
+    @folder.remove(report_file)
+
+    // The leftovers of a run that broke off may be what has filled the disk.
+    @clear_staging()
+    @save_report(placeholder)
+  }
+}

@@ -17,8 +17,14 @@ fn Archive.stage_case(self) {
   @stage(source, case, survey.of(source, case) else panic("nothing moves during the survey"))
 }
 
-fn copy_case() {
+fn prepared() -> Archive {
   archive = open("backup", 2)
+  archive.prepare()
+  archive
+}
+
+fn copy_case() {
+  archive = prepared()
   archive.stage_case()
   archive.install(case)
   archive.discard(case)
@@ -45,12 +51,12 @@ test "a copy that's discarded, or left behind, doesn't touch the old one" {
   copy_case()
   type_case("Tuesday")
   {
-    archive = open("backup", 2)
+    archive = prepared()
     archive.stage_case()
     if each(true, false) { archive.discard(case) }
   }
 
-  _ = open("backup", 2)
+  _ = prepared()
   expect copied() == ("Monday", "Monday")
   expect io.list_names("backup/.evening-copy/staging") == []
 }
@@ -105,7 +111,7 @@ test "an archive keeps its depth" {
 
 test "a disk that can't swap is refused" {
   Fs.supports_swaps = false
-  expect open("backup", 1) fails Refusal.no_swaps
+  expect prepared() fails Refusal.no_swaps
 }
 
 test "a damaged receipt vouches for nothing" {
@@ -129,7 +135,7 @@ test "cleaning up after a run that broke off is safe against a power cut" {
   copy_case() catch _ {}
   Fs.failing_changes = []
 
-  _ = open("backup", 2)
+  _ = prepared()
   Disk.restart(each(0..6))
   expect copied() == ("Monday", "Monday") or copied() == ("Tuesday", "Tuesday")
 }

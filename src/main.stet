@@ -50,7 +50,8 @@ fn run(options: Options) -> u8 {
   local = zone.local(system.time_zone())
   started = Clock.now()
   store = archive.open(to, options.depth)
-  store.save_report(report.placeholder(started, local))
+  store.withdraw_report(report.placeholder(started, local))
+  store.prepare()
 
   pace = pacing.Pace { quiet: options.quiet, patience: options.patience }
   evening.run(source, store, options.depth, pace, cases => {

@@ -49,6 +49,7 @@ fn expect_refusal(arguments: Str, message: Str) {
 
 test "a mistaken command is refused" with scenarios {
   on_tuesday(["OS-1"], () => {
+    mondays_report = read_file("backup/report.txt")
     main_host().edit_disk(disk => disk.folders["unmounted"] = true)
     expect_refusal("nowhere backup", "nowhere: no such file or folder")
     expect_refusal("unmounted backup", "SOURCE is empty")
@@ -60,6 +61,7 @@ test "a mistaken command is refused" with scenarios {
     expect_refusal("court backup --quiet 1s", "at least 2s")
     expect_refusal("court backup --patience 10s", "shorter than --quiet")
     expect has_copy("OS-1", "Mon") and read_file("court/OS-1/index") == "Tue"
+    expect read_file("backup/report.txt") == mondays_report
   })
 }
 
@@ -275,5 +277,36 @@ test "a run that's told to stop lists what it hadn't finished" with scenarios {
     ]
     expect read_file("backup/report.txt") == copying.stdout()
     expect has_copy("OS-1", "Mon") and has_copy("OS-2", "Mon") and has_copy("OS-3", "Tue")
+  })
+}
+
+const leftover = "backup/.evening-copy/staging/left"
+
+test "a run that's killed while it clears up doesn't leave Monday's report" with scenarios {
+  on_tuesday(["OS-1"], () => {
+    write_file("{leftover}/scan", "half")
+    set_disk_fault(:stalled(leftover))
+    copying = start_command(command)
+    wait(1s)
+    copying.signal(:kill)
+    set_disk_fault(:ok)
+    expect read_file("backup/report.txt")?.contains("This run hasn't finished") == true
+  })
+}
+
+test "leftovers that fill the disk don't stop the run" with scenarios {
+  on_tuesday(["OS-1"], () => {
+    write_file("{leftover}/scan", "x".repeat(20_000))
+    main_host().edit_disk(disk => disk.free_bytes = 0)
+    expect run_command(command).exit_code == 0
+    expect has_copy("OS-1", "Tue")
+  })
+}
+
+test "a run that can't write its placeholder doesn't leave Monday's report" with scenarios {
+  on_tuesday(["OS-1"], () => {
+    set_disk_fault(:full)
+    expect_refusal(command, "report.txt")
+    expect read_file("backup/report.txt") is none
   })
 }
