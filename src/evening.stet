@@ -2,7 +2,6 @@
 import cores
 import io
 import queue
-import sockets
 import tasks
 import ./agenda { Agenda, Appointment }
 import ./archive { Archive, Depth }
@@ -15,7 +14,6 @@ import ./visit
 const workers = 4
 
 const listing_interval = 1m
-const time_to_stop = 30s
 
 type Reply = again(Appointment) | decided(name: Text, outcome: Outcome)
 
@@ -42,8 +40,8 @@ type Evening {
   outcomes: Map<Text, Outcome> = Map(),
 }
 
-// Visits the cases until each is decided, or a signal asks the program to stop. Then it passes them
-// to `conclude`, which returns the program's exit code.
+// Visits the cases until each is decided, or this task is canceled. Then it passes them to
+// `conclude`, which returns the program's exit code.
 pub fn run(
   source: io.Folder,
   store: Archive,
@@ -51,28 +49,26 @@ pub fn run(
   pace: Pace,
   conclude: concurrent fn([Case]) -> u8,
 ) -> u8 {
-  (present, archived) = (listing.of(source, depth), store.list(depth))
-  with Jobs = queue.Queue<Appointment>.new(workers), Replies = queue.Queue<Reply>.new(workers) {
-    ((_, exit_code), _) = sockets.until_signal(
-      [:int, :term, :hup],
-      time_to_stop,
-      () => tasks.all(
-        // Calls on files block their thread, so each worker has its own. The agenda has the first.
-        () => cores.each(workers + 1, core => if core > 0 { work(source, store) }),
-        () => {
-          var evening = Evening(pace, present, archived, Clock.monotonic())
-          evening.conduct(source, depth)
-          code = tasks.uncanceled(forever, () => {
-            evening.copy_groups(source, store)
-            conclude(evening.cases(store))
-          })
+  (present, archived) =
+    tasks.uncanceled(forever, () => { (listing.of(source, depth), store.list(depth)) })
 
-          // After a signal, the workers aren't waited for. One may be on a disk that has hung, and
-          // a visit is safe to cut off at any point.
-          if evening.visits_under_way > 0 { tasks.quit(code) }
-          code
-        },
-      ),
+  with Jobs = queue.Queue<Appointment>.new(workers), Replies = queue.Queue<Reply>.new(workers) {
+    (_, exit_code) = tasks.all(
+      // Calls on files block their thread, so each worker has its own. The agenda has the first.
+      () => cores.each(workers + 1, core => if core > 0 { work(source, store) }),
+      () => {
+        var evening = Evening(pace, present, archived, Clock.monotonic())
+        evening.conduct(source, depth)
+        code = tasks.uncanceled(forever, () => {
+          evening.copy_groups(source, store)
+          conclude(evening.cases(store))
+        })
+
+        // After a signal, the workers aren't waited for. One may be on a disk that has hung, and a
+        // visit is safe to cut off at any point.
+        if evening.visits_under_way > 0 { tasks.quit(code) }
+        code
+      },
     )
 
     exit_code
@@ -125,7 +121,8 @@ fn Evening.conduct(edit self, source: io.Folder, depth: Depth) {
 
 fn Evening.look_for_arrivals(edit self, source: io.Folder, depth: Depth) {
   {
-    present = listing.of(source, depth)
+    // A signal would make the listing fail, as if the tree couldn't be read.
+    present = tasks.uncanceled(forever, () => listing.of(source, depth))
     @admit(present, Clock.monotonic())
     @groups = present.groups
   } catch e {

@@ -1,7 +1,10 @@
 // evening-copy SOURCE COPY
 import cli
+import cores
 import io
+import sockets
 import system
+import tasks
 import zone
 import ./archive
 import ./evening
@@ -35,23 +38,33 @@ Options is cli.Cli { source as "SOURCE", destination as "COPY" }
 
 const exit_left_behind: u8 = 1
 const exit_trouble: u8 = 2
+const time_to_stop = 30s
 
 table Mistake  | message: Str {
   nested       | "SOURCE and COPY can't be inside one another"
   empty_source | "SOURCE is empty, so its disk may not be mounted"
 }
 
-fn run(options: Options) -> u8 {
+fn open_folders(options: Options) -> (io.Folder, archive.Archive) {
   (from, to) = (options.source.path(), options.destination.path())
   source = io.Folder.open_to_read(from)
   if io.is_within(to, from) or io.is_within(from, to) { fail Mistake.nested }
   if source.list_names().is_empty() { fail Mistake.empty_source }
+  (source, archive.open(to, options.depth))
+}
 
-  local = zone.local(system.time_zone())
+// A signal cancels this task. What the report needs is done even so, and the rest is cut short.
+fn run(options: Options) -> u8 {
   started = Clock.now()
-  store = archive.open(to, options.depth)
-  store.withdraw_report(report.placeholder(started, local))
-  store.prepare()
+  (source, store, local) = tasks.uncanceled(forever, () => {
+    local = zone.local(system.time_zone())
+    (source, store) = open_folders(options)
+    store.withdraw_report(report.placeholder(started, local))
+    (source, store, local)
+  })
+
+  // After a signal no case is visited, so the next run can finish this.
+  cores.without_blocking(() => store.prepare()) catch cores.Interrupted(_) {}
 
   pace = pacing.Pace { quiet: options.quiet, patience: options.patience }
   evening.run(source, store, options.depth, pace, cases => {
@@ -74,8 +87,7 @@ fn complain(message: Str) -> u8 {
   io.report(exit_trouble, "evening-copy: {system.unquoted_line(message)}")
 }
 
-fn main() -> u8 {
-  options = cli.read<Options>("evening-copy") catch e { return cli.report(e) }
+fn run_or_complain(options: Options) -> u8 {
   run(options) catch failure {
     match failure {
       io.Error(e) => complain(e.unquoted())
@@ -84,4 +96,9 @@ fn main() -> u8 {
       archive.Refusal(refusal) => complain("can't use COPY: {refusal.message}")
     }
   }
+}
+
+fn main() -> u8 {
+  options = cli.read<Options>("evening-copy") catch e { return cli.report(e) }
+  sockets.until_signal([:int, :term, :hup], time_to_stop, () => run_or_complain(options)).0
 }

@@ -310,3 +310,49 @@ test "a run that can't write its placeholder doesn't leave Monday's report" with
     expect read_file("backup/report.txt") is none
   })
 }
+
+test "a run that's told to stop while it clears up lists every case" with scenarios {
+  on_tuesday(["OS-1", "OS-2"], () => {
+    write_file("{leftover}/scan", "half")
+    set_disk_fault(:stalled(leftover))
+    copying = start_command(command)
+    wait(1s)
+    copying.signal(each(:int, :term, :hup))
+
+    expect copying.wait_for_exit(1s) == 1
+    expect copying.stdout().lines()[1..] == [
+      "0 copied, 0 unchanged, 2 left behind, 0 gone",
+      "unfinished\tOS-1\tthe run ended first\tcopy made 2027-03-01 09:00 UTC",
+      "unfinished\tOS-2\tthe run ended first\tcopy made 2027-03-01 09:00 UTC",
+    ]
+    expect read_file("backup/report.txt") == copying.stdout()
+    set_disk_fault(:ok)
+    expect run_command(command).exit_code == 0
+    expect has_copy("OS-1", "Tue") and read_file("{leftover}/scan") is none
+  })
+}
+
+test "a signal at any point ends the run with a true report" with scenarios {
+  set_time_limit(120s)
+  on_tuesday(["OS-1"], () => {
+    write_file("{leftover}/scan", "half")
+    operation = each(1..=350)
+    copying = start_command(command)
+    (exit_code, signaled) = sim.pause_at_file_operation(
+      operation,
+      1m,
+      () => copying.wait_for_exit(1m),
+      _ => copying.signal(:term),
+    )
+
+    if operation == 350 { expect signaled is none }  // So no operation was left out.
+    expect copying.stderr() == "" and read_file("backup/report.txt") == copying.stdout()
+    if exit_code == 0 {
+      expect copying.stdout().lines()[1..] == ["1 copied, 0 unchanged, 0 left behind, 0 gone"]
+      expect has_copy("OS-1", "Tue")
+    } else {
+      expect exit_code == 1 and copying.stdout().contains("\nunfinished\tOS-1\t")
+      expect has_copy("OS-1", "Mon") or has_copy("OS-1", "Tue")
+    }
+  })
+}
