@@ -25,6 +25,6 @@
 - A folder's copy is never replaced by a file or a link. The case is listed as failed until someone moves the old copy away.
 - Patience counts only a case's own pauses, and not time spent copying or in line. At its last try, a case needs only `--quiet` of rest, however many of its copies were spoiled.
 - New cases are looked for each minute and at the end. One that's found more than `--patience` after the start is listed as unfinished.
-- A case that's gone doesn't count as left behind, and isn't listed if it was never copied.
+- A case that's gone doesn't count as left behind, and isn't listed if it was never copied. If it comes back during the run, it's treated as a new case.
 - During a run, and after one that was killed, report.txt says only that the run hasn't finished.
 - A run is refused if SOURCE is empty, if one folder is inside the other, or if COPY is in use, was made with another `--depth`, or is someone else's folder that isn't empty.

@@ -8,6 +8,7 @@ import ./archive { Archive, Depth }
 import ./listing { Listing }
 import ./pacing { Activity, Pace }
 import ./report { Case, Outcome }
+import ./survey
 import ./visit
 
 // A case is with one worker at a time, so a huge or stalled one leaves the others free.
@@ -100,7 +101,7 @@ fn Evening.new(
 fn Evening.admit(edit self, found: Listing, now: MonotonicTime) {
   for name, e in found.unreadable { @outcomes[name] = :failed(e.unquoted()) }
   for name in found.cases {
-    if @outcomes.has(name) { continue }
+    if @outcomes.get(name) is some(outcome) and outcome is not :gone { continue }
     @outcomes[name] = :unfinished
     if now <= @last_admission {
       @agenda.add(Appointment { due: now, name, activity: Activity(@pace) })
@@ -122,7 +123,7 @@ fn Evening.conduct(edit self, source: io.Folder, depth: Depth) {
 fn Evening.look_for_arrivals(edit self, source: io.Folder, depth: Depth) {
   {
     // A signal would make the listing fail, as if the tree couldn't be read.
-    present = tasks.uncanceled(forever, () => listing.of(source, depth))
+    present = tasks.uncanceled(forever, () => list_again(source, depth, @gone_names()))
     @admit(present, Clock.monotonic())
     @groups = present.groups
   } catch e {
@@ -131,6 +132,18 @@ fn Evening.look_for_arrivals(edit self, source: io.Folder, depth: Depth) {
 
   next = Clock.monotonic() + listing_interval
   @next_listing = if next < @last_admission { next } else { MonotonicTime.distant_future() }
+}
+
+fn Evening.gone_names(self) -> Set<Text> {
+  Set.of(@outcomes.filter_map((name, outcome) => if outcome is :gone { name } else { none }))
+}
+
+// A pipe or a socket is listed like a case, and is then found to be gone. So one of those that are
+// `gone` is looked up before it's taken to have come back.
+fn list_again(source: io.Folder, depth: Depth, gone: Set<Text>) -> Listing {
+  var present = listing.of(source, depth)
+  present.cases.retain(name => not gone.has(name) or survey.may_be_there(source, name))
+  present
 }
 
 fn Evening.is_idle(self) -> Bool { @visits_under_way == 0 and @agenda.next_due() is none }

@@ -1,4 +1,5 @@
 // These tests run the real main on a simulated machine.
+import file_details
 import sim
 import tasks
 import server/scenarios {
@@ -354,5 +355,38 @@ test "a signal at any point ends the run with a true report" with scenarios {
       expect exit_code == 1 and copying.stdout().contains("\nunfinished\tOS-1\t")
       expect has_copy("OS-1", "Mon") or has_copy("OS-1", "Tue")
     }
+  })
+}
+
+fn rename(from: Path, to: Path) {
+  main_host().run_function(() => io.rename(from, to) catch e { panic("{e}") })
+}
+
+test "a case that comes back after it was found gone is copied" with scenarios {
+  on_tuesday(["OS-1", "OS-2"], () => {
+    type_case("OS-3", "Tue")  // This one has no copy, so it isn't even listed while it's gone.
+    keep_typing(["OS-1"], 5s)
+    rename("court/OS-2", "OS-2")
+    copying = start_command(command)
+    wait(1s)
+    rename("court/OS-3", "OS-3")
+    keep_typing(["OS-1"], each(60s, 70s))
+    rename("OS-2", "court/OS-2")
+    rename("OS-3", "court/OS-3")
+
+    expect copying.wait_for_exit(2m) == 0
+    expect copying.stdout().lines()[1..] == ["3 copied, 0 unchanged, 0 left behind, 0 gone"]
+    expect has_copy("OS-2", "Tue") and has_copy("OS-3", "Tue")
+  })
+}
+
+test "a pipe among the cases is left out, and doesn't keep the run going" with scenarios {
+  on_tuesday(["OS-1"], () => {
+    main_host()
+      .run_function(() => file_details.make_pipe("court/pipe", 0o600) catch e { panic("{e}") })
+
+    copying = start_command(command)
+    expect copying.wait_for_exit(35s) == 0
+    expect copying.stdout().lines()[1..] == ["1 copied, 0 unchanged, 0 left behind, 0 gone"]
   })
 }

@@ -73,6 +73,12 @@ pub fn of(tree: io.Folder, name: Str) -> Survey? {
   Survey { entries }
 }
 
+// False if a survey would find the case absent. It's quick, however large the case is.
+pub fn may_be_there(tree: io.Folder, name: Str) -> Bool {
+  found = tree.stat(name) catch _ { return true }
+  found is some(stat) and kind_of(stat.kind) is not none
+}
+
 pub fn Survey.is_absent(self) -> Bool { @entries.is_empty() }
 
 // When the case last changed, by the clock of the machine that stores it.
