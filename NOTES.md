@@ -24,7 +24,8 @@
 - A case that fails isn't tried again until the next run.
 - A folder's copy is never replaced by a file or a link. The case is listed as failed until someone moves the old copy away.
 - Patience counts only a case's own pauses, and not time spent copying or in line. At its last try, a case needs only `--quiet` of rest, however many of its copies were spoiled.
-- New cases are looked for each minute and at the end. One that's found more than `--patience` after the start is listed as unfinished.
+- New cases are looked for each minute until `--patience` has passed since the start, and at the end, even after a signal. One that's found later than that is listed as unfinished. If the tree can't be listed then, or takes over 10s after a signal, `.` is listed as failed.
 - A case that's gone doesn't count as left behind, and isn't listed if it was never copied. If it comes back during the run, it's treated as a new case.
-- During a run, and after one that was killed, report.txt says only that the run hasn't finished.
+- During a run, and after one that was killed, report.txt says only that the run hasn't finished. If even that can't be saved, it's removed. A run begins once SOURCE and COPY have passed the checks below, so until then the earlier report stays.
+- After a signal the run has 30s to write its report, and then it's killed.
 - A run is refused if SOURCE is empty, if one folder is inside the other, or if COPY is in use, was made with another `--depth`, or is someone else's folder that isn't empty.

@@ -16,6 +16,9 @@ const workers = 4
 
 const listing_interval = 1m
 
+// After a signal, the report waits no longer than this for a tree whose disk may have hung.
+const time_for_last_listing = 10s
+
 type Reply = again(Appointment) | decided(name: Text, outcome: Outcome)
 
 locked port Jobs = queue.Queue<Appointment> { handle }
@@ -113,20 +116,32 @@ fn Evening.conduct(edit self, source: io.Folder, depth: Depth) {
   while not @is_idle() and not tasks.is_canceled() {
     @hand_out_due_cases()
     if tasks.limit_waits(@time_to_spare(), () => queue.pop(replies)) is :ok(reply) { @hear(reply) }
-    if @is_idle() or Clock.monotonic() >= @next_listing { @look_for_arrivals(source, depth) }
+    if @is_idle() or Clock.monotonic() >= @next_listing {
+      @look_for_arrivals(source, depth) catch cores.Interrupted(_) {}
+    }
   }
 
   queue.close(jobs)
   for reply in queue.drain(replies) { @hear(reply) }
+  if tasks.is_canceled() { @take_last_look(source, depth) }
 }
 
+// Finds the cases that were filed between the latest listing and a signal.
+fn Evening.take_last_look(edit self, source: io.Folder, depth: Depth) {
+  tasks.uncanceled(time_for_last_listing, () => @look_for_arrivals(source, depth)) catch _ {
+    @outcomes["."] = :failed("the typists' tree couldn't be listed in time")
+    @groups = []
+  }
+}
+
+// Fails only if it's interrupted, which it can be even if the tree's disk has hung.
 fn Evening.look_for_arrivals(edit self, source: io.Folder, depth: Depth) {
+  gone = @gone_names()
   {
-    // A signal would make the listing fail, as if the tree couldn't be read.
-    present = tasks.uncanceled(forever, () => list_again(source, depth, @gone_names()))
+    present = cores.without_blocking(() => list_again(source, depth, gone))
     @admit(present, Clock.monotonic())
     @groups = present.groups
-  } catch e {
+  } catch io.Error(e) {
     @outcomes["."] = :failed(e.unquoted())
   }
 

@@ -390,3 +390,48 @@ test "a pipe among the cases is left out, and doesn't keep the run going" with s
     expect copying.stdout().lines()[1..] == ["1 copied, 0 unchanged, 0 left behind, 0 gone"]
   })
 }
+
+test "a case that's filed just before a signal is listed" with scenarios {
+  on_tuesday(["OS-1"], () => {
+    type_case("OS-1", "draft")
+    copying = start_command(command)
+    wait(5s)
+    type_case("OS-2", "Tue")
+    copying.signal(:term)
+
+    expect copying.wait_for_exit(1s) == 1
+    expect copying.stdout().contains("unfinished\tOS-2\tthe run ended first\tno copy")
+  })
+}
+
+test "a signal ends the run with its report even if the whole tree has hung" with scenarios {
+  scenarios.run(main, autostart: false, () => {
+    type_case("2027/OS-1", "Tue")
+    copying = start_command("{command} --depth 2")
+    wait(5s)
+    set_disk_fault(:stalled("court"))
+    wait(each(30s, 70s, 2m))  // Before the next listing, during it, or after it has timed out.
+    copying.signal(:term)
+
+    expect copying.wait_for_exit(time_to_stop) == 1
+    expect copying.stdout().lines()[1..] == [
+      "0 copied, 0 unchanged, 2 left behind, 0 gone",
+      "failed\t.\tthe typists' tree couldn't be listed in time\tcopy can't be read",
+      "unfinished\t2027/OS-1\tthe run ended first\tno copy",
+    ]
+  })
+}
+
+test "a year that can't be read is listed, and the others are copied" with scenarios {
+  scenarios.run(main, autostart: false, () => {
+    for name in ["2026/OS-1", "2027/OS-1"] { type_case(name, "Tue") }
+    main_host().edit_disk(disk => disk.denied = ["court/2026"])
+    ended = run_command("{command} --depth 2")
+    expect ended.exit_code == 1
+    expect ended.stdout.lines()[1..] == [
+      "1 copied, 0 unchanged, 1 left behind, 0 gone",
+      "failed\t2026\tcourt/2026: access is denied\tno copy",
+    ]
+    expect has_copy("2027/OS-1", "Tue")
+  })
+}
