@@ -158,12 +158,31 @@ Receipt is Bytes { is_saved = true }
 fn receipt_path(name: Str) -> Text { "{receipts}/{key_of(name)}" }
 
 fn Archive.receipt(self, name: Str) -> Receipt? {
+  claim if succeeds and result is not none {
+    last io.Folder.read(path: receipt_path(name)) returned saved
+      and result == bytes.try_decode<Receipt>(saved)
+  }
+
   saved = @folder.read(receipt_path(name)) catch io.Error { reason: :missing, .. } { return none }
   bytes.try_decode<Receipt>(saved)
 }
 
+// The receipt names this state of the case, and its copy as that has just been found.
+spec fn vouches(receipt: Receipt, name: Str, original: Fingerprint) -> Bool {
+  receipt.original == original
+    and last survey.of(name: place_of(name)) returned some(found)
+    and receipt.duplicate == found.fingerprint()
+}
+
 // Records what the copy that's just been installed was made from.
 pub fn Archive.write_receipt(self, name: Str, original: Fingerprint) {
+  claim before io.Folder.save(_, path, saved, _, _) {
+    path == receipt_path(name)
+      and last bytes.encode<Receipt>(written) returned encoded
+      and saved == encoded
+      and vouches(written, name, original)
+  }
+
   installed = @survey(place_of(name))
   top = installed.entries.first() else fail @folder.error(place_of(name), :missing)
   receipt = Receipt { original, duplicate: installed.fingerprint(), placed_at: top.changed }
@@ -172,6 +191,11 @@ pub fn Archive.write_receipt(self, name: Str, original: Fingerprint) {
 
 // Whether the case was copied in just this state, and nobody has touched the copy since.
 pub fn Archive.is_current(self, name: Str, original: Fingerprint) -> Bool {
+  claim if succeeds {
+    result
+      == (last Archive.receipt(_, name) returned some(saved) and vouches(saved, name, original))
+  }
+
   receipt = @receipt(name) else return false
   receipt.original == original and receipt.duplicate == @survey(place_of(name)).fingerprint()
 }

@@ -13,8 +13,9 @@ import ./report
 import ./transfer
 import ./visit
 
-// A case is put in place only by a visit, whose claims say when it may be.
+// A case is put in place and given a receipt only by a visit, whose claims say when it may be.
 claim never uses archive.Archive.install except [visit.visit]
+claim never uses archive.Archive.write_receipt except [visit.visit]
 claim never uses io.Folder.swap except [archive.Archive.install, archive.Archive.try_swapping]
 claim never uses io.Folder.rename_new except [archive.Archive.install]
 

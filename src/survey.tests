@@ -74,3 +74,23 @@ test "a folder that can't be read fails the survey" {
   file_details.chmod("court/OS-1/orders", 0)
   expect surveyed("OS-1") fails io.Error { reason: :denied, .. }
 }
+
+test "a fingerprint depends on every field of every entry" (
+  a: Entry,
+  b: Entry,
+  before: List<Entry>,
+) {
+  mixed = each(
+    Entry { ..a, suffix: b.suffix },
+    Entry { ..a, kind: b.kind },
+    Entry { ..a, size: b.size },
+    Entry { ..a, mode: b.mode },
+    Entry { ..a, user: b.user },
+    Entry { ..a, group: b.group },
+    Entry { ..a, inode: b.inode },
+    Entry { ..a, modified: b.modified },
+    Entry { ..a, changed: b.changed },
+  )
+  (first, second) = (Survey { entries: before + [a] }, Survey { entries: before + [mixed] })
+  expect (first.fingerprint() == second.fingerprint()) == (a == mixed)
+}

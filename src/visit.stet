@@ -11,8 +11,11 @@ pub type Finding = copied | unchanged | absent | unsettled(Unrest, Retry)
 
 pub fn visit(source: io.Folder, store: Archive, name: Str, edit activity: Activity) -> Finding {
   // What's copied is what the check before the copy found.
-  claim before Archive.stage(_, _, staged, listed) {
-    staged == name and last survey.of(name: name) returned found and found == listed
+  claim before Archive.stage(_, from, staged, listed) {
+    from == source
+      and staged == name
+      and last survey.of(source, name) returned found
+      and found == listed
   }
 
   // A case is accepted only once it's been copied, and a check that began after that has agreed.
@@ -20,13 +23,28 @@ pub fn visit(source: io.Folder, store: Archive, name: Str, edit activity: Activi
     installed == name
       and last Archive.stage returned _
       and after Archive.stage(_, _, _, listed) returned _ {
-        last survey.of(name: name) returned found and found == listed
+        last survey.of(source, name) returned found and found == listed
       }
   }
 
   // The old copy is replaced if the case is said to be copied, and otherwise that isn't even tried.
   claim if succeeds {
     if result is :copied { Archive.install returned _ } else { Archive.install never called }
+  }
+
+  // A case is called unchanged only if a receipt vouches for the state that it's been found in.
+  claim if succeeds { (result is :unchanged) == Archive.is_current returned true }
+  claim before Archive.is_current(_, asked, state) {
+    asked == name
+      and last survey.of(source, name) returned some(found)
+      and state == found.fingerprint()
+  }
+
+  // A receipt is written only once the new copy is in place, and for the state that was copied.
+  claim before Archive.write_receipt(_, vouched_for, state) {
+    vouched_for == name
+      and last Archive.install returned _
+      and every Archive.stage(_, _, _, listed) returned _ { state == listed.fingerprint() }
   }
 
   first = survey.of(source, name) else return :unsettled(:changing, activity.found_in_use())
