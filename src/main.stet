@@ -19,6 +19,11 @@ claim never uses archive.Archive.write_receipt except [visit.visit]
 claim never uses io.Folder.swap except [archive.Archive.install, archive.Archive.try_swapping]
 claim never uses io.Folder.rename_new except [archive.Archive.install]
 
+claim never uses archive.Archive.stage except [visit.visit]
+
+// Only a visit adds to what's been seen of a case.
+claim never uses pacing.Activity.see except [visit.visit]
+
 // Copies are built and removed only in the staging folder, and never where they're kept.
 claim before transfer.copy_case(_, _, _, _, to) { to.starts_with(".evening-copy/staging/") }
 claim before io.Folder.remove_tree(_, path, _) { path.starts_with(".evening-copy/staging/") }
@@ -56,6 +61,11 @@ fn open_folders(options: Options) -> (io.Folder, archive.Archive) {
 
 // A signal cancels this task. What the report needs is done even so, and the rest is cut short.
 fn run(options: Options) -> u8 {
+  // Every case is paced as the command line says.
+  claim before pacing.Activity.new(pace) {
+    pace.quiet == options.quiet and pace.patience == options.patience
+  }
+
   started = Clock.now()
   (source, store, local) = tasks.uncanceled(forever, () => {
     local = zone.local(system.time_zone())

@@ -33,16 +33,26 @@ pub type Retry = after(Duration) | give_up
 
 pub fn Activity.new(pace: Pace) -> Activity {
   claim result.pace == pace and result.watch is none and result.waited == 0s
+  claim result.rest_wanted == pace.quiet
 
   Activity { pace, watch: none, rest_wanted: pace.quiet, waited: 0s }
 }
 
 // Each pause uses up some patience, and a case is given up only when there's none left.
-spec fn is_charged(retry: Retry, was: Activity, now: Activity) -> Bool {
+pub spec fn is_charged(retry: Retry, was: Activity, now: Activity) -> Bool {
   now.pace == was.pace and match retry {
     :after(pause) => pause > 0s and now.waited == was.waited + pause
     :give_up => was.waited == was.pace.patience
   }
+}
+
+// The case was in this state when its watch began. It has been watched for 2s since, and that time
+// and the age that its timestamps had then add up to --quiet.
+pub spec fn Activity.has_rested(self, seen: Sighting) -> Bool {
+  @watch is some(first)
+    and first.state == seen.state
+    and seen.at - first.at >= 2s
+    and max(first.age, 0s) + (seen.at - first.at) >= @pace.quiet
 }
 
 // Records a sighting. Returns none if the case has rested enough to be copied now.
@@ -56,15 +66,18 @@ pub fn Activity.see(edit self, seen: Sighting) -> Retry? {
   // The watch starts again whenever the case is seen to have changed.
   claim @watch == seen or (@watch == old @watch and @watch?.state == seen.state)
 
-  // Whatever its timestamps say, a case isn't copied while a save could hide behind the last one.
-  claim if result is none {
-    old @watch is some(first) and first.state == seen.state and seen.at - first.at >= 2s
-  }
+  // A case isn't copied early. Whatever its timestamps say, nor is it while a save could hide
+  // behind the last one.
+  claim if result is none { (old self).has_rested(seen) }
 
   // A case that has been seen to rest is never given up.
   claim if old @watch is some(first) and first.state == seen.state {
     if seen.at - first.at >= @pace.quiet { result != :give_up }
   }
+
+  // Unless a copy of it has been spoiled, a case that has rested isn't kept waiting.
+  claim if (old self).has_rested(seen) and old @rest_wanted == @pace.quiet { result is none }
+  claim @rest_wanted == old @rest_wanted
 
   first = copy if @watch is some(watch) and watch.state == seen.state { watch } else { seen }
   watched = seen.at - first.at

@@ -18,6 +18,19 @@ pub fn visit(source: io.Folder, store: Archive, name: Str, edit activity: Activi
       and found == listed
   }
 
+  // It's copied only in a state that it has rested in, and with no file open for writing.
+  claim before Archive.stage(_, _, _, listed) {
+    not listed.entries.is_empty()
+      and last sighting(listed) returned seen
+      and (old activity).has_rested(seen)
+      and last find_open_file(source, name, listed) returned none
+  }
+
+  // Its rest is judged only from what checks of it have found.
+  claim before Activity.see(_, seen) {
+    last survey.of(source, name) returned some(found) and last sighting(found) returned seen
+  }
+
   // A case is accepted only once it's been copied, and a check that began after that has agreed.
   claim before Archive.install(_, installed) {
     installed == name
@@ -47,6 +60,19 @@ pub fn visit(source: io.Folder, store: Archive, name: Str, edit activity: Activi
       and every Archive.stage(_, _, _, listed) returned _ { state == listed.fingerprint() }
   }
 
+  // A case is called absent only once it has stayed away for as long as it would have had to rest.
+  claim if succeeds and result is :absent {
+    last survey.of(source, name) returned some(found)
+      and found.entries.is_empty()
+      and last sighting(found) returned seen
+      and (old activity).has_rested(seen)
+  }
+
+  // Each try that has to be repeated uses up some of the case's patience.
+  claim if succeeds and result is :unsettled(_, retry) {
+    pacing.is_charged(retry, old activity, activity)
+  }
+
   first = survey.of(source, name) else return :unsettled(:changing, activity.found_in_use())
   seen = sighting(first)
   if store.is_current(name, seen.state) { return :unchanged }
@@ -69,6 +95,16 @@ pub fn visit(source: io.Folder, store: Archive, name: Str, edit activity: Activi
 }
 
 fn sighting(found: Survey) -> Sighting {
+  claim result.state == found.fingerprint() and last Clock.monotonic returned result.at
+
+  // It's said to be no older than anything in it.
+  claim if found.entries.is_empty() {
+    result.age == 0s
+  } else {
+    last Clock.now returned now
+      and every entry in found.entries { result.age <= now - entry.changed.moment() }
+  }
+
   // A case that's absent has no timestamps, and may have been renamed only for a moment.
   age = if found.last_change() is some(changed) { Clock.now() - changed } else { 0s }
   Sighting { state: found.fingerprint(), at: Clock.monotonic(), age }
@@ -77,6 +113,14 @@ fn sighting(found: Survey) -> Sighting {
 // Timestamps don't show a save that has stalled halfway, or one that goes through a memory map.
 // Where Linux won't say who has a file open, they're all that there is to go by.
 fn find_open_file(source: io.Folder, name: Str, listed: Survey) -> Text? {
+  claim if succeeds and result is none {
+    every entry in listed.entries {
+      entry.kind is not :file or any io.Folder.is_open_for_writing(tree, path) returned is_open {
+        tree == source and path == "{name}{entry.suffix}" and is_open != true
+      }
+    }
+  }
+
   for entry in listed.entries {
     path = "{name}{entry.suffix}"
     if entry.kind is :file and source.is_open_for_writing(path) == true { return path }
