@@ -70,6 +70,8 @@ fn Archive.keep_to_depth(self, depth: Depth) {
 }
 
 fn Archive.clear_staging(self) {
+  claim before io.Folder.remove_tree(_, _, _) { io.Folder.sync_tree(@folder, "") returned _ }
+
   leftovers = @folder.list_names(staging)
 
   // A run that was killed may not have synced its last swap. If the old copy were emptied first, a
@@ -80,6 +82,8 @@ fn Archive.clear_staging(self) {
 
 // Refuses an unfit disk on the first evening, instead of when a case first has to be replaced.
 fn Archive.try_swapping(self) {
+  claim before io.Folder.swap(_, _, to, _) { to.starts_with(".evening-copy/staging/") }
+
   trial = "{staging}/trial"
   @folder.make_folders("{trial}/a", durable: false)
   @folder.make_folders("{trial}/b", durable: false)
@@ -102,7 +106,15 @@ pub fn Archive.add_group(self, source: io.Folder, name: Str) {
 
 // Builds a new copy of a case, and leaves the old one alone.
 pub fn Archive.stage(self, source: io.Folder, name: Str, listed: Survey) {
+  claim if succeeds {
+    last transfer.copy_case(source, name, listed, @folder, staged_path(name)) returned _
+  }
+
   transfer.copy_case(source, name, listed, @folder, staged_path(name))
+}
+
+spec fn may_move(name: Str, from: Str, to: Str) -> Bool {
+  from == staged_path(name) and to == "cases/{name}" and Archive.sync_staged(_, from) returned _
 }
 
 // Puts the staged copy in place, durably. The old copy, if any, is left for `discard`.
@@ -110,6 +122,17 @@ pub fn Archive.stage(self, source: io.Folder, name: Str, listed: Survey) {
 // After a failure it isn't known which of the two a power cut would leave in place, so don't
 // discard then. The next run will.
 pub fn Archive.install(self, name: Str) {
+  // It moves this case's staged copy to this case's place, in one durable step, once it's synced.
+  claim before io.Folder.swap(_, from, to, durable) { may_move(name, from, to) and durable }
+  claim before io.Folder.rename_new(_, from, to, durable, _) {
+    may_move(name, from, to) and durable
+  }
+
+  claim io.Folder.swap.calls.size + io.Folder.rename_new.calls.size <= 1
+  claim if succeeds {
+    io.Folder.swap returned true or io.Folder.rename_new returned _
+  }
+
   staged = staged_path(name)
   place = place_of(name)
   is_folder = @folder.stat(staged)?.kind == :folder
@@ -128,6 +151,12 @@ pub fn Archive.install(self, name: Str) {
 // For a large case `sync_tree` would sync the whole disk, and so wait for all that a busy case has
 // written. A link is saved with the folder that holds it.
 fn Archive.sync_staged(self, path: Str) {
+  claim if succeeds {
+    last Archive.survey(_, path) returned staged and every entry in staged.entries {
+      entry.kind is :link or io.Folder.sync(@folder, "{path}{entry.suffix}") returned _
+    }
+  }
+
   for entry in @survey(path).entries {
     if entry.kind is not :link {
       @folder.sync("{path}{entry.suffix}")

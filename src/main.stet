@@ -1,6 +1,7 @@
 // evening-copy SOURCE COPY
 import cli
 import cores
+import file_details
 import io
 import sockets
 import system
@@ -13,20 +14,76 @@ import ./report
 import ./transfer
 import ./visit
 
-// A case is put in place and given a receipt only by a visit, whose claims say when it may be.
+// A case is copied, put in place and given a receipt only by a visit, whose claims say when.
+claim never uses archive.Archive.stage except [visit.visit]
 claim never uses archive.Archive.install except [visit.visit]
 claim never uses archive.Archive.write_receipt except [visit.visit]
-claim never uses io.Folder.swap except [archive.Archive.install, archive.Archive.try_swapping]
-claim never uses io.Folder.rename_new except [archive.Archive.install]
-
-claim never uses archive.Archive.stage except [visit.visit]
-
-// Only a visit adds to what's been seen of a case.
+claim never uses archive.Archive.discard except [visit.visit]
 claim never uses pacing.Activity.see except [visit.visit]
 
-// Copies are built and removed only in the staging folder, and never where they're kept.
-claim before transfer.copy_case(_, _, _, _, to) { to.starts_with(".evening-copy/staging/") }
-claim before io.Folder.remove_tree(_, path, _) { path.starts_with(".evening-copy/staging/") }
+// These are all the ways in which the program changes a disk. The rules below confine each of them.
+claim never uses files except [
+  files.read,
+  io.Folder.open_or_create,
+  io.Folder.lock,
+  io.Folder.sync,
+  io.Folder.sync_tree,
+  io.Folder.swap,
+  io.Folder.rename_new,
+  io.Folder.save,
+  io.Folder.remove,
+  io.Folder.remove_tree,
+  io.Folder.make_folders,
+  file_details.set_metadata,
+  io.Folder.create_new,
+  io.File.write_at,
+  io.File.close,
+  Disk.copy_range,
+  FileControl.any_link_in,
+]
+
+// Only COPY is opened to be changed.
+claim before io.Folder.open_or_create(path) {
+  any cli.read<Options>(_, _, _, _, _) returned options {
+    identical(path, options.destination.path())
+  }
+}
+
+spec fn is_copy(folder: io.Folder) -> Bool {
+  any io.Folder.open_or_create returned opened { opened == folder }
+}
+
+spec fn is_staged(folder: io.Folder, path: Str) -> Bool {
+  is_copy(folder) and path.starts_with(".evening-copy/staging/")
+}
+
+// Nothing is moved into or out of COPY/cases, except by `install`.
+claim never uses io.Folder.swap except [archive.Archive.install, archive.Archive.try_swapping]
+claim never uses io.Folder.rename_new except [archive.Archive.install]
+claim before io.Folder.swap(folder, from, _, _) { is_staged(folder, from) }
+
+claim before io.Folder.rename_new(folder, from, _, _, into) {
+  is_staged(folder, from) and into is none
+}
+
+// Nothing is written or removed there. A file can be written only if `create_new` has made it.
+claim before io.Folder.save(folder, path, _, _, _) {
+  is_copy(folder)
+    and (path == "report.txt"
+      or path == ".evening-copy/depth"
+      or path.starts_with(".evening-copy/receipts/"))
+}
+
+claim before io.Folder.remove(folder, path, _) { is_copy(folder) and path == "report.txt" }
+claim before io.Folder.remove_tree(folder, path, _) { is_staged(folder, path) }
+claim before io.Folder.create_new(folder, path, _, _, _) { is_staged(folder, path) }
+claim before transfer.copy_case(_, _, _, folder, path) { is_staged(folder, path) }
+claim before transfer.copy_link(_, _, folder, path) { is_staged(folder, path) }
+claim never uses FileControl.any_link_in except [transfer.copy_link]
+
+// Only folders are made there, and only those above the cases have their modes and owners set.
+claim before io.Folder.make_folders(folder, _, _, _) { is_copy(folder) }
+claim never uses file_details.set_metadata except [transfer.copy_case, archive.Archive.add_group]
 
 // Copies each case folder of SOURCE into COPY/cases once it has settled, and lists those that
 // didn't.

@@ -10,6 +10,12 @@ const root_user = 0
 
 // Copies the case `name` to the new name `to`. Nothing is synced, and a failure leaves part of it.
 pub fn copy_case(source: io.Folder, name: Str, listed: Survey, target: io.Folder, to: Str) {
+  claim before file_details.set_metadata<io.Folder>(folder, path) {
+    folder == target and path.starts_with(to)
+  }
+
+  claim before io.Folder.make_folders(_, path, _, _) { path.starts_with(to) }
+
   if target.exists(to) { fail target.error(to, :exists) }
   keeps_owner = Process.user() == root_user
   for entry in listed.entries {

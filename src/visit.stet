@@ -45,6 +45,9 @@ pub fn visit(source: io.Folder, store: Archive, name: Str, edit activity: Activi
     if result is :copied { Archive.install returned _ } else { Archive.install never called }
   }
 
+  // After an install that failed, what's staged may be the only whole copy.
+  claim before Archive.discard(_, discarded) { discarded == name and Archive.install never failed }
+
   // A case is called unchanged only if a receipt vouches for the state that it's been found in.
   claim if succeeds { (result is :unchanged) == Archive.is_current returned true }
   claim before Archive.is_current(_, asked, state) {
