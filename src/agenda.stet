@@ -8,6 +8,12 @@ pub type Agenda { waiting: Heap<Appointment> }
 
 fn is_sooner(a: Appointment, b: Appointment) -> Bool { a.due < b.due }
 
+pub spec fn Agenda.appointments(self) -> [Appointment] { @waiting.items() }
+
+pub spec fn Agenda.count(self, name: Str) -> Int {
+  @appointments().count(appointment => appointment.name == name)
+}
+
 pub fn Agenda.new() -> Agenda { Agenda { waiting: Heap() } }
 
 pub fn Agenda.add(edit self, take appointment: Appointment) {

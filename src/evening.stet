@@ -3,23 +3,19 @@ import cores
 import io
 import queue
 import tasks
-import ./agenda { Agenda, Appointment }
+import ./agenda { Appointment }
 import ./archive { Archive, Depth }
+import ./ledger { Ledger, Reply, workers }
 import ./listing { Listing }
-import ./pacing { Activity, Pace }
-import ./report { Case, Outcome }
+import ./pacing { Pace }
+import ./report { Case }
 import ./survey
 import ./visit
-
-// A case is with one worker at a time, so a huge or stalled one leaves the others free.
-const workers = 4
 
 const listing_interval = 1m
 
 // After a signal, the report waits no longer than this for a tree whose disk may have hung.
 const time_for_last_listing = 10s
-
-type Reply = again(Appointment) | decided(name: Text, outcome: Outcome)
 
 locked port Jobs = queue.Queue<Appointment> { handle }
 locked port Replies = queue.Queue<Reply> { handle }
@@ -31,17 +27,9 @@ fn jobs(take request: queue.Request<Appointment>) -> queue.Response<Appointment>
 fn replies(take request: queue.Request<Reply>) -> queue.Response<Reply> { Replies.handle(request) }
 
 type Evening {
-  pace: Pace,
+  ledger: Ledger,
   next_listing: MonotonicTime,
-
-  // A case that's found after this is only listed, or new ones could keep the run going forever.
-  last_admission: MonotonicTime,
-  agenda: Agenda = Agenda(),
-  visits_under_way: Int = 0,
   groups: List<Text>,  // The folders above the cases, in the latest listing of the tree.
-
-  // A case is entered as unfinished when it's found, so that it's reported however the run ends.
-  outcomes: Map<Text, Outcome> = Map(),
 }
 
 // Visits the cases until each is decided, or this task is canceled. Then it passes them to
@@ -70,7 +58,7 @@ pub fn run(
 
         // After a signal, the workers aren't waited for. One may be on a disk that has hung, and a
         // visit is safe to cut off at any point.
-        if evening.visits_under_way > 0 { tasks.quit(code) }
+        if not evening.ledger.with_workers.is_empty() { tasks.quit(code) }
         code
       },
     )
@@ -85,72 +73,54 @@ fn Evening.new(
   take archived: Listing,
   now: MonotonicTime,
 ) -> Evening {
-  var evening = Evening {
-    pace,
-    next_listing: now + listing_interval,
-    last_admission: now + pace.patience,
-    groups: present.groups,
-  }
-
-  evening.admit(present, now)
+  var ledger = Ledger(pace, now)
+  ledger.admit(present, now)
 
   // The archive's cases are visited too, to find those that have left the tree.
   groups = Set.of(present.groups)
   archived.cases.retain(name => not groups.has(name))
-  evening.admit(archived, now)
-  evening
-}
-
-fn Evening.admit(edit self, found: Listing, now: MonotonicTime) {
-  for name, e in found.unreadable { @outcomes[name] = :failed(e.unquoted()) }
-  for name in found.cases {
-    if @outcomes.get(name) is some(outcome) and outcome is not :gone { continue }
-    @outcomes[name] = :unfinished
-    if now <= @last_admission {
-      @agenda.add(Appointment { due: now, name, activity: Activity(@pace) })
-    }
-  }
+  ledger.admit(archived, now)
+  Evening { ledger, next_listing: now + listing_interval, groups: present.groups }
 }
 
 fn Evening.conduct(edit self, source: io.Folder, depth: Depth) {
-  while not @is_idle() and not tasks.is_canceled() {
+  while not @ledger.is_idle() and not tasks.is_canceled() {
     @hand_out_due_cases()
-    if tasks.limit_waits(@time_to_spare(), () => queue.pop(replies)) is :ok(reply) { @hear(reply) }
-    if @is_idle() or Clock.monotonic() >= @next_listing {
+    if tasks.limit_waits(@time_to_spare(), () => queue.pop(replies)) is :ok(reply) {
+      @ledger.hear(reply)
+    }
+
+    if @ledger.is_idle() or Clock.monotonic() >= @next_listing {
       @look_for_arrivals(source, depth) catch cores.Interrupted(_) {}
     }
   }
 
   queue.close(jobs)
-  for reply in queue.drain(replies) { @hear(reply) }
+  for reply in queue.drain(replies) { @ledger.hear(reply) }
   if tasks.is_canceled() { @take_last_look(source, depth) }
 }
 
 // Finds the cases that were filed between the latest listing and a signal.
 fn Evening.take_last_look(edit self, source: io.Folder, depth: Depth) {
   tasks.uncanceled(time_for_last_listing, () => @look_for_arrivals(source, depth)) catch _ {
-    @outcomes["."] = :failed("the typists' tree couldn't be listed in time")
+    @ledger.record_failure(".", "the typists' tree couldn't be listed in time")
     @groups = []
   }
 }
 
 // Fails only if it's interrupted, which it can be even if the tree's disk has hung.
 fn Evening.look_for_arrivals(edit self, source: io.Folder, depth: Depth) {
-  gone = @gone_names()
+  gone = @ledger.gone_names()
   {
     present = cores.without_blocking(() => list_again(source, depth, gone))
-    @admit(present, Clock.monotonic())
+    @ledger.admit(present, Clock.monotonic())
     @groups = present.groups
   } catch io.Error(e) {
-    @outcomes["."] = :failed(e.unquoted())
+    @ledger.record_failure(".", e.unquoted())
   }
 
   next = Clock.monotonic() + listing_interval
-  @next_listing = if next < @last_admission { next } else { MonotonicTime.distant_future() }
-}
-
-fn Evening.gone_names(self) -> Set<Text> {
-  Set.of(@outcomes.filter_map((name, outcome) => if outcome is :gone { name } else { none }))
+  @next_listing = if next < @ledger.last_admission { next } else { MonotonicTime.distant_future() }
 }
 
 // A pipe or a socket is listed like a case, and is then found to be gone. So one of those that are
@@ -161,38 +131,26 @@ fn list_again(source: io.Folder, depth: Depth, gone: Set<Text>) -> Listing {
   present
 }
 
-fn Evening.is_idle(self) -> Bool { @visits_under_way == 0 and @agenda.next_due() is none }
-
 fn Evening.hand_out_due_cases(edit self) {
-  while @visits_under_way < workers and @agenda.take_due(Clock.monotonic()) is some(appointment) {
+  while @ledger.hand_out(Clock.monotonic()) is some(appointment) {
     if not queue.try_put(jobs, appointment) { panic("the queue has room for each worker's job") }
-    @visits_under_way += 1
   }
 }
 
 // How long it is until there's something to do, if no reply comes first.
 fn Evening.time_to_spare(self) -> Duration {
-  due = if @visits_under_way < workers { @agenda.next_due() } else { none }
-  min(due else @next_listing, @next_listing) - Clock.monotonic()
-}
-
-fn Evening.hear(edit self, take reply: Reply) {
-  @visits_under_way -= 1
-  match take reply {
-    :again(appointment) => @agenda.add(appointment)
-    :decided(name, outcome) => @outcomes[name] = outcome
-  }
+  min(@ledger.next_start() else @next_listing, @next_listing) - Clock.monotonic()
 }
 
 fn Evening.copy_groups(edit self, source: io.Folder, store: Archive) {
   for name in @groups {
-    store.add_group(source, name) catch e { @outcomes[name] = :failed(e.unquoted()) }
+    store.add_group(source, name) catch e { @ledger.record_failure(name, e.unquoted()) }
   }
 }
 
 // Leaves out what came and went without being copied, as a lock file does.
 fn Evening.cases(self, store: Archive) -> List<Case> {
-  @outcomes
+  @ledger.outcomes
     .map((name, outcome) => Case { name, outcome, kept: store.kept(name) })
     .filter(case => not (case.outcome is :gone and case.kept is :nothing))
 }

@@ -9,6 +9,7 @@ import tasks
 import zone
 import ./archive
 import ./evening
+import ./ledger
 import ./pacing
 import ./report
 import ./transfer
@@ -20,6 +21,7 @@ claim never uses archive.Archive.install except [visit.visit]
 claim never uses archive.Archive.write_receipt except [visit.visit]
 claim never uses archive.Archive.discard except [visit.visit]
 claim never uses pacing.Activity.see except [visit.visit]
+claim never uses pacing.Activity.new except [ledger.Ledger.admit_case]
 
 // These are all the ways in which the program changes a disk. The rules below confine each of them.
 claim never uses files except [
@@ -119,7 +121,7 @@ fn open_folders(options: Options) -> (io.Folder, archive.Archive) {
 // A signal cancels this task. What the report needs is done even so, and the rest is cut short.
 fn run(options: Options) -> u8 {
   // Every case is paced as the command line says.
-  claim before pacing.Activity.new(pace) {
+  claim before ledger.Ledger.new(pace, _) {
     pace.quiet == options.quiet and pace.patience == options.patience
   }
 

@@ -1,0 +1,173 @@
+// Where each of the evening's cases stands: waiting, with a worker, or decided.
+import ./agenda { Agenda, Appointment }
+import ./listing { Listing }
+import ./pacing { Activity, Pace }
+import ./report { Outcome }
+
+pub const workers = 4
+
+// What a worker says of the case that it was handed.
+pub type Reply = again(Appointment) | decided(name: Text, outcome: Outcome)
+
+pub fn Reply.case_name(self) -> Str {
+  match self {
+    :again(appointment) => appointment.name
+    :decided(name, _) => name
+  }
+}
+
+pub type Ledger {
+  pace: Pace,
+
+  // A case that's found after this is only listed, or new ones could keep the run going forever.
+  pub readonly last_admission: MonotonicTime,
+  pub readonly agenda: Agenda = Agenda(),
+  pub readonly with_workers: Set<Text> = Set(),
+
+  // A case is entered as unfinished when it's found, so that it's reported however the run ends.
+  pub readonly outcomes: Map<Text, Outcome> = Map(),
+}
+  claim every method {
+    @pace == old @pace and @last_admission == old @last_admission
+  }
+  claim @with_workers.size <= workers
+
+  // A case is in one place at a time. So it takes up one worker at most, however large or stalled
+  // it is, and no two visits share its staged copy.
+  claim every name: Text {
+    @agenda.count(name) <= if @with_workers.has(name) { 0 } else { 1 }
+  }
+
+  // If the run ended now, each case that's still in hand would be listed as left behind.
+  claim every name: Text {
+    if @agenda.count(name) > 0 or @with_workers.has(name) {
+      @outcomes.get(name) is some(:unfinished | :failed(_))
+    }
+  }
+
+pub fn Ledger.new(pace: Pace, now: MonotonicTime) -> Ledger {
+  claim result.pace == pace
+    and result.outcomes.is_empty()
+    and result.last_admission == now + pace.patience
+
+  Ledger { pace, last_admission: now + pace.patience }
+}
+
+// No case has dropped out, and none has been passed as needing no more work.
+pub spec fn only_adds_work(was: Map<Text, Outcome>, now: Map<Text, Outcome>) -> Bool {
+  every name: Text {
+    now.get(name) == was.get(name) or now.get(name) is some(:unfinished | :failed(_))
+  }
+}
+
+// All that's in the listing is in the ledger.
+pub spec fn has_all(outcomes: Map<Text, Outcome>, found: Listing) -> Bool {
+  (every name in found.cases { outcomes.has(name) })
+    and every name, _ in found.unreadable { outcomes.has(name) }
+}
+
+pub fn Ledger.admit(edit self, found: Listing, now: MonotonicTime) {
+  claim has_all(@outcomes, found) and only_adds_work(old @outcomes, @outcomes)
+  claim every name in found.cases { @outcomes.get(name) != :gone }
+
+  for name, e in found.unreadable { @record_failure(name, e.unquoted()) }
+  for name in found.cases { @admit_case(name, now) }
+}
+
+fn Ledger.admit_case(edit self, name: Str, now: MonotonicTime) {
+  spec is_new = (old @outcomes).get(name) is none | some(:gone)
+  claim every other: Text {
+    @outcomes.get(other)
+      == if other == name and is_new { :unfinished } else { (old @outcomes).get(other) }
+  }
+
+  claim before Activity.new(pace) { pace == old @pace }
+
+  // A new case is due at once, unless it has come too late.
+  claim if is_new and now <= @last_admission {
+    any next in @agenda.appointments() { next.name == name and next.due == now }
+  } else {
+    identical(@agenda, old @agenda)
+  }
+
+  if @outcomes.get(name) is some(outcome) and outcome is not :gone { return }
+  @outcomes[name] = :unfinished
+  if now <= @last_admission {
+    @agenda.add(Appointment { due: now, name, activity: Activity(@pace) })
+  }
+}
+
+// Lists something that isn't visited, such as a folder above the cases.
+pub fn Ledger.record_failure(edit self, name: Str, reason: Str) {
+  claim @outcomes.get(name) is some(:failed(_)) and only_adds_work(old @outcomes, @outcomes)
+
+  @outcomes[name] = :failed(reason)
+}
+
+// When a case can next be handed out, if no reply comes first.
+pub fn Ledger.next_start(self) -> MonotonicTime? {
+  claim @with_workers.size == workers
+    or every waiting in @agenda.appointments() { result is some(start) and start <= waiting.due }
+
+  if @with_workers.size < workers { @agenda.next_due() } else { none }
+}
+
+pub fn Ledger.hand_out(edit self, now: MonotonicTime) -> Appointment? {
+  claim identical(@outcomes, old @outcomes)
+
+  // A case that's due waits only while every worker has a case.
+  claim if result is none {
+    @with_workers.size == workers or every waiting in @agenda.appointments() { waiting.due > now }
+  }
+
+  // No case is tried early, or ahead of one that has been due for longer.
+  claim if result is some(next) {
+    next.due <= now and every waiting in (old @agenda).appointments() { next.due <= waiting.due }
+  }
+
+  // No case drops out.
+  claim match result {
+    none => @agenda.appointments() == (old @agenda).appointments()
+    some(next) => @with_workers.has(next.name)
+      and is_permutation(@agenda.appointments() + [next], (old @agenda).appointments())
+  }
+
+  if @with_workers.size == workers { return none }
+  next = try @agenda.take_due(now)
+  @with_workers.add(next.name)
+  next
+}
+
+pub fn Ledger.hear(edit self, take reply: Reply) {
+  require @with_workers.has(reply.case_name())
+
+  // The worker is free again, even if its case has to be tried again.
+  claim @with_workers.size == (old @with_workers).size - 1
+  claim if old reply is :again(next) {
+    is_permutation(@agenda.appointments(), (old @agenda).appointments() + [next])
+  }
+
+  // A reply decides no case but its own.
+  claim every name: Text {
+    @outcomes.get(name) == match old reply {
+      :decided(decided, outcome) if decided == name => outcome
+      else => (old @outcomes).get(name)
+    }
+  }
+
+  _ = @with_workers.swap_remove(reply.case_name())
+  match take reply {
+    :again(appointment) => @agenda.add(appointment)
+    :decided(name, outcome) => @outcomes[name] = outcome
+  }
+}
+
+pub fn Ledger.is_idle(self) -> Bool {
+  claim result == (@with_workers.is_empty() and @agenda.appointments().is_empty())
+
+  @with_workers.is_empty() and @agenda.next_due() is none
+}
+
+pub fn Ledger.gone_names(self) -> Set<Text> {
+  Set.of(@outcomes.filter_map((name, outcome) => if outcome is :gone { name } else { none }))
+}
