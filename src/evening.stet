@@ -26,6 +26,22 @@ fn jobs(take request: queue.Request<Appointment>) -> queue.Response<Appointment>
 
 fn replies(take request: queue.Request<Reply>) -> queue.Response<Reply> { Replies.handle(request) }
 
+fn send_job(take appointment: Appointment) {
+  if not queue.try_put(jobs, appointment) { panic("the queue has room for each worker's job") }
+}
+
+fn wait_for_job() -> Appointment? {
+  if queue.pop(jobs) is :ok(job) { job } else { none }
+}
+
+fn send_reply(take reply: Reply) {
+  if not queue.try_put(replies, reply) { panic("the queue has room for each worker's reply") }
+}
+
+fn wait_for_reply(time: Duration) -> Reply? {
+  if tasks.limit_waits(time, () => queue.pop(replies)) is :ok(reply) { reply } else { none }
+}
+
 type Evening {
   ledger: Ledger,
   next_listing: MonotonicTime,
@@ -84,12 +100,18 @@ fn Evening.new(
 }
 
 fn Evening.conduct(edit self, source: io.Folder, depth: Depth) {
+  // It waits only once every case that can go to a worker has gone, and only until the next is due.
+  claim never uses Timer.sleep
+  claim before wait_for_reply(time) {
+    last Evening.hand_out_due_cases returned _
+      and last Evening.time_to_spare returned time
+      and after Ledger.hear returned _ { Evening.hand_out_due_cases called }
+      and after Ledger.admit returned _ { Evening.hand_out_due_cases called }
+  }
+
   while not @ledger.is_idle() and not tasks.is_canceled() {
     @hand_out_due_cases()
-    if tasks.limit_waits(@time_to_spare(), () => queue.pop(replies)) is :ok(reply) {
-      @ledger.hear(reply)
-    }
-
+    if wait_for_reply(@time_to_spare()) is some(reply) { @ledger.hear(reply) }
     if @ledger.is_idle() or Clock.monotonic() >= @next_listing {
       @look_for_arrivals(source, depth) catch cores.Interrupted(_) {}
     }
@@ -132,13 +154,19 @@ fn list_again(source: io.Folder, depth: Depth, gone: Set<Text>) -> Listing {
 }
 
 fn Evening.hand_out_due_cases(edit self) {
-  while @ledger.hand_out(Clock.monotonic()) is some(appointment) {
-    if not queue.try_put(jobs, appointment) { panic("the queue has room for each worker's job") }
-  }
+  claim last Clock.monotonic returned now and last Ledger.hand_out(_, now) returned none
+  claim after Ledger.hand_out returned some(next) { send_job(next) called }
+  claim before send_job(job) { last Ledger.hand_out returned some(job) }
+
+  while @ledger.hand_out(Clock.monotonic()) is some(appointment) { send_job(appointment) }
 }
 
 // How long it is until there's something to do, if no reply comes first.
 fn Evening.time_to_spare(self) -> Duration {
+  claim @ledger.with_workers.size == workers
+    or (last Clock.monotonic returned now
+      and every waiting in @ledger.agenda.appointments() { result <= waiting.due - now })
+
   min(@ledger.next_start() else @next_listing, @next_listing) - Clock.monotonic()
 }
 
@@ -156,14 +184,42 @@ fn Evening.cases(self, store: Archive) -> List<Case> {
 }
 
 fn work(source: io.Folder, store: Archive) {
-  while queue.pop(jobs) is :ok(appointment) {
+  claim never uses Timer.sleep  // A case rests in the agenda, and not with a worker.
+  claim before attend(from, _, appointment) {
+    from == source and last wait_for_job returned some(appointment)
+  }
+
+  claim before send_reply(reply) { last attend returned reply }
+
+  while wait_for_job() is some(appointment) {
     // A signal would make the visit fail. It's left as unfinished, and ends with the program.
     reply = tasks.uncanceled(forever, () => attend(source, store, appointment))
-    if not queue.try_put(replies, reply) { panic("the queue has room for each worker's reply") }
+    send_reply(reply)
   }
 }
 
 fn attend(source: io.Folder, store: Archive, appointment: Appointment) -> Reply {
+  // A worker makes one try, with one copy at most, and comes back.
+  claim visit.visit.calls.size == 1 and Archive.stage.calls.size <= 1
+  claim before visit.visit(from, _, name, activity) {
+    from == source and name == appointment.name and activity == appointment.activity
+  }
+
+  // Its reply says what the visit found.
+  claim result.case_name() == appointment.name
+  claim match result {
+    :decided(_, :copied) => visit.visit returned :copied
+    :decided(_, :unchanged) => visit.visit returned :unchanged
+    :decided(_, :gone) => visit.visit returned :absent
+    :decided(_, :postponed(unrest)) => visit.visit returned :unsettled(unrest, :give_up)
+    :decided(_, :failed(_)) => visit.visit failed _
+    :decided(_, :unfinished) => false
+    :again(next) => last visit.visit returned :unsettled(_, :after(pause))
+      and pacing.is_charged(:after(pause), appointment.activity, next.activity)
+      and last Clock.monotonic returned now
+      and next.due == now + pause
+  }
+
   name = appointment.name
   var activity = appointment.activity
   finding = visit.visit(source, store, name, edit activity) catch failure {
