@@ -8,7 +8,7 @@ import ./archive { Archive, Depth }
 import ./ledger { Ledger, Reply, workers }
 import ./listing { Listing }
 import ./pacing { Pace }
-import ./report { Case }
+import ./report { Case, Outcome }
 import ./survey
 import ./visit
 
@@ -65,16 +65,12 @@ pub fn run(
       // Calls on files block their thread, so each worker has its own. The agenda has the first.
       () => cores.each(workers + 1, core => if core > 0 { work(source, store) }),
       () => {
-        var evening = Evening(pace, present, archived, Clock.monotonic())
-        evening.conduct(source, depth)
-        code = tasks.uncanceled(forever, () => {
-          evening.copy_groups(source, store)
-          conclude(evening.cases(store))
-        })
+        (cases, are_workers_free) = settle(source, store, depth, pace, present, archived)
+        code = tasks.uncanceled(forever, () => conclude(cases))
 
         // After a signal, the workers aren't waited for. One may be on a disk that has hung, and a
         // visit is safe to cut off at any point.
-        if not evening.ledger.with_workers.is_empty() { tasks.quit(code) }
+        if not are_workers_free { tasks.quit(code) }
         code
       },
     )
@@ -83,20 +79,72 @@ pub fn run(
   }
 }
 
+// Returns what became of each case, and whether every visit has ended.
+fn settle(
+  source: io.Folder,
+  store: Archive,
+  depth: Depth,
+  pace: Pace,
+  present: Listing,
+  archived: Listing,
+) -> (List<Case>, Bool) {
+  // Whatever a listing found is returned, unless a worker found it gone and there's no copy of it.
+  claim Ledger.admit(_, present) called
+  claim every name: Text { not was_found(name) or is_accounted_for(result.0, name) }
+
+  // A case counts as left behind unless a worker has said otherwise.
+  claim every case in result.0 { is_attested(case.name, case.outcome) }
+
+  var evening = Evening(pace, present, archived, Clock.monotonic())
+  evening.conduct(source, depth)
+  cases = tasks.uncanceled(forever, () => {
+    evening.copy_groups(source, store)
+    evening.cases(store)
+  })
+
+  (cases, evening.ledger.with_workers.is_empty())
+}
+
+spec fn was_found(name: Text) -> Bool {
+  any Ledger.admit(_, found, _) returned _ { found.cases.has(name) or found.unreadable.has(name) }
+}
+
+spec fn is_attested(name: Text, outcome: Outcome) -> Bool {
+  outcome is :unfinished | :failed(_)
+    or any Ledger.hear(_, reply) returned _ {
+      reply is :decided(decided, said) and decided == name and said == outcome
+    }
+}
+
+spec fn is_accounted_for(cases: [Case], name: Text) -> Bool {
+  (any case in cases { case.name == name })
+    or (is_attested(name, :gone) and Archive.kept(_, name) returned :nothing)
+}
+
+// Between these two states, the ledger has lost nothing, has gained all that was admitted, and has
+// passed no case without a worker's word.
+spec fn is_kept_up(was: Ledger, now: Ledger) -> Bool {
+  (every name, _ in was.outcomes { now.outcomes.has(name) })
+    and (every name: Text { not was_found(name) or now.outcomes.has(name) })
+    and every name, outcome in now.outcomes {
+      was.outcomes.get(name) == outcome or is_attested(name, outcome)
+    }
+}
+
 fn Evening.new(
   pace: Pace,
   present: Listing,
   take archived: Listing,
   now: MonotonicTime,
 ) -> Evening {
-  var ledger = Ledger(pace, now)
-  ledger.admit(present, now)
+  var entered = Ledger(pace, now)
+  entered.admit(present, now)
 
   // The archive's cases are visited too, to find those that have left the tree.
   groups = Set.of(present.groups)
   archived.cases.retain(name => not groups.has(name))
-  ledger.admit(archived, now)
-  Evening { ledger, next_listing: now + listing_interval, groups: present.groups }
+  entered.admit(archived, now)
+  Evening { ledger: entered, next_listing: now + listing_interval, groups: present.groups }
 }
 
 fn Evening.conduct(edit self, source: io.Folder, depth: Depth) {
@@ -109,7 +157,11 @@ fn Evening.conduct(edit self, source: io.Folder, depth: Depth) {
       and after Ledger.admit returned _ { Evening.hand_out_due_cases called }
   }
 
+  claim is_kept_up(old @ledger, @ledger)
+
   while not @ledger.is_idle() and not tasks.is_canceled() {
+    invariant is_kept_up(old @ledger, @ledger)
+
     @hand_out_due_cases()
     if wait_for_reply(@time_to_spare()) is some(reply) { @ledger.hear(reply) }
     if @ledger.is_idle() or Clock.monotonic() >= @next_listing {
@@ -118,7 +170,12 @@ fn Evening.conduct(edit self, source: io.Folder, depth: Depth) {
   }
 
   queue.close(jobs)
-  for reply in queue.drain(replies) { @ledger.hear(reply) }
+  for reply in queue.drain(replies) {
+    invariant is_kept_up(old @ledger, @ledger)
+
+    @ledger.hear(reply)
+  }
+
   if tasks.is_canceled() { @take_last_look(source, depth) }
 }
 
@@ -132,6 +189,12 @@ fn Evening.take_last_look(edit self, source: io.Folder, depth: Depth) {
 
 // Fails only if it's interrupted, which it can be even if the tree's disk has hung.
 fn Evening.look_for_arrivals(edit self, source: io.Folder, depth: Depth) {
+  claim is_kept_up(old @ledger, @ledger)
+  claim if succeeds {
+    (last list_again(source, depth) returned found and Ledger.admit(_, found) called)
+      or @ledger.outcomes.get(".") is some(:failed(_))
+  }
+
   gone = @ledger.gone_names()
   {
     present = cores.without_blocking(() => list_again(source, depth, gone))
@@ -148,12 +211,30 @@ fn Evening.look_for_arrivals(edit self, source: io.Folder, depth: Depth) {
 // A pipe or a socket is listed like a case, and is then found to be gone. So one of those that are
 // `gone` is looked up before it's taken to have come back.
 fn list_again(source: io.Folder, depth: Depth, gone: Set<Text>) -> Listing {
-  var present = listing.of(source, depth)
-  present.cases.retain(name => not gone.has(name) or survey.may_be_there(source, name))
-  present
+  claim if succeeds {
+    last listing.of(source, depth) returned found
+      and identical(result.unreadable, found.unreadable)
+      and every name in found.cases {
+        result.cases.has(name)
+          or (gone.has(name) and survey.may_be_there(source, name) returned false)
+      }
+  }
+
+  present = listing.of(source, depth)
+  var cases = List<Text>()
+  for at, name in present.cases {
+    invariant every done in present.cases[..at] {
+      cases.has(done) or (gone.has(done) and survey.may_be_there(source, done) returned false)
+    }
+
+    if not gone.has(name) or survey.may_be_there(source, name) { cases.push(name) }
+  }
+
+  Listing { ..present, cases }
 }
 
 fn Evening.hand_out_due_cases(edit self) {
+  claim identical(@ledger.outcomes, old @ledger.outcomes)
   claim last Clock.monotonic returned now and last Ledger.hand_out(_, now) returned none
   claim after Ledger.hand_out returned some(next) { send_job(next) called }
   claim before send_job(job) { last Ledger.hand_out returned some(job) }
@@ -171,6 +252,8 @@ fn Evening.time_to_spare(self) -> Duration {
 }
 
 fn Evening.copy_groups(edit self, source: io.Folder, store: Archive) {
+  claim ledger.only_adds_work(old @ledger.outcomes, @ledger.outcomes)
+
   for name in @groups {
     store.add_group(source, name) catch e { @ledger.record_failure(name, e.unquoted()) }
   }
@@ -178,9 +261,19 @@ fn Evening.copy_groups(edit self, source: io.Folder, store: Archive) {
 
 // Leaves out what came and went without being copied, as a lock file does.
 fn Evening.cases(self, store: Archive) -> List<Case> {
-  @ledger.outcomes
-    .map((name, outcome) => Case { name, outcome, kept: store.kept(name) })
-    .filter(case => not (case.outcome is :gone and case.kept is :nothing))
+  claim every case in result { @ledger.outcomes.get(case.name) == case.outcome }
+  claim every name, outcome in @ledger.outcomes {
+    (any case in result { case.name == name })
+      or (outcome is :gone and Archive.kept(_, name) returned :nothing)
+  }
+
+  var cases = List<Case>()
+  for name, outcome in @ledger.outcomes {
+    kept = store.kept(name)
+    if not (outcome is :gone and kept is :nothing) { cases.push(Case { name, outcome, kept }) }
+  }
+
+  cases
 }
 
 fn work(source: io.Folder, store: Archive) {
