@@ -57,6 +57,12 @@ pub fn run(
   pace: Pace,
   conclude: concurrent fn([Case]) -> u8,
 ) -> u8 {
+  claim before settle(from, _, _, _, present, _) {
+    from == source and any listing.of(tree, levels) returned found {
+      tree == source and levels == depth and identical(found, present)
+    }
+  }
+
   (present, archived) =
     tasks.uncanceled(forever, () => { (listing.of(source, depth), store.list(depth)) })
 

@@ -87,6 +87,9 @@ claim never uses FileControl.any_link_in except [transfer.copy_link]
 claim before io.Folder.make_folders(folder, _, _, _) { is_copy(folder) }
 claim never uses file_details.set_metadata except [transfer.copy_case, archive.Archive.add_group]
 
+// Signals are caught from before COPY is opened.
+claim before archive.open(_, _) inside sockets.until_signal { true }
+
 // Copies each case folder of SOURCE into COPY/cases once it has settled, and lists those that
 // didn't.
 data Options {
@@ -125,6 +128,17 @@ fn run(options: Options) -> u8 {
     pace.quiet == options.quiet and pace.patience == options.patience
   }
 
+  // The earlier report is gone before anything that may take long, and before any case is touched.
+  claim before archive.Archive.prepare(_) { archive.Archive.withdraw_report returned _ }
+  claim before evening.run(_, _, _, _, _) { archive.Archive.withdraw_report returned _ }
+
+  // The report is made from all of the evening's cases.
+  claim before conclude(_, cases, _, _) {
+    any evening.settle returned ending { ending.0 == cases }
+  }
+
+  claim if succeeds { conclude returned result }
+
   started = Clock.now()
   (source, store, local) = tasks.uncanceled(forever, () => {
     local = zone.local(system.time_zone())
@@ -137,13 +151,22 @@ fn run(options: Options) -> u8 {
   cores.without_blocking(() => store.prepare()) catch cores.Interrupted(_) {}
 
   pace = pacing.Pace { quiet: options.quiet, patience: options.patience }
-  evening.run(source, store, options.depth, pace, cases => {
-    publish(store, report.text(cases, started, local)) catch e { return complain(e.unquoted()) }
-    if report.is_complete(cases) { 0 } else { exit_left_behind }
-  })
+  evening.run(source, store, options.depth, pace, cases => conclude(store, cases, started, local))
+}
+
+fn conclude(store: archive.Archive, cases: [report.Case], started: Moment, local: zone.Zone) -> u8 {
+  claim last report.text(cases) returned text and publish(_, text) called
+  claim (result == 0)
+    == (publish returned _ and every case in cases { case.outcome is :copied | :unchanged | :gone })
+
+  publish(store, report.text(cases, started, local)) catch e { return complain(e.unquoted()) }
+  if report.is_complete(cases) { 0 } else { exit_left_behind }
 }
 
 fn publish(store: archive.Archive, text: Str) {
+  claim io.write_stdout(text.bytes) called
+  claim if succeeds { io.Folder.save(_, "report.txt", text.bytes) returned _ }
+
   // A full disk is when the list is most needed, so it's printed even if it can't be saved.
   store.save_report(text) catch e {
     io.write_stdout(text)

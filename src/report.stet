@@ -37,11 +37,17 @@ pub fn is_complete(cases: [Case]) -> Bool {
 // A line for each case that isn't up to date, with tabs between its columns.
 fn lines(cases: [Case], local: Zone) -> List<Text> {
   claim result.size == cases.count(case => case.outcome is not :copied | :unchanged)
+  claim every case in cases {
+    if line(case, local) is some(listed) { result.has(listed) }
+  }
 
   cases.filter_map(case => line(case, local))
 }
 
 fn line(case: Case, local: Zone) -> Text? {
+  claim (result is none) == (case.outcome is :copied | :unchanged)
+  claim if result is some(listed) { listed.contains(printf.replace_control_chars(case.name)) }
+
   why = try explanation(case.outcome)
   kept: Text = match case.kept {
     :nothing => "no copy"
@@ -64,12 +70,22 @@ pub fn placeholder(started: Moment, local: Zone) -> Text {
 }
 
 pub fn text(cases: [Case], started: Moment, local: Zone) -> Text {
+  claim every case in cases {
+    if line(case, local) is some(listed) { result.contains(listed) }
+  }
+
   copied = cases.count(case => case.outcome is :copied)
   unchanged = cases.count(case => case.outcome is :unchanged)
   behind = cases.count(case => is_behind(case.outcome))
   gone = cases.count(case => case.outcome is :gone)
   var report = heading(started, local)
   report += "{copied} copied, {unchanged} unchanged, {behind} left behind, {gone} gone\n"
-  for listed in lines(cases.sorted_by(case => case.name[..]), local) { report.add("{listed}\n") }
+  list = lines(cases.sorted_by(case => case.name[..]), local)
+  for at, listed in list {
+    invariant every done in list[..at] { report.contains(done) }
+
+    report.add("{listed}\n")
+  }
+
   report
 }
