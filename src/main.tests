@@ -435,3 +435,114 @@ test "a year that can't be read is listed, and the others are copied" with scena
     expect has_copy("2027/OS-1", "Tue")
   })
 }
+
+table Busy | folder: Str {
+  first    | "OS-1"
+  second   | "OS-2"
+  uncopied | "OS-3"
+}
+
+type Act = save | move
+
+table Pause | time: Duration {
+  brief     | 5s
+  near_rest | 25s
+  rest      | 35s
+  listing   | 65s
+}
+
+type Acts = List<(Busy, Act, Pause)> where it.size <= 8
+
+// What the typists have done to a case. `rested` has each text that it kept for 30s on end.
+data History {
+  text: Text = "Tue",
+  is_away: Bool = false,
+  kept_for: Duration = 1m,
+  rested: Set<Text>,
+}
+
+test "whatever the typists do, a copy is whole and rested, and is new or listed" (
+  acts: Acts,
+  is_stopped: Bool,
+) with scenarios {
+  set_time_limit(120s)
+  on_tuesday(["OS-1", "OS-2"], () => {
+    type_case("OS-3", "Tue")
+    wait(1m)
+    var histories = List.filled(3, History { rested: Set.of(["Tue"]) })
+
+    // This case keeps the run going until the others have all been worked on.
+    type_case("clock", "")
+    copying = start_command("court backup --patience 20m")
+    wait(1s)
+    for number, (case, act, pause) in acts {
+      edit history = histories[Int(case)]
+      name = case.folder
+      if act is :move or history.is_away {
+        (here, away): (Path, Path) = ("court/{name}", "./{name}")
+        if history.is_away { rename(away, here) } else { rename(here, away) }
+        history.is_away = not history.is_away
+      } else {
+        history.text = "draft {number}"
+        type_case(name, history.text)
+      }
+
+      history.kept_for = 0s
+      keep_typing(["clock"], pause.time)
+      for edit other in histories {
+        other.kept_for += pause.time
+        if other.kept_for >= 30s { other.rested.add(other.text) }
+      }
+    }
+
+    if is_stopped {
+      copying.signal(:term)
+    } else {
+      for edit history in histories { history.rested.add(history.text) }
+    }
+
+    expect copying.wait_for_exit(2m) == if is_stopped { 1 } else { 0 }
+    for case in Busy.all {
+      history = histories[Int(case)]
+      name = case.folder
+      copied = read_file("backup/cases/{name}/index")
+      expect read_file("backup/cases/{name}/orders/1") == copied
+      if copied is some(text) and text != "Mon" {
+        expect history.rested.has(text)
+      } else if history.is_away {
+        expect (copied is none) == (case is :uncopied)
+        expect copied is none or copying.stdout().contains("\t{name}\t")
+      } else {
+        expect is_stopped and copying.stdout().contains("unfinished\t{name}\t")
+      }
+
+      if not history.is_away { expect read_file("court/{name}/index") == history.text }
+    }
+  })
+}
+
+test "a case that has become a link keeps its copy, and is listed" with scenarios {
+  on_tuesday(["OS-1"], () => {
+    rename("court/OS-1", "OS-1")
+    main_host().run_function(() => file_details.make_symlink("../OS-1", "court/OS-1") catch e {
+      panic("{e}")
+    })
+
+    ended = run_command(command)
+    expect ended.exit_code == 1 and ended.stdout.contains("failed\tOS-1\tit's no longer a folder")
+    expect has_copy("OS-1", "Mon")
+  })
+}
+
+test "a case that was left behind isn't called unchanged the next evening" with scenarios {
+  on_tuesday(["OS-1"], () => {
+    write_file("court/OS-1/scan", "x".repeat(20_000))
+    main_host().edit_disk(disk => disk.free_bytes = 10_000)
+    for _ in 0..2 {
+      expect run_command(command).stdout.contains("0 unchanged, 1 left behind")
+    }
+
+    main_host().edit_disk(disk => disk.free_bytes = 1_000_000)
+    expect run_command(command).stdout.contains("1 copied") and has_copy("OS-1", "Tue")
+  })
+}

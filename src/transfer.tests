@@ -54,6 +54,16 @@ test "modes, owners and times are kept" {
     == (0o750, 1001, 50, typed_at)
 }
 
+test "a user who isn't root owns the copy, which has no set-ID bit" {
+  court = io.Folder.open_to_edit("court")
+  file_details.set_metadata(court, "OS-1/orders/1", 0o6755, user: 1001, group: 50)
+  Process.own_user = 1002
+  Fs.user = 1002
+  copy_now()
+  copied = metadata("backup/new/orders/1")
+  expect (copied.mode, copied.user) == (0o755, 1002)
+}
+
 test mode_of_copy {
   :file, 0o4755, true    => 0o4755
   :file, 0o6755, false   => 0o755
