@@ -156,6 +156,7 @@ fn Evening.new(
 fn Evening.conduct(edit self, source: io.Folder, depth: Depth) {
   // It waits only once every case that can go to a worker has gone, and only until the next is due.
   claim never uses Timer.sleep
+  claim never uses tasks.Tasks.sleep except [wait_for_reply]
   claim before wait_for_reply(time) {
     last Evening.hand_out_due_cases returned _
       and last Evening.time_to_spare returned time
@@ -283,7 +284,10 @@ fn Evening.cases(self, store: Archive) -> List<Case> {
 }
 
 fn work(source: io.Folder, store: Archive) {
-  claim never uses Timer.sleep  // A case rests in the agenda, and not with a worker.
+  // A case rests in the agenda, and not with a worker.
+  claim never uses Timer.sleep
+  claim never uses tasks.Tasks.sleep except [wait_for_job]
+
   claim before attend(from, _, appointment) {
     from == source and last wait_for_job returned some(appointment)
   }

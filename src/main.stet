@@ -85,6 +85,7 @@ claim never uses FileControl.any_link_in except [transfer.copy_link]
 
 // Only folders are made there, and only those above the cases have their modes and owners set.
 claim before io.Folder.make_folders(folder, _, _, _) { is_copy(folder) }
+claim before file_details.set_metadata<io.Folder>(folder, _) { is_copy(folder) }
 claim never uses file_details.set_metadata except [transfer.copy_case, archive.Archive.add_group]
 
 // Signals are caught from before COPY is opened.

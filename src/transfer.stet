@@ -72,6 +72,8 @@ fn mode_of_copy(kind: survey.Kind, mode: Int, keeps_owner: Bool) -> Int? {
 }
 
 fn copy_link(source: io.Folder, from: Str, target: io.Folder, to: Str) {
+  claim before io.Folder.with_parent(folder, path, _) { folder == target and path == to }
+
   leads_to = file_details.link_target_in(source, from)
   target.with_parent(to, (parent, name) => {
     made = FileControl.any_link_in(leads_to, parent.handle, system.raw_name_bytes(name))
