@@ -76,6 +76,12 @@ claim before io.Folder.save(folder, path, _, _, _) {
       or path.starts_with(".evening-copy/receipts/"))
 }
 
+claim never uses io.Folder.save except [
+  archive.Archive.save_report,
+  archive.Archive.keep_to_depth,
+  archive.Archive.write_receipt,
+]
+
 claim before io.Folder.remove(folder, path, _) { is_copy(folder) and path == "report.txt" }
 claim before io.Folder.remove_tree(folder, path, _) { is_staged(folder, path) }
 claim before io.Folder.create_new(folder, path, _, _, _) { is_staged(folder, path) }
