@@ -247,6 +247,10 @@ pub fn Archive.save_report(self, text: Str) { @folder.save(report_file, text, mo
 
 // Takes the earlier run's report away, even if the disk has no room for the placeholder.
 pub fn Archive.withdraw_report(self, placeholder: Str) {
+  claim if succeeds {
+    io.Folder.save(@folder, "report.txt", placeholder.bytes) returned _
+  }
+
   @save_report(placeholder) catch _ {
     @folder.remove(report_file)
 

@@ -89,9 +89,10 @@ claim before transfer.copy_case(_, _, _, folder, path) { is_staged(folder, path)
 claim before transfer.copy_link(_, _, folder, path) { is_staged(folder, path) }
 claim never uses FileControl.any_link_in except [transfer.copy_link]
 
-// Only folders are made there, and only those above the cases have their modes and owners set.
+// Otherwise only folders are made there, and only `add_group` sets a mode or an owner.
 claim before io.Folder.make_folders(folder, _, _, _) { is_copy(folder) }
 claim before file_details.set_metadata<io.Folder>(folder, _) { is_copy(folder) }
+claim before file_details.set_metadata(_, path) { path != "" }  // So never of an open file.
 claim never uses file_details.set_metadata except [transfer.copy_case, archive.Archive.add_group]
 
 // Signals are caught from before COPY is opened.
@@ -172,7 +173,9 @@ fn conclude(store: archive.Archive, cases: [report.Case], started: Moment, local
 
 fn publish(store: archive.Archive, text: Str) {
   claim io.write_stdout(text.bytes) called
-  claim if succeeds { io.Folder.save(_, "report.txt", text.bytes) returned _ }
+  claim if succeeds {
+    io.Folder.save(_, "report.txt", text.bytes) returned _ and io.write_stdout never failed
+  }
 
   // A full disk is when the list is most needed, so it's printed even if it can't be saved.
   store.save_report(text) catch e {
