@@ -33,13 +33,36 @@ SIGTERM or Ctrl-C ends the run with its report, so this sets a hard limit:
 The backup disk has to support that exchange, as ext4, XFS and Btrfs do. One that doesn't, such as NFS, is refused at the start. Checks don't read contents, so they're only as good as the source's timestamps: run it on the file server, since a network mount may cache them.
 
 ## What's proved
-- A case is put in place only after it was copied from one check's list, and a second check, begun after that copy, gave the same list.
-- A try that finds a case unsettled never puts a new copy in place. Cases are built and thrown away only in the staging folder.
-- A case isn't judged to have rested until it's been seen unchanged for 2 seconds, whatever its timestamps say.
-- The pauses chosen for one case add up to no more than `--patience`, and the choice to give up comes only when that's spent.
-- The agenda of waiting cases always gives out the one that's been due longest, and loses none.
+**Accepting a case**
+- A case is copied only once it has been seen unchanged for 2 seconds, whatever its timestamps say, and that time and the age of its newest change add up to `--quiet`. Linux has then been asked about each of its files, and hasn't said that one is open for writing.
+- It's put in place only after it was copied from one check's list, and a second check, begun after that copy, gave the same list. A try that finds it unsettled never puts a new copy in place.
+- It gets a receipt only once it's in place, for the state that was copied. It's called unchanged only if its receipt matches both the case and its copy, as they've just been found.
 
-The limits in package.stet are checked at run time: the program can only read the typists' tree, and only write in the backup folder.
+These stop at the check. That a check, and its hash, change at every kind of save is only tested, and so is that a copy has the right contents. They say what may happen, so it's also the tests that show that a quiet case does arrive, and that an unchanged one is skipped.
 
-## What's only tested
-That a check notices every kind of save, that a copy has the right contents, that a kill, a power cut or a full disk leaves each case whole, that busy or hung cases leave workers free for the quiet ones, and that every case left behind reaches the report. The tests in src/ do that on a simulated machine, and the scripts in test/ use real files and real writers.
+**What's changed on disk**
+- Nothing is changed but through the folder that was opened as COPY.
+- Files are written and removed only in the staging folder, apart from the report, the receipts and the record of the depth.
+- A case reaches COPY/cases only by one rename or exchange from the staging folder, after its files and folders have been synced. Otherwise the program only makes folders there, and sets modes, owners or times.
+
+It's only tested that it sets those just for the folders above the cases, and that each case is whole after a kill, a power cut or a full disk.
+
+**Busy cases**
+- A case takes up one worker at most. The worker makes one try, never sleeps, and is free again once its reply is heard.
+- The run waits only when no case is due or all four workers have a case, and with a worker free it asks to wait no longer than until the next is due. The case that's been due longest goes first, and none is lost.
+- Each repeated try uses up some of a case's `--patience`. Its pauses add up to no more than that, and it's postponed only when that's spent. A case that was found gone and comes back starts afresh.
+
+No proof says how long a try or a listing takes. Four huge or hung cases at once do hold up the rest, and so does a hung folder above the cases. That the queues between the agenda and the workers deliver on time is only tested.
+
+**The list**
+- Every case that a listing brought in is counted as copied, unchanged or gone only on a worker's word, and a worker says so only if its try found that. Each of the others has a line with its name in the report, and so has each that's gone but has a copy.
+- Once the report is made, the exit code chosen is 0 only if no case is left behind and the report was saved and printed.
+- Signals are caught from before COPY is opened, and the earlier report is withdrawn before any case is touched.
+
+It's only tested that a listing finds every case, that the tree is listed again at the end, that the queues pass a worker's word on unchanged, that the report's counts and dates are right, and that a signal at any point ends the run with its report.
+
+## What's checked at run time
+The limits in package.stet: the program can only read the typists' tree, and only write in the backup folder. Also that SOURCE and COPY aren't inside one another, and that a reply is about a case that was handed out.
+
+## The tests
+Those in src/ run the program on a simulated machine, with a save, a signal or a fault at each file operation, and with generated evenings of saves and moves. The scripts in test/ use real files, writers and signals. Power cuts, full or hung disks and a user who isn't root are only simulated.
