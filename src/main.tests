@@ -546,3 +546,23 @@ test "a case that was left behind isn't called unchanged the next evening" with 
     expect run_command(command).stdout.contains("1 copied") and has_copy("OS-1", "Tue")
   })
 }
+
+test "a year that takes a loose file's place isn't copied as one case" with scenarios {
+  scenarios.run(main, autostart: false, () => {
+    for name in ["2026/OS-1", "2026/OS-2"] { type_case(name, "Mon") }
+    expect run_command("{command} --depth 2").exit_code == 0
+    rename("court/2026", "2026")
+    write_file("court/2026", "moved")
+    copying = start_command("{command} --depth 2")
+    wait(1s)
+    remove_file("court/2026")
+    type_case("2026/OS-1", "Tue")
+
+    expect copying.wait_for_exit(2m) == 0
+    expect has_copy("2026/OS-1", "Tue") and has_copy("2026/OS-2", "Mon")
+    expect copying.stdout().lines()[1..] == [
+      "1 copied, 0 unchanged, 0 left behind, 1 gone",
+      "gone\t2026/OS-2\tit's no longer in the typists' tree\tcopy made 2027-03-01 09:00 UTC",
+    ]
+  })
+}
