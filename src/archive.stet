@@ -35,7 +35,7 @@ pub table Refusal | message: Str {
 }
 
 // An open archive, which no other run can use until this is dropped.
-pub type Archive { folder: io.Folder, lock: io.Lock }
+pub type Archive { folder: io.Folder, lock: io.Lock, pub readonly depth: Depth }
 
 // Opens an archive, or makes one. It has to be prepared before a case is staged.
 pub fn open(path: Path, depth: Depth) -> Archive {
@@ -52,8 +52,8 @@ pub fn open(path: Path, depth: Depth) -> Archive {
   folder.make_folders(receipts, mode: 0o700)
   folder.make_folders(cases, mode: 0o700)
 
-  archive = Archive { folder, lock }
-  archive.keep_to_depth(depth)
+  archive = Archive { folder, lock, depth }
+  archive.keep_to_depth()
   archive
 }
 
@@ -64,9 +64,9 @@ pub fn Archive.prepare(self) {
 }
 
 // At a smaller depth a folder of cases would be replaced as one, with the old cases that it keeps.
-fn Archive.keep_to_depth(self, depth: Depth) {
-  if not @folder.exists(depth_file) { @folder.save(depth_file, "{depth}\n") }
-  if @folder.read_text(depth_file).trim() != "{depth}" { fail Refusal.other_depth }
+fn Archive.keep_to_depth(self) {
+  if not @folder.exists(depth_file) { @folder.save(depth_file, "{@depth}\n") }
+  if @folder.read_text(depth_file).trim() != "{@depth}" { fail Refusal.other_depth }
 }
 
 fn Archive.clear_staging(self) {
@@ -126,6 +126,14 @@ pub fn Archive.install(self, name: Str) {
   claim before io.Folder.swap(_, from, to, durable) { may_move(name, from, to) and durable }
   claim before io.Folder.rename_new(_, from, to, durable, _) {
     may_move(name, from, to) and durable
+  }
+
+  // A folder's copy gives way only to another folder.
+  claim before io.Folder.swap(_, from, to, _) {
+    last io.Folder.stat(_, to) returned some(previous)
+      and (previous.kind is not :folder or any io.Folder.stat(_, path) returned some(next) {
+        path == from and next.kind is :folder
+      })
   }
 
   claim io.Folder.swap.calls.size + io.Folder.rename_new.calls.size <= 1

@@ -26,6 +26,11 @@ pub fn visit(source: io.Folder, store: Archive, name: Str, edit activity: Activi
       and last find_open_file(source, name, listed) returned none
   }
 
+  // A folder of cases is never copied as one, which would erase the old cases that it keeps.
+  claim before Archive.stage(_, _, _, listed) {
+    listed.entries.first()?.kind != :folder or name.count("/") + 1 >= store.depth
+  }
+
   // Its rest is judged only from what checks of it have found.
   claim before Activity.see(_, seen) {
     last survey.of(source, name) returned some(found) and last sighting(found) returned seen
