@@ -249,7 +249,7 @@ pub fn Archive.kept(self, name: Str) -> Kept {
   }
 }
 
-pub fn Archive.list(self, depth: Depth) -> Listing { listing.of(@folder.subfolder(cases), depth) }
+pub fn Archive.list(self) -> Listing { listing.of(@folder.subfolder(cases), @depth) }
 
 pub fn Archive.save_report(self, text: Str) { @folder.save(report_file, text, mode: 0o600) }
 

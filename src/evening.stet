@@ -64,7 +64,7 @@ pub fn run(
   }
 
   (present, archived) =
-    tasks.uncanceled(forever, () => { (listing.of(source, depth), store.list(depth)) })
+    tasks.uncanceled(forever, () => { (listing.of(source, depth), store.list()) })
 
   with Jobs = queue.Queue<Appointment>.new(workers), Replies = queue.Queue<Reply>.new(workers) {
     (_, exit_code) = tasks.all(
@@ -94,7 +94,8 @@ fn settle(
   present: Listing,
   archived: Listing,
 ) -> (List<Case>, Bool) {
-  // Whatever a listing found is returned, unless a worker found it gone and there's no copy of it.
+  // Whatever a listing found is returned, unless a worker found it gone, and it has no copy or has
+  // become a group.
   claim Ledger.admit(_, present) called
   claim every name: Text { not was_found(name) or is_accounted_for(result.0, name) }
 
@@ -115,6 +116,10 @@ spec fn was_found(name: Text) -> Bool {
   any Ledger.admit(_, found, _) returned _ { found.cases.has(name) or found.unreadable.has(name) }
 }
 
+spec fn was_group(name: Text) -> Bool {
+  any Ledger.admit(_, found, _) returned _ { found.groups.has(name) }
+}
+
 spec fn is_attested(name: Text, outcome: Outcome) -> Bool {
   outcome is :unfinished | :failed(_)
     or any Ledger.hear(_, reply) returned _ {
@@ -124,7 +129,7 @@ spec fn is_attested(name: Text, outcome: Outcome) -> Bool {
 
 spec fn is_accounted_for(cases: [Case], name: Text) -> Bool {
   (any case in cases { case.name == name })
-    or (is_attested(name, :gone) and Archive.kept(_, name) returned :nothing)
+    or (is_attested(name, :gone) and (Archive.kept(_, name) returned :nothing or was_group(name)))
 }
 
 // Between these two states, the ledger has lost nothing, has gained all that was admitted, and has
@@ -135,6 +140,10 @@ spec fn is_kept_up(was: Ledger, now: Ledger) -> Bool {
     and every name, outcome in now.outcomes {
       was.outcomes.get(name) == outcome or is_attested(name, outcome)
     }
+}
+
+spec fn are_from_listings(was: [Text], now: [Text]) -> Bool {
+  every group in now { was.has(group) or was_group(group) }
 }
 
 fn Evening.new(
@@ -165,9 +174,11 @@ fn Evening.conduct(edit self, source: io.Folder, depth: Depth) {
   }
 
   claim is_kept_up(old @ledger, @ledger)
+  claim are_from_listings(old @groups, @groups)
 
   while not @ledger.is_idle() and not tasks.is_canceled() {
     invariant is_kept_up(old @ledger, @ledger)
+    invariant are_from_listings(old @groups, @groups)
 
     @hand_out_due_cases()
     if wait_for_reply(@time_to_spare()) is some(reply) { @ledger.hear(reply) }
@@ -197,6 +208,7 @@ fn Evening.take_last_look(edit self, source: io.Folder, depth: Depth) {
 // Fails only if it's interrupted, which it can be even if the tree's disk has hung.
 fn Evening.look_for_arrivals(edit self, source: io.Folder, depth: Depth) {
   claim is_kept_up(old @ledger, @ledger)
+  claim are_from_listings(old @groups, @groups)
   claim if succeeds {
     (last list_again(source, depth) returned found and Ledger.admit(_, found) called)
       or @ledger.outcomes.get(".") is some(:failed(_))
@@ -266,18 +278,20 @@ fn Evening.copy_groups(edit self, source: io.Folder, store: Archive) {
   }
 }
 
-// Leaves out what came and went without being copied, as a lock file does.
+// Leaves out what came and went without being copied, as a lock file does, and a loose file
+// that has become a group.
 fn Evening.cases(self, store: Archive) -> List<Case> {
   claim every case in result { @ledger.outcomes.get(case.name) == case.outcome }
   claim every name, outcome in @ledger.outcomes {
     (any case in result { case.name == name })
-      or (outcome is :gone and Archive.kept(_, name) returned :nothing)
+      or (outcome is :gone and (Archive.kept(_, name) returned :nothing or @groups.has(name)))
   }
 
   var cases = List<Case>()
   for name, outcome in @ledger.outcomes {
     kept = store.kept(name)
-    if not (outcome is :gone and kept is :nothing) { cases.push(Case { name, outcome, kept }) }
+    if outcome is :gone and (kept is :nothing or @groups.has(name)) { continue }
+    cases.push(Case { name, outcome, kept })
   }
 
   cases
@@ -313,7 +327,7 @@ fn attend(source: io.Folder, store: Archive, appointment: Appointment) -> Reply 
   claim match result {
     :decided(_, :copied) => visit.visit returned :copied
     :decided(_, :unchanged) => visit.visit returned :unchanged
-    :decided(_, :gone) => visit.visit returned :absent
+    :decided(_, :gone) => visit.visit returned :absent or visit.visit returned :group
     :decided(_, :postponed(unrest)) => visit.visit returned :unsettled(unrest, :give_up)
     :decided(_, :failed(_)) => visit.visit failed _
     :decided(_, :unfinished) => false
@@ -336,6 +350,7 @@ fn attend(source: io.Folder, store: Archive, appointment: Appointment) -> Reply 
     :copied => :decided(name, :copied)
     :unchanged => :decided(name, :unchanged)
     :absent => :decided(name, :gone)
+    :group => :decided(name, :gone)  // The next listing finds the cases in it.
     :unsettled(unrest, :give_up) => :decided(name, :postponed(unrest))
     :unsettled(_, :after(pause)) =>
       :again(Appointment { due: Clock.monotonic() + pause, name, activity })

@@ -81,6 +81,8 @@ pub fn may_be_there(tree: io.Folder, name: Str) -> Bool {
 
 pub fn Survey.is_absent(self) -> Bool { @entries.is_empty() }
 
+pub fn Survey.is_folder(self) -> Bool { @entries.first()?.kind == :folder }
+
 // When the case last changed, by the clock of the machine that stores it.
 pub fn Survey.last_change(self) -> Moment? { @entries.map(entry => entry.changed.moment()).max() }
 

@@ -7,7 +7,8 @@ import ./survey { Survey }
 // Why a case can't be accepted yet.
 pub type Unrest = changing | open_for_writing(path: Text)
 
-pub type Finding = copied | unchanged | absent | unsettled(Unrest, Retry)
+// A `group` is a folder above the cases, which wasn't a folder when it was listed.
+pub type Finding = copied | unchanged | absent | group | unsettled(Unrest, Retry)
 
 pub fn visit(source: io.Folder, store: Archive, name: Str, edit activity: Activity) -> Finding {
   // What's copied is what the check before the copy found.
@@ -76,12 +77,20 @@ pub fn visit(source: io.Folder, store: Archive, name: Str, edit activity: Activi
       and (old activity).has_rested(seen)
   }
 
+  // Nothing that's a case is passed over as a group.
+  claim if succeeds and result is :group {
+    name.count("/") + 1 < store.depth
+      and last survey.of(source, name) returned some(found)
+      and found.entries.first()?.kind == :folder
+  }
+
   // Each try that has to be repeated uses up some of the case's patience.
   claim if succeeds and result is :unsettled(_, retry) {
     pacing.is_charged(retry, old activity, activity)
   }
 
   first = survey.of(source, name) else return :unsettled(:changing, activity.found_in_use())
+  if first.is_folder() and name.count("/") + 1 < store.depth { return :group }
   seen = sighting(first)
   if store.is_current(name, seen.state) { return :unchanged }
   if activity.see(seen) is some(retry) { return :unsettled(:changing, retry) }
