@@ -566,3 +566,22 @@ test "a year that takes a loose file's place isn't copied as one case" with scen
     ]
   })
 }
+
+test "a year that's renamed at any point is copied under one name or the other" with scenarios {
+  set_time_limit(120s)
+  scenarios.run(main, autostart: false, () => {
+    type_case("2026/OS-1", "Tue")
+    wait(1m)
+    operation = each(1..=350)
+    (ended, renamed) = sim.pause_at_file_operation(
+      operation,
+      1m,
+      () => run_command("{command} --depth 2"),
+      _ => rename("court/2026", "court/2027"),
+    )
+
+    if operation == 350 { expect renamed is none }  // So no operation was left out.
+    expect has_copy("2026/OS-1", "Tue") or has_copy("2027/OS-1", "Tue")
+    expect ended.exit_code == 0
+  })
+}
