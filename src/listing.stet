@@ -32,6 +32,9 @@ pub fn of(tree: io.Folder, depth: Int) -> Listing {
 
 // Adds something that's above the cases' depth, and returns the paths of what it holds.
 fn Listing.enter(edit self, tree: io.Folder, name: Str) -> List<Text> {
+  // No name is passed over, whatever has become of it.
+  claim if succeeds { @cases.has(name) or @groups.has(name) }
+
   found = tree.stat(name) else return []
   if found.kind is not :folder {
     @cases.push(name)
