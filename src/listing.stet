@@ -1,5 +1,6 @@
 // Finds the cases in a tree.
 import io
+import ./survey
 
 pub data Listing {
   // Everything at the cases' depth, and each loose file or link above it.
@@ -35,13 +36,15 @@ fn Listing.enter(edit self, tree: io.Folder, name: Str) -> List<Text> {
   // No name is passed over, whatever has become of it.
   claim if succeeds { @cases.has(name) or @groups.has(name) }
 
-  found = tree.stat(name) else return []
-  if found.kind is not :folder {
+  children = tree.list_names(name) catch e {
+    if not survey.is_dead_end(e) { fail e }
+
+    // It's a loose file or link, or it has just moved away. That's visited too, so that another
+    // listing follows and finds where it went.
     @cases.push(name)
     return []
   }
 
-  children = tree.list_names(name)
   @groups.push(name)
   children.map(child => "{name}/{child}")
 }

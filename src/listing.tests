@@ -29,6 +29,11 @@ test "a link to a folder isn't entered" {
   expect listed(2).cases.filter(name => name.starts_with("current")) == ["current"]
 }
 
+test "a pipe beside the years isn't taken for an unreadable one" {
+  file_details.make_pipe("court/pipe", 0o600)
+  expect listed(2).cases.has("pipe") and listed(2).unreadable.is_empty()
+}
+
 test "a year that can't be read doesn't hide the others" {
   file_details.chmod("court/2026", 0)
   expect listed(2).cases == ["cause-list", "2027/OS-1"]

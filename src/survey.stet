@@ -40,6 +40,10 @@ table kind_of(kind: system.FileKind) -> Kind? {
   else    => none
 }
 
+// Whether a path led to nothing, or to a file or a link in place of a folder. A typist can cause
+// that at any moment by moving something, so it's no fault of the disk's.
+pub fn is_dead_end(e: io.Error) -> Bool { e.reason is :missing | :not_folder | :link }
+
 // Surveys the case `name`. Returns none if something in it moved away during the survey.
 pub fn of(tree: io.Folder, name: Str) -> Survey? {
   var entries = List<Entry>(), pending: List<Text> = [""]
@@ -65,7 +69,8 @@ pub fn of(tree: io.Folder, name: Str) -> Survey? {
       if kind is :folder {
         for child in tree.list_names(path).reversed() { pending.push("{suffix}/{child}") }
       }
-    } catch io.Error { reason: :missing | :not_folder | :link, .. } {
+    } catch e {
+      if not is_dead_end(e) { fail e }
       if not entries.is_empty() { return none }
     }
   }

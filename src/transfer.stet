@@ -48,8 +48,14 @@ pub fn copy_case(source: io.Folder, name: Str, listed: Survey, target: io.Folder
 }
 
 // Makes `to` a folder with the permissions of the folder `name`, and copies none of its contents.
+// Does nothing if that folder has moved away.
 pub fn copy_folder_alone(source: io.Folder, name: Str, target: io.Folder, to: Str) {
-  original = file_details.metadata_of(source.subfolder(name))
+  folder = source.subfolder(name) catch e {
+    if survey.is_dead_end(e) { return }
+    fail e
+  }
+
+  original = file_details.metadata_of(folder)
   keeps_owner = Process.user() == root_user
   target.make_folders(to, mode: 0o700)
   file_details.set_metadata(
