@@ -585,3 +585,25 @@ test "a year that's renamed at any point is copied under one name or the other" 
     expect ended.exit_code == 0
   })
 }
+
+fn move_and_link(from: Path) {
+  rename(from, "moved")
+  main_host()
+    .run_function(() => file_details.make_symlink("/here/moved", from) catch e { panic("{e}") })
+}
+
+test "a case that's rearranged at any point is tried again, and doesn't fail" with scenarios {
+  set_time_limit(120s)
+  on_tuesday(["OS-1"], () => {
+    operation = each(1..=300)
+    (ended, rearranged) = sim.pause_at_file_operation(
+      operation,
+      1m,
+      () => run_command(command),
+      _ => move_and_link("court/OS-1/orders"),
+    )
+
+    if operation == 300 { expect rearranged is none }  // So no operation was left out.
+    expect ended.stdout.lines()[1..] == ["1 copied, 0 unchanged, 0 left behind, 0 gone"]
+  })
+}
