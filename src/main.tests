@@ -586,21 +586,31 @@ test "a year that's renamed at any point is copied under one name or the other" 
   })
 }
 
-fn move_and_link(from: Path) {
-  rename(from, "moved")
-  main_host()
-    .run_function(() => file_details.make_symlink("/here/moved", from) catch e { panic("{e}") })
+type Replacement = nothing | file | folder | link | pipe
+
+fn move_away(path: Path, replacement: Replacement) {
+  io.rename(path, "moved")
+  match replacement {
+    :nothing => {}
+    :file => io.save(path, "Wed")
+    :folder => io.make_folders(path)
+    :link => file_details.make_symlink("../../moved", path)
+    :pipe => file_details.make_pipe(path, 0o600)
+  }
 }
 
 test "a case that's rearranged at any point is tried again, and doesn't fail" with scenarios {
   set_time_limit(120s)
   on_tuesday(["OS-1"], () => {
+    part = each("orders", "index")
+    replacement = each(Replacement.all)
     operation = each(1..=300)
     (ended, rearranged) = sim.pause_at_file_operation(
       operation,
       1m,
       () => run_command(command),
-      _ => move_and_link("court/OS-1/orders"),
+      _ => main_host()
+        .run_function(() => move_away("court/OS-1/{part}", replacement) catch e { panic("{e}") }),
     )
 
     if operation == 300 { expect rearranged is none }  // So no operation was left out.
