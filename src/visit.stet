@@ -95,7 +95,12 @@ pub fn visit(source: io.Folder, store: Archive, name: Str, edit activity: Activi
   if store.is_current(name, seen.state) { return :unchanged }
   if activity.see(seen) is some(retry) { return :unsettled(:changing, retry) }
   if first.is_absent() { return :absent }
-  if find_open_file(source, name, first) is some(path) {
+  open_file = find_open_file(source, name, first) catch e {
+    if survey.of(source, name) == first { fail e }
+    return :unsettled(:changing, activity.found_in_use())
+  }
+
+  if open_file is some(path) {
     return :unsettled(:open_for_writing(path), activity.found_in_use())
   }
 
