@@ -617,3 +617,14 @@ test "a case that's rearranged at any point is tried again, and doesn't fail" wi
     expect ended.stdout.lines()[1..] == ["1 copied, 0 unchanged, 0 left behind, 0 gone"]
   })
 }
+
+test "a leftover that can't be removed doesn't stop the evening's copy" with scenarios {
+  on_tuesday(["OS-1"], () => {
+    write_file("{leftover}/orders/1", "Sun")
+    write_file("{leftover}-too/index", "Sun")
+    main_host().edit_disk(disk => disk.denied = ["{leftover}/orders"])
+    ended = run_command(command)
+    expect ended.exit_code == 0 and has_copy("OS-1", "Tue")
+    expect ended.stderr.contains(leftover) and read_file("{leftover}-too/index") is none
+  })
+}
