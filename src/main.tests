@@ -1,5 +1,7 @@
 // These tests run the real main on a simulated machine.
+import codec
 import file_details
+import sha256
 import sim
 import tasks
 import server/scenarios {
@@ -626,5 +628,29 @@ test "a leftover that can't be removed doesn't stop the evening's copy" with sce
     ended = run_command(command)
     expect ended.exit_code == 0 and has_copy("OS-1", "Tue")
     expect ended.stderr.contains(leftover) and read_file("{leftover}-too/index") is none
+  })
+}
+
+// What the archive holds of OS-1 after a run that broke off.
+fn parts_of_first_case() -> List<Text> {
+  key = codec.hex(sha256.sha256("OS-1"))
+  [".evening-copy/staging/{key}", "cases/OS-1"].flat_map(
+    top => ["", "/index", "/orders", "/orders/1"].map(part => "backup/{top}{part}")
+  ) + ["backup/.evening-copy/receipts/{key}"]
+}
+
+test "lasting damage to any part of one case's archive costs no other case" with scenarios {
+  on_tuesday(["OS-1", "OS-2"], () => {
+    parts = parts_of_first_case()
+    for file in ["index", "orders/1"] { write_file("{parts[0]}/{file}", "Sun") }
+    damaged = each(parts)
+    main_host().edit_disk(disk => disk.denied = [damaged])
+    ended = run_command(command)
+    expect has_copy("OS-2", "Tue")
+
+    main_host().edit_disk(disk => disk.denied = [])
+    is_listed = ended.stdout.contains("failed\tOS-1\t")
+    expect ended.exit_code == if is_listed { 1 } else { 0 }
+    expect has_copy("OS-1", "Tue") or (has_copy("OS-1", "Mon") and is_listed)
   })
 }
