@@ -12,6 +12,7 @@ import file_details
 import io
 import sha256
 import system { FileTime }
+import tasks
 import ./listing { Listing }
 import ./survey { Fingerprint, Survey }
 import ./transfer
@@ -77,7 +78,13 @@ fn Archive.clear_staging(self) {
   // A run that was killed may not have synced its last swap. If the old copy were emptied first, a
   // power cut could put it back in place.
   if not leftovers.is_empty() { @folder.sync_tree() }
-  for name in leftovers { @folder.remove_tree("{staging}/{name}", durable: false) }
+  for name in leftovers {
+    // One that stays is in the way of its own case alone.
+    @folder.remove_tree("{staging}/{name}", durable: false) catch e {
+      if tasks.is_canceled() { fail e }
+      Log.line("evening-copy: can't remove {system.unquoted_line(e.unquoted())}")
+    }
+  }
 }
 
 // Refuses an unfit disk on the first evening, instead of when a case first has to be replaced.

@@ -328,7 +328,7 @@ test "a run that's told to stop while it clears up lists every case" with scenar
       "unfinished\tOS-1\tthe run ended first\tcopy made 2027-03-01 09:00 UTC",
       "unfinished\tOS-2\tthe run ended first\tcopy made 2027-03-01 09:00 UTC",
     ]
-    expect read_file("backup/report.txt") == copying.stdout()
+    expect read_file("backup/report.txt") == copying.stdout() and copying.stderr() == ""
     set_disk_fault(:ok)
     expect run_command(command).exit_code == 0
     expect has_copy("OS-1", "Tue") and read_file("{leftover}/scan") is none
