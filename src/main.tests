@@ -654,3 +654,23 @@ test "lasting damage to any part of one case's archive costs no other case" with
     expect has_copy("OS-1", "Tue") or (has_copy("OS-1", "Mon") and is_listed)
   })
 }
+
+test "a receipt that can't be read doesn't keep its case at Monday's state" with scenarios {
+  on_tuesday(["OS-1"], () => {
+    receipts = parts_of_first_case().filter(part => part.contains("/receipts/"))
+    main_host().edit_disk(disk => disk.denied = receipts)
+    _ = run_command(command)
+    expect has_copy("OS-1", "Tue")
+  })
+}
+
+test "a copy that can't be read is replaced, though its case is unchanged" with scenarios {
+  on_tuesday(["OS-1"], () => {
+    expect run_command(command).exit_code == 0
+    write_file("backup/cases/OS-1/orders/1", "???")
+    main_host().edit_disk(disk => disk.denied = ["backup/cases/OS-1/orders"])
+    _ = run_command(command)
+    main_host().edit_disk(disk => disk.denied = [])
+    expect has_copy("OS-1", "Tue")
+  })
+}
