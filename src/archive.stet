@@ -235,6 +235,8 @@ pub fn Archive.write_receipt(self, name: Str, original: Fingerprint) {
 
 // Whether the case was copied in just this state, and nobody has touched the copy since.
 pub fn Archive.is_current(self, name: Str, original: Fingerprint) -> Bool {
+  // No damage to the receipt or the copy gets in the way of a new copy.
+  claim succeeds
   claim if succeeds {
     result
       == (last Archive.receipt(_, name) returned some(saved) and vouches(saved, name, original))
