@@ -237,13 +237,15 @@ pub fn Archive.write_receipt(self, name: Str, original: Fingerprint) {
 pub fn Archive.is_current(self, name: Str, original: Fingerprint) -> Bool {
   // No damage to the receipt or the copy gets in the way of a new copy.
   claim succeeds
-  claim if succeeds {
-    result
-      == (last Archive.receipt(_, name) returned some(saved) and vouches(saved, name, original))
-  }
+  claim result
+    == (last Archive.receipt(_, name) returned some(saved) and vouches(saved, name, original))
 
-  receipt = @receipt(name) else return false
-  receipt.original == original and receipt.duplicate == @survey(place_of(name)).fingerprint()
+  {
+    receipt = @receipt(name) else return false
+    receipt.original == original and receipt.duplicate == @survey(place_of(name)).fingerprint()
+  } catch io.Error(_) {
+    false
+  }
 }
 
 // What the archive has of a case.
