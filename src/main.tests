@@ -674,3 +674,29 @@ test "a copy that can't be read is replaced, though its case is unchanged" with 
     expect has_copy("OS-1", "Tue")
   })
 }
+
+test "a case that fills the disk for a while doesn't cost another its copy" with scenarios {
+  set_time_limit(120s)
+  on_tuesday(["OS-1", "OS-2"], () => {
+    write_file("court/OS-1/scan", "x".repeat(20_000))
+    wait(5s)
+    type_case("OS-2", "Tue")
+    main_host().edit_disk(disk => disk.free_bytes = 10_000)
+
+    // OS-1 is held up at each point of its try, until OS-2 has had its own.
+    operation = each(1..=450)
+    copying = start_command(command)
+    (_, held) = sim.pause_at_file_operation(
+      operation,
+      1m,
+      () => wait(40s),
+      _ => set_disk_fault(:stalled("court/OS-1"), optional: true),
+    )
+
+    if operation == 450 { expect held is none }  // So no operation was left out.
+    set_disk_fault(:ok)
+    expect copying.wait_for_exit(2m) == 1
+    expect has_copy("OS-1", "Mon") and has_copy("OS-2", "Tue")
+    expect copying.stdout().contains("1 left behind, 0 gone\nfailed\tOS-1\t")
+  })
+}
