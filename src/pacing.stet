@@ -25,6 +25,7 @@ pub type Activity {
 
   // Only pauses count, so that a case doesn't lose its chance while others are being copied.
   waited: Duration,
+  pub readonly has_lacked_room: Bool = false,
 }
   claim 0s <= @waited <= @pace.patience
   claim @rest_wanted >= @pace.quiet
@@ -33,7 +34,7 @@ pub type Retry = after(Duration) | give_up
 
 pub fn Activity.new(pace: Pace) -> Activity {
   claim result.pace == pace and result.watch is none and result.waited == 0s
-  claim result.rest_wanted == pace.quiet
+  claim result.rest_wanted == pace.quiet and not result.has_lacked_room
 
   Activity { pace, watch: none, rest_wanted: pace.quiet, waited: 0s }
 }

@@ -84,6 +84,12 @@ pub fn visit(source: io.Folder, store: Archive, name: Str, edit activity: Activi
       and found.entries.first()?.kind == :folder
   }
 
+  // A case isn't failed the first time that it finds the disk full, since another may have filled
+  // it.
+  claim if fails and survey.of never failed and Archive.discard never failed {
+    (old activity).has_lacked_room or every Archive.stage failed e { e.reason is not :full }
+  }
+
   // Each try that has to be repeated uses up some of the case's patience.
   claim if succeeds and result is :unsettled(_, retry) {
     pacing.is_charged(retry, old activity, activity)
