@@ -108,6 +108,14 @@ pub fn Activity.spoiled_copy(edit self) -> Retry {
   @pause(@pace.quiet)
 }
 
+// Records that the case's copy didn't fit on the backup disk.
+pub fn Activity.lacked_room(edit self) -> Retry {
+  claim is_charged(result, old self, self) and @watch == old @watch and @has_lacked_room
+
+  @has_lacked_room = true
+  @pause(@pace.quiet)
+}
+
 fn Activity.pause(edit self, wanted: Duration) -> Retry {
   require wanted > 0s
 

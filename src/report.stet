@@ -23,6 +23,7 @@ fn explanation(outcome: Outcome) -> Text? {
     :gone => "it's no longer in the typists' tree"
     :postponed(:changing) => "it kept changing"
     :postponed(:open_for_writing(path)) => "{path} is open for writing"
+    :postponed(:no_room) => "the backup disk was full"
     :failed(reason) => reason
     :unfinished => "the run ended first"
   }

@@ -5,7 +5,7 @@ import ./pacing { Activity, Retry, Sighting }
 import ./survey { Survey }
 
 // Why a case can't be accepted yet.
-pub type Unrest = changing | open_for_writing(path: Text)
+pub type Unrest = changing | open_for_writing(path: Text) | no_room
 
 // A `group` is a folder above the cases, which wasn't a folder when it was listed.
 pub type Finding = copied | unchanged | absent | group | unsettled(Unrest, Retry)
@@ -112,7 +112,8 @@ pub fn visit(source: io.Folder, store: Archive, name: Str, edit activity: Activi
 
   checks_agree = copy_and_check(source, store, name, first) catch e {
     store.discard(name)
-    fail e
+    if e.reason is not :full or activity.has_lacked_room { fail e }
+    return :unsettled(:no_room, activity.lacked_room())
   }
 
   if checks_agree { store.install(name) }
