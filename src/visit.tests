@@ -40,3 +40,12 @@ test "a case with a file that can't be read fails, and leaves nothing" {
   expect io.list_names("backup/cases") == []
   expect io.list_names("backup/.evening-copy/staging") == []
 }
+
+test "a user who isn't root copies a file that only its group may read" {
+  court = io.Folder.open_to_edit("court")
+  file_details.set_metadata(court, "OS-1/order", 0o060, user: 1001, group: 50)
+  Process.own_user = 1002
+  Fs.user = 1002
+  expect second_finding("OS-1") == :copied
+  expect io.read_text("backup/cases/OS-1/order") == "adjourned"
+}
