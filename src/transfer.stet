@@ -68,6 +68,9 @@ pub fn copy_folder_alone(source: io.Folder, name: Str, target: io.Folder, to: St
 }
 
 fn mode_of_copy(kind: survey.Kind, mode: Int, keeps_owner: Bool) -> Int? {
+  // Whoever made a copy can read it, to sync it and to restore it. Root always can.
+  claim if result is some(bits) { keeps_owner or (bits & 0o400) != 0 }
+
   match kind {
     :link => none
     // A folder that its owner can't write couldn't be moved into place, or replaced tomorrow.
