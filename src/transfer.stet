@@ -76,7 +76,7 @@ fn mode_of_copy(kind: survey.Kind, mode: Int, keeps_owner: Bool) -> Int? {
     // A folder that its owner can't write couldn't be moved into place, or replaced tomorrow.
     :folder => mode | 0o700
     // A set-ID bit on a file with a new owner would lend out that owner's rights.
-    :file => if keeps_owner { mode } else { mode & 0o777 }
+    :file => if keeps_owner { mode } else { (mode & 0o777) | 0o400 }
   }
 }
 
