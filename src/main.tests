@@ -700,3 +700,21 @@ test "a case that fills the disk for a while doesn't cost another its copy" with
     expect copying.stdout().contains("1 left behind, 0 gone\nfailed\tOS-1\t")
   })
 }
+
+test "a signal ends the run with its report even if the first listing has hung" with scenarios {
+  scenarios.run(main, autostart: false, () => {
+    type_case("2026/OS-1", "Mon")
+    expect run_command("{command} --depth 2").exit_code == 0
+    set_disk_fault(:stalled("court/2026"))
+    copying = start_command("{command} --depth 2")
+    wait(1m)
+    copying.signal(:term)
+
+    expect copying.wait_for_exit(time_to_stop) == 1
+    expect copying.stdout().lines()[1..] == [
+      "0 copied, 0 unchanged, 2 left behind, 0 gone",
+      "failed\t.\tthe typists' tree couldn't be listed in time\tcopy can't be read",
+      "unfinished\t2026/OS-1\tthe run ended first\tcopy made 2027-03-01 09:00 UTC",
+    ]
+  })
+}
