@@ -718,3 +718,31 @@ test "a signal ends the run with its report even if the first listing has hung" 
     ]
   })
 }
+
+test "wherever the tree hangs, a run that has begun can end with its report" with scenarios {
+  set_time_limit(120s)
+  scenarios.run(main, autostart: false, () => {
+    type_case("2027/OS-1", "Tue")
+    wait(1m)
+    operation = each(1..=350)
+    copying = start_command("{command} --depth 2")
+    (_, hung) = sim.pause_at_file_operation(
+      operation,
+      1m,
+      () => wait(10s),
+      _ => set_disk_fault(:stalled("court"), optional: true),
+    )
+
+    if operation == 350 { expect hung is none }  // So no operation was left out.
+    if not main_host().edit_disk(disk => disk.is_folder("backup")) {
+      // It's still checking SOURCE and COPY, and holds no lock.
+      copying.signal(:kill)
+      return
+    }
+
+    if copying.exit_code() is none { copying.signal(:term) }
+    exit_code = copying.wait_for_exit(time_to_stop)
+    expect read_file("backup/report.txt") == copying.stdout()
+    if exit_code == 0 { expect has_copy("2027/OS-1", "Tue") } else { expect exit_code == 1 }
+  })
+}
