@@ -14,8 +14,9 @@ import ./visit
 
 const listing_interval = 1m
 
-// After a signal, the report waits no longer than this for a tree whose disk may have hung.
-const time_for_last_listing = 10s
+// After a signal, the report waits no longer than this for each step on a tree whose disk may have
+// hung.
+const time_for_last_step = 10s
 
 locked port Jobs = queue.Queue<Appointment> { handle }
 locked port Replies = queue.Queue<Reply> { handle }
@@ -58,13 +59,17 @@ pub fn run(
   conclude: concurrent fn([Case]) -> u8,
 ) -> u8 {
   claim before settle(from, _, _, _, present, _) {
-    from == source and any listing.of(tree, levels) returned found {
-      tree == source and levels == depth and identical(found, present)
-    }
+    from == source
+      and (present.unreadable.has(".") or any listing.of(tree, levels) returned found {
+        tree == source and levels == depth and identical(found, present)
+      })
   }
 
-  (present, archived) =
-    tasks.uncanceled(forever, () => { (listing.of(source, depth), store.list()) })
+  present = despite_signal(() => listing.of(source, depth)) catch cores.Interrupted(_) {
+    Listing { unreadable: Map.of_pairs([(".", source.error("", :busy))]) }
+  }
+
+  archived = tasks.uncanceled(forever, () => store.list())
 
   with Jobs = queue.Queue<Appointment>.new(workers), Replies = queue.Queue<Reply>.new(workers) {
     (_, exit_code) = tasks.all(
@@ -82,6 +87,14 @@ pub fn run(
     )
 
     exit_code
+  }
+}
+
+// Runs a step on the typists' tree that the report needs. A signal starts it over with a time
+// limit, and it fails as interrupted if that runs out.
+fn despite_signal<R: Owned>(step: concurrent fn() -> R fails io.Error) -> R {
+  cores.without_blocking(step) catch cores.Interrupted(_) {
+    tasks.uncanceled(time_for_last_step, () => cores.without_blocking(step))
   }
 }
 
@@ -104,11 +117,8 @@ fn settle(
 
   var evening = Evening(pace, present, archived, Clock.monotonic())
   evening.conduct(source, depth)
-  cases = tasks.uncanceled(forever, () => {
-    evening.copy_groups(source, store)
-    evening.cases(store)
-  })
-
+  evening.copy_groups(source, store)
+  cases = tasks.uncanceled(forever, () => evening.cases(store))
   (cases, evening.ledger.with_workers.is_empty())
 }
 
@@ -199,7 +209,7 @@ fn Evening.conduct(edit self, source: io.Folder, depth: Depth) {
 
 // Finds the cases that were filed between the latest listing and a signal.
 fn Evening.take_last_look(edit self, source: io.Folder, depth: Depth) {
-  tasks.uncanceled(time_for_last_listing, () => @look_for_arrivals(source, depth)) catch _ {
+  tasks.uncanceled(time_for_last_step, () => @look_for_arrivals(source, depth)) catch _ {
     @ledger.record_failure(".", "the typists' tree couldn't be listed in time")
     @groups = []
   }
@@ -273,9 +283,23 @@ fn Evening.time_to_spare(self) -> Duration {
 fn Evening.copy_groups(edit self, source: io.Folder, store: Archive) {
   claim ledger.only_adds_work(old @ledger.outcomes, @ledger.outcomes)
 
-  for name in @groups {
-    store.add_group(source, name) catch e { @ledger.record_failure(name, e.unquoted()) }
+  groups = @groups
+  failures = despite_signal(() => add_groups(source, store, groups)) catch _ {
+    @ledger.record_failure(".", "the folders above the cases couldn't be copied in time")
+    return
   }
+
+  for name, e in failures { @ledger.record_failure(name, e.unquoted()) }
+}
+
+// Returns those that failed.
+fn add_groups(source: io.Folder, store: Archive, groups: [Text]) -> Map<Text, io.Error> {
+  var failures = Map<Text, io.Error>()
+  for name in groups {
+    store.add_group(source, name) catch e { failures[name] = e }
+  }
+
+  failures
 }
 
 // Leaves out what came and went without being copied, as a lock file does, and a loose file

@@ -707,15 +707,21 @@ test "a signal ends the run with its report even if the first listing has hung" 
     expect run_command("{command} --depth 2").exit_code == 0
     set_disk_fault(:stalled("court/2026"))
     copying = start_command("{command} --depth 2")
-    wait(1m)
+    has_timed_out = each(false, true)
+    wait(if has_timed_out { 1m } else { 10s })
     copying.signal(:term)
 
     expect copying.wait_for_exit(time_to_stop) == 1
-    expect copying.stdout().lines()[1..] == [
-      "0 copied, 0 unchanged, 2 left behind, 0 gone",
+    var listed: List<Text> = [
       "failed\t.\tthe typists' tree couldn't be listed in time\tcopy can't be read",
       "unfinished\t2026/OS-1\tthe run ended first\tcopy made 2027-03-01 09:00 UTC",
     ]
+    if has_timed_out {
+      listed.insert(1, "failed\t2026\tcourt/2026: it's busy\tcopy of unknown date")
+    }
+
+    expect copying.stdout().lines()[1] == "0 copied, 0 unchanged, {listed.size} left behind, 0 gone"
+    expect copying.stdout().lines()[2..].join("\n") == listed.join("\n")
   })
 }
 
