@@ -752,3 +752,20 @@ test "wherever the tree hangs, a run that has begun can end with its report" wit
     if exit_code == 0 { expect has_copy("2027/OS-1", "Tue") } else { expect exit_code == 1 }
   })
 }
+
+test "a year that has hung is listed, and doesn't hold up the other years" with scenarios {
+  scenarios.run(main, autostart: false, () => {
+    hung = List.filled_by(5, number => "2026/OS-{number}")
+    for name in hung + ["2027/OS-1"] { type_case(name, "Mon") }
+    expect run_command("{command} --depth 2").exit_code == 0
+    type_case("2027/OS-1", "Tue")
+    set_disk_fault(:stalled("court/2026"))
+    copying = start_command("{command} --depth 2")
+
+    exit_code = copying.wait_for_exit(5m)
+    expect has_copy("2027/OS-1", "Tue") and exit_code == 1
+    for name in hung {
+      expect has_copy(name, "Mon") and copying.stdout().contains("failed\t{name}\t")
+    }
+  })
+}
