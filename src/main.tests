@@ -755,15 +755,19 @@ test "wherever the tree hangs, a run that has begun can end with its report" wit
 
 test "a year that has hung is listed, and doesn't hold up the other years" with scenarios {
   scenarios.run(main, autostart: false, () => {
-    hung = List.filled_by(5, number => "2026/OS-{number}")
-    for name in hung + ["2027/OS-1"] { type_case(name, "Mon") }
-    expect run_command("{command} --depth 2").exit_code == 0
-    type_case("2027/OS-1", "Tue")
-    set_disk_fault(:stalled("court/2026"))
-    copying = start_command("{command} --depth 2")
+    // The year is at the top or under a courtroom, and has few cases or more than there are
+    // workers.
+    (room, depth) = each(("", 2), ("room-1/", 3))
+    hung = List.filled_by(each(1, ledger.workers, 9), number => "{room}2026/OS-{number}")
+    quiet = "{room}2027/OS-1"
+    for name in hung + [quiet] { type_case(name, "Mon") }
+    expect run_command("{command} --depth {depth}").exit_code == 0
+    type_case(quiet, "Tue")
+    set_disk_fault(:stalled("court/{room}2026"))
+    copying = start_command("{command} --depth {depth}")
 
     exit_code = copying.wait_for_exit(5m)
-    expect has_copy("2027/OS-1", "Tue") and exit_code == 1
+    expect has_copy(quiet, "Tue") and exit_code == 1
     for name in hung {
       expect has_copy(name, "Mon") and copying.stdout().contains("failed\t{name}\t")
     }
