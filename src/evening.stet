@@ -164,12 +164,25 @@ fn Evening.new(
 ) -> Evening {
   var entered = Ledger(pace, now)
   entered.admit(present, now)
+  fail_hung_cases(edit entered, present, archived)
 
-  // The archive's cases are visited too, to find those that have left the tree.
+  // The archive's other cases are visited too, to find those that have left the tree.
   groups = Set.of(present.groups)
   archived.cases.retain(name => not groups.has(name))
   entered.admit(archived, now)
   Evening { ledger: entered, next_listing: now + listing_interval, groups: present.groups }
+}
+
+// A visit to a case in a group that has hung would take up a worker for good.
+fn fail_hung_cases(edit entered: Ledger, present: Listing, archived: Listing) {
+  claim ledger.only_adds_work((old entered).outcomes, entered.outcomes)
+
+  for group, e in present.unreadable {
+    if e.reason is not :busy { continue }
+    for name in archived.cases {
+      if name.starts_with("{group}/") { entered.record_failure(name, e.unquoted()) }
+    }
+  }
 }
 
 fn Evening.conduct(edit self, source: io.Folder, depth: Depth) {

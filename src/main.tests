@@ -707,21 +707,15 @@ test "a signal ends the run with its report even if the first listing has hung" 
     expect run_command("{command} --depth 2").exit_code == 0
     set_disk_fault(:stalled("court/2026"))
     copying = start_command("{command} --depth 2")
-    has_timed_out = each(false, true)
-    wait(if has_timed_out { 1m } else { 10s })
+    wait(10s)
     copying.signal(:term)
 
     expect copying.wait_for_exit(time_to_stop) == 1
-    var listed: List<Text> = [
+    expect copying.stdout().lines()[1..] == [
+      "0 copied, 0 unchanged, 2 left behind, 0 gone",
       "failed\t.\tthe typists' tree couldn't be listed in time\tcopy can't be read",
       "unfinished\t2026/OS-1\tthe run ended first\tcopy made 2027-03-01 09:00 UTC",
     ]
-    if has_timed_out {
-      listed.insert(1, "failed\t2026\tcourt/2026: it's busy\tcopy of unknown date")
-    }
-
-    expect copying.stdout().lines()[1] == "0 copied, 0 unchanged, {listed.size} left behind, 0 gone"
-    expect copying.stdout().lines()[2..].join("\n") == listed.join("\n")
   })
 }
 
@@ -768,6 +762,7 @@ test "a year that has hung is listed, and doesn't hold up the other years" with 
 
     exit_code = copying.wait_for_exit(5m)
     expect has_copy(quiet, "Tue") and exit_code == 1
+    expect copying.stdout().contains("failed\t{room}2026\tcourt/{room}2026: it's busy\t")
     for name in hung {
       expect has_copy(name, "Mon") and copying.stdout().contains("failed\t{name}\t")
     }
