@@ -768,3 +768,22 @@ test "a year that has hung is listed, and doesn't hold up the other years" with 
     }
   })
 }
+
+test "a case that stays hung doesn't cost the others the next evening's copy" with scenarios {
+  on_tuesday(["OS-1", "OS-2"], () => {
+    set_disk_fault(:stalled("court/OS-1"))
+    tuesday = start_command(command)
+    wait(23h)
+    expect tuesday.exit_code() == 1 and tuesday.stdout().contains("unfinished\tOS-1\t")
+    type_case("OS-2", "Wed")
+    wait(1h)
+    wednesday = start_command(command)
+    wait(1m)
+    expect has_copy("OS-2", "Wed") and has_copy("OS-1", "Mon")
+
+    // A try that's only slow has far longer than --patience.
+    wait(11h)
+    set_disk_fault(:ok)
+    expect wednesday.wait_for_exit(1m) == 0 and has_copy("OS-1", "Tue")
+  })
+}
