@@ -719,7 +719,7 @@ test "a signal ends the run with its report even if the first listing has hung" 
   })
 }
 
-test "wherever the tree hangs, a run that has begun can end with its report" with scenarios {
+test "wherever the tree hangs, a run that has begun ends with its report" with scenarios {
   set_time_limit(120s)
   scenarios.run(main, autostart: false, () => {
     type_case("2027/OS-1", "Tue")
@@ -740,7 +740,10 @@ test "wherever the tree hangs, a run that has begun can end with its report" wit
       return
     }
 
-    if copying.exit_code() is none { copying.signal(:term) }
+    if copying.exit_code() is none {
+      if each(true, false) { copying.signal(:term) } else { wait(13h) }
+    }
+
     exit_code = copying.wait_for_exit(time_to_stop)
     expect read_file("backup/report.txt") == copying.stdout()
     if exit_code == 0 { expect has_copy("2027/OS-1", "Tue") } else { expect exit_code == 1 }
