@@ -65,8 +65,13 @@ pub fn run(
       })
   }
 
-  present = despite_signal(() => listing.of(source, depth)) catch cores.Interrupted(_) {
-    Listing { unreadable: Map.of_pairs([(".", source.error("", :busy))]) }
+  present = despite_signal(() => listing.of(source, depth)) catch failure {
+    cause = match failure {
+      io.Error(e) => e
+      cores.Interrupted(_) => source.error("", :canceled)
+    }
+
+    Listing { unreadable: Map.of_pairs([(".", cause)]) }
   }
 
   archived = tasks.uncanceled(forever, () => store.list())
@@ -180,7 +185,7 @@ fn fail_hung_cases(edit entered: Ledger, present: Listing, archived: Listing) {
   for group, e in present.unreadable {
     if e.reason is not :busy { continue }
     for name in archived.cases {
-      if name.starts_with("{group}/") { entered.record_failure(name, e.unquoted()) }
+      if group == "." or name.starts_with("{group}/") { entered.record_failure(name, e.unquoted()) }
     }
   }
 }

@@ -106,6 +106,7 @@ data Options {
   depth: archive.Depth = 1,  // how far below SOURCE the case folders are
   quiet: Duration = 30s,     // how long a case has to rest before it's copied
   patience: Duration = 30m,  // how long to wait for one case before postponing it
+  limit: Duration = 12h,     // when to stop and list what's unfinished
 }
   where quiet >= pacing.clock_tick, "--quiet has to be at least 2s",
     patience >= quiet, "--patience can't be shorter than --quiet"
@@ -203,5 +204,10 @@ fn run_or_complain(options: Options) -> u8 {
 
 fn main() -> u8 {
   options = cli.read<Options>("evening-copy") catch e { return cli.report(e) }
-  sockets.until_signal([:int, :term, :hup], time_to_stop, () => run_or_complain(options)).0
+
+  // The limit acts like a signal, so that a case that has hung can't keep the next evening's run
+  // out.
+  sockets.until_signal([:int, :term, :hup], time_to_stop, () => {
+    tasks.limit_waits(options.limit, () => run_or_complain(options))
+  }).0
 }

@@ -725,7 +725,7 @@ test "wherever the tree hangs, a run that has begun ends with its report" with s
     type_case("2027/OS-1", "Tue")
     wait(1m)
     operation = each(1..=350)
-    copying = start_command("{command} --depth 2")
+    copying = start_command("{command} --depth 2 --limit 3m")
     (_, hung) = sim.pause_at_file_operation(
       operation,
       1m,
@@ -741,7 +741,7 @@ test "wherever the tree hangs, a run that has begun ends with its report" with s
     }
 
     if copying.exit_code() is none {
-      if each(true, false) { copying.signal(:term) } else { wait(13h) }
+      if each(true, false) { copying.signal(:term) } else { wait(4m) }
     }
 
     exit_code = copying.wait_for_exit(time_to_stop)
@@ -788,5 +788,14 @@ test "a case that stays hung doesn't cost the others the next evening's copy" wi
     wait(11h)
     set_disk_fault(:ok)
     expect wednesday.wait_for_exit(1m) == 0 and has_copy("OS-1", "Tue")
+  })
+}
+
+test "however short the limit, the run ends with its report" with scenarios {
+  on_tuesday(["OS-1"], () => {
+    ended = run_command("{command} --limit {each(0s, 1ms, 20ms, 1s)}")
+    expect ended.exit_code == 1 and ended.stderr == ""
+    expect ended.stdout.contains("1 left behind, 0 gone\nunfinished\tOS-1\t")
+    expect read_file("backup/report.txt") == ended.stdout and has_copy("OS-1", "Mon")
   })
 }
