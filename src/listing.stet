@@ -1,6 +1,11 @@
 // Finds the cases in a tree.
+import cores
 import io
+import tasks
 import ./survey
+
+// A folder whose names take longer than this to read is taken to have hung.
+const time_for_folder = 1m
 
 pub data Listing {
   // Everything at the cases' depth, and each loose file or link above it.
@@ -15,7 +20,10 @@ pub data Listing {
 
 // Fails only if the top of the tree can't be listed.
 pub fn of(tree: io.Folder, depth: Int) -> Listing {
-  var listing = Listing {}, names = tree.list_names(), level = 1
+  // Every call on the tree has a time limit.
+  claim never uses files except [names_in]
+
+  var listing = Listing {}, names = names_in(tree, ""), level = 1
   while level < depth and not names.is_empty() {
     var below = List<Text>()
     for name in names {
@@ -36,7 +44,7 @@ fn Listing.enter(edit self, tree: io.Folder, name: Str) -> List<Text> {
   // No name is passed over, whatever has become of it.
   claim if succeeds { @cases.has(name) or @groups.has(name) }
 
-  children = tree.list_names(name) catch e {
+  children = names_in(tree, name) catch e {
     if not survey.is_dead_end(e) { fail e }
 
     // It's a loose file or link, or it has just moved away. That's visited too, so that another
@@ -47,4 +55,14 @@ fn Listing.enter(edit self, tree: io.Folder, name: Str) -> List<Text> {
 
   @groups.push(name)
   children.map(child => "{name}/{child}")
+}
+
+// Fails with :busy if the folder has hung.
+fn names_in(tree: io.Folder, folder: Str) -> List<Text> {
+  tasks.limit_waits(
+    time_for_folder,
+    () => cores.without_blocking(() => tree.list_names(folder)),
+  ) catch cores.Interrupted(_) {
+    fail tree.error(folder, if tasks.is_canceled() { :canceled } else { :busy })
+  }
 }
