@@ -252,6 +252,9 @@ pub fn Archive.is_current(self, name: Str, original: Fingerprint) -> Bool {
 pub type Kept = nothing | made_at(Moment) | undated | unreadable
 
 pub fn Archive.kept(self, name: Str) -> Kept {
+  // A gone case with no copy isn't listed, so only a look that found none may say so.
+  claim (result is :nothing) == file_details.metadata_in(@folder, "cases/{name}") returned none
+
   {
     top = file_details.metadata_in(@folder, place_of(name)) else return :nothing
     if @receipt(name)?.placed_at == top.changed { :made_at(top.changed.moment()) } else { :undated }

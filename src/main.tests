@@ -799,3 +799,13 @@ test "however short the limit, the run ends with its report" with scenarios {
     expect read_file("backup/report.txt") == ended.stdout and has_copy("OS-1", "Mon")
   })
 }
+
+test "cases with like names are kept apart, even when they're copied at once" with scenarios {
+  scenarios.run(main, autostart: false, () => {
+    names: [Str] = ["2026/OS-1", "2027/OS-1", "2027/os-1", "202/7OS-1"]
+    for name in names { type_case(name, name) }
+    expect simulate(only: [], () => run_command("{command} --depth 2")).exit_code == 0
+    for name in names { expect has_copy(name, name) }
+    expect run_command("{command} --depth 2").stdout.contains("0 copied, 4 unchanged")
+  })
+}

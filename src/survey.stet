@@ -80,6 +80,10 @@ pub fn of(tree: io.Folder, name: Str) -> Survey? {
 
 // False if a survey would find the case absent. It's quick, however large the case is.
 pub fn may_be_there(tree: io.Folder, name: Str) -> Bool {
+  claim result
+    or (last io.Folder.stat(tree, name) returned found
+      and found?.kind is not some(:folder | :file | :link))
+
   found = tree.stat(name) catch _ { return true }
   found is some(stat) and kind_of(stat.kind) is not none
 }
