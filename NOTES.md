@@ -4,6 +4,10 @@
 - **Which folders are cases?** The spec doesn't say. They're taken to be the folders at one depth of the tree, by default those at its top.
 - **Should a case that has left the typists' tree leave the copy?** It's kept and listed, since its removal may have been a mistake. So a renamed case is there under both names until someone removes the old one.
 - **Is a case settled while one of its files is open for writing?** It's taken not to be, since a save that has stalled halfway looks quiet. The cost is that a document left open overnight can postpone its case.
+- **Should a case be looked at again once it has been accepted?** It isn't, until the next run. So a document that's moved during the run, from a case that's still waiting into one that's done, is in neither copy for a day, and nothing is listed. A second pass at the end would narrow that, at the cost of checking every case twice.
+- **Should a case folder that has been emptied replace its copy?** It does, like any other change. It could instead be kept and listed, as a case that has gone is.
+- **Should more than four cases be tried at once when some are slow?** They aren't, so four slow tries hold up the rest, at worst until `--limit`. A try is slow if its case is huge or over a thousand folders deep, if its disk has hung, or if a typist's machine doesn't give up its lease on a file, which costs up to 45s for each file. More tries at once would load the disks more, and need more spare room.
+- **Is 12 hours right for `--limit`?** It's meant to end a run that has hung before the next evening's begins. A single case that takes longer would never be copied.
 
 ## Rules that must always hold
 1. A case is accepted only when the checks before and after its copy agree.
@@ -16,16 +20,18 @@
 ## Other rules
 - A file or link that's outside any case folder is treated as a case of its own.
 - A file that's removed from a case leaves the copy when that case is next accepted.
-- Links are copied as links, and never followed. Pipes, sockets and devices are left out. Hard links become separate files.
+- Links are copied as links, and never followed. Pipes, sockets and devices are left out. Hard links become separate files, and a sparse file may take up its full size.
 - Modes and modification times are kept, and so are owners if root runs the program. ACLs and extended attributes aren't, and nor are the times of the folders above the cases.
-- A copied folder can always be written by its owner. Unless root runs the program, files lose their set-ID bits.
+- A copied folder can always be written by its owner. Unless root runs the program, files lose their set-ID bits, and can always be read by their owner.
 - Only the user who runs the program can open COPY/cases and the report.
 - A file that's open for writing is noticed only on a local disk, and only if root or the file's owner runs the program.
-- A case that fails isn't tried again until the next run.
-- A folder's copy is never replaced by a file or a link. The case is listed as failed until someone moves the old copy away.
+- A case that fails isn't tried again until the next run. One whose copy finds the disk full first gets one more try after `--quiet`, or is postponed if its patience is spent.
+- A case is also listed as failed if its new copy is in place, but the old one can't be removed or the receipt can't be saved. What can't be removed is named on standard error by each later run, and stops only its own case from being copied.
+- A folder above the cases that can't be listed, even once, is listed as failed. It gets a minute each time, during which no try begins. If it has hung at the start, its known cases are listed as failed without a try.
+- A folder's copy is never replaced by a file or a link. The case is listed as failed until someone moves the old copy away. The same goes for a copied file or link whose name has become a folder above the cases, and for the cases in it.
 - Patience counts only a case's own pauses, and not time spent copying or in line. At its last try, a case needs only `--quiet` of rest, however many of its copies were spoiled.
 - New cases are looked for each minute until `--patience` has passed since the start, and at the end, even after a signal. One that's found later than that is listed as unfinished. If the tree can't be listed then, or takes over 10s after a signal, `.` is listed as failed.
 - A case that's gone doesn't count as left behind, and isn't listed if it was never copied. If it comes back during the run, it's treated as a new case.
-- During a run, and after one that was killed, report.txt says only that the run hasn't finished. If even that can't be saved, it's removed. A run begins once SOURCE and COPY have passed the checks below, so until then the earlier report stays.
-- After a signal the run has 30s to write its report, and then it's killed.
+- During a run, and after one that was killed, report.txt says only that the run hasn't finished. If even that can't be saved, it's removed. A run begins once SOURCE and COPY have passed the checks below, so until then the earlier report stays, for good if SOURCE hangs in those checks.
+- After a signal the run has 30s to write its report, and then it's killed. `--limit` acts like a signal but never kills, so it can't end a run that's stuck in those checks or on the backup disk.
 - A run is refused if SOURCE is empty, if one folder is inside the other, or if COPY is in use, was made with another `--depth`, or is someone else's folder that isn't empty.

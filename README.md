@@ -19,10 +19,9 @@ A listed case is `postponed`, `failed` (it couldn't be read or written), `unfini
 | `--depth N` | 1 | How far down the case folders are. For court/2027/OS-12, it's 2 |
 | `--quiet TIME` | 30s | How long a case has to rest before it's copied, 2s at least |
 | `--patience TIME` | 30m | How long to wait for one case before postponing it |
+| `--limit TIME` | 12h | When to stop, and list what's unfinished. The next run carries on |
 
-SIGTERM or Ctrl-C ends the run with its report, so this sets a hard limit:
-
-    timeout 3h out/evening-copy court backup --patience 1h
+SIGTERM or Ctrl-C also ends the run with its report.
 
 ## How it works
 1. A check records the size, inode, mode, owner and times of everything in a case. That includes the change time, which an editor can't put back. A case that's just as it was at its last copy is skipped.
@@ -30,13 +29,14 @@ SIGTERM or Ctrl-C ends the run with its report, so this sets a hard limit:
 3. Once it has rested, it's checked, copied to a staging folder and checked again.
 4. If the checks agree, the new copy is synced and exchanged with the old one in a single rename. If not, it's thrown away, and the case has to rest twice as long.
 
-The backup disk has to support that exchange, as ext4, XFS and Btrfs do. One that doesn't, such as NFS, is refused at the start. Checks don't read contents, so they're only as good as the source's timestamps: run it on the file server, since a network mount may cache them.
+The backup disk has to support that exchange, as ext4, XFS and Btrfs do. One that doesn't, such as NFS, is refused at the start. Checks don't read contents, so they're only as good as the source's timestamps: run it on the file server, since a network mount may cache them, and a server whose clock is slow makes a case look rested.
 
 ## What's proved
 **Accepting a case**
 - A case is copied only once it has been seen unchanged for 2 seconds, whatever its timestamps say, and that time and the age of its newest change add up to `--quiet`. Linux has then been asked about each of its files, and hasn't said that one is open for writing.
 - It's put in place only after it was copied from one check's list, and a second check, begun after that copy, gave the same list. A try that finds it unsettled never puts a new copy in place.
 - It gets a receipt only once it's in place, for the state that was copied. It's called unchanged only if its receipt matches both the case and its copy, as they've just been found.
+- A folder above the cases is never copied as one case, and a folder's copy is never exchanged for a file or a link.
 
 These stop at the check. That a check, and its hash, change at every kind of save is only tested, and so is that a copy has the right contents. They say what may happen, so it's also the tests that show that a quiet case does arrive, and that an unchanged one is skipped.
 
@@ -45,24 +45,24 @@ These stop at the check. That a check, and its hash, change at every kind of sav
 - Files are written and removed only in the staging folder, apart from the report, the receipts and the record of the depth.
 - A case reaches COPY/cases only by one rename or exchange from the staging folder, after its files and folders have been synced. Otherwise the program only makes folders there, and sets modes, owners or times.
 
-It's only tested that it sets those just for the folders above the cases, and that each case is whole after a kill, a power cut or a full disk.
+It's only tested that it sets those just for the folders above the cases, that no two cases share a staged copy or a receipt, and that each case is whole after a kill, a power cut or a full disk.
 
 **Busy cases**
-- A case takes up one worker at most. The worker makes one try, never sleeps, and is free again once its reply is heard.
-- The run waits only when no case is due or all four workers have a case, and with a worker free it asks to wait no longer than until the next is due. The case that's been due longest goes first, and none is lost.
+- A case takes up one worker at most. The worker makes one try, doesn't wait for the case to rest, and is free again once its reply is heard.
+- Between listings, the run waits only when no case is due or all four workers have a case, and with a worker free it asks to wait no longer than until the next is due. The case that's been due longest goes first, and none is lost.
 - Each repeated try uses up some of a case's `--patience`. Its pauses add up to no more than that, and it's postponed only when that's spent. A case that was found gone and comes back starts afresh.
 
-No proof says how long a try or a listing takes. Four huge or hung cases at once do hold up the rest, and so does a hung folder above the cases. That the queues between the agenda and the workers deliver on time is only tested.
+No proof says how long a try or a listing takes. Four slow tries at once do hold up the rest (see NOTES.md). It's only tested that the queues between the agenda and the workers deliver on time, and that a year which hung before the run doesn't stop the other years.
 
 **The list**
-- Every case that a listing brought in is counted as copied, unchanged or gone only on a worker's word, and a worker says so only if its try found that. Each of the others has a line with its name in the report, and so has each that's gone but has a copy.
+- Every case that a listing brought in is counted as copied, unchanged or gone only on a worker's word, and a worker says so only if its try found that. Each of the others has a line with its name in the report, and so has each that's gone but has a copy, unless it has become a folder above the cases.
 - Once the report is made, the exit code chosen is 0 only if no case is left behind and the report was saved and printed.
 - Signals are caught from before COPY is opened, and the earlier report is withdrawn before any case is touched.
 
-It's only tested that a listing finds every case, that the tree is listed again at the end, that the queues pass a worker's word on unchanged, that the report's counts and dates are right, and that a signal at any point ends the run with its report.
+It's only tested that a listing finds every case, that the tree is listed again at the end, that the queues pass a worker's word on unchanged, that the report's counts and dates are right, that the program exits with the code chosen, and that a signal or `--limit` ends the run with its report. If the backup disk has hung, there may be none.
 
 ## What's checked at run time
 The limits in package.stet: the program can only read the typists' tree, and only write in the backup folder. Also that SOURCE and COPY aren't inside one another, and that a reply is about a case that was handed out.
 
 ## The tests
-Those in src/ run the program on a simulated machine, with a save, a signal or a fault at each file operation, and with generated evenings of saves and moves. The scripts in test/ use real files, writers and signals. Power cuts, full or hung disks and a user who isn't root are only simulated.
+Those in src/ run the program on a simulated machine, with a save, a move, a signal, a hang or a fault at each file operation, and with generated evenings of saves and moves. The scripts in test/ use real files, writers, leases and signals. `PROGRAM=out/evening-copy slow/hung_year.py` hangs a real listing, needs strace and takes five minutes. Power cuts, full or damaged disks and a user who isn't root are only simulated.
