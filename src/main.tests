@@ -809,3 +809,95 @@ test "cases with like names are kept apart, even when they're copied at once" wi
     expect run_command("{command} --depth 2").stdout.contains("0 copied, 4 unchanged")
   })
 }
+
+const brisk = "court backup --quiet 2s --patience 6s"
+
+// Runs a scene once these files have been copied. Each says "Mon", and none has been edited since.
+fn after_copying(files: [Str], scene: fn()) {
+  scenarios.run(main, autostart: false, () => {
+    for file in files { write_file("court/{file}", "Mon") }
+    expect run_command(brisk).exit_code == 0
+    wait(1m)
+    scene()
+  })
+}
+
+fn copy_of(file: Str) -> Text? { read_file("backup/cases/{file}") }
+
+// A report's counts and its list, without the dates of the copies.
+fn findings(printed: Str) -> List<Text> {
+  printed.lines()[1..].map(line => copy line.cut_last('\t').0)
+}
+
+// Saves the files five times a second, for that long.
+fn keep_saving(files: [Str], time: Duration) {
+  for draft in 0..time / 200ms {
+    for file in files { write_file("court/{file}", "draft {draft}") }
+    wait(200ms)
+  }
+}
+
+test "a document that's moved into a case that has had its turn is copied" with scenarios {
+  after_copying(["A/index", "B/index", "B/order"], () => {
+    write_file("court/B/index", "Tue")
+    copying = start_command(brisk)
+    wait(1s)
+    rename("court/B/order", "court/A/order")
+
+    expect copying.wait_for_exit(1m) == 0
+    expect findings(copying.stdout()) == ["2 copied, 0 unchanged, 0 left behind, 0 gone"]
+    expect copy_of("A/order") == "Mon" and copy_of("B/order") is none
+  })
+}
+
+test "a save after a case's turn is copied, even once patience has passed" with scenarios {
+  after_copying(["A/index", "B/index"], () => {
+    keep_saving(["B/index"], 200ms)
+    copying = start_command(brisk)
+    keep_saving(["B/index"], 1s)
+    write_file("court/A/index", "Tue")
+    keep_saving(["B/index"], 10s)
+
+    expect copying.exit_code() == 1
+    expect findings(copying.stdout())
+      == ["1 copied, 0 unchanged, 1 left behind, 0 gone", "postponed\tB\tit kept changing"]
+    expect copy_of("A/index") == "Tue"
+  })
+}
+
+test "a case that gets busy after its turn is postponed, with fresh patience" with scenarios {
+  after_copying(["A/index", "B/index"], () => {
+    keep_saving(["B/index"], 200ms)
+    copying = start_command(brisk)
+    keep_saving(["B/index"], 1s)
+    keep_saving(["A/index", "B/index"], 10s)
+    expect copying.exit_code() is none
+    keep_saving(["A/index", "B/index"], 2s)
+
+    expect copying.exit_code() == 1
+    expect findings(copying.stdout()) == [
+      "0 copied, 0 unchanged, 2 left behind, 0 gone",
+      "postponed\tA\tit kept changing",
+      "postponed\tB\tit kept changing",
+    ]
+    expect copy_of("A/index") == "Mon" and copy_of("B/index") == "Mon"
+  })
+}
+
+test "a case that changes after the second look is listed" with scenarios {
+  after_copying(["A/index", "B/index", "C/index"], () => {
+    write_file("court/B/index", "Tue")
+    copying = start_command(brisk)
+    wait(1s)
+    write_file("court/A/index", "Tue")
+    wait(2s)
+    write_file("court/C/index", "Tue")
+
+    expect copying.wait_for_exit(1m) == 1
+    expect findings(copying.stdout()) == [
+      "2 copied, 0 unchanged, 1 left behind, 0 gone",
+      "unfinished\tC\tit changed after its turn",
+    ]
+    expect copy_of("A/index") == "Tue" and copy_of("C/index") == "Mon"
+  })
+}
