@@ -901,3 +901,98 @@ test "a case that changes after the second look is listed" with scenarios {
     expect copy_of("A/index") == "Tue" and copy_of("C/index") == "Mon"
   })
 }
+
+// The last of these cases is new, if anything is ever saved in it.
+type Shelf = a | b | c | d
+
+type Deed = save(Shelf) | file_order(Shelf) | move_order(from: Shelf, to: Shelf)
+
+table Gap  | time: Duration {
+  short    | 300ms
+  mid_rest | 1300ms
+  rested   | 2300ms
+}
+
+type Deeds = List<(Deed, Gap)> where it.size <= 8
+
+fn carry_out(deed: Deed, text: Str) {
+  match deed {
+    :save(case) => write_file("court/{case.name}/index", text)
+    :file_order(case) => write_file("court/{case.name}/order", text)
+    :move_order(from, to) => {
+      if read_file("court/{from.name}/order") is none or to is :d { return }
+      write_file("court/{from.name}/index", text)
+      rename("court/{from.name}/order", "court/{to.name}/order")
+    }
+  }
+}
+
+// The cases whose copies differ from what the typists have.
+fn stale_cases() -> List<Shelf> {
+  Shelf.all.filter(
+    case => ["index", "order"].any(
+      file => copy_of("{case.name}/{file}") != read_file("court/{case.name}/{file}")
+    )
+  )
+}
+
+test "when a run ends, each case is as its copy is, or is listed" (deeds: Deeds) with scenarios {
+  set_time_limit(120s)
+  after_copying(["a/index", "b/index", "b/order", "c/index", "c/order"], () => {
+    write_file("court/b/index", "Tue")
+    copying = start_command(brisk)
+    wait(500ms)
+    for number, (deed, gap) in deeds {
+      if copying.exit_code() is not none { break }
+      was_stale = stale_cases()
+      carry_out(deed, "draft {number}")
+
+      // If the run is just ending, this deed may come after its last look.
+      wait(50ms)
+      if copying.exit_code() is not none {
+        expect_listed(was_stale.filter(case => stale_cases().has(case)), copying)
+        return
+      }
+
+      wait(gap.time)
+    }
+
+    _ = copying.wait_for_exit(1m)
+    expect_listed(stale_cases(), copying)
+  })
+}
+
+fn expect_listed(stale: [Shelf], ended: scenarios.HostProcess) {
+  for case in stale {
+    expect ended.exit_code() == 1 and ended.stdout().contains("\t{case.name}\t")
+  }
+}
+
+test "a run that's stopped before it has looked again doesn't pass as complete" with scenarios {
+  after_copying(["A/index"], () => {
+    // The signal comes ever later, and finds A hung so that no try or look can end after it.
+    var endings = List<(Int?, List<Text>)>()
+    for operation in 1..=200 {
+      copying = start_command(brisk)
+      (exit_code, _) = sim.pause_at_file_operation(
+        operation,
+        1m,
+        () => copying.wait_for_exit(1m),
+        _ => {
+          set_disk_fault(:stalled("court/A"), optional: true)
+          copying.signal(:term)
+        },
+      )
+
+      set_disk_fault(:ok)
+      endings.push((exit_code, findings(copying.stdout())))
+    }
+
+    endings.dedup()
+    expect endings == [
+      (1, ["0 copied, 0 unchanged, 1 left behind, 0 gone", "unfinished\tA\tthe run ended first"]),
+      (1, ["0 copied, 1 unchanged, 1 left behind, 0 gone", "unfinished\t.\tthe run ended first"]),
+      (0, ["0 copied, 1 unchanged, 0 left behind, 0 gone"]),
+    ]
+  })
+}
