@@ -4,7 +4,6 @@
 - **Which folders are cases?** The spec doesn't say. They're taken to be the folders at one depth of the tree, by default those at its top.
 - **Should a case that has left the typists' tree leave the copy?** It's kept and listed, since its removal may have been a mistake. So a renamed case is there under both names until someone removes the old one.
 - **Is a case settled while one of its files is open for writing?** It's taken not to be, since a save that has stalled halfway looks quiet. The cost is that a document left open overnight can postpone its case.
-- **Should a case be looked at again once it has been accepted?** It isn't, until the next run. So a document that's moved during the run, from a case that's still waiting into one that's done, is in neither copy for a day, and nothing is listed. A second pass at the end would narrow that, at the cost of checking every case twice.
 - **Should a case folder that has been emptied replace its copy?** It does, like any other change. It could instead be kept and listed, as a case that has gone is.
 - **Should more than four cases be tried at once when some are slow?** They aren't, so four slow tries hold up the rest, at worst until `--limit`. A try is slow if its case is huge or over a thousand folders deep, if its disk has hung, or if a typist's machine doesn't give up its lease on a file, which costs up to 45s for each file. More tries at once would load the disks more, and need more spare room.
 - **Is 12 hours right for `--limit`?** It's meant to end a run that has hung before the next evening's begins. A single case that takes longer would never be copied.
@@ -16,6 +15,7 @@
 4. Every case that wasn't brought up to date is on the list.
 5. No case is waited for without end.
 6. The typists' tree is never changed.
+7. Exit code 0 means that, after the last new copy was put in place, every case was looked at and found to be as its copy is, or gone.
 
 ## Other rules
 - A file or link that's outside any case folder is treated as a case of its own.
@@ -31,6 +31,10 @@
 - A folder's copy is never replaced by a file or a link. The case is listed as failed until someone moves the old copy away. The same goes for a copied file or link whose name has become a folder above the cases, and for the cases in it.
 - Patience counts only a case's own pauses, and not time spent copying or in line. At its last try, a case needs only `--quiet` of rest, however many of its copies were spoiled.
 - New cases are looked for each minute until `--patience` has passed since the start, and at the end, even after a signal. One that's found later than that is listed as unfinished. If the tree can't be listed then, or takes over 10s after a signal, `.` is listed as failed.
+- A new case that's found after a look has its turn, and then all are looked at again. That's another second look if no case has had a further turn, and otherwise another last look.
+- A case that can't be read at a look is listed as failed. So is one whose year had hung in the listing just before, without a look.
+- A case is counted once, by how it ended. It's `copied` if it ends up to date and any of its turns copied it.
+- If a signal or `--limit` ends the run before it has finished looking, and nothing else is left behind, `.` is listed as unfinished.
 - A case that's gone doesn't count as left behind, and isn't listed if it was never copied. If it comes back during the run, it's treated as a new case.
 - During a run, and after one that was killed, report.txt says only that the run hasn't finished. If even that can't be saved, it's removed. A run begins once SOURCE and COPY have passed the checks below, so until then the earlier report stays, for good if SOURCE hangs in those checks.
 - After a signal the run has 30s to write its report, and then it's killed. `--limit` acts like a signal but never kills, so it can't end a run that's stuck in those checks or on the backup disk.

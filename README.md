@@ -12,7 +12,7 @@ The copy is in backup/cases, as ordinary files, so `cp -a` restores a case. Use 
     postponed	CC-88-2026	it kept changing	copy made 2027-03-01 18:00 IST
     postponed	OS-12-2027	OS-12-2027/order.odt is open for writing	no copy
 
-A listed case is `postponed`, `failed` (it couldn't be read or written), `unfinished` (the run ended first) or `gone` (it has left the typists' tree, and its copy is kept). The exit code is 0 if no case is left behind, 1 if any is, and 2 if the run couldn't start or couldn't write its report.
+A listed case is `postponed`, `failed` (it couldn't be read or written), `unfinished` (the run ended first, or it changed after its turn) or `gone` (it has left the typists' tree, and its copy is kept). The exit code is 0 if no case is left behind, 1 if any is, and 2 if the run couldn't start or couldn't write its report.
 
 | Option | Default | Meaning |
 |-|-|-|
@@ -28,6 +28,8 @@ SIGTERM or Ctrl-C also ends the run with its report.
 2. The case comes up again when its latest save will be `--quiet` old. Meanwhile four workers go on with the others.
 3. Once it has rested, it's checked, copied to a staging folder and checked again.
 4. If the checks agree, the new copy is synced and exchanged with the old one in a single rename. If not, it's thrown away, and the case has to rest twice as long.
+5. Once every case is decided, each that isn't left behind is looked at again. One that has changed since its turn gets one more turn, with fresh patience.
+6. If any had a further turn, there's one last look, and each that has changed by then is listed as `unfinished`.
 
 The backup disk has to support that exchange, as ext4, XFS and Btrfs do. One that doesn't, such as NFS, is refused at the start. Checks don't read contents, so they're only as good as the source's timestamps: run it on the file server, since a network mount may cache them, and a server whose clock is slow makes a case look rested.
 

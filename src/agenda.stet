@@ -1,7 +1,10 @@
 // The cases that are waiting for their next visit. One that isn't due takes up no worker.
 import ./pacing { Activity }
 
-pub data Appointment { due: MonotonicTime, name: Text, activity: Activity }
+// A case's turn is a series of tries at copying it. A look only finds how it stands.
+pub type Errand = turn(Activity) | look
+
+pub data Appointment { due: MonotonicTime, name: Text, errand: Errand }
 
 pub type Agenda { waiting: Heap<Appointment> }
   claim is_heap(@waiting.items(), is_sooner)

@@ -2,10 +2,10 @@ fn at(time: Duration) -> MonotonicTime { MonotonicTime.distant_past() + time }
 
 test "quiet cases go ahead of a busy one that was added first" {
   var agenda = Agenda()
-  activity = Activity(pacing.Pace { quiet: 30s, patience: 10m })
-  agenda.add(Appointment { due: at(30s), name: "busy", activity })
-  agenda.add(Appointment { due: at(3s), name: "second", activity })
-  agenda.add(Appointment { due: at(2s), name: "first", activity })
+  errand = Errand.turn(Activity(pacing.Pace { quiet: 30s, patience: 10m }))
+  agenda.add(Appointment { due: at(30s), name: "busy", errand })
+  agenda.add(Appointment { due: at(3s), name: "second", errand })
+  agenda.add(Appointment { due: at(2s), name: "first", errand })
 
   expect agenda.take_due(at(1s)) is none
   expect agenda.take_due(at(5s))?.name == "first"

@@ -7,7 +7,8 @@ import ./agenda { Appointment }
 import ./archive { Archive, Depth }
 import ./ledger { Ledger, Reply, workers }
 import ./listing { Listing }
-import ./pacing { Pace }
+import ./look
+import ./pacing { Activity, Pace }
 import ./report { Case, Outcome }
 import ./survey
 import ./visit
@@ -46,11 +47,11 @@ fn wait_for_reply(time: Duration) -> Reply? {
 type Evening {
   ledger: Ledger,
   next_listing: MonotonicTime,
-  groups: List<Text>,  // The folders above the cases, in the latest listing of the tree.
+  latest: Listing,  // The latest listing of the tree.
 }
 
-// Visits the cases until each is decided, or this task is canceled. Then it passes them to
-// `conclude`, which returns the program's exit code.
+// Visits the cases until each is decided and looked at again, or this task is canceled. Then it
+// passes them to `conclude`, which returns the program's exit code.
 pub fn run(
   source: io.Folder,
   store: Archive,
@@ -123,6 +124,7 @@ fn settle(
   var evening = Evening(pace, present, archived, Clock.monotonic())
   evening.conduct(source, depth)
   evening.copy_groups(source, store)
+  evening.ledger.close()
   cases = tasks.uncanceled(forever, () => evening.cases(store))
   (cases, evening.ledger.with_workers.is_empty())
 }
@@ -136,8 +138,8 @@ spec fn was_group(name: Text) -> Bool {
 }
 
 spec fn is_attested(name: Text, outcome: Outcome) -> Bool {
-  outcome is :unfinished | :failed(_)
-    or any Ledger.hear(_, reply) returned _ {
+  outcome is :unfinished(_) | :failed(_)
+    or any Ledger.hear(_, reply, _) returned _ {
       reply is :decided(decided, said) and decided == name and said == outcome
     }
 }
@@ -169,22 +171,22 @@ fn Evening.new(
 ) -> Evening {
   var entered = Ledger(pace, now)
   entered.admit(present, now)
-  fail_hung_cases(edit entered, present, archived)
+  fail_hung_cases(edit entered, present, archived.cases)
 
   // The archive's other cases are visited too, to find those that have left the tree.
   groups = Set.of(present.groups)
   archived.cases.retain(name => not groups.has(name))
   entered.admit(archived, now)
-  Evening { ledger: entered, next_listing: now + listing_interval, groups: present.groups }
+  Evening { ledger: entered, next_listing: now + listing_interval, latest: present }
 }
 
 // A visit to a case in a group that has hung would take up a worker for good.
-fn fail_hung_cases(edit entered: Ledger, present: Listing, archived: Listing) {
+fn fail_hung_cases(edit entered: Ledger, present: Listing, names: [Text]) {
   claim ledger.only_adds_work((old entered).outcomes, entered.outcomes)
 
   for group, e in present.unreadable {
     if e.reason is not :busy { continue }
-    for name in archived.cases {
+    for name in names {
       if group == "." or name.starts_with("{group}/") { entered.record_failure(name, e.unquoted()) }
     }
   }
@@ -202,14 +204,20 @@ fn Evening.conduct(edit self, source: io.Folder, depth: Depth) {
   }
 
   claim is_kept_up(old @ledger, @ledger)
-  claim are_from_listings(old @groups, @groups)
+  claim are_from_listings(old @latest.groups, @latest.groups)
 
-  while not @ledger.is_idle() and not tasks.is_canceled() {
+  while not @ledger.has_finished_looking() and not tasks.is_canceled() {
     invariant is_kept_up(old @ledger, @ledger)
-    invariant are_from_listings(old @groups, @groups)
+    invariant are_from_listings(old @latest.groups, @latest.groups)
+
+    if @ledger.is_idle() {
+      fail_hung_cases(edit @ledger, @latest, @ledger.not_behind())
+      @ledger.look_again(Clock.monotonic())
+      continue
+    }
 
     @hand_out_due_cases()
-    if wait_for_reply(@time_to_spare()) is some(reply) { @ledger.hear(reply) }
+    if wait_for_reply(@time_to_spare()) is some(reply) { @ledger.hear(reply, Clock.monotonic()) }
     if @ledger.is_idle() or Clock.monotonic() >= @next_listing {
       @look_for_arrivals(source, depth) catch cores.Interrupted(_) {}
     }
@@ -219,24 +227,24 @@ fn Evening.conduct(edit self, source: io.Folder, depth: Depth) {
   for reply in queue.drain(replies) {
     invariant is_kept_up(old @ledger, @ledger)
 
-    @ledger.hear(reply)
+    @ledger.hear(reply, Clock.monotonic())
   }
 
-  if tasks.is_canceled() { @take_last_look(source, depth) }
+  if tasks.is_canceled() { @list_after_signal(source, depth) }
 }
 
 // Finds the cases that were filed between the latest listing and a signal.
-fn Evening.take_last_look(edit self, source: io.Folder, depth: Depth) {
+fn Evening.list_after_signal(edit self, source: io.Folder, depth: Depth) {
   tasks.uncanceled(time_for_last_step, () => @look_for_arrivals(source, depth)) catch _ {
     @ledger.record_failure(".", "the typists' tree couldn't be listed in time")
-    @groups = []
+    @latest = Listing {}
   }
 }
 
 // Fails only if it's interrupted, which it can be even if the tree's disk has hung.
 fn Evening.look_for_arrivals(edit self, source: io.Folder, depth: Depth) {
   claim is_kept_up(old @ledger, @ledger)
-  claim are_from_listings(old @groups, @groups)
+  claim are_from_listings(old @latest.groups, @latest.groups)
   claim if succeeds {
     (last list_again(source, depth) returned found and Ledger.admit(_, found) called)
       or @ledger.outcomes.get(".") is some(:failed(_))
@@ -246,9 +254,10 @@ fn Evening.look_for_arrivals(edit self, source: io.Folder, depth: Depth) {
   {
     present = cores.without_blocking(() => list_again(source, depth, gone))
     @ledger.admit(present, Clock.monotonic())
-    @groups = present.groups
+    @latest = present
   } catch io.Error(e) {
     @ledger.record_failure(".", e.unquoted())
+    @latest = Listing { groups: @latest.groups, unreadable: Map.of_pairs([(".", e)]) }
   }
 
   next = Clock.monotonic() + listing_interval
@@ -301,7 +310,7 @@ fn Evening.time_to_spare(self) -> Duration {
 fn Evening.copy_groups(edit self, source: io.Folder, store: Archive) {
   claim ledger.only_adds_work(old @ledger.outcomes, @ledger.outcomes)
 
-  groups = @groups
+  groups = @latest.groups
   failures = despite_signal(() => add_groups(source, store, groups)) catch _ {
     @ledger.record_failure(".", "the folders above the cases couldn't be copied in time")
     return
@@ -326,13 +335,14 @@ fn Evening.cases(self, store: Archive) -> List<Case> {
   claim every case in result { @ledger.outcomes.get(case.name) == case.outcome }
   claim every name, outcome in @ledger.outcomes {
     (any case in result { case.name == name })
-      or (outcome is :gone and (Archive.kept(_, name) returned :nothing or @groups.has(name)))
+      or (outcome is :gone
+        and (Archive.kept(_, name) returned :nothing or @latest.groups.has(name)))
   }
 
   var cases = List<Case>()
   for name, outcome in @ledger.outcomes {
     kept = store.kept(name)
-    if outcome is :gone and (kept is :nothing or @groups.has(name)) { continue }
+    if outcome is :gone and (kept is :nothing or @latest.groups.has(name)) { continue }
     cases.push(Case { name, outcome, kept })
   }
 
@@ -358,29 +368,45 @@ fn work(source: io.Folder, store: Archive) {
 }
 
 fn attend(source: io.Folder, store: Archive, appointment: Appointment) -> Reply {
+  // A worker runs the one errand that it was given, and its reply says what that found.
+  claim try_case.calls.size + look.at.calls.size == 1
+  claim match appointment.errand {
+    :turn(activity) => try_case(source, _, appointment.name, activity) returned result
+    :look => last look.at(source, _, appointment.name) returned standing
+      and result == :looked(appointment.name, standing)
+  }
+
+  name = appointment.name
+  match appointment.errand {
+    :turn(activity) => try_case(source, store, name, activity)
+    :look => :looked(name, look.at(source, store, name))
+  }
+}
+
+fn try_case(source: io.Folder, store: Archive, name: Str, so_far: Activity) -> Reply {
   // A worker makes one try, with one copy at most, and comes back.
   claim visit.visit.calls.size == 1 and Archive.stage.calls.size <= 1
-  claim before visit.visit(from, _, name, activity) {
-    from == source and name == appointment.name and activity == appointment.activity
+  claim before visit.visit(from, _, visited, activity) {
+    from == source and visited == name and activity == so_far
   }
 
   // Its reply says what the visit found.
-  claim result.case_name() == appointment.name
+  claim result.case_name() == name
   claim match result {
     :decided(_, :copied) => visit.visit returned :copied
     :decided(_, :unchanged) => visit.visit returned :unchanged
     :decided(_, :gone) => visit.visit returned :absent or visit.visit returned :group
     :decided(_, :postponed(unrest)) => visit.visit returned :unsettled(unrest, :give_up)
     :decided(_, :failed(_)) => visit.visit failed _
-    :decided(_, :unfinished) => false
+    :decided(_, :unfinished(_)) | :looked(_, _) => false
     :again(next) => last visit.visit returned :unsettled(_, :after(pause))
-      and pacing.is_charged(:after(pause), appointment.activity, next.activity)
+      and next.errand is :turn(activity)
+      and pacing.is_charged(:after(pause), so_far, activity)
       and last Clock.monotonic returned now
       and next.due == now + pause
   }
 
-  name = appointment.name
-  var activity = appointment.activity
+  var activity = so_far
   finding = visit.visit(source, store, name, edit activity) catch failure {
     return match failure {
       io.Error(e) => :decided(name, :failed(e.unquoted()))
@@ -395,6 +421,6 @@ fn attend(source: io.Folder, store: Archive, appointment: Appointment) -> Reply 
     :group => :decided(name, :gone)  // The next listing finds the cases in it.
     :unsettled(unrest, :give_up) => :decided(name, :postponed(unrest))
     :unsettled(_, :after(pause)) =>
-      :again(Appointment { due: Clock.monotonic() + pause, name, activity })
+      :again(Appointment { due: Clock.monotonic() + pause, name, errand: :turn(activity) })
   }
 }

@@ -2,19 +2,26 @@
 import ./agenda { Agenda, Appointment }
 import ./listing { Listing }
 import ./pacing { Activity, Pace }
-import ./report { Outcome }
+import ./report { Outcome, is_behind }
 
 pub const workers = 4
 
 // What a worker says of the case that it was handed.
-pub type Reply = again(Appointment) | decided(name: Text, outcome: Outcome)
+pub type Reply =
+  | again(Appointment)
+  | decided(name: Text, outcome: Outcome)
+  | looked(name: Text, standing: Outcome)
 
 pub fn Reply.case_name(self) -> Str {
   match self {
     :again(appointment) => appointment.name
-    :decided(name, _) => name
+    :decided(name, _) | :looked(name, _) => name
   }
 }
+
+// A case that a look finds changed gets a further turn. Once there have been such turns, the next
+// look is the last, and only lists it.
+type Stage = first_turns | further_turns | last_look
 
 pub type Ledger {
   pace: Pace,
@@ -26,6 +33,12 @@ pub type Ledger {
 
   // A case is entered as unfinished when it's found, so that it's reported however the run ends.
   pub readonly outcomes: Map<Text, Outcome> = Map(),
+  pub readonly ever_copied: Set<Text> = Set(),
+  stage: Stage = :first_turns,
+
+  // Whether a turn has ended since the cases were last sent for a look, or they never have been.
+  pub readonly is_look_owed: Bool = true,
+  pub readonly awaiting_look: Set<Text> = Set(),
 }
   claim every method {
     @pace == old @pace and @last_admission == old @last_admission
@@ -38,10 +51,10 @@ pub type Ledger {
     @agenda.count(name) <= if @with_workers.has(name) { 0 } else { 1 }
   }
 
-  // If the run ended now, each case that's still in hand would be listed as left behind.
+  // If the run ended now, each case whose turn isn't over would be listed as left behind.
   claim every name: Text {
     if @agenda.count(name) > 0 or @with_workers.has(name) {
-      @outcomes.get(name) is some(:unfinished | :failed(_))
+      @awaiting_look.has(name) or @outcomes.get(name) is some(:unfinished(_) | :failed(_))
     }
   }
 
@@ -56,7 +69,7 @@ pub fn Ledger.new(pace: Pace, now: MonotonicTime) -> Ledger {
 // No case has dropped out, and none has been passed as needing no more work.
 pub spec fn only_adds_work(was: Map<Text, Outcome>, now: Map<Text, Outcome>) -> Bool {
   every name: Text {
-    now.get(name) == was.get(name) or now.get(name) is some(:unfinished | :failed(_))
+    now.get(name) == was.get(name) or now.get(name) is some(:unfinished(_) | :failed(_))
   }
 }
 
@@ -78,23 +91,51 @@ fn Ledger.admit_case(edit self, name: Str, now: MonotonicTime) {
   spec is_new = (old @outcomes).get(name) is none | some(:gone)
   claim every other: Text {
     @outcomes.get(other)
-      == if other == name and is_new { :unfinished } else { (old @outcomes).get(other) }
+      == if other == name and is_new { :unfinished(:run_ended) } else { (old @outcomes).get(other) }
   }
 
   claim before Activity.new(pace) { pace == old @pace }
 
-  // A new case is due at once, unless it has come too late.
-  claim if is_new and now <= @last_admission {
+  // A new case is due at once, unless it has come too late. One that comes back while it awaits a
+  // look is dealt with when that's heard.
+  claim if is_new and now <= @last_admission and not @awaiting_look.has(name) {
     any next in @agenda.appointments() { next.name == name and next.due == now }
   } else {
     identical(@agenda, old @agenda)
   }
 
   if @outcomes.get(name) is some(outcome) and outcome is not :gone { return }
-  @outcomes[name] = :unfinished
-  if now <= @last_admission {
-    @agenda.add(Appointment { due: now, name, activity: Activity(@pace) })
+  @outcomes[name] = :unfinished(:run_ended)
+  if now <= @last_admission and not @awaiting_look.has(name) { @begin_turn(name, now) }
+}
+
+fn Ledger.begin_turn(edit self, name: Str, now: MonotonicTime) {
+  @agenda.add(Appointment { due: now, name, errand: :turn(Activity(@pace)) })
+}
+
+// Sends each case that isn't left behind for a look.
+pub fn Ledger.look_again(edit self, now: MonotonicTime) {
+  require @is_idle()
+
+  for name in @not_behind() {
+    @awaiting_look.add(name)
+    @agenda.add(Appointment { due: now, name, errand: :look })
   }
+
+  @is_look_owed = false
+  if @stage is :further_turns { @stage = :last_look }
+}
+
+pub fn Ledger.not_behind(self) -> List<Text> {
+  @outcomes.filter_map((name, outcome) => if is_behind(outcome) { none } else { name })
+}
+
+pub fn Ledger.has_finished_looking(self) -> Bool { @is_idle() and not @is_look_owed }
+
+// A run that ends before it has finished looking mustn't pass as complete.
+pub fn Ledger.close(edit self) {
+  if @has_finished_looking() or @outcomes.any((_, outcome) => is_behind(outcome)) { return }
+  @outcomes["."] = :unfinished(:run_ended)
 }
 
 // Lists something that isn't visited, such as a folder above the cases.
@@ -138,7 +179,7 @@ pub fn Ledger.hand_out(edit self, now: MonotonicTime) -> Appointment? {
   next
 }
 
-pub fn Ledger.hear(edit self, take reply: Reply) {
+pub fn Ledger.hear(edit self, take reply: Reply, now: MonotonicTime) {
   require @with_workers.has(reply.case_name())
 
   // The worker is free again, even if its case has to be tried again.
@@ -158,8 +199,35 @@ pub fn Ledger.hear(edit self, take reply: Reply) {
   _ = @with_workers.swap_remove(reply.case_name())
   match take reply {
     :again(appointment) => @agenda.add(appointment)
-    :decided(name, outcome) => @outcomes[name] = outcome
+    :decided(name, outcome) => @end_turn(name, outcome)
+    :looked(name, standing) => @end_look(name, standing, now)
   }
+}
+
+fn Ledger.end_turn(edit self, name: Str, take outcome: Outcome) {
+  if outcome is :copied { @ever_copied.add(name) }
+  @outcomes[name] = if outcome is :unchanged and @ever_copied.has(name) { :copied } else { outcome }
+  @is_look_owed = true
+}
+
+fn Ledger.end_look(edit self, name: Str, take standing: Outcome, now: MonotonicTime) {
+  _ = @awaiting_look.swap_remove(name)
+  outcome = @outcomes.get(name) else panic("only a case in the ledger is looked at")
+  if outcome is :failed(_) or is_borne_out(outcome, standing) { return }
+  if standing is :failed(_) {
+    @outcomes[name] = standing
+  } else if @stage is :last_look {
+    @outcomes[name] = :unfinished(:changed_later)
+  } else {
+    @stage = :further_turns
+    @outcomes[name] = :unfinished(:run_ended)
+    @begin_turn(name, now)
+  }
+}
+
+// Whether a look found the case as its turn had left it.
+pub fn is_borne_out(outcome: Outcome, standing: Outcome) -> Bool {
+  standing == if outcome is :copied { :unchanged } else { outcome }
 }
 
 pub fn Ledger.is_idle(self) -> Bool {

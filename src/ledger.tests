@@ -14,7 +14,7 @@ test "a busy case gives its worker back, and a quiet one takes it" {
   for _ in 1..workers { _ = ledger.next_case() }
   expect ledger.hand_out(start) is none and ledger.next_start() is none
 
-  ledger.hear(:again(Appointment { ..busy, due: start + 30s }))
+  ledger.hear(:again(Appointment { ..busy, due: start + 30s }), start)
   expect ledger.next_start() == start
   expect ledger.next_case().name != busy.name
 }
@@ -22,18 +22,59 @@ test "a busy case gives its worker back, and a quiet one takes it" {
 test "a case that's listed again is taken up again only if it was gone" {
   var ledger = ledger_with(["a"])
   outcome = each(Outcome.copied, :unchanged, :postponed(:changing), :failed("why"), :gone)
-  ledger.hear(:decided(ledger.next_case().name, outcome))
+  ledger.hear(:decided(ledger.next_case().name, outcome), start)
   expect ledger.is_idle() and ledger.gone_names().has("a") == (outcome is :gone)
 
   ledger.admit(Listing { cases: ["a"] }, start)
   expect ledger.is_idle() == (outcome is not :gone)
-  expect ledger.outcomes.get("a") == if outcome is :gone { :unfinished } else { outcome }
+  expect ledger.outcomes.get("a")
+    == if outcome is :gone { :unfinished(:run_ended) } else { outcome }
 }
 
 test "a case that's found too late is only listed" {
   var ledger = ledger_with([])
   ledger.admit(Listing { cases: ["late"] }, start + 10m + 1ms)
-  expect ledger.is_idle() and ledger.outcomes.get("late") == :unfinished
+  expect ledger.is_idle() and ledger.outcomes.get("late") == :unfinished(:run_ended)
   ledger.admit(Listing { cases: ["in time"] }, start + 10m)
   expect not ledger.is_idle()
+}
+
+// Hands out the only case that's due, and hears that its turn has ended so.
+fn Ledger.decide(edit self, take outcome: Outcome) {
+  next = @next_case()
+  expect next.errand is :turn(_)
+  @hear(:decided(next.name, outcome), start)
+}
+
+fn Ledger.look_and_find(edit self, take standing: Outcome) {
+  expect @is_idle() and not @has_finished_looking()
+  @look_again(start)
+  @hear(:looked(@next_case().name, standing), start)
+}
+
+test "a case that's filed after a look calls for another" {
+  var ledger = ledger_with(["a"])
+  ledger.decide(:unchanged)
+  ledger.look_and_find(:unchanged)
+  expect ledger.has_finished_looking()
+
+  ledger.admit(Listing { cases: ["new"] }, start)
+  ledger.decide(:failed("its new copy is in place, but has no receipt"))
+  ledger.look_and_find(:unfinished(:changed_later))
+  ledger.decide(:copied)
+  ledger.look_and_find(:unfinished(:changed_later))
+  expect ledger.has_finished_looking() and ledger.outcomes.get("a") == :unfinished(:changed_later)
+}
+
+test "a case that comes back while it's being looked at gets one turn" {
+  var ledger = ledger_with(["a"])
+  ledger.decide(:gone)
+  ledger.look_again(start)
+  _ = ledger.next_case()
+  ledger.admit(Listing { cases: ["a"] }, start)
+  expect ledger.hand_out(start) is none
+
+  ledger.hear(:looked("a", each(Outcome.gone, :unchanged, :unfinished(:changed_later))), start)
+  ledger.decide(:copied)
+  expect ledger.is_idle()
 }

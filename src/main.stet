@@ -21,7 +21,7 @@ claim never uses archive.Archive.install except [visit.visit]
 claim never uses archive.Archive.write_receipt except [visit.visit]
 claim never uses archive.Archive.discard except [visit.visit]
 claim never uses pacing.Activity.see except [visit.visit]
-claim never uses pacing.Activity.new except [ledger.Ledger.admit_case]
+claim never uses pacing.Activity.new except [ledger.Ledger.begin_turn]
 
 // These are all the ways in which the program changes a disk. The rules below confine each of them.
 claim never uses files except [

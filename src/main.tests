@@ -122,7 +122,7 @@ test "a case on a disk that has hung doesn't hold up the others" with scenarios 
 test "a save at any point of the copy never leaves a mixed case" with scenarios {
   on_tuesday(["OS-1"], () => {
     write_file("court/OS-1/lock", "")
-    operation = each(1..=300)
+    operation = each(1..=350)
     removes_a_file = each(false, true)
     (ended, saved) = sim.pause_at_file_operation(
       operation,
@@ -134,7 +134,7 @@ test "a save at any point of the copy never leaves a mixed case" with scenarios 
       },
     )
 
-    if operation == 300 { expect saved is none }  // So no operation was left out.
+    if operation == 350 { expect saved is none }  // So no operation was left out.
     expect ended.exit_code == 0
     has_lock = read_file("backup/cases/OS-1/lock") is not none
     expect (has_copy("OS-1", "Tue") and has_lock)
@@ -339,7 +339,7 @@ test "a signal at any point ends the run with a true report" with scenarios {
   set_time_limit(120s)
   on_tuesday(["OS-1"], () => {
     write_file("{leftover}/scan", "half")
-    operation = each(1..=350)
+    operation = each(1..=450)
     copying = start_command(command)
     (exit_code, signaled) = sim.pause_at_file_operation(
       operation,
@@ -348,10 +348,13 @@ test "a signal at any point ends the run with a true report" with scenarios {
       _ => copying.signal(:term),
     )
 
-    if operation == 350 { expect signaled is none }  // So no operation was left out.
+    if operation == 450 { expect signaled is none }  // So no operation was left out.
     expect copying.stderr() == "" and read_file("backup/report.txt") == copying.stdout()
     if exit_code == 0 {
       expect copying.stdout().lines()[1..] == ["1 copied, 0 unchanged, 0 left behind, 0 gone"]
+      expect has_copy("OS-1", "Tue")
+    } else if copying.stdout().contains("\nunfinished\t.\t") {
+      expect exit_code == 1 and copying.stdout().contains("1 copied, 0 unchanged, 1 left behind")
       expect has_copy("OS-1", "Tue")
     } else {
       expect exit_code == 1 and copying.stdout().contains("\nunfinished\tOS-1\t")
@@ -574,7 +577,7 @@ test "a year that's renamed at any point is copied under one name or the other" 
   scenarios.run(main, autostart: false, () => {
     type_case("2026/OS-1", "Tue")
     wait(1m)
-    operation = each(1..=350)
+    operation = each(1..=450)
     (ended, renamed) = sim.pause_at_file_operation(
       operation,
       1m,
@@ -582,7 +585,7 @@ test "a year that's renamed at any point is copied under one name or the other" 
       _ => rename("court/2026", "court/2027"),
     )
 
-    if operation == 350 { expect renamed is none }  // So no operation was left out.
+    if operation == 450 { expect renamed is none }  // So no operation was left out.
     expect has_copy("2026/OS-1", "Tue") or has_copy("2027/OS-1", "Tue")
     expect ended.exit_code == 0
   })
@@ -606,7 +609,7 @@ test "a case that's rearranged at any point is tried again, and doesn't fail" wi
   on_tuesday(["OS-1"], () => {
     part = each("orders", "index")
     replacement = each(Replacement.all)
-    operation = each(1..=300)
+    operation = each(1..=350)
     (ended, rearranged) = sim.pause_at_file_operation(
       operation,
       1m,
@@ -615,7 +618,7 @@ test "a case that's rearranged at any point is tried again, and doesn't fail" wi
         .run_function(() => move_away("court/OS-1/{part}", replacement) catch e { panic("{e}") }),
     )
 
-    if operation == 300 { expect rearranged is none }  // So no operation was left out.
+    if operation == 350 { expect rearranged is none }  // So no operation was left out.
     expect ended.stdout.lines()[1..] == ["1 copied, 0 unchanged, 0 left behind, 0 gone"]
   })
 }
@@ -724,7 +727,7 @@ test "wherever the tree hangs, a run that has begun ends with its report" with s
   scenarios.run(main, autostart: false, () => {
     type_case("2027/OS-1", "Tue")
     wait(1m)
-    operation = each(1..=350)
+    operation = each(1..=450)
     copying = start_command("{command} --depth 2 --limit 3m")
     (_, hung) = sim.pause_at_file_operation(
       operation,
@@ -733,7 +736,7 @@ test "wherever the tree hangs, a run that has begun ends with its report" with s
       _ => set_disk_fault(:stalled("court"), optional: true),
     )
 
-    if operation == 350 { expect hung is none }  // So no operation was left out.
+    if operation == 450 { expect hung is none }  // So no operation was left out.
     if not main_host().edit_disk(disk => disk.is_folder("backup")) {
       // It's still checking SOURCE and COPY, and holds no lock.
       copying.signal(:kill)
@@ -993,6 +996,58 @@ test "a run that's stopped before it has looked again doesn't pass as complete" 
       (1, ["0 copied, 0 unchanged, 1 left behind, 0 gone", "unfinished\tA\tthe run ended first"]),
       (1, ["0 copied, 1 unchanged, 1 left behind, 0 gone", "unfinished\t.\tthe run ended first"]),
       (0, ["0 copied, 1 unchanged, 0 left behind, 0 gone"]),
+    ]
+  })
+}
+
+test "a case is counted once, and as copied if either of its turns copied it" with scenarios {
+  scenarios.run(main, autostart: false, () => {
+    for file in ["2026/A/index", "2026/B/index"] { write_file("court/{file}", "Mon") }
+    keep_saving(["2027/C/index"], 200ms)
+    copying = start_command("{brisk} --depth 2")
+    keep_saving(["2027/C/index"], 3s)
+    expect copy_of("2026/A/index") == "Mon" and copy_of("2026/B/index") == "Mon"
+
+    // The second look misses both. A's further turn finds it as it was, and B's copies it again.
+    rename("court/2026", "2026")
+    keep_saving(["2027/C/index"], 4s)
+    write_file("2026/B/index", "Tue")
+    rename("2026", "court/2026")
+
+    expect copying.wait_for_exit(1m) == 1
+    expect findings(copying.stdout())
+      == ["2 copied, 0 unchanged, 1 left behind, 0 gone", "postponed\t2027/C\tit kept changing"]
+    expect copy_of("2026/B/index") == "Tue"
+  })
+}
+
+test "a case that can't be looked at again is listed" with scenarios {
+  after_copying(["A/orders/1", "B/index"], () => {
+    write_file("court/B/index", "Tue")
+    copying = start_command(brisk)
+    wait(1s)
+    main_host().edit_disk(disk => disk.denied = ["court/A/orders"])
+
+    expect copying.wait_for_exit(1m) == 1
+    expect findings(copying.stdout()) == [
+      "1 copied, 0 unchanged, 1 left behind, 0 gone",
+      "failed\tA\tcourt/A/orders: access is denied",
+    ]
+  })
+}
+
+test "a year that's found hung before the second look doesn't keep the run going" with scenarios {
+  scenarios.run(main, autostart: false, () => {
+    write_file("court/2026/A/index", "Mon")
+    copying = start_command("{brisk} --depth 2")
+    keep_saving(["2027/B/index"], 3s)
+    set_disk_fault(:stalled("court/2026"))
+
+    expect copying.wait_for_exit(5m) == 1
+    expect findings(copying.stdout()) == [
+      "1 copied, 0 unchanged, 2 left behind, 0 gone",
+      "failed\t2026\tcourt/2026: it's busy",
+      "failed\t2026/A\tcourt/2026: it's busy",
     ]
   })
 }

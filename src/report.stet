@@ -4,16 +4,24 @@ import zone { Zone }
 import ./archive { Kept }
 import ./visit { Unrest }
 
-pub type Outcome = copied | unchanged | gone | postponed(Unrest) | failed(reason: Text) | unfinished
+pub type Outcome =
+  | copied
+  | unchanged
+  | gone
+  | postponed(Unrest)
+  | failed(reason: Text)
+  | unfinished(Lateness)
+
+pub type Lateness = run_ended | changed_later
 
 pub data Case { name: Text, outcome: Outcome, kept: Kept }
 
 const time_pattern = "%Y-%m-%d %H:%M %Z"
 
 // Whether the typists may have work in the case that the copy lacks.
-table is_behind(outcome: Outcome) -> Bool {
-  :copied or :unchanged or :gone             => false
-  :postponed(_) or :failed(_) or :unfinished => true
+pub table is_behind(outcome: Outcome) -> Bool {
+  :copied or :unchanged or :gone                => false
+  :postponed(_) or :failed(_) or :unfinished(_) => true
 }
 
 // Why a case is on the list, or none if it isn't.
@@ -25,7 +33,8 @@ fn explanation(outcome: Outcome) -> Text? {
     :postponed(:open_for_writing(path)) => "{path} is open for writing"
     :postponed(:no_room) => "the backup disk was full"
     :failed(reason) => reason
-    :unfinished => "the run ended first"
+    :unfinished(:run_ended) => "the run ended first"
+    :unfinished(:changed_later) => "it changed after its turn"
   }
 }
 

@@ -7,7 +7,7 @@ const monday = Moment.from_seconds(1_803_904_200)
 test "the list has each case that isn't up to date, by name" {
   kept = Kept.made_at(monday)
   cases: List<Case> = [
-    Case { name: "OS-5", outcome: :unfinished, kept: :undated },
+    Case { name: "OS-5", outcome: :unfinished(:run_ended), kept: :undated },
     Case { name: "OS-1", outcome: :copied, kept },
     Case { name: "OS-3", outcome: :postponed(:open_for_writing("OS-3/order")), kept: :nothing },
     Case { name: "OS-2", outcome: :postponed(:changing), kept },

@@ -96,7 +96,7 @@ pub fn visit(source: io.Folder, store: Archive, name: Str, edit activity: Activi
   }
 
   first = survey.of(source, name) else return :unsettled(:changing, activity.found_in_use())
-  if first.is_folder() and name.count("/") + 1 < store.depth { return :group }
+  if is_group(store, name, first) { return :group }
   seen = sighting(first)
   if store.is_current(name, seen.state) { return :unchanged }
   if activity.see(seen) is some(retry) { return :unsettled(:changing, retry) }
@@ -121,6 +121,10 @@ pub fn visit(source: io.Folder, store: Archive, name: Str, edit activity: Activi
   if not checks_agree { return :unsettled(:changing, activity.spoiled_copy()) }
   store.write_receipt(name, seen.state)
   :copied
+}
+
+pub fn is_group(store: Archive, name: Str, found: Survey) -> Bool {
+  found.is_folder() and name.count("/") + 1 < store.depth
 }
 
 fn sighting(found: Survey) -> Sighting {
