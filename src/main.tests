@@ -1051,3 +1051,32 @@ test "a year that's found hung before the second look doesn't keep the run going
     ]
   })
 }
+
+fn make_folder(path: Path) {
+  main_host().run_function(() => io.make_folders(path) catch e { panic("{e}") })
+}
+
+test "an emptied case keeps its copy and is listed, until it has a file again" with scenarios {
+  after_copying(["A/order", "A/scans/1.pdf", "B/order"], () => {
+    for file in ["order", "scans/1.pdf"] { remove_file("court/A/{file}") }
+    write_file("court/B/order", "")
+    make_folder("court/C")
+    emptied = "gone\tA\tit has been emptied"
+
+    first = run_command(brisk)
+    expect first.exit_code == 0
+    expect findings(first.stdout) == ["2 copied, 0 unchanged, 0 left behind, 1 gone", emptied]
+    expect copy_of("A/order") == "Mon" and copy_of("A/scans/1.pdf") == "Mon"
+    expect copy_of("B/order") == ""
+
+    second = start_command("court backup --quiet 2s --patience 30m")
+    expect second.wait_for_exit(10s) == 0
+    expect findings(second.stdout()) == ["0 copied, 2 unchanged, 0 left behind, 1 gone", emptied]
+
+    write_file("court/A/new", "Wed")
+    expect findings(run_command(brisk).stdout) == ["1 copied, 2 unchanged, 0 left behind, 0 gone"]
+    expect copy_of("A/new") == "Wed"
+    expect copy_of("A/order") is none and copy_of("A/scans/1.pdf") is none
+    expect main_host().edit_disk(disk => disk.is_folder("backup/cases/A/scans"))
+  })
+}
