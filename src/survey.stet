@@ -92,6 +92,11 @@ pub fn Survey.is_absent(self) -> Bool { @entries.is_empty() }
 
 pub fn Survey.is_folder(self) -> Bool { @entries.first()?.kind == :folder }
 
+// There's no file or link in it, at any depth.
+pub spec fn is_bare(found: Survey) -> Bool {
+  every entry in found.entries { entry.kind is :folder }
+}
+
 // When the case last changed, by the clock of the machine that stores it.
 pub fn Survey.last_change(self) -> Moment? { @entries.map(entry => entry.changed.moment()).max() }
 
