@@ -4,7 +4,6 @@
 - **Which folders are cases?** The spec doesn't say. They're taken to be the folders at one depth of the tree, by default those at its top.
 - **Should a case that has left the typists' tree leave the copy?** It's kept and listed, since its removal may have been a mistake. So a renamed case is there under both names until someone removes the old one.
 - **Is a case settled while one of its files is open for writing?** It's taken not to be, since a save that has stalled halfway looks quiet. The cost is that a document left open overnight can postpone its case.
-- **Should a case folder that has been emptied replace its copy?** It does, like any other change. It could instead be kept and listed, as a case that has gone is.
 - **Should more than four cases be tried at once when some are slow?** They aren't, so four slow tries hold up the rest, at worst until `--limit`. A try is slow if its case is huge or over a thousand folders deep, if its disk has hung, or if a typist's machine doesn't give up its lease on a file, which costs up to 45s for each file. More tries at once would load the disks more, and need more spare room.
 - **Is 12 hours right for `--limit`?** It's meant to end a run that has hung before the next evening's begins. A single case that takes longer would never be copied.
 
@@ -16,10 +15,12 @@
 5. No case is waited for without end.
 6. The typists' tree is never changed.
 7. Exit code 0 means that, after the last new copy was put in place, every case was looked at and found to be as its copy is, or gone.
+8. A copy that holds documents is never replaced by one that holds none.
 
 ## Other rules
 - A file or link that's outside any case folder is treated as a case of its own.
 - A file that's removed from a case leaves the copy when that case is next accepted.
+- A case folder with no file or link at any depth is gone, once it has rested, if its copy is or holds one. It's copied as usual once it holds one again, or the old copy has been moved away. A file of no bytes counts, and a new, empty case is copied. If the copy of an empty case can't be read, the case is listed as failed.
 - Links are copied as links, and never followed. Pipes, sockets and devices are left out. Hard links become separate files, and a sparse file may take up its full size.
 - Modes and modification times are kept, and so are owners if root runs the program. ACLs and extended attributes aren't, and nor are the times of the folders above the cases.
 - A copied folder can always be written by its owner. Unless root runs the program, files lose their set-ID bits, and can always be read by their owner.
@@ -35,7 +36,7 @@
 - A case that can't be read at a look is listed as failed. So is one whose year had hung in the listing just before, without a look.
 - A case is counted once, by how it ended. It's `copied` if it ends up to date and any of its turns copied it.
 - If a signal or `--limit` ends the run before it has finished looking, and nothing else is left behind, `.` is listed as unfinished.
-- A case that's gone doesn't count as left behind, and isn't listed if it was never copied. If it comes back during the run, it's treated as a new case.
+- A case that's gone doesn't count as left behind, and isn't listed if it was never copied. If it left the tree and comes back during the run, it's treated as a new case.
 - During a run, and after one that was killed, report.txt says only that the run hasn't finished. If even that can't be saved, it's removed. A run begins once SOURCE and COPY have passed the checks below, so until then the earlier report stays, for good if SOURCE hangs in those checks.
 - After a signal the run has 30s to write its report, and then it's killed. `--limit` acts like a signal but never kills, so it can't end a run that's stuck in those checks or on the backup disk.
 - A run is refused if SOURCE is empty, if one folder is inside the other, or if COPY is in use, was made with another `--depth`, or is someone else's folder that isn't empty.

@@ -248,6 +248,16 @@ pub fn Archive.is_current(self, name: Str, original: Fingerprint) -> Bool {
   }
 }
 
+// Whether the case's copy holds a file or a link. It fails if that can't be told.
+pub fn Archive.has_documents(self, name: Str) -> Bool {
+  claim if succeeds {
+    last survey.of(@folder, "cases/{name}") returned some(kept)
+      and result == not survey.is_bare(kept)
+  }
+
+  @survey(place_of(name)).has_documents()
+}
+
 // What the archive has of a case.
 pub type Kept = nothing | made_at(Moment) | undated | unreadable
 

@@ -144,9 +144,15 @@ spec fn is_attested(name: Text, outcome: Outcome) -> Bool {
     }
 }
 
+spec fn is_attested_gone(name: Text) -> Bool {
+  any Ledger.hear(_, reply, _) returned _ {
+    reply is :decided(decided, :gone(_)) and decided == name
+  }
+}
+
 spec fn is_accounted_for(cases: [Case], name: Text) -> Bool {
   (any case in cases { case.name == name })
-    or (is_attested(name, :gone) and (Archive.kept(_, name) returned :nothing or was_group(name)))
+    or (is_attested_gone(name) and (Archive.kept(_, name) returned :nothing or was_group(name)))
 }
 
 // Between these two states, the ledger has lost nothing, has gained all that was admitted, and has
@@ -250,7 +256,7 @@ fn Evening.look_for_arrivals(edit self, source: io.Folder, depth: Depth) {
       or @ledger.outcomes.get(".") is some(:failed(_))
   }
 
-  gone = @ledger.gone_names()
+  gone = @ledger.removed_names()
   {
     present = cores.without_blocking(() => list_again(source, depth, gone))
     @ledger.admit(present, Clock.monotonic())
@@ -335,14 +341,14 @@ fn Evening.cases(self, store: Archive) -> List<Case> {
   claim every case in result { @ledger.outcomes.get(case.name) == case.outcome }
   claim every name, outcome in @ledger.outcomes {
     (any case in result { case.name == name })
-      or (outcome is :gone
+      or (outcome is :gone(_)
         and (Archive.kept(_, name) returned :nothing or @latest.groups.has(name)))
   }
 
   var cases = List<Case>()
   for name, outcome in @ledger.outcomes {
     kept = store.kept(name)
-    if outcome is :gone and (kept is :nothing or @latest.groups.has(name)) { continue }
+    if outcome is :gone(_) and (kept is :nothing or @latest.groups.has(name)) { continue }
     cases.push(Case { name, outcome, kept })
   }
 
@@ -395,7 +401,8 @@ fn try_case(source: io.Folder, store: Archive, name: Str, so_far: Activity) -> R
   claim match result {
     :decided(_, :copied) => visit.visit returned :copied
     :decided(_, :unchanged) => visit.visit returned :unchanged
-    :decided(_, :gone) => visit.visit returned :absent or visit.visit returned :group
+    :decided(_, :gone(:removed)) => visit.visit returned :absent or visit.visit returned :group
+    :decided(_, :gone(:emptied(state))) => visit.visit returned :emptied(state)
     :decided(_, :postponed(unrest)) => visit.visit returned :unsettled(unrest, :give_up)
     :decided(_, :failed(_)) => visit.visit failed _
     :decided(_, :unfinished(_)) | :looked(_, _) => false
@@ -417,8 +424,9 @@ fn try_case(source: io.Folder, store: Archive, name: Str, so_far: Activity) -> R
   match finding {
     :copied => :decided(name, :copied)
     :unchanged => :decided(name, :unchanged)
-    :absent => :decided(name, :gone)
-    :group => :decided(name, :gone)  // The next listing finds the cases in it.
+    :absent => :decided(name, :gone(:removed))
+    :emptied(state) => :decided(name, :gone(:emptied(state)))
+    :group => :decided(name, :gone(:removed))  // The next listing finds the cases in it.
     :unsettled(unrest, :give_up) => :decided(name, :postponed(unrest))
     :unsettled(_, :after(pause)) =>
       :again(Appointment { due: Clock.monotonic() + pause, name, errand: :turn(activity) })

@@ -81,14 +81,14 @@ pub spec fn has_all(outcomes: Map<Text, Outcome>, found: Listing) -> Bool {
 
 pub fn Ledger.admit(edit self, found: Listing, now: MonotonicTime) {
   claim has_all(@outcomes, found) and only_adds_work(old @outcomes, @outcomes)
-  claim every name in found.cases { @outcomes.get(name) != :gone }
+  claim every name in found.cases { @outcomes.get(name) != :gone(:removed) }
 
   for name, e in found.unreadable { @record_failure(name, e.unquoted()) }
   for name in found.cases { @admit_case(name, now) }
 }
 
 fn Ledger.admit_case(edit self, name: Str, now: MonotonicTime) {
-  spec is_new = (old @outcomes).get(name) is none | some(:gone)
+  spec is_new = (old @outcomes).get(name) is none | some(:gone(:removed))
   claim every other: Text {
     @outcomes.get(other)
       == if other == name and is_new { :unfinished(:run_ended) } else { (old @outcomes).get(other) }
@@ -104,7 +104,7 @@ fn Ledger.admit_case(edit self, name: Str, now: MonotonicTime) {
     identical(@agenda, old @agenda)
   }
 
-  if @outcomes.get(name) is some(outcome) and outcome is not :gone { return }
+  if @outcomes.get(name) is some(outcome) and outcome is not :gone(:removed) { return }
   @outcomes[name] = :unfinished(:run_ended)
   if now <= @last_admission and not @awaiting_look.has(name) { @begin_turn(name, now) }
 }
@@ -236,6 +236,10 @@ pub fn Ledger.is_idle(self) -> Bool {
   @with_workers.is_empty() and @agenda.next_due() is none
 }
 
-pub fn Ledger.gone_names(self) -> Set<Text> {
-  Set.of(@outcomes.filter_map((name, outcome) => if outcome is :gone { name } else { none }))
+pub fn Ledger.removed_names(self) -> Set<Text> {
+  Set.of(@outcomes.filter_map((name, outcome) => if outcome is :gone(:removed) {
+    name
+  } else {
+    none
+  }))
 }

@@ -1,3 +1,5 @@
+import ./survey
+
 const start = MonotonicTime.distant_past()
 
 fn ledger_with(cases: List<Text>) -> Ledger {
@@ -19,16 +21,24 @@ test "a busy case gives its worker back, and a quiet one takes it" {
   expect ledger.next_case().name != busy.name
 }
 
-test "a case that's listed again is taken up again only if it was gone" {
+test "a case that's listed again is taken up again only if it had left the tree" {
   var ledger = ledger_with(["a"])
-  outcome = each(Outcome.copied, :unchanged, :postponed(:changing), :failed("why"), :gone)
+  emptied = Outcome.gone(:emptied(survey.Fingerprint { hex: "00" }))
+  outcome = each(
+    Outcome.copied,
+    :unchanged,
+    :postponed(:changing),
+    :failed("why"),
+    :gone(:removed),
+    emptied,
+  )
+  had_left = outcome is :gone(:removed)
   ledger.hear(:decided(ledger.next_case().name, outcome), start)
-  expect ledger.is_idle() and ledger.gone_names().has("a") == (outcome is :gone)
+  expect ledger.is_idle() and ledger.removed_names().has("a") == had_left
 
   ledger.admit(Listing { cases: ["a"] }, start)
-  expect ledger.is_idle() == (outcome is not :gone)
-  expect ledger.outcomes.get("a")
-    == if outcome is :gone { :unfinished(:run_ended) } else { outcome }
+  expect ledger.is_idle() == not had_left
+  expect ledger.outcomes.get("a") == if had_left { :unfinished(:run_ended) } else { outcome }
 }
 
 test "a case that's found too late is only listed" {
@@ -68,13 +78,16 @@ test "a case that's filed after a look calls for another" {
 
 test "a case that comes back while it's being looked at gets one turn" {
   var ledger = ledger_with(["a"])
-  ledger.decide(:gone)
+  ledger.decide(:gone(:removed))
   ledger.look_again(start)
   _ = ledger.next_case()
   ledger.admit(Listing { cases: ["a"] }, start)
   expect ledger.hand_out(start) is none
 
-  ledger.hear(:looked("a", each(Outcome.gone, :unchanged, :unfinished(:changed_later))), start)
+  ledger.hear(
+    :looked("a", each(Outcome.gone(:removed), :unchanged, :unfinished(:changed_later))),
+    start,
+  )
   ledger.decide(:copied)
   expect ledger.is_idle()
 }

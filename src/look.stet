@@ -13,15 +13,25 @@ pub fn at(source: io.Folder, store: Archive, name: Str) -> Outcome {
   claim match result {
     :unchanged => last survey.of(source, name) returned some(found)
       and Archive.is_current(_, name, found.fingerprint()) returned true
-    :gone => last survey.of(source, name) returned some(found)
+    :gone(:removed) => last survey.of(source, name) returned some(found)
       and (found.entries.is_empty()
         or (found.entries.first()?.kind == :folder and name.count("/") + 1 < store.depth))
-    :failed(_) => survey.of failed _
+    :gone(:emptied(state)) => last survey.of(source, name) returned some(found)
+      and survey.is_bare(found)
+      and state == found.fingerprint()
+      and Archive.has_documents(_, name) returned true
+    :failed(_) => survey.of failed _ or Archive.has_documents failed _
     else => result == :unfinished(:changed_later)
   }
 
-  surveyed = survey.of(source, name) catch e { return :failed(e.unquoted()) }
-  found = surveyed else return :unfinished(:changed_later)
-  if found.is_absent() or visit.is_group(store, name, found) { return :gone }
-  if store.is_current(name, found.fingerprint()) { :unchanged } else { :unfinished(:changed_later) }
+  {
+    found = survey.of(source, name) else return :unfinished(:changed_later)
+    if found.is_absent() or visit.is_group(store, name, found) { return :gone(:removed) }
+    state = found.fingerprint()
+    if store.is_current(name, state) { return :unchanged }
+    if visit.is_emptied(store, name, found) { return :gone(:emptied(state)) }
+    :unfinished(:changed_later)
+  } catch io.Error(e) {
+    :failed(e.unquoted())
+  }
 }

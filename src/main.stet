@@ -166,7 +166,8 @@ fn run(options: Options) -> u8 {
 fn conclude(store: archive.Archive, cases: [report.Case], started: Moment, local: zone.Zone) -> u8 {
   claim last report.text(cases) returned text and publish(_, text) called
   claim (result == 0)
-    == (publish returned _ and every case in cases { case.outcome is :copied | :unchanged | :gone })
+    == (publish returned _
+      and every case in cases { case.outcome is :copied | :unchanged | :gone(_) })
 
   publish(store, report.text(cases, started, local)) catch e { return complain(e.unquoted()) }
   if report.is_complete(cases) { 0 } else { exit_left_behind }

@@ -1080,3 +1080,65 @@ test "an emptied case keeps its copy and is listed, until it has a file again" w
     expect main_host().edit_disk(disk => disk.is_folder("backup/cases/A/scans"))
   })
 }
+
+test "an emptied case is copied once its old copy has been moved away" with scenarios {
+  after_copying(["A/order", "B/index"], () => {
+    remove_file("court/A/order")
+    write_file("court/B/index", "Tue")
+    copying = start_command(brisk)
+    keep_saving(["B/index"], each(0s, 3s))  // So it's moved before A's turn has ended, or after.
+    rename("backup/cases/A", "A")
+
+    expect copying.wait_for_exit(1m) == 0
+    expect findings(copying.stdout()) == ["2 copied, 0 unchanged, 0 left behind, 0 gone"]
+    expect main_host().edit_disk(disk => disk.is_folder("backup/cases/A"))
+  })
+}
+
+test "an emptied case that changes after its turn gets another" with scenarios {
+  after_copying(["A/order", "B/index"], () => {
+    remove_file("court/A/order")
+    copying = start_command(brisk)
+    keep_saving(["B/index"], 3s)
+    write_file("court/A/order", "Tue")
+
+    expect copying.wait_for_exit(1m) == 0 and copy_of("A/order") == "Tue"
+    expect findings(copying.stdout()) == ["2 copied, 0 unchanged, 0 left behind, 0 gone"]
+  })
+}
+
+test "a case that's emptied at any point keeps its document in the copy" with scenarios {
+  set_time_limit(120s)
+  after_copying(["A/scans/1.pdf"], () => {
+    write_file("court/A/scans/1.pdf", "Tue")
+    operation = each(1..=350)
+    (ended, emptied) = sim.pause_at_file_operation(
+      operation,
+      1m,
+      () => run_command(brisk),
+      _ => remove_file("court/A/scans/1.pdf"),
+    )
+
+    if operation == 350 { expect emptied is none }  // So no operation was left out.
+    expect ended.exit_code == 0
+    expect copy_of("A/scans/1.pdf") == "Tue"
+      or (copy_of("A/scans/1.pdf") == "Mon" and ended.stdout.contains("\tit has been emptied\t"))
+  })
+}
+
+test "an empty folder doesn't replace a loose file's copy, or one that can't be read"
+    with scenarios {
+  after_copying(["A/scans/1.pdf", "register"], () => {
+    for file in ["A/scans/1.pdf", "register"] { remove_file("court/{file}") }
+    make_folder("court/register")
+    main_host().edit_disk(disk => disk.denied = ["backup/cases/A/scans"])
+    expect findings(run_command(brisk).stdout) == [
+      "0 copied, 0 unchanged, 1 left behind, 1 gone",
+      "failed\tA\tbackup/cases/A/scans: access is denied",
+      "gone\tregister\tit has been emptied",
+    ]
+
+    main_host().edit_disk(disk => disk.denied = [])
+    expect copy_of("A/scans/1.pdf") == "Mon" and copy_of("register") == "Mon"
+  })
+}

@@ -2,15 +2,19 @@
 import printf
 import zone { Zone }
 import ./archive { Kept }
+import ./survey { Fingerprint }
 import ./visit { Unrest }
 
 pub type Outcome =
   | copied
   | unchanged
-  | gone
+  | gone(Loss)
   | postponed(Unrest)
   | failed(reason: Text)
   | unfinished(Lateness)
+
+// An emptied case is still in the tree, so a look needs its state to tell whether it has changed.
+pub type Loss = removed | emptied(Fingerprint)
 
 pub type Lateness = run_ended | changed_later
 
@@ -20,7 +24,7 @@ const time_pattern = "%Y-%m-%d %H:%M %Z"
 
 // Whether the typists may have work in the case that the copy lacks.
 pub table is_behind(outcome: Outcome) -> Bool {
-  :copied or :unchanged or :gone                => false
+  :copied or :unchanged or :gone(_)             => false
   :postponed(_) or :failed(_) or :unfinished(_) => true
 }
 
@@ -28,7 +32,8 @@ pub table is_behind(outcome: Outcome) -> Bool {
 fn explanation(outcome: Outcome) -> Text? {
   match outcome {
     :copied | :unchanged => none
-    :gone => "it's no longer in the typists' tree"
+    :gone(:removed) => "it's no longer in the typists' tree"
+    :gone(:emptied(_)) => "it has been emptied"
     :postponed(:changing) => "it kept changing"
     :postponed(:open_for_writing(path)) => "{path} is open for writing"
     :postponed(:no_room) => "the backup disk was full"
@@ -39,7 +44,7 @@ fn explanation(outcome: Outcome) -> Text? {
 }
 
 pub fn is_complete(cases: [Case]) -> Bool {
-  claim result == every case in cases { case.outcome is :copied | :unchanged | :gone }
+  claim result == every case in cases { case.outcome is :copied | :unchanged | :gone(_) }
 
   not cases.any(case => is_behind(case.outcome))
 }
@@ -87,7 +92,7 @@ pub fn text(cases: [Case], started: Moment, local: Zone) -> Text {
   copied = cases.count(case => case.outcome is :copied)
   unchanged = cases.count(case => case.outcome is :unchanged)
   behind = cases.count(case => is_behind(case.outcome))
-  gone = cases.count(case => case.outcome is :gone)
+  gone = cases.count(case => case.outcome is :gone(_))
   var report = heading(started, local)
   report += "{copied} copied, {unchanged} unchanged, {behind} left behind, {gone} gone\n"
   list = lines(cases.sorted_by(case => case.name[..]), local)

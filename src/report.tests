@@ -11,7 +11,7 @@ test "the list has each case that isn't up to date, by name" {
     Case { name: "OS-1", outcome: :copied, kept },
     Case { name: "OS-3", outcome: :postponed(:open_for_writing("OS-3/order")), kept: :nothing },
     Case { name: "OS-2", outcome: :postponed(:changing), kept },
-    Case { name: "OS-4", outcome: :gone, kept },
+    Case { name: "OS-4", outcome: :gone(:removed), kept },
     Case { name: "OS-6", outcome: :unchanged, kept },
   ]
   expect not is_complete(cases)

@@ -97,6 +97,12 @@ pub spec fn is_bare(found: Survey) -> Bool {
   every entry in found.entries { entry.kind is :folder }
 }
 
+pub fn Survey.has_documents(self) -> Bool {
+  claim result == not is_bare(self)
+
+  @entries.any(entry => entry.kind is :file | :link)
+}
+
 // When the case last changed, by the clock of the machine that stores it.
 pub fn Survey.last_change(self) -> Moment? { @entries.map(entry => entry.changed.moment()).max() }
 

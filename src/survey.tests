@@ -30,6 +30,14 @@ test "a case that isn't there is absent" {
   expect not surveyed("OS-1").is_absent()
 }
 
+test "a link is a document, but a pipe or a folder isn't" {
+  io.make_folders("court/OS-3/scans")
+  file_details.make_pipe("court/OS-3/pipe", 0o600)
+  expect not surveyed("OS-3").has_documents()
+  file_details.make_symlink("nowhere", "court/OS-3/scans/related")
+  expect surveyed("OS-3").has_documents()
+}
+
 type Edit = overwrite | overwrite_and_backdate | replace | add | add_and_remove | rename | chmod
 
 fn make_edit(what: Edit) {

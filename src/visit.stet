@@ -2,13 +2,19 @@
 import io
 import ./archive { Archive }
 import ./pacing { Activity, Retry, Sighting }
-import ./survey { Survey }
+import ./survey { Fingerprint, Survey }
 
 // Why a case can't be accepted yet.
 pub type Unrest = changing | open_for_writing(path: Text) | no_room
 
 // A `group` is a folder above the cases, which wasn't a folder when it was listed.
-pub type Finding = copied | unchanged | absent | group | unsettled(Unrest, Retry)
+pub type Finding =
+  | copied
+  | unchanged
+  | absent
+  | emptied(Fingerprint)
+  | group
+  | unsettled(Unrest, Retry)
 
 pub fn visit(source: io.Folder, store: Archive, name: Str, edit activity: Activity) -> Finding {
   // What's copied is what the check before the copy found.
@@ -83,6 +89,16 @@ pub fn visit(source: io.Folder, store: Archive, name: Str, edit activity: Activi
       and (old activity).has_rested(seen)
   }
 
+  // It's called emptied only once it has rested without a document, and only if its copy has one.
+  claim if succeeds and result is :emptied(state) {
+    last survey.of(source, name) returned some(found)
+      and survey.is_bare(found)
+      and state == found.fingerprint()
+      and last sighting(found) returned seen
+      and (old activity).has_rested(seen)
+      and Archive.has_documents(_, name) returned true
+  }
+
   // Nothing that's a case is passed over as a group.
   claim if succeeds and result is :group {
     name.count("/") + 1 < store.depth
@@ -107,6 +123,7 @@ pub fn visit(source: io.Folder, store: Archive, name: Str, edit activity: Activi
   if store.is_current(name, seen.state) { return :unchanged }
   if activity.see(seen) is some(retry) { return :unsettled(:changing, retry) }
   if first.is_absent() { return :absent }
+  if is_emptied(store, name, first) { return :emptied(seen.state) }
   open_file = find_open_file(source, name, first) catch e {
     if survey.of(source, name) == first { fail e }
     return :unsettled(:changing, activity.found_in_use())
@@ -131,6 +148,10 @@ pub fn visit(source: io.Folder, store: Archive, name: Str, edit activity: Activi
 
 pub fn is_group(store: Archive, name: Str, found: Survey) -> Bool {
   found.is_folder() and name.count("/") + 1 < store.depth
+}
+
+pub fn is_emptied(store: Archive, name: Str, found: Survey) -> Bool {
+  not found.has_documents() and store.has_documents(name)
 }
 
 fn sighting(found: Survey) -> Sighting {
