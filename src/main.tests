@@ -1142,3 +1142,23 @@ test "an empty folder doesn't replace a loose file's copy, or one that can't be 
     expect copy_of("A/scans/1.pdf") == "Mon" and copy_of("register") == "Mon"
   })
 }
+
+const emptied_tree = "failed\t.\tSOURCE is empty, so its disk may not be mounted"
+
+test "a tree that empties during the run is listed as failed" with scenarios {
+  after_copying(["A/index", "B/index"], () => {
+    for file in ["A/index", "C/index"] { write_file("court/{file}", "Tue") }
+    copying = start_command(brisk)
+    wait(1s)
+    for name in ["A", "B", "C"] { rename("court/{name}", "./{name}") }
+
+    expect copying.wait_for_exit(1m) == 1
+    expect findings(copying.stdout()) == [
+      "0 copied, 0 unchanged, 1 left behind, 2 gone",
+      emptied_tree,
+      "gone\tA\tit's no longer in the typists' tree",
+      "gone\tB\tit's no longer in the typists' tree",
+    ]
+    expect copy_of("A/index") == "Mon" and copy_of("B/index") == "Mon"
+  })
+}
