@@ -1162,3 +1162,29 @@ test "a tree that empties during the run is listed as failed" with scenarios {
     expect copy_of("A/index") == "Mon" and copy_of("B/index") == "Mon"
   })
 }
+
+test "whenever the tree empties, the run fails unless it had copied it all" with scenarios {
+  set_time_limit(120s)
+  scenarios.run(main, autostart: false, () => {
+    write_file("court/2027/A/index", "Tue")
+    depth = each(1, 2)
+    operation = each(1..=350)
+    (ended, emptied) = sim.pause_at_file_operation(
+      operation,
+      1m,
+      () => run_command("{brisk} --depth {depth}"),
+      _ => rename("court/2027", "2027"),
+    )
+
+    if operation == 350 { expect emptied is none }  // So no operation was left out.
+    match ended.exit_code {
+      0 => {
+        expect copy_of("2027/A/index") == "Tue" and not ended.stdout.contains("\ngone\t")
+      }
+      1 => { expect findings(ended.stdout).has(emptied_tree) }
+      else => {
+        expect ended.exit_code == 2 and ended.stderr.contains("SOURCE is empty")
+      }
+    }
+  })
+}
