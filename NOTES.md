@@ -32,6 +32,7 @@
 - A folder's copy is never replaced by a file or a link. The case is listed as failed until someone moves the old copy away. The same goes for a copied file or link whose name has become a folder above the cases, and for the cases in it.
 - Patience counts only a case's own pauses, and not time spent copying or in line. At its last try, a case needs only `--quiet` of rest, however many of its copies were spoiled.
 - New cases are looked for each minute until `--patience` has passed since the start, and at the end, even after a signal. One that's found later than that is listed as unfinished. If the tree can't be listed then, or takes over 10s after a signal, `.` is listed as failed.
+- If SOURCE is empty when it's last listed, `.` is listed as failed. As at the start, any name in it will do, even an empty year.
 - A new case that's found after a look has its turn, and then all are looked at again. That's another second look if no case has had a further turn, and otherwise another last look.
 - A case that can't be read at a look is listed as failed. So is one whose year had hung in the listing just before, without a look.
 - A case is counted once, by how it ended. It's `copied` if it ends up to date and any of its turns copied it.

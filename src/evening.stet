@@ -124,6 +124,7 @@ fn settle(
   var evening = Evening(pace, present, archived, Clock.monotonic())
   evening.conduct(source, depth)
   evening.copy_groups(source, store)
+  if evening.latest.is_empty { evening.ledger.record_failure(".", listing.empty_source) }
   evening.ledger.close()
   cases = tasks.uncanceled(forever, () => evening.cases(store))
   (cases, evening.ledger.with_workers.is_empty())

@@ -7,6 +7,8 @@ import ./survey
 // A folder whose names take longer than this to read is taken to have hung.
 const time_for_folder = 1m
 
+pub const empty_source = "SOURCE is empty, so its disk may not be mounted"
+
 pub data Listing {
   // Everything at the cases' depth, and each loose file or link above it.
   cases: List<Text> = [],
@@ -16,6 +18,9 @@ pub data Listing {
 
   // The groups whose cases couldn't be listed.
   unreadable: Map<Text, io.Error> = Map(),
+
+  // Whether the top of the tree had no names in it at all.
+  is_empty: Bool = false,
 }
 
 // Fails only if the top of the tree can't be listed.
@@ -23,7 +28,8 @@ pub fn of(tree: io.Folder, depth: Int) -> Listing {
   // Every call on the tree has a time limit.
   claim never uses files except [names_in]
 
-  var listing = Listing {}, names = names_in(tree, ""), level = 1
+  var names = names_in(tree, ""), level = 1
+  var listing = Listing { is_empty: names.is_empty() }
   while level < depth and not names.is_empty() {
     var below = List<Text>()
     for name in names {

@@ -10,6 +10,7 @@ import zone
 import ./archive
 import ./evening
 import ./ledger
+import ./listing
 import ./pacing
 import ./report
 import ./transfer
@@ -119,7 +120,7 @@ const time_to_stop = 30s
 
 table Mistake  | message: Str {
   nested       | "SOURCE and COPY can't be inside one another"
-  empty_source | "SOURCE is empty, so its disk may not be mounted"
+  empty_source | listing.empty_source
 }
 
 fn open_folders(options: Options) -> (io.Folder, archive.Archive) {

@@ -1188,3 +1188,26 @@ test "whenever the tree empties, the run fails unless it had copied it all" with
     }
   })
 }
+
+test "a tree that's empty only for a while doesn't fail" with scenarios {
+  after_copying(["A/index"], () => {
+    write_file("court/A/index", "Tue")
+    copying = start_command("court backup --quiet 50s")
+    wait(1s)
+    rename("court/A", "A")
+    wait(70s)  // It's listed meanwhile.
+    rename("A", "court/A")
+
+    expect copying.wait_for_exit(3m) == 0 and copy_of("A/index") == "Tue"
+  })
+}
+
+test "a tree that has only a pipe in it isn't empty" with scenarios {
+  scenarios.run(main, autostart: false, () => {
+    make_folder("court")
+    main_host()
+      .run_function(() => file_details.make_pipe("court/pipe", 0o600) catch e { panic("{e}") })
+
+    expect findings(run_command(brisk).stdout) == ["0 copied, 0 unchanged, 0 left behind, 0 gone"]
+  })
+}
