@@ -1211,3 +1211,24 @@ test "a tree that has only a pipe in it isn't empty" with scenarios {
     expect findings(run_command(brisk).stdout) == ["0 copied, 0 unchanged, 0 left behind, 0 gone"]
   })
 }
+
+test "fewer than sixteen stalled tries don't hold up a quiet case" with scenarios {
+  scenarios.run(main, autostart: false, () => {
+    stalled = each(1..=15)
+    for number in 0..stalled { write_file("court/2026/A{number}/order", "Tue") }
+    write_file("court/2027/Z/order", "Tue")
+    copying = start_command("{brisk} --depth 2")
+
+    // The year hangs once it's been listed. The quiet case's save puts it at the back of the line.
+    wait(1s)
+    set_disk_fault(:stalled("court/2026"))
+    write_file("court/2027/Z/order", "Wed")
+    wait(4s + 3s * (stalled / 4))
+    expect copy_of("2027/Z/order") == "Wed"
+
+    set_disk_fault(:ok)
+    expect copying.wait_for_exit(1m) == 0
+    expect findings(copying.stdout())
+      == ["{stalled + 1} copied, 0 unchanged, 0 left behind, 0 gone"]
+  })
+}
