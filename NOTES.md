@@ -4,7 +4,6 @@
 - **Which folders are cases?** The spec doesn't say. They're taken to be the folders at one depth of the tree, by default those at its top.
 - **Should a case that has left the typists' tree leave the copy?** It's kept and listed, since its removal may have been a mistake. So a renamed case is there under both names until someone removes the old one.
 - **Is a case settled while one of its files is open for writing?** It's taken not to be, since a save that has stalled halfway looks quiet. The cost is that a document left open overnight can postpone its case.
-- **Should more than four cases be tried at once when some are slow?** They aren't, so four slow tries hold up the rest, at worst until `--limit`. A try is slow if its case is huge or over a thousand folders deep, if its disk has hung, or if a typist's machine doesn't give up its lease on a file, which costs up to 45s for each file. More tries at once would load the disks more, and need more spare room.
 - **Is 12 hours right for `--limit`?** It's meant to end a run that has hung before the next evening's begins. A single case that takes longer would never be copied.
 
 ## Rules that must always hold
@@ -16,6 +15,7 @@
 6. The typists' tree is never changed.
 7. Exit code 0 means that, after the last new copy was put in place, every case was looked at and found to be as its copy is, or gone.
 8. A copy that holds documents is never replaced by one that holds none.
+9. Fewer than sixteen slow cases can't keep a quiet one waiting until their tries end.
 
 ## Other rules
 - A file or link that's outside any case folder is treated as a case of its own.

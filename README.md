@@ -25,11 +25,13 @@ SIGTERM or Ctrl-C also ends the run with its report.
 
 ## How it works
 1. A check records the size, inode, mode, owner and times of everything in a case. That includes the change time, which an editor can't put back. A case that's just as it was at its last copy is skipped.
-2. The case comes up again when its latest save will be `--quiet` old. Meanwhile four workers go on with the others.
+2. The case comes up again when its latest save will be `--quiet` old. Meanwhile the others go on.
 3. Once it has rested, it's checked, copied to a staging folder and checked again.
 4. If the checks agree, the new copy is synced and exchanged with the old one in a single rename. If not, it's thrown away, and the case has to rest twice as long.
 5. Once every case is decided, each that isn't left behind is looked at again. One that has changed since its turn gets one more turn, with fresh patience.
 6. If any had a further turn, there's one last look, and each that has changed by then is listed as `unfinished`.
+
+Four tries or looks run at once. One that has lasted 3s stops counting toward the four, so another may begin, up to sixteen in all. Each try may need room for a spare copy of its case. Sixteen stalled tries, as in a year that hangs partway through, still hold up the rest until `--limit`.
 
 The backup disk has to support that exchange, as ext4, XFS and Btrfs do. One that doesn't, such as NFS, is refused at the start. Checks don't read contents, so they're only as good as the source's timestamps: run it on the file server, since a network mount may cache them, and a server whose clock is slow makes a case look rested.
 
@@ -54,7 +56,7 @@ It's only tested that it sets those just for the folders above the cases, that n
 - Between listings, the run waits only when no case is due or all four workers have a case, and with a worker free it asks to wait no longer than until the next is due. The case that's been due longest goes first, and none is lost.
 - Each repeated try uses up some of a case's `--patience`. Its pauses add up to no more than that, and it's postponed only when that's spent. A case that was found gone and comes back starts afresh.
 
-No proof says how long a try or a listing takes. Four slow tries at once do hold up the rest (see NOTES.md). It's only tested that the queues between the agenda and the workers deliver on time, and that a year which hung before the run doesn't stop the other years.
+No proof says how long a try or a listing takes. It's only tested that the queues between the agenda and the workers deliver on time, and that a year which hung before the run doesn't stop the other years.
 
 **The list**
 - Every case that a listing brought in is counted as copied, unchanged or gone only on a worker's word, and a worker says so only if its try found that. Each of the others has a line with its name in the report, and so has each that's gone but has a copy, unless it has become a folder above the cases.
@@ -67,4 +69,4 @@ It's only tested that a listing finds every case, that the tree is listed again 
 The limits in package.stet: the program can only read the typists' tree, and only write in the backup folder. Also that SOURCE and COPY aren't inside one another, and that a reply is about a case that was handed out.
 
 ## The tests
-Those in src/ run the program on a simulated machine, with a save, a move, a signal, a hang or a fault at each file operation, and with generated evenings of saves and moves. The scripts in test/ use real files, writers, leases and signals. `PROGRAM=out/evening-copy slow/hung_year.py` hangs a real listing, needs strace and takes five minutes. Power cuts, full or damaged disks and a user who isn't root are only simulated.
+Those in src/ run the program on a simulated machine, with a save, a move, a signal, a hang or a fault at each file operation, and with generated evenings of saves and moves. The scripts in test/ use real files, writers, leases and signals. `PROGRAM=out/evening-copy slow/hung_year.py` hangs a real listing, needs strace and takes five minutes. slow/leases.py, run the same way, stalls twelve tries on real leases and takes a minute. Power cuts, full or damaged disks and a user who isn't root are only simulated.

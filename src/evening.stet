@@ -307,11 +307,11 @@ fn Evening.hand_out_due_cases(edit self) {
 
 // How long it is until there's something to do, if no reply comes first.
 fn Evening.time_to_spare(self) -> Duration {
-  claim @ledger.with_workers.size == workers
-    or (last Clock.monotonic returned now
-      and every waiting in @ledger.agenda.appointments() { result <= waiting.due - now })
+  claim last Clock.monotonic returned now
+    and (result <= 0s or @ledger.may_wait_until(now + result, now))
 
-  min(@ledger.next_start() else @next_listing, @next_listing) - Clock.monotonic()
+  now = Clock.monotonic()
+  min(@ledger.next_start(now) else @next_listing, @next_listing) - now
 }
 
 fn Evening.copy_groups(edit self, source: io.Folder, store: Archive) {

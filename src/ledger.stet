@@ -4,7 +4,12 @@ import ./listing { Listing }
 import ./pacing { Activity, Pace }
 import ./report { Outcome, is_behind }
 
-pub const workers = 4
+pub const workers = 16
+
+// To spare the disks, only a few tries run at once. But one that has lasted this long no longer
+// counts among them, since it may have stalled. A look counts as a try.
+const max_fresh_tries = 4
+const fresh_for = 3s
 
 // What a worker says of the case that it was handed.
 pub type Reply =
@@ -29,7 +34,7 @@ pub type Ledger {
   // A case that's found after this is only listed, or new ones could keep the run going forever.
   pub readonly last_admission: MonotonicTime,
   pub readonly agenda: Agenda = Agenda(),
-  pub readonly with_workers: Set<Text> = Set(),
+  pub readonly with_workers: Map<Text, MonotonicTime> = Map(),  // When each was handed out.
 
   // A case is entered as unfinished when it's found, so that it's reported however the run ends.
   pub readonly outcomes: Map<Text, Outcome> = Map(),
@@ -43,7 +48,7 @@ pub type Ledger {
   claim every method {
     @pace == old @pace and @last_admission == old @last_admission
   }
-  claim @with_workers.size <= workers
+  claim @with_workers.size <= 16
 
   // A case is in one place at a time. So it takes up one worker at most, however large or stalled
   // it is, and no two visits share its staged copy.
@@ -145,21 +150,44 @@ pub fn Ledger.record_failure(edit self, name: Str, reason: Str) {
   @outcomes[name] = :failed(reason)
 }
 
-// When a case can next be handed out, if no reply comes first.
-pub fn Ledger.next_start(self) -> MonotonicTime? {
-  claim @with_workers.size == workers
-    or every waiting in @agenda.appointments() { result is some(start) and start <= waiting.due }
+// Four tries are running that haven't yet lasted 3s.
+pub spec fn Ledger.is_crowded(self, now: MonotonicTime) -> Bool {
+  @with_workers.values().count(began => began + 3s > now) >= 4
+}
 
-  if @with_workers.size < workers { @agenda.next_due() } else { none }
+// Until `time` no case can be handed out, if no reply comes first.
+pub spec fn Ledger.may_wait_until(self, time: MonotonicTime, now: MonotonicTime) -> Bool {
+  @with_workers.size == 16
+    or (every waiting in @agenda.appointments() { time <= waiting.due })
+    or (@is_crowded(now)
+      and every began in @with_workers.values() { began + 3s <= now or time <= began + 3s })
+}
+
+// When there may next be room for a try, if no reply comes first. It's `now` if there already is.
+fn Ledger.next_room(self, now: MonotonicTime) -> MonotonicTime? {
+  if @with_workers.size == workers { return none }
+  fresh = @with_workers.values().filter(began => began + fresh_for > now)
+  if fresh.size < max_fresh_tries { now } else { (try fresh.min()) + fresh_for }
+}
+
+// When a case can next be handed out, if no reply comes first.
+pub fn Ledger.next_start(self, now: MonotonicTime) -> MonotonicTime? {
+  claim match result {
+    none => @with_workers.size == 16 or @agenda.appointments().is_empty()
+    some(start) => start <= now or @may_wait_until(start, now)
+  }
+
+  max(try @agenda.next_due(), try @next_room(now))
 }
 
 pub fn Ledger.hand_out(edit self, now: MonotonicTime) -> Appointment? {
   claim identical(@outcomes, old @outcomes)
 
-  // A case that's due waits only while every worker has a case.
-  claim if result is none {
-    @with_workers.size == workers or every waiting in @agenda.appointments() { waiting.due > now }
-  }
+  // A case that's due waits only while sixteen tries are running, or four that are fresh.
+  claim (result is none)
+    == ((old @with_workers).size == 16
+      or (old self).is_crowded(now)
+      or every waiting in (old @agenda).appointments() { waiting.due > now })
 
   // No case is tried early, or ahead of one that has been due for longer.
   claim if result is some(next) {
@@ -169,13 +197,13 @@ pub fn Ledger.hand_out(edit self, now: MonotonicTime) -> Appointment? {
   // No case drops out.
   claim match result {
     none => @agenda.appointments() == (old @agenda).appointments()
-    some(next) => @with_workers.has(next.name)
+    some(next) => @with_workers.get(next.name) == now
       and is_permutation(@agenda.appointments() + [next], (old @agenda).appointments())
   }
 
-  if @with_workers.size == workers { return none }
+  if @next_room(now) != now { return none }
   next = try @agenda.take_due(now)
-  @with_workers.add(next.name)
+  @with_workers[next.name] = now
   next
 }
 

@@ -13,12 +13,27 @@ fn Ledger.next_case(edit self) -> Appointment { @hand_out(start) else panic("a c
 test "a busy case gives its worker back, and a quiet one takes it" {
   var ledger = ledger_with(["a", "b", "c", "d", "e"])
   busy = ledger.next_case()
-  for _ in 1..workers { _ = ledger.next_case() }
-  expect ledger.hand_out(start) is none and ledger.next_start() is none
+  for _ in 1..4 { _ = ledger.next_case() }
+  expect ledger.hand_out(start) is none and ledger.next_start(start) == start + 3s
 
   ledger.hear(:again(Appointment { ..busy, due: start + 30s }), start)
-  expect ledger.next_start() == start
+  expect ledger.next_start(start) == start
   expect ledger.next_case().name != busy.name
+}
+
+test "four tries begin every 3s while none ends, up to sixteen" {
+  var ledger = ledger_with(List.filled_by(20, number => "OS-{number}"))
+  for time in [0s, 3s, 6s, 9s] {
+    if time > 0s { expect ledger.hand_out(start + time - 1ms) is none }
+    expect ledger.next_start(start + max(time - 1s, 0s)) == start + time
+    for _ in 0..4 { expect ledger.hand_out(start + time) is not none }
+    expect ledger.hand_out(start + time) is none
+  }
+
+  later = start + 1h
+  expect ledger.hand_out(later) is none and ledger.next_start(later) is none
+  ledger.hear(:decided(ledger.with_workers.keys()[0], :copied), later)
+  expect ledger.hand_out(later) is not none and ledger.hand_out(later) is none
 }
 
 test "a case that's listed again is taken up again only if it had left the tree" {

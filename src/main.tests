@@ -77,7 +77,7 @@ fn keep_typing(names: [Str], time: Duration) {
 }
 
 test "busy cases keep Monday's copy, and don't hold up a quiet one" with scenarios {
-  busy: [Str] = ["OS-1", "OS-2", "OS-3", "OS-4", "OS-5"]  // More than there are workers.
+  busy: [Str] = ["OS-1", "OS-2", "OS-3", "OS-4", "OS-5"]  // More than are tried at once.
   on_tuesday(busy + ["OS-6"], () => {
     keep_typing(busy, 5s)
     copying = start_command(command)
@@ -758,7 +758,7 @@ test "a year that has hung is listed, and doesn't hold up the other years" with 
     // The year is at the top or under a courtroom, and has few cases or more than there are
     // workers.
     (room, depth) = each(("", 2), ("room-1/", 3))
-    hung = List.filled_by(each(1, ledger.workers, 9), number => "{room}2026/OS-{number}")
+    hung = List.filled_by(each(1, 4, 9, ledger.workers + 1), number => "{room}2026/OS-{number}")
     quiet = "{room}2027/OS-1"
     for name in hung + [quiet] { type_case(name, "Mon") }
     expect run_command("{command} --depth {depth}").exit_code == 0
