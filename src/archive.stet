@@ -250,6 +250,8 @@ pub fn Archive.is_current(self, name: Str, original: Fingerprint) -> Bool {
 
 // Whether the case's copy holds a file or a link. It fails if that can't be told.
 pub fn Archive.has_documents(self, name: Str) -> Bool {
+  // It makes no check of the case itself, so the caller's is still the latest.
+  claim survey.of(name: name) never called
   claim if succeeds {
     last survey.of(@folder, "cases/{name}") returned some(kept)
       and result == not survey.is_bare(kept)

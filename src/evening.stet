@@ -9,7 +9,7 @@ import ./ledger { Ledger, Reply, workers }
 import ./listing { Listing }
 import ./look
 import ./pacing { Activity, Pace }
-import ./report { Case, Outcome }
+import ./report { Case, Outcome, is_behind }
 import ./survey
 import ./visit
 
@@ -121,6 +121,12 @@ fn settle(
   // A case counts as left behind unless a worker has said otherwise.
   claim every case in result.0 { is_attested(case.name, case.outcome) }
 
+  // If none is left behind, each was looked at after the last turn had ended, and was found to be
+  // as its copy is, or gone.
+  claim if every case in result.0 { not is_behind(case.outcome) } {
+    has_looked_since_turns() and every name: Text { not was_found(name) or is_confirmed(name) }
+  }
+
   var evening = Evening(pace, present, archived, Clock.monotonic())
   evening.conduct(source, depth)
   evening.copy_groups(source, store)
@@ -156,6 +162,30 @@ spec fn is_accounted_for(cases: [Case], name: Text) -> Bool {
     or (is_attested_gone(name) and (Archive.kept(_, name) returned :nothing or was_group(name)))
 }
 
+// The cases have been sent for a look, and no turn has ended since.
+spec fn has_looked_since_turns() -> Bool {
+  Ledger.look_again called
+    and after Ledger.hear(_, reply, _) returned _ {
+      reply is not :decided(_, _) or Ledger.look_again called
+    }
+}
+
+// Since they were last sent, a worker has found this one as its copy is, or gone.
+spec fn is_confirmed(name: Text) -> Bool {
+  after Ledger.look_again returned _ {
+    any Ledger.hear(_, reply, _) returned _ {
+      reply is :looked(looked_at, :unchanged | :gone(_)) and looked_at == name
+    }
+  }
+}
+
+spec fn is_looking_after(now: Ledger) -> Bool {
+  now.is_look_owed
+    or (has_looked_since_turns() and every name, outcome in now.outcomes {
+      is_behind(outcome) or now.awaiting_look.has(name) or is_confirmed(name)
+    })
+}
+
 // Between these two states, the ledger has lost nothing, has gained all that was admitted, and has
 // passed no case without a worker's word.
 spec fn is_kept_up(was: Ledger, now: Ledger) -> Bool {
@@ -164,6 +194,7 @@ spec fn is_kept_up(was: Ledger, now: Ledger) -> Bool {
     and every name, outcome in now.outcomes {
       was.outcomes.get(name) == outcome or is_attested(name, outcome)
     }
+    and every name in now.ever_copied { was.ever_copied.has(name) or is_attested(name, :copied) }
 }
 
 spec fn are_from_listings(was: [Text], now: [Text]) -> Bool {
@@ -190,6 +221,9 @@ fn Evening.new(
 // A visit to a case in a group that has hung would take up a worker for good.
 fn fail_hung_cases(edit entered: Ledger, present: Listing, names: [Text]) {
   claim ledger.only_adds_work((old entered).outcomes, entered.outcomes)
+  claim identical(entered.agenda, (old entered).agenda)
+    and identical(entered.with_workers, (old entered).with_workers)
+  claim ledger.keeps_looks(old entered, entered)
 
   for group, e in present.unreadable {
     if e.reason is not :busy { continue }
@@ -200,6 +234,8 @@ fn fail_hung_cases(edit entered: Ledger, present: Listing, names: [Text]) {
 }
 
 fn Evening.conduct(edit self, source: io.Folder, depth: Depth) {
+  proved require @ledger.is_look_owed and @ledger.ever_copied.is_empty()
+
   // It waits only once every case that can go to a worker has gone, and only until the next is due.
   claim never uses Timer.sleep
   claim never uses tasks.Tasks.sleep except [wait_for_reply]
@@ -208,13 +244,16 @@ fn Evening.conduct(edit self, source: io.Folder, depth: Depth) {
       and last Evening.time_to_spare returned time
       and after Ledger.hear returned _ { Evening.hand_out_due_cases called }
       and after Ledger.admit returned _ { Evening.hand_out_due_cases called }
+      and after Ledger.look_again returned _ { Evening.hand_out_due_cases called }
   }
 
   claim is_kept_up(old @ledger, @ledger)
+  claim is_looking_after(@ledger)
   claim are_from_listings(old @latest.groups, @latest.groups)
 
   while not @ledger.has_finished_looking() and not tasks.is_canceled() {
     invariant is_kept_up(old @ledger, @ledger)
+    invariant is_looking_after(@ledger)
     invariant are_from_listings(old @latest.groups, @latest.groups)
 
     if @ledger.is_idle() {
@@ -233,6 +272,7 @@ fn Evening.conduct(edit self, source: io.Folder, depth: Depth) {
   queue.close(jobs)
   for reply in queue.drain(replies) {
     invariant is_kept_up(old @ledger, @ledger)
+    invariant is_looking_after(@ledger)
 
     @ledger.hear(reply, Clock.monotonic())
   }
@@ -252,6 +292,8 @@ fn Evening.list_after_signal(edit self, source: io.Folder, depth: Depth) {
 fn Evening.look_for_arrivals(edit self, source: io.Folder, depth: Depth) {
   claim is_kept_up(old @ledger, @ledger)
   claim are_from_listings(old @latest.groups, @latest.groups)
+  claim ledger.only_adds_work(old @ledger.outcomes, @ledger.outcomes)
+  claim ledger.keeps_looks(old @ledger, @ledger)
   claim if succeeds {
     (last list_again(source, depth) returned found and Ledger.admit(_, found) called)
       or @ledger.outcomes.get(".") is some(:failed(_))
@@ -298,6 +340,7 @@ fn list_again(source: io.Folder, depth: Depth, gone: Set<Text>) -> Listing {
 
 fn Evening.hand_out_due_cases(edit self) {
   claim identical(@ledger.outcomes, old @ledger.outcomes)
+  claim ledger.keeps_looks(old @ledger, @ledger)
   claim last Clock.monotonic returned now and last Ledger.hand_out(_, now) returned none
   claim after Ledger.hand_out returned some(next) { send_job(next) called }
   claim before send_job(job) { last Ledger.hand_out returned some(job) }
@@ -316,6 +359,7 @@ fn Evening.time_to_spare(self) -> Duration {
 
 fn Evening.copy_groups(edit self, source: io.Folder, store: Archive) {
   claim ledger.only_adds_work(old @ledger.outcomes, @ledger.outcomes)
+  claim ledger.keeps_looks(old @ledger, @ledger)
 
   groups = @latest.groups
   failures = despite_signal(() => add_groups(source, store, groups)) catch _ {

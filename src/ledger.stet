@@ -63,9 +63,13 @@ pub type Ledger {
     }
   }
 
+  // No look is lost.
+  claim every name in @awaiting_look { @agenda.count(name) > 0 or @with_workers.has(name) }
+
 pub fn Ledger.new(pace: Pace, now: MonotonicTime) -> Ledger {
   claim result.pace == pace
     and result.outcomes.is_empty()
+    and result.is_look_owed
     and result.last_admission == now + pace.patience
 
   Ledger { pace, last_admission: now + pace.patience }
@@ -78,6 +82,13 @@ pub spec fn only_adds_work(was: Map<Text, Outcome>, now: Map<Text, Outcome>) -> 
   }
 }
 
+// No look has been called for or called off, and no copy has been recorded.
+pub spec fn keeps_looks(was: Ledger, now: Ledger) -> Bool {
+  now.is_look_owed == was.is_look_owed
+    and identical(now.awaiting_look, was.awaiting_look)
+    and identical(now.ever_copied, was.ever_copied)
+}
+
 // All that's in the listing is in the ledger.
 pub spec fn has_all(outcomes: Map<Text, Outcome>, found: Listing) -> Bool {
   (every name in found.cases { outcomes.has(name) })
@@ -87,6 +98,7 @@ pub spec fn has_all(outcomes: Map<Text, Outcome>, found: Listing) -> Bool {
 pub fn Ledger.admit(edit self, found: Listing, now: MonotonicTime) {
   claim has_all(@outcomes, found) and only_adds_work(old @outcomes, @outcomes)
   claim every name in found.cases { @outcomes.get(name) != :gone(:removed) }
+  claim keeps_looks(old self, self)
 
   for name, e in found.unreadable { @record_failure(name, e.unquoted()) }
   for name in found.cases { @admit_case(name, now) }
@@ -99,7 +111,7 @@ fn Ledger.admit_case(edit self, name: Str, now: MonotonicTime) {
       == if other == name and is_new { :unfinished(:run_ended) } else { (old @outcomes).get(other) }
   }
 
-  claim before Activity.new(pace) { pace == old @pace }
+  claim keeps_looks(old self, self)
 
   // A new case is due at once, unless it has come too late. One that comes back while it awaits a
   // look is dealt with when that's heard.
@@ -115,14 +127,24 @@ fn Ledger.admit_case(edit self, name: Str, now: MonotonicTime) {
 }
 
 fn Ledger.begin_turn(edit self, name: Str, now: MonotonicTime) {
+  proved require @agenda.count(name) == 0 and not @with_workers.has(name)
+  proved require @outcomes.get(name) is some(:unfinished(_))
+  claim before Activity.new(pace) { pace == old @pace }
+
   @agenda.add(Appointment { due: now, name, errand: :turn(Activity(@pace)) })
 }
 
 // Sends each case that isn't left behind for a look.
 pub fn Ledger.look_again(edit self, now: MonotonicTime) {
-  require @is_idle()
+  // So each look begins after every new copy so far was put in place.
+  proved require @is_idle()
 
-  for name in @not_behind() {
+  claim identical(@outcomes, old @outcomes) and identical(@ever_copied, old @ever_copied)
+  claim not @is_look_owed
+  claim every name, outcome in @outcomes { is_behind(outcome) or @awaiting_look.has(name) }
+
+  for name, outcome in @outcomes {
+    if is_behind(outcome) { continue }
     @awaiting_look.add(name)
     @agenda.add(Appointment { due: now, name, errand: :look })
   }
@@ -139,6 +161,10 @@ pub fn Ledger.has_finished_looking(self) -> Bool { @is_idle() and not @is_look_o
 
 // A run that ends before it has finished looking mustn't pass as complete.
 pub fn Ledger.close(edit self) {
+  claim only_adds_work(old @outcomes, @outcomes)
+  claim ((old self).has_finished_looking() and identical(@outcomes, old @outcomes))
+    or any _, outcome in @outcomes { is_behind(outcome) }
+
   if @has_finished_looking() or @outcomes.any((_, outcome) => is_behind(outcome)) { return }
   @outcomes["."] = :unfinished(:run_ended)
 }
@@ -146,6 +172,7 @@ pub fn Ledger.close(edit self) {
 // Lists something that isn't visited, such as a folder above the cases.
 pub fn Ledger.record_failure(edit self, name: Str, reason: Str) {
   claim @outcomes.get(name) is some(:failed(_)) and only_adds_work(old @outcomes, @outcomes)
+  claim keeps_looks(old self, self)
 
   @outcomes[name] = :failed(reason)
 }
@@ -181,7 +208,7 @@ pub fn Ledger.next_start(self, now: MonotonicTime) -> MonotonicTime? {
 }
 
 pub fn Ledger.hand_out(edit self, now: MonotonicTime) -> Appointment? {
-  claim identical(@outcomes, old @outcomes)
+  claim identical(@outcomes, old @outcomes) and keeps_looks(old self, self)
 
   // A case that's due waits only while sixteen tries are running, or four that are fresh.
   claim (result is none)
@@ -209,6 +236,7 @@ pub fn Ledger.hand_out(edit self, now: MonotonicTime) -> Appointment? {
 
 pub fn Ledger.hear(edit self, take reply: Reply, now: MonotonicTime) {
   require @with_workers.has(reply.case_name())
+  require (reply is :looked(_, _)) == @awaiting_look.has(reply.case_name())
 
   // The worker is free again, even if its case has to be tried again.
   claim @with_workers.size == (old @with_workers).size - 1
@@ -218,13 +246,35 @@ pub fn Ledger.hear(edit self, take reply: Reply, now: MonotonicTime) {
 
   // A reply decides no case but its own.
   claim every name: Text {
-    @outcomes.get(name) == match old reply {
-      :decided(decided, outcome) if decided == name => outcome
-      else => (old @outcomes).get(name)
+    match old reply {
+      :decided(decided, outcome) if decided == name => @outcomes.get(name)
+        == if outcome is :unchanged and (old @ever_copied).has(name) { :copied } else { outcome }
+
+      // A look can only leave its case behind, and does unless it found it as its turn had left it.
+      :looked(looked_at, standing) if looked_at == name => @outcomes.get(name) is some(outcome)
+        and (outcome is :unfinished(_) | :failed(_)
+          or (outcome == (old @outcomes).get(name) and is_borne_out(outcome, standing)))
+      else => @outcomes.get(name) == (old @outcomes).get(name)
     }
   }
 
+  claim every name in @ever_copied {
+    (old @ever_copied).has(name) or old reply == :decided(name, :copied)
+  }
+
+  // The end of any turn calls for a look at every case, and only its own reply settles a look.
+  claim @is_look_owed == (old @is_look_owed or old reply is :decided(_, _))
+  claim every name in old @awaiting_look {
+    @awaiting_look.has(name) or name == (old reply).case_name()
+  }
+
+  // After the last look has begun, no case that's looked at gets another turn.
+  claim if old reply is :looked(_, _) and old @stage is :last_look {
+    identical(@agenda, old @agenda)
+  }
+
   _ = @with_workers.swap_remove(reply.case_name())
+  _ = @awaiting_look.swap_remove(reply.case_name())
   match take reply {
     :again(appointment) => @agenda.add(appointment)
     :decided(name, outcome) => @end_turn(name, outcome)
@@ -233,13 +283,16 @@ pub fn Ledger.hear(edit self, take reply: Reply, now: MonotonicTime) {
 }
 
 fn Ledger.end_turn(edit self, name: Str, take outcome: Outcome) {
+  proved require @agenda.count(name) == 0 and not @with_workers.has(name)
+
   if outcome is :copied { @ever_copied.add(name) }
   @outcomes[name] = if outcome is :unchanged and @ever_copied.has(name) { :copied } else { outcome }
   @is_look_owed = true
 }
 
 fn Ledger.end_look(edit self, name: Str, take standing: Outcome, now: MonotonicTime) {
-  _ = @awaiting_look.swap_remove(name)
+  proved require @agenda.count(name) == 0 and not @with_workers.has(name)
+
   outcome = @outcomes.get(name) else panic("only a case in the ledger is looked at")
   if outcome is :failed(_) or is_borne_out(outcome, standing) { return }
   if standing is :failed(_) {
