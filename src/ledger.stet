@@ -307,7 +307,7 @@ fn Ledger.end_look(edit self, name: Str, take standing: Outcome, now: MonotonicT
 }
 
 // Whether a look found the case as its turn had left it.
-pub fn is_borne_out(outcome: Outcome, standing: Outcome) -> Bool {
+fn is_borne_out(outcome: Outcome, standing: Outcome) -> Bool {
   standing == if outcome is :copied { :unchanged } else { outcome }
 }
 
@@ -318,9 +318,5 @@ pub fn Ledger.is_idle(self) -> Bool {
 }
 
 pub fn Ledger.removed_names(self) -> Set<Text> {
-  Set.of(@outcomes.filter_map((name, outcome) => if outcome is :gone(:removed) {
-    name
-  } else {
-    none
-  }))
+  Set.of(@outcomes.keys().filter(name => @outcomes.get(name) == :gone(:removed)))
 }
