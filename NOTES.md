@@ -1,10 +1,7 @@
 # Notes
 
 ## Open questions
-- **Which folders are cases?** The spec doesn't say. They're taken to be the folders at one depth of the tree, by default those at its top.
-- **Should a case that has left the typists' tree leave the copy?** It's kept and listed, since its removal may have been a mistake. So a renamed case is there under both names until someone removes the old one.
-- **Is a case settled while one of its files is open for writing?** It's taken not to be, since a save that has stalled halfway looks quiet. The cost is that a document left open overnight can postpone its case.
-- **Is 12 hours right for `--limit`?** It's meant to end a run that has hung before the next evening's begins. A single case that takes longer would never be copied.
+- **Should the second look wait for a case that has hung?** It does, since it begins once every case is decided. So while one try is stalled, a save in a case that has had its turn waits too. If the run ends first, the hung case is listed and the exit code is 1, but that save is neither copied nor listed until the next run.
 
 ## Rules that must always hold
 1. A case is accepted only when the checks before and after its copy agree.
@@ -18,6 +15,7 @@
 9. Fewer than sixteen slow cases can't keep a quiet one waiting until their tries end.
 
 ## Other rules
+- The cases are the folders at one depth of the tree.
 - A file or link that's outside any case folder is treated as a case of its own.
 - A file that's removed from a case leaves the copy when that case is next accepted.
 - A case folder with no file or link at any depth is gone, once it has rested, if its copy is or holds one. It's copied as usual once it holds one again, or the old copy has been moved away. A file of no bytes counts, and a new, empty case is copied. If the copy of an empty case can't be read, the case is listed as failed.
@@ -25,7 +23,7 @@
 - Modes and modification times are kept, and so are owners if root runs the program. ACLs and extended attributes aren't, and nor are the times of the folders above the cases.
 - A copied folder can always be written by its owner. Unless root runs the program, files lose their set-ID bits, and can always be read by their owner.
 - Only the user who runs the program can open COPY/cases and the report.
-- A file that's open for writing is noticed only on a local disk, and only if root or the file's owner runs the program.
+- A file that's open for writing postpones its case, even if it's left open overnight. It's noticed only on a local disk, and only if root or the file's owner runs the program.
 - A case that fails isn't tried again until the next run. One whose copy finds the disk full first gets one more try after `--quiet`, or is postponed if its patience is spent.
 - A case is also listed as failed if its new copy is in place, but the old one can't be removed or the receipt can't be saved. What can't be removed is named on standard error by each later run, and stops only its own case from being copied.
 - A folder above the cases that can't be listed, even once, is listed as failed. It gets a minute each time, during which no try begins. If it has hung at the start, its known cases are listed as failed without a try.
@@ -37,7 +35,9 @@
 - A case that can't be read at a look is listed as failed. So is one whose year had hung in the listing just before, without a look.
 - A case is counted once, by how it ended. It's `copied` if it ends up to date and any of its turns copied it.
 - If a signal or `--limit` ends the run before it has finished looking, and nothing else is left behind, `.` is listed as unfinished.
+- A renamed case is in the copy under both names, until someone removes the old one.
 - A case that's gone doesn't count as left behind, and isn't listed if it was never copied. If it left the tree and comes back during the run, it's treated as a new case.
 - During a run, and after one that was killed, report.txt says only that the run hasn't finished. If even that can't be saved, it's removed. A run begins once SOURCE and COPY have passed the checks below, so until then the earlier report stays, for good if SOURCE hangs in those checks.
+- A single case that takes longer than `--limit` is never copied.
 - After a signal the run has 30s to write its report, and then it's killed. `--limit` acts like a signal but never kills, so it can't end a run that's stuck in those checks or on the backup disk.
 - A run is refused if SOURCE is empty, if one folder is inside the other, or if COPY is in use, was made with another `--depth`, or is someone else's folder that isn't empty.

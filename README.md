@@ -41,6 +41,7 @@ The backup disk has to support that exchange, as ext4, XFS and Btrfs do. One tha
 - It's put in place only after it was copied from one check's list, and a second check, begun after that copy, gave the same list. A try that finds it unsettled never puts a new copy in place.
 - It gets a receipt only once it's in place, for the state that was copied. It's called unchanged only if its receipt matches both the case and its copy, as they've just been found.
 - A folder above the cases is never copied as one case, and a folder's copy is never exchanged for a file or a link.
+- A case in which the check found no file or link is put in place only if a check of its old copy found none either. It's called emptied only once it has rested so, and its copy has one.
 
 These stop at the check. That a check, and its hash, change at every kind of save is only tested, and so is that a copy has the right contents. They say what may happen, so it's also the tests that show that a quiet case does arrive, and that an unchanged one is skipped.
 
@@ -53,20 +54,21 @@ It's only tested that it sets those just for the folders above the cases, that n
 
 **Busy cases**
 - A case takes up one worker at most. The worker makes one try, doesn't wait for the case to rest, and is free again once its reply is heard.
-- Between listings, the run waits only when no case is due or all four workers have a case, and with a worker free it asks to wait no longer than until the next is due. The case that's been due longest goes first, and none is lost.
-- Each repeated try uses up some of a case's `--patience`. Its pauses add up to no more than that, and it's postponed only when that's spent. A case that was found gone and comes back starts afresh.
+- Between listings, the run waits only when no case is due, sixteen tries are running, or four are that haven't lasted 3s. With fewer than sixteen, it asks to wait no longer than until the next case is due or one of those four is 3s old. There are never more than sixteen, and none begins while there are four such. The case that's been due longest goes first, and none is lost.
+- Each repeated try uses up some of a case's `--patience`. Its pauses add up to no more than that, and it's postponed only when that's spent. A further turn starts afresh, and so does a case that was found gone and comes back.
 
 No proof says how long a try or a listing takes. It's only tested that the queues between the agenda and the workers deliver on time, and that a year which hung before the run doesn't stop the other years.
 
 **The list**
 - Every case that a listing brought in is counted as copied, unchanged or gone only on a worker's word, and a worker says so only if its try found that. Each of the others has a line with its name in the report, and so has each that's gone but has a copy, unless it has become a folder above the cases.
+- If no case is left behind, each that a listing brought in was looked at after the last turn had ended, and was found to match its receipt and its copy, or to be gone. A look changes nothing on disk.
 - Once the report is made, the exit code chosen is 0 only if no case is left behind and the report was saved and printed.
 - Signals are caught from before COPY is opened, and the earlier report is withdrawn before any case is touched.
 
-It's only tested that a listing finds every case, that the tree is listed again at the end, that the queues pass a worker's word on unchanged, that the report's counts and dates are right, that the program exits with the code chosen, and that a signal or `--limit` ends the run with its report. If the backup disk has hung, there may be none.
+It's only tested that a listing finds every case, that the tree is listed again at the end and fails if it's empty, that a case that has changed gets one further turn and no more, that the queues pass a worker's word on unchanged, that the report's counts and dates are right, that the program exits with the code chosen, and that a signal or `--limit` ends the run with its report. If the backup disk has hung, there may be none.
 
 ## What's checked at run time
-The limits in package.stet: the program can only read the typists' tree, and only write in the backup folder. Also that SOURCE and COPY aren't inside one another, and that a reply is about a case that was handed out.
+The limits in package.stet: the program can only read the typists' tree, and only write in the backup folder. Also that SOURCE and COPY aren't inside one another, and that a reply is about a case that was handed out, and answers a look only if that's what was asked for.
 
 ## The tests
 Those in src/ run the program on a simulated machine, with a save, a move, a signal, a hang or a fault at each file operation, and with generated evenings of saves and moves. The scripts in test/ use real files, writers, leases and signals. `PROGRAM=out/evening-copy slow/hung_year.py` hangs a real listing, needs strace and takes five minutes. slow/leases.py, run the same way, stalls twelve tries on real leases and takes a minute. Power cuts, full or damaged disks and a user who isn't root are only simulated.
