@@ -1,7 +1,7 @@
 # Notes
 
 ## Open questions
-- **Should the second look wait for a case that has hung?** It does, since it begins once every case is decided. So while one try is stalled, a save in a case that has had its turn waits too. If the run ends first, the hung case is listed and the exit code is 1, but that save is neither copied nor listed until the next run.
+- **Has a file that was renamed or moved changed?** It's taken to be a new file, as `--history` shows it, so it takes room again until the state with its old name is removed.
 
 ## Rules that must always hold
 1. A case is accepted only when the checks before and after its copy agree.
@@ -13,6 +13,8 @@
 7. Exit code 0 means that, after the last new copy was put in place, every case was looked at and found to be as its copy is, or gone.
 8. A copy that holds documents is never replaced by one that holds none.
 9. Fewer than sixteen slow cases can't keep a quiet one waiting until their tries end.
+10. Until its time is up, every state can be restored just as it was copied, whatever later runs, kills, power cuts or full disks have come since.
+11. A restore never changes anything that was already there.
 
 ## Other rules
 - The cases are the folders at one depth of the tree.
@@ -22,15 +24,16 @@
 - Links are copied as links, and never followed. Pipes, sockets and devices are left out. Hard links become separate files, and a sparse file may take up its full size.
 - Modes and modification times are kept, and so are owners if root runs the program. ACLs and extended attributes aren't, and nor are the times of the folders above the cases.
 - A copied folder can always be written by its owner. Unless root runs the program, files lose their set-ID bits, and can always be read by their owner.
-- Only the user who runs the program can open COPY/cases and the report.
+- Only the user who runs the program can open COPY/cases, the earlier states, the report and a restore's TO.
 - A file that's open for writing postpones its case, even if it's left open overnight. It's noticed only on a local disk, and only if root or the file's owner runs the program.
 - A case that fails isn't tried again until the next run. One whose copy finds the disk full first gets one more try after `--quiet`, or is postponed if its patience is spent.
-- A case is also listed as failed if its new copy is in place, but the old one can't be removed or the receipt can't be saved. What can't be removed is named on standard error by each later run, and stops only its own case from being copied.
+- A case is also listed as failed if its new copy is in place, but its date or its receipt can't be saved. What can't be removed is named on standard error by each later run, and stops only its own case from being copied.
 - A folder above the cases that can't be listed, even once, is listed as failed. It gets a minute each time, during which no try begins. If it has hung at the start, its known cases are listed as failed without a try.
 - A folder's copy is never replaced by a file or a link. The case is listed as failed until someone moves the old copy away. The same goes for a copied file or link whose name has become a folder above the cases, and for the cases in it.
 - Patience counts only a case's own pauses, and not time spent copying or in line. At its last try, a case needs only `--quiet` of rest, however many of its copies were spoiled.
 - New cases are looked for each minute until `--patience` has passed since the start, and at the end, even after a signal. One that's found later than that is listed as unfinished. If the tree can't be listed then, or takes over 10s after a signal, `.` is listed as failed.
 - If SOURCE is empty when it's last listed, `.` is listed as failed. As at the start, any name in it will do, even an empty year.
+- The second look waits for a case that has hung. If the run ends first, a save in a case that has had its turn is neither copied nor listed until the next run.
 - A new case that's found after a look has its turn, and then all are looked at again. That's another second look if no case has had a further turn, and otherwise another last look.
 - A case that can't be read at a look is listed as failed. So is one whose year had hung in the listing just before, without a look.
 - A case is counted once, by how it ended. It's `copied` if it ends up to date and any of its turns copied it.
@@ -40,4 +43,23 @@
 - During a run, and after one that was killed, report.txt says only that the run hasn't finished. If even that can't be saved, it's removed. A run begins once SOURCE and COPY have passed the checks below, so until then the earlier report stays, for good if SOURCE hangs in those checks.
 - A single case that takes longer than `--limit` is never copied.
 - After a signal the run has 30s to write its report, and then it's killed. `--limit` acts like a signal but never kills, so it can't end a run that's stuck in those checks or on the backup disk.
-- A run is refused if SOURCE is empty, if one folder is inside the other, or if COPY is in use, was made with another `--depth`, or is someone else's folder that isn't empty.
+- A run is refused if SOURCE is empty, if one folder is inside the other, or if COPY is in use by a run, a restore or `--history`, was made with another `--depth`, or is someone else's folder that isn't empty.
+
+### Earlier states
+- Each copy that's put in place is a state, dated by that moment, even if it's just like the one before. A copy that can't be kept isn't replaced, and its case is left behind.
+- A file takes no more room if the last copy has it at the same path, with the same contents, mode, owner and modification time. If it can't be linked to, it's copied.
+- Before it copies, a run removes the states that were replaced more than `--keep` ago, by the machine's clock. A current copy is never removed, and a full disk removes nothing early. A state that's overdue can be restored until a run removes it.
+- `--keep` can be 0s, but not negative. If the one that COPY remembers can't be read, or a state can't be removed, the run says so on standard error, leaves the states, and copies as usual.
+- A run that's cut off while it removes a state may cost that case a new copy.
+- A copy that predates the keeping of states is dated by its receipt, or failing that by its change time.
+- If someone takes a current copy away, its earlier states stay, and the case has no state from the time of that copy.
+- States are in the order that they were made, even if the clock was set back. If two claim the same time, `--at` gives the newer.
+- After a run that broke off, run again before moving COPY to another disk. Until then, inode numbers tell whether its last exchange happened.
+
+### `--history` and `--restore`
+- Any number of them can read COPY at once. A name may be written as `A/` or `./A`.
+- `--history` takes only a case, and exits with 2 if one of its states can't be read. A file that has become a folder is `removed`. The owner includes the group.
+- A WHEN that the clocks showed twice means the later time, and one that they skipped means the moment before the jump.
+- The folder above TO has to exist. The folders above the cases are made only for cases that are restored, with the modes and owners that they have in COPY now.
+- Without `--at`, a case that has only earlier states is `missing`. A folder of COPY that can't be listed is `failed`.
+- A restore that's killed may leave part of a case in TO, under a name that begins with `.unfinished`.
