@@ -5,7 +5,10 @@
 //     report.txt               the latest run's report
 //     .evening-copy/depth      the depth of its cases
 //     .evening-copy/staging/   copies that are being built, and old ones that are being removed
-//     .evening-copy/receipts/  for each case, what it was copied from
+//     .evening-copy/receipts/  for each case, what it was copied from, and when
+//     .evening-copy/earlier/   for each case, a shelf of the copies that have been replaced
+part earlier
+
 import bytes { Bytes }
 import codec
 import file_details
@@ -13,7 +16,9 @@ import io
 import sha256
 import system { FileTime }
 import tasks
+import unix
 import ./listing { Listing }
+import ./states { Label, State }
 import ./survey { Fingerprint, Survey }
 import ./transfer
 
@@ -61,6 +66,7 @@ pub fn open(path: Path, depth: Depth) -> Archive {
 // Removes what a run that broke off has left, which may take long, and tries the disk.
 pub fn Archive.prepare(self) {
   @clear_staging()
+  @tidy_shelves()
   @try_swapping()
 }
 
@@ -75,16 +81,19 @@ fn Archive.clear_staging(self) {
 
   leftovers = @folder.list_names(staging)
 
-  // A run that was killed may not have synced its last swap. If the old copy were emptied first, a
-  // power cut could put it back in place.
+  // A run that was killed may not have synced its last move. If an old copy were emptied first, a
+  // power cut could put it back.
   if not leftovers.is_empty() { @folder.sync_tree() }
   for name in leftovers {
     // One that stays is in the way of its own case alone.
-    @folder.remove_tree("{staging}/{name}", durable: false) catch e {
-      if tasks.is_canceled() { fail e }
-      Log.line("evening-copy: can't remove {system.unquoted_line(e.unquoted())}")
-    }
+    @folder.remove_tree("{staging}/{name}", durable: false) catch e { warn("can't remove", e) }
   }
+}
+
+// Reports a failure that the run can go on without mending, unless it has been told to stop.
+fn warn(problem: Literal, e: io.Error) {
+  if tasks.is_canceled() { fail e }
+  Log.line("evening-copy: {problem} {system.unquoted_line(e.unquoted())}")
 }
 
 // Refuses an unfit disk on the first evening, instead of when a case first has to be replaced.
@@ -117,6 +126,8 @@ pub fn Archive.stage(self, source: io.Folder, name: Str, listed: Survey) {
     last transfer.copy_case(source, name, listed, @folder, staged_path(name)) returned _
   }
 
+  // This takes room too, so it's done while a full disk still leads to another try.
+  if @folder.exists(place_of(name)) { @make_shelf(name) }
   transfer.copy_case(source, name, listed, @folder, staged_path(name))
 }
 
@@ -124,10 +135,10 @@ spec fn may_move(name: Str, from: Str, to: Str) -> Bool {
   from == staged_path(name) and to == "cases/{name}" and Archive.sync_staged(_, from) returned _
 }
 
-// Puts the staged copy in place, durably. The old copy, if any, is left for `discard`.
+// Puts the staged copy in place, durably, and keeps the old one as an earlier state.
 //
-// After a failure it isn't known which of the two a power cut would leave in place, so don't
-// discard then. The next run will.
+// After a failure it isn't known where a power cut would leave the new copy, so don't discard then.
+// The next run will.
 pub fn Archive.install(self, name: Str) {
   // It moves this case's staged copy to this case's place, in one durable step, once it's synced.
   claim before io.Folder.swap(_, from, to, durable) { may_move(name, from, to) and durable }
@@ -148,17 +159,24 @@ pub fn Archive.install(self, name: Str) {
     io.Folder.swap returned true or io.Folder.rename_new returned _
   }
 
+  key = key_of(name)
   staged = staged_path(name)
   place = place_of(name)
   is_folder = @folder.stat(staged)?.kind == :folder
+  @recover(key)
   @sync_staged(staged)
 
   if @folder.stat(place) is some(previous) {
     // A folder of cases that's been moved elsewhere and linked to mustn't cost us their copies.
     if previous.kind is :folder and not is_folder { fail Refusal.other_kind }
-    if not @folder.swap(staged, place) { fail Refusal.no_swaps }
+    label = @next_label(name)
+    shelved = state_path(key, label)
+    @folder.rename_new(staged, shelved)
+    if not @folder.swap(shelved, place) { fail Refusal.no_swaps }
+    @finish_exchange(key, label)
   } else {
     @folder.make_folders(place.cut_last('/').0, mode: 0o700)
+    @save_date(key, Clock.now())
     @folder.rename_new(staged, place)
   }
 }

@@ -1,10 +1,13 @@
 import file_details
+import sim
 import system { FakeDisk }
+import tasks
 import unix
 
 with Fs, Disk, FileInfo, FileControl = FakeDisk.new(), Process = unix.FakeProcess.new()
 
 const case = "2027/OS-1"
+const most_changes = 100  // A copy of it makes fewer changes to the disk than this.
 
 fn type_case(version: Str) {
   io.make_folders("court/2027/OS-1")
@@ -27,7 +30,6 @@ fn copy_case() {
   archive = prepared()
   archive.stage_case()
   archive.install(case)
-  archive.discard(case)
 }
 
 fn copied() -> (Text, Text) {
@@ -65,7 +67,7 @@ test "a power cut at any point leaves the old copy or the new one" {
   type_case("Monday")
   copy_case()
   type_case("Tuesday")
-  changes = each(0..=70)
+  changes = each(0..=most_changes)
   Disk.power_loss_after = changes
   is_done = {
     copy_case()
@@ -76,7 +78,7 @@ test "a power cut at any point leaves the old copy or the new one" {
 
   Disk.restart(each(0..6))
   expect copied() == ("Tuesday", "Tuesday") or (not is_done and copied() == ("Monday", "Monday"))
-  if changes == 70 { expect is_done }  // So no point was left out.
+  if changes == most_changes { expect is_done }  // So no point was left out.
 
   copy_case()
   expect copied() == ("Tuesday", "Tuesday")
@@ -131,11 +133,115 @@ test "cleaning up after a run that broke off is safe against a power cut" {
   type_case("Monday")
   copy_case()
   type_case("Tuesday")
-  Fs.failing_changes = [each(0..=70)]
+  Fs.failing_changes = [each(0..=most_changes)]
   copy_case() catch _ {}
   Fs.failing_changes = []
 
   _ = prepared()
   Disk.restart(each(0..6))
   expect copied() == ("Monday", "Monday") or copied() == ("Tuesday", "Tuesday")
+}
+
+// What each of the case's states says, oldest first. Each has to be whole.
+fn versions() -> List<Text> {
+  archive = open("backup", 2)
+  archive.states(case).map(state => {
+    order = archive.folder.read_text("{state.path}/order")
+    expect archive.folder.read_text("{state.path}/index") == order
+    order
+  })
+}
+
+fn dates() -> List<(Moment, Moment?)> {
+  open("backup", 2).states(case).map(state => (state.placed, state.replaced))
+}
+
+// Copies this version a day from now, and returns when that was.
+fn copy_next_day(version: Str) -> Moment {
+  sim.set_max_delay(0ms)  // So the copy takes no time.
+  _ = tasks.sleep(24h)
+  type_case(version)
+  copy_case()
+  Clock.now()
+}
+
+test "each copy that's replaced is kept, with its dates, where only its owner can look" {
+  [monday, tuesday, wednesday] =
+    ["Monday", "Tuesday", "Wednesday"].map(day => copy_next_day(day)) else panic("there are three")
+  expect versions() == ["Monday", "Tuesday", "Wednesday"]
+  expect dates() == [(monday, tuesday), (tuesday, wednesday), (wednesday, none)]
+  expect io.list_names("backup/cases/2027") == ["OS-1"]
+  expect file_details.metadata("backup/.evening-copy/earlier", false)?.mode == 0o700
+}
+
+test "wherever a copy breaks off, no state is lost, repeated or redated" {
+  monday = copy_next_day("Monday")
+  has_shelf = each(false, true)
+  if has_shelf { _ = copy_next_day("Monday") }
+  (was, were) = (versions(), dates())
+
+  changes = each(0..=most_changes)
+  is_power_cut = each(false, true)
+  if is_power_cut { Disk.power_loss_after = changes } else { Fs.failing_changes = [changes] }
+  is_done = {
+    _ = copy_next_day("Tuesday")
+    true
+  } catch _ {
+    false
+  }
+
+  if changes == most_changes { expect is_done }  // So no point was left out.
+  tuesday = Clock.now()
+  Fs.failing_changes = []
+  if is_power_cut { Disk.restart(each(0..4)) }
+
+  // The same holds with no further run, after one has cleared up, and if the power fails then.
+  for step in 0..3 {
+    if step == 1 { _ = prepared() }
+    if step == 2 { Disk.restart(each(0, 1)) }
+    if copied().0 == "Tuesday" {
+      expect versions() == was + ["Tuesday"]
+      expect dates()
+        == were.map(((placed, replaced)) => (placed, some(replaced else tuesday)))
+          + [(tuesday, none)]
+    } else {
+      expect not is_done and versions() == was and dates() == were
+    }
+  }
+
+  found = versions()
+  _ = copy_next_day("Wednesday")
+  expect versions() == found + ["Wednesday"] and dates()[0].0 == monday
+}
+
+test "a copy that can't be kept isn't replaced" {
+  _ = copy_next_day("Monday")
+  _ = copy_next_day("Tuesday")
+  Fs.denied = [each("backup/{earlier}", "backup/{shelf_of(key_of(case))}")]
+  expect copy_next_day("Wednesday") fails io.Error { reason: :denied, .. }
+  Fs.denied = []
+  expect versions() == ["Monday", "Tuesday"]
+}
+
+test "a copy that's taken away leaves a gap between the states" {
+  monday = copy_next_day("Monday")
+  tuesday = copy_next_day("Tuesday")
+  io.remove_tree("backup/cases/2027/OS-1")
+  expect dates() == [(monday, tuesday)]
+  wednesday = copy_next_day("Wednesday")
+  expect dates() == [(monday, tuesday), (wednesday, none)]
+}
+
+test "a copy with no saved date goes by its receipt, unless that's an older copy's" {
+  monday = copy_next_day("Monday")
+  open("backup", 2).write_receipt(case, Fingerprint { hex: "00" })
+  io.Folder.open_to_edit("backup").remove(date_path(key_of(case)))
+  _ = tasks.sleep(1h)
+  io.save("backup/cases/2027/OS-1/note", "")
+  estimate = monday.round_down(10ms)  // The disk's clock is coarser than the program's.
+  expect dates() == [(estimate, none)]
+
+  tuesday = copy_next_day("Tuesday")
+  io.Folder.open_to_edit("backup").save(date_path(key_of(case)), "damaged")
+  expect dates() == [(estimate, tuesday), (tuesday.round_down(10ms), none)]
 }

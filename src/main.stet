@@ -60,13 +60,27 @@ spec fn is_staged(folder: io.Folder, path: Str) -> Bool {
   is_copy(folder) and path.starts_with(".evening-copy/staging/")
 }
 
+spec fn is_shelved(folder: io.Folder, path: Str) -> Bool {
+  is_copy(folder) and path.starts_with(".evening-copy/earlier/")
+}
+
 // Nothing is moved into or out of COPY/cases, except by `install`.
 claim never uses io.Folder.swap except [archive.Archive.install, archive.Archive.try_swapping]
-claim never uses io.Folder.rename_new except [archive.Archive.install]
-claim before io.Folder.swap(folder, from, _, _) { is_staged(folder, from) }
 
-claim before io.Folder.rename_new(folder, from, _, _, into) {
-  is_staged(folder, from) and into is none
+claim never uses io.Folder.rename_new except [
+  archive.Archive.install,
+  archive.Archive.finish_exchange,
+  archive.Archive.throw_away,
+]
+
+claim before io.Folder.swap(folder, from, _, _) {
+  is_staged(folder, from) or is_shelved(folder, from)
+}
+
+claim before io.Folder.rename_new(folder, from, to, _, into) {
+  into is none
+    and (is_staged(folder, from)
+      or (is_shelved(folder, from) and (is_shelved(folder, to) or is_staged(folder, to))))
 }
 
 // Nothing is written or removed there. A file can be written only if `create_new` has made it.
@@ -74,13 +88,16 @@ claim before io.Folder.save(folder, path, _, _, _) {
   is_copy(folder)
     and (path == "report.txt"
       or path == ".evening-copy/depth"
-      or path.starts_with(".evening-copy/receipts/"))
+      or path.starts_with(".evening-copy/receipts/")
+      or (is_shelved(folder, path) and path.ends_with("/name")))
 }
 
 claim never uses io.Folder.save except [
   archive.Archive.save_report,
   archive.Archive.keep_to_depth,
   archive.Archive.write_receipt,
+  archive.Archive.save_date,
+  archive.Archive.make_shelf,
 ]
 
 claim before io.Folder.remove(folder, path, _) { is_copy(folder) and path == "report.txt" }

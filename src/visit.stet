@@ -139,9 +139,12 @@ pub fn visit(source: io.Folder, store: Archive, name: Str, edit activity: Activi
     return :unsettled(:no_room, activity.lacked_room())
   }
 
-  if checks_agree { store.install(name) }
-  store.discard(name)
-  if not checks_agree { return :unsettled(:changing, activity.spoiled_copy()) }
+  if not checks_agree {
+    store.discard(name)
+    return :unsettled(:changing, activity.spoiled_copy())
+  }
+
+  store.install(name)
   store.write_receipt(name, seen.state)
   :copied
 }

@@ -1,0 +1,142 @@
+// The copies that have been replaced.
+//
+// A new copy is first moved to the name that the old one is to be kept under, and then the two are
+// exchanged. So the step that replaces a copy is the step that keeps it.
+part of archive
+
+const earlier = "{own_folder}/earlier"
+const name_file = "name"
+
+fn shelf_of(key: Str) -> Text { "{earlier}/{key}" }
+
+fn state_path(key: Str, label: Label) -> Text { "{earlier}/{key}/{label.name()}" }
+
+fn date_path(key: Str) -> Text { "{receipts}/{key}.date" }
+
+fn Archive.names_if_any(self, path: Str) -> List<Text> {
+  @folder.list_names(path) catch io.Error { reason: :missing, .. } { [] }
+}
+
+fn Archive.metadata(self, path: Str) -> unix.Metadata {
+  file_details.metadata_in(@folder, path) else fail @folder.error(path, :missing)
+}
+
+// The labels on a case's shelf, oldest first.
+fn Archive.labels(self, key: Str) -> List<Label> {
+  @names_if_any(shelf_of(key))
+    .filter_map(name => states.parse_label(name))
+    .sorted_by(label => label.number)
+}
+
+// The states of a case, oldest first. A run that broke off needn't have been cleared up.
+pub fn Archive.states(self, name: Str) -> List<State> {
+  key = key_of(name)
+  var found = List<State>(), unsaved_date: Moment? = none
+  for label in @labels(key) {
+    if not @holds_state(key, label) { continue }
+    found.push(State {
+      path: state_path(key, label),
+      placed: label.placed,
+      replaced: label.replaced,
+    })
+
+    if label.newcomer is not none { unsaved_date = label.replaced }
+  }
+
+  if @current_copy(name) is some(path) {
+    found.push(State { path, placed: unsaved_date else @date_of_copy(name), replaced: none })
+  }
+
+  found
+}
+
+// Where the case's copy is. There's none for a folder above the cases, or for a path inside one.
+pub fn Archive.current_copy(self, name: Str) -> Text? {
+  level = name.count("/") + 1
+  found = try @folder.stat(place_of(name))
+  if level > @depth or (level < @depth and found.kind is :folder) { none } else { place_of(name) }
+}
+
+// Makes the folder for a case's earlier states. It has the case's name in it, so that they can be
+// found even if someone takes the current copy away.
+fn Archive.make_shelf(self, name: Str) {
+  key = key_of(name)
+  name_path = "{earlier}/{key}/{name_file}"
+  if not @folder.exists(name_path) {
+    @folder.make_folders(shelf_of(key), mode: 0o700)
+    @folder.save(name_path, name)
+  }
+}
+
+// The label for the case's current copy, if the staged one is to replace it now.
+fn Archive.next_label(self, name: Str) -> Label {
+  newcomer = @metadata(staged_path(name)).inode
+  Label {
+    number: (@labels(key_of(name)).last()?.number else 0) + 1,
+    placed: @date_of_copy(name),
+    replaced: Clock.now(),
+    newcomer,
+  }
+}
+
+// When the case's copy was put in place, provided that no exchange of its is unfinished.
+fn Archive.date_of_copy(self, name: Str) -> Moment {
+  saved = @folder.read(date_path(key_of(name))) catch io.Error { reason: :missing, .. } { [] }
+  states.parse_date(saved) else @estimate_date(name)
+}
+
+// This is for a copy that predates the saving of dates, or whose date was lost.
+fn Archive.estimate_date(self, name: Str) -> Moment {
+  {
+    // The receipt may be for the copy before this one. It isn't if any part of this one is as old.
+    if @receipt(name) is some(receipt)
+        and @survey(place_of(name)).entries.any(entry => entry.changed <= receipt.placed_at) {
+      return receipt.placed_at.moment()
+    }
+  } catch io.Error(_) {}
+
+  @metadata(place_of(name)).changed.moment()
+}
+
+fn Archive.save_date(self, key: Str, placed: Moment) {
+  @folder.save(date_path(key), "{placed.micros()}")
+}
+
+// Whether a copy that was once in place is under this label, and not a new one that never got
+// there.
+fn Archive.holds_state(self, key: Str, label: Label) -> Bool {
+  label.newcomer is none or label.newcomer != @metadata(state_path(key, label)).inode
+}
+
+// Records an exchange that has happened, and has been synced.
+fn Archive.finish_exchange(self, key: Str, label: Label) {
+  // Until the label is changed, it's what dates the new copy.
+  @save_date(key, label.replaced)
+  @folder.rename_new(state_path(key, label), state_path(key, Label { ..label, newcomer: none }))
+}
+
+// Finishes or undoes an exchange that broke off.
+fn Archive.recover(self, key: Str) {
+  for label in @labels(key) {
+    if label.newcomer is none { continue }
+
+    // A power cut mustn't undo what's found here, after it has been acted on.
+    @folder.sync_tree()
+    if @holds_state(key, label) { @finish_exchange(key, label) } else { @throw_away(key, label) }
+  }
+}
+
+// It leaves the shelf first, so that what's left of it after a crash isn't taken for a state.
+fn Archive.throw_away(self, key: Str, label: Label) {
+  bin = "{staging}/{key}_{label.name()}"
+  @folder.rename_new(state_path(key, label), bin)
+  @folder.remove_tree(bin, durable: false)
+}
+
+// A shelf that's damaged is in the way of its own case alone.
+fn Archive.tidy_shelves(self) {
+  keys = @names_if_any(earlier) catch e { return warn("can't tidy", e) }
+  for key in keys {
+    @recover(key) catch e { warn("can't tidy", e) }
+  }
+}

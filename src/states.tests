@@ -1,0 +1,5 @@
+test "a label reads back from its name" (label: Label) { expect parse_label(label.name()) == label }
+
+test "no other name is taken for a label" {
+  expect parse_label(each("name", "", "1_2", "1_2_3_x", "1_2_3_4_5", "01_2_3", "1_2_3.old")) is none
+}
