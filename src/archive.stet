@@ -120,15 +120,16 @@ pub fn Archive.add_group(self, source: io.Folder, name: Str) {
   transfer.copy_folder_alone(source, name, @folder, place_of(name))
 }
 
-// Builds a new copy of a case, and leaves the old one alone.
+// Builds a new copy of a case, which shares its unchanged files with the old one.
 pub fn Archive.stage(self, source: io.Folder, name: Str, listed: Survey) {
   claim if succeeds {
     last transfer.copy_case(source, name, listed, @folder, staged_path(name)) returned _
   }
 
-  // This takes room too, so it's done while a full disk still leads to another try.
-  if @folder.exists(place_of(name)) { @make_shelf(name) }
-  transfer.copy_case(source, name, listed, @folder, staged_path(name))
+  // The shelf takes room too, so it's made while a full disk still leads to another try.
+  previous = @current_copy(name)
+  if previous is not none { @make_shelf(name) }
+  transfer.copy_case(source, name, listed, @folder, staged_path(name), previous)
 }
 
 spec fn may_move(name: Str, from: Str, to: Str) -> Bool {

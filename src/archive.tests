@@ -11,13 +11,14 @@ const most_changes = 100  // A copy of it makes fewer changes to the disk than t
 
 fn type_case(version: Str) {
   io.make_folders("court/2027/OS-1")
+  if not io.exists("court/2027/OS-1/scan") { io.save("court/2027/OS-1/scan", "never changes") }
   io.save("court/2027/OS-1/order", version)
   io.save("court/2027/OS-1/index", version)
 }
 
-fn Archive.stage_case(self) {
+fn Archive.stage_case(self, name: Str = case) {
   source = io.Folder.open_to_read("court")
-  @stage(source, case, survey.of(source, case) else panic("nothing moves during the survey"))
+  @stage(source, name, survey.of(source, name) else panic("nothing moves during the survey"))
 }
 
 fn prepared() -> Archive {
@@ -26,10 +27,10 @@ fn prepared() -> Archive {
   archive
 }
 
-fn copy_case() {
+fn copy_case(name: Str = case) {
   archive = prepared()
-  archive.stage_case()
-  archive.install(case)
+  archive.stage_case(name)
+  archive.install(name)
 }
 
 fn copied() -> (Text, Text) {
@@ -44,7 +45,7 @@ test "a new copy replaces all of the old one" {
   io.remove("court/2027/OS-1/draft")
   copy_case()
   expect copied() == ("Tuesday", "Tuesday")
-  expect io.list_names("backup/cases/2027/OS-1") == ["index", "order"]
+  expect io.list_names("backup/cases/2027/OS-1") == ["index", "order", "scan"]
   expect io.list_names("backup/.evening-copy/staging") == []
 }
 
@@ -148,6 +149,7 @@ fn versions() -> List<Text> {
   archive.states(case).map(state => {
     order = archive.folder.read_text("{state.path}/order")
     expect archive.folder.read_text("{state.path}/index") == order
+    expect archive.folder.read_text("{state.path}/scan") == "never changes"
     order
   })
 }
@@ -175,6 +177,7 @@ test "each copy that's replaced is kept, with its dates, where only its owner ca
 }
 
 test "wherever a copy breaks off, no state is lost, repeated or redated" {
+  set_time_limit(120s)
   monday = copy_next_day("Monday")
   has_shelf = each(false, true)
   if has_shelf { _ = copy_next_day("Monday") }
@@ -244,4 +247,25 @@ test "a copy with no saved date goes by its receipt, unless that's an older copy
   tuesday = copy_next_day("Tuesday")
   io.Folder.open_to_edit("backup").save(date_path(key_of(case)), "damaged")
   expect dates() == [(estimate, tuesday), (tuesday.round_down(10ms), none)]
+}
+
+test "a loose file that's copied again unchanged is shared, and no break loses its first state" {
+  sim.set_max_delay(0ms)
+  io.make_folders("court")
+  io.save("court/register", "Monday")
+  copy_case("register")
+  monday = Clock.now()
+  _ = tasks.sleep(24h)
+  changes = each(0..=most_changes)
+  Fs.failing_changes = [changes]
+  copy_case("register") catch _ { expect changes < most_changes }
+  Fs.failing_changes = []
+
+  archive = if each(false, true) { prepared() } else { open("backup", 2) }
+  found = archive.states("register")
+  periods = found.map(state => (state.placed, state.replaced))
+  expect periods == [(monday, Clock.now()), (Clock.now(), none)]
+    or (periods == [(monday, none)] and changes < most_changes)
+  for state in found { expect archive.folder.read_text(state.path) == "Monday" }
+  if changes == most_changes { expect archive.metadata("cases/register").links == 2 }
 }

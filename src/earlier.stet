@@ -6,6 +6,7 @@ part of archive
 
 const earlier = "{own_folder}/earlier"
 const name_file = "name"
+const no_inode = 0
 
 fn shelf_of(key: Str) -> Text { "{earlier}/{key}" }
 
@@ -70,7 +71,9 @@ fn Archive.make_shelf(self, name: Str) {
 
 // The label for the case's current copy, if the staged one is to replace it now.
 fn Archive.next_label(self, name: Str) -> Label {
-  newcomer = @metadata(staged_path(name)).inode
+  // A loose file that hasn't changed is one file with its old copy, so it's as good as exchanged.
+  inode = @metadata(staged_path(name)).inode
+  newcomer = if inode == @metadata(place_of(name)).inode { no_inode } else { inode }
   Label {
     number: (@labels(key_of(name)).last()?.number else 0) + 1,
     placed: @date_of_copy(name),

@@ -38,6 +38,7 @@ claim never uses files except [
   io.Folder.remove_tree,
   io.Folder.make_folders,
   file_details.set_metadata,
+  file_details.make_hard_link_in,
   io.Folder.create_new,
   io.File.write_at,
   io.File.close,
@@ -104,6 +105,7 @@ claim before io.Folder.remove(folder, path, _) { is_copy(folder) and path == "re
 claim before io.Folder.remove_tree(folder, path, _) { is_staged(folder, path) }
 claim before io.Folder.create_new(folder, path, _, _, _) { is_staged(folder, path) }
 claim before transfer.copy_case(_, _, _, folder, path) { is_staged(folder, path) }
+claim before file_details.make_hard_link_in(folder, _, path) { is_staged(folder, path) }
 claim before transfer.copy_link(_, _, folder, path) { is_staged(folder, path) }
 claim never uses FileControl.any_link_in except [transfer.copy_link]
 

@@ -17,8 +17,20 @@ fn type_case(name: Str, text: Str) {
   write_file("court/{name}/index", text)
 }
 
+// `read_file` finds a file under only one of its names, and a copy shares its files.
+fn text_at(path: Str) -> Text? {
+  main_host().run_function(() => {
+    some(io.Folder.open_to_read(".").read_text(path)) catch e {
+      if e.reason is not :missing { panic("{e}") }
+      none
+    }
+  })
+}
+
+fn copy_of(file: Str) -> Text? { text_at("backup/cases/{file}") }
+
 fn has_copy(name: Str, text: Str) -> Bool {
-  ["orders/1", "index"].all(file => read_file("backup/cases/{name}/{file}") == text)
+  ["orders/1", "index"].all(file => copy_of("{name}/{file}") == text)
 }
 
 // Runs a scene on Tuesday evening. These cases were copied on Monday, and have been edited since.
@@ -40,7 +52,7 @@ test "a quiet tree is copied in full" with scenarios {
     }
 
     expect has_copy("OS-1", "Tue") and has_copy("OS-2", "Tue")
-    expect read_file("backup/cases/cause-list") == "OS-1"
+    expect copy_of("cause-list") == "OS-1"
   })
 }
 
@@ -136,7 +148,7 @@ test "a save at any point of the copy never leaves a mixed case" with scenarios 
 
     if operation == 350 { expect saved is none }  // So no operation was left out.
     expect ended.exit_code == 0
-    has_lock = read_file("backup/cases/OS-1/lock") is not none
+    has_lock = copy_of("OS-1/lock") is not none
     expect (has_copy("OS-1", "Tue") and has_lock)
       or (has_copy("OS-1", "Wed") and has_lock != removes_a_file)
   })
@@ -510,8 +522,8 @@ test "whatever the typists do, a copy is whole and rested, and is new or listed"
     for case in Busy.all {
       history = histories[Int(case)]
       name = case.folder
-      copied = read_file("backup/cases/{name}/index")
-      expect read_file("backup/cases/{name}/orders/1") == copied
+      copied = copy_of("{name}/index")
+      expect copy_of("{name}/orders/1") == copied
       if copied is some(text) and text != "Mon" {
         expect history.rested.has(text)
       } else if history.is_away {
@@ -824,8 +836,6 @@ fn after_copying(files: [Str], scene: fn()) {
     scene()
   })
 }
-
-fn copy_of(file: Str) -> Text? { read_file("backup/cases/{file}") }
 
 // A report's counts and its list, without the dates of the copies.
 fn findings(printed: Str) -> List<Text> {
@@ -1230,5 +1240,31 @@ test "fewer than sixteen stalled tries don't hold up a quiet case" with scenario
     expect copying.wait_for_exit(1m) == 0
     expect findings(copying.stdout())
       == ["{stalled + 1} copied, 0 unchanged, 0 left behind, 0 gone"]
+  })
+}
+
+test "a copy that someone has edited is replaced by a true one" with scenarios {
+  after_copying(["A/index", "A/scan"], () => {
+    main_host().run_function(() => io.open_to_write("backup/cases/A/scan").add("day") catch e {
+      panic("{e}")
+    })
+
+    write_file("court/A/index", "Tue")
+    expect findings(run_command(brisk).stdout) == ["1 copied, 0 unchanged, 0 left behind, 0 gone"]
+    expect copy_of("A/index") == "Tue" and copy_of("A/scan") == "Mon"
+  })
+}
+
+test "a scan that hasn't changed needs no room, and doesn't make its case look changed"
+    with scenarios {
+  after_copying(["A/index"], () => {
+    write_file("court/A/scan", "x".repeat(20_000))
+    expect run_command(brisk).exit_code == 0
+    main_host().edit_disk(disk => disk.free_bytes = 10_000)
+    for day in ["Tue", "Wed", "Thu"] {
+      write_file("court/A/index", day)
+      expect run_command(brisk).exit_code == 0 and copy_of("A/index") == day
+      expect run_command(brisk).stdout.contains("0 copied, 1 unchanged")
+    }
   })
 }

@@ -9,7 +9,16 @@ const piece_bytes = 1 << 20
 const root_user = 0
 
 // Copies the case `name` to the new name `to`. Nothing is synced, and a failure leaves part of it.
-pub fn copy_case(source: io.Folder, name: Str, listed: Survey, target: io.Folder, to: Str) {
+//
+// A file that's the same in the target's `previous` copy is linked to, and takes no more room.
+pub fn copy_case(
+  source: io.Folder,
+  name: Str,
+  listed: Survey,
+  target: io.Folder,
+  to: Str,
+  previous: Str? = none,
+) {
   claim before file_details.set_metadata<io.Folder>(folder, path) {
     folder == target and path.starts_with(to)
   }
@@ -18,6 +27,7 @@ pub fn copy_case(source: io.Folder, name: Str, listed: Survey, target: io.Folder
 
   if target.exists(to) { fail target.error(to, :exists) }
   keeps_owner = Process.user() == root_user
+  var linked = Set<Text>()
   for entry in listed.entries {
     from_path = "{name}{entry.suffix}"
     to_path = "{to}{entry.suffix}"
@@ -26,6 +36,12 @@ pub fn copy_case(source: io.Folder, name: Str, listed: Survey, target: io.Folder
       :link => copy_link(source, from_path, target, to_path)
       :file => {
         original = source.open(from_path)
+        if previous is some(top)
+            and share(original, entry, target, "{top}{entry.suffix}", to_path) {
+          linked.add(entry.suffix)
+          continue
+        }
+
         file = target.create_new(to_path, none, mode: 0o600)
         copy_contents(original, file, entry.size)
         file.close()
@@ -36,6 +52,7 @@ pub fn copy_case(source: io.Folder, name: Str, listed: Survey, target: io.Folder
   // This comes last because filling a folder moves its time. It goes from the inside out, so that
   // nothing is touched in a folder that has been given to a typist.
   for entry in reverse listed.entries {
+    if linked.has(entry.suffix) { continue }
     file_details.set_metadata(
       target,
       "{to}{entry.suffix}",
@@ -45,6 +62,45 @@ pub fn copy_case(source: io.Folder, name: Str, listed: Survey, target: io.Folder
       group: if keeps_owner { entry.group } else { none },
     )
   }
+}
+
+// Makes `to` another name for the file `kept`, if that's just what a new copy would be. Someone may
+// have edited it, so it's compared in full. No damage to it gets in the way of a new copy.
+fn share(original: io.File, entry: Entry, target: io.Folder, kept: Str, to: Str) -> Bool {
+  {
+    found = file_details.metadata_in(target, kept) else return false
+    is_same = looks_like_copy(found, entry, Process.user())
+      and not found.is_same_file(file_details.metadata_of(original))
+      and have_same_contents(original, target.open(kept), entry.size)
+    if is_same { file_details.make_hard_link_in(target, kept, to) }
+    is_same
+  } catch io.Error(_) {
+    false
+  }
+}
+
+fn looks_like_copy(found: unix.Metadata, entry: Entry, user: Int) -> Bool {
+  keeps_owner = user == root_user
+  found.kind is :file
+    and found.size == entry.size
+    and found.modified == entry.modified
+    and found.mode == mode_of_copy(:file, entry.mode, keeps_owner)
+    and if keeps_owner {
+      found.user == entry.user and found.group == entry.group
+    } else {
+      found.user == user
+    }
+}
+
+// Compares the first `size` bytes. It's false if either file has fewer.
+pub fn have_same_contents(first: io.File, second: io.File, size: Int) -> Bool {
+  for at in 0..size by piece_bytes {
+    count = min(size - at, piece_bytes)
+    piece = first.read_exact(at, count) else return false
+    if second.read_exact(at, count) != piece { return false }
+  }
+
+  true
 }
 
 // Makes `to` a folder with the permissions of the folder `name`, and copies none of its contents.

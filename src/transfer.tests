@@ -88,3 +88,66 @@ test "a copy is never mixed into an older one" {
   io.make_folders("backup/new")
   expect copy_now() fails io.Error { reason: :exists, .. }
 }
+
+// Copies the case again, to backup/next, and returns whether its order shares the first copy's.
+fn is_shared_with_next_copy() -> Bool {
+  source = io.Folder.open_to_read("court")
+  listed = survey.of(source, "OS-1") else panic("nothing moves during the survey")
+  copy_case(source, "OS-1", listed, io.Folder.open_to_edit("backup"), "next", "new")
+  (original, copied) = (metadata("court/OS-1/orders/1"), metadata("backup/next/orders/1"))
+  expect io.read("backup/next/orders/1") == io.read("court/OS-1/orders/1")
+  expect (copied.mode, copied.modified) == (original.mode, original.modified)
+  expect not copied.is_same_file(original)
+  file_details.metadata("backup/new/orders/1", false)?.inode == copied.inode
+}
+
+test "a file that hasn't changed is shared, by root or another user" {
+  user = each(0, 1002)
+  Process.own_user = user
+  Fs.user = user
+  copy_now()
+  expect is_shared_with_next_copy()
+}
+
+type Difference = first_byte | last_byte | longer | mode | user | group | time | removed
+
+test "a file isn't shared if it or its copy has changed in any way" {
+  size = piece_bytes + 1
+  io.save("court/OS-1/orders/1", List.filled(size, u8(7)))
+  copy_now()
+  (folder, path) = (io.Folder.open_to_edit("."), each("court/OS-1/orders/1", "backup/new/orders/1"))
+  modified = metadata("court/OS-1/orders/1").modified
+  difference = each(Difference.all)
+  match difference {
+    :first_byte => folder.open_to_write(path).write_at(0, "x")
+    :last_byte => folder.open_to_write(path).write_at(size - 1, "x")
+    :longer => folder.open_to_write(path).write_at(size, "x")
+    :mode => file_details.set_metadata(folder, path, mode: 0o400)
+    :user => file_details.set_metadata(folder, path, user: 1001)
+    :group => file_details.set_metadata(folder, path, group: 50)
+    :time => file_details.set_metadata(folder, path, modified: FileTime.from_seconds(5))
+    :removed => {
+      folder.remove(path)
+      folder.save("court/OS-1/orders/1", "new")
+    }
+  }
+
+  if difference is :first_byte | :last_byte | :longer {
+    file_details.set_metadata(folder, path, modified: modified)
+  }
+
+  expect not is_shared_with_next_copy()
+}
+
+test "a typist's own file isn't shared, even if someone has linked it into the copy" {
+  copy_now()
+  io.remove("backup/new/orders/1")
+  file_details.make_hard_link("court/OS-1/orders/1", "backup/new/orders/1")
+  expect not is_shared_with_next_copy()
+}
+
+test "a file that can't be linked to is copied" {
+  copy_now()
+  Fs.supports_links = false
+  expect not is_shared_with_next_copy()
+}
