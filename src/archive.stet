@@ -35,13 +35,15 @@ pub type Depth = Int where it >= 1
 pub table Refusal | message: Str {
   not_an_archive  | "it has other files in it, and isn't an earlier evening's copy"
   in_use          | "another run is using it"
+  not_a_copy      | "it isn't an evening's copy"
+  no_state        | "it has no state of a case by that name"
   other_depth     | "it was made with another --depth"
   no_swaps        | "its disk can't exchange two folders in one step"
   other_kind      | "it's no longer a folder, so move its old copy away"
 }
 
-// An open archive, which no other run can use until this is dropped.
-pub type Archive { folder: io.Folder, lock: io.Lock, pub readonly depth: Depth }
+// An open archive, which no other run can change until this is dropped.
+pub type Archive { pub readonly folder: io.Folder, lock: io.Lock, pub readonly depth: Depth }
 
 // Opens an archive, or makes one. It has to be prepared before a case is staged.
 pub fn open(path: Path, depth: Depth) -> Archive {
@@ -61,6 +63,25 @@ pub fn open(path: Path, depth: Depth) -> Archive {
   archive = Archive { folder, lock, depth }
   archive.keep_to_depth()
   archive
+}
+
+// Opens an archive just as it is, beside any others that only read it.
+pub fn open_to_read(path: Path) -> Archive {
+  folder = io.Folder.open_to_read(path)
+  lock = folder.lock(wait: 0s, shared: true) catch io.Error { reason: :busy, .. } {
+    fail Refusal.in_use
+  }
+
+  if not folder.exists(depth_file) { fail Refusal.not_a_copy }
+  depth = folder.read_text(depth_file).trim().to_int() else fail Refusal.not_a_copy
+  Archive { folder, lock, depth: Depth.of(depth) else fail Refusal.not_a_copy }
+}
+
+// The name that someone means by a path such as A/ or ./A, or "." for the top of the tree.
+pub fn name_from(typed: Str) -> Text {
+  parts = typed.split('/').filter(part => part != "" and part != ".")
+  if typed == "" or typed.starts_with("/") or parts.has("..") { fail Refusal.no_state }
+  if parts.is_empty() { "." } else { parts.join("/") }
 }
 
 // Removes what a run that broke off has left, which may take long, and tries the disk.
@@ -201,7 +222,7 @@ fn Archive.sync_staged(self, path: Str) {
 }
 
 // Nothing else should be changing the archive, so here that's a failure.
-fn Archive.survey(self, path: Str) -> Survey {
+pub fn Archive.survey(self, path: Str) -> Survey {
   survey.of(@folder, path) else fail @folder.error(path, :changed)
 }
 

@@ -54,8 +54,9 @@ pub fn Archive.states(self, name: Str) -> List<State> {
 // Where the case's copy is. There's none for a folder above the cases, or for a path inside one.
 pub fn Archive.current_copy(self, name: Str) -> Text? {
   level = name.count("/") + 1
+  if name == "." or level > @depth { return none }
   found = try @folder.stat(place_of(name))
-  if level > @depth or (level < @depth and found.kind is :folder) { none } else { place_of(name) }
+  if level < @depth and found.kind is :folder { none } else { place_of(name) }
 }
 
 // Makes the folder for a case's earlier states. It has the case's name in it, so that they can be

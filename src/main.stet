@@ -1,4 +1,5 @@
 // evening-copy SOURCE COPY
+// evening-copy COPY --history CASE
 import cli
 import cores
 import file_details
@@ -9,6 +10,7 @@ import tasks
 import zone
 import ./archive
 import ./evening
+import ./history as case_history
 import ./ledger
 import ./listing
 import ./pacing
@@ -49,7 +51,7 @@ claim never uses files except [
 // Only COPY is opened to be changed.
 claim before io.Folder.open_or_create(path) {
   any cli.read<Options>(_, _, _, _, _) returned options {
-    identical(path, options.destination.path())
+    options.destination is some(to) and identical(path, to.path())
   }
 }
 
@@ -119,19 +121,37 @@ claim never uses file_details.set_metadata except [transfer.copy_case, archive.A
 claim before archive.open(_, _) inside sockets.until_signal { true }
 
 // Copies each case folder of SOURCE into COPY/cases once it has settled, and lists those that
-// didn't.
+// didn't. Each copy that's replaced is kept as an earlier state of its case.
+//
+//     evening-copy SOURCE COPY
+//     evening-copy COPY --history CASE
 data Options {
   source: cli.File,
-  destination: cli.File,
-  depth: archive.Depth = 1,  // how far below SOURCE the case folders are
-  quiet: Duration = 30s,     // how long a case has to rest before it's copied
-  patience: Duration = 30m,  // how long to wait for one case before postponing it
-  limit: Duration = 12h,     // when to stop and list what's unfinished
+  destination: cli.File?,
+  depth: archive.Depth?,  // how far below SOURCE the case folders are (default 1)
+  quiet: Duration?,       // how long a case has to rest before it's copied (default 30s)
+  patience: Duration?,    // how long to wait for one case before postponing it (default 30m)
+  limit: Duration?,       // when to stop and list what's unfinished (default 12h)
+  history: Text?,         // list this case's states, and what changed in each
 }
-  where quiet >= pacing.clock_tick, "--quiet has to be at least 2s",
-    patience >= quiet, "--patience can't be shorter than --quiet"
+  where (quiet else default_quiet) >= pacing.clock_tick, "--quiet has to be at least 2s",
+    (patience else default_patience) >= (quiet else default_quiet),
+    "--patience can't be shorter than --quiet",
+    history is not none or destination is not none, "expected SOURCE COPY",
+    history is none or destination is none, "--history takes only COPY",
+    history is none or (depth is none and quiet is none and patience is none and limit is none),
+    "a run's options can't be given with --history"
 
-Options is cli.Cli { source as "SOURCE", destination as "COPY" }
+Options is cli.Cli {
+  source as "SOURCE", destination as "COPY", history as "--history CASE"
+}
+
+// These aren't the fields' defaults, so that an option that wasn't given can be told from one that
+// was.
+const default_depth = 1
+const default_quiet = 30s
+const default_patience = 30m
+const default_limit = 12h
 
 const exit_left_behind: u8 = 1
 const exit_trouble: u8 = 2
@@ -142,19 +162,18 @@ table Mistake  | message: Str {
   empty_source | listing.empty_source
 }
 
-fn open_folders(options: Options) -> (io.Folder, archive.Archive) {
-  (from, to) = (options.source.path(), options.destination.path())
+fn open_folders(from: Path, to: Path, depth: archive.Depth) -> (io.Folder, archive.Archive) {
   source = io.Folder.open_to_read(from)
   if io.is_within(to, from) or io.is_within(from, to) { fail Mistake.nested }
   if source.list_names().is_empty() { fail Mistake.empty_source }
-  (source, archive.open(to, options.depth))
+  (source, archive.open(to, depth))
 }
 
 // A signal cancels this task. What the report needs is done even so, and the rest is cut short.
-fn run(options: Options) -> u8 {
+fn run(options: Options, to: Path) -> u8 {
   // Every case is paced as the command line says.
   claim before ledger.Ledger.new(pace, _) {
-    pace.quiet == options.quiet and pace.patience == options.patience
+    pace.quiet == (options.quiet else 30s) and pace.patience == (options.patience else 30m)
   }
 
   // The earlier report is gone before anything that may take long, and before any case is touched.
@@ -171,7 +190,7 @@ fn run(options: Options) -> u8 {
   started = Clock.now()
   (source, store, local) = tasks.uncanceled(forever, () => {
     local = zone.local(system.time_zone())
-    (source, store) = open_folders(options)
+    (source, store) = open_folders(options.source.path(), to, options.depth else default_depth)
     store.withdraw_report(report.placeholder(started, local))
     (source, store, local)
   })
@@ -179,8 +198,12 @@ fn run(options: Options) -> u8 {
   // After a signal no case is visited, so the next run can finish this.
   cores.without_blocking(() => store.prepare()) catch cores.Interrupted(_) {}
 
-  pace = pacing.Pace { quiet: options.quiet, patience: options.patience }
-  evening.run(source, store, options.depth, pace, cases => conclude(store, cases, started, local))
+  pace = pacing.Pace {
+    quiet: options.quiet else default_quiet,
+    patience: options.patience else default_patience,
+  }
+
+  evening.run(source, store, store.depth, pace, cases => conclude(store, cases, started, local))
 }
 
 fn conclude(store: archive.Archive, cases: [report.Case], started: Moment, local: zone.Zone) -> u8 {
@@ -212,8 +235,19 @@ fn complain(message: Str) -> u8 {
   io.report(exit_trouble, "evening-copy: {system.unquoted_line(message)}")
 }
 
-fn run_or_complain(options: Options) -> u8 {
-  run(options) catch failure {
+fn print_history(from: Path, name: Str) -> u8 {
+  local = zone.local(system.time_zone())
+
+  // COPY is let go first, so that a pager that's left open can't keep the evening's run out.
+  text = case_history.text(archive.open_to_read(from), archive.name_from(name), local)
+  io.write_stdout(text)
+  0
+}
+
+fn or_complain(
+  command: fn() -> u8 fails io.Error | zone.UnknownZone | Mistake | archive.Refusal,
+) -> u8 {
+  command() catch failure {
     match failure {
       io.Error(e) => complain(e.unquoted())
       zone.UnknownZone(e) => complain("{e}")
@@ -225,10 +259,18 @@ fn run_or_complain(options: Options) -> u8 {
 
 fn main() -> u8 {
   options = cli.read<Options>("evening-copy") catch e { return cli.report(e) }
+  if options.history is some(name) {
+    return or_complain(() => print_history(options.source.path(), name))
+  }
+
+  to = options.destination else panic("only --history goes without a second folder")
 
   // The limit acts like a signal, so that a case that has hung can't keep the next evening's run
   // out.
   sockets.until_signal([:int, :term, :hup], time_to_stop, () => {
-    tasks.limit_waits(options.limit, () => run_or_complain(options))
+    tasks.limit_waits(
+      options.limit else default_limit,
+      () => or_complain(() => run(options, to.path())),
+    )
   }).0
 }

@@ -67,6 +67,7 @@ test "a mistaken command is refused" with scenarios {
     mondays_report = read_file("backup/report.txt")
     main_host().edit_disk(disk => disk.folders["unmounted"] = true)
     expect_refusal("nowhere backup", "nowhere: no such file or folder")
+    expect_refusal("court", "expected SOURCE COPY")
     expect_refusal("unmounted backup", "SOURCE is empty")
     expect_refusal("court court/backup", "inside one another")
     expect_refusal("backup/cases backup", "inside one another")
@@ -1266,5 +1267,63 @@ test "a scan that hasn't changed needs no room, and doesn't make its case look c
       expect run_command(brisk).exit_code == 0 and copy_of("A/index") == day
       expect run_command(brisk).stdout.contains("0 copied, 1 unchanged")
     }
+  })
+}
+
+fn history_of(name: Str) -> List<Text> {
+  ended = run_command("backup --history {name}")
+  expect ended.exit_code == 0 and ended.stderr == ""
+  ended.stdout.lines().map(line => copy line)
+}
+
+// Runs a scene once A has been copied at 09:00:02, and in another state at 09:01:04.
+fn with_two_states(scene: fn()) {
+  after_copying(["A/index", "A/order"], () => {
+    write_file("court/A/index", "Tue")
+    remove_file("court/A/order")
+    write_file("court/A/scans/1.pdf", "Tue")
+    for _ in 0..2 { expect run_command(brisk).exit_code == 0 }
+    scene()
+  })
+}
+
+test "a case's history has its states, newest first, and what changed in each" with scenarios {
+  with_two_states(() => {
+    expect history_of(each("A", "A/", "./A")) == [
+      "2027-03-01 09:01:04\tcurrent",
+      "\tchanged\tA/index",
+      "\tremoved\tA/order",
+      "\tadded\tA/scans/1.pdf",
+      "2027-03-01 09:00:02\tearlier",
+    ]
+    expect run_command("TZ=IST-5:30 backup --history A").stdout.starts_with("2027-03-01 14:31:04\t")
+  })
+}
+
+test "a mistaken request for a history is refused" with scenarios {
+  with_two_states(() => {
+    for name in ["Z", ".", "A/index", "A/scans", "../cases/A", "/A"] {
+      expect_refusal("backup --history {name}", "no state")
+    }
+
+    for option in ["--depth 1", "--quiet 30s", "--patience 30m", "--limit 12h"] {
+      expect_refusal("backup --history A {option}", "a run's options")
+    }
+
+    expect_refusal("court backup --history A", "takes only COPY")
+    expect_refusal("court --history A", "isn't an evening's copy")
+    expect_refusal("nowhere --history A", "no such file or folder")
+    expect not main_host()
+      .edit_disk(disk => disk.is_folder("nowhere") or disk.is_folder("court/cases"))
+  })
+}
+
+test "a history is refused while a run is using the copy" with scenarios {
+  on_tuesday(["OS-1"], () => {
+    copying = start_command(command)
+    wait(1s)
+    expect_refusal("backup --history OS-1", "another run is using it")
+    expect copying.wait_for_exit(1m) == 0
+    expect history_of("OS-1").size == 4
   })
 }
