@@ -132,7 +132,7 @@ fn Archive.try_swapping(self) {
 // A file name for a case whose own name may be long, or have slashes.
 fn key_of(name: Str) -> Text { codec.hex(sha256.sha256(name)) }
 
-fn place_of(name: Str) -> Text { "{cases}/{name}" }
+pub fn place_of(name: Str) -> Text { "{cases}/{name}" }
 
 fn staged_path(name: Str) -> Text { "{staging}/{key_of(name)}" }
 

@@ -12,6 +12,8 @@ fn shelf_of(key: Str) -> Text { "{earlier}/{key}" }
 
 fn state_path(key: Str, label: Label) -> Text { "{earlier}/{key}/{label.name()}" }
 
+fn name_path(key: Str) -> Text { "{earlier}/{key}/{name_file}" }
+
 fn date_path(key: Str) -> Text { "{receipts}/{key}.date" }
 
 fn Archive.names_if_any(self, path: Str) -> List<Text> {
@@ -59,14 +61,53 @@ pub fn Archive.current_copy(self, name: Str) -> Text? {
   if level < @depth and found.kind is :folder { none } else { place_of(name) }
 }
 
+// The cases at or below `top` that have a state, and the folders that may hide more of them.
+pub fn Archive.cases_under(self, top: Str) -> Listing {
+  if top != "." and top.count("/") + 1 >= @depth {
+    has_state = @current_copy(top) is not none or not @states(top).is_empty()
+    return Listing { cases: if has_state { [top] } else { [] } }
+  }
+
+  var found = @list()
+  with_copies = Set.of(found.cases.map(name => key_of(name)))
+  keys = @names_if_any(earlier) catch e {
+    found.unreadable[top] = e
+    []
+  }
+
+  for key in keys {
+    if with_copies.has(key) { continue }
+    {
+      if @labels(key).any(label => @holds_state(key, label)) {
+        found.cases.push(@name_on_shelf(key))
+      }
+    } catch e {
+      found.unreadable[top] = e
+    }
+  }
+
+  found.cases.retain(name => is_within(name, top))
+  found.unreadable.retain((name, _) => is_within(name, top) or is_within(top, name))
+  found
+}
+
+fn is_within(name: Str, top: Str) -> Bool {
+  top == "." or name == top or name.starts_with("{top}/")
+}
+
+fn Archive.name_on_shelf(self, key: Str) -> Text {
+  name = @folder.read_text(name_path(key))
+  if key_of(name) != key { fail @folder.error(name_path(key), :changed) }
+  name
+}
+
 // Makes the folder for a case's earlier states. It has the case's name in it, so that they can be
 // found even if someone takes the current copy away.
 fn Archive.make_shelf(self, name: Str) {
   key = key_of(name)
-  name_path = "{earlier}/{key}/{name_file}"
-  if not @folder.exists(name_path) {
+  if not @folder.exists(name_path(key)) {
     @folder.make_folders(shelf_of(key), mode: 0o700)
-    @folder.save(name_path, name)
+    @folder.save(name_path(key), name)
   }
 }
 

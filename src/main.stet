@@ -1,5 +1,6 @@
 // evening-copy SOURCE COPY
 // evening-copy COPY --history CASE
+// evening-copy COPY TO --restore NAME
 import cli
 import cores
 import file_details
@@ -15,6 +16,7 @@ import ./ledger
 import ./listing
 import ./pacing
 import ./report
+import ./restore
 import ./transfer
 import ./visit
 
@@ -30,8 +32,11 @@ claim never uses pacing.Activity.new except [ledger.Ledger.begin_turn]
 claim never uses files except [
   files.read,
   io.Folder.open_or_create,
+  io.Folder.open_to_edit,
+  file_details.make_folder,
   io.Folder.lock,
   io.Folder.sync,
+  io.Folder.sync_all,
   io.Folder.sync_tree,
   io.Folder.swap,
   io.Folder.rename_new,
@@ -74,6 +79,7 @@ claim never uses io.Folder.rename_new except [
   archive.Archive.install,
   archive.Archive.finish_exchange,
   archive.Archive.throw_away,
+  restore.restore_case,
 ]
 
 claim before io.Folder.swap(folder, from, _, _) {
@@ -115,7 +121,12 @@ claim never uses FileControl.any_link_in except [transfer.copy_link]
 claim before io.Folder.make_folders(folder, _, _, _) { is_copy(folder) }
 claim before file_details.set_metadata<io.Folder>(folder, _) { is_copy(folder) }
 claim before file_details.set_metadata(_, path) { path != "" }  // So never of an open file.
-claim never uses file_details.set_metadata except [transfer.copy_case, archive.Archive.add_group]
+
+claim never uses file_details.set_metadata except [
+  transfer.copy_case,
+  archive.Archive.add_group,
+  restore.make_groups,
+]
 
 // Signals are caught from before COPY is opened.
 claim before archive.open(_, _) inside sockets.until_signal { true }
@@ -125,6 +136,7 @@ claim before archive.open(_, _) inside sockets.until_signal { true }
 //
 //     evening-copy SOURCE COPY
 //     evening-copy COPY --history CASE
+//     evening-copy COPY TO --restore NAME
 data Options {
   source: cli.File,
   destination: cli.File?,
@@ -133,17 +145,23 @@ data Options {
   patience: Duration?,    // how long to wait for one case before postponing it (default 30m)
   limit: Duration?,       // when to stop and list what's unfinished (default 12h)
   history: Text?,         // list this case's states, and what changed in each
+  restore: Text?,         // bring back this case, the cases in this folder, or . for all
 }
   where (quiet else default_quiet) >= pacing.clock_tick, "--quiet has to be at least 2s",
     (patience else default_patience) >= (quiet else default_quiet),
     "--patience can't be shorter than --quiet",
-    history is not none or destination is not none, "expected SOURCE COPY",
-    history is none or destination is none, "--history takes only COPY",
-    history is none or (depth is none and quiet is none and patience is none and limit is none),
-    "a run's options can't be given with --history"
+    history is not none or destination is not none,
+    "expected SOURCE COPY, or COPY TO with --restore",
+    history is none or (destination is none and restore is none), "--history takes only COPY",
+    (history is none and restore is none)
+      or (depth is none and quiet is none and patience is none and limit is none),
+    "a run's options can't be given with --history or --restore"
 
 Options is cli.Cli {
-  source as "SOURCE", destination as "COPY", history as "--history CASE"
+  source as "SOURCE",
+  destination as "COPY",
+  history as "--history CASE",
+  restore as "--restore NAME"
 }
 
 // These aren't the fields' defaults, so that an option that wasn't given can be told from one that
@@ -159,6 +177,7 @@ const time_to_stop = 30s
 
 table Mistake  | message: Str {
   nested       | "SOURCE and COPY can't be inside one another"
+  inside_copy  | "TO can't be inside COPY"
   empty_source | listing.empty_source
 }
 
@@ -244,6 +263,17 @@ fn print_history(from: Path, name: Str) -> u8 {
   0
 }
 
+fn bring_back(from: Path, to: Path, name: Str) -> u8 {
+  cases = {
+    store = archive.open_to_read(from)
+    if io.is_within(to, from) { fail Mistake.inside_copy }
+    restore.run(store, archive.name_from(name), to)
+  }
+
+  io.write_stdout(restore.report(cases))
+  if cases.all(case => case.outcome is :restored) { 0 } else { exit_left_behind }
+}
+
 fn or_complain(
   command: fn() -> u8 fails io.Error | zone.UnknownZone | Mistake | archive.Refusal,
 ) -> u8 {
@@ -264,6 +294,9 @@ fn main() -> u8 {
   }
 
   to = options.destination else panic("only --history goes without a second folder")
+  if options.restore is some(name) {
+    return or_complain(() => bring_back(options.source.path(), to.path(), name))
+  }
 
   // The limit acts like a signal, so that a case that has hung can't keep the next evening's run
   // out.

@@ -8,6 +8,7 @@ import server/scenarios {
   CommandResult, main_host, move_clock, power_loss, read_file, remove_file, run_command,
   set_disk_fault, start_command, wait, write_file,
 }
+import ./survey
 
 const command = "court backup --patience 2m"
 
@@ -1325,5 +1326,173 @@ test "a history is refused while a run is using the copy" with scenarios {
     expect_refusal("backup --history OS-1", "another run is using it")
     expect copying.wait_for_exit(1m) == 0
     expect history_of("OS-1").size == 4
+  })
+}
+
+fn names_in(path: Path) -> List<Text> {
+  main_host().run_function(() => io.list_names(path) catch e { panic("{e}") })
+}
+
+// Everything at or below a path, with all that a check records.
+fn snapshot(path: Str) -> survey.Survey {
+  main_host().run_function(() => {
+    (survey.of(io.Folder.open_to_read("."), path) else panic("it's at rest")) catch e {
+      panic("{e}")
+    }
+  })
+}
+
+fn everything() -> List<survey.Survey> { names_in(".").map(name => snapshot(name)) }
+
+// What a copy keeps of everything at or below a path.
+fn details(path: Str) -> List<Text> {
+  snapshot(path).entries.map(entry => {
+    contents = if entry.kind is :file { text_at("{path}{entry.suffix}") } else { none }
+    "{entry.suffix} {entry.kind} {entry.mode} {entry.user} {entry.group} {entry.modified} {contents else ""}"
+  })
+}
+
+fn expect_restore(arguments: Str, lines: [Str]) {
+  expect run_command("backup {arguments}") == CommandResult {
+    exit_code: if lines.size > 1 { 1 } else { 0 },
+    stdout: "{lines.join("\n")}\n",
+  }
+}
+
+const one_restored = "1 restored, 0 not restored"
+
+test "a restore gives the current copy in a private folder, and only reads COPY" with scenarios {
+  with_two_states(() => {
+    was = snapshot("backup")
+    expect_restore("out --restore {each("A", "A/", ".")}", [one_restored])
+    expect names_in("out") == ["A"] and details("out/A") == details("court/A")
+    expect snapshot("out").entries[0].mode == 0o700
+
+    main_host()
+      .run_function(() => io.open_to_write("out/A/index").add("day") catch e { panic("{e}") })
+    _ = history_of("A")
+    expect snapshot("backup") == was
+  })
+}
+
+test "a mistaken restore is refused, and makes nothing" with scenarios {
+  with_two_states(() => {
+    expect_restore("out --restore A", [one_restored])
+    make_folder("empty")
+    was = everything()
+    for to in ["out", "empty", "out/A/index"] {
+      expect_refusal("backup {to} --restore A", "exists")
+    }
+
+    for to in ["backup", "backup/x", "backup/cases/B"] {
+      expect_refusal("backup {to} --restore A", "inside COPY")
+    }
+
+    for name in ["Z", "A/index", "..", "/", "''"] {
+      expect_refusal("backup new --restore {name}", "no state")
+    }
+
+    for option in ["--depth 1", "--quiet 30s", "--patience 30m", "--limit 12h"] {
+      expect_refusal("backup new --restore A {option}", "a run's options")
+    }
+
+    expect_refusal("court new --restore A", "isn't an evening's copy")
+    expect_refusal("backup --restore A", "COPY TO")
+    expect_refusal("backup new --restore A --history A", "takes only COPY")
+    expect everything() == was
+  })
+}
+
+test "a run is refused during a restore, but other readers aren't" with scenarios {
+  with_two_states(() => {
+    set_disk_fault(:stalled("backup/cases/A/index"))
+    restoring = [start_command("backup out --restore A"), start_command("backup out2 --restore A")]
+    wait(1s)
+    expect_refusal(brisk, "is using it")
+    set_disk_fault(:ok)
+    for process in restoring { expect process.wait_for_exit(1m) == 0 }
+
+    write_file("court/A/index", "Wed")
+    copying = start_command(brisk)
+    wait(1s)
+    expect_refusal("backup out3 --restore A", "is using it")
+    expect copying.wait_for_exit(1m) == 0
+  })
+}
+
+test "a year is restored with its mode and its gone cases, and without its neighbors"
+    with scenarios {
+  scenarios.run(main, autostart: false, () => {
+    for name in ["2027/A", "2027/B", "2027/C", "20270/D"] { type_case(name, "Mon") }
+    write_file("court/.unfinished-0", "a loose file")
+    main_host().run_function(() => file_details.chmod("court/2027", 0o750) catch e { panic("{e}") })
+    expect run_command("{brisk} --depth 2").exit_code == 0
+    rename("court/2027/B", "B")
+    type_case("2027/C", "Tue")
+    expect run_command("{brisk} --depth 2").exit_code == 0
+
+    expect_restore("out --restore 2027", ["3 restored, 0 not restored"])
+    expect names_in("out") == ["2027"] and snapshot("out/2027").entries[0].mode == 0o750
+    expect details("out/2027/B") == details("B")
+    expect_refusal("backup --history 2027", "no state")
+
+    // This case has only an earlier state left.
+    rename("backup/cases/2027/C", "C")
+    expect_restore("all --restore .", [
+      "4 restored, 1 not restored",
+      "missing\t2027/C\tno state from that time",
+    ])
+    expect names_in("all") == [".unfinished-0", "2027", "20270"]
+  })
+}
+
+test "a case that doesn't fit or can't be read is listed, and the rest are restored"
+    with scenarios {
+  after_copying(["A/index", "B/orders/1", "C/index"], () => {
+    write_file("court/A/scan", "x".repeat(20_000))
+    expect run_command(brisk).exit_code == 0
+    main_host().edit_disk(disk => {
+      disk.free_bytes = 10_000
+      disk.denied = ["backup/cases/B/orders"]
+    })
+
+    expect_restore("out --restore .", [
+      "1 restored, 2 not restored",
+      "failed\tA\tout/.unfinished-0/scan: the disk is full",
+      "failed\tB\tbackup/cases/B/orders: access is denied",
+    ])
+    expect names_in("out") == ["C"]
+  })
+}
+
+test "a year or a shelf that can't be read is listed by a restore that may need it" with scenarios {
+  scenarios.run(main, autostart: false, () => {
+    for name in ["2026/A", "2027/B"] { type_case(name, "Mon") }
+    expect run_command("{brisk} --depth 2").exit_code == 0
+    main_host().edit_disk(disk => disk.denied = ["backup/cases/2026"])
+    expect_restore("one --restore 2027", [one_restored])
+    expect_restore("two --restore .", [
+      "1 restored, 1 not restored",
+      "failed\t2026\tbackup/cases/2026: access is denied",
+    ])
+
+    make_folder("backup/.evening-copy/earlier")
+    main_host().edit_disk(disk => disk.denied = ["backup/.evening-copy/earlier"])
+    expect_restore("three --restore 2027/B", [one_restored])
+    expect_restore("four --restore 2027", [
+      "1 restored, 1 not restored",
+      "failed\t2027\tbackup/.evening-copy/earlier: access is denied",
+    ])
+  })
+}
+
+test "whatever fails during a restore, each case is whole or absent" with scenarios {
+  set_time_limit(120s)
+  after_copying(["A/index", "A/orders/1", "register"], () => {
+    ended = simulate(() => run_command("backup out --restore ."))
+    for name in ["A", "register"] {
+      expect details("out/{name}") == details("court/{name}")
+        or (snapshot("out/{name}").is_absent() and ended.exit_code != 0)
+    }
   })
 }

@@ -1,0 +1,96 @@
+// Brings states of cases back, into a new folder.
+import file_details
+import io
+import printf
+import ./archive { Archive }
+import ./transfer
+
+pub type Outcome = restored | missing | failed(reason: Text)
+
+pub data Case { name: Text, outcome: Outcome }
+
+// Restores the cases at or below `top`. It fails only before it has restored any.
+pub fn run(store: Archive, top: Str, to: Path) -> List<Case> {
+  found = store.cases_under(top)
+  if found.cases.is_empty() and found.unreadable.is_empty() { fail archive.Refusal.no_state }
+
+  // This fails if anything has that name.
+  file_details.make_folder(to, 0o700)
+  target = io.Folder.open_to_edit(to)
+
+  var cases = found.unreadable.map((name, e) => Case { name, outcome: :failed(e.unquoted()) })
+  var groups = Set<Text>()
+  drafts = prefix_for_drafts(found.cases)
+  for number, name in found.cases {
+    outcome = restore_case(store, name, target, "{drafts}{number}", edit groups) catch e {
+      :failed(e.unquoted())
+    }
+
+    cases.push(Case { name, outcome })
+  }
+
+  cases
+}
+
+// What begins the names that cases are built under, and none of their own.
+fn prefix_for_drafts(names: [Text]) -> Text {
+  var prefix = ".unfinished-"
+  while names.any(name => name.starts_with(prefix)) { prefix += "-" }
+  prefix
+}
+
+// The case is built as `draft`, and gets its own name only once it's whole.
+fn restore_case(
+  store: Archive,
+  name: Str,
+  target: io.Folder,
+  draft: Str,
+  edit groups: Set<Text>,
+) -> Outcome {
+  state = store.current_copy(name) else return :missing
+  listed = store.survey(state)
+  {
+    transfer.copy_case(store.folder, state, listed, target, draft)
+    target.sync_all(
+      listed.entries.filter(entry => entry.kind is not :link).map(entry => "{draft}{entry.suffix}")
+    )
+    make_groups(store, name, target, edit groups)
+    target.rename_new(draft, name)
+  } catch e {
+    // This makes room for the other cases. The first failure is the one to report.
+    target.remove_tree(draft, durable: false) catch _ {}
+    fail e
+  }
+
+  :restored
+}
+
+// Makes the folders above a case, apart from those that are `made` already.
+fn make_groups(store: Archive, name: Str, target: io.Folder, edit made: Set<Text>) {
+  parts = name.split('/').list()
+  for count in 1..parts.size {
+    group = parts[..count].join("/")
+    if made.has(group) { continue }
+
+    // It may have been taken out of COPY, with its cases' current copies.
+    target.make_folders(group, mode: 0o700)
+    transfer.copy_folder_alone(store.folder, archive.place_of(group), target, group)
+    made.add(group)
+  }
+}
+
+// The counts, and a line for each case that wasn't restored.
+pub fn report(cases: [Case]) -> Text {
+  lines = cases.sorted_by(case => case.name[..]).filter_map(case => line(case))
+  "{cases.size - lines.size} restored, {lines.size} not restored\n{lines.join("")}"
+}
+
+fn line(case: Case) -> Text? {
+  why: Str = match case.outcome {
+    :restored => return none
+    :missing => "no state from that time"
+    :failed(reason) => reason
+  }
+
+  "{case.outcome.name}\t{printf.replace_control_chars(case.name)}\t{printf.replace_control_chars(why)}\n"
+}
