@@ -6,6 +6,7 @@ import zone { Zone }
 import ./archive { Archive }
 import ./survey { Entry }
 import ./transfer
+import ./when
 
 type Change = added | changed | removed
 
@@ -20,7 +21,7 @@ pub fn text(store: Archive, name: Str, local: Zone) -> Text {
   var history = ""
   for at, state in reverse found {
     standing = if state.replaced is none { "current" } else { "earlier" }
-    history += "{local.format("%Y-%m-%d %H:%M:%S", state.placed)}\t{standing}\n"
+    history += "{when.text(state.placed, local)}\t{standing}\n"
     if at == 0 { break }
     for (suffix, change) in changes(store, found[at - 1].path, state.path) {
       history += "\t{change.name}\t{printf.replace_control_chars("{name}{suffix}")}\n"

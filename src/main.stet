@@ -1,6 +1,6 @@
 // evening-copy SOURCE COPY
 // evening-copy COPY --history CASE
-// evening-copy COPY TO --restore NAME
+// evening-copy COPY TO --restore NAME [--at WHEN]
 import cli
 import cores
 import file_details
@@ -19,6 +19,7 @@ import ./report
 import ./restore
 import ./transfer
 import ./visit
+import ./when
 
 // A case is copied, put in place and given a receipt only by a visit, whose claims say when.
 claim never uses archive.Archive.stage except [visit.visit]
@@ -136,16 +137,17 @@ claim before archive.open(_, _) inside sockets.until_signal { true }
 //
 //     evening-copy SOURCE COPY
 //     evening-copy COPY --history CASE
-//     evening-copy COPY TO --restore NAME
+//     evening-copy COPY TO --restore NAME [--at WHEN]
 data Options {
   source: cli.File,
   destination: cli.File?,
   depth: archive.Depth?,  // how far below SOURCE the case folders are (default 1)
-  quiet: Duration?,       // how long a case has to rest before it's copied (default 30s)
-  patience: Duration?,    // how long to wait for one case before postponing it (default 30m)
-  limit: Duration?,       // when to stop and list what's unfinished (default 12h)
-  history: Text?,         // list this case's states, and what changed in each
-  restore: Text?,         // bring back this case, the cases in this folder, or . for all
+  quiet: Duration?,  // how long a case has to rest before it's copied (default 30s)
+  patience: Duration?,  // how long to wait for one case before postponing it (default 30m)
+  limit: Duration?,  // when to stop and list what's unfinished (default 12h)
+  history: Text?,  // list this case's states, and what changed in each
+  restore: Text?,  // bring back this case, the cases in this folder, or . for all
+  at: Text?,  // restore them as they were at the end of this local day, minute or second
 }
   where (quiet else default_quiet) >= pacing.clock_tick, "--quiet has to be at least 2s",
     (patience else default_patience) >= (quiet else default_quiet),
@@ -153,6 +155,7 @@ data Options {
     history is not none or destination is not none,
     "expected SOURCE COPY, or COPY TO with --restore",
     history is none or (destination is none and restore is none), "--history takes only COPY",
+    at is none or restore is not none, "--at goes only with --restore",
     (history is none and restore is none)
       or (depth is none and quiet is none and patience is none and limit is none),
     "a run's options can't be given with --history or --restore"
@@ -162,6 +165,8 @@ Options is cli.Cli {
   destination as "COPY",
   history as "--history CASE",
   restore as "--restore NAME"
+
+  at as "--at WHEN"
 }
 
 // These aren't the fields' defaults, so that an option that wasn't given can be told from one that
@@ -178,6 +183,7 @@ const time_to_stop = 30s
 table Mistake  | message: Str {
   nested       | "SOURCE and COPY can't be inside one another"
   inside_copy  | "TO can't be inside COPY"
+  bad_time     | "--at has to be a time, such as 2027-03-01, 2027-03-01 18:04 or 2027-03-01 18:04:11"
   empty_source | listing.empty_source
 }
 
@@ -263,11 +269,16 @@ fn print_history(from: Path, name: Str) -> u8 {
   0
 }
 
-fn bring_back(from: Path, to: Path, name: Str) -> u8 {
+fn bring_back(from: Path, to: Path, name: Str, at: Str?) -> u8 {
+  time: Moment? = match at {
+    some(written) => when.end_of(written, zone.local(system.time_zone())) else fail Mistake.bad_time
+    none => none
+  }
+
   cases = {
     store = archive.open_to_read(from)
     if io.is_within(to, from) { fail Mistake.inside_copy }
-    restore.run(store, archive.name_from(name), to)
+    restore.run(store, archive.name_from(name), time, to)
   }
 
   io.write_stdout(restore.report(cases))
@@ -295,7 +306,7 @@ fn main() -> u8 {
 
   to = options.destination else panic("only --history goes without a second folder")
   if options.restore is some(name) {
-    return or_complain(() => bring_back(options.source.path(), to.path(), name))
+    return or_complain(() => bring_back(options.source.path(), to.path(), name, options.at))
   }
 
   // The limit acts like a signal, so that a case that has hung can't keep the next evening's run

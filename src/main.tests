@@ -1398,6 +1398,11 @@ test "a mistaken restore is refused, and makes nothing" with scenarios {
 
     expect_refusal("court new --restore A", "isn't an evening's copy")
     expect_refusal("backup --restore A", "COPY TO")
+    expect_refusal("backup new --restore A --at 2027-02-30", "--at has to be a time")
+    for other in ["court backup", "backup --history A"] {
+      expect_refusal("{other} --at 2027-03-01", "only with --restore")
+    }
+
     expect_refusal("backup new --restore A --history A", "takes only COPY")
     expect everything() == was
   })
@@ -1494,5 +1499,112 @@ test "whatever fails during a restore, each case is whole or absent" with scenar
       expect details("out/{name}") == details("court/{name}")
         or (snapshot("out/{name}").is_absent() and ended.exit_code != 0)
     }
+  })
+}
+
+// The times of a case's states, newest first.
+fn dates_of(name: Str) -> List<Text> {
+  history_of(name).filter(line => not line.starts_with("\t")).map(line => copy line.cut('\t').0)
+}
+
+// The details of a case, as it's restored from that time.
+fn restored(name: Str, time: Str) -> List<Text> {
+  to = "out-{names_in(".").size}"
+  expect_restore("{to} --restore {name} --at '{time}'", [one_restored])
+  details("{to}/{name}")
+}
+
+// The details of each state of a case, newest first.
+fn all_restored(name: Str) -> List<List<Text>> { dates_of(name).map(time => restored(name, time)) }
+
+fn expect_missing(name: Str, time: Str) {
+  expect_restore("none --restore {name} --at '{time}'", [
+    "0 restored, 1 not restored",
+    "missing\t{name}\tno state from that time",
+  ])
+  expect names_in("none") == []
+}
+
+test "a restore gives the state that was in place at the end of a day, minute or second"
+    with scenarios {
+  after_copying(["A/index", "A/order"], () => {
+    first = details("court/A")
+    write_file("court/A/index", "Tue")
+    remove_file("court/A/order")
+    write_file("court/A/scans/1.pdf", "Tue")
+    expect run_command(brisk).exit_code == 0
+    second = details("court/A")
+    expect dates_of("A") == ["2027-03-01 09:01:04", "2027-03-01 09:00:02"]
+
+    for time in ["09:00:02", "09:00", "09:01:03"] {
+      expect restored("A", "2027-03-01 {time}") == first
+    }
+
+    for time in ["2027-03-01 09:01:04", "2027-03-01 09:01", "2027-03-01", "2030-01-01"] {
+      expect restored("A", time) == second
+    }
+
+    expect_missing("A", "2027-03-01 09:00:01")
+    expect run_command("TZ=IST-5:30 backup out --restore A --at '2027-03-01 14:30'").exit_code == 0
+    expect details("out/A") == first
+  })
+}
+
+test "a whole tree is restored as it was, without the cases that came later" with scenarios {
+  scenarios.run(main, autostart: false, () => {
+    for name in ["2026/A", "2027/B"] { type_case(name, "Mon") }
+    expect run_command("{brisk} --depth 2").exit_code == 0
+    were = [details("court/2026/A"), details("court/2027/B")]
+    wait(2s)
+    for name in ["2026/A", "2027/B", "2027/C"] { type_case(name, "Tue") }
+    expect run_command("{brisk} --depth 2").exit_code == 0
+
+    expect_restore("out --restore . --at '2027-03-01 09:00:03'", [
+      "2 restored, 1 not restored",
+      "missing\t2027/C\tno state from that time",
+    ])
+    expect [details("out/2026/A"), details("out/2027/B")] == were and names_in("out/2027") == ["B"]
+    expect_restore("out2 --restore 2027", ["2 restored, 0 not restored"])
+    expect names_in("out2") == ["2027"] and names_in("out2/2027") == ["B", "C"]
+    for name in ["2027/B", "2027/C"] { expect details("out2/{name}") == details("court/{name}") }
+  })
+}
+
+test "a case that's emptied or never rests gets no new state" with scenarios {
+  after_copying(["A/index", "B/index"], () => {
+    were = [details("court/A"), details("court/B")]
+    remove_file("court/B/index")
+    keep_saving(["A/index"], 200ms)
+    copying = start_command(brisk)
+    keep_saving(["A/index"], 1s)
+    expect_refusal("backup --history A", "is using it")
+    keep_saving(["A/index"], 20s)
+
+    expect copying.exit_code() == 1 and history_of("A").size == 1 and history_of("B").size == 1
+    expect_restore("out --restore .", ["2 restored, 0 not restored"])
+    expect [details("out/A"), details("out/B")] == were
+  })
+}
+
+test "no other state stands in for a copy that was taken away" with scenarios {
+  with_two_states(() => {
+    first = restored("A", "2027-03-01 09:00")
+    rename("backup/cases/A", "A")
+    expect history_of("A") == ["2027-03-01 09:00:02\tearlier"] and all_restored("A") == [first]
+    wait(1m)
+    expect run_command(brisk).exit_code == 0
+    expect_missing("A", "2027-03-01 09:01")
+    expect all_restored("A") == [details("court/A"), first]
+  })
+}
+
+test "states keep their order if the clock is set back" with scenarios {
+  with_two_states(() => {
+    move_clock(-24h)
+    write_file("court/A/index", "Wed")
+    expect run_command(brisk).exit_code == 0
+    expect dates_of("A").map(date => copy date[..16])
+      == ["2027-02-28 09:01", "2027-03-01 09:01", "2027-03-01 09:00"]
+    expect restored("A", "2027-03-02") == details("court/A")
   })
 }

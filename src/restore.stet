@@ -3,14 +3,16 @@ import file_details
 import io
 import printf
 import ./archive { Archive }
+import ./states
 import ./transfer
 
 pub type Outcome = restored | missing | failed(reason: Text)
 
 pub data Case { name: Text, outcome: Outcome }
 
-// Restores the cases at or below `top`. It fails only before it has restored any.
-pub fn run(store: Archive, top: Str, to: Path) -> List<Case> {
+// Restores the cases at or below `top`, as they were at that time, or else as they are now. It
+// fails only before it has restored any.
+pub fn run(store: Archive, top: Str, time: Moment?, to: Path) -> List<Case> {
   found = store.cases_under(top)
   if found.cases.is_empty() and found.unreadable.is_empty() { fail archive.Refusal.no_state }
 
@@ -22,7 +24,7 @@ pub fn run(store: Archive, top: Str, to: Path) -> List<Case> {
   var groups = Set<Text>()
   drafts = prefix_for_drafts(found.cases)
   for number, name in found.cases {
-    outcome = restore_case(store, name, target, "{drafts}{number}", edit groups) catch e {
+    outcome = restore_case(store, name, time, target, "{drafts}{number}", edit groups) catch e {
       :failed(e.unquoted())
     }
 
@@ -39,15 +41,22 @@ fn prefix_for_drafts(names: [Text]) -> Text {
   prefix
 }
 
+// Returns the state's path in COPY.
+fn find_state(store: Archive, name: Str, time: Moment?) -> Text? {
+  then = time else return store.current_copy(name)
+  states.at(store.states(name), then)?.path
+}
+
 // The case is built as `draft`, and gets its own name only once it's whole.
 fn restore_case(
   store: Archive,
   name: Str,
+  time: Moment?,
   target: io.Folder,
   draft: Str,
   edit groups: Set<Text>,
 ) -> Outcome {
-  state = store.current_copy(name) else return :missing
+  state = find_state(store, name, time) else return :missing
   listed = store.survey(state)
   {
     transfer.copy_case(store.folder, state, listed, target, draft)

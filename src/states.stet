@@ -3,6 +3,23 @@
 // A copy that is in place, or once was. Its path is inside COPY.
 pub data State { path: Text, placed: Moment, replaced: Moment? }
 
+pub spec fn was_in_place(state: State, time: Moment) -> Bool {
+  state.placed <= time and if state.replaced is some(end) { time < end }
+}
+
+// The state that was in place then. If the clock has been set back there may be several, and it's
+// the one that's latest in the list.
+pub fn at(states: [State], time: Moment) -> State? {
+  claim match result {
+    some(found) => states.has(found) and was_in_place(found, time)
+    none => every state in states { not was_in_place(state, time) }
+  }
+
+  states.last_where(
+    state => state.placed <= time and (state.replaced is not some(end) or time < end)
+  )
+}
+
 // What an earlier state is named by. Its dates are in its name, so that they arrive with it in one
 // step, and can be read without opening it.
 pub data Label {
