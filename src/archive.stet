@@ -4,6 +4,7 @@
 //     cases/                   the copy of the typists' tree
 //     report.txt               the latest run's report
 //     .evening-copy/depth      the depth of its cases
+//     .evening-copy/keep       the last --keep that was given
 //     .evening-copy/staging/   copies that are being built, and old ones that are being removed
 //     .evening-copy/receipts/  for each case, what it was copied from, and when
 //     .evening-copy/earlier/   for each case, a shelf of the copies that have been replaced
@@ -16,6 +17,7 @@ import io
 import sha256
 import system { FileTime }
 import tasks
+import time
 import unix
 import ./listing { Listing }
 import ./states { Label, State }
@@ -26,6 +28,7 @@ const cases = "cases"
 const report_file = "report.txt"
 const own_folder = ".evening-copy"
 const depth_file = "{own_folder}/depth"
+const keep_file = "{own_folder}/keep"
 const staging = "{own_folder}/staging"
 const receipts = "{own_folder}/receipts"
 
@@ -43,10 +46,15 @@ pub table Refusal | message: Str {
 }
 
 // An open archive, which no other run can change until this is dropped.
-pub type Archive { pub readonly folder: io.Folder, lock: io.Lock, pub readonly depth: Depth }
+pub type Archive {
+  pub readonly folder: io.Folder,
+  lock: io.Lock,
+  pub readonly depth: Depth,
+  given_keep: Duration? = none,
+}
 
 // Opens an archive, or makes one. It has to be prepared before a case is staged.
-pub fn open(path: Path, depth: Depth) -> Archive {
+pub fn open(path: Path, depth: Depth, given_keep: Duration? = none) -> Archive {
   folder = io.Folder.open_or_create(path)
   lock = folder.lock(wait: 0s) catch io.Error { reason: :busy, .. } { fail Refusal.in_use }
   names = folder.list_names()
@@ -60,7 +68,7 @@ pub fn open(path: Path, depth: Depth) -> Archive {
   folder.make_folders(receipts, mode: 0o700)
   folder.make_folders(cases, mode: 0o700)
 
-  archive = Archive { folder, lock, depth }
+  archive = Archive { folder, lock, depth, given_keep }
   archive.keep_to_depth()
   archive
 }
@@ -84,11 +92,15 @@ pub fn name_from(typed: Str) -> Text {
   if parts.is_empty() { "." } else { parts.join("/") }
 }
 
-// Removes what a run that broke off has left, which may take long, and tries the disk.
 pub fn Archive.prepare(self) {
+  @make_room()
+  @try_swapping()
+}
+
+// Removes what a run that broke off has left, and the states whose time is up. It may take long.
+fn Archive.make_room(self) {
   @clear_staging()
   @tidy_shelves()
-  @try_swapping()
 }
 
 // At a smaller depth a folder of cases would be replaced as one, with the old cases that it keeps.
@@ -309,7 +321,12 @@ pub fn Archive.kept(self, name: Str) -> Kept {
 
   {
     top = file_details.metadata_in(@folder, place_of(name)) else return :nothing
-    if @receipt(name)?.placed_at == top.changed { :made_at(top.changed.moment()) } else { :undated }
+    receipt = @receipt(name) else return :undated
+
+    // A loose file's change time also moves when a state that shares it is removed.
+    is_dated = receipt.placed_at == top.changed
+      or (top.kind is :file and receipt.duplicate == @survey(place_of(name)).fingerprint())
+    if is_dated { :made_at(receipt.placed_at.moment()) } else { :undated }
   } catch _ {
     :unreadable
   }
@@ -328,8 +345,8 @@ pub fn Archive.withdraw_report(self, placeholder: Str) {
   @save_report(placeholder) catch _ {
     @folder.remove(report_file)
 
-    // The leftovers of a run that broke off may be what has filled the disk.
-    @clear_staging()
+    // What's due to be removed may be what has filled the disk.
+    @make_room()
     @save_report(placeholder)
   }
 }

@@ -7,6 +7,7 @@ part of archive
 const earlier = "{own_folder}/earlier"
 const name_file = "name"
 const no_inode = 0
+const first_keep = 90 * 24h
 
 fn shelf_of(key: Str) -> Text { "{earlier}/{key}" }
 
@@ -178,10 +179,85 @@ fn Archive.throw_away(self, key: Str, label: Label) {
   @folder.remove_tree(bin, durable: false)
 }
 
-// A shelf that's damaged is in the way of its own case alone.
-fn Archive.tidy_shelves(self) {
-  keys = @names_if_any(earlier) catch e { return warn("can't tidy", e) }
-  for key in keys {
-    @recover(key) catch e { warn("can't tidy", e) }
+// Saves the --keep that this run was given, for later ones.
+pub fn Archive.remember_keep(self) {
+  keep = @given_keep else return
+  text = "{time.format_duration(keep)}\n"
+  if (@folder.read(keep_file) catch _ { [] }) == text.bytes { return }
+
+  // A shorter one may have been given because the disk is full.
+  @folder.save(keep_file, text) catch _ {
+    @make_room()
+    @folder.save(keep_file, text)
   }
+}
+
+// How long a state is kept once it has been replaced.
+fn Archive.keep(self) -> Duration {
+  if @given_keep is some(keep) { return keep }
+  saved = @folder.read_text(keep_file) catch io.Error { reason: :missing, .. } { return first_keep }
+  time.parse_duration(saved.trim()) else fail @folder.error(keep_file, :invalid)
+}
+
+// Clears up after exchanges that broke off, and removes the states whose time is up.
+fn Archive.tidy_shelves(self) {
+  (keep, keys) = (@keep(), @names_if_any(earlier)) catch e { return warn("can't tidy", e) }
+
+  // A shelf that's damaged is in the way of its own case alone.
+  for key in keys {
+    @tidy_shelf(key, keep) catch e { warn("can't tidy", e) }
+  }
+}
+
+fn Archive.tidy_shelf(self, key: Str, keep: Duration) {
+  var labels = @labels(key)
+  if labels.any(label => label.newcomer is not none) {
+    // This may need the room that's about to be made. If so, the case's next copy tries again.
+    @recover(key) catch e { warn("can't tidy", e) }
+    labels = @labels(key)
+  }
+
+  now = Clock.now()
+  overdue = labels.filter(label => label.is_overdue(keep, now))
+  if not overdue.is_empty() { @remove_states(key, overdue) }
+  if overdue.size == labels.size { @remove_empty_shelf(key) }
+}
+
+// Removing a name of a shared file moves its change time, which would make the current copy look
+// edited. So a receipt that held before is renewed.
+fn Archive.remove_states(self, key: Str, overdue: [Label]) {
+  vouched = @vouched_copy(key)
+  for label in overdue {
+    @throw_away(key, label) catch e { warn("can't remove", e) }
+  }
+
+  if vouched is some(was) { @renew_receipt(was) }
+}
+
+// A case's copy, as it was found to match its receipt.
+data Vouched { name: Text, receipt: Receipt, found: Survey }
+
+fn Archive.vouched_copy(self, key: Str) -> Vouched? {
+  {
+    name = @name_on_shelf(key)
+    receipt = try @receipt(name)
+    found = @survey(place_of(name))
+    if receipt.duplicate == found.fingerprint() { Vouched { name, receipt, found } } else { none }
+  } catch io.Error(_) {
+    none
+  }
+}
+
+fn Archive.renew_receipt(self, was: Vouched) {
+  found = @survey(place_of(was.name))
+  if found.without_change_times() != was.found.without_change_times() { return }
+  receipt = Receipt { ..was.receipt, duplicate: found.fingerprint() }
+  @folder.save(receipt_path(was.name), bytes.encode(receipt), durable: false)
+}
+
+fn Archive.remove_empty_shelf(self, key: Str) {
+  if @folder.list_names(shelf_of(key)).any(name => name != name_file) { return }
+  bin = "{staging}/{key}_shelf"
+  @folder.rename_new(shelf_of(key), bin)
+  @folder.remove_tree(bin, durable: false)
 }

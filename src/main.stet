@@ -80,6 +80,7 @@ claim never uses io.Folder.rename_new except [
   archive.Archive.install,
   archive.Archive.finish_exchange,
   archive.Archive.throw_away,
+  archive.Archive.remove_empty_shelf,
   restore.restore_case,
 ]
 
@@ -98,6 +99,7 @@ claim before io.Folder.save(folder, path, _, _, _) {
   is_copy(folder)
     and (path == "report.txt"
       or path == ".evening-copy/depth"
+      or path == ".evening-copy/keep"
       or path.starts_with(".evening-copy/receipts/")
       or (is_shelved(folder, path) and path.ends_with("/name")))
 }
@@ -108,6 +110,8 @@ claim never uses io.Folder.save except [
   archive.Archive.write_receipt,
   archive.Archive.save_date,
   archive.Archive.make_shelf,
+  archive.Archive.remember_keep,
+  archive.Archive.renew_receipt,
 ]
 
 claim before io.Folder.remove(folder, path, _) { is_copy(folder) and path == "report.txt" }
@@ -130,7 +134,7 @@ claim never uses file_details.set_metadata except [
 ]
 
 // Signals are caught from before COPY is opened.
-claim before archive.open(_, _) inside sockets.until_signal { true }
+claim before archive.open(_, _, _) inside sockets.until_signal { true }
 
 // Copies each case folder of SOURCE into COPY/cases once it has settled, and lists those that
 // didn't. Each copy that's replaced is kept as an earlier state of its case.
@@ -142,12 +146,14 @@ data Options {
   source: cli.File,
   destination: cli.File?,
   depth: archive.Depth?,  // how far below SOURCE the case folders are (default 1)
-  quiet: Duration?,  // how long a case has to rest before it's copied (default 30s)
-  patience: Duration?,  // how long to wait for one case before postponing it (default 30m)
-  limit: Duration?,  // when to stop and list what's unfinished (default 12h)
+  quiet: Duration?,       // how long a case has to rest before it's copied (default 30s)
+  patience: Duration?,    // how long to wait for one case before postponing it (default 30m)
+  limit: Duration?,       // when to stop and list what's unfinished (default 12h)
+  // how long to keep a state once it's replaced (default 90d, or the last one given)
+  keep: Duration?,
   history: Text?,  // list this case's states, and what changed in each
   restore: Text?,  // bring back this case, the cases in this folder, or . for all
-  at: Text?,  // restore them as they were at the end of this local day, minute or second
+  at: Text?,       // restore them as they were at the end of this local day, minute or second
 }
   where (quiet else default_quiet) >= pacing.clock_tick, "--quiet has to be at least 2s",
     (patience else default_patience) >= (quiet else default_quiet),
@@ -157,7 +163,7 @@ data Options {
     history is none or (destination is none and restore is none), "--history takes only COPY",
     at is none or restore is not none, "--at goes only with --restore",
     (history is none and restore is none)
-      or (depth is none and quiet is none and patience is none and limit is none),
+      or (depth is none and quiet is none and patience is none and limit is none and keep is none),
     "a run's options can't be given with --history or --restore"
 
 Options is cli.Cli {
@@ -187,11 +193,12 @@ table Mistake  | message: Str {
   empty_source | listing.empty_source
 }
 
-fn open_folders(from: Path, to: Path, depth: archive.Depth) -> (io.Folder, archive.Archive) {
+fn open_folders(options: Options, to: Path) -> (io.Folder, archive.Archive) {
+  from = options.source.path()
   source = io.Folder.open_to_read(from)
   if io.is_within(to, from) or io.is_within(from, to) { fail Mistake.nested }
   if source.list_names().is_empty() { fail Mistake.empty_source }
-  (source, archive.open(to, depth))
+  (source, archive.open(to, options.depth else default_depth, options.keep))
 }
 
 // A signal cancels this task. What the report needs is done even so, and the rest is cut short.
@@ -215,8 +222,9 @@ fn run(options: Options, to: Path) -> u8 {
   started = Clock.now()
   (source, store, local) = tasks.uncanceled(forever, () => {
     local = zone.local(system.time_zone())
-    (source, store) = open_folders(options.source.path(), to, options.depth else default_depth)
+    (source, store) = open_folders(options, to)
     store.withdraw_report(report.placeholder(started, local))
+    store.remember_keep()
     (source, store, local)
   })
 

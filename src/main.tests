@@ -74,6 +74,7 @@ test "a mistaken command is refused" with scenarios {
     expect_refusal("backup/cases backup", "inside one another")
     expect_refusal("backup court", "isn't an earlier evening's copy")
     expect_refusal("court backup --depth 2", "another --depth")
+    expect_refusal("court backup --keep=-1d", "--keep has to be a length of time")
     expect_refusal("court backup --depth 0", "--depth")
     expect_refusal("court backup --quiet 1s", "at least 2s")
     expect_refusal("court backup --patience 10s", "shorter than --quiet")
@@ -1307,7 +1308,7 @@ test "a mistaken request for a history is refused" with scenarios {
       expect_refusal("backup --history {name}", "no state")
     }
 
-    for option in ["--depth 1", "--quiet 30s", "--patience 30m", "--limit 12h"] {
+    for option in ["--depth 1", "--quiet 30s", "--patience 30m", "--limit 12h", "--keep 1d"] {
       expect_refusal("backup --history A {option}", "a run's options")
     }
 
@@ -1392,7 +1393,7 @@ test "a mistaken restore is refused, and makes nothing" with scenarios {
       expect_refusal("backup new --restore {name}", "no state")
     }
 
-    for option in ["--depth 1", "--quiet 30s", "--patience 30m", "--limit 12h"] {
+    for option in ["--depth 1", "--quiet 30s", "--patience 30m", "--limit 12h", "--keep 1d"] {
       expect_refusal("backup new --restore A {option}", "a run's options")
     }
 
@@ -1606,5 +1607,124 @@ test "states keep their order if the clock is set back" with scenarios {
     expect dates_of("A").map(date => copy date[..16])
       == ["2027-02-28 09:01", "2027-03-01 09:01", "2027-03-01 09:00"]
     expect restored("A", "2027-03-02") == details("court/A")
+  })
+}
+
+// Saves the files, copies the tree, and returns the details that A then has.
+fn save_and_copy(files: [Str], text: Str, options: Str = "") -> List<Text> {
+  for file in files { write_file("court/{file}", text) }
+  expect run_command("{brisk} {options}").exit_code == 0
+  details("court/A")
+}
+
+test "states are removed once their time is up, and COPY remembers that time" with scenarios {
+  after_copying(["A/index", "A/scan", "B/index", "B/scan"], () => {
+    second = save_and_copy(["A/index", "B/index"], "Tue")
+    first_date = dates_of("A")[1]
+    rename("court/B", "B")
+    wait(5s)
+    third = save_and_copy(["A/index"], "Wed", "--keep 3s")
+    expect all_restored("A") == [third, second] and all_restored("B") == [details("B")]
+    expect_missing("A", first_date)
+
+    wait(5s)
+    expect run_command(brisk).stdout.contains("0 copied, 1 unchanged, 0 left behind, 1 gone")
+    expect all_restored("A") == [third] and all_restored("B") == [details("B")]
+    for folder in ["earlier", "staging"] { expect names_in("backup/.evening-copy/{folder}") == [] }
+  })
+}
+
+test "a state is kept for 90 days after it's replaced, however old it is" with scenarios {
+  after_copying(["A/index"], () => {
+    move_clock(200 * 24h)
+    _ = save_and_copy(["A/index"], "Tue")
+    move_clock(90 * 24h - 1m)
+    expect run_command(brisk).exit_code == 0 and dates_of("A").size == 2
+    expect_refusal("{brisk} --keep 1s --depth 2", "another --depth")  // So it isn't remembered.
+    expect run_command(brisk).exit_code == 0 and dates_of("A").size == 2
+    move_clock(1m)
+    expect run_command(brisk).exit_code == 0 and dates_of("A").size == 1
+  })
+}
+
+test "a longer --keep holds in later runs, and one that's damaged removes nothing" with scenarios {
+  with_two_states(() => {
+    move_clock(100 * 24h)
+    expect run_command("{brisk} --keep {each("101d", "200y")}").exit_code == 0
+    is_damaged = each(false, true)
+    if is_damaged { write_file("backup/.evening-copy/keep", "") }
+    write_file("court/A/index", "Wed")
+    ended = run_command(brisk)
+    expect ended.exit_code == 0 and ended.stderr.contains("/keep") == is_damaged
+    expect dates_of("A").size == 3
+  })
+}
+
+test "removing a state doesn't hide an edit to the copy" with scenarios {
+  after_copying(["A/index", "A/scan"], () => {
+    typed = save_and_copy(["A/index"], "Tue")
+    wait(1s)
+    modified = snapshot("backup/cases/A/scan").entries[0].modified
+    main_host().run_function(() => {
+      {
+        io.open_to_write("backup/cases/A/scan").write_at(0, "???")
+        file_details.set_times("backup/cases/A/scan", modified, modified)
+      } catch e {
+        panic("{e}")
+      }
+    })
+
+    expect run_command("{brisk} --keep 0s").stdout.contains("1 copied")
+    expect details("backup/cases/A") == typed
+  })
+}
+
+test "a loose file keeps its date in the report when a state that shares it is removed"
+    with scenarios {
+  after_copying(["A/index", "register"], () => {
+    mode = snapshot("court/register").entries[0].mode
+    main_host()
+      .run_function(() => file_details.chmod("court/register", mode) catch e { panic("{e}") })
+    expect run_command(brisk).stdout.contains("1 copied") and history_of("register").size == 2
+    remove_file("court/register")
+    wait(1h)
+    expect run_command("{brisk} --keep 1m").stdout.ends_with("\tcopy made 2027-03-01 09:01 UTC\n")
+    expect history_of("register").size == 1
+  })
+}
+
+test "a full disk removes nothing early, and doesn't stop what's due from being removed"
+    with scenarios {
+  after_copying(["A/index"], () => {
+    for text in ["x".repeat(20_000), "Tue"] { _ = save_and_copy(["A/index"], text) }
+    were = all_restored("A")
+    write_file("court/A/index", "y".repeat(10_000))
+    main_host().edit_disk(disk => disk.free_bytes = 1000)
+    expect run_command(brisk).stdout.contains("\nfailed\tA\t")
+    main_host().edit_disk(disk => disk.free_bytes = 1_000_000)
+    expect all_restored("A") == were
+
+    if each(false, true) { remove_file("backup/report.txt") }
+    main_host().edit_disk(disk => disk.free_bytes = 0)
+    expect run_command("{brisk} --keep 1s").exit_code == 0
+    main_host().edit_disk(disk => disk.free_bytes = 1_000_000)
+    expect all_restored("A") == [details("court/A"), were[0]]
+  })
+}
+
+test "a shelf that can't be read costs no other case its copy or its tidying" with scenarios {
+  after_copying(["A/index", "B/index"], () => {
+    _ = save_and_copy(["A/index", "B/index"], "Tue")
+    for file in ["A/index", "B/index"] { write_file("court/{file}", "Wed") }
+    shelf = "backup/.evening-copy/earlier/{codec.hex(sha256.sha256("A"))}"
+    main_host().edit_disk(disk => disk.denied = [shelf])
+    ended = run_command("{brisk} --keep 0s")
+    main_host().edit_disk(disk => disk.denied = [])
+
+    expect ended.exit_code == 1
+      and ended.stdout.contains("\nfailed\tA\t")
+      and ended.stderr.contains(shelf)
+    expect copy_of("A/index") == "Tue" and copy_of("B/index") == "Wed"
+    expect dates_of("A").size == 2 and dates_of("B").size == 2
   })
 }

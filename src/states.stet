@@ -32,6 +32,10 @@ pub data Label {
   newcomer: Int? = none,
 }
 
+pub fn Label.is_overdue(self, keep: Duration, now: Moment) -> Bool {
+  @newcomer is none and now - @replaced > keep
+}
+
 pub fn Label.name(self) -> Text {
   dated = "{@number}_{@placed.micros()}_{@replaced.micros()}"
   if @newcomer is some(inode) { "{dated}_{inode}" } else { dated }

@@ -106,6 +106,11 @@ pub fn Survey.has_documents(self) -> Bool {
 // When the case last changed, by the clock of the machine that stores it.
 pub fn Survey.last_change(self) -> Moment? { @entries.map(entry => entry.changed.moment()).max() }
 
+// What stays the same when a file gains or loses another name.
+pub fn Survey.without_change_times(self) -> List<Entry> {
+  @entries.map(entry => Entry { ..entry, changed: FileTime.from_seconds(0) })
+}
+
 pub fn Survey.fingerprint(self) -> Fingerprint {
   Fingerprint { hex: codec.hex(sha256.sha256(bytes.encode(self))) }
 }
