@@ -1508,9 +1508,11 @@ fn dates_of(name: Str) -> List<Text> {
   history_of(name).filter(line => not line.starts_with("\t")).map(line => copy line.cut('\t').0)
 }
 
+fn unused_name() -> Text { "out-{names_in(".").size}" }
+
 // The details of a case, as it's restored from that time.
 fn restored(name: Str, time: Str) -> List<Text> {
-  to = "out-{names_in(".").size}"
+  to = unused_name()
   expect_restore("{to} --restore {name} --at '{time}'", [one_restored])
   details("{to}/{name}")
 }
@@ -1519,11 +1521,12 @@ fn restored(name: Str, time: Str) -> List<Text> {
 fn all_restored(name: Str) -> List<List<Text>> { dates_of(name).map(time => restored(name, time)) }
 
 fn expect_missing(name: Str, time: Str) {
-  expect_restore("none --restore {name} --at '{time}'", [
+  to = unused_name()
+  expect_restore("{to} --restore {name} --at '{time}'", [
     "0 restored, 1 not restored",
     "missing\t{name}\tno state from that time",
   ])
-  expect names_in("none") == []
+  expect names_in("./{to}") == []
 }
 
 test "a restore gives the state that was in place at the end of a day, minute or second"
@@ -1664,16 +1667,7 @@ test "removing a state doesn't hide an edit to the copy" with scenarios {
   after_copying(["A/index", "A/scan"], () => {
     typed = save_and_copy(["A/index"], "Tue")
     wait(1s)
-    modified = snapshot("backup/cases/A/scan").entries[0].modified
-    main_host().run_function(() => {
-      {
-        io.open_to_write("backup/cases/A/scan").write_at(0, "???")
-        file_details.set_times("backup/cases/A/scan", modified, modified)
-      } catch e {
-        panic("{e}")
-      }
-    })
-
+    overwrite_and_backdate("backup/cases/A/scan", "???")
     expect run_command("{brisk} --keep 0s").stdout.contains("1 copied")
     expect details("backup/cases/A") == typed
   })
@@ -1726,5 +1720,153 @@ test "a shelf that can't be read costs no other case its copy or its tidying" wi
       and ended.stderr.contains(shelf)
     expect copy_of("A/index") == "Tue" and copy_of("B/index") == "Wed"
     expect dates_of("A").size == 2 and dates_of("B").size == 2
+  })
+}
+
+fn is_copy_as_typed() -> Bool { details("backup/cases/A") == details("court/A") }
+
+// Checks that A has the states that it had, by their dates and details, and then one as it's typed
+// for each of the runs that has `placed` a copy.
+fn expect_states(older: [Text], were: [List<Text>], placed: [Bool]) {
+  expect all_restored("A") == List.filled(placed.count(has => has), details("court/A")) + were
+  expect dates_of("A").last_items(older.size) == older
+}
+
+fn expect_states_after_another_run(older: [Text], were: [List<Text>]) {
+  was_placed = is_copy_as_typed()
+  ended = run_command(brisk)
+  expect ended.exit_code == 0 and ended.stderr == ""
+  power_loss()
+  expect is_copy_as_typed()
+  expect_states(older, were, [was_placed, ended.stdout.contains("1 copied")])
+}
+
+// Runs a scene once A has two states that share a scan, and has been saved again.
+fn before_third_state(scene: fn([Text], [List<Text>])) {
+  after_copying(["A/index", "A/scan"], () => {
+    first = details("court/A")
+    second = save_and_copy(["A/index"], "Tue")
+    write_file("court/A/index", "Wed")
+    scene(dates_of("A"), [second, first])
+  })
+}
+
+test "a kill at any point loses no state, and repeats none" with scenarios {
+  set_time_limit(120s)
+  before_third_state((older, were) => {
+    operation = each(1..=500)
+    copying = start_command(brisk)
+    (_, killed) =
+      sim.pause_at_file_operation(operation, 1m, () => wait(10s), _ => copying.signal(:kill))
+
+    if operation == 500 { expect killed is none }  // So no operation was left out.
+    expect_states(older, were, [is_copy_as_typed()])
+    expect_states_after_another_run(older, were)
+  })
+}
+
+test "whatever fails, no state is lost or repeated" with scenarios {
+  set_time_limit(120s)
+  before_third_state((older, were) => {
+    _ = simulate(() => run_command(brisk))
+
+    // `simulate` may cut the power after any later command, and so undo an exchange that wasn't
+    // synced. The states are read with no further run only once that can't come between two reads.
+    if each(false, true) {
+      power_loss()
+      expect_states(older, were, [is_copy_as_typed()])
+    }
+
+    expect_states_after_another_run(older, were)
+  })
+}
+
+test "whatever fails while a state is removed, it's whole or gone, and the others stay"
+    with scenarios {
+  set_time_limit(120s)
+  after_copying(["A/index", "A/scan"], () => {
+    first = details("court/A")
+    second = save_and_copy(["A/index"], "Tue")
+    move_clock(50 * 24h)
+    third = save_and_copy(["A/index"], "Wed")
+    move_clock(50 * 24h)
+    _ = simulate(() => run_command(brisk))
+
+    // A receipt that couldn't be read or renewed may have cost a new copy.
+    var found = all_restored("A")
+    found.dedup()
+    expect found == [third, second, first] or found == [third, second]
+    expect run_command(brisk).exit_code == 0
+    found = all_restored("A")
+    found.dedup()
+    expect found == [third, second]
+  })
+}
+
+type Work = nothing | save_index | save_scan | file_order | remove_order | rewrite_scan_and_backdate
+
+table Retention | option: Str  | days: Int? {
+  unsaid        | ""           | none
+  short         | "--keep 36h" | 1
+  long          | "--keep 84h" | 3
+}
+
+type Evenings = List<(Work, Retention)> where it.size <= 7
+
+// A state as the ticket describes it, with its days counted from the first evening.
+data Modeled { details: List<Text>, placed: Int, replaced: Int? = none }
+
+fn overwrite_and_backdate(path: Str, text: Str) {
+  main_host().run_function(() => {
+    {
+      here = io.Folder.open_to_edit(".")
+      modified = here.stat(path)?.modified
+      here.open_to_write(path).write_at(0, text)
+      file_details.set_metadata(here, path, modified: modified)
+    } catch e {
+      panic("{e}")
+    }
+  })
+}
+
+fn do_work(work: Work, day: Int) {
+  match work {
+    :nothing => {}
+    :save_index => write_file("court/A/index", "day {day}")
+    :save_scan => write_file("court/A/scan", "day {day}")
+    :file_order => write_file("court/A/orders/1", "day {day}")
+    :remove_order => remove_file("court/A/orders/1")
+    :rewrite_scan_and_backdate => overwrite_and_backdate("court/A/scan", "{day}")
+  }
+}
+
+test "after any evenings, each day restores as it was until its time is up" (evenings: Evenings)
+    with scenarios {
+  set_time_limit(120s)
+  after_copying(["A/index", "A/scan"], () => {
+    var model: List<Modeled> = [Modeled { details: details("court/A"), placed: 0 }], keep_days = 90
+    for at, (work, retention) in evenings {
+      day = at + 1
+      move_clock(24h)
+      was = snapshot("court/A")
+      do_work(work, day)
+      expect run_command("{brisk} {retention.option}").exit_code == 0
+
+      keep_days = retention.days else keep_days
+      model.retain(state => day - (state.replaced else day) <= keep_days)
+      if snapshot("court/A") != was {
+        model[model.size - 1].replaced = day
+        model.push(Modeled { details: details("court/A"), placed: day })
+      }
+    }
+
+    expect dates_of("A").size == model.size
+    for day in 0..=evenings.size {
+      date = "2027-03-0{day + 1}"
+      match model.last_where(state => state.placed <= day) {
+        some(state) => { expect restored("A", date) == state.details }
+        none => expect_missing("A", date)
+      }
+    }
   })
 }
