@@ -1,5 +1,5 @@
 #!/usr/bin/env python3
-"""Copies a large tree with the built program, $PROGRAM, and kills it partway through."""
+"""Copies and restores a large tree with the built program, $PROGRAM, and kills it partway through."""
 import os
 import subprocess
 import time
@@ -37,3 +37,16 @@ assert contents(Path("backup/cases")) == contents(Path("court"))
 
 Path("court/2024/OS-1/order-0").write_text("amended")
 assert summary() == "1 copied, 999 unchanged, 0 left behind, 0 gone"
+
+# A restore that's killed leaves each case whole or absent.
+RESTORE = [os.environ["PROGRAM"], "backup", "--restore", "."]
+run = subprocess.Popen([*RESTORE, "part"], stdout=subprocess.DEVNULL)
+while run.poll() is None and not Path("part/2024").exists():
+    time.sleep(0.01)
+run.kill()
+run.wait()
+for copy in Path("part").glob("20*/*"):
+    assert contents(copy) == contents("court" / copy.relative_to("part")), copy
+
+subprocess.run([*RESTORE, "whole"], check=True, timeout=300, stdout=subprocess.DEVNULL)
+assert contents(Path("whole")) == contents(Path("court"))
