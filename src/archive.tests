@@ -269,3 +269,15 @@ test "a loose file that's copied again unchanged is shared, and no break loses i
   for state in found { expect archive.folder.read_text(state.path) == "Monday" }
   if changes == most_changes { expect archive.metadata("cases/register").links == 2 }
 }
+
+test "a loose file's copy with no saved date isn't redated by being shared" {
+  sim.set_max_delay(0ms)
+  io.make_folders("court")
+  io.save("court/register", "Monday")
+  copy_case("register")
+  monday = Clock.now().round_down(10ms)
+  io.Folder.open_to_edit("backup").remove(date_path(key_of("register")))
+  _ = tasks.sleep(24h)
+  copy_case("register")
+  expect open("backup", 2).states("register")[0].placed == monday
+}

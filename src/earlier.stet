@@ -110,6 +110,9 @@ fn Archive.make_shelf(self, name: Str) {
     @folder.make_folders(shelf_of(key), mode: 0o700)
     @folder.save(name_path(key), name)
   }
+
+  // An estimate goes by change times, which move once the copy's files are shared.
+  if not @folder.exists(date_path(key)) { @save_date(key, @estimate_date(name)) }
 }
 
 // The label for the case's current copy, if the staged one is to replace it now.
@@ -258,6 +261,6 @@ fn Archive.renew_receipt(self, was: Vouched) {
 fn Archive.remove_empty_shelf(self, key: Str) {
   if @folder.list_names(shelf_of(key)).any(name => name != name_file) { return }
   bin = "{staging}/{key}_shelf"
-  @folder.rename_new(shelf_of(key), bin)
+  @folder.rename_new(shelf_of(key), bin, durable: false)
   @folder.remove_tree(bin, durable: false)
 }
