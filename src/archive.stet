@@ -55,6 +55,12 @@ pub type Archive {
 
 // Opens an archive, or makes one. It has to be prepared before a case is staged.
 pub fn open(path: Path, depth: Depth, given_keep: Duration? = none) -> Archive {
+  claim if succeeds {
+    any io.Folder.open_or_create returned opened { opened == result.folder }
+  }
+
+  claim if succeeds { result.depth == depth and result.given_keep == given_keep }
+
   folder = io.Folder.open_or_create(path)
   lock = folder.lock(wait: 0s) catch io.Error { reason: :busy, .. } { fail Refusal.in_use }
   names = folder.list_names()
@@ -99,6 +105,18 @@ pub fn Archive.prepare(self) {
 
 // Removes what a run that broke off has left, and the states whose time is up. It may take long.
 fn Archive.make_room(self) {
+  // It never touches a current copy.
+  claim before io.Folder.rename_new(folder, from, to, _, into) {
+    folder == @folder
+      and into is none
+      and from.starts_with(".evening-copy/earlier/")
+      and (to.starts_with(".evening-copy/earlier/") or to.starts_with(".evening-copy/staging/"))
+  }
+
+  claim before io.Folder.remove_tree(folder, path, _) {
+    folder == @folder and path.starts_with(".evening-copy/staging/")
+  }
+
   @clear_staging()
   @tidy_shelves()
 }
@@ -156,7 +174,7 @@ pub fn Archive.add_group(self, source: io.Folder, name: Str) {
 // Builds a new copy of a case, which shares its unchanged files with the old one.
 pub fn Archive.stage(self, source: io.Folder, name: Str, listed: Survey) {
   claim if succeeds {
-    last transfer.copy_case(source, name, listed, @folder, staged_path(name)) returned _
+    last transfer.copy_case(source, name, listed, @folder, staged_path(name), _) returned _
   }
 
   // The shelf takes room too, so it's made while a full disk still leads to another try.
@@ -165,8 +183,13 @@ pub fn Archive.stage(self, source: io.Folder, name: Str, listed: Survey) {
   transfer.copy_case(source, name, listed, @folder, staged_path(name), previous)
 }
 
-spec fn may_move(name: Str, from: Str, to: Str) -> Bool {
-  from == staged_path(name) and to == "cases/{name}" and Archive.sync_staged(_, from) returned _
+spec fn is_synced_copy(name: Str, path: Str) -> Bool {
+  path == staged_path(name) and Archive.sync_staged(_, path) returned _
+}
+
+spec fn are_cases_untouched() -> Bool {
+  io.Folder.swap never called
+    and every io.Folder.rename_new(_, _, to) returned _ { to.starts_with(".evening-copy/") }
 }
 
 // Puts the staged copy in place, durably, and keeps the old one as an earlier state.
@@ -175,22 +198,42 @@ spec fn may_move(name: Str, from: Str, to: Str) -> Bool {
 // The next run will.
 pub fn Archive.install(self, name: Str) {
   // It moves this case's staged copy to this case's place, in one durable step, once it's synced.
-  claim before io.Folder.swap(_, from, to, durable) { may_move(name, from, to) and durable }
   claim before io.Folder.rename_new(_, from, to, durable, _) {
-    may_move(name, from, to) and durable
+    durable
+      and (to.starts_with(".evening-copy/")
+        or (to == "cases/{name}" and is_synced_copy(name, from) and are_cases_untouched()))
+  }
+
+  // A copy is replaced only by an exchange that leaves it on its case's shelf.
+  claim before io.Folder.swap(_, from, to, durable) {
+    durable
+      and to == "cases/{name}"
+      and are_cases_untouched()
+      and last Archive.next_label(_, name) returned label
+      and from == state_path(key_of(name), label)
+      and last io.Folder.rename_new(_, moved, from) returned _
+      and is_synced_copy(name, moved)
+  }
+
+  // No state is thrown away here, but only a new copy that an earlier run left on the shelf.
+  claim before io.Folder.rename_new(_, from, to, _, _) {
+    to.starts_with(".evening-copy/earlier/")
+      or to == "cases/{name}"
+      or any Archive.holds_state(_, shelf, label) returned false {
+        from == state_path(shelf, label)
+      }
   }
 
   // A folder's copy gives way only to another folder.
-  claim before io.Folder.swap(_, from, to, _) {
+  claim before io.Folder.swap(_, _, to, _) {
     last io.Folder.stat(_, to) returned some(previous)
       and (previous.kind is not :folder or any io.Folder.stat(_, path) returned some(next) {
-        path == from and next.kind is :folder
+        path == staged_path(name) and next.kind is :folder
       })
   }
 
-  claim io.Folder.swap.calls.size + io.Folder.rename_new.calls.size <= 1
   claim if succeeds {
-    io.Folder.swap returned true or io.Folder.rename_new returned _
+    io.Folder.swap returned true or io.Folder.rename_new(_, _, "cases/{name}") returned _
   }
 
   key = key_of(name)
@@ -325,7 +368,7 @@ pub fn Archive.kept(self, name: Str) -> Kept {
 
     // A loose file's change time also moves when a state that shares it is removed.
     is_dated = receipt.placed_at == top.changed
-      or (top.kind is :file and receipt.duplicate == @survey(place_of(name)).fingerprint())
+      or (top.kind is :file and receipt.duplicate == survey.of_file(top).fingerprint())
     if is_dated { :made_at(receipt.placed_at.moment()) } else { :undated }
   } catch _ {
     :unreadable

@@ -11,11 +11,19 @@ const first_keep = 90 * 24h
 
 fn shelf_of(key: Str) -> Text { "{earlier}/{key}" }
 
-fn state_path(key: Str, label: Label) -> Text { "{earlier}/{key}/{label.name()}" }
+fn state_path(key: Str, label: Label) -> Text {
+  claim result.starts_with(".evening-copy/earlier/")
+
+  "{earlier}/{key}/{label.name()}"
+}
 
 fn name_path(key: Str) -> Text { "{earlier}/{key}/{name_file}" }
 
-fn date_path(key: Str) -> Text { "{receipts}/{key}.date" }
+fn date_path(key: Str) -> Text {
+  claim result.starts_with(".evening-copy/receipts/")
+
+  "{receipts}/{key}.date"
+}
 
 fn Archive.names_if_any(self, path: Str) -> List<Text> {
   @folder.list_names(path) catch io.Error { reason: :missing, .. } { [] }
@@ -154,11 +162,22 @@ fn Archive.save_date(self, key: Str, placed: Moment) {
 // Whether a copy that was once in place is under this label, and not a new one that never got
 // there.
 fn Archive.holds_state(self, key: Str, label: Label) -> Bool {
+  claim if succeeds and not result {
+    last file_details.metadata_in(@folder, state_path(key, label)) returned some(found)
+      and label.newcomer == found.inode
+  }
+
   label.newcomer is none or label.newcomer != @metadata(state_path(key, label)).inode
 }
 
 // Records an exchange that has happened, and has been synced.
 fn Archive.finish_exchange(self, key: Str, label: Label) {
+  claim before io.Folder.rename_new(_, from, to, _, _) {
+    from == state_path(key, label)
+      and to == state_path(key, Label { ..label, newcomer: none })
+      and Archive.save_date(_, key, label.replaced) returned _
+  }
+
   // Until the label is changed, it's what dates the new copy.
   @save_date(key, label.replaced)
   @folder.rename_new(state_path(key, label), state_path(key, Label { ..label, newcomer: none }))
@@ -166,6 +185,11 @@ fn Archive.finish_exchange(self, key: Str, label: Label) {
 
 // Finishes or undoes an exchange that broke off.
 fn Archive.recover(self, key: Str) {
+  // It throws away only a new copy that never took its place.
+  claim before Archive.throw_away(_, shelf, label) {
+    shelf == key and last Archive.holds_state(_, key, label) returned false
+  }
+
   for label in @labels(key) {
     if label.newcomer is none { continue }
 
@@ -177,6 +201,12 @@ fn Archive.recover(self, key: Str) {
 
 // It leaves the shelf first, so that what's left of it after a crash isn't taken for a state.
 fn Archive.throw_away(self, key: Str, label: Label) {
+  claim before io.Folder.rename_new(_, from, _, durable, _) {
+    from == state_path(key, label) and durable
+  }
+
+  claim before io.Folder.remove_tree(_, path, _) { io.Folder.rename_new(_, _, path) returned _ }
+
   bin = "{staging}/{key}_{label.name()}"
   @folder.rename_new(state_path(key, label), bin)
   @folder.remove_tree(bin, durable: false)
@@ -197,6 +227,17 @@ pub fn Archive.remember_keep(self) {
 
 // How long a state is kept once it has been replaced.
 fn Archive.keep(self) -> Duration {
+  // It's 90 days only if none was ever given.
+  claim if succeeds {
+    if @given_keep is some(given) {
+      result == given
+    } else {
+      (last io.Folder.read_text(@folder, ".evening-copy/keep") returned saved
+          and time.parse_duration(saved.trim()) == result)
+        or (result == 2160h and any io.Folder.read_text failed e { e.reason is :missing })
+    }
+  }
+
   if @given_keep is some(keep) { return keep }
   saved = @folder.read_text(keep_file) catch io.Error { reason: :missing, .. } { return first_keep }
   time.parse_duration(saved.trim()) else fail @folder.error(keep_file, :invalid)
@@ -204,6 +245,13 @@ fn Archive.keep(self) -> Duration {
 
 // Clears up after exchanges that broke off, and removes the states whose time is up.
 fn Archive.tidy_shelves(self) {
+  // No state is removed before its time is up.
+  claim before Archive.remove_states(_, _, overdue) {
+    last Archive.keep returned keep
+      and last Clock.now returned now
+      and every label in overdue { label.newcomer is none and now - label.replaced > keep }
+  }
+
   (keep, keys) = (@keep(), @names_if_any(earlier)) catch e { return warn("can't tidy", e) }
 
   // A shelf that's damaged is in the way of its own case alone.
@@ -229,6 +277,9 @@ fn Archive.tidy_shelf(self, key: Str, keep: Duration) {
 // Removing a name of a shared file moves its change time, which would make the current copy look
 // edited. So a receipt that held before is renewed.
 fn Archive.remove_states(self, key: Str, overdue: [Label]) {
+  claim before Archive.throw_away(_, shelf, label) { shelf == key and overdue.has(label) }
+  claim before Archive.renew_receipt(_, was) { Archive.vouched_copy(_, key) returned some(was) }
+
   vouched = @vouched_copy(key)
   for label in overdue {
     @throw_away(key, label) catch e { warn("can't remove", e) }
@@ -241,6 +292,12 @@ fn Archive.remove_states(self, key: Str, overdue: [Label]) {
 data Vouched { name: Text, receipt: Receipt, found: Survey }
 
 fn Archive.vouched_copy(self, key: Str) -> Vouched? {
+  claim if result is some(was) {
+    Archive.receipt(_, was.name) returned some(was.receipt)
+      and survey.of(@folder, place_of(was.name)) returned some(was.found)
+      and was.receipt.duplicate == was.found.fingerprint()
+  }
+
   {
     name = @name_on_shelf(key)
     receipt = try @receipt(name)
@@ -252,6 +309,16 @@ fn Archive.vouched_copy(self, key: Str) -> Vouched? {
 }
 
 fn Archive.renew_receipt(self, was: Vouched) {
+  // It's for the same state of the case, and for a copy in which only change times have moved.
+  claim before io.Folder.save(_, path, saved, _, _) {
+    path == receipt_path(was.name)
+      and last bytes.encode<Receipt>(written) returned encoded
+      and saved == encoded
+      and vouches(written, was.name, was.receipt.original)
+      and last survey.of(name: place_of(was.name)) returned some(now)
+      and now.without_change_times() == was.found.without_change_times()
+  }
+
   found = @survey(place_of(was.name))
   if found.without_change_times() != was.found.without_change_times() { return }
   receipt = Receipt { ..was.receipt, duplicate: found.fingerprint() }
@@ -259,6 +326,10 @@ fn Archive.renew_receipt(self, was: Vouched) {
 }
 
 fn Archive.remove_empty_shelf(self, key: Str) {
+  claim before io.Folder.rename_new(_, from, _, _, _) {
+    last io.Folder.list_names(_, from) returned names and every name in names { name == "name" }
+  }
+
   if @folder.list_names(shelf_of(key)).any(name => name != name_file) { return }
   bin = "{staging}/{key}_shelf"
   @folder.rename_new(shelf_of(key), bin, durable: false)

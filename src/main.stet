@@ -54,11 +54,30 @@ claim never uses files except [
   FileControl.any_link_in,
 ]
 
-// Only COPY is opened to be changed.
+// Only a run opens COPY to be changed.
 claim before io.Folder.open_or_create(path) {
   any cli.read<Options>(_, _, _, _, _) returned options {
-    options.destination is some(to) and identical(path, to.path())
+    options.history is none
+      and options.restore is none
+      and options.destination is some(to)
+      and identical(path, to.path())
   }
+}
+
+// The only other folder that's opened so is a restore's TO, once it has been made, new and private.
+claim before file_details.make_folder(path, mode, _) {
+  mode == 0o700 and any cli.read<Options>(_, _, _, _, _) returned options {
+    options.history is none
+      and options.restore is not none
+      and options.destination is some(to)
+      and identical(path, to.path())
+  }
+}
+
+claim never uses io.Folder.open_to_edit except [io.Folder.open_or_create, restore.make_target]
+
+spec fn is_new(folder: io.Folder) -> Bool {
+  any restore.make_target returned opened { opened == folder }
 }
 
 spec fn is_copy(folder: io.Folder) -> Bool {
@@ -90,11 +109,13 @@ claim before io.Folder.swap(folder, from, _, _) {
 
 claim before io.Folder.rename_new(folder, from, to, _, into) {
   into is none
-    and (is_staged(folder, from)
+    and (is_new(folder)
+      or is_staged(folder, from)
       or (is_shelved(folder, from) and (is_shelved(folder, to) or is_staged(folder, to))))
 }
 
-// Nothing is written or removed there. A file can be written only if `create_new` has made it.
+// Nothing is written or removed in COPY/cases, or in an earlier state. A file can be written only
+// if `create_new` has made it.
 claim before io.Folder.save(folder, path, _, _, _) {
   is_copy(folder)
     and (path == "report.txt"
@@ -115,16 +136,21 @@ claim never uses io.Folder.save except [
 ]
 
 claim before io.Folder.remove(folder, path, _) { is_copy(folder) and path == "report.txt" }
-claim before io.Folder.remove_tree(folder, path, _) { is_staged(folder, path) }
-claim before io.Folder.create_new(folder, path, _, _, _) { is_staged(folder, path) }
-claim before transfer.copy_case(_, _, _, folder, path) { is_staged(folder, path) }
+claim before io.Folder.remove_tree(folder, path, _) { is_staged(folder, path) or is_new(folder) }
+
+claim before io.Folder.create_new(folder, path, _, _, _) {
+  is_staged(folder, path) or is_new(folder)
+}
+
+claim before transfer.copy_case(_, _, _, folder, path) { is_staged(folder, path) or is_new(folder) }
 claim before file_details.make_hard_link_in(folder, _, path) { is_staged(folder, path) }
-claim before transfer.copy_link(_, _, folder, path) { is_staged(folder, path) }
+claim before transfer.copy_link(_, _, folder, path) { is_staged(folder, path) or is_new(folder) }
 claim never uses FileControl.any_link_in except [transfer.copy_link]
 
-// Otherwise only folders are made there, and only `add_group` sets a mode or an owner.
-claim before io.Folder.make_folders(folder, _, _, _) { is_copy(folder) }
-claim before file_details.set_metadata<io.Folder>(folder, _) { is_copy(folder) }
+// Otherwise only folders are made in COPY/cases, and only `add_group` sets a mode or an owner
+// there.
+claim before io.Folder.make_folders(folder, _, _, _) { is_copy(folder) or is_new(folder) }
+claim before file_details.set_metadata<io.Folder>(folder, _) { is_copy(folder) or is_new(folder) }
 claim before file_details.set_metadata(_, path) { path != "" }  // So never of an open file.
 
 claim never uses file_details.set_metadata except [
@@ -132,6 +158,15 @@ claim never uses file_details.set_metadata except [
   archive.Archive.add_group,
   restore.make_groups,
 ]
+
+// An earlier state leaves its shelf only by these, whose claims say when.
+claim never uses archive.Archive.throw_away except [
+  archive.Archive.recover,
+  archive.Archive.remove_states,
+]
+
+claim never uses archive.Archive.remove_states except [archive.Archive.tidy_shelves]
+claim never uses archive.Archive.renew_receipt except [archive.Archive.remove_states]
 
 // Signals are caught from before COPY is opened.
 claim before archive.open(_, _, _) inside sockets.until_signal { true }
@@ -170,8 +205,7 @@ Options is cli.Cli {
   source as "SOURCE",
   destination as "COPY",
   history as "--history CASE",
-  restore as "--restore NAME"
-
+  restore as "--restore NAME",
   at as "--at WHEN"
 }
 
@@ -211,6 +245,10 @@ fn run(options: Options, to: Path) -> u8 {
   // The earlier report is gone before anything that may take long, and before any case is touched.
   claim before archive.Archive.prepare(_) { archive.Archive.withdraw_report returned _ }
   claim before evening.run(_, _, _, _, _) { archive.Archive.withdraw_report returned _ }
+
+  // States are kept for as long as the command line says.
+  claim before archive.open(_, _, keep) { keep == options.keep }
+  claim before archive.Archive.prepare(_) { archive.Archive.remember_keep returned _ }
 
   // The report is made from all of the evening's cases.
   claim before conclude(_, cases, _, _) {
@@ -278,6 +316,18 @@ fn print_history(from: Path, name: Str) -> u8 {
 }
 
 fn bring_back(from: Path, to: Path, name: Str, at: Str?) -> u8 {
+  // Nothing is made inside COPY.
+  claim before file_details.make_folder(path, _, _) {
+    any io.is_within(inner, outer) returned false {
+      identical(inner, path) and identical(outer, from)
+    }
+  }
+
+  claim if succeeds {
+    last restore.run returned done
+      and (result == 0) == every case in done { case.outcome is :restored }
+  }
+
   time: Moment? = match at {
     some(written) => when.end_of(written, zone.local(system.time_zone())) else fail Mistake.bad_time
     none => none

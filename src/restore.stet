@@ -4,6 +4,7 @@ import io
 import printf
 import ./archive { Archive }
 import ./states
+import ./survey
 import ./transfer
 
 pub type Outcome = restored | missing | failed(reason: Text)
@@ -16,10 +17,7 @@ pub fn run(store: Archive, top: Str, time: Moment?, to: Path) -> List<Case> {
   found = store.cases_under(top)
   if found.cases.is_empty() and found.unreadable.is_empty() { fail archive.Refusal.no_state }
 
-  // This fails if anything has that name.
-  file_details.make_folder(to, 0o700)
-  target = io.Folder.open_to_edit(to)
-
+  target = make_target(to)
   var cases = found.unreadable.map((name, e) => Case { name, outcome: :failed(e.unquoted()) })
   var groups = Set<Text>()
   drafts = prefix_for_drafts(found.cases)
@@ -34,6 +32,20 @@ pub fn run(store: Archive, top: Str, time: Moment?, to: Path) -> List<Case> {
   cases
 }
 
+// Fails if anything has that name.
+fn make_target(to: Path) -> io.Folder {
+  claim before io.Folder.open_to_edit(path) {
+    any file_details.make_folder(made, _, _) returned _ { identical(made, path) }
+  }
+
+  claim if succeeds {
+    any io.Folder.open_to_edit returned opened { opened == result }
+  }
+
+  file_details.make_folder(to, 0o700)
+  io.Folder.open_to_edit(to)
+}
+
 // What begins the names that cases are built under, and none of their own.
 fn prefix_for_drafts(names: [Text]) -> Text {
   var prefix = ".unfinished-"
@@ -43,6 +55,16 @@ fn prefix_for_drafts(names: [Text]) -> Text {
 
 // Returns the state's path in COPY.
 fn find_state(store: Archive, name: Str, time: Moment?) -> Text? {
+  // No other state is given in place of the one from that time.
+  claim if succeeds and time is some(then) {
+    last Archive.states(_, name) returned found and match result {
+      some(path) => any state in found { state.path == path and states.was_in_place(state, then) }
+      none => every state in found { not states.was_in_place(state, then) }
+    }
+  }
+
+  claim if succeeds and time is none and result is some(path) { path == "cases/{name}" }
+
   then = time else return store.current_copy(name)
   states.at(store.states(name), then)?.path
 }
@@ -56,6 +78,20 @@ fn restore_case(
   draft: Str,
   edit groups: Set<Text>,
 ) -> Outcome {
+  claim before io.Folder.rename_new(_, from, to, _, _) {
+    from == draft
+      and to == name
+      and last find_state(_, name, time) returned some(state)
+      and last survey.of(store.folder, state) returned some(listed)
+      and transfer.copy_case(store.folder, state, listed, target, draft, none) returned _
+      and io.Folder.sync_all returned _
+  }
+
+  claim if succeeds {
+    (result is :restored and io.Folder.rename_new returned _)
+      or (result is :missing and find_state returned none)
+  }
+
   state = find_state(store, name, time) else return :missing
   listed = store.survey(state)
   {

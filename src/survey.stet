@@ -8,6 +8,7 @@ import file_details
 import io
 import sha256
 import system { FileTime }
+import unix
 
 pub type Kind = folder | file | link
 
@@ -44,6 +45,23 @@ table kind_of(kind: system.FileKind) -> Kind? {
 // that at any moment by moving something, so it's no fault of the disk's.
 pub fn is_dead_end(e: io.Error) -> Bool { e.reason is :missing | :not_folder | :link }
 
+fn entry_of(suffix: Str, kind: Kind, found: unix.Metadata) -> Entry {
+  Entry {
+    suffix,
+    kind,
+    size: found.size,
+    mode: found.mode,
+    user: found.user,
+    group: found.group,
+    inode: found.inode,
+    modified: found.modified,
+    changed: found.changed,
+  }
+}
+
+// The survey of a loose file that has been looked up already.
+pub fn of_file(found: unix.Metadata) -> Survey { Survey { entries: [entry_of("", :file, found)] } }
+
 // Surveys the case `name`. Returns none if something in it moved away during the survey.
 pub fn of(tree: io.Folder, name: Str) -> Survey? {
   var entries = List<Entry>(), pending: List<Text> = [""]
@@ -52,17 +70,7 @@ pub fn of(tree: io.Folder, name: Str) -> Survey? {
     {
       found = file_details.metadata_in(tree, path) else fail tree.error(path, :missing)
       kind = kind_of(found.kind) else continue
-      entries.push(Entry {
-        suffix,
-        kind,
-        size: found.size,
-        mode: found.mode,
-        user: found.user,
-        group: found.group,
-        inode: found.inode,
-        modified: found.modified,
-        changed: found.changed,
-      })
+      entries.push(entry_of(suffix, kind, found))
 
       // A folder's times are read before its names, so a name that's missed here shows up as a
       // change in the next survey.

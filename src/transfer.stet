@@ -67,6 +67,19 @@ pub fn copy_case(
 // Makes `to` another name for the file `kept`, if that's just what a new copy would be. Someone may
 // have edited it, so it's compared in full. No damage to it gets in the way of a new copy.
 fn share(original: io.File, entry: Entry, target: io.Folder, kept: Str, to: Str) -> Bool {
+  claim before file_details.make_hard_link_in(_, from, _) {
+    from == kept
+      and last file_details.metadata_in(target, kept) returned some(found)
+      and found.kind is :file
+      and found.size == entry.size
+      and found.modified == entry.modified
+      and any io.Folder.open(_, path) returned opened {
+        path == kept and have_same_contents(original, opened, entry.size) returned true
+      }
+  }
+
+  claim result == file_details.make_hard_link_in(target, kept, to) returned _
+
   {
     found = file_details.metadata_in(target, kept) else return false
     is_same = looks_like_copy(found, entry, Process.user())

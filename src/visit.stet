@@ -55,7 +55,7 @@ pub fn visit(source: io.Folder, store: Archive, name: Str, edit activity: Activi
   // A copy that holds documents is never replaced by one that holds none.
   claim before Archive.install(_, _) {
     (last Archive.stage(_, _, _, listed) returned _ and not survey.is_bare(listed))
-      or (last survey.of(name: "cases/{name}") returned some(kept) and survey.is_bare(kept))
+      or last Archive.has_documents(_, name) returned false
   }
 
   // The old copy is replaced if the case is said to be copied, and otherwise that isn't even tried.
