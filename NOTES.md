@@ -49,7 +49,7 @@
 - Each copy that's put in place is a state, dated by that moment, even if it's just like the one before. A copy that can't be kept isn't replaced, and its case is left behind.
 - A file takes no more room if the last copy has it at the same path, with the same contents, mode, owner and modification time. If it can't be linked to, it's copied.
 - Before it copies, a run removes the states that were replaced more than `--keep` ago, by the machine's clock. A current copy is never removed, and a full disk removes nothing early. A state that's overdue can be restored until a run removes it.
-- `--keep` can be 0s, but not negative. If the one that COPY remembers can't be read, or a state can't be removed, the run says so on standard error, leaves the states, and copies as usual.
+- `--keep` can be 0s. A run that can't save it ends with exit code 2, before it copies. If the one that COPY remembers can't be read, or a state can't be removed, the run says so on standard error, leaves the states, and copies as usual.
 - A run that's cut off while it removes a state may cost that case a new copy.
 - A copy that predates the keeping of states is dated by its receipt, or failing that by its change time.
 - If someone takes a current copy away, its earlier states stay, and the case has no state from the time of that copy.

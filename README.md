@@ -1,11 +1,11 @@
 # evening-copy
 
-Copies a court's tree of case folders while typists are still saving in it. Each case arrives whole, in a state that it really rested in. A case that never rests keeps its previous copy, and is listed. It runs on Linux.
+Copies a court's tree of case folders while typists are still saving in it. Each case arrives whole, in a state that it really rested in. A case that never rests keeps its previous copy, and is listed. Each copy that's replaced is kept for a time, and can be brought back. It runs on Linux.
 
     stet release -o out/evening-copy
     out/evening-copy court backup
 
-The copy is in backup/cases, as ordinary files, so `cp -a` restores a case. Use the same backup folder each evening. The report is printed, and saved as backup/report.txt:
+The copy is in backup/cases, as ordinary files. Use the same backup folder each evening. The report is printed, and saved as backup/report.txt:
 
     Evening copy of 2027-03-02 18:00 IST
     41 copied, 5210 unchanged, 2 left behind, 0 gone
@@ -20,16 +20,37 @@ A listed case is `postponed`, `failed` (it couldn't be read or written), `unfini
 | `--quiet TIME` | 30s | How long a case has to rest before it's copied, 2s at least |
 | `--patience TIME` | 30m | How long to wait for one case before postponing it |
 | `--limit TIME` | 12h | When to stop, and list what's unfinished. The next run carries on |
+| `--keep TIME` | 90d | How long to keep a state once it's replaced. COPY remembers the last one given |
 
 SIGTERM or Ctrl-C also ends the run with its report.
+
+## Earlier states
+Each copy that's put in place is a state of its case. `evening-copy backup --history OS-12` lists them, newest first, with the files and links that differ from the state before:
+
+    2027-03-02 18:04:11	current
+    	changed	OS-12/index
+    	removed	OS-12/order
+    	added	OS-12/scans/1.pdf
+    2027-03-01 18:02:40	earlier
+
+`evening-copy backup out --restore OS-12 --at 2027-03-01` brings the case back as out/OS-12. Name a case, a folder above the cases, or `.` for all. The folder out has to be new, and outside backup. `--at` takes a local time, as `2027-03-01`, `"2027-03-01 18:04"` or `"2027-03-01 18:04:11"`, and means the end of that day, minute or second. Without it, each case gets its current copy.
+
+    2 restored, 1 not restored
+    missing	OS-14	no state from that time
+
+A listed case is `missing` or `failed`, and the exit code is then 1. Both commands only read the backup folder, and take none of a run's options. They're refused, with exit code 2, while a run is using it, and a run is refused while they are.
+
+**Don't edit anything in backup/cases.** A file that hasn't changed is one file, shared by the current copy and the earlier states, so an edit may spoil those too. The next run replaces the edited copy with a true one, but can't mend them. Restore a case, and edit that. To move the backup folder, use something that keeps hard links, such as `cp -a` or `rsync -aH`.
 
 ## How it works
 1. A check records the size, inode, mode, owner and times of everything in a case. That includes the change time, which an editor can't put back. A case that's just as it was at its last copy is skipped.
 2. The case comes up again when its latest save will be `--quiet` old. Meanwhile the others go on.
-3. Once it has rested, it's checked, copied to a staging folder and checked again.
-4. If the checks agree, the new copy is synced and exchanged with the old one in a single rename. If not, it's thrown away, and the case has to rest twice as long.
+3. Once it has rested, it's checked, copied to a staging folder and checked again. A file that matches the last copy's, byte for byte, is linked to in place of being copied.
+4. If the checks agree, the new copy is synced and exchanged with the old one in a single rename, which leaves the old one among the earlier states. If not, the new copy is thrown away, and the case has to rest twice as long.
 5. Once every case is decided, each that isn't left behind is looked at again. One that has changed since its turn gets one more turn, with fresh patience.
 6. If any had a further turn, there's one last look, and each that has changed by then is listed as `unfinished`.
+
+Before all that, the run removes the states that were replaced more than `--keep` ago.
 
 Four tries or looks run at once. One that has lasted 3s stops counting toward the four, so another may begin, up to sixteen in all. Each try may need room for a spare copy of its case. Sixteen stalled tries, as in a year that hangs partway through, still hold up the rest until `--limit`.
 
@@ -39,18 +60,28 @@ The backup disk has to support that exchange, as ext4, XFS and Btrfs do. One tha
 **Accepting a case**
 - A case is copied only once it has been seen unchanged for 2 seconds, whatever its timestamps say, and that time and the age of its newest change add up to `--quiet`. Linux has then been asked about each of its files, and hasn't said that one is open for writing.
 - It's put in place only after it was copied from one check's list, and a second check, begun after that copy, gave the same list. A try that finds it unsettled never puts a new copy in place.
-- It gets a receipt only once it's in place, for the state that was copied. It's called unchanged only if its receipt matches both the case and its copy, as they've just been found.
+- It gets a receipt only once it's in place, for the state that was copied. When an earlier state is removed, that's renewed only if it matched the copy before, and only change times have moved since. A case is called unchanged only if its receipt matches both the case and its copy, as they've just been found.
 - A folder above the cases is never copied as one case, and a folder's copy is never exchanged for a file or a link.
 - A case in which the check found no file or link is put in place only if a check of its old copy found none either. It's called emptied only once it has rested so, and its copy has one.
 
 These stop at the check. That a check, and its hash, change at every kind of save is only tested, and so is that a copy has the right contents. They say what may happen, so it's also the tests that show that a quiet case does arrive, and that an unchanged one is skipped.
 
 **What's changed on disk**
-- Nothing is changed but through the folder that was opened as COPY.
-- Files are written and removed only in the staging folder, apart from the report, the receipts and the record of the depth.
-- A case reaches COPY/cases only by one rename or exchange from the staging folder, after its files and folders have been synced. Otherwise the program only makes folders there, and sets modes, owners or times.
+- A run changes nothing but through the folder that was opened as COPY. A restore changes nothing but through TO, which it has just made, with mode 700. `--history` changes nothing.
+- In COPY, files are written, linked and removed only in the staging folder, apart from the report, the receipts, and the records of the depth, `--keep`, and the cases' dates and names.
+- A case reaches COPY/cases only by one rename or exchange of its staged copy, after its files and folders have been synced. Otherwise the program only makes folders there, and sets modes, owners or times.
 
 It's only tested that it sets those just for the folders above the cases, that no two cases share a staged copy or a receipt, and that each case is whole after a kill, a power cut or a full disk.
+
+**Earlier states**
+- A copy is replaced only by an exchange that leaves it among its case's earlier states.
+- One of those is thrown away only if the date in its name is more than `--keep` ago, or if its inode shows it to be a new copy that never took its place. `--keep` is the one given, or else the one that's saved, and 90 days only if none is.
+- A file is shared only with one of the same size and modification time, after a comparison of their contents has found them the same.
+- With `--at`, a case is restored only from a state whose dates cover that time, and is `missing` only if none that was found does. Without it, the case comes from COPY/cases.
+- A case gets its name in TO only once all of it has been copied and synced, and is called restored only then. The exit code chosen is 0 only if every case was.
+- TO is made only after it has been found to be outside COPY.
+
+It's only tested that the dates are right, that WHEN is read rightly, that all the states and cases are found, that the comparison is sound and that unchanged files do get shared, that overdue states do get removed, what `--history` and a restore print, the locks, and that every state survives a kill, a power cut or a full disk.
 
 **Busy cases**
 - A case takes up one worker at most. The worker makes one try, doesn't wait for the case to rest, and is free again once its reply is heard.
@@ -68,7 +99,7 @@ No proof says how long a try or a listing takes. It's only tested that the queue
 It's only tested that a listing finds every case, that the tree is listed again at the end and fails if it's empty, that a case that has changed gets one further turn and no more, that the queues pass a worker's word on unchanged, that the report's counts and dates are right, that the program exits with the code chosen, and that a signal or `--limit` ends the run with its report. If the backup disk has hung, there may be none.
 
 ## What's checked at run time
-The limits in package.stet: the program can only read the typists' tree, and only write in the backup folder. Also that SOURCE and COPY aren't inside one another, and that a reply is about a case that was handed out, and answers a look only if that's what was asked for.
+The limits in package.stet: the program can only read the first folder that it's given, and only write in the second. Also that SOURCE and COPY aren't inside one another, and that a reply is about a case that was handed out, and answers a look only if that's what was asked for.
 
 ## The tests
-Those in src/ run the program on a simulated machine, with a save, a move, a signal, a hang or a fault at each file operation, and with generated evenings of saves and moves. The scripts in test/ use real files, writers, leases and signals. `PROGRAM=out/evening-copy slow/hung_year.py` hangs a real listing, needs strace and takes five minutes. slow/leases.py, run the same way, stalls twelve tries on real leases and takes a minute. Power cuts, full or damaged disks and a user who isn't root are only simulated.
+Those in src/ run the program on a simulated machine, with a save, a move, a signal, a hang or a fault at each file operation, and with generated evenings of saves and moves, whose states are compared with a plain model. The scripts in test/ use real files, hard links, writers, leases and signals. `PROGRAM=out/evening-copy slow/hung_year.py` hangs a real listing, needs strace and takes five minutes. slow/leases.py, run the same way, stalls twelve tries on real leases and takes a minute. Power cuts, full or damaged disks and a user who isn't root are only simulated.
