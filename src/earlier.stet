@@ -66,7 +66,9 @@ pub fn Archive.states(self, name: Str) -> List<State> {
 pub fn Archive.current_copy(self, name: Str) -> Text? {
   level = name.count("/") + 1
   if name == "." or level > @depth { return none }
-  found = try @folder.stat(place_of(name))
+
+  // A link may have been copied in place of a folder above it.
+  found = try (@folder.stat(place_of(name)) catch io.Error { reason: :link, .. } { none })
   if level < @depth and found.kind is :folder { none } else { place_of(name) }
 }
 

@@ -1870,3 +1870,22 @@ test "after any evenings, each day restores as it was until its time is up" (eve
     }
   })
 }
+
+test "a case's earlier states are restored even if its year has become a link" with scenarios {
+  scenarios.run(main, autostart: false, () => {
+    type_case("2026/A", "Mon")
+    first = details("court/2026/A")
+    expect run_command("{brisk} --depth 2").exit_code == 0
+    type_case("2026/A", "Tue")
+    expect run_command("{brisk} --depth 2").exit_code == 0
+    rename("court/2026", "2026")
+    rename("backup/cases/2026", "old-2026")
+    main_host().run_function(() => file_details.make_symlink("../2026", "court/2026") catch e {
+      panic("{e}")
+    })
+
+    expect run_command("{brisk} --depth 2").exit_code == 0
+
+    expect all_restored("2026/A") == [first]
+  })
+}
