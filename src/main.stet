@@ -146,6 +146,7 @@ claim before transfer.copy_case(_, _, _, folder, path) { is_staged(folder, path)
 claim before file_details.make_hard_link_in(folder, _, path) { is_staged(folder, path) }
 claim before transfer.copy_link(_, _, folder, path) { is_staged(folder, path) or is_new(folder) }
 claim never uses FileControl.any_link_in except [transfer.copy_link]
+claim never uses file_details.make_hard_link_in except [transfer.share]
 
 // Otherwise only folders are made in COPY/cases, and only `add_group` sets a mode or an owner
 // there.
