@@ -1,7 +1,7 @@
 # Notes
 
 ## Open questions
-- **Has a file that was renamed or moved changed?** It's taken to be a new file, as `--history` shows it, so it takes room again until the state with its old name is removed.
+- **Should `--clear` free a case's room at once?** It doesn't, because of rule 10. The cleared copy is kept as an earlier state, as if it had been replaced then, and is removed once `--keep` has passed.
 
 ## Rules that must always hold
 1. A case is accepted only when the checks before and after its copy agree.
@@ -15,6 +15,8 @@
 9. Fewer than sixteen slow cases can't keep a quiet one waiting until their tries end.
 10. Until its time is up, every state can be restored just as it was copied, whatever later runs, kills, power cuts or full disks have come since.
 11. A restore never changes anything that was already there.
+12. A case is cleared only if it's at or below `--clear`'s NAME, and the run's last look found that it had left the tree.
+13. Even after a kill, each case in COPY/cases is whole or absent.
 
 ## Other rules
 - The cases are the folders at one depth of the tree.
@@ -38,7 +40,7 @@
 - A case that can't be read at a look is listed as failed. So is one whose year had hung in the listing just before, without a look.
 - A case is counted once, by how it ended. It's `copied` if it ends up to date and any of its turns copied it.
 - If a signal or `--limit` ends the run before it has finished looking, and nothing else is left behind, `.` is listed as unfinished.
-- A renamed case is in the copy under both names, until someone removes the old one.
+- A renamed case is in the copy under both names, until the old one is cleared or someone removes it.
 - A case that's gone doesn't count as left behind, and isn't listed if it was never copied. If it left the tree and comes back during the run, it's treated as a new case.
 - During a run, and after one that was killed, report.txt says only that the run hasn't finished. If even that can't be saved, it's removed. A run begins once SOURCE and COPY have passed the checks below, so until then the earlier report stays, for good if SOURCE hangs in those checks.
 - A single case that takes longer than `--limit` is never copied.
@@ -48,7 +50,8 @@
 ### Earlier states
 - Each copy that's put in place is a state, dated by that moment, even if it's just like the one before. A copy that can't be kept isn't replaced, and its case is left behind.
 - A file takes no more room if the last copy has it at the same path, with the same contents, mode, owner and modification time. If it can't be linked to, it's copied.
-- Before it copies, a run removes the states that were replaced more than `--keep` ago, by the machine's clock. A current copy is never removed, and a full disk removes nothing early. A state that's overdue can be restored until a run removes it.
+- A file that was renamed or moved is a new file, so it takes room again until the state with its old name is removed.
+- Before it copies, a run removes the states that were replaced or cleared more than `--keep` ago, by the machine's clock. A current copy is never removed, and a full disk removes nothing early. A state that's overdue can be restored until a run removes it.
 - `--keep` can be 0s. A run that can't save it ends with exit code 2, before it copies. If the one that COPY remembers can't be read, or a state can't be removed, the run says so on standard error, leaves the states, and copies as usual.
 - A run that's cut off while it removes a state may cost that case a new copy.
 - A copy that predates the keeping of states is dated by its receipt, or failing that by its change time.
@@ -56,10 +59,17 @@
 - States are in the order that they were made, even if the clock was set back. If two claim the same time, `--at` gives the newer.
 - After a run that broke off, run again before moving COPY to another disk. Until then, inode numbers tell whether its last exchange happened.
 
+### `--clear`
+- A copy that can't be kept as an earlier state, as on a full disk, isn't cleared. A case that fails to be cleared counts as left behind, and not as gone.
+- A loose file or link is cleared like any other case. A NAME inside a case matches nothing. If the option is given twice, the last one counts.
+- A signal or `--limit` stops the clearing between two cases. Those that were still to be cleared are listed as unfinished.
+- A case that was cleared by a run that was then killed is in no report.
+
 ### `--history` and `--restore`
 - Any number of them can read COPY at once. A name may be written as `A/` or `./A`.
 - `--history` takes only a case, and exits with 2 if one of its states can't be read. A file that has become a folder is `removed`. The owner includes the group.
 - A WHEN that the clocks showed twice means the later time, and one that they skipped means the moment before the jump.
 - The folder above TO has to exist. The folders above the cases are made only for cases that are restored, with the modes and owners that they have in COPY now.
-- Without `--at`, a case that has only earlier states is `missing`. A folder of COPY that can't be listed is `failed`.
+- Without `--at`, a case that has only earlier states is `missing`, unless it was cleared and isn't asked for by its own name. A folder that has only such cleared cases gives `0 restored, 0 not restored`. A folder of COPY that can't be listed is `failed`.
+- With `--at`, a cleared case is like any other that has a state, so it's `missing` from the time that it was cleared.
 - A restore that's killed may leave part of a case in TO, under a name that begins with `.unfinished`.
