@@ -281,3 +281,81 @@ test "a loose file's copy with no saved date isn't redated by being shared" {
   copy_case("register")
   expect open("backup", 2).states("register")[0].placed == monday
 }
+
+test "a copy that's cleared is kept as a state that ended then" {
+  monday = copy_next_day("Monday")
+  tuesday = copy_next_day("Tuesday")
+  _ = tasks.sleep(24h)
+  wednesday = Clock.now()
+  expect prepared().clear(case)
+  expect io.list_names("backup/cases/2027") == [] and versions() == ["Monday", "Tuesday"]
+
+  thursday = copy_next_day("Thursday")
+  expect dates() == [(monday, tuesday), (tuesday, wednesday), (thursday, none)]
+}
+
+test "only a case's copy is cleared" {
+  _ = copy_next_day("Monday")
+  expect not prepared().clear(each(".", "2027", "2027/OS-2", "2027/OS-1/scan"))
+  expect versions() == ["Monday"] and copied() == ("Monday", "Monday")
+}
+
+// Clears the case, with a failure after that many changes. Returns whether it got to the end.
+fn clear_until(changes: Int, is_power_cut: Bool) -> Bool {
+  archive = prepared()
+  if is_power_cut { Disk.power_loss_after = changes } else { Fs.failing_changes = [changes] }
+  is_done = archive.clear(case) catch _ { false }
+  Fs.failing_changes = []
+  if changes == most_changes { expect is_done }  // So no point was left out.
+  is_done
+}
+
+test "wherever clearing breaks off, the copy is whole, in its place or on its shelf" {
+  set_time_limit(120s)
+  monday = copy_next_day("Monday")
+  _ = tasks.sleep(24h)
+  is_power_cut = each(false, true)
+  is_done = clear_until(each(0..=most_changes), is_power_cut)
+
+  // A later run syncs the year's folder, as it puts another case there.
+  if not is_power_cut {
+    _ = prepared()
+    io.sync("backup/cases/2027")
+  }
+
+  Disk.restart(each(0..6))
+  if io.exists("backup/cases/2027/OS-1") {
+    expect not is_done and dates() == [(monday, none)]
+  } else {
+    expect dates() == [(monday, Clock.now())]
+  }
+
+  expect versions() == ["Monday"]
+}
+
+test "removing a state whose clearing broke off is safe against a power cut" {
+  set_time_limit(120s)
+  _ = copy_next_day("Monday")
+  _ = clear_until(each(0..=most_changes), false)
+  _ = tasks.sleep(91 * 24h)
+  _ = prepared()
+
+  Disk.restart(each(0..6))
+  if io.exists("backup/cases/2027/OS-1") { expect versions() == ["Monday"] }
+}
+
+test "wherever a loose file's clearing breaks off, it isn't lost, and can be cleared again" {
+  set_time_limit(120s)
+  io.make_folders("court/2027")
+  io.save("court/2027/OS-1", "Monday")
+  copy_case()
+  _ = clear_until(each(0..=most_changes), each(false, true))
+  Disk.restart(each(0..4))
+
+  // A power cut may have left the file with both of its names, and so as two states.
+  archive = prepared()
+  _ = archive.clear(case)
+  var texts = archive.states(case).map(state => archive.folder.read_text(state.path))
+  texts.dedup()
+  expect texts == ["Monday"] and io.list_names("backup/cases/2027") == []
+}

@@ -1,4 +1,4 @@
-// The copies that have been replaced.
+// The copies that have been replaced or cleared.
 //
 // A new copy is first moved to the name that the old one is to be kept under, and then the two are
 // exchanged. So the step that replaces a copy is the step that keeps it.
@@ -130,11 +130,15 @@ fn Archive.next_label(self, name: Str) -> Label {
   // A loose file that hasn't changed is one file with its old copy, so it's as good as exchanged.
   inode = @metadata(staged_path(name)).inode
   newcomer = if inode == @metadata(place_of(name)).inode { no_inode } else { inode }
+  Label { ..@label_for_copy(name), newcomer }
+}
+
+// The label for the case's current copy, if it leaves its place now.
+fn Archive.label_for_copy(self, name: Str) -> Label {
   Label {
     number: (@labels(key_of(name)).last()?.number else 0) + 1,
     placed: @date_of_copy(name),
     replaced: Clock.now(),
-    newcomer,
   }
 }
 
@@ -199,6 +203,18 @@ fn Archive.recover(self, key: Str) {
     @folder.sync_tree()
     if @holds_state(key, label) { @finish_exchange(key, label) } else { @throw_away(key, label) }
   }
+}
+
+// Moves a case's copy to its shelf, durably, as if it had been replaced by nothing. Returns false
+// if it has no copy, as a folder above the cases hasn't.
+pub fn Archive.clear(self, name: Str) -> Bool {
+  place = @current_copy(name) else return false
+  key = key_of(name)
+  @recover(key)
+  @make_shelf(name)
+  label = @label_for_copy(name)
+  @folder.rename_new(place, state_path(key, label))
+  true
 }
 
 // It leaves the shelf first, so that what's left of it after a crash isn't taken for a state.
