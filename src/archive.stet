@@ -7,7 +7,7 @@
 //     .evening-copy/keep       the last --keep that was given
 //     .evening-copy/staging/   copies that are being built, and old ones that are being removed
 //     .evening-copy/receipts/  for each case, what it was copied from, and when
-//     .evening-copy/earlier/   for each case, a shelf of the copies that have been replaced
+//     .evening-copy/earlier/   for each case, a shelf of the copies that have been replaced or cleared
 part earlier
 
 import bytes { Bytes }
@@ -92,11 +92,13 @@ pub fn open_to_read(path: Path) -> Archive {
 }
 
 // The name that someone means by a path such as A/ or ./A, or "." for the top of the tree.
-pub fn name_from(typed: Str) -> Text {
+pub fn parse_name(typed: Str) -> Text? {
   parts = typed.split('/').filter(part => part != "" and part != ".")
-  if typed == "" or typed.starts_with("/") or parts.has("..") { fail Refusal.no_state }
+  if typed == "" or typed.starts_with("/") or parts.has("..") { return none }
   if parts.is_empty() { "." } else { parts.join("/") }
 }
+
+pub fn name_from(typed: Str) -> Text { parse_name(typed) else fail Refusal.no_state }
 
 pub fn Archive.prepare(self) {
   @make_room()
@@ -356,7 +358,7 @@ pub fn Archive.has_documents(self, name: Str) -> Bool {
 }
 
 // What the archive has of a case.
-pub type Kept = nothing | made_at(Moment) | undated | unreadable
+pub type Kept = nothing | made_at(Moment) | undated | unreadable | cleared
 
 pub fn Archive.kept(self, name: Str) -> Kept {
   // A gone case with no copy isn't listed, so only a look that found none may say so.

@@ -102,7 +102,7 @@ pub fn Archive.cases_under(self, top: Str) -> Listing {
   found
 }
 
-fn is_within(name: Str, top: Str) -> Bool {
+pub fn is_within(name: Str, top: Str) -> Bool {
   top == "." or name == top or name.starts_with("{top}/")
 }
 

@@ -5,6 +5,7 @@ import queue
 import tasks
 import ./agenda { Appointment }
 import ./archive { Archive, Depth }
+import ./clearing
 import ./ledger { Ledger, Reply, workers }
 import ./listing { Listing }
 import ./look
@@ -51,15 +52,17 @@ type Evening {
 }
 
 // Visits the cases until each is decided and looked at again, or this task is canceled. Then it
-// passes them to `conclude`, which returns the program's exit code.
+// clears the gone ones at or below `to_clear`, and passes them all to `conclude`, which returns the
+// program's exit code.
 pub fn run(
   source: io.Folder,
   store: Archive,
   depth: Depth,
   pace: Pace,
+  to_clear: Text?,
   conclude: concurrent fn([Case]) -> u8,
 ) -> u8 {
-  claim before settle(from, _, _, _, present, _) {
+  claim before settle(from, _, _, _, present, _, _) {
     from == source
       and (present.unreadable.has(".") or any listing.of(tree, levels) returned found {
         tree == source and levels == depth and identical(found, present)
@@ -82,7 +85,7 @@ pub fn run(
       // Calls on files block their thread, so each worker has its own. The agenda has the first.
       () => cores.each(workers + 1, core => if core > 0 { work(source, store) }),
       () => {
-        (cases, are_workers_free) = settle(source, store, depth, pace, present, archived)
+        (cases, are_workers_free) = settle(source, store, depth, pace, present, archived, to_clear)
         code = tasks.uncanceled(forever, () => conclude(cases))
 
         // After a signal, the workers aren't waited for. One may be on a disk that has hung, and a
@@ -112,6 +115,7 @@ fn settle(
   pace: Pace,
   present: Listing,
   archived: Listing,
+  to_clear: Text?,
 ) -> (List<Case>, Bool) {
   // Whatever a listing found is returned, unless a worker found it gone, and it has no copy or has
   // become a group.
@@ -132,7 +136,8 @@ fn settle(
   evening.copy_groups(source, store)
   if evening.latest.is_empty { evening.ledger.record_failure(".", listing.empty_source) }
   evening.ledger.close()
-  cases = tasks.uncanceled(forever, () => evening.cases(store))
+  var cases = tasks.uncanceled(forever, () => evening.cases(store))
+  if to_clear is some(top) { cases = clearing.run(store, top, cases) }
   (cases, evening.ledger.with_workers.is_empty())
 }
 

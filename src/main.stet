@@ -10,6 +10,7 @@ import system
 import tasks
 import zone
 import ./archive
+import ./clearing
 import ./evening
 import ./history as case_history
 import ./ledger
@@ -92,11 +93,13 @@ spec fn is_shelved(folder: io.Folder, path: Str) -> Bool {
   is_copy(folder) and path.starts_with(".evening-copy/earlier/")
 }
 
-// Nothing is moved into or out of COPY/cases, except by `install`.
+// Nothing is moved into or out of COPY/cases, except by `install` and `clear`.
+claim never uses archive.Archive.clear except [clearing.run]
 claim never uses io.Folder.swap except [archive.Archive.install, archive.Archive.try_swapping]
 
 claim never uses io.Folder.rename_new except [
   archive.Archive.install,
+  archive.Archive.clear,
   archive.Archive.finish_exchange,
   archive.Archive.throw_away,
   archive.Archive.remove_empty_shelf,
@@ -111,7 +114,8 @@ claim before io.Folder.rename_new(folder, from, to, _, into) {
   into is none
     and (is_new(folder)
       or is_staged(folder, from)
-      or (is_shelved(folder, from) and (is_shelved(folder, to) or is_staged(folder, to))))
+      or (is_shelved(folder, from) and (is_shelved(folder, to) or is_staged(folder, to)))
+      or (from.starts_with("cases/") and is_shelved(folder, to)))
 }
 
 // Nothing is written or removed in COPY/cases, or in an earlier state. A file can be written only
@@ -187,6 +191,7 @@ data Options {
   limit: Duration?,       // when to stop and list what's unfinished (default 12h)
   // how long to keep a state once it's replaced (default 90d, or the last one given)
   keep: Duration?,
+  clear: Text?,    // clear this case, those in this folder, or . for all, if they've left SOURCE
   history: Text?,  // list this case's states, and what changed in each
   restore: Text?,  // bring back this case, the cases in this folder, or . for all
   at: Text?,       // restore them as they were at the end of this local day, minute or second
@@ -198,13 +203,20 @@ data Options {
     "expected SOURCE COPY, or COPY TO with --restore",
     history is none or (destination is none and restore is none), "--history takes only COPY",
     at is none or restore is not none, "--at goes only with --restore",
+    clear is not some(name) or archive.parse_name(name) is not none,
+    "--clear can't be empty, begin with / or have a .. part",
     (history is none and restore is none)
-      or (depth is none and quiet is none and patience is none and limit is none and keep is none),
-    "a run's options can't be given with --history or --restore"
+      or (depth is none
+        and quiet is none
+        and patience is none
+        and limit is none
+        and keep is none
+        and clear is none), "a run's options can't be given with --history or --restore"
 
 Options is cli.Cli {
   source as "SOURCE",
   destination as "COPY",
+  clear as "--clear NAME",
   history as "--history CASE",
   restore as "--restore NAME",
   at as "--at WHEN"
@@ -245,7 +257,7 @@ fn run(options: Options, to: Path) -> u8 {
 
   // The earlier report is gone before anything that may take long, and before any case is touched.
   claim before archive.Archive.prepare(_) { archive.Archive.withdraw_report returned _ }
-  claim before evening.run(_, _, _, _, _) { archive.Archive.withdraw_report returned _ }
+  claim before evening.run(_, _, _, _, _, _) { archive.Archive.withdraw_report returned _ }
 
   // States are kept for as long as the command line says.
   claim before archive.open(_, _, keep) { keep == options.keep }
@@ -275,7 +287,10 @@ fn run(options: Options, to: Path) -> u8 {
     patience: options.patience else default_patience,
   }
 
-  evening.run(source, store, store.depth, pace, cases => conclude(store, cases, started, local))
+  to_clear = if options.clear is some(typed) { archive.parse_name(typed) } else { none }
+  evening.run(source, store, store.depth, pace, to_clear, cases => {
+    conclude(store, cases, started, local)
+  })
 }
 
 fn conclude(store: archive.Archive, cases: [report.Case], started: Moment, local: zone.Zone) -> u8 {

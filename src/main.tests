@@ -1889,3 +1889,150 @@ test "a case's earlier states are restored even if its year has become a link" w
     expect all_restored("2026/A") == [first]
   })
 }
+
+const nightly = "{brisk} --depth 2"
+
+// Runs a scene once these three cases have been copied. Each holds an order that says its letter.
+fn with_docket(scene: fn()) {
+  scenarios.run(main, autostart: false, () => {
+    for name in ["pending/A", "pending/B", "disposed/C"] {
+      write_file("court/{name}/order", name.last_bytes(1))
+    }
+
+    expect run_command(nightly).exit_code == 0
+    wait(1m)
+    scene()
+  })
+}
+
+fn dispose_of_a() { rename("court/pending/A", "court/disposed/A") }
+
+fn delete(path: Path) {
+  main_host().run_function(() => io.remove_tree(path) catch e { panic("{e}") })
+}
+
+fn expect_run(options: Str, exit_code: Int, lines: [Text]) {
+  ended = run_command("{nightly} {options}")
+  expect ended.stdout.lines()[1..].join("\n") == lines.join("\n")
+  expect ended.exit_code == exit_code and ended.stderr == ""
+  expect read_file("backup/report.txt") == ended.stdout
+}
+
+const first_copy = "copy made 2027-03-01 09:00 UTC"
+
+fn gone_line(name: Str, last_column: Str) -> Text {
+  "gone\t{name}\tit's no longer in the typists' tree\t{last_column}"
+}
+
+fn cleared_line(name: Str) -> Text { gone_line(name, "copy cleared") }
+
+fn expect_to_clear_a() {
+  expect_run("--clear pending", 0, [
+    "1 copied, 2 unchanged, 0 left behind, 1 gone",
+    "gone\tpending/A\tit's no longer in the typists' tree\tcopy cleared",
+  ])
+}
+
+test "a case that has moved is cleared, and later runs don't list it" with scenarios {
+  with_docket(() => {
+    dispose_of_a()
+    expect_to_clear_a()
+    expect names_in("backup/cases/pending") == ["B"]
+    expect names_in("backup/cases/disposed") == ["A", "C"]
+    expect_run(each("", "--clear pending"), 0, ["0 copied, 3 unchanged, 0 left behind, 0 gone"])
+  })
+}
+
+test "a cleared case that comes back is copied, and --clear isn't remembered" with scenarios {
+  with_docket(() => {
+    dispose_of_a()
+    expect_to_clear_a()
+    rename("court/disposed/A", "court/pending/A")
+    expect_run("", 0, [
+      "1 copied, 2 unchanged, 0 left behind, 1 gone",
+      gone_line("disposed/A", "copy made 2027-03-01 09:01 UTC"),
+    ])
+    expect details("backup/cases/pending/A") == details("court/pending/A")
+    expect copy_of("disposed/A/order") == "A"
+  })
+}
+
+test "only the cases at or below NAME are cleared, and the folders above them stay" with scenarios {
+  with_docket(() => {
+    delete("court/pending/A")
+    delete("court/disposed/C")
+    counts = "0 copied, 1 unchanged, 0 left behind, 2 gone"
+    kept = gone_line("disposed/C", first_copy)
+    unmatched = each("pend", "pending/A/order", "pending/B", "A")
+    expect_run("--clear {unmatched}", 0, [counts, kept, gone_line("pending/A", first_copy)])
+    expect copy_of("pending/A/order") == "A" and copy_of("disposed/C/order") == "C"
+
+    expect_run("--clear ./pending/A/", 0, [counts, kept, cleared_line("pending/A")])
+    expect names_in("backup/cases/pending") == ["B"] and copy_of("disposed/C/order") == "C"
+
+    expect_run("--clear .", 0, [
+      "0 copied, 1 unchanged, 0 left behind, 1 gone",
+      cleared_line("disposed/C"),
+    ])
+    expect names_in("backup/cases/disposed") == []
+  })
+}
+
+test "an emptied case isn't cleared" with scenarios {
+  with_docket(() => {
+    remove_file("court/pending/A/order")
+    expect_run("--clear .", 0, [
+      "0 copied, 2 unchanged, 0 left behind, 1 gone",
+      "gone\tpending/A\tit has been emptied\t{first_copy}",
+    ])
+    expect copy_of("pending/A/order") == "A"
+  })
+}
+
+test "nothing is cleared while a case is left behind" with scenarios {
+  with_docket(() => {
+    was = snapshot("backup/cases/pending/A")
+    dispose_of_a()
+    keep_saving(["disposed/A/order"], 200ms)
+    copying = start_command("{nightly} --clear pending")
+    keep_saving(["disposed/A/order"], 20s)
+
+    expect copying.exit_code() == 1
+    expect copying.stdout().lines()[1..] == [
+      "0 copied, 2 unchanged, 1 left behind, 1 gone",
+      "postponed\tdisposed/A\tit kept changing\tno copy",
+      gone_line("pending/A", first_copy),
+    ]
+    expect snapshot("backup/cases/pending/A") == was
+    expect_to_clear_a()
+  })
+}
+
+test "a mistaken --clear is refused, and changes nothing" with scenarios {
+  with_docket(() => {
+    delete("court/pending/A")
+    was = everything()
+    for name in ["../court", "/pending", "''", "pending/../pending"] {
+      expect_refusal("{nightly} --clear {name}", "--clear can't be")
+      expect_refusal("court new --clear {name}", "--clear can't be")
+    }
+
+    expect_refusal("backup --history pending/B --clear pending", "a run's options")
+    expect_refusal("backup out --restore . --clear pending", "a run's options")
+    expect everything() == was
+  })
+}
+
+test "a case that can't be cleared is listed as failed, and the others go on" with scenarios {
+  with_docket(() => {
+    delete("court/pending")
+    shelf = "backup/.evening-copy/earlier/{codec.hex(sha256.sha256("pending/A"))}"
+    main_host().edit_disk(disk => disk.denied = [shelf])
+    expect_run("--clear pending", 1, [
+      "0 copied, 1 unchanged, 1 left behind, 1 gone",
+      "failed\tpending/A\t{shelf}: access is denied\t{first_copy}",
+      cleared_line("pending/B"),
+    ])
+    expect names_in("backup/cases/pending") == ["A"] and copy_of("pending/A/order") == "A"
+  })
+}

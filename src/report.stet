@@ -69,6 +69,7 @@ fn line(case: Case, local: Zone) -> Text? {
     :made_at(time) => "copy made {local.format(time_pattern, time)}"
     :undated => "copy of unknown date"
     :unreadable => "copy can't be read"
+    :cleared => "copy cleared"
   }
 
   columns: List<Text> = [case.outcome.name, case.name, why, kept]
