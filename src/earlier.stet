@@ -9,6 +9,9 @@ const name_file = "name"
 const no_inode = 0
 const first_keep = 90 * 24h
 
+// This follows the saved date of a copy that's been cleared, until a new copy's date replaces both.
+const cleared_mark = " cleared"
+
 fn shelf_of(key: Str) -> Text { "{earlier}/{key}" }
 
 fn state_path(key: Str, label: Label) -> Text {
@@ -144,8 +147,12 @@ fn Archive.label_for_copy(self, name: Str) -> Label {
 
 // When the case's copy was put in place, provided that no exchange of its is unfinished.
 fn Archive.date_of_copy(self, name: Str) -> Moment {
-  saved = @folder.read(date_path(key_of(name))) catch io.Error { reason: :missing, .. } { [] }
-  states.parse_date(saved) else @estimate_date(name)
+  saved = @saved_date(name)
+  states.parse_date(saved.strip_suffix(cleared_mark) else saved) else @estimate_date(name)
+}
+
+fn Archive.saved_date(self, name: Str) -> List<u8> {
+  @folder.read(date_path(key_of(name))) catch io.Error { reason: :missing, .. } { [] }
 }
 
 // This is for a copy that predates the saving of dates, or whose date was lost.
@@ -161,8 +168,8 @@ fn Archive.estimate_date(self, name: Str) -> Moment {
   @metadata(place_of(name)).changed.moment()
 }
 
-fn Archive.save_date(self, key: Str, placed: Moment) {
-  @folder.save(date_path(key), "{placed.micros()}")
+fn Archive.save_date(self, key: Str, placed: Moment, mark: Str = "") {
+  @folder.save(date_path(key), "{placed.micros()}{mark}")
 }
 
 // Whether a copy that was once in place is under this label, and not a new one that never got
@@ -213,9 +220,15 @@ pub fn Archive.clear(self, name: Str) -> Bool {
   @recover(key)
   @make_shelf(name)
   label = @label_for_copy(name)
+
+  // The mark comes first, since it means nothing while the copy is in place.
+  @save_date(key, label.placed, cleared_mark)
   @folder.rename_new(place, state_path(key, label))
   true
 }
+
+// Whether a case that has no copy was cleared, and didn't lose it some other way.
+pub fn Archive.was_cleared(self, name: Str) -> Bool { @saved_date(name).ends_with(cleared_mark) }
 
 // It leaves the shelf first, so that what's left of it after a crash isn't taken for a state.
 fn Archive.throw_away(self, key: Str, label: Label) {

@@ -1933,13 +1933,15 @@ fn expect_to_clear_a() {
   ])
 }
 
-test "a case that has moved is cleared, and later runs don't list it" with scenarios {
+test "a case that has moved is cleared, and later runs and restores don't list it" with scenarios {
   with_docket(() => {
     dispose_of_a()
     expect_to_clear_a()
     expect names_in("backup/cases/pending") == ["B"]
     expect names_in("backup/cases/disposed") == ["A", "C"]
     expect_run(each("", "--clear pending"), 0, ["0 copied, 3 unchanged, 0 left behind, 0 gone"])
+    expect_restore("out --restore .", ["3 restored, 0 not restored"])
+    expect_restore("out2 --restore pending", [one_restored])
   })
 }
 
@@ -2034,5 +2036,84 @@ test "a case that can't be cleared is listed as failed, and the others go on" wi
       cleared_line("pending/B"),
     ])
     expect names_in("backup/cases/pending") == ["A"] and copy_of("pending/A/order") == "A"
+  })
+}
+
+const a_is_missing = "missing\tpending/A\tno state from that time"
+
+test "a cleared case's states can be restored until their time is up" with scenarios {
+  with_docket(() => {
+    first = details("court/pending/A")
+    write_file("court/pending/A/order", "decided")
+    expect run_command(nightly).exit_code == 0
+    second = details("court/pending/A")
+
+    // Its time runs from the clearing, however old the copy is.
+    move_clock(50 * 24h)
+    dispose_of_a()
+    expect_to_clear_a()
+    expect all_restored("pending/A") == [second, first]
+    expect not history_of("pending/A").any(line => line.ends_with("current"))
+    expect_restore("then --restore . --at 2027-03-02", [
+      "3 restored, 1 not restored",
+      "missing\tdisposed/A\tno state from that time",
+    ])
+    expect details("then/pending/A") == second
+    expect_restore("since --restore . --at 2027-05-01", [
+      "3 restored, 1 not restored",
+      a_is_missing,
+    ])
+    expect_restore("named --restore pending/A", ["0 restored, 1 not restored", a_is_missing])
+
+    move_clock(90 * 24h - 1m)
+    expect run_command(nightly).exit_code == 0 and all_restored("pending/A") == [second]
+    expect_restore("all --restore .", ["3 restored, 0 not restored"])
+    move_clock(1m)
+    expect run_command(nightly).exit_code == 0 and names_in("backup/.evening-copy/earlier") == []
+    expect_refusal("backup --history pending/A", "no state")
+  })
+}
+
+test "a cleared case that has come back is missing if its new copy is taken away" with scenarios {
+  with_docket(() => {
+    dispose_of_a()
+    expect_to_clear_a()
+    write_file("court/pending/A/order", "reopened")
+    expect run_command(nightly).exit_code == 0
+    expect_restore("out --restore pending", ["2 restored, 0 not restored"])
+    delete("backup/cases/pending/A")
+    expect_restore("out2 --restore pending", ["1 restored, 1 not restored", a_is_missing])
+  })
+}
+
+test "a folder whose cases have all been cleared restores as nothing" with scenarios {
+  with_docket(() => {
+    delete("court/disposed")
+    expect run_command("{nightly} --clear disposed").exit_code == 0
+    expect_restore("out --restore disposed", ["0 restored, 0 not restored"])
+  })
+}
+
+test "a loose file or link is cleared, and a folder of cases may then take its name"
+    with scenarios {
+  with_docket(() => {
+    write_file("court/appeals", "none yet")
+    main_host().run_function(() => file_details.make_symlink("pending", "court/latest") catch e {
+      panic("{e}")
+    })
+
+    expect run_command(nightly).exit_code == 0
+    for name in ["appeals", "latest"] { delete("court/{name}") }
+    expect_run("--clear .", 0, [
+      "0 copied, 3 unchanged, 0 left behind, 2 gone",
+      cleared_line("appeals"),
+      cleared_line("latest"),
+    ])
+    expect names_in("backup/cases") == ["disposed", "pending"]
+
+    write_file("court/appeals/D/order", "D")
+    expect_run("--clear .", 0, ["1 copied, 3 unchanged, 0 left behind, 0 gone"])
+    expect_restore("out --restore appeals", [one_restored])
+    expect_restore("all --restore .", ["4 restored, 0 not restored"])
   })
 }

@@ -11,7 +11,8 @@ pub type Outcome = restored | missing | failed(reason: Text)
 
 pub data Case { name: Text, outcome: Outcome }
 
-// Restores the cases at or below `top`, as they were at that time, or else as they are now. It
+// Restores the cases at or below `top`, as they were at that time, or else as they are now. A
+// case that's been cleared is no longer among them, unless it's asked for by name or by time. It
 // fails only before it has restored any.
 pub fn run(store: Archive, top: Str, time: Moment?, to: Path) -> List<Case> {
   found = store.cases_under(top)
@@ -21,8 +22,13 @@ pub fn run(store: Archive, top: Str, time: Moment?, to: Path) -> List<Case> {
   var cases = found.unreadable.map((name, e) => Case { name, outcome: :failed(e.unquoted()) })
   var groups = Set<Text>()
   drafts = prefix_for_drafts(found.cases)
+  omits_cleared = time is none and found.cases != [top]
   for number, name in found.cases {
-    outcome = restore_case(store, name, time, target, "{drafts}{number}", edit groups) catch e {
+    outcome = {
+      ending = restore_case(store, name, time, target, "{drafts}{number}", edit groups)
+      if ending is :missing and omits_cleared and store.was_cleared(name) { continue }
+      ending
+    } catch e {
       :failed(e.unquoted())
     }
 
