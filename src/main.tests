@@ -2117,3 +2117,175 @@ test "a loose file or link is cleared, and a folder of cases may then take its n
     expect_restore("all --restore .", ["4 restored, 0 not restored"])
   })
 }
+
+const clear_all = "{nightly} --clear ."
+
+fn is_in_copy(name: Str) -> Bool { not snapshot("backup/cases/{name}").is_absent() }
+
+// Checks that a case that's left the tree has the one state that it had, whole, and that a plain
+// restore goes by whether that's still in COPY/cases.
+fn expect_whole_or_cleared(name: Str, was: List<Text>) {
+  expect all_restored(name) == [was]
+  to = unused_name()
+  expect run_command("backup {to} --restore .").exit_code == 0
+  for top in ["backup/cases", to] {
+    expect details("{top}/{name}") == if is_in_copy(name) { was } else { [] }
+  }
+}
+
+// Runs a scene once pending/A, which had these details, has been deleted.
+fn without_a(scene: fn(List<Text>)) {
+  with_docket(() => {
+    was = details("court/pending/A")
+    delete("court/pending/A")
+    scene(was)
+  })
+}
+
+fn expect_next_run_to_clear_a(was: List<Text>) {
+  ended = run_command(clear_all)
+  expect ended.exit_code == 0 and ended.stderr == "" and not is_in_copy("pending/A")
+
+  // A power cut may undo only a move that no run has reported, and so hasn't synced.
+  power_loss()
+  if ended.stdout.contains("copy cleared") { expect not is_in_copy("pending/A") }
+  expect_whole_or_cleared("pending/A", was)
+}
+
+test "a kill at any point leaves a gone case whole or cleared, and loses no state" with scenarios {
+  set_time_limit(120s)
+  without_a(was => {
+    operation = each(1..=600)
+    copying = start_command(clear_all)
+    (_, killed) =
+      sim.pause_at_file_operation(operation, 1m, () => wait(10s), _ => copying.signal(:kill))
+
+    if operation == 600 { expect killed is none }  // So no operation was left out.
+    expect_whole_or_cleared("pending/A", was)
+    expect_next_run_to_clear_a(was)
+  })
+}
+
+test "whatever fails while a case is cleared, its state is kept" with scenarios {
+  set_time_limit(120s)
+  without_a(was => {
+    ended = simulate(() => run_command(clear_all))
+    power_loss()
+    if ended.exit_code == 0 or ended.stdout.contains("copy cleared") {
+      expect not is_in_copy("pending/A")
+    }
+
+    expect_whole_or_cleared("pending/A", was)
+    expect_next_run_to_clear_a(was)
+  })
+}
+
+test "a copy that there's no room to keep isn't cleared" with scenarios {
+  without_a(was => {
+    copying = start_command(clear_all)
+    wait(1s)
+    main_host().edit_disk(disk => disk.free_bytes = 0)
+    _ = copying.wait_for_exit(1m)
+    expect copying.stdout().contains("1 left behind, 0 gone\nfailed\tpending/A\t")
+    expect copying.stdout().ends_with(": the disk is full\t{first_copy}\n")
+
+    main_host().edit_disk(disk => disk.free_bytes = 1_000_000)
+    expect details("backup/cases/pending/A") == was
+    expect_next_run_to_clear_a(was)
+  })
+}
+
+test "a signal stops the clearing between cases, and the report says which were cleared"
+    with scenarios {
+  with_docket(() => {
+    delete("court/pending")
+    make_folder("backup/.evening-copy/earlier")
+    copying = start_command(clear_all)
+    wait(1s)
+    set_disk_fault(:stalled("backup/.evening-copy/earlier"))
+    wait(10s)
+    copying.signal(:term)
+    wait(1s)
+    set_disk_fault(:ok)
+
+    expect copying.wait_for_exit(1s) == 1
+    expect copying.stdout().lines()[1..] == [
+      "0 copied, 1 unchanged, 1 left behind, 1 gone",
+      cleared_line("pending/A"),
+      "unfinished\tpending/B\tthe run ended first\t{first_copy}",
+    ]
+    expect names_in("backup/cases/pending") == ["B"]
+  })
+}
+
+test "after a signal at any point, a case is said to be cleared just if it is" with scenarios {
+  set_time_limit(120s)
+  without_a(_ => {
+    operation = each(1..=600)
+    copying = start_command(clear_all)
+    (exit_code, signaled) = sim.pause_at_file_operation(
+      operation,
+      1m,
+      () => copying.wait_for_exit(1m),
+      _ => copying.signal(:term),
+    )
+
+    if operation == 600 { expect signaled is none }  // So no operation was left out.
+    expect copying.stderr() == "" and read_file("backup/report.txt") == copying.stdout()
+    is_kept = is_in_copy("pending/A")
+    expect exit_code == if is_kept { 1 } else { 0 }
+    expect copying.stdout().contains(cleared_line("pending/A")) == not is_kept
+  })
+}
+
+test "a case or a folder that's moved at any point stays in COPY/cases under some name"
+    with scenarios {
+  set_time_limit(120s)
+  with_docket(() => {
+    moves_folder = each(false, true)
+    operation = each(1..=600)
+    (ended, moved) = sim.pause_at_file_operation(
+      operation,
+      1m,
+      () => run_command(clear_all),
+      _ => if moves_folder { rename("court/pending", "court/heard") } else { dispose_of_a() },
+    )
+
+    if operation == 600 { expect moved is none }  // So no operation was left out.
+
+    // A move in the middle of the second look is seen by the last, which only lists the case.
+    is_behind = ended.stdout.contains("\tit changed after its turn\t")
+    expect ended.exit_code == if is_behind { 1 } else { 0 }
+    if is_behind { expect names_in("backup/cases/pending") == ["A", "B"] }
+    expect is_in_copy("pending")
+    expect ["pending", "heard", "disposed"].any(folder => copy_of("{folder}/A/order") == "A")
+  })
+}
+
+test "a case that's back for the last look isn't cleared" with scenarios {
+  with_docket(() => {
+    rename("court/pending/A", "A")
+    keep_saving(["pending/B/order"], 200ms)
+    copying = start_command("court backup --depth 2 --quiet 2s --clear .")
+    keep_saving(["pending/B/order"], 3s)  // A is found gone meanwhile.
+    rename("A", "court/pending/A")
+
+    expect copying.wait_for_exit(1m) == 0 and not copying.stdout().contains("\ngone\t")
+    expect details("backup/cases/pending/A") == details("court/pending/A")
+  })
+}
+
+test "nothing is cleared if the tree has emptied, or a folder of it can't be read" with scenarios {
+  without_a(was => {
+    copying = start_command(clear_all)
+    wait(1s)
+    if each(false, true) {
+      for name in ["pending", "disposed"] { rename("court/{name}", "./{name}") }
+    } else {
+      main_host().edit_disk(disk => disk.denied = ["court/disposed"])
+    }
+
+    expect copying.wait_for_exit(1m) == 1 and not copying.stdout().contains("copy cleared")
+    expect details("backup/cases/pending/A") == was
+  })
+}
