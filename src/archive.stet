@@ -7,7 +7,7 @@
 //     .evening-copy/keep       the last --keep that was given
 //     .evening-copy/staging/   copies that are being built, and old ones that are being removed
 //     .evening-copy/receipts/  for each case, what it was copied from, and when
-//     .evening-copy/earlier/   for each case, a shelf of the copies that have been replaced or cleared
+//     .evening-copy/earlier/   for each case, a shelf of the copies that were replaced or cleared
 part earlier
 
 import bytes { Bytes }
@@ -363,6 +363,7 @@ pub type Kept = nothing | made_at(Moment) | undated | unreadable | cleared
 pub fn Archive.kept(self, name: Str) -> Kept {
   // A gone case with no copy isn't listed, so only a look that found none may say so.
   claim (result is :nothing) == file_details.metadata_in(@folder, "cases/{name}") returned none
+  claim result is not :cleared  // Only the run that clears it can say that.
 
   {
     top = file_details.metadata_in(@folder, place_of(name)) else return :nothing

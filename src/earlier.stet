@@ -20,6 +20,13 @@ fn state_path(key: Str, label: Label) -> Text {
   "{earlier}/{key}/{label.name()}"
 }
 
+// Where something from a case's shelf is put to be removed.
+fn bin_path(key: Str, name: Str) -> Text {
+  claim result.starts_with(".evening-copy/staging/")
+
+  "{staging}/{key}_{name}"
+}
+
 fn name_path(key: Str) -> Text { "{earlier}/{key}/{name_file}" }
 
 fn date_path(key: Str) -> Text {
@@ -138,6 +145,11 @@ fn Archive.next_label(self, name: Str) -> Label {
 
 // The label for the case's current copy, if it leaves its place now.
 fn Archive.label_for_copy(self, name: Str) -> Label {
+  // So its --keep runs from now, however old the copy is.
+  claim if succeeds {
+    last Clock.now returned result.replaced and result.newcomer is none
+  }
+
   Label {
     number: (@labels(key_of(name)).last()?.number else 0) + 1,
     placed: @date_of_copy(name),
@@ -215,6 +227,31 @@ fn Archive.recover(self, key: Str) {
 // Moves a case's copy to its shelf, durably, as if it had been replaced by nothing. Returns false
 // if it has no copy, as a folder above the cases hasn't.
 pub fn Archive.clear(self, name: Str) -> Bool {
+  // It takes only this case out of COPY/cases, in one durable step that leaves it on its shelf.
+  claim before io.Folder.rename_new(_, from, to, durable, _) {
+    durable
+      and (from.starts_with(".evening-copy/earlier/")
+        or (from == "cases/{name}"
+          and last Archive.label_for_copy(_, name) returned label
+          and to == state_path(key_of(name), label)))
+  }
+
+  // The folders above the cases stay.
+  claim before io.Folder.rename_new(_, from, _, _, _) {
+    from.starts_with(".evening-copy/earlier/")
+      or (name != "."
+        and (name.count("/") + 1 == @depth or any io.Folder.stat(_, path) returned some(found) {
+          path == from and found.kind is not :folder
+        }))
+  }
+
+  // No state is thrown away here, but only a new copy that an earlier run left on the shelf.
+  claim before Archive.throw_away(_, shelf, label) {
+    last Archive.holds_state(_, shelf, label) returned false
+  }
+
+  claim if succeeds { result == io.Folder.rename_new(_, "cases/{name}") returned _ }
+
   place = @current_copy(name) else return false
   key = key_of(name)
   @recover(key)
@@ -238,7 +275,7 @@ fn Archive.throw_away(self, key: Str, label: Label) {
 
   claim before io.Folder.remove_tree(_, path, _) { io.Folder.rename_new(_, _, path) returned _ }
 
-  bin = "{staging}/{key}_{label.name()}"
+  bin = bin_path(key, label.name())
   @folder.rename_new(state_path(key, label), bin)
   @folder.remove_tree(bin, durable: false)
 }
@@ -362,7 +399,7 @@ fn Archive.remove_empty_shelf(self, key: Str) {
   }
 
   if @folder.list_names(shelf_of(key)).any(name => name != name_file) { return }
-  bin = "{staging}/{key}_shelf"
+  bin = bin_path(key, "shelf")
   @folder.rename_new(shelf_of(key), bin, durable: false)
   @folder.remove_tree(bin, durable: false)
 }

@@ -69,6 +69,10 @@ pub fn run(
       })
   }
 
+  claim before Archive.clear(_, name) {
+    to_clear is some(top) and clearing.is_at_or_below(name, top)
+  }
+
   present = despite_signal(() => listing.of(source, depth)) catch failure {
     cause = match failure {
       io.Error(e) => e
@@ -128,7 +132,16 @@ fn settle(
   // If none is left behind, each was looked at after the last turn had ended, and was found to be
   // as its copy is, or gone.
   claim if every case in result.0 { not is_behind(case.outcome) } {
-    has_looked_since_turns() and every name: Text { not was_found(name) or is_confirmed(name) }
+    has_looked_since_turns()
+      and every name: Text { not was_found(name) or is_confirmed(name, as_removed: false) }
+  }
+
+  // A case is cleared only if it was asked for, and a look since the last turn found it had left.
+  claim before Archive.clear(_, name) {
+    to_clear is some(top)
+      and clearing.is_at_or_below(name, top)
+      and has_looked_since_turns()
+      and is_confirmed(name, as_removed: true)
   }
 
   var evening = Evening(pace, present, archived, Clock.monotonic())
@@ -175,11 +188,14 @@ spec fn has_looked_since_turns() -> Bool {
     }
 }
 
-// Since they were last sent, a worker has found this one as its copy is, or gone.
-spec fn is_confirmed(name: Text) -> Bool {
+// Since they were last sent, a worker has found this one as its copy is, or gone. With
+// `as_removed`, only finding that it has left the tree will do.
+spec fn is_confirmed(name: Text, as_removed: Bool) -> Bool {
   after Ledger.look_again returned _ {
     any Ledger.hear(_, reply, _) returned _ {
-      reply is :looked(looked_at, :unchanged | :gone(_)) and looked_at == name
+      reply is :looked(looked_at, standing)
+        and looked_at == name
+        and (standing is :gone(:removed) or (not as_removed and standing is :unchanged | :gone(_)))
     }
   }
 }
@@ -187,7 +203,9 @@ spec fn is_confirmed(name: Text) -> Bool {
 spec fn is_looking_after(now: Ledger) -> Bool {
   now.is_look_owed
     or (has_looked_since_turns() and every name, outcome in now.outcomes {
-      is_behind(outcome) or now.awaiting_look.has(name) or is_confirmed(name)
+      is_behind(outcome)
+        or now.awaiting_look.has(name)
+        or is_confirmed(name, outcome is :gone(:removed))
     })
 }
 

@@ -110,12 +110,17 @@ claim before io.Folder.swap(folder, from, _, _) {
   is_staged(folder, from) or is_shelved(folder, from)
 }
 
-claim before io.Folder.rename_new(folder, from, to, _, into) {
-  into is none
-    and (is_new(folder)
-      or is_staged(folder, from)
-      or (is_shelved(folder, from) and (is_shelved(folder, to) or is_staged(folder, to)))
-      or (from.starts_with("cases/") and is_shelved(folder, to)))
+// The folder and the paths have a rule each, which is far quicker to prove than one for both.
+claim before io.Folder.rename_new(folder, _, _, _, into) {
+  into is none and (is_new(folder) or is_copy(folder))
+}
+
+claim before io.Folder.rename_new(folder, from, to, _, _) {
+  is_new(folder)
+    or from.starts_with(".evening-copy/staging/")
+    or (from.starts_with(".evening-copy/earlier/") and to.starts_with(".evening-copy/staging/"))
+    or ((from.starts_with(".evening-copy/earlier/") or from.starts_with("cases/"))
+      and to.starts_with(".evening-copy/earlier/"))
 }
 
 // Nothing is written or removed in COPY/cases, or in an earlier state. A file can be written only
@@ -262,6 +267,13 @@ fn run(options: Options, to: Path) -> u8 {
   // States are kept for as long as the command line says.
   claim before archive.open(_, _, keep) { keep == options.keep }
   claim before archive.Archive.prepare(_) { archive.Archive.remember_keep returned _ }
+
+  // No case is cleared but those that the command line names.
+  claim before archive.Archive.clear(_, name) {
+    options.clear is some(typed)
+      and archive.parse_name(typed) is some(top)
+      and clearing.is_at_or_below(name, top)
+  }
 
   // The report is made from all of the evening's cases.
   claim before conclude(_, cases, _, _) {
