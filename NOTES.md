@@ -63,7 +63,7 @@
 - A copy that can't be kept as an earlier state, as on a full disk, isn't cleared. A case that fails to be cleared counts as left behind, and not as gone.
 - A loose file or link is cleared like any other case. A NAME inside a case matches nothing. If the option is given twice, the last one counts.
 - A signal or `--limit` stops the clearing between two cases. Those that were still to be cleared are listed as unfinished.
-- A case that was cleared by a run that was then killed is in no report.
+- A case that was cleared by a run that was then killed is in no report. A power cut just then may put its copy back, whole, and a loose file's may then be listed as an earlier state too.
 
 ### `--history` and `--restore`
 - Any number of them can read COPY at once. A name may be written as `A/` or `./A`.

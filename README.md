@@ -12,7 +12,7 @@ The copy is in backup/cases, as ordinary files. Use the same backup folder each 
     postponed	CC-88-2026	it kept changing	copy made 2027-03-01 18:00 IST
     postponed	OS-12-2027	OS-12-2027/order.odt is open for writing	no copy
 
-A listed case is `postponed`, `failed` (it couldn't be read or written), `unfinished` (the run ended first, or it changed after its turn) or `gone` (it has left the typists' tree or been emptied, and its copy is kept). The exit code is 0 if no case is left behind, 1 if any is, and 2 if the run couldn't start or couldn't write its report.
+A listed case is `postponed`, `failed` (it couldn't be read or written), `unfinished` (the run ended first, or it changed after its turn) or `gone` (it has left the typists' tree or been emptied, and its copy is kept unless it's cleared). The exit code is 0 if no case is left behind, 1 if any is, and 2 if the run couldn't start or couldn't write its report.
 
 | Option | Default | Meaning |
 |-|-|-|
@@ -21,6 +21,7 @@ A listed case is `postponed`, `failed` (it couldn't be read or written), `unfini
 | `--patience TIME` | 30m | How long to wait for one case before postponing it |
 | `--limit TIME` | 12h | When to stop, and list what's unfinished. The next run carries on |
 | `--keep TIME` | 90d | How long to keep a state once it's replaced. COPY remembers the last one given |
+| `--clear NAME` | none | Clear away the cases at or below NAME that have left the tree. COPY doesn't remember it |
 
 SIGTERM or Ctrl-C also ends the run with its report.
 
@@ -42,6 +43,16 @@ A listed case is `missing` or `failed`, and the exit code is then 1. Both comman
 
 **Don't edit anything in backup/cases.** A file that hasn't changed is one file, shared by the current copy and the earlier states, so an edit may spoil those too. The next run replaces the edited copy with a true one, but can't mend them. Restore a case, and edit that. To move the backup folder, use something that keeps hard links, such as `cp -a` or `rsync -aH`.
 
+## Clearing away
+A case that has moved from pending/ to disposed/ is listed as gone under its old name every evening. `evening-copy court backup --depth 2 --clear pending` takes such cases out of backup/cases, and lists them one last time:
+
+    1 copied, 2 unchanged, 0 left behind, 1 gone
+    gone	pending/A	it's no longer in the typists' tree	copy cleared
+
+Name a case, a folder above the cases, or `.` for all. A name that matches nothing is no error, so the option can stay in the nightly command. The folders above the cases stay, and so does an emptied case. Nothing is cleared if any case is left behind, since that may be the same case under its new name. One that can't be cleared is listed as `failed`.
+
+A cleared copy becomes an earlier state, so it takes room until `--keep` has passed. Until then `--history` shows it and `--at` brings it back, but a restore of its folder or of `.` without `--at` leaves it out. If the case comes back, it's copied as usual.
+
 ## How it works
 1. A check records the size, inode, mode, owner and times of everything in a case. That includes the change time, which an editor can't put back. A case that's just as it was at its last copy is skipped.
 2. The case comes up again when its latest save will be `--quiet` old. Meanwhile the others go on.
@@ -50,7 +61,7 @@ A listed case is `missing` or `failed`, and the exit code is then 1. Both comman
 5. Once every case is decided, each that isn't left behind is looked at again. One that has changed since its turn gets one more turn, with fresh patience.
 6. If any had a further turn, there's one last look, and each that has changed by then is listed as `unfinished`.
 
-Before all that, the run removes the states that were replaced more than `--keep` ago.
+Before all that, the run removes the states that were replaced or cleared more than `--keep` ago. After it all, `--clear` moves each copy that it takes to the earlier states, in a single rename.
 
 Four tries or looks run at once. One that has lasted 3s stops counting toward the four, so another may begin, up to sixteen in all. Each try may need room for a spare copy of its case. Sixteen stalled tries, as in a year that hangs partway through, still hold up the rest until `--limit`.
 
@@ -69,7 +80,7 @@ These stop at the check. That a check, and its hash, change at every kind of sav
 **What's changed on disk**
 - A run changes nothing but through the folder that was opened as COPY. A restore changes nothing but through TO, which it has just made, with mode 700. `--history` changes nothing.
 - In COPY, files are written, linked and removed only in the staging folder, apart from the report, the receipts, and the records of the depth, `--keep`, and the cases' dates and names.
-- A case reaches COPY/cases only by one rename or exchange of its staged copy, after its files and folders have been synced. Otherwise the program only makes folders there, and sets modes, owners or times.
+- A case reaches COPY/cases only by one rename or exchange of its staged copy, after its files and folders have been synced. It leaves only by a rename or exchange that puts it among the earlier states. Otherwise the program only makes folders there, and sets modes, owners or times.
 
 It's only tested that it sets those just for the folders above the cases, that no two cases share a staged copy or a receipt, and that each case is whole after a kill, a power cut or a full disk.
 
@@ -82,6 +93,13 @@ It's only tested that it sets those just for the folders above the cases, that n
 - TO is made only after it has been found to be outside COPY.
 
 It's only tested that the dates are right, that WHEN is read rightly, that all the states and cases are found, that the comparison is sound and that unchanged files do get shared, that overdue states do get removed, what `--history` and a restore print, the locks, and that every state survives a kill, a power cut or a full disk.
+
+**Clearing**
+- A case is cleared only if `--clear` was given, the case is at or below NAME, no case was left behind before the clearing began, and a look after the last turn had ended found that it had left the tree. So an emptied case never is. To a look, a loose file has also left if a folder above the cases has taken its name.
+- Its copy is moved to its earlier states in one synced rename, under a name that's dated by that moment. A folder above the cases is never moved.
+- Each listed case that's due to be cleared is cleared, or left behind, or found to have no copy. It's marked as cleared for the report only if its copy was moved, and the other cases are passed on as they were.
+
+It's only tested that NAME is read rightly, that later runs and restores leave a cleared case out, that a signal stops the clearing, and that the copy is whole and can be restored after a kill, a power cut or a full disk.
 
 **Busy cases**
 - A case takes up one worker at most. The worker makes one try, doesn't wait for the case to rest, and is free again once its reply is heard.
