@@ -68,53 +68,68 @@ Four tries or looks run at once. One that has lasted 3s stops counting toward th
 The backup disk has to support that exchange, as ext4, XFS and Btrfs do. One that doesn't, such as NFS, is refused at the start. Checks don't read contents, so they're only as good as the source's timestamps: run it on the file server, since a network mount may cache them, and a server whose clock is slow makes a case look rested.
 
 ## What's proved
-**Accepting a case**
-- A case is copied only once it has been seen unchanged for 2 seconds, whatever its timestamps say, and that time and the age of its newest change add up to `--quiet`. Linux has then been asked about each of its files, and hasn't said that one is open for writing.
-- It's put in place only after it was copied from one check's list, and a second check, begun after that copy, gave the same list. A try that finds it unsettled never puts a new copy in place.
-- It gets a receipt only once it's in place, for the state that was copied. When an earlier state is removed, that's renewed only if it matched the copy before, and only change times have moved since. A case is called unchanged only if its receipt matches both the case and its copy, as they've just been found.
-- A folder above the cases is never copied as one case, and a folder's copy is never exchanged for a file or a link.
-- A case in which the check found no file or link is put in place only if a check of its old copy found none either. It's called emptied only once it has rested so, and its copy has one.
+A *try* is one attempt at copying a case, and a *worker* makes it. A case's *turn* is its tries until it's decided, and a *look* is a check made after that. A *receipt* records which state of a case its copy was made from. A *listing* is a search of the tree for cases.
 
-These stop at the check. That a check, and its hash, change at every kind of save is only tested, and so is that a copy has the right contents. They say what may happen, so it's also the tests that show that a quiet case does arrive, and that an unchanged one is skipped.
+Two gaps run through all of these rules:
+- **They take a check at its word.** It's only tested that a check finds everything in a case, that it and its hash change at every kind of save, and that it finds a case absent only if it really is.
+- **Most say what may happen, and not that it does.** It's only tested that a quiet case does arrive, with the right contents, that an unchanged one is skipped, that unchanged files get shared, that overdue states get removed, and that a case that's due to be cleared is.
+
+**Accepting a case**
+- A case is copied only once it has rested for `--quiet`. Its timestamps can vouch for part of that, but it's always seen unchanged for 2 seconds. Linux has then been asked about each of its files, and hasn't said that one is open for writing.
+- It's put in place only after it was copied from one check's list, and a second check, begun after that copy, gave the same list. A try that finds it unsettled never puts a new copy in place.
+- It gets a receipt only once it's in place, for the state that was copied. When an earlier state is removed, the receipt is renewed only if it matched the copy before, and only change times have moved since.
+- A case is called unchanged only if its receipt matches both the case and its copy, as they've just been found.
+- A folder above the cases is never copied as one case, and a folder's copy is never exchanged for a file or a link.
+- A case with no file or link never replaces a copy that has one. It's called emptied only once it has rested with none, and only if its copy has one.
 
 **What's changed on disk**
 - A run changes nothing but through the folder that was opened as COPY. A restore changes nothing but through TO, which it has just made, with mode 700. `--history` changes nothing.
 - In COPY, files are written, linked and removed only in the staging folder, apart from the report, the receipts, and the records of the depth, `--keep`, and the cases' dates and names.
 - A case reaches COPY/cases only by one rename or exchange of its staged copy, after its files and folders have been synced. It leaves only by a rename or exchange that puts it among the earlier states. Otherwise the program only makes folders there, and sets modes, owners or times.
 
-It's only tested that it sets those just for the folders above the cases, that no two cases share a staged copy or a receipt, and that each case is whole after a kill, a power cut or a full disk.
+It's only tested that modes, owners and times are set there just for the folders above the cases, that no two cases share a staged copy or a receipt, and that each case is whole after a kill, a power cut or a full disk.
 
 **Earlier states**
 - A copy is replaced only by an exchange that leaves it among its case's earlier states.
-- One of those is thrown away only if the date in its name is more than `--keep` ago, or if its inode shows it to be a new copy that never took its place. `--keep` is the one given, or else the one that's saved, and 90 days only if none is.
+- An earlier state is thrown away only if its name says that it was replaced or cleared more than `--keep` ago, or if its inode shows it to be a new copy that never took its place. `--keep` is the one given, or else the one that's saved, and 90 days only if none is.
 - A file is shared only with one of the same size and modification time, after a comparison of their contents has found them the same.
 - With `--at`, a case is restored only from a state whose dates cover that time, and is `missing` only if none that was found does. Without it, the case comes from COPY/cases.
-- A case gets its name in TO only once all of it has been copied and synced, and is called restored only then. The exit code chosen is 0 only if every case was.
+- A case is built under another name, and gets its own in TO only after its copy and a sync have succeeded.
+- A restore chooses exit code 0 only if it has counted no case as `missing` or `failed`.
 - TO is made only after it has been found to be outside COPY.
 
-It's only tested that the dates are right, that WHEN is read rightly, that all the states and cases are found, that the comparison is sound and that unchanged files do get shared, that overdue states do get removed, what `--history` and a restore print, the locks, and that every state survives a kill, a power cut or a full disk.
+It's only tested that:
+- the dates are right, COPY remembers `--keep`, and the comparison of contents is sound
+- a restore reads WHEN rightly and uses it, finds every state and case, syncs every file, and counts each case truly, leaving out only cleared ones
+- `--history` and a restore print the right lines, and the locks work
+- every state survives a kill, a power cut or a full disk.
 
 **Clearing**
-- A case is cleared only if `--clear` was given, the case is at or below NAME, no case was left behind before the clearing began, and a look after the last turn had ended found that it had left the tree. So an emptied case never is. To a look, a loose file has also left if a folder above the cases has taken its name.
-- Its copy is moved to its earlier states in one synced rename, under a name that's dated by that moment. A folder above the cases is never moved.
-- Each listed case that's due to be cleared is cleared, or left behind, or found to have no copy. It's marked as cleared for the report only if its copy was moved, and the other cases are passed on as they were.
+- A case is cleared only if `--clear` was given, and it's at or below NAME.
+- It's cleared only if a look, made after the last turn had ended, found that it had left the tree. So an emptied case is never cleared. A loose file also counts as having left if a folder above the cases has taken its name.
+- Nothing is cleared if any case on the list that the clearing is given was left behind.
+- A cleared copy is moved to its case's earlier states in one synced rename, under a name that's dated by that moment. A folder above the cases is never moved.
+- A case is marked as cleared for the report only if its copy was moved. Clearing drops no case from the list, and changes only those that were due to be cleared.
 
-It's only tested that NAME is read rightly, that later runs and restores leave a cleared case out, that a signal stops the clearing, and that the copy is whole and can be restored after a kill, a power cut or a full disk.
+It's only tested that NAME is read rightly, that the clearing is given the run's whole list, that later runs and restores leave a cleared case out, that a signal stops the clearing, and that the copy is whole and can be restored after a kill, a power cut or a full disk.
 
 **Busy cases**
 - A case takes up one worker at most. The worker makes one try, doesn't wait for the case to rest, and is free again once its reply is heard.
-- Between listings, the run waits only when no case is due, sixteen tries are running, or four are that haven't lasted 3s. With fewer than sixteen, it asks to wait no longer than until the next case is due or one of those four is 3s old. There are never more than sixteen, and none begins while there are four such. The case that's been due longest goes first, and none is lost.
+- A try begins only if there's room: fewer than sixteen are running, and fewer than four of those are under 3s old.
+- Between listings, the run waits only if no case is due or there's no room. Unless sixteen tries are running, it asks to wait no longer than until a case is due and there's room for it.
+- The case that's been due longest goes first, and none is lost.
 - Each repeated try uses up some of a case's `--patience`. Its pauses add up to no more than that, and it's postponed only when that's spent. A further turn starts afresh, and so does a case that was found gone and comes back.
 
-No proof says how long a try or a listing takes. It's only tested that the queues between the agenda and the workers deliver on time, and that a year which hung before the run doesn't stop the other years.
+No proof says how long a try or a listing takes. It's only tested that cases reach the workers and their replies come back on time, and that a year which hung before the run doesn't stop the other years.
 
 **The list**
-- Every case that a listing brought in is counted as copied, unchanged or gone only on a worker's word, and a worker says so only if its try found that. Each of the others has a line with its name in the report, and so has each that's gone but has a copy, unless it has become a folder above the cases.
-- If no case is left behind, each that a listing brought in was looked at after the last turn had ended, and was found to match its receipt and its copy, or to be gone. A look changes nothing on disk.
+- A case is counted as copied, unchanged or gone only on a worker's word, and a worker says so only if its try found that.
+- Every other case that a listing found has a line with its name in the report. So has each that's gone but has a copy, unless it has become a folder above the cases.
+- If no case is left behind, each that a listing found was looked at after the last turn had ended, and was found to match its receipt and its copy, or to be gone. A look changes nothing on disk.
 - Once the report is made, the exit code chosen is 0 only if no case is left behind and the report was saved and printed.
 - Signals are caught from before COPY is opened, and the earlier report is withdrawn before any case is touched.
 
-It's only tested that a listing finds every case, that the tree is listed again at the end and fails if it's empty, that a case that has changed gets one further turn and no more, that the queues pass a worker's word on unchanged, that the report's counts and dates are right, that the program exits with the code chosen, and that a signal or `--limit` ends the run with its report. If the backup disk has hung, there may be none.
+It's only tested that a listing finds every case, that the tree is listed again at the end and fails if it's empty, that a case that has changed gets one further turn and no more, that a worker's word is passed on unchanged, that the report's counts and dates are right, that the program exits with the code chosen, and that a signal or `--limit` ends the run with its report. If the backup disk has hung, there may be none.
 
 ## What's checked at run time
 The limits in package.stet: the program can only read the first folder that it's given, and only write in the second. Also that SOURCE and COPY aren't inside one another, and that a reply is about a case that was handed out, and answers a look only if that's what was asked for.
