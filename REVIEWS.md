@@ -40,3 +40,46 @@ Each was seen, and follows the rules as they're written. The worst come first.
 10. **Clearing can go unreported or undone.** A case that a killed run had cleared was in no later report. `--clear pending --clear disposed` ignored the first without a word.
 
 Sixteen stalled tries held up a quiet case until `--limit`, as the owner has already accepted.
+
+## 2027-01-08, second review, of 5ffe88e
+Two small bugs, in which no contents are lost. Gap 1 matters more than either. The code is as it was for the review above, so its findings stand. Examples start as they do there.
+
+### What was tried
+All of it was on the built program, as root. Nothing went wrong but what's listed below.
+- A clock that's a year out for one run, or that jumps a day during one. Only the program's clock was moved, and not the files' timestamps.
+- A COPY made by the version before earlier states. A copy of COPY, one COPY inside another, and COPY, its folders or SOURCE moved or removed during a run.
+- 32 error codes, such as a network mount's ESTALE, from each of nine calls, with `--clear .`. Only "no such file" made a case count as gone.
+- 26 runs beside 24 typists, who saved in place, by renaming, with the time put back, through a memory map, and with stalls. All 373 states were whole.
+- 100,000 cases on tmpfs, 30,000 of them moved and cleared. No step took over 43s or 100 MB. A 5 GB file, 1,000 cases of 40 files on ext4, one core with 64 open files, a limit on file size, and root without its rights to override modes and take leases.
+
+Still not tried: another user, a real power cut or full disk, and a real network mount.
+
+### Bugs
+**1. Moving COPY redates each copy that predates earlier states, so `--at` no longer finds it.**
+1. Make backup with the program as it was at 24f8ded. Then run today's, which finds all three cases unchanged.
+2. Note the time as T. `backup o1 --restore . --at T` prints `3 restored, 0 not restored`.
+3. Two seconds later, run `cp -a backup b2`, as README.md recommends.
+4. Run `b2 o2 --restore . --at T`.
+
+It should print what step 2 did, as it does if today's program made backup. The copies were in place at T, no run broke off, and NOTES.md dates such a copy by its receipt, which was moved with it. It exits with 1, and prints `0 restored, 3 not restored`, with each case `missing`. `--history` gives the time of the move as each copy's date, and a further run doesn't mend it. In a court that has upgraded, that's every case that hasn't changed since.
+
+**2. Without backup/cases, a folder's earlier states can't be restored.**
+1. Note the time as T. A second later, save pending/A/order, and run.
+2. Run `mv backup/cases saved`, as someone might to get the typists working again.
+3. Run `backup out --restore pending --at T`, or the same with `.`.
+
+It should restore pending/A's earlier state, as it does if only backup/cases/pending is moved, if the case is asked for by name, or after `mkdir backup/cases`. NOTES.md says that earlier states stay when a current copy is taken away, and that a folder of COPY that can't be listed is `failed`. It restores nothing, exits with 2, and prints `evening-copy: backup/cases: no such file or folder`. An I/O error in listing backup/cases also stops the whole restore.
+
+### Gaps, for the owner to decide
+Each was seen, and no written rule clearly forbids it. The worst come first.
+1. **One run with a wrong clock loses states, and makes `--at` give wrong contents.** Every command here exited with 0, with no warning. A flat clock battery could cause it. Should a run be refused if the clock is behind COPY's latest date, or far ahead of it?
+   - pending/A's order was copied as v1, as v2, and then as v3 with the clock a year slow. `--at` the time of v1 gave v3. The next run, with the right clock, removed v2 for good, seconds into its 90 days.
+   - A run with the clock a year fast removed a state that was seconds old. For a case that it copied, `--at` today then gave the copy before.
+2. **A restore can open a sealed order to more people.** An order had mode 600, and an ACL that let one other user read and write it. It was restored with mode 660 and no ACL, so once it's put back its whole group can read and change it. NOTES.md says only that ACLs aren't kept.
+3. **A half-saved order can be accepted, if the run may not ask who has it open.** That's so for any user but root or the file's owner, and was tried by dropping CAP_LEASE. A save that stalled for 5s was copied halfway, with exit code 0. NOTES.md has the limit, but the run gives no sign of it, and README.md doesn't say to run as root.
+4. **COPY doesn't know which tree it's a copy of.** With another court's tree as SOURCE, a run replaced the case whose name they shared, and with `--clear .` it cleared the rest, with exit code 0. When court was renamed and a new court put in its place during a run, the run stayed with the old one. It missed a save in the new one, and exited with 0.
+5. **A lock on the backup folder stops the evening's run.** While `flock -s backup sleep 3` ran, a run exited with 2, and report.txt still had the last run's good report. The folder is made with mode 755 under the usual umask, and that lock needs only the right to read it.
+6. **A busy case can cost a quiet one its copy.** Both times, pending/B was saved every 0.2s, and the exit code was 1.
+   - A quiet case that was filed 0.5s into a run was listed as `unfinished`, with no copy. Without the busy case, such a case was copied. By NOTES.md, that's open to any case filed in the last minute of `--patience`.
+   - With `--limit 8s` and the default patience, pending/A was saved 0.5s into a run. It wasn't copied, and was counted as unchanged. NOTES.md warns of this only for a case that has hung.
+7. **A restore with `--at` can be short of cases, with exit code 0.** pending/A was deleted and cleared, and its state's time ran out. `--restore . --at` a time when it was there printed `2 restored, 0 not restored`.
