@@ -2289,3 +2289,15 @@ test "nothing is cleared if the tree has emptied, or a folder of it can't be rea
     expect details("backup/cases/pending/A") == was
   })
 }
+
+test "the line for a tree that has emptied says nothing of a copy" with scenarios {
+  with_docket(() => {
+    write_file("court/pending/A/order", "decided")
+    copying = start_command(nightly)
+    wait(1s)
+    for name in ["pending", "disposed"] { rename("court/{name}", "./{name}") }
+
+    expect copying.wait_for_exit(1m) == 1
+    expect copying.stdout().lines()[2] == "{emptied_tree}\t-"
+  })
+}
