@@ -2301,3 +2301,52 @@ test "the line for a tree that has emptied says nothing of a copy" with scenario
     expect copying.stdout().lines()[2] == "{emptied_tree}\t-"
   })
 }
+
+// The ways in which a folder above the cases, or a loose file beside it, comes to be listed.
+type Mishap = unreadable | unreadable_for_a_while | copy_unreadable | takes_other_kind
+
+test "only a case's line tells of a copy, however a folder comes to be listed" with scenarios {
+  scenarios.run(main, autostart: false, () => {
+    (name, depth) = each(("heard", 2), ("heard", 3), ("room/heard", 3))
+    (is_folder, is_copied, mishap) = (each(true, false), each(true, false), each(Mishap.all))
+    run = "{brisk} --depth {depth}"
+    write_file("court/room/other/B/order", "B")
+    if not is_copied { expect run_command(run).exit_code == 0 }
+    write_file(if is_folder { "court/{name}/2027/A/order" } else { "court/{name}" }, "A")
+    if is_copied { expect run_command(run).exit_code == 0 }
+
+    // With no copy, a name that can't be opened might be of either kind.
+    if not is_copied and (not is_folder or mishap is :takes_other_kind) { return }
+    write_file("court/room/other/B/order", "decided")
+    if mishap is :takes_other_kind {
+      main_host().run_function(() => io.Folder.open_to_edit("court").remove_tree(name) catch e {
+        panic("{e}")
+      })
+
+      write_file(if is_folder { "court/{name}" } else { "court/{name}/2027/A/order" }, "A")
+    } else {
+      top = if mishap is :copy_unreadable { "backup/cases" } else { "court" }
+      main_host().edit_disk(disk => disk.denied = ["{top}/{name}"])
+    }
+
+    copying = start_command(run)
+    wait(1s)
+    if mishap is :unreadable_for_a_while {
+      main_host().edit_disk(disk => disk.denied = [])
+      main_host().run_function(() => io.Folder.open_to_edit("court").remove_tree(name) catch e {
+        panic("{e}")
+      })
+    }
+
+    expect copying.wait_for_exit(1m) == 1
+    line = copying.stdout().lines().first_where(line => line.starts_with("failed\t{name}\t"))
+    expect line?.cut_last('\t').1
+      == if is_folder or mishap is :takes_other_kind {
+        "-"
+      } else if mishap is :copy_unreadable {
+        "copy can't be read"
+      } else {
+        first_copy
+      }
+  })
+}
