@@ -12,7 +12,7 @@ The copy is in backup/cases, as ordinary files. Use the same backup folder each 
     postponed	CC-88-2026	it kept changing	copy made 2027-03-01 18:00 IST
     postponed	OS-12-2027	OS-12-2027/order.odt is open for writing	no copy
 
-A listed case is `postponed`, `failed` (it couldn't be read or written), `unfinished` (the run ended first, or it changed after its turn) or `gone` (it has left the typists' tree or been emptied, and its copy is kept unless it's cleared). The exit code is 0 if no case is left behind, 1 if any is, and 2 if the run couldn't start or couldn't write its report.
+A listed case is `postponed`, `failed` (it couldn't be read or written), `unfinished` (the run ended first, or it changed after its turn) or `gone` (it has left the typists' tree or been emptied, and its copy is kept unless it's cleared). The line for `.` or a folder above the cases ends with `-`, in place of a copy's date. The exit code is 0 if no case is left behind, 1 if any is, and 2 if the run couldn't start or couldn't write its report.
 
 | Option | Default | Meaning |
 |-|-|-|

@@ -417,7 +417,10 @@ fn Evening.cases(self, store: Archive) -> List<Case> {
   for name, outcome in @ledger.outcomes {
     kept = store.kept(name)
     if outcome is :gone(_) and (kept is :nothing or @latest.groups.has(name)) { continue }
-    cases.push(Case { name, outcome, kept })
+
+    // What couldn't be listed may be a loose file, so its copy decides, if it has one.
+    is_group = @latest.groups.has(name) or (@ledger.ever_unlisted.has(name) and kept is :nothing)
+    cases.push(Case { name, outcome, kept: if is_group { :not_a_case } else { kept } })
   }
 
   cases

@@ -39,6 +39,7 @@ pub type Ledger {
   // A case is entered as unfinished when it's found, so that it's reported however the run ends.
   pub readonly outcomes: Map<Text, Outcome> = Map(),
   pub readonly ever_copied: Set<Text> = Set(),
+  pub readonly ever_unlisted: Set<Text> = Set(),  // The groups that a listing couldn't read.
   stage: Stage = :first_turns,
 
   // Whether a turn has ended since the cases were last sent for a look, or they never have been.
@@ -100,6 +101,7 @@ pub fn Ledger.admit(edit self, found: Listing, now: MonotonicTime) {
   claim every name in found.cases { @outcomes.get(name) != :gone(:removed) }
   claim keeps_looks(old self, self)
 
+  @ever_unlisted.extend(found.unreadable.keys())
   for name, e in found.unreadable { @record_failure(name, e.unquoted()) }
   for name in found.cases { @admit_case(name, now) }
 }

@@ -436,7 +436,7 @@ test "a signal ends the run with its report even if the whole tree has hung" wit
     expect copying.wait_for_exit(time_to_stop) == 1
     expect copying.stdout().lines()[1..] == [
       "0 copied, 0 unchanged, 2 left behind, 0 gone",
-      "failed\t.\tthe typists' tree couldn't be listed in time\tcopy can't be read",
+      "failed\t.\tthe typists' tree couldn't be listed in time\t-",
       "unfinished\t2027/OS-1\tthe run ended first\tno copy",
     ]
   })
@@ -450,7 +450,7 @@ test "a year that can't be read is listed, and the others are copied" with scena
     expect ended.exit_code == 1
     expect ended.stdout.lines()[1..] == [
       "1 copied, 0 unchanged, 1 left behind, 0 gone",
-      "failed\t2026\tcourt/2026: access is denied\tno copy",
+      "failed\t2026\tcourt/2026: access is denied\t-",
     ]
     expect has_copy("2027/OS-1", "Tue")
   })
@@ -731,7 +731,7 @@ test "a signal ends the run with its report even if the first listing has hung" 
     expect copying.wait_for_exit(time_to_stop) == 1
     expect copying.stdout().lines()[1..] == [
       "0 copied, 0 unchanged, 2 left behind, 0 gone",
-      "failed\t.\tthe typists' tree couldn't be listed in time\tcopy can't be read",
+      "failed\t.\tthe typists' tree couldn't be listed in time\t-",
       "unfinished\t2026/OS-1\tthe run ended first\tcopy made 2027-03-01 09:00 UTC",
     ]
   })

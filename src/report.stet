@@ -70,6 +70,7 @@ fn line(case: Case, local: Zone) -> Text? {
     :undated => "copy of unknown date"
     :unreadable => "copy can't be read"
     :cleared => "copy cleared"
+    :not_a_case => "-"
   }
 
   columns: List<Text> = [case.outcome.name, case.name, why, kept]
