@@ -2350,3 +2350,46 @@ test "only a case's line tells of a copy, however a folder comes to be listed" w
       }
   })
 }
+
+fn empty_line(folder: Str) -> Text {
+  "failed\t{folder}\tit's empty, so its disk may not be mounted\t-"
+}
+
+test "a folder whose disk may not be mounted has no case cleared, until it's removed"
+    with scenarios {
+  with_docket(() => {
+    for name in ["A", "B"] { rename("court/pending/{name}", "./{name}") }
+    gone = [gone_line("pending/A", first_copy), gone_line("pending/B", first_copy)]
+    expect_run("--clear {each(".", "pending", "pending/B")}", 1, [
+      "0 copied, 1 unchanged, 1 left behind, 2 gone",
+      empty_line("pending"),
+      gone[0],
+      gone[1],
+    ])
+    expect names_in("backup/cases/pending") == ["A", "B"]
+
+    counts = "0 copied, 1 unchanged, 0 left behind, 2 gone"
+    for options in ["", "--clear disposed"] { expect_run(options, 0, [counts, gone[0], gone[1]]) }
+    delete("court/pending")
+    expect_run("--clear .", 0, [counts, cleared_line("pending/A"), cleared_line("pending/B")])
+    expect names_in("backup/cases/pending") == []
+  })
+}
+
+test "a folder's last case is cleared once the folder holds another" with scenarios {
+  with_docket(() => {
+    delete("court/disposed/C")
+    expect_run("--clear .", 1, [
+      "0 copied, 2 unchanged, 1 left behind, 1 gone",
+      empty_line("disposed"),
+      gone_line("disposed/C", first_copy),
+    ])
+
+    dispose_of_a()
+    expect_run("--clear .", 0, [
+      "1 copied, 1 unchanged, 0 left behind, 2 gone",
+      cleared_line("disposed/C"),
+      cleared_line("pending/A"),
+    ])
+  })
+}
