@@ -2393,3 +2393,79 @@ test "a folder's last case is cleared once the folder holds another" with scenar
     ])
   })
 }
+
+table Spot | path: Str {
+  top      | "."
+  room     | "room"
+  year     | "room/2026"
+  case     | "room/2026/A"
+  neighbor | "room/20260"
+  annex    | "annex"
+}
+
+type Upheaval = remove | unmount | leave_a_pipe
+type Upheavals = List<(Spot, Upheaval)> where it.size <= 3
+
+fn upheave(path: Str, upheaval: Upheaval) {
+  court = io.Folder.open_to_edit("court")
+  if path == "." or not court.exists(path) { return }
+  court.remove_tree(path)
+  if upheaval is :remove { return }
+  court.make_folders(path)
+  if upheaval is :leave_a_pipe { file_details.make_pipe(court_path("{path}/pipe"), 0o600) }
+}
+
+fn court_path(path: Str) -> Path {
+  court: Path = "court"
+  court.inside(path) else panic("it's a plain path")
+}
+
+test "whatever leaves the tree, its cases are cleared unless one is below an empty folder" (
+  upheavals: Upheavals,
+  named: Spot,
+) with scenarios {
+  set_time_limit(120s)
+  scenarios.run(main, autostart: false, () => {
+    cases: [Str] = ["annex/2026/D", "room/2026/A", "room/2026/B", "room/20260/C"]
+    for name in cases + ["hall/2027/E"] { write_file("court/{name}/order", name) }
+    expect run_command("{brisk} --depth 3").exit_code == 0
+    for (spot, upheaval) in upheavals {
+      main_host().run_function(() => upheave(spot.path, upheaval) catch e { panic("{e}") })
+    }
+
+    due = cases.filter(
+      name => snapshot("court/{name}").is_absent()
+        and (named is :top or "{name}/".starts_with("{named.path}/"))
+    )
+    empty = ["annex", "room", "room/2026", "room/20260"].filter(
+      folder => due.any(name => name.starts_with("{folder}/"))
+        and not snapshot("court/{folder}").is_absent()
+        and names_in(court_path(folder)).is_empty()
+    )
+
+    ended = run_command("{brisk} --depth 3 --clear {named.path}")
+    expect cases.filter(name => not is_in_copy(name)) == if empty.is_empty() { due } else { [] }
+    expect ended.stdout.lines().filter(line => line.starts_with("failed")).join("\n")
+      == empty.map(folder => empty_line(folder)).join("\n")
+    expect ended.exit_code == if empty.is_empty() { 0 } else { 1 }
+  })
+}
+
+test "whenever a folder's disk is unmounted, no case that was on it is cleared" with scenarios {
+  set_time_limit(120s)
+  without_a(_ => {
+    operation = each(1..=600)
+    (ended, unmounted) = sim.pause_at_file_operation(
+      operation,
+      1m,
+      () => run_command(clear_all),
+      _ => rename("court/pending/B", "B"),
+    )
+
+    if operation == 600 { expect unmounted is none }  // So no operation was left out.
+    expect copy_of("pending/B/order") == "B"
+    if ended.stdout.contains("\tpending/B\t") {
+      expect ended.exit_code == 1 and is_in_copy("pending/A")
+    }
+  })
+}
