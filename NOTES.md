@@ -1,7 +1,7 @@
 # Notes
 
 ## Open questions
-- **Should `--clear` free a case's room at once?** It doesn't, because of rule 10. The cleared copy is kept as an earlier state, as if it had been replaced then, and is removed once `--keep` has passed.
+None.
 
 ## Rules that must always hold
 1. A case is accepted only when the checks before and after its copy agree.
@@ -17,6 +17,7 @@
 11. A restore never changes anything that was already there.
 12. A case is cleared only if it's at or below `--clear`'s NAME, and the run's last look found that it had left the tree.
 13. Even after a kill, each case in COPY/cases is whole or absent.
+14. No case is cleared from below a folder that's empty in the tree.
 
 ## Other rules
 - The cases are the folders at one depth of the tree.
@@ -61,6 +62,7 @@
 
 ### `--clear`
 - A copy that can't be kept as an earlier state, as on a full disk, isn't cleared. A case that fails to be cleared counts as left behind, and not as gone.
+- Each empty folder that's above a case that would be cleared is listed as failed, even if NAME is below it. None is if a case is already left behind.
 - A loose file or link is cleared like any other case. A NAME inside a case matches nothing. If the option is given twice, the last one counts.
 - A signal or `--limit` stops the clearing between two cases. Those that were still to be cleared are listed as unfinished.
 - A case that was cleared by a run that was then killed is in no report. A power cut just then may put its copy back, whole, and a loose file's may then be listed as an earlier state too.

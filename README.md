@@ -51,6 +51,15 @@ A case that has moved from pending/ to disposed/ is listed as gone under its old
 
 Name a case, a folder above the cases, or `.` for all. A name that matches nothing is no error, so the option can stay in the nightly command. The folders above the cases stay, and so does an emptied case. Nothing is cleared if any case is left behind, since that may be the same case under its new name. One that can't be cleared is listed as `failed`.
 
+Nor is anything cleared if one of those cases is below a folder that's still in the tree with nothing in it. That folder is listed, and its cases are still listed as gone:
+
+    failed	pending	it's empty, so its disk may not be mounted	-
+
+If its cases really have all left, remove the folder or put any name in it. The rule has its limits:
+- Any name hides a missing disk, even a hidden file, a lost+found or an empty folder that was left in the mount point. So does a mount point that's removed when its disk goes, as an automounter's may be, or the wrong disk being mounted there.
+- It goes by the run's last listing of the tree, which comes after the last look and before the clearing.
+- A run that wouldn't clear those cases only lists them as gone, and can exit with 0.
+
 A cleared copy becomes an earlier state, so it takes room until `--keep` has passed. Until then `--history` shows it and `--at` brings it back, but a restore of its folder or of `.` without `--at` leaves it out. If the case comes back, it's copied as usual.
 
 ## How it works

@@ -5,17 +5,34 @@ import tasks
 import ./archive { Archive }
 import ./report { Case }
 
+const empty_group = "it's empty, so its disk may not be mounted"
+
 pub spec fn is_at_or_below(name: Str, top: Str) -> Bool {
   top == "." or name == top or name.starts_with("{top}/")
 }
 
+spec fn is_due(case: Case, top: Str) -> Bool {
+  case.outcome is :gone(:removed) and is_at_or_below(case.name, top)
+}
+
+spec fn is_above_due_case(group: Str, top: Str, cases: [Case]) -> Bool {
+  any case in cases { is_due(case, top) and case.name.starts_with("{group}/") }
+}
+
 // Clears those at or below `top`, and returns all the cases as the report is to show them.
-pub fn run(store: Archive, top: Str, cases: [Case]) -> List<Case> {
+pub fn run(store: Archive, top: Str, cases: [Case], empty_groups: [Text]) -> List<Case> {
   spec is_complete = every case in cases { case.outcome is :copied | :unchanged | :gone(_) }
+  spec may_clear = is_complete
+    and every group in empty_groups { not is_above_due_case(group, top, cases) }
   claim before Archive.clear(_, name) {
-    is_complete
+    may_clear
       and is_at_or_below(name, top)
       and any case in cases { case.name == name and case.outcome is :gone(:removed) }
+  }
+
+  // No case is cleared from below a folder that's empty in the tree.
+  claim before Archive.clear(_, name) {
+    every group in empty_groups { not name.starts_with("{group}/") }
   }
 
   // No case drops out of the report.
@@ -24,21 +41,48 @@ pub fn run(store: Archive, top: Str, cases: [Case]) -> List<Case> {
   }
 
   // Each that's due is dealt with, and the others are reported as they were.
-  claim result.size == cases.size and every at, case in cases {
-    if is_complete and case.outcome is :gone(:removed) and is_at_or_below(case.name, top) {
+  claim result.size >= cases.size and every at, case in cases {
+    if may_clear and is_due(case, top) {
       is_dealt_with(case, result[at])
     } else {
       result[at] == case
     }
   }
 
+  // The empty folders that stop the clearing are added as failed, and nothing else is.
+  claim every added in result[cases.size..] {
+    is_complete
+      and added.outcome is :failed(_)
+      and empty_groups.has(added.name)
+      and is_above_due_case(added.name, top, cases)
+  }
+
+  claim every group in empty_groups {
+    if is_complete and is_above_due_case(group, top, cases) {
+      any listed in result { listed.name == group and listed.outcome is :failed(_) }
+    }
+  }
+
   // A case that's left behind may be one of these under its new name.
   if not report.is_complete(cases) { return cases }
 
-  cases.map(case => {
-    has_left = case.outcome is :gone(:removed) and archive.is_within(case.name, top)
-    if has_left { clear_case(store, case) } else { case }
-  })
+  leavers = cases.filter(case => has_left(case, top))
+  unmounted = empty_groups.filter(group => is_above_any(group, leavers))
+  if not unmounted.is_empty() {
+    return cases
+      + unmounted.map(name => Case { name, outcome: :failed(empty_group), kept: :not_a_case })
+  }
+
+  cases.map(case => if has_left(case, top) { clear_case(store, case) } else { case })
+}
+
+fn has_left(case: Case, top: Str) -> Bool {
+  case.outcome is :gone(:removed) and archive.is_within(case.name, top)
+}
+
+fn is_above_any(group: Str, cases: [Case]) -> Bool {
+  prefix = "{group}/"
+  cases.any(case => case.name.starts_with(prefix))
 }
 
 // It's shown as cleared only if it was, and is left behind unless it was or had no copy to clear.

@@ -150,7 +150,10 @@ fn settle(
   if evening.latest.is_empty { evening.ledger.record_failure(".", listing.empty_source) }
   evening.ledger.close()
   var cases = tasks.uncanceled(forever, () => evening.cases(store))
-  if to_clear is some(top) { cases = clearing.run(store, top, cases) }
+  if to_clear is some(top) {
+    cases = clearing.run(store, top, cases, evening.latest.empty_groups)
+  }
+
   (cases, evening.ledger.with_workers.is_empty())
 }
 

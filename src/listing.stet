@@ -16,6 +16,9 @@ pub data Listing {
   // The folders above the cases, such as one for each year. Each comes before those inside it.
   groups: List<Text> = [],
 
+  // The groups that had no names in them at all.
+  empty_groups: List<Text> = [],
+
   // The groups whose cases couldn't be listed.
   unreadable: Map<Text, io.Error> = Map(),
 
@@ -60,6 +63,7 @@ fn Listing.enter(edit self, tree: io.Folder, name: Str) -> List<Text> {
   }
 
   @groups.push(name)
+  if children.is_empty() { @empty_groups.push(name) }
   children.map(child => "{name}/{child}")
 }
 

@@ -1972,6 +1972,7 @@ test "only the cases at or below NAME are cleared, and the folders above them st
     expect_run("--clear ./pending/A/", 0, [counts, kept, cleared_line("pending/A")])
     expect names_in("backup/cases/pending") == ["B"] and copy_of("disposed/C/order") == "C"
 
+    delete("court/disposed")
     expect_run("--clear .", 0, [
       "0 copied, 1 unchanged, 0 left behind, 1 gone",
       cleared_line("disposed/C"),
