@@ -2470,3 +2470,45 @@ test "whenever a folder's disk is unmounted, no case that was on it is cleared" 
     }
   })
 }
+
+const a_year = 365 * 24h
+
+// Does something with the clock out by that much, and then puts the clock right.
+fn with_clock_out<R>(by: Duration, action: fn() -> R) -> R {
+  move_clock(by)
+  outcome = action()
+  move_clock(-by)
+  outcome
+}
+
+test "a run with a wrong clock is refused, and spoils no state" with scenarios {
+  with_docket(() => {
+    first = details("court/pending/A")
+    write_file("court/pending/A/order", "v2")
+    expect run_command(nightly).exit_code == 0
+    second = details("court/pending/A")
+    write_file("court/pending/A/order", "v3")
+
+    was = everything()
+    for error in [-a_year, -2h, 41 * 24h, a_year] {
+      with_clock_out(error, () => expect_refusal(nightly, "--trust-clock"))
+      expect everything() == was
+    }
+
+    expect_run("", 0, ["1 copied, 2 unchanged, 0 left behind, 0 gone"])
+    expect all_restored("pending/A") == [details("court/pending/A"), second, first]
+  })
+}
+
+test "each run is measured from the last, and --trust-clock lets one go ahead" with scenarios {
+  with_docket(() => {
+    unchanged: [Text] = ["0 copied, 3 unchanged, 0 left behind, 0 gone"]
+    for error in [-30m, 39 * 24h] { with_clock_out(error, () => expect_run("", 0, unchanged)) }
+    for time in ["2027-03-01 09:01:02", "2027-04-09 09:01:02"] { expect_refusal(nightly, time) }
+    expect_run("--trust-clock", 0, unchanged)
+    expect_run("", 0, unchanged)
+    with_clock_out(a_year, () => expect_refusal(nightly, "--trust-clock"))
+    expect_refusal("backup --history pending/A --trust-clock", "a run's options")
+    expect_refusal("backup out --restore . --trust-clock", "a run's options")
+  })
+}
