@@ -2512,3 +2512,38 @@ test "each run is measured from the last, and --trust-clock lets one go ahead" w
     expect_refusal("backup out --restore . --trust-clock", "a run's options")
   })
 }
+
+// How far the clock is from where it was for the last run that went ahead.
+table Jump      | by: Duration  | is_near: Bool {
+  far_back      | -a_year       | false
+  just_too_far  | -61m          | false
+  back          | -59m          | true
+  next_day      | 24h           | true
+  ahead         | 40 * 24h - 1m | true
+  just_too_late | 40 * 24h + 1m | false
+  far_ahead     | a_year        | false
+}
+
+type Runs = List<(Jump, Bool)> where it.size <= 6
+
+test "a run changes COPY only if its clock is near the last run's, or is vouched for" (runs: Runs)
+    with scenarios {
+  set_time_limit(120s)
+  without_a(_ => {
+    for number, (jump, is_vouched_for) in runs {
+      // Each run would have something to copy, remove, clear, remember and mend.
+      write_file("court/pending/B/order", "draft {number}")
+      delete("backup/.evening-copy/{if number % 2 == 0 { "staging" } else { "depth" }}")
+      was = everything()
+      move_clock(jump.by)
+      option = if is_vouched_for { "--trust-clock" } else { "" }
+      ended = run_command("{clear_all} --keep {number}s {option}")
+      if jump.is_near or is_vouched_for {
+        expect ended.exit_code == 0 and copy_of("pending/B/order") == "draft {number}"
+      } else {
+        expect ended.exit_code == 2 and everything() == was
+        move_clock(-jump.by)
+      }
+    }
+  })
+}
