@@ -18,6 +18,7 @@ None.
 12. A case is cleared only if it's at or below `--clear`'s NAME, and the run's last look found that it had left the tree.
 13. Even after a kill, each case in COPY/cases is whole or absent.
 14. No case is cleared from below a folder that's empty in the tree.
+15. A run that's refused for its clock changes nothing in COPY.
 
 ## Other rules
 - The cases are the folders at one depth of the tree.
@@ -47,6 +48,7 @@ None.
 - A single case that takes longer than `--limit` is never copied.
 - After a signal the run has 30s to write its report, and then it's killed. `--limit` acts like a signal but never kills, so it can't end a run that's stuck in those checks or on the backup disk.
 - A run is refused if SOURCE is empty, if one folder is inside the other, or if COPY is in use by a run, a restore or `--history`, was made with another `--depth`, or is someone else's folder that isn't empty.
+- A run's start is remembered before it copies, so one that's then killed counts as the last run, and one that's refused doesn't. If the time can't be read or saved, the run says so on standard error. One that can't save it leaves the older time in force.
 
 ### Earlier states
 - Each copy that's put in place is a state, dated by that moment, even if it's just like the one before. A copy that can't be kept isn't replaced, and its case is left behind.

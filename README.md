@@ -22,6 +22,7 @@ A listed case is `postponed`, `failed` (it couldn't be read or written), `unfini
 | `--limit TIME` | 12h | When to stop, and list what's unfinished. The next run carries on |
 | `--keep TIME` | 90d | How long to keep a state once it's replaced. COPY remembers the last one given |
 | `--clear NAME` | none | Clear away the cases at or below NAME that have left the tree. COPY doesn't remember it |
+| `--trust-clock` | off | Run even if the clock is far from when the last run began. It holds for that run alone |
 
 SIGTERM or Ctrl-C also ends the run with its report.
 
@@ -42,6 +43,17 @@ Each copy that's put in place is a state of its case. `evening-copy backup --his
 A listed case is `missing` or `failed`, and the exit code is then 1. Both commands only read the backup folder, and take none of a run's options. They're refused, with exit code 2, while a run is using it, and a run is refused while they are.
 
 **Don't edit anything in backup/cases.** A file that hasn't changed is one file, shared by the current copy and the earlier states, so an edit may spoil those too. The next run replaces the edited copy with a true one, but can't mend them. Restore a case, and edit that. To move the backup folder, use something that keeps hard links, such as `cp -a` or `rsync -aH`.
+
+## A wrong clock
+States are dated and removed by the machine's clock, so COPY remembers when its last run began. A run is refused, with exit code 2, if the clock is more than an hour before that, or more than 40 days after it:
+
+    evening-copy: the clock may be wrong: it's 2026-03-02 18:00:00, and the last run began at 2027-03-01 18:00:00. If it's right, run with --trust-clock
+
+It changes nothing in COPY, so report.txt is still the last run's. Mend the clock, or if it's right, as after a long vacation, run once with `--trust-clock`. The next run is measured from that one. The rule has its limits:
+- A smaller error passes. A clock that's 39 days fast removes states 39 days early, and it's the next run, with the right clock, that's refused. One that's under an hour slow can make `--at` give the newer state for that hour. Errors that small can add up from run to run.
+- The clock is checked only as a run begins, so a jump during one isn't noticed until the next.
+- There's no check if the remembered time is missing or can't be read, as at the first run on a new backup, or on one made before this rule.
+- With `--trust-clock`, a wrong clock does all its harm, so keep that out of the nightly command.
 
 ## Clearing away
 A case that has moved from pending/ to disposed/ is listed as gone under its old name every evening. `evening-copy court backup --depth 2 --clear pending` takes such cases out of backup/cases, and lists them one last time:
@@ -93,7 +105,7 @@ Two gaps run through all of these rules:
 
 **What's changed on disk**
 - A run changes nothing but through the folder that was opened as COPY. A restore changes nothing but through TO, which it has just made, with mode 700. `--history` changes nothing.
-- In COPY, files are written, linked and removed only in the staging folder, apart from the report, the receipts, and the records of the depth, `--keep`, and the cases' dates and names.
+- In COPY, files are written, linked and removed only in the staging folder, apart from the report, the receipts, and the records of the depth, `--keep`, the last run's start, and the cases' dates and names.
 - A case reaches COPY/cases only by one rename or exchange of its staged copy, after its files and folders have been synced. It leaves only by a rename or exchange that puts it among the earlier states. Otherwise the program only makes folders there, and sets modes, owners or times.
 
 It's only tested that modes, owners and times are set there just for the folders above the cases, that no two cases share a staged copy or a receipt, and that each case is whole after a kill, a power cut or a full disk.

@@ -5,10 +5,11 @@
 //     report.txt               the latest run's report
 //     .evening-copy/depth      the depth of its cases
 //     .evening-copy/keep       the last --keep that was given
+//     .evening-copy/last-run   when the last run began
 //     .evening-copy/staging/   copies that are being built, and old ones that are being removed
 //     .evening-copy/receipts/  for each case, what it was copied from, and when
 //     .evening-copy/earlier/   for each case, a shelf of the copies that were replaced or cleared
-part earlier
+part earlier, last_run
 
 import bytes { Bytes }
 import codec
@@ -54,7 +55,12 @@ pub type Archive {
 }
 
 // Opens an archive, or makes one. It has to be prepared before a case is staged.
-pub fn open(path: Path, depth: Depth, given_keep: Duration? = none) -> Archive {
+pub fn open(
+  path: Path,
+  depth: Depth,
+  given_keep: Duration? = none,
+  time_to_check: Moment? = none,
+) -> Archive {
   claim if succeeds {
     any io.Folder.open_or_create returned opened { opened == result.folder }
   }
@@ -67,6 +73,8 @@ pub fn open(path: Path, depth: Depth, given_keep: Duration? = none) -> Archive {
   if not names.has(own_folder) and names.any(name => name != "lost+found") {
     fail Refusal.not_an_archive
   }
+
+  if time_to_check is some(now) { check_clock(folder, now) }
 
   // These are private because the files in them may still belong to the typists.
   folder.make_folders(own_folder, mode: 0o700)

@@ -359,3 +359,12 @@ test "wherever a loose file's clearing breaks off, it isn't lost, and can be cle
   texts.dedup()
   expect texts == ["Monday"] and io.list_names("backup/cases/2027") == []
 }
+
+test "the clock may be an hour behind the last run's start, or 40 days ahead, and no more" {
+  started = Clock.now()
+  open("backup", 1).remember_start(started)
+  for by in [-1h, 0s, 960h] { expect open("backup", 1, none, started + by) succeeds }
+  for by in [-1h - 1us, 960h + 1us] {
+    expect open("backup", 1, none, started + by) fails ClockJump { .. }
+  }
+}

@@ -130,6 +130,7 @@ claim before io.Folder.save(folder, path, _, _, _) {
     and (path == "report.txt"
       or path == ".evening-copy/depth"
       or path == ".evening-copy/keep"
+      or path == ".evening-copy/last-run"
       or path.starts_with(".evening-copy/receipts/")
       or (is_shelved(folder, path) and path.ends_with("/name")))
 }
@@ -141,6 +142,7 @@ claim never uses io.Folder.save except [
   archive.Archive.save_date,
   archive.Archive.make_shelf,
   archive.Archive.remember_keep,
+  archive.Archive.remember_start,
   archive.Archive.renew_receipt,
 ]
 
@@ -179,7 +181,7 @@ claim never uses archive.Archive.remove_states except [archive.Archive.tidy_shel
 claim never uses archive.Archive.renew_receipt except [archive.Archive.remove_states]
 
 // Signals are caught from before COPY is opened.
-claim before archive.open(_, _, _) inside sockets.until_signal { true }
+claim before archive.open(_, _, _, _) inside sockets.until_signal { true }
 
 // Copies each case folder of SOURCE into COPY/cases once it has settled, and lists those that
 // didn't. Each copy that's replaced is kept as an earlier state of its case.
@@ -196,10 +198,11 @@ data Options {
   limit: Duration?,       // when to stop and list what's unfinished (default 12h)
   // how long to keep a state once it's replaced (default 90d, or the last one given)
   keep: Duration?,
-  clear: Text?,    // clear this case, those in this folder, or . for all, if they've left SOURCE
-  history: Text?,  // list this case's states, and what changed in each
-  restore: Text?,  // bring back this case, the cases in this folder, or . for all
-  at: Text?,       // restore them as they were at the end of this local day, minute or second
+  trust_clock: Bool,  // run even if the clock is far from when the last run began
+  clear: Text?,       // clear this case, those in this folder, or . for all, if they've left SOURCE
+  history: Text?,     // list this case's states, and what changed in each
+  restore: Text?,     // bring back this case, the cases in this folder, or . for all
+  at: Text?,          // restore them as they were at the end of this local day, minute or second
 }
   where (quiet else default_quiet) >= pacing.clock_tick, "--quiet has to be at least 2s",
     (patience else default_patience) >= (quiet else default_quiet),
@@ -216,6 +219,7 @@ data Options {
         and patience is none
         and limit is none
         and keep is none
+        and not trust_clock
         and clear is none), "a run's options can't be given with --history or --restore"
 
 Options is cli.Cli {
@@ -245,12 +249,21 @@ table Mistake  | message: Str {
   empty_source | listing.empty_source
 }
 
-fn open_folders(options: Options, to: Path) -> (io.Folder, archive.Archive) {
+fn open_folders(options: Options, to: Path, started: Moment) -> (io.Folder, archive.Archive) {
   from = options.source.path()
   source = io.Folder.open_to_read(from)
   if io.is_within(to, from) or io.is_within(from, to) { fail Mistake.nested }
   if source.list_names().is_empty() { fail Mistake.empty_source }
-  (source, archive.open(to, options.depth else default_depth, options.keep))
+  time_to_check: Moment? = if options.trust_clock { none } else { started }
+  (source, archive.open(to, options.depth else default_depth, options.keep, time_to_check))
+}
+
+type WrongClock { message: Text }
+
+fn wrong_clock(jump: archive.ClockJump, local: zone.Zone) -> WrongClock {
+  times =
+    "it's {when.text(jump.now, local)}, and the last run began at {when.text(jump.last_run, local)}"
+  WrongClock { message: "the clock may be wrong: {times}. If it's right, run with --trust-clock" }
 }
 
 // A signal cancels this task. What the report needs is done even so, and the rest is cut short.
@@ -265,7 +278,7 @@ fn run(options: Options, to: Path) -> u8 {
   claim before evening.run(_, _, _, _, _, _) { archive.Archive.withdraw_report returned _ }
 
   // States are kept for as long as the command line says.
-  claim before archive.open(_, _, keep) { keep == options.keep }
+  claim before archive.open(_, _, keep, _) { keep == options.keep }
   claim before archive.Archive.prepare(_) { archive.Archive.remember_keep returned _ }
 
   // No case is cleared but those that the command line names.
@@ -285,9 +298,13 @@ fn run(options: Options, to: Path) -> u8 {
   started = Clock.now()
   (source, store, local) = tasks.uncanceled(forever, () => {
     local = zone.local(system.time_zone())
-    (source, store) = open_folders(options, to)
+    (source, store) = open_folders(options, to, started) catch archive.ClockJump(jump) {
+      fail wrong_clock(jump, local)
+    }
+
     store.withdraw_report(report.placeholder(started, local))
     store.remember_keep()
+    store.remember_start(started)
     (source, store, local)
   })
 
@@ -372,13 +389,14 @@ fn bring_back(from: Path, to: Path, name: Str, at: Str?) -> u8 {
 }
 
 fn or_complain(
-  command: fn() -> u8 fails io.Error | zone.UnknownZone | Mistake | archive.Refusal,
+  command: fn() -> u8 fails io.Error | zone.UnknownZone | Mistake | WrongClock | archive.Refusal,
 ) -> u8 {
   command() catch failure {
     match failure {
       io.Error(e) => complain(e.unquoted())
       zone.UnknownZone(e) => complain("{e}")
       Mistake(mistake) => complain(mistake.message)
+      WrongClock(mistake) => complain(mistake.message)
       archive.Refusal(refusal) => complain("can't use COPY: {refusal.message}")
     }
   }

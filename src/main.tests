@@ -1606,7 +1606,7 @@ test "states keep their order if the clock is set back" with scenarios {
   with_two_states(() => {
     move_clock(-24h)
     write_file("court/A/index", "Wed")
-    expect run_command(brisk).exit_code == 0
+    expect run_command("{brisk} --trust-clock").exit_code == 0
     expect dates_of("A").map(date => copy date[..16])
       == ["2027-02-28 09:01", "2027-03-01 09:01", "2027-03-01 09:00"]
     expect restored("A", "2027-03-02") == details("court/A")
@@ -1640,9 +1640,9 @@ test "states are removed once their time is up, and COPY remembers that time" wi
 test "a state is kept for 90 days after it's replaced, however old it is" with scenarios {
   after_copying(["A/index"], () => {
     move_clock(200 * 24h)
-    _ = save_and_copy(["A/index"], "Tue")
+    _ = save_and_copy(["A/index"], "Tue", "--trust-clock")
     move_clock(90 * 24h - 1m)
-    expect run_command(brisk).exit_code == 0 and dates_of("A").size == 2
+    expect run_command("{brisk} --trust-clock").exit_code == 0 and dates_of("A").size == 2
     expect_refusal("{brisk} --keep 1s --depth 2", "another --depth")  // So it isn't remembered.
     expect run_command(brisk).exit_code == 0 and dates_of("A").size == 2
     move_clock(1m)
@@ -1653,7 +1653,7 @@ test "a state is kept for 90 days after it's replaced, however old it is" with s
 test "a longer --keep holds in later runs, and one that's damaged removes nothing" with scenarios {
   with_two_states(() => {
     move_clock(100 * 24h)
-    expect run_command("{brisk} --keep {each("101d", "200y")}").exit_code == 0
+    expect run_command("{brisk} --trust-clock --keep {each("101d", "200y")}").exit_code == 0
     is_damaged = each(false, true)
     if is_damaged { write_file("backup/.evening-copy/keep", "") }
     write_file("court/A/index", "Wed")
@@ -1788,15 +1788,15 @@ test "whatever fails while a state is removed, it's whole or gone, and the other
     first = details("court/A")
     second = save_and_copy(["A/index"], "Tue")
     move_clock(50 * 24h)
-    third = save_and_copy(["A/index"], "Wed")
+    third = save_and_copy(["A/index"], "Wed", "--trust-clock")
     move_clock(50 * 24h)
-    _ = simulate(() => run_command(brisk))
+    _ = simulate(() => run_command("{brisk} --trust-clock"))
 
     // A receipt that couldn't be read or renewed may have cost a new copy.
     var found = all_restored("A")
     found.dedup()
     expect found == [third, second, first] or found == [third, second]
-    expect run_command(brisk).exit_code == 0
+    expect run_command("{brisk} --trust-clock").exit_code == 0
     found = all_restored("A")
     found.dedup()
     expect found == [third, second]
@@ -1926,8 +1926,8 @@ fn gone_line(name: Str, last_column: Str) -> Text {
 
 fn cleared_line(name: Str) -> Text { gone_line(name, "copy cleared") }
 
-fn expect_to_clear_a() {
-  expect_run("--clear pending", 0, [
+fn expect_to_clear_a(options: Str = "") {
+  expect_run("--clear pending {options}", 0, [
     "1 copied, 2 unchanged, 0 left behind, 1 gone",
     "gone\tpending/A\tit's no longer in the typists' tree\tcopy cleared",
   ])
@@ -2052,7 +2052,7 @@ test "a cleared case's states can be restored until their time is up" with scena
     // Its time runs from the clearing, however old the copy is.
     move_clock(50 * 24h)
     dispose_of_a()
-    expect_to_clear_a()
+    expect_to_clear_a("--trust-clock")
     expect all_restored("pending/A") == [second, first]
     expect not history_of("pending/A").any(line => line.ends_with("current"))
     expect_restore("then --restore . --at 2027-03-02", [
@@ -2067,7 +2067,8 @@ test "a cleared case's states can be restored until their time is up" with scena
     expect_restore("named --restore pending/A", ["0 restored, 1 not restored", a_is_missing])
 
     move_clock(90 * 24h - 1m)
-    expect run_command(nightly).exit_code == 0 and all_restored("pending/A") == [second]
+    expect run_command("{nightly} --trust-clock").exit_code == 0
+    expect all_restored("pending/A") == [second]
     expect_restore("all --restore .", ["3 restored, 0 not restored"])
     move_clock(1m)
     expect run_command(nightly).exit_code == 0 and names_in("backup/.evening-copy/earlier") == []
@@ -2516,10 +2517,10 @@ test "each run is measured from the last, and --trust-clock lets one go ahead" w
 // How far the clock is from where it was for the last run that went ahead.
 table Jump      | by: Duration  | is_near: Bool {
   far_back      | -a_year       | false
-  just_too_far  | -61m          | false
+  just_too_far  | -62m          | false
   back          | -59m          | true
   next_day      | 24h           | true
-  ahead         | 40 * 24h - 1m | true
+  ahead         | 40 * 24h - 2m | true
   just_too_late | 40 * 24h + 1m | false
   far_ahead     | a_year        | false
 }
@@ -2545,5 +2546,36 @@ test "a run changes COPY only if its clock is near the last run's, or is vouched
         move_clock(-jump.by)
       }
     }
+  })
+}
+
+const last_run = "backup/.evening-copy/last-run"
+
+type Loss = missing | damaged | denied | folder
+
+test "a run goes ahead if the last one's time is missing, or can't be read or saved"
+    with scenarios {
+  with_docket(() => {
+    loss = each(Loss.all)
+    if loss is :missing | :folder { remove_file(last_run) }
+    if loss is :folder { make_folder(last_run) }
+    if loss is :damaged { write_file(last_run, each("", "noon", "{Int.max_value()}")) }
+    if loss is :denied { main_host().edit_disk(disk => disk.denied = [last_run]) }
+    ended = with_clock_out(a_year, () => run_command(nightly))
+    expect ended.exit_code == 0 and ended.stderr.contains(last_run) == (loss is not :missing)
+    expect findings(ended.stdout) == ["0 copied, 3 unchanged, 0 left behind, 0 gone"]
+    expect run_command(nightly).exit_code == if loss is :missing | :damaged { 2 } else { 0 }
+  })
+}
+
+test "a run that's cut off is remembered, and one that's refused isn't" with scenarios {
+  without_a(_ => {
+    with_clock_out(a_year, () => expect_refusal("{brisk} --trust-clock", "another --depth"))
+    expect run_command(nightly).exit_code == 0
+    move_clock(a_year)
+    _ = start_command("{nightly} --trust-clock")
+    wait(1s)
+    power_loss()
+    expect run_command(nightly).exit_code == 0
   })
 }
