@@ -2579,3 +2579,22 @@ test "a run that's cut off is remembered, and one that's refused isn't" with sce
     expect run_command(nightly).exit_code == 0
   })
 }
+
+test "a --keep in minutes is refused, since it may have been meant as months" with scenarios {
+  with_docket(() => {
+    write_file("court/pending/A/order", "decided")
+    was = everything()
+    for keep in ["6m", "1y6m", "1h30m"] { expect_refusal("{nightly} --keep {keep}", "180d") }
+    expect_refusal("{nightly} --keep 6m", "m means minutes")
+    expect everything() == was
+
+    for options in ["--keep 180d --limit 30m", "--keep 360s"] {
+      expect run_command("{nightly} {options}").exit_code == 0
+    }
+
+    wait(355s)
+    expect run_command(nightly).exit_code == 0 and dates_of("pending/A").size == 2
+    wait(10s)
+    expect run_command(nightly).exit_code == 0 and dates_of("pending/A").size == 1
+  })
+}
