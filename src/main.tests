@@ -4,6 +4,7 @@ import file_details
 import sha256
 import sim
 import tasks
+import time
 import server/scenarios {
   CommandResult, main_host, move_clock, power_loss, read_file, remove_file, run_command,
   set_disk_fault, start_command, wait, write_file,
@@ -2596,5 +2597,39 @@ test "a --keep in minutes is refused, since it may have been meant as months" wi
     expect run_command(nightly).exit_code == 0 and dates_of("pending/A").size == 2
     wait(10s)
     expect run_command(nightly).exit_code == 0 and dates_of("pending/A").size == 1
+  })
+}
+
+table Unit | suffix: Str | length: Duration {
+  years    | "y"         | a_year
+  weeks    | "w"         | 168h
+  days     | "d"         | 24h
+  hours    | "h"         | 1h
+  m        | "m"         | 1m
+  minutes  | "min"       | 1m
+  seconds  | "s"         | 1s
+  millis   | "ms"        | 1ms
+}
+
+type Parts = List<(Unit, u8)> where 1 <= it.size <= 4
+
+test "any --keep with a part in m is refused, and any other is remembered as it's written" (
+  drawn: Parts,
+  is_spaced: Bool,
+) with scenarios {
+  var parts = drawn.sorted_by(((unit, _)) => Int(unit))
+  parts.dedup_by(((unit, _)) => unit.length)
+  gap = if is_spaced { " " } else { "" }
+  written = parts.map(((unit, count)) => "{count}{gap}{unit.suffix}").join(gap)
+  after_copying(["A/index"], () => {
+    was = everything()
+    ended = run_command("{brisk} --keep '{written}'")
+    if parts.any(((unit, _)) => unit is :m) {
+      expect ended.exit_code == 2 and ended.stderr.contains("180d") and everything() == was
+    } else {
+      expect ended.exit_code == 0
+      remembered = time.parse_duration(read_file("backup/.evening-copy/keep")?.trim() else "")
+      expect remembered?.ms() == parts.sum(((unit, count)) => unit.length.ms() * Int(count))
+    }
   })
 }
