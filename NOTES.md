@@ -18,7 +18,7 @@ None.
 12. A case is cleared only if it's at or below `--clear`'s NAME, and the run's last look found that it had left the tree.
 13. Even after a kill, each case in COPY/cases is whole or absent.
 14. No case is cleared from below a folder that's empty in the tree.
-15. A run that's refused for its clock changes nothing in COPY.
+15. A run that's refused for its clock or its `--keep` changes nothing in COPY.
 
 ## Other rules
 - The cases are the folders at one depth of the tree.
@@ -55,6 +55,7 @@ None.
 - A file takes no more room if the last copy has it at the same path, with the same contents, mode, owner and modification time. If it can't be linked to, it's copied.
 - A file that was renamed or moved is a new file, so it takes room again until the state with its old name is removed.
 - Before it copies, a run removes the states that were replaced or cleared more than `--keep` ago, by the machine's clock. A current copy is never removed, and a full disk removes nothing early. A state that's overdue can be restored until a run removes it.
+- Only the unit `m` is refused in `--keep`, so `ms` and `min` are taken. A time that COPY remembers stands, whatever its units.
 - `--keep` can be 0s. A run that can't save it ends with exit code 2, before it copies. If the one that COPY remembers can't be read, or a state can't be removed, the run says so on standard error, leaves the states, and copies as usual.
 - A run that's cut off while it removes a state may cost that case a new copy.
 - A copy that predates the keeping of states is dated by its receipt, or failing that by its change time.

@@ -20,7 +20,7 @@ A listed case is `postponed`, `failed` (it couldn't be read or written), `unfini
 | `--quiet TIME` | 30s | How long a case has to rest before it's copied, 2s at least |
 | `--patience TIME` | 30m | How long to wait for one case before postponing it |
 | `--limit TIME` | 12h | When to stop, and list what's unfinished. The next run carries on |
-| `--keep TIME` | 90d | How long to keep a state once it's replaced. COPY remembers the last one given |
+| `--keep TIME` | 90d | How long to keep a state once it's replaced. COPY remembers the last one given. A part in `m` is refused, since that means minutes: for six months, write `180d` |
 | `--clear NAME` | none | Clear away the cases at or below NAME that have left the tree. COPY doesn't remember it |
 | `--trust-clock` | off | Run even if the clock is far from when the last run began. It holds for that run alone |
 

@@ -8,6 +8,7 @@ import io
 import sockets
 import system
 import tasks
+import time
 import zone
 import ./archive
 import ./clearing
@@ -197,7 +198,7 @@ data Options {
   patience: Duration?,    // how long to wait for one case before postponing it (default 30m)
   limit: Duration?,       // when to stop and list what's unfinished (default 12h)
   // how long to keep a state once it's replaced (default 90d, or the last one given)
-  keep: Duration?,
+  keep: Text?,
   trust_clock: Bool,  // run even if the clock is far from when the last run began
   clear: Text?,       // clear this case, those in this folder, or . for all, if they've left SOURCE
   history: Text?,     // list this case's states, and what changed in each
@@ -211,6 +212,10 @@ data Options {
     "expected SOURCE COPY, or COPY TO with --restore",
     history is none or (destination is none and restore is none), "--history takes only COPY",
     at is none or restore is not none, "--at goes only with --restore",
+    keep is not some(typed) or not has_part_in_m(typed),
+    "--keep can't have a part in m, since m means minutes, and not months. Give days, as 180d",
+    keep is none or parse_keep(keep) is not none,
+    "--keep has to be a length of time, such as 36h or 180d",
     clear is not some(name) or archive.parse_name(name) is not none,
     "--clear can't be empty, begin with / or have a .. part",
     (history is none and restore is none)
@@ -225,10 +230,20 @@ data Options {
 Options is cli.Cli {
   source as "SOURCE",
   destination as "COPY",
+  keep as "--keep TIME",
   clear as "--clear NAME",
   history as "--history CASE",
   restore as "--restore NAME",
   at as "--at WHEN"
+}
+
+const not_letters = ascii_set_where(byte => not byte.is_letter())
+
+fn has_part_in_m(typed: Str) -> Bool { typed.split_in(not_letters).has("m") }
+
+fn parse_keep(typed: Str?) -> Duration? {
+  keep = try time.parse_duration(try typed)
+  if keep >= 0s { keep } else { none }
 }
 
 // These aren't the fields' defaults, so that an option that wasn't given can be told from one that
@@ -255,7 +270,10 @@ fn open_folders(options: Options, to: Path, started: Moment) -> (io.Folder, arch
   if io.is_within(to, from) or io.is_within(from, to) { fail Mistake.nested }
   if source.list_names().is_empty() { fail Mistake.empty_source }
   time_to_check: Moment? = if options.trust_clock { none } else { started }
-  (source, archive.open(to, options.depth else default_depth, options.keep, time_to_check))
+  (
+    source,
+    archive.open(to, options.depth else default_depth, parse_keep(options.keep), time_to_check),
+  )
 }
 
 type WrongClock { message: Text }
@@ -278,7 +296,7 @@ fn run(options: Options, to: Path) -> u8 {
   claim before evening.run(_, _, _, _, _, _) { archive.Archive.withdraw_report returned _ }
 
   // States are kept for as long as the command line says.
-  claim before archive.open(_, _, keep, _) { keep == options.keep }
+  claim before archive.open(_, _, keep, _) { keep == parse_keep(options.keep) }
   claim before archive.Archive.prepare(_) { archive.Archive.remember_keep returned _ }
 
   // No case is cleared but those that the command line names.

@@ -1683,7 +1683,7 @@ test "a loose file keeps its date in the report when a state that shares it is r
     expect run_command(brisk).stdout.contains("1 copied") and history_of("register").size == 2
     remove_file("court/register")
     wait(1h)
-    expect run_command("{brisk} --keep 1m").stdout.ends_with("\tcopy made 2027-03-01 09:01 UTC\n")
+    expect run_command("{brisk} --keep 60s").stdout.ends_with("\tcopy made 2027-03-01 09:01 UTC\n")
     expect history_of("register").size == 1
   })
 }
