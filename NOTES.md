@@ -27,6 +27,7 @@ None.
 - A case folder with no file or link at any depth is gone, once it has rested, if its copy is or holds one. It's copied as usual once it holds one again, or the old copy has been moved away. A file of no bytes counts, and a new, empty case is copied. If the copy of an empty case can't be read, the case is listed as failed.
 - Links are copied as links, and never followed. Pipes, sockets and devices are left out. Hard links become separate files, and a sparse file may take up its full size.
 - Modes and modification times are kept, and so are owners if root runs the program. ACLs and extended attributes aren't, and nor are the times of the folders above the cases.
+- What has an ACL in the tree loses only its group's and others' access, and keeps its set-ID and sticky bits. A case fails if it can't be told whether it has one, unless its disk has no ACLs at all. A restore goes by the modes in COPY, and ignores any ACL there.
 - A copied folder can always be written by its owner. Unless root runs the program, files lose their set-ID bits, and can always be read by their owner.
 - Only the user who runs the program can open COPY/cases, the earlier states, the report and a restore's TO.
 - A file that's open for writing postpones its case, even if it's left open overnight. It's noticed only on a local disk, and only if root or the file's owner runs the program.

@@ -44,6 +44,13 @@ A listed case is `missing` or `failed`, and the exit code is then 1. Both comman
 
 **Don't edit anything in backup/cases.** A file that hasn't changed is one file, shared by the current copy and the earlier states, so an edit may spoil those too. The next run replaces the edited copy with a true one, but can't mend them. Restore a case, and edit that. To move the backup folder, use something that keeps hard links, such as `cp -a` or `rsync -aH`.
 
+## ACLs
+ACLs aren't kept. So a file or folder that has one, other than just a default ACL, is copied with no access for its group or for others, and is restored that way. An order with mode 600 that one more user may open comes back as 600, and a folder with mode 755 that keeps one user out comes back as 700. The rule has its limits:
+- The users whom an ACL let in are shut out, until someone sets it again on what's restored. A default ACL is lost too, but what has inherited an ACL from it counts as having one.
+- Copies that were made before this rule stay as they are, and are restored as they are, so they may be open to their whole group. A case is mended when it's next copied: `touch` its folder to bring that about. The folders above the cases are mended by the next run.
+- Only POSIX ACLs, those of `setfacl`, are noticed. NFSv4's, and those that Samba keeps by itself, aren't.
+- A folder's ACL doesn't change the modes of what's in it, so a file that's taken out of a restored folder has only its own mode to guard it. And what's restored below a folder with a default ACL inherits that, as any new file would.
+
 ## A wrong clock
 States are dated and removed by the machine's clock, so COPY remembers when its last run began. A run is refused, with exit code 2, if the clock is more than an hour before that, or more than 40 days after it:
 
@@ -156,4 +163,4 @@ It's only tested that a listing finds every case, that the tree is listed again 
 The limits in package.stet: the program can only read the first folder that it's given, and only write in the second. Also that SOURCE and COPY aren't inside one another, and that a reply is about a case that was handed out, and answers a look only if that's what was asked for.
 
 ## The tests
-Those in src/ run the program on a simulated machine, with a save, a move, a signal, a hang or a fault at each file operation, and with generated evenings of saves and moves, whose states are compared with a plain model. The scripts in test/ use real files, hard links, writers, leases and signals. `PROGRAM=out/evening-copy slow/hung_year.py` hangs a real listing, needs strace and takes five minutes. slow/leases.py, run the same way, stalls twelve tries on real leases and takes a minute. Power cuts, full or damaged disks and a user who isn't root are only simulated.
+Those in src/ run the program on a simulated machine, with a save, a move, a signal, a hang or a fault at each file operation, and with generated evenings of saves and moves, whose states are compared with a plain model. The scripts in test/ use real files, hard links, ACLs, writers, leases and signals. `PROGRAM=out/evening-copy slow/hung_year.py` hangs a real listing, needs strace and takes five minutes. slow/leases.py, run the same way, stalls twelve tries on real leases and takes a minute. Power cuts, full or damaged disks and a user who isn't root are only simulated.

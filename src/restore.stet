@@ -101,7 +101,7 @@ fn restore_case(
   state = find_state(store, name, time) else return :missing
   listed = store.survey(state)
   {
-    transfer.copy_case(store.folder, state, listed, target, draft)
+    transfer.copy_case(store.folder, state, listed, target, draft, heeds_acls: false)
     target.sync_all(
       listed.entries.filter(entry => entry.kind is not :link).map(entry => "{draft}{entry.suffix}")
     )
@@ -125,7 +125,13 @@ fn make_groups(store: Archive, name: Str, target: io.Folder, edit made: Set<Text
 
     // It may have been taken out of COPY, with its cases' current copies.
     target.make_folders(group, mode: 0o700)
-    transfer.copy_folder_alone(store.folder, archive.place_of(group), target, group)
+    transfer.copy_folder_alone(
+      store.folder,
+      archive.place_of(group),
+      target,
+      group,
+      heeds_acls: false,
+    )
     made.add(group)
   }
 }

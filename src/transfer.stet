@@ -7,10 +7,13 @@ import ./survey { Entry, Survey }
 
 const piece_bytes = 1 << 20
 const root_user = 0
+const access_acl = "system.posix_acl_access"
 
 // Copies the case `name` to the new name `to`. Nothing is synced, and a failure leaves part of it.
 //
 // A file that's the same in the target's `previous` copy is linked to, and takes no more room.
+// `heeds_acls` is false for a source that's itself a copy, and so has safe modes already. An ACL
+// there was only handed down by a folder above it.
 pub fn copy_case(
   source: io.Folder,
   name: Str,
@@ -18,6 +21,7 @@ pub fn copy_case(
   target: io.Folder,
   to: Str,
   previous: Str? = none,
+  heeds_acls: Bool = true,
 ) {
   claim before file_details.set_metadata<io.Folder>(folder, path) {
     folder == target and path.starts_with(to)
@@ -27,18 +31,25 @@ pub fn copy_case(
 
   if target.exists(to) { fail target.error(to, :exists) }
   keeps_owner = Process.user() == root_user
-  var linked = Set<Text>()
-  for entry in listed.entries {
+  var made = List<Entry>()
+  for found in listed.entries {
+    var entry = found
     from_path = "{name}{entry.suffix}"
     to_path = "{to}{entry.suffix}"
     match entry.kind {
-      :folder => target.make_folders(to_path, mode: 0o700, durable: false)
+      :folder => {
+        if heeds_acls {
+          entry.mode = safe_mode(source.subfolder(from_path), entry.mode)
+        }
+
+        target.make_folders(to_path, mode: 0o700, durable: false)
+      }
       :link => copy_link(source, from_path, target, to_path)
       :file => {
         original = source.open(from_path)
+        if heeds_acls { entry.mode = safe_mode(original, entry.mode) }
         if previous is some(top)
             and share(original, entry, target, "{top}{entry.suffix}", to_path) {
-          linked.add(entry.suffix)
           continue
         }
 
@@ -47,12 +58,13 @@ pub fn copy_case(
         file.close()
       }
     }
+
+    made.push(entry)
   }
 
   // This comes last because filling a folder moves its time. It goes from the inside out, so that
   // nothing is touched in a folder that has been given to a typist.
-  for entry in reverse listed.entries {
-    if linked.has(entry.suffix) { continue }
+  for entry in reverse made {
     file_details.set_metadata(
       target,
       "{to}{entry.suffix}",
@@ -118,22 +130,36 @@ pub fn have_same_contents(first: io.File, second: io.File, size: Int) -> Bool {
 
 // Makes `to` a folder with the permissions of the folder `name`, and copies none of its contents.
 // Does nothing if that folder has moved away.
-pub fn copy_folder_alone(source: io.Folder, name: Str, target: io.Folder, to: Str) {
+pub fn copy_folder_alone(
+  source: io.Folder,
+  name: Str,
+  target: io.Folder,
+  to: Str,
+  heeds_acls: Bool = true,
+) {
   folder = source.subfolder(name) catch e {
     if survey.is_dead_end(e) { return }
     fail e
   }
 
   original = file_details.metadata_of(folder)
+  mode = if heeds_acls { safe_mode(folder, original.mode) } else { original.mode }
   keeps_owner = Process.user() == root_user
   target.make_folders(to, mode: 0o700)
   file_details.set_metadata(
     target,
     to,
-    mode: mode_of_copy(:folder, original.mode, keeps_owner),
+    mode: mode_of_copy(:folder, mode, keeps_owner),
     user: if keeps_owner { original.user } else { none },
     group: if keeps_owner { original.group } else { none },
   )
+}
+
+// The part of a mode that lets nobody new in once the ACL is gone. With an ACL, the group's bits
+// are only a limit on the users that it names, and it may keep some of the others out.
+fn safe_mode(original: any file_details.Opened, mode: Int) -> Int {
+  names = file_details.attributes(original) catch io.Error { reason: :unsupported, .. } { [] }
+  if names.any(name => name == access_acl.bytes) { mode & 0o7700 } else { mode }
 }
 
 fn mode_of_copy(kind: survey.Kind, mode: Int, keeps_owner: Bool) -> Int? {

@@ -151,3 +151,25 @@ test "a file that can't be linked to is copied" {
   Fs.supports_links = false
   expect not is_shared_with_next_copy()
 }
+
+test "a mode is kept on a disk that has no ACLs, but not if asking for one fails" {
+  has_acls = each(false, true)
+  FileInfo.read_attributes.answer_next(:failed(if has_acls { :other } else { :unsupported }))
+  if has_acls {
+    expect copy_now() fails io.Error { reason: :other, .. }
+  } else {
+    copy_now()
+    expect metadata("backup/new").mode == metadata("court/OS-1").mode
+  }
+}
+
+test "a user who isn't root also copies what has an ACL for its owner alone" {
+  Process.own_user = 1002
+  Fs.user = 1002
+  for _ in 0..3 {
+    FileInfo.read_attributes.answer_next(:ok([copy access_acl.bytes]))
+  }
+
+  copy_now()
+  expect metadata("backup/new").mode == 0o700 and metadata("backup/new/orders/1").mode == 0o600
+}
