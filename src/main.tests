@@ -9,6 +9,7 @@ import server/scenarios {
   CommandResult, main_host, move_clock, power_loss, read_file, remove_file, run_command,
   set_disk_fault, start_command, wait, write_file,
 }
+import ./moving
 import ./survey
 
 const command = "court backup --patience 2m"
@@ -2631,5 +2632,37 @@ test "any --keep with a part in m is refused, and any other is remembered as it'
       remembered = time.parse_duration(read_file("backup/.evening-copy/keep")?.trim() else "")
       expect remembered?.ms() == parts.sum(((unit, count)) => unit.length.ms() * Int(count))
     }
+  })
+}
+
+// Puts a `cp -a` of the backup in its place.
+fn move_backup() {
+  rename("backup", "old-disk")
+  main_host()
+    .run_function(() => moving.copy_with_links("old-disk", "backup") catch e { panic("{e}") })
+}
+
+test "a backup that's moved after a kill at any point restores as the original does"
+    with scenarios {
+  set_time_limit(120s)
+  with_docket(() => {
+    (time, first) = ("2027-03-01 09:00:30", details("court/pending/A"))
+    write_file("court/pending/A/order", "a longer order")
+    operation = each(1..=700)
+    copying = start_command(nightly)
+    (_, killed) =
+      sim.pause_at_file_operation(operation, 1m, () => wait(10s), _ => copying.signal(:kill))
+
+    if operation == 700 { expect killed is none }  // So no operation was left out.
+    (was_placed, history) = (copy_of("pending/A/order") != "A", history_of("pending/A"))
+    move_backup()
+    expect restored("pending/A", time) == first and history_of("pending/A") == history
+
+    expect run_command(nightly).exit_code == 0 and restored("pending/A", time) == first
+    expect_restore("out --restore pending/A", [one_restored])
+    expect details("out/pending/A") == details("court/pending/A")
+
+    // No receipt holds after a move, so that run made a new copy in any case.
+    expect dates_of("pending/A").size == if was_placed { 3 } else { 2 }
   })
 }
