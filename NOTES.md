@@ -1,7 +1,7 @@
 # Notes
 
 ## Open questions
-None.
+- **Should a run also list a case as failed while one of its states is uncertain?** It doesn't: only a restore of that state does. No later run could settle the doubt, so the case would be left behind, and stop all clearing, every evening.
 
 ## Rules that must always hold
 1. A case is accepted only when the checks before and after its copy agree.
@@ -19,6 +19,7 @@ None.
 13. Even after a kill, each case in COPY/cases is whole or absent.
 14. No case is cleared from below a folder that's empty in the tree.
 15. A run that's refused for its clock or its `--keep` changes nothing in COPY.
+16. Moving COPY with its hard links never makes a restore give the wrong contents, even after a kill.
 
 ## Other rules
 - The cases are the folders at one depth of the tree.
@@ -62,7 +63,9 @@ None.
 - A copy that predates the keeping of states is dated by its receipt, or failing that by its change time.
 - If someone takes a current copy away, its earlier states stay, and the case has no state from the time of that copy.
 - States are in the order that they were made, even if the clock was set back. If two claim the same time, `--at` gives the newer.
-- After a run that broke off, run again before moving COPY to another disk. Until then, inode numbers tell whether its last exchange happened.
+- If COPY is moved after a run broke off at an exchange of two copies that are alike, the exchange counts as having happened.
+- An uncertain state is kept and removed like any other. The first run that finds it says so on standard error, and dates the copy that's in place from the broken run.
+- No receipt holds after COPY is moved, so the next run gives every case a new state, which shares its files.
 
 ### `--clear`
 - A copy that can't be kept as an earlier state, as on a full disk, isn't cleared. A case that fails to be cleared counts as left behind, and not as gone.

@@ -44,6 +44,8 @@ A listed case is `missing` or `failed`, and the exit code is then 1. Both comman
 
 **Don't edit anything in backup/cases.** A file that hasn't changed is one file, shared by the current copy and the earlier states, so an edit may spoil those too. The next run replaces the edited copy with a true one, but can't mend them. Restore a case, and edit that. To move the backup folder, use something that keeps hard links, such as `cp -a` or `rsync -aH`.
 
+That's safe even after a run was killed in the middle of replacing a copy, since the old and the new one are told apart by what they hold. Sometimes that can't be done, as when the move lost the files' times or owners, or an older version of this program made the run. Then a restore of that state lists the case as `failed`, and `--history` calls the state `uncertain`. The case's other states are restored, and it's copied as usual.
+
 ## ACLs
 ACLs aren't kept. So a file or folder that has one, other than just a default ACL, is copied with no access for its group or for others, and is restored that way. An order with mode 600 that one more user may open comes back as 600, and a folder with mode 755 that keeps one user out comes back as 700. The rule has its limits:
 - The users whom an ACL let in are shut out, until someone sets it again on what's restored. A default ACL is lost too, but what has inherited an ACL from it counts as having one.
@@ -163,4 +165,4 @@ It's only tested that a listing finds every case, that the tree is listed again 
 The limits in package.stet: the program can only read the first folder that it's given, and only write in the second. Also that SOURCE and COPY aren't inside one another, and that a reply is about a case that was handed out, and answers a look only if that's what was asked for.
 
 ## The tests
-Those in src/ run the program on a simulated machine, with a save, a move, a signal, a hang or a fault at each file operation, and with generated evenings of saves and moves, whose states are compared with a plain model. The scripts in test/ use real files, hard links, ACLs, writers, leases and signals. `PROGRAM=out/evening-copy slow/hung_year.py` hangs a real listing, needs strace and takes five minutes. slow/leases.py, run the same way, stalls twelve tries on real leases and takes a minute. Power cuts, full or damaged disks and a user who isn't root are only simulated.
+Those in src/ run the program on a simulated machine, with a save, a move, a signal, a hang or a fault at each file operation, and with generated evenings of saves and moves, whose states are compared with a plain model. The scripts in test/ use real files, hard links, ACLs, writers, leases and signals. `PROGRAM=out/evening-copy slow/hung_year.py` hangs a real listing, needs strace and takes five minutes. slow/leases.py, run the same way, stalls twelve tries on real leases and takes a minute. slow/moved.py needs strace too, and moves a real backup after a kill. Power cuts, full or damaged disks and a user who isn't root are only simulated.

@@ -9,7 +9,7 @@
 //     .evening-copy/staging/   copies that are being built, and old ones that are being removed
 //     .evening-copy/receipts/  for each case, what it was copied from, and when
 //     .evening-copy/earlier/   for each case, a shelf of the copies that were replaced or cleared
-part earlier, last_run
+part earlier, exchange, last_run
 
 import bytes { Bytes }
 import codec
@@ -21,7 +21,7 @@ import tasks
 import time
 import unix
 import ./listing { Listing }
-import ./states { Label, State }
+import ./states { Exchange, Label, Newcomer, State }
 import ./survey { Fingerprint, Survey }
 import ./transfer
 
@@ -229,7 +229,7 @@ pub fn Archive.install(self, name: Str) {
   claim before io.Folder.rename_new(_, from, to, _, _) {
     to.starts_with(".evening-copy/earlier/")
       or to == "cases/{name}"
-      or any Archive.holds_state(_, shelf, label) returned false {
+      or any Archive.occupant(_, shelf, label) returned :new_copy {
         from == state_path(shelf, label)
       }
   }
@@ -260,7 +260,7 @@ pub fn Archive.install(self, name: Str) {
     shelved = state_path(key, label)
     @folder.rename_new(staged, shelved)
     if not @folder.swap(shelved, place) { fail Refusal.no_swaps }
-    @finish_exchange(key, label)
+    @finish_exchange(key, label, :over)
   } else {
     @folder.make_folders(place.cut_last('/').0, mode: 0o700)
     @save_date(key, Clock.now())

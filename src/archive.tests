@@ -368,3 +368,21 @@ test "the clock may be an hour behind the last run's start, or 40 days ahead, an
     expect open("backup", 1, none, started + by) fails ClockJump { .. }
   }
 }
+
+test "after a break, the old state is still found if the copy in place is lost or unreadable" {
+  monday = copy_next_day("Monday")
+  Fs.failing_changes = [each(0..=most_changes)]
+  _ = copy_next_day("Tuesday") catch _ { monday }
+  Fs.failing_changes = []
+  was_replaced = copied().0 == "Tuesday"
+  is_lost = each(false, true)
+  if is_lost {
+    io.remove_tree("backup/cases/2027/OS-1")
+  } else {
+    file_details.chmod("backup/cases/2027/OS-1", 0)
+  }
+
+  earlier_states = prepared().states(case).filter(state => state.replaced is not none)
+  expect earlier_states.map(state => (state.placed, state.is_uncertain))
+    == if was_replaced { [(monday, false)] } else { [] }
+}

@@ -6,7 +6,6 @@ part of archive
 
 const earlier = "{own_folder}/earlier"
 const name_file = "name"
-const no_inode = 0
 const first_keep = 90 * 24h
 
 // This follows the saved date of a copy that's been cleared, until a new copy's date replaces both.
@@ -55,14 +54,16 @@ pub fn Archive.states(self, name: Str) -> List<State> {
   key = key_of(name)
   var found = List<State>(), unsaved_date: Moment? = none
   for label in @labels(key) {
-    if not @holds_state(key, label) { continue }
+    occupant = @occupant(key, label)
+    if occupant is :new_copy { continue }
     found.push(State {
       path: state_path(key, label),
       placed: label.placed,
       replaced: label.replaced,
+      is_uncertain: occupant is :unknown,
     })
 
-    if label.newcomer is not none { unsaved_date = label.replaced }
+    if label.is_unfinished() { unsaved_date = label.replaced }
   }
 
   if @current_copy(name) is some(path) {
@@ -99,7 +100,7 @@ pub fn Archive.cases_under(self, top: Str) -> Listing {
   for key in keys {
     if with_copies.has(key) { continue }
     {
-      if @labels(key).any(label => @holds_state(key, label)) {
+      if @labels(key).any(label => @occupant(key, label) is not :new_copy) {
         found.cases.push(@name_on_shelf(key))
       }
     } catch e {
@@ -137,17 +138,15 @@ fn Archive.make_shelf(self, name: Str) {
 
 // The label for the case's current copy, if the staged one is to replace it now.
 fn Archive.next_label(self, name: Str) -> Label {
-  // A loose file that hasn't changed is one file with its old copy, so it's as good as exchanged.
-  inode = @metadata(staged_path(name)).inode
-  newcomer = if inode == @metadata(place_of(name)).inode { no_inode } else { inode }
-  Label { ..@label_for_copy(name), newcomer }
+  newcomer = @newcomer(name)
+  Label { ..@label_for_copy(name), exchange: :begun(newcomer) }
 }
 
 // The label for the case's current copy, if it leaves its place now.
 fn Archive.label_for_copy(self, name: Str) -> Label {
   // So its --keep runs from now, however old the copy is.
   claim if succeeds {
-    last Clock.now returned result.replaced and result.newcomer is none
+    last Clock.now returned result.replaced and result.exchange is :over
   }
 
   Label {
@@ -184,43 +183,46 @@ fn Archive.save_date(self, key: Str, placed: Moment, mark: Str = "") {
   @folder.save(date_path(key), "{placed.micros()}{mark}")
 }
 
-// Whether a copy that was once in place is under this label, and not a new one that never got
-// there.
-fn Archive.holds_state(self, key: Str, label: Label) -> Bool {
-  claim if succeeds and not result {
-    last file_details.metadata_in(@folder, state_path(key, label)) returned some(found)
-      and label.newcomer == found.inode
-  }
-
-  label.newcomer is none or label.newcomer != @metadata(state_path(key, label)).inode
-}
-
-// Records an exchange that has happened, and has been synced.
-fn Archive.finish_exchange(self, key: Str, label: Label) {
+// Records an exchange that has happened and has been synced, or that may have. Either way, the copy
+// that's in place has been there since.
+fn Archive.finish_exchange(self, key: Str, label: Label, ending: Exchange) {
   claim before io.Folder.rename_new(_, from, to, _, _) {
     from == state_path(key, label)
-      and to == state_path(key, Label { ..label, newcomer: none })
+      and to == state_path(key, Label { ..label, exchange: ending })
       and Archive.save_date(_, key, label.replaced) returned _
   }
 
   // Until the label is changed, it's what dates the new copy.
   @save_date(key, label.replaced)
-  @folder.rename_new(state_path(key, label), state_path(key, Label { ..label, newcomer: none }))
+  @folder.rename_new(state_path(key, label), state_path(key, Label { ..label, exchange: ending }))
 }
 
 // Finishes or undoes an exchange that broke off.
 fn Archive.recover(self, key: Str) {
   // It throws away only a new copy that never took its place.
   claim before Archive.throw_away(_, shelf, label) {
-    shelf == key and last Archive.holds_state(_, key, label) returned false
+    shelf == key and last Archive.occupant(_, key, label) returned :new_copy
+  }
+
+  // It never settles a doubt by guessing.
+  claim before Archive.finish_exchange(_, _, label, ending) {
+    ending is :uncertain or last Archive.occupant(_, key, label) returned :old_copy
   }
 
   for label in @labels(key) {
-    if label.newcomer is none { continue }
+    if not label.is_unfinished() { continue }
 
     // A power cut mustn't undo what's found here, after it has been acted on.
     @folder.sync_tree()
-    if @holds_state(key, label) { @finish_exchange(key, label) } else { @throw_away(key, label) }
+    match @occupant(key, label) {
+      :old_copy => @finish_exchange(key, label, :over)
+      :new_copy => @throw_away(key, label)
+      :unknown => {
+        name = @name_on_shelf(key)
+        Log.line("evening-copy: a run broke off, and has left a state of {name} uncertain")
+        @finish_exchange(key, label, :uncertain)
+      }
+    }
   }
 }
 
@@ -247,7 +249,7 @@ pub fn Archive.clear(self, name: Str) -> Bool {
 
   // No state is thrown away here, but only a new copy that an earlier run left on the shelf.
   claim before Archive.throw_away(_, shelf, label) {
-    last Archive.holds_state(_, shelf, label) returned false
+    last Archive.occupant(_, shelf, label) returned :new_copy
   }
 
   claim if succeeds { result == io.Folder.rename_new(_, "cases/{name}") returned _ }
@@ -315,9 +317,9 @@ fn Archive.keep(self) -> Duration {
 fn Archive.tidy_shelves(self) {
   // No state is removed before its time is up.
   claim before Archive.remove_states(_, _, overdue) {
-    last Archive.keep returned keep
-      and last Clock.now returned now
-      and every label in overdue { label.newcomer is none and now - label.replaced > keep }
+    last Archive.keep returned keep and last Clock.now returned now and every label in overdue {
+      label.exchange is not :begun(_) and now - label.replaced > keep
+    }
   }
 
   (keep, keys) = (@keep(), @names_if_any(earlier)) catch e { return warn("can't tidy", e) }
@@ -330,7 +332,7 @@ fn Archive.tidy_shelves(self) {
 
 fn Archive.tidy_shelf(self, key: Str, keep: Duration) {
   var labels = @labels(key)
-  if labels.any(label => label.newcomer is not none) {
+  if labels.any(label => label.is_unfinished()) {
     // This may need the room that's about to be made. If so, the case's next copy tries again.
     @recover(key) catch e { warn("can't tidy", e) }
     labels = @labels(key)

@@ -4,6 +4,7 @@ import io
 import printf
 import zone { Zone }
 import ./archive { Archive }
+import ./states { State }
 import ./survey { Entry }
 import ./transfer
 import ./when
@@ -20,8 +21,7 @@ pub fn text(store: Archive, name: Str, local: Zone) -> Text {
   if found.is_empty() { fail archive.Refusal.no_state }
   var history = ""
   for at, state in reverse found {
-    standing = if state.replaced is none { "current" } else { "earlier" }
-    history += "{when.text(state.placed, local)}\t{standing}\n"
+    history += "{when.text(state.placed, local)}\t{standing(state)}\n"
     if at == 0 { break }
     for (suffix, change) in changes(store, found[at - 1].path, state.path) {
       history += "\t{change.name}\t{printf.replace_control_chars("{name}{suffix}")}\n"
@@ -29,6 +29,16 @@ pub fn text(store: Archive, name: Str, local: Zone) -> Text {
   }
 
   history
+}
+
+fn standing(state: State) -> Str {
+  if state.is_uncertain {
+    "uncertain"
+  } else if state.replaced is none {
+    "current"
+  } else {
+    "earlier"
+  }
 }
 
 // How the state at `newer` differs from the one at `older`, sorted by path.

@@ -2666,3 +2666,31 @@ test "a backup that's moved after a kill at any point restores as the original d
     expect dates_of("pending/A").size == if was_placed { 3 } else { 2 }
   })
 }
+
+test "where it can't be told which copy was in place, only that time fails, until it's overdue"
+    with scenarios {
+  with_two_states(() => {
+    first = restored("A", "2027-03-01 09:00")
+    wait(1m)
+    third = save_and_copy(["A/index"], "Wed")
+
+    // This is what an older version left, if it was killed just after that exchange.
+    shelf: Path = "backup/.evening-copy/earlier/{codec.hex(sha256.sha256("A"))}"
+    label = names_in(shelf)[1]
+    rename("{shelf}/{label}", "{shelf}/{label}_{snapshot("backup/cases/A").entries[0].inode}")
+    move_backup()
+
+    for number in 0..2 {
+      expect_restore("out{number} --restore . --at '2027-03-01 09:01'", [
+        "0 restored, 1 not restored",
+        "failed\tA\ta run broke off, and it can no longer be told which copy was in place then",
+      ])
+      expect history_of("A").has("2027-03-01 09:01:04\tuncertain")
+      expect restored("A", "2027-03-01 09:00") == first and restored("A", "2027-03-02") == third
+      ended = run_command(brisk)
+      expect ended.exit_code == 0 and ended.stderr.contains("A uncertain") == (number == 0)
+    }
+
+    expect run_command("{brisk} --keep 0s").exit_code == 0 and all_restored("A") == [third]
+  })
+}

@@ -11,6 +11,10 @@ pub type Outcome = restored | missing | failed(reason: Text)
 
 pub data Case { name: Text, outcome: Outcome }
 
+table Doubt   | message: Str {
+  which_state | "a run broke off, and it can no longer be told which copy was in place then"
+}
+
 // Restores the cases at or below `top`, as they were at that time, or else as they are now. A
 // case that's been cleared is no longer among them, unless it's asked for by name or by time. It
 // fails only before it has restored any.
@@ -28,8 +32,11 @@ pub fn run(store: Archive, top: Str, time: Moment?, to: Path) -> List<Case> {
       ending = restore_case(store, name, time, target, "{drafts}{number}", edit groups)
       if ending is :missing and omits_cleared and store.was_cleared(name) { continue }
       ending
-    } catch e {
-      :failed(e.unquoted())
+    } catch failure {
+      match failure {
+        io.Error(e) => :failed(e.unquoted())
+        Doubt(doubt) => :failed(doubt.message)
+      }
     }
 
     cases.push(Case { name, outcome })
@@ -64,7 +71,9 @@ fn find_state(store: Archive, name: Str, time: Moment?) -> Text? {
   // No other state is given in place of the one from that time.
   claim if succeeds and time is some(then) {
     last Archive.states(_, name) returned found and match result {
-      some(path) => any state in found { state.path == path and states.was_in_place(state, then) }
+      some(path) => any state in found {
+        state.path == path and states.was_in_place(state, then) and not state.is_uncertain
+      }
       none => every state in found { not states.was_in_place(state, then) }
     }
   }
@@ -72,7 +81,9 @@ fn find_state(store: Archive, name: Str, time: Moment?) -> Text? {
   claim if succeeds and time is none and result is some(path) { path == "cases/{name}" }
 
   then = time else return store.current_copy(name)
-  states.at(store.states(name), then)?.path
+  state = try states.at(store.states(name), then)
+  if state.is_uncertain { fail Doubt.which_state }
+  state.path
 }
 
 // The case is built as `draft`, and gets its own name only once it's whole.

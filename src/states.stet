@@ -1,7 +1,13 @@
 // When each of a case's copies was in place.
 
 // A copy that is in place, or once was. Its path is inside COPY.
-pub data State { path: Text, placed: Moment, replaced: Moment? }
+pub data State {
+  path: Text,
+  placed: Moment,
+  replaced: Moment?,
+  // What's at that path may be a newer copy, which never took its place.
+  is_uncertain: Bool = false,
+}
 
 pub spec fn was_in_place(state: State, time: Moment) -> Bool {
   state.placed <= time and if state.replaced is some(end) { time < end }
@@ -26,19 +32,31 @@ pub data Label {
   number: Int,  // This orders a case's states, even if the clock has been set back.
   placed: Moment,
   replaced: Moment,
-
-  // The new copy's inode, until its exchange with the old one is known to be over. While the name
-  // leads to that inode, the exchange hasn't happened, and there's no state under it.
-  newcomer: Int? = none,
+  exchange: Exchange = :over,
 }
 
+// Until the old copy's exchange with a new one is known to be over, the label may lead to the new
+// one. It's `uncertain` once a run has found that it can't be told which.
+pub type Exchange = over | begun(Newcomer) | uncertain
+
+// What a new copy is known by. It has no mark if the old copy couldn't be read, or if an older
+// version of the program made it.
+pub data Newcomer { inode: Int, mark: u64? = none }
+
+pub fn Label.is_unfinished(self) -> Bool { @exchange is :begun(_) }
+
 pub fn Label.is_overdue(self, keep: Duration, now: Moment) -> Bool {
-  @newcomer is none and now - @replaced > keep
+  not @is_unfinished() and now - @replaced > keep
 }
 
 pub fn Label.name(self) -> Text {
   dated = "{@number}_{@placed.micros()}_{@replaced.micros()}"
-  if @newcomer is some(inode) { "{dated}_{inode}" } else { dated }
+  match @exchange {
+    :over => dated
+    :begun(Newcomer { inode, mark: none }) => "{dated}_{inode}"
+    :begun(Newcomer { inode, mark: some(mark) }) => "{dated}_{inode}_{mark}"
+    :uncertain => "{dated}_uncertain"
+  }
 }
 
 // Returns none for a name that isn't a state's.
@@ -49,7 +67,11 @@ pub fn parse_label(name: Str) -> Label? {
     number: try number.to_int(),
     placed: try parse_date(placed),
     replaced: try parse_date(replaced),
-    newcomer: parts.get(3)?.to_int(),
+    exchange: match parts[3..] {
+      [] => :over
+      ["uncertain"] => :uncertain
+      [inode, ..] => :begun(Newcomer { inode: try inode.to_int(), mark: parts.get(4)?.to_u64() })
+    },
   }
 
   if label.name() == name { label } else { none }

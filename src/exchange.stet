@@ -1,0 +1,101 @@
+// Whether an exchange that broke off had happened. COPY may have been moved since, which gives
+// everything in it another inode.
+part of archive
+
+const no_inode = 0
+
+// What's under a label: a copy that was once in place, or a new one that never got there.
+type Occupant = old_copy | new_copy | unknown
+
+// What the case's staged copy can be known by, before it's exchanged with the current one.
+fn Archive.newcomer(self, name: Str) -> Newcomer {
+  // A loose file that hasn't changed is one file with its old copy, so it's as good as exchanged.
+  inode = @metadata(staged_path(name)).inode
+  if inode == @metadata(place_of(name)).inode { return Newcomer { inode: no_inode } }
+
+  // No damage to the old copy gets in the way of a new one.
+  (mark, _) = @marks(staged_path(name), place_of(name)) catch _ { return Newcomer { inode } }
+  Newcomer { inode, mark }
+}
+
+fn Archive.occupant(self, key: Str, label: Label) -> Occupant {
+  // It's taken for the new copy only if it has that copy's mark or inode.
+  claim if succeeds and result is :new_copy {
+    label.exchange is :begun(newcomer)
+      and ((any Archive.marks(_, path, _) returned marks {
+        path == state_path(key, label) and newcomer.mark == marks.0 and marks.0 != marks.1
+      })
+        or (last file_details.metadata_in(@folder, state_path(key, label)) returned some(found)
+          and newcomer.inode == found.inode))
+  }
+
+  newcomer = match label.exchange {
+    :over => return :old_copy
+    :uncertain => return :unknown
+    :begun(begun) => begun
+  }
+
+  if newcomer.inode == no_inode { return :old_copy }
+  name = @name_on_shelf(key)
+  (shelved, in_place) = @marks(state_path(key, label), place_of(name)) catch e {
+    return @occupant_by_inode(key, name, label, newcomer.inode) else fail e
+  }
+
+  if shelved != in_place and newcomer.mark == shelved { return :new_copy }
+  if shelved != in_place and newcomer.mark == in_place { return :old_copy }
+
+  // Of two copies that are just alike, either will do as the old one.
+  @occupant_by_inode(key, name, label, newcomer.inode)
+    else if shelved == in_place { :old_copy } else { :unknown }
+}
+
+// This serves where marks can't: the label has none, or a copy has been damaged or taken away.
+fn Archive.occupant_by_inode(self, key: Str, name: Str, label: Label, inode: Int) -> Occupant? {
+  // The shelf was given its name before this label, so a later change time is that of a move.
+  if @metadata(name_path(key)).changed.moment() > label.replaced { return none }
+
+  // A fast clock can hide a move from that test, so the rest of what's found has to agree.
+  if @metadata(state_path(key, label)).inode == inode {
+    if states.parse_date(@saved_date(name)) == label.replaced { none } else { :new_copy }
+  } else {
+    if @current_copy(name) is some(place) and @metadata(place).inode != inode {
+      none
+    } else {
+      :old_copy
+    }
+  }
+}
+
+// Hashes of what a move keeps of two copies. They're the same only if the copies are alike.
+fn Archive.marks(self, first: Str, second: Str) -> (u64, u64) {
+  (ours, theirs) = (@survey(first).entries, @survey(second).entries)
+  var one = @outline(first, ours), other = @outline(second, theirs)
+
+  // Contents take long to read, so that's done only if nothing else differs.
+  if one.digest() == other.digest() {
+    for at, entry in ours {
+      if entry.kind is not :file or entry.inode == theirs[at].inode { continue }
+      @folder.open("{first}{entry.suffix}").read_with(chunk => one.add(chunk))
+      @folder.open("{second}{entry.suffix}").read_with(chunk => other.add(chunk))
+    }
+  }
+
+  (mark_of(one), mark_of(other))
+}
+
+fn Archive.outline(self, top: Str, entries: [survey.Entry]) -> sha256.Sha256 {
+  var hash = sha256.Sha256.new()
+  for entry in entries {
+    hash.add("{entry.suffix}\0{entry.kind.name} {entry.mode} {entry.user} {entry.group}\0")
+
+    // A folder's size depends on its disk, and on some disks a rename moves its time.
+    if entry.kind is not :folder { hash.add("{entry.size} {entry.modified.seconds}\0") }
+    if entry.kind is :link {
+      hash.add(file_details.link_target_in(@folder, "{top}{entry.suffix}"))
+    }
+  }
+
+  hash
+}
+
+fn mark_of(hash: sha256.Sha256) -> u64 { hash.digest().be64(0) else panic("a digest has 32 bytes") }
