@@ -67,6 +67,19 @@ pub fn open(
 
   claim if succeeds { result.depth == depth and result.given_keep == given_keep }
 
+  // Nothing is made or saved in it until the clock has passed its check.
+  claim never uses files except [
+    files.read,
+    io.Folder.open_or_create,
+    io.Folder.lock,
+    io.Folder.make_folders,
+    io.Folder.save,
+  ]
+
+  claim before io.Folder.make_folders(_, _, _, _) { has_checked_clock(time_to_check) }
+  claim before io.Folder.save(_, _, _, _, _) { has_checked_clock(time_to_check) }
+  claim if succeeds { has_checked_clock(time_to_check) }
+
   folder = io.Folder.open_or_create(path)
   lock = folder.lock(wait: 0s) catch io.Error { reason: :busy, .. } { fail Refusal.in_use }
   names = folder.list_names()

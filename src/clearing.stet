@@ -24,15 +24,19 @@ pub fn run(store: Archive, top: Str, cases: [Case], empty_groups: [Text]) -> Lis
   spec is_complete = every case in cases { case.outcome is :copied | :unchanged | :gone(_) }
   spec may_clear = is_complete
     and every group in empty_groups { not is_above_due_case(group, top, cases) }
+  claim before Archive.clear(_, name) { is_at_or_below(name, top) }
   claim before Archive.clear(_, name) {
-    may_clear
-      and is_at_or_below(name, top)
-      and any case in cases { case.name == name and case.outcome is :gone(:removed) }
+    is_complete and any case in cases { case.name == name and case.outcome is :gone(:removed) }
   }
 
   // No case is cleared from below a folder that's empty in the tree.
   claim before Archive.clear(_, name) {
     every group in empty_groups { not name.starts_with("{group}/") }
+  }
+
+  // A run that has left a case behind still has.
+  claim if every listed in result { not report.is_behind(listed.outcome) } {
+    every case in cases { not report.is_behind(case.outcome) }
   }
 
   // No case drops out of the report.

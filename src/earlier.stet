@@ -192,6 +192,13 @@ fn Archive.finish_exchange(self, key: Str, label: Label, ending: Exchange) {
       and Archive.save_date(_, key, label.replaced) returned _
   }
 
+  claim before io.Folder.rename_new(folder, from, to, _, into) {
+    folder == @folder
+      and into is none
+      and from.starts_with(".evening-copy/earlier/")
+      and to.starts_with(".evening-copy/earlier/")
+  }
+
   // Until the label is changed, it's what dates the new copy.
   @save_date(key, label.replaced)
   @folder.rename_new(state_path(key, label), state_path(key, Label { ..label, exchange: ending }))
@@ -218,12 +225,15 @@ fn Archive.recover(self, key: Str) {
       :old_copy => @finish_exchange(key, label, :over)
       :new_copy => @throw_away(key, label)
       :unknown => {
-        name = @name_on_shelf(key)
-        Log.line("evening-copy: a run broke off, and has left a state of {name} uncertain")
+        warn_of_doubt(@name_on_shelf(key))
         @finish_exchange(key, label, :uncertain)
       }
     }
   }
+}
+
+fn warn_of_doubt(name: Str) {
+  Log.line("evening-copy: a run broke off, and has left a state of {name} uncertain")
 }
 
 // Moves a case's copy to its shelf, durably, as if it had been replaced by nothing. Returns false

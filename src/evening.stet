@@ -138,10 +138,11 @@ fn settle(
 
   // A case is cleared only if it was asked for, and a look since the last turn found it had left.
   claim before Archive.clear(_, name) {
-    to_clear is some(top)
-      and clearing.is_at_or_below(name, top)
-      and has_looked_since_turns()
-      and is_confirmed(name, as_removed: true)
+    to_clear is some(top) and clearing.is_at_or_below(name, top)
+  }
+
+  claim before Archive.clear(_, name) {
+    has_looked_since_turns() and is_confirmed(name, as_removed: true)
   }
 
   var evening = Evening(pace, present, archived, Clock.monotonic())
@@ -150,6 +151,21 @@ fn settle(
   if evening.latest.is_empty { evening.ledger.record_failure(".", listing.empty_source) }
   evening.ledger.close()
   var cases = tasks.uncanceled(forever, () => evening.cases(store))
+  prove if every case in cases { not is_behind(case.outcome) } {
+    every _, outcome in evening.ledger.outcomes { not is_behind(outcome) }
+  }
+
+  prove if every case in cases { not is_behind(case.outcome) } {
+    has_looked_since_turns()
+      and every name: Text { not was_found(name) or is_confirmed(name, as_removed: false) }
+  }
+
+  prove if every case in cases { not is_behind(case.outcome) } {
+    every case in cases {
+      if case.outcome is :gone(:removed) { is_confirmed(case.name, as_removed: true) }
+    }
+  }
+
   if to_clear is some(top) {
     cases = clearing.run(store, top, cases, evening.latest.empty_groups)
   }

@@ -12,6 +12,10 @@ spec fn is_near(now: Moment, last_run: Moment) -> Bool {
   last_run - now <= 1h and now - last_run <= 960h
 }
 
+spec fn has_checked_clock(time_to_check: Moment?) -> Bool {
+  if time_to_check is some(now) { check_clock(_, now) returned _ }
+}
+
 fn check_clock(folder: io.Folder, now: Moment) {
   claim never uses files except [files.read]
   claim (fails ClockJump) == any read_last_run returned saved { not is_near(now, saved) }

@@ -126,14 +126,15 @@ claim before io.Folder.rename_new(folder, from, to, _, _) {
 
 // Nothing is written or removed in COPY/cases, or in an earlier state. A file can be written only
 // if `create_new` has made it.
-claim before io.Folder.save(folder, path, _, _, _) {
-  is_copy(folder)
-    and (path == "report.txt"
-      or path == ".evening-copy/depth"
-      or path == ".evening-copy/keep"
-      or path == ".evening-copy/last-run"
-      or path.starts_with(".evening-copy/receipts/")
-      or (is_shelved(folder, path) and path.ends_with("/name")))
+claim before io.Folder.save(folder, _, _, _, _) { is_copy(folder) }
+
+claim before io.Folder.save(_, path, _, _, _) {
+  path == "report.txt"
+    or path == ".evening-copy/depth"
+    or path == ".evening-copy/keep"
+    or path == ".evening-copy/last-run"
+    or path.starts_with(".evening-copy/receipts/")
+    or (path.starts_with(".evening-copy/earlier/") and path.ends_with("/name"))
 }
 
 claim never uses io.Folder.save except [
@@ -180,6 +181,13 @@ claim never uses archive.Archive.throw_away except [
 
 claim never uses archive.Archive.remove_states except [archive.Archive.tidy_shelves]
 claim never uses archive.Archive.renew_receipt except [archive.Archive.remove_states]
+
+// COPY isn't opened for a --keep that has a part in m.
+claim before io.Folder.open_or_create(_) {
+  any cli.read<Options>(_, _, _, _, _) returned options {
+    options.keep is not some(typed) or not has_part_in_m(typed)
+  }
+}
 
 // Signals are caught from before COPY is opened.
 claim before archive.open(_, _, _, _) inside sockets.until_signal { true }
@@ -294,6 +302,15 @@ fn run(options: Options, to: Path) -> u8 {
   // The earlier report is gone before anything that may take long, and before any case is touched.
   claim before archive.Archive.prepare(_) { archive.Archive.withdraw_report returned _ }
   claim before evening.run(_, _, _, _, _, _) { archive.Archive.withdraw_report returned _ }
+
+  // The clock is checked unless the command line says to trust it.
+  claim before archive.open(_, _, _, time_to_check) {
+    if options.trust_clock {
+      time_to_check is none
+    } else {
+      any Clock.now returned now { time_to_check == now }
+    }
+  }
 
   // States are kept for as long as the command line says.
   claim before archive.open(_, _, keep, _) { keep == parse_keep(options.keep) }
