@@ -117,31 +117,39 @@ Two gaps run through all of these rules:
 - In COPY, files are written, linked and removed only in the staging folder, apart from the report, the receipts, and the records of the depth, `--keep`, the last run's start, and the cases' dates and names.
 - A case reaches COPY/cases only by one rename or exchange of its staged copy, after its files and folders have been synced. It leaves only by a rename or exchange that puts it among the earlier states. Otherwise the program only makes folders there, and sets modes, owners or times.
 
-It's only tested that modes, owners and times are set there just for the folders above the cases, that no two cases share a staged copy or a receipt, and that each case is whole after a kill, a power cut or a full disk.
+It's only tested that each copy gets the right mode, with or without an ACL, that modes, owners and times are set there just for the folders above the cases, that no two cases share a staged copy or a receipt, and that each case is whole after a kill, a power cut or a full disk.
 
 **Earlier states**
 - A copy is replaced only by an exchange that leaves it among its case's earlier states.
-- An earlier state is thrown away only if its name says that it was replaced or cleared more than `--keep` ago, or if its inode shows it to be a new copy that never took its place. `--keep` is the one given, or else the one that's saved, and 90 days only if none is.
+- An earlier state is thrown away only if its name says that it was replaced or cleared more than `--keep` ago, or if it has the hash or the inode that was recorded for a new copy before its exchange. `--keep` is the one given, or else the one that's saved, and 90 days only if none is.
 - A file is shared only with one of the same size and modification time, after a comparison of their contents has found them the same.
-- With `--at`, a case is restored only from a state whose dates cover that time, and is `missing` only if none that was found does. Without it, the case comes from COPY/cases.
+- With `--at`, a case is restored only from a state whose dates cover that time and that isn't uncertain, and is `missing` only if none that was found does. Without it, the case comes from COPY/cases.
 - A case is built under another name, and gets its own in TO only after its copy and a sync have succeeded.
 - A restore chooses exit code 0 only if it has counted no case as `missing` or `failed`.
 - TO is made only after it has been found to be outside COPY.
 
 It's only tested that:
+- the old copy is told rightly from the new after a break, even if COPY has been moved, or else is called uncertain
 - the dates are right, COPY remembers `--keep`, and the comparison of contents is sound
 - a restore reads WHEN rightly and uses it, finds every state and case, syncs every file, and counts each case truly, leaving out only cleared ones
 - `--history` and a restore print the right lines, and the locks work
 - every state survives a kill, a power cut or a full disk.
 
+**Refusing a run**
+- Unless `--trust-clock` is given, nothing in COPY is made or saved until the clock has been checked. The check refuses the run just if a remembered time was read, and the clock is over an hour before it or over 40 days after it.
+- COPY isn't opened for a `--keep` in which a part in `m` was found.
+
+It's only tested that such a part is found, that each run's start is remembered and read back, and that a refusal has its message and exit code.
+
 **Clearing**
 - A case is cleared only if `--clear` was given, and it's at or below NAME.
 - It's cleared only if a look, made after the last turn had ended, found that it had left the tree. So an emptied case is never cleared. A loose file also counts as having left if a folder above the cases has taken its name.
 - Nothing is cleared if any case on the list that the clearing is given was left behind.
+- No case is cleared from below a folder that the clearing is told is empty. If one would have been, that folder is listed as failed, and every case is listed as it was.
 - A cleared copy is moved to its case's earlier states in one synced rename, under a name that's dated by that moment. A folder above the cases is never moved.
 - A case is marked as cleared for the report only if its copy was moved. Clearing drops no case from the list, and changes only those that were due to be cleared.
 
-It's only tested that NAME is read rightly, that the clearing is given the run's whole list, that later runs and restores leave a cleared case out, that a signal stops the clearing, and that the copy is whole and can be restored after a kill, a power cut or a full disk.
+It's only tested that NAME is read rightly, that the clearing is given the run's whole list and the empty folders of its last listing, that later runs and restores leave a cleared case out, that a signal stops the clearing, and that the copy is whole and can be restored after a kill, a power cut or a full disk.
 
 **Busy cases**
 - A case takes up one worker at most. The worker makes one try, doesn't wait for the case to rest, and is free again once its reply is heard.
