@@ -130,7 +130,7 @@ It's only tested that each copy gets the right mode, with or without an ACL, tha
 
 It's only tested that:
 - the old copy is told rightly from the new after a break, even if COPY has been moved, or else is called uncertain
-- the dates are right, COPY remembers `--keep`, and the comparison of contents is sound
+- the dates are right, `--keep` is read rightly and COPY remembers it, and the comparison of contents is sound
 - a restore reads WHEN rightly and uses it, finds every state and case, syncs every file, and counts each case truly, leaving out only cleared ones
 - `--history` and a restore print the right lines, and the locks work
 - every state survives a kill, a power cut or a full disk.
