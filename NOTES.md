@@ -1,25 +1,17 @@
 # Notes
 
-## Open questions
-- **Should a run also list a case as failed while one of its states is uncertain?** It doesn't: only a restore of that state does. No later run could settle the doubt, so the case would be left behind, and stop all clearing, every evening.
-
 ## Rules that must always hold
 1. A case is accepted only when the checks before and after its copy agree.
-2. A case that never settles keeps its previous good copy whole. No crash or full disk leaves a case half old and half new.
-3. One busy case never holds up the quiet ones.
-4. Every case that wasn't brought up to date is on the list.
+2. Each case in COPY/cases is whole or absent, even after a kill, a crash or a full disk. One that never settles keeps its previous good copy.
+3. Busy or slow cases never hold up a quiet one, unless sixteen tries have stalled at once.
+4. Every case that wasn't brought up to date is on the list. Exit code 0 means that, after the last new copy was put in place, every case was looked at and found to be as its copy is, or gone.
 5. No case is waited for without end.
 6. The typists' tree is never changed.
-7. Exit code 0 means that, after the last new copy was put in place, every case was looked at and found to be as its copy is, or gone.
-8. A copy that holds documents is never replaced by one that holds none.
-9. Fewer than sixteen slow cases can't keep a quiet one waiting until their tries end.
-10. Until its time is up, every state can be restored just as it was copied, whatever later runs, kills, power cuts or full disks have come since.
-11. A restore never changes anything that was already there.
-12. A case is cleared only if it's at or below `--clear`'s NAME, and the run's last look found that it had left the tree.
-13. Even after a kill, each case in COPY/cases is whole or absent.
-14. No case is cleared from below a folder that's empty in the tree.
-15. A run that's refused for its clock or its `--keep` changes nothing in COPY.
-16. Moving COPY with its hard links never makes a restore give the wrong contents, even after a kill.
+7. A copy that holds documents is never replaced by one that holds none.
+8. Until its time is up, every state can be restored just as it was copied, whatever later runs, kills, power cuts or full disks have come since. Moving COPY with its hard links never makes a restore give the wrong contents, even after a kill.
+9. A restore never changes anything that was already there.
+10. A case is cleared only if it's at or below `--clear`'s NAME, the run's last look found that it had left the tree, and it isn't below a folder that's empty in the tree.
+11. A run that's refused for its clock or its `--keep` changes nothing in COPY.
 
 ## Other rules
 - The cases are the folders at one depth of the tree.
@@ -57,20 +49,20 @@
 - A file takes no more room if the last copy has it at the same path, with the same contents, mode, owner and modification time. If it can't be linked to, it's copied.
 - A file that was renamed or moved is a new file, so it takes room again until the state with its old name is removed.
 - Before it copies, a run removes the states that were replaced or cleared more than `--keep` ago, by the machine's clock. A current copy is never removed, and a full disk removes nothing early. A state that's overdue can be restored until a run removes it.
-- Only the unit `m` is refused in `--keep`, so `ms` and `min` are taken. A time that COPY remembers stands, whatever its units.
+- Only the unit `m` is refused in `--keep`, so `ms` and `min` are taken.
 - `--keep` can be 0s. A run that can't save it ends with exit code 2, before it copies. If the one that COPY remembers can't be read, or a state can't be removed, the run says so on standard error, leaves the states, and copies as usual.
 - A run that's cut off while it removes a state may cost that case a new copy.
 - A copy that predates the keeping of states is dated by its receipt, or failing that by its change time.
 - If someone takes a current copy away, its earlier states stay, and the case has no state from the time of that copy.
 - States are in the order that they were made, even if the clock was set back. If two claim the same time, `--at` gives the newer.
 - If COPY is moved after a run broke off at an exchange of two copies that are alike, the exchange counts as having happened.
-- An uncertain state is kept and removed like any other. The first run that finds it says so on standard error, and dates the copy that's in place from the broken run.
+- The first run that finds a state uncertain says so on standard error, and dates the copy that's in place from the broken run.
 - No receipt holds after COPY is moved, so the next run gives every case a new state, which shares its files.
 
 ### `--clear`
 - A copy that can't be kept as an earlier state, as on a full disk, isn't cleared. A case that fails to be cleared counts as left behind, and not as gone.
 - Each empty folder that's above a case that would be cleared is listed as failed, even if NAME is below it. None is if a case is already left behind.
-- A loose file or link is cleared like any other case. A NAME inside a case matches nothing. If the option is given twice, the last one counts.
+- A NAME inside a case matches nothing. If the option is given twice, the last one counts.
 - A signal or `--limit` stops the clearing between two cases. Those that were still to be cleared are listed as unfinished.
 - A case that was cleared by a run that was then killed is in no report. A power cut just then may put its copy back, whole, and a loose file's may then be listed as an earlier state too.
 
@@ -80,5 +72,5 @@
 - A WHEN that the clocks showed twice means the later time, and one that they skipped means the moment before the jump.
 - The folder above TO has to exist. The folders above the cases are made only for cases that are restored, with the modes and owners that they have in COPY now.
 - Without `--at`, a case that has only earlier states is `missing`, unless it was cleared and isn't asked for by its own name. A folder that has only such cleared cases gives `0 restored, 0 not restored`. A folder of COPY that can't be listed is `failed`.
-- With `--at`, a cleared case is like any other that has a state, so it's `missing` from the time that it was cleared.
+- With `--at`, a cleared case that still has a state is `missing` from the time that it was cleared.
 - A restore that's killed may leave part of a case in TO, under a name that begins with `.unfinished`.
