@@ -136,22 +136,46 @@ test "a case on a disk that has hung doesn't hold up the others" with scenarios 
   })
 }
 
+// Runs the test once for each file operation of `work`, which `interruption` comes just before.
+// There have to be fewer than `most` of them.
+fn at_every_file_operation<R>(
+  most: Int,
+  work: concurrent fn() -> R,
+  interruption: concurrent fn(),
+) -> R {
+  operation = each(1..=most)
+  (outcome, interrupted) = sim.pause_at_file_operation(operation, 1m, work, _ => interruption())
+  if operation == most { expect interrupted is none }  // So no operation was left out.
+  outcome
+}
+
+fn kill_at_every_file_operation(most: Int, arguments: Str) {
+  copying = start_command(arguments)
+  at_every_file_operation(most, () => wait(10s), () => copying.signal(:kill))
+}
+
+// Stops the run with SIGTERM, and returns its exit code and its report, which it has to have saved.
+fn stop_at_every_file_operation(most: Int, arguments: Str) -> (Int?, Text) {
+  copying = start_command(arguments)
+  exit_code =
+    at_every_file_operation(most, () => copying.wait_for_exit(1m), () => copying.signal(:term))
+  expect copying.stderr() == "" and read_file("backup/report.txt") == copying.stdout()
+  (exit_code, copying.stdout())
+}
+
 test "a save at any point of the copy never leaves a mixed case" with scenarios {
   on_tuesday(["OS-1"], () => {
     write_file("court/OS-1/lock", "")
-    operation = each(1..=350)
     removes_a_file = each(false, true)
-    (ended, saved) = sim.pause_at_file_operation(
-      operation,
-      1m,
+    ended = at_every_file_operation(
+      350,
       () => run_command(command),
-      _ => {
+      () => {
         type_case("OS-1", "Wed")
         if removes_a_file { remove_file("court/OS-1/lock") }
       },
     )
 
-    if operation == 350 { expect saved is none }  // So no operation was left out.
     expect ended.exit_code == 0
     has_lock = copy_of("OS-1/lock") is not none
     expect (has_copy("OS-1", "Tue") and has_lock)
@@ -356,25 +380,15 @@ test "a signal at any point ends the run with a true report" with scenarios {
   set_time_limit(120s)
   on_tuesday(["OS-1"], () => {
     write_file("{leftover}/scan", "half")
-    operation = each(1..=450)
-    copying = start_command(command)
-    (exit_code, signaled) = sim.pause_at_file_operation(
-      operation,
-      1m,
-      () => copying.wait_for_exit(1m),
-      _ => copying.signal(:term),
-    )
-
-    if operation == 450 { expect signaled is none }  // So no operation was left out.
-    expect copying.stderr() == "" and read_file("backup/report.txt") == copying.stdout()
+    (exit_code, printed) = stop_at_every_file_operation(450, command)
     if exit_code == 0 {
-      expect copying.stdout().lines()[1..] == ["1 copied, 0 unchanged, 0 left behind, 0 gone"]
+      expect printed.lines()[1..] == ["1 copied, 0 unchanged, 0 left behind, 0 gone"]
       expect has_copy("OS-1", "Tue")
-    } else if copying.stdout().contains("\nunfinished\t.\t") {
-      expect exit_code == 1 and copying.stdout().contains("1 copied, 0 unchanged, 1 left behind")
+    } else if printed.contains("\nunfinished\t.\t") {
+      expect exit_code == 1 and printed.contains("1 copied, 0 unchanged, 1 left behind")
       expect has_copy("OS-1", "Tue")
     } else {
-      expect exit_code == 1 and copying.stdout().contains("\nunfinished\tOS-1\t")
+      expect exit_code == 1 and printed.contains("\nunfinished\tOS-1\t")
       expect has_copy("OS-1", "Mon") or has_copy("OS-1", "Tue")
     }
   })
@@ -594,15 +608,12 @@ test "a year that's renamed at any point is copied under one name or the other" 
   scenarios.run(main, autostart: false, () => {
     type_case("2026/OS-1", "Tue")
     wait(1m)
-    operation = each(1..=450)
-    (ended, renamed) = sim.pause_at_file_operation(
-      operation,
-      1m,
+    ended = at_every_file_operation(
+      450,
       () => run_command("{command} --depth 2"),
-      _ => rename("court/2026", "court/2027"),
+      () => rename("court/2026", "court/2027"),
     )
 
-    if operation == 450 { expect renamed is none }  // So no operation was left out.
     expect has_copy("2026/OS-1", "Tue") or has_copy("2027/OS-1", "Tue")
     expect ended.exit_code == 0
   })
@@ -626,16 +637,13 @@ test "a case that's rearranged at any point is tried again, and doesn't fail" wi
   on_tuesday(["OS-1"], () => {
     part = each("orders", "index")
     replacement = each(Replacement.all)
-    operation = each(1..=350)
-    (ended, rearranged) = sim.pause_at_file_operation(
-      operation,
-      1m,
+    ended = at_every_file_operation(
+      350,
       () => run_command(command),
-      _ => main_host()
+      () => main_host()
         .run_function(() => move_away("court/OS-1/{part}", replacement) catch e { panic("{e}") }),
     )
 
-    if operation == 350 { expect rearranged is none }  // So no operation was left out.
     expect ended.stdout.lines()[1..] == ["1 copied, 0 unchanged, 0 left behind, 0 gone"]
   })
 }
@@ -704,16 +712,13 @@ test "a case that fills the disk for a while doesn't cost another its copy" with
     main_host().edit_disk(disk => disk.free_bytes = 10_000)
 
     // OS-1 is held up at each point of its try, until OS-2 has had its own.
-    operation = each(1..=450)
     copying = start_command(command)
-    (_, held) = sim.pause_at_file_operation(
-      operation,
-      1m,
+    at_every_file_operation(
+      450,
       () => wait(40s),
-      _ => set_disk_fault(:stalled("court/OS-1"), optional: true),
+      () => set_disk_fault(:stalled("court/OS-1"), optional: true),
     )
 
-    if operation == 450 { expect held is none }  // So no operation was left out.
     set_disk_fault(:ok)
     expect copying.wait_for_exit(2m) == 1
     expect has_copy("OS-1", "Mon") and has_copy("OS-2", "Tue")
@@ -744,16 +749,13 @@ test "wherever the tree hangs, a run that has begun ends with its report" with s
   scenarios.run(main, autostart: false, () => {
     type_case("2027/OS-1", "Tue")
     wait(1m)
-    operation = each(1..=450)
     copying = start_command("{command} --depth 2 --limit 3m")
-    (_, hung) = sim.pause_at_file_operation(
-      operation,
-      1m,
+    at_every_file_operation(
+      450,
       () => wait(10s),
-      _ => set_disk_fault(:stalled("court"), optional: true),
+      () => set_disk_fault(:stalled("court"), optional: true),
     )
 
-    if operation == 450 { expect hung is none }  // So no operation was left out.
     if not main_host().edit_disk(disk => disk.is_folder("backup")) {
       // It's still checking SOURCE and COPY, and holds no lock.
       copying.signal(:kill)
@@ -1126,15 +1128,12 @@ test "a case that's emptied at any point keeps its document in the copy" with sc
   set_time_limit(120s)
   after_copying(["A/scans/1.pdf"], () => {
     write_file("court/A/scans/1.pdf", "Tue")
-    operation = each(1..=350)
-    (ended, emptied) = sim.pause_at_file_operation(
-      operation,
-      1m,
+    ended = at_every_file_operation(
+      350,
       () => run_command(brisk),
-      _ => remove_file("court/A/scans/1.pdf"),
+      () => remove_file("court/A/scans/1.pdf"),
     )
 
-    if operation == 350 { expect emptied is none }  // So no operation was left out.
     expect ended.exit_code == 0
     expect copy_of("A/scans/1.pdf") == "Tue"
       or (copy_of("A/scans/1.pdf") == "Mon" and ended.stdout.contains("\tit has been emptied\t"))
@@ -1183,15 +1182,12 @@ test "whenever the tree empties, the run fails unless it had copied it all" with
   scenarios.run(main, autostart: false, () => {
     write_file("court/2027/A/index", "Tue")
     depth = each(1, 2)
-    operation = each(1..=350)
-    (ended, emptied) = sim.pause_at_file_operation(
-      operation,
-      1m,
+    ended = at_every_file_operation(
+      350,
       () => run_command("{brisk} --depth {depth}"),
-      _ => rename("court/2027", "2027"),
+      () => rename("court/2027", "2027"),
     )
 
-    if operation == 350 { expect emptied is none }  // So no operation was left out.
     match ended.exit_code {
       0 => {
         expect copy_of("2027/A/index") == "Tue" and not ended.stdout.contains("\ngone\t")
@@ -1756,12 +1752,7 @@ fn before_third_state(scene: fn([Text], [List<Text>])) {
 test "a kill at any point loses no state, and repeats none" with scenarios {
   set_time_limit(120s)
   before_third_state((older, were) => {
-    operation = each(1..=500)
-    copying = start_command(brisk)
-    (_, killed) =
-      sim.pause_at_file_operation(operation, 1m, () => wait(10s), _ => copying.signal(:kill))
-
-    if operation == 500 { expect killed is none }  // So no operation was left out.
+    kill_at_every_file_operation(500, brisk)
     expect_states(older, were, [is_copy_as_typed()])
     expect_states_after_another_run(older, were)
   })
@@ -2159,12 +2150,7 @@ fn expect_next_run_to_clear_a(was: List<Text>) {
 test "a kill at any point leaves a gone case whole or cleared, and loses no state" with scenarios {
   set_time_limit(120s)
   without_a(was => {
-    operation = each(1..=600)
-    copying = start_command(clear_all)
-    (_, killed) =
-      sim.pause_at_file_operation(operation, 1m, () => wait(10s), _ => copying.signal(:kill))
-
-    if operation == 600 { expect killed is none }  // So no operation was left out.
+    kill_at_every_file_operation(600, clear_all)
     expect_whole_or_cleared("pending/A", was)
     expect_next_run_to_clear_a(was)
   })
@@ -2225,20 +2211,10 @@ test "a signal stops the clearing between cases, and the report says which were 
 test "after a signal at any point, a case is said to be cleared just if it is" with scenarios {
   set_time_limit(120s)
   without_a(_ => {
-    operation = each(1..=600)
-    copying = start_command(clear_all)
-    (exit_code, signaled) = sim.pause_at_file_operation(
-      operation,
-      1m,
-      () => copying.wait_for_exit(1m),
-      _ => copying.signal(:term),
-    )
-
-    if operation == 600 { expect signaled is none }  // So no operation was left out.
-    expect copying.stderr() == "" and read_file("backup/report.txt") == copying.stdout()
+    (exit_code, printed) = stop_at_every_file_operation(600, clear_all)
     is_kept = is_in_copy("pending/A")
     expect exit_code == if is_kept { 1 } else { 0 }
-    expect copying.stdout().contains(cleared_line("pending/A")) == not is_kept
+    expect printed.contains(cleared_line("pending/A")) == not is_kept
   })
 }
 
@@ -2247,15 +2223,11 @@ test "a case or a folder that's moved at any point stays in COPY/cases under som
   set_time_limit(120s)
   with_docket(() => {
     moves_folder = each(false, true)
-    operation = each(1..=600)
-    (ended, moved) = sim.pause_at_file_operation(
-      operation,
-      1m,
+    ended = at_every_file_operation(
+      600,
       () => run_command(clear_all),
-      _ => if moves_folder { rename("court/pending", "court/heard") } else { dispose_of_a() },
+      () => if moves_folder { rename("court/pending", "court/heard") } else { dispose_of_a() },
     )
-
-    if operation == 600 { expect moved is none }  // So no operation was left out.
 
     // A move in the middle of the second look is seen by the last, which only lists the case.
     is_behind = ended.stdout.contains("\tit changed after its turn\t")
@@ -2458,15 +2430,12 @@ test "whatever leaves the tree, its cases are cleared unless one is below an emp
 test "whenever a folder's disk is unmounted, no case that was on it is cleared" with scenarios {
   set_time_limit(120s)
   without_a(_ => {
-    operation = each(1..=600)
-    (ended, unmounted) = sim.pause_at_file_operation(
-      operation,
-      1m,
+    ended = at_every_file_operation(
+      600,
       () => run_command(clear_all),
-      _ => rename("court/pending/B", "B"),
+      () => rename("court/pending/B", "B"),
     )
 
-    if operation == 600 { expect unmounted is none }  // So no operation was left out.
     expect copy_of("pending/B/order") == "B"
     if ended.stdout.contains("\tpending/B\t") {
       expect ended.exit_code == 1 and is_in_copy("pending/A")
@@ -2648,12 +2617,7 @@ test "a backup that's moved after a kill at any point restores as the original d
   with_docket(() => {
     (time, first) = ("2027-03-01 09:00:30", details("court/pending/A"))
     write_file("court/pending/A/order", "a longer order")
-    operation = each(1..=700)
-    copying = start_command(nightly)
-    (_, killed) =
-      sim.pause_at_file_operation(operation, 1m, () => wait(10s), _ => copying.signal(:kill))
-
-    if operation == 700 { expect killed is none }  // So no operation was left out.
+    kill_at_every_file_operation(700, nightly)
     (was_placed, history) = (copy_of("pending/A/order") != "A", history_of("pending/A"))
     move_backup()
     expect restored("pending/A", time) == first and history_of("pending/A") == history
