@@ -12,19 +12,38 @@ import server/scenarios {
 import ./moving
 import ./survey
 
+fn on_new_machine(scene: fn()) { scenarios.run(main, autostart: false, scene) }
+
 const command = "court backup --patience 2m"
 
 // A typist saves an order and then the index, so a settled case has the same text in both.
+fn files_of(name: Str) -> List<Text> { ["{name}/orders/1", "{name}/index"] }
+
 fn type_case(name: Str, text: Str) {
-  write_file("court/{name}/orders/1", text)
-  write_file("court/{name}/index", text)
+  for file in files_of(name) { write_file("court/{file}", text) }
+}
+
+// Saves the files again and again, for that long.
+fn keep_saving(files: [Text], time: Duration, interval: Duration = 200ms) {
+  for draft in 0..time / interval {
+    for file in files { write_file("court/{file}", "draft {draft}") }
+    wait(interval)
+  }
+}
+
+fn keep_typing(names: [Str], time: Duration) {
+  keep_saving(names.flat_map(name => files_of(name)), time, interval: 5s)
+}
+
+// Uses the simulated machine's disk directly. Any failure fails the test.
+fn on_machine<R, E: Shown>(action: fn() -> R fails E) -> R {
+  main_host().run_function(() => action() catch e { panic("{e}") })
 }
 
 // `read_file` finds a file under only one of its names, and a copy shares its files.
 fn text_at(path: Str) -> Text? {
-  main_host().run_function(() => {
-    some(io.Folder.open_to_read(".").read_text(path)) catch e {
-      if e.reason is not :missing { panic("{e}") }
+  on_machine(() => {
+    some(io.Folder.open_to_read(".").read_text(path)) catch io.Error { reason: :missing, .. } {
       none
     }
   })
@@ -32,13 +51,11 @@ fn text_at(path: Str) -> Text? {
 
 fn copy_of(file: Str) -> Text? { text_at("backup/cases/{file}") }
 
-fn has_copy(name: Str, text: Str) -> Bool {
-  ["orders/1", "index"].all(file => copy_of("{name}/{file}") == text)
-}
+fn has_copy(name: Str, text: Str) -> Bool { files_of(name).all(file => copy_of(file) == text) }
 
 // Runs a scene on Tuesday evening. These cases were copied on Monday, and have been edited since.
 fn on_tuesday(names: [Str], scene: fn()) {
-  scenarios.run(main, autostart: false, () => {
+  on_new_machine(() => {
     for name in names { type_case(name, "Mon") }
     expect run_command(command).exit_code == 0
     for name in names { type_case(name, "Tue") }
@@ -83,14 +100,6 @@ test "a mistaken command is refused" with scenarios {
     expect has_copy("OS-1", "Mon") and read_file("court/OS-1/index") == "Tue"
     expect read_file("backup/report.txt") == mondays_report
   })
-}
-
-// Saves in the cases every five seconds, for that long.
-fn keep_typing(names: [Str], time: Duration) {
-  for draft in 0..time / 5s {
-    for name in names { type_case(name, "draft {draft}") }
-    wait(5s)
-  }
 }
 
 test "busy cases keep Monday's copy, and don't hold up a quiet one" with scenarios {
@@ -252,7 +261,7 @@ test "the report is saved, with the date of each copy that was left" with scenar
 
 test "a case that has left the tree is kept and listed" with scenarios {
   on_tuesday(["OS-1", "OS-2"], () => {
-    main_host().run_function(() => io.remove_tree("court/OS-1") catch e { panic("{e}") })
+    on_machine(() => io.remove_tree("court/OS-1"))
     write_file("court/lock", "")
     copying = start_command(command)
     wait(1s)
@@ -292,7 +301,7 @@ test "a stream of new cases doesn't keep the run going" with scenarios {
 }
 
 test "with --depth, a busy case doesn't hold up the rest of its year" with scenarios {
-  scenarios.run(main, autostart: false, () => {
+  on_new_machine(() => {
     type_case("2027/OS-2", "Tue")
     main_host().edit_disk(disk => disk.folders["court/2028"] = true)
     copying = start_command("{command} --depth 2")
@@ -394,9 +403,7 @@ test "a signal at any point ends the run with a true report" with scenarios {
   })
 }
 
-fn rename(from: Path, to: Path) {
-  main_host().run_function(() => io.rename(from, to) catch e { panic("{e}") })
-}
+fn rename(from: Path, to: Path) { on_machine(() => io.rename(from, to)) }
 
 test "a case that comes back after it was found gone is copied" with scenarios {
   on_tuesday(["OS-1", "OS-2"], () => {
@@ -418,8 +425,7 @@ test "a case that comes back after it was found gone is copied" with scenarios {
 
 test "a pipe among the cases is left out, and doesn't keep the run going" with scenarios {
   on_tuesday(["OS-1"], () => {
-    main_host()
-      .run_function(() => file_details.make_pipe("court/pipe", 0o600) catch e { panic("{e}") })
+    on_machine(() => file_details.make_pipe("court/pipe", 0o600))
 
     copying = start_command(command)
     expect copying.wait_for_exit(35s) == 0
@@ -441,7 +447,7 @@ test "a case that's filed just before a signal is listed" with scenarios {
 }
 
 test "a signal ends the run with its report even if the whole tree has hung" with scenarios {
-  scenarios.run(main, autostart: false, () => {
+  on_new_machine(() => {
     type_case("2027/OS-1", "Tue")
     copying = start_command("{command} --depth 2")
     wait(5s)
@@ -459,7 +465,7 @@ test "a signal ends the run with its report even if the whole tree has hung" wit
 }
 
 test "a year that can't be read is listed, and the others are copied" with scenarios {
-  scenarios.run(main, autostart: false, () => {
+  on_new_machine(() => {
     for name in ["2026/OS-1", "2027/OS-1"] { type_case(name, "Tue") }
     main_host().edit_disk(disk => disk.denied = ["court/2026"])
     ended = run_command("{command} --depth 2")
@@ -560,9 +566,7 @@ test "whatever the typists do, a copy is whole and rested, and is new or listed"
 test "a case that has become a link keeps its copy, and is listed" with scenarios {
   on_tuesday(["OS-1"], () => {
     rename("court/OS-1", "OS-1")
-    main_host().run_function(() => file_details.make_symlink("../OS-1", "court/OS-1") catch e {
-      panic("{e}")
-    })
+    on_machine(() => file_details.make_symlink("../OS-1", "court/OS-1"))
 
     ended = run_command(command)
     expect ended.exit_code == 1 and ended.stdout.contains("failed\tOS-1\tit's no longer a folder")
@@ -584,7 +588,7 @@ test "a case that was left behind isn't called unchanged the next evening" with 
 }
 
 test "a year that takes a loose file's place isn't copied as one case" with scenarios {
-  scenarios.run(main, autostart: false, () => {
+  on_new_machine(() => {
     for name in ["2026/OS-1", "2026/OS-2"] { type_case(name, "Mon") }
     expect run_command("{command} --depth 2").exit_code == 0
     rename("court/2026", "2026")
@@ -605,7 +609,7 @@ test "a year that takes a loose file's place isn't copied as one case" with scen
 
 test "a year that's renamed at any point is copied under one name or the other" with scenarios {
   set_time_limit(120s)
-  scenarios.run(main, autostart: false, () => {
+  on_new_machine(() => {
     type_case("2026/OS-1", "Tue")
     wait(1m)
     ended = at_every_file_operation(
@@ -640,8 +644,7 @@ test "a case that's rearranged at any point is tried again, and doesn't fail" wi
     ended = at_every_file_operation(
       350,
       () => run_command(command),
-      () => main_host()
-        .run_function(() => move_away("court/OS-1/{part}", replacement) catch e { panic("{e}") }),
+      () => on_machine(() => move_away("court/OS-1/{part}", replacement)),
     )
 
     expect ended.stdout.lines()[1..] == ["1 copied, 0 unchanged, 0 left behind, 0 gone"]
@@ -659,9 +662,15 @@ test "a leftover that can't be removed doesn't stop the evening's copy" with sce
   })
 }
 
+// What a case is filed under in .evening-copy.
+fn key_of(name: Str) -> Text { codec.hex(sha256.sha256(name)) }
+
+// Where a case's earlier states are.
+fn shelf_of(name: Str) -> Path { "backup/.evening-copy/earlier/{key_of(name)}" }
+
 // What the archive holds of OS-1 after a run that broke off.
 fn parts_of_first_case() -> List<Text> {
-  key = codec.hex(sha256.sha256("OS-1"))
+  key = key_of("OS-1")
   [".evening-copy/staging/{key}", "cases/OS-1"].flat_map(
     top => ["", "/index", "/orders", "/orders/1"].map(part => "backup/{top}{part}")
   ) + ["backup/.evening-copy/receipts/{key}"]
@@ -727,7 +736,7 @@ test "a case that fills the disk for a while doesn't cost another its copy" with
 }
 
 test "a signal ends the run with its report even if the first listing has hung" with scenarios {
-  scenarios.run(main, autostart: false, () => {
+  on_new_machine(() => {
     type_case("2026/OS-1", "Mon")
     expect run_command("{command} --depth 2").exit_code == 0
     set_disk_fault(:stalled("court/2026"))
@@ -746,7 +755,7 @@ test "a signal ends the run with its report even if the first listing has hung" 
 
 test "wherever the tree hangs, a run that has begun ends with its report" with scenarios {
   set_time_limit(120s)
-  scenarios.run(main, autostart: false, () => {
+  on_new_machine(() => {
     type_case("2027/OS-1", "Tue")
     wait(1m)
     copying = start_command("{command} --depth 2 --limit 3m")
@@ -773,7 +782,7 @@ test "wherever the tree hangs, a run that has begun ends with its report" with s
 }
 
 test "a year that has hung is listed, and doesn't hold up the other years" with scenarios {
-  scenarios.run(main, autostart: false, () => {
+  on_new_machine(() => {
     // The year is at the top or under a courtroom, and has few cases or more than there are
     // workers.
     (room, depth) = each(("", 2), ("room-1/", 3))
@@ -823,7 +832,7 @@ test "however short the limit, the run ends with its report" with scenarios {
 }
 
 test "cases with like names are kept apart, even when they're copied at once" with scenarios {
-  scenarios.run(main, autostart: false, () => {
+  on_new_machine(() => {
     names: [Str] = ["2026/OS-1", "2027/OS-1", "2027/os-1", "202/7OS-1"]
     for name in names { type_case(name, name) }
     expect simulate(only: [], () => run_command("{command} --depth 2")).exit_code == 0
@@ -836,7 +845,7 @@ const brisk = "court backup --quiet 2s --patience 6s"
 
 // Runs a scene once these files have been copied. Each says "Mon", and none has been edited since.
 fn after_copying(files: [Str], scene: fn()) {
-  scenarios.run(main, autostart: false, () => {
+  on_new_machine(() => {
     for file in files { write_file("court/{file}", "Mon") }
     expect run_command(brisk).exit_code == 0
     wait(1m)
@@ -847,14 +856,6 @@ fn after_copying(files: [Str], scene: fn()) {
 // A report's counts and its list, without the dates of the copies.
 fn findings(printed: Str) -> List<Text> {
   printed.lines()[1..].map(line => copy line.cut_last('\t').0)
-}
-
-// Saves the files five times a second, for that long.
-fn keep_saving(files: [Str], time: Duration) {
-  for draft in 0..time / 200ms {
-    for file in files { write_file("court/{file}", "draft {draft}") }
-    wait(200ms)
-  }
 }
 
 test "a document that's moved into a case that has had its turn is copied" with scenarios {
@@ -923,9 +924,9 @@ test "a case that changes after the second look is listed" with scenarios {
 }
 
 // The last of these cases is new, if anything is ever saved in it.
-type Shelf = a | b | c | d
+type CaseFolder = a | b | c | d
 
-type Deed = save(Shelf) | file_order(Shelf) | move_order(from: Shelf, to: Shelf)
+type Deed = save(CaseFolder) | file_order(CaseFolder) | move_order(from: CaseFolder, to: CaseFolder)
 
 table Gap  | time: Duration {
   short    | 300ms
@@ -948,8 +949,8 @@ fn carry_out(deed: Deed, text: Str) {
 }
 
 // The cases whose copies differ from what the typists have.
-fn stale_cases() -> List<Shelf> {
-  Shelf.all.filter(
+fn stale_cases() -> List<CaseFolder> {
+  CaseFolder.all.filter(
     case => ["index", "order"].any(
       file => copy_of("{case.name}/{file}") != read_file("court/{case.name}/{file}")
     )
@@ -982,7 +983,7 @@ test "when a run ends, each case is as its copy is, or is listed" (deeds: Deeds)
   })
 }
 
-fn expect_listed(stale: [Shelf], ended: scenarios.HostProcess) {
+fn expect_listed(stale: [CaseFolder], ended: scenarios.HostProcess) {
   for case in stale {
     expect ended.exit_code() == 1 and ended.stdout().contains("\t{case.name}\t")
   }
@@ -1018,7 +1019,7 @@ test "a run that's stopped before it has looked again doesn't pass as complete" 
 }
 
 test "a case is counted once, and as copied if either of its turns copied it" with scenarios {
-  scenarios.run(main, autostart: false, () => {
+  on_new_machine(() => {
     for file in ["2026/A/index", "2026/B/index"] { write_file("court/{file}", "Mon") }
     keep_saving(["2027/C/index"], 200ms)
     copying = start_command("{brisk} --depth 2")
@@ -1054,7 +1055,7 @@ test "a case that can't be looked at again is listed" with scenarios {
 }
 
 test "a year that's found hung before the second look doesn't keep the run going" with scenarios {
-  scenarios.run(main, autostart: false, () => {
+  on_new_machine(() => {
     write_file("court/2026/A/index", "Mon")
     copying = start_command("{brisk} --depth 2")
     keep_saving(["2027/B/index"], 3s)
@@ -1069,9 +1070,7 @@ test "a year that's found hung before the second look doesn't keep the run going
   })
 }
 
-fn make_folder(path: Path) {
-  main_host().run_function(() => io.make_folders(path) catch e { panic("{e}") })
-}
+fn make_folder(path: Path) { on_machine(() => io.make_folders(path)) }
 
 test "an emptied case keeps its copy and is listed, until it has a file again" with scenarios {
   after_copying(["A/order", "A/scans/1.pdf", "B/order"], () => {
@@ -1179,7 +1178,7 @@ test "a tree that empties during the run is listed as failed" with scenarios {
 
 test "whenever the tree empties, the run fails unless it had copied it all" with scenarios {
   set_time_limit(120s)
-  scenarios.run(main, autostart: false, () => {
+  on_new_machine(() => {
     write_file("court/2027/A/index", "Tue")
     depth = each(1, 2)
     ended = at_every_file_operation(
@@ -1214,17 +1213,16 @@ test "a tree that's empty only for a while doesn't fail" with scenarios {
 }
 
 test "a tree that has only a pipe in it isn't empty" with scenarios {
-  scenarios.run(main, autostart: false, () => {
+  on_new_machine(() => {
     make_folder("court")
-    main_host()
-      .run_function(() => file_details.make_pipe("court/pipe", 0o600) catch e { panic("{e}") })
+    on_machine(() => file_details.make_pipe("court/pipe", 0o600))
 
     expect findings(run_command(brisk).stdout) == ["0 copied, 0 unchanged, 0 left behind, 0 gone"]
   })
 }
 
 test "fewer than sixteen stalled tries don't hold up a quiet case" with scenarios {
-  scenarios.run(main, autostart: false, () => {
+  on_new_machine(() => {
     stalled = each(1..=15)
     for number in 0..stalled { write_file("court/2026/A{number}/order", "Tue") }
     write_file("court/2027/Z/order", "Tue")
@@ -1246,9 +1244,7 @@ test "fewer than sixteen stalled tries don't hold up a quiet case" with scenario
 
 test "a copy that someone has edited is replaced by a true one" with scenarios {
   after_copying(["A/index", "A/scan"], () => {
-    main_host().run_function(() => io.open_to_write("backup/cases/A/scan").add("day") catch e {
-      panic("{e}")
-    })
+    on_machine(() => io.open_to_write("backup/cases/A/scan").add("day"))
 
     write_file("court/A/index", "Tue")
     expect findings(run_command(brisk).stdout) == ["1 copied, 0 unchanged, 0 left behind, 0 gone"]
@@ -1328,17 +1324,11 @@ test "a history is refused while a run is using the copy" with scenarios {
   })
 }
 
-fn names_in(path: Path) -> List<Text> {
-  main_host().run_function(() => io.list_names(path) catch e { panic("{e}") })
-}
+fn names_in(path: Path) -> List<Text> { on_machine(() => io.list_names(path)) }
 
 // Everything at or below a path, with all that a check records.
 fn snapshot(path: Str) -> survey.Survey {
-  main_host().run_function(() => {
-    (survey.of(io.Folder.open_to_read("."), path) else panic("it's at rest")) catch e {
-      panic("{e}")
-    }
-  })
+  on_machine(() => survey.of(io.Folder.open_to_read("."), path)) else panic("it's at rest")
 }
 
 fn everything() -> List<survey.Survey> { names_in(".").map(name => snapshot(name)) }
@@ -1367,8 +1357,7 @@ test "a restore gives the current copy in a private folder, and only reads COPY"
     expect names_in("out") == ["A"] and details("out/A") == details("court/A")
     expect snapshot("out").entries[0].mode == 0o700
 
-    main_host()
-      .run_function(() => io.open_to_write("out/A/index").add("day") catch e { panic("{e}") })
+    on_machine(() => io.open_to_write("out/A/index").add("day"))
     _ = history_of("A")
     expect snapshot("backup") == was
   })
@@ -1426,10 +1415,10 @@ test "a run is refused during a restore, but other readers aren't" with scenario
 
 test "a year is restored with its mode and its gone cases, and without its neighbors"
     with scenarios {
-  scenarios.run(main, autostart: false, () => {
+  on_new_machine(() => {
     for name in ["2027/A", "2027/B", "2027/C", "20270/D"] { type_case(name, "Mon") }
     write_file("court/.unfinished-0", "a loose file")
-    main_host().run_function(() => file_details.chmod("court/2027", 0o750) catch e { panic("{e}") })
+    on_machine(() => file_details.chmod("court/2027", 0o750))
     expect run_command("{brisk} --depth 2").exit_code == 0
     rename("court/2027/B", "B")
     type_case("2027/C", "Tue")
@@ -1470,7 +1459,7 @@ test "a case that doesn't fit or can't be read is listed, and the rest are resto
 }
 
 test "a year or a shelf that can't be read is listed by a restore that may need it" with scenarios {
-  scenarios.run(main, autostart: false, () => {
+  on_new_machine(() => {
     for name in ["2026/A", "2027/B"] { type_case(name, "Mon") }
     expect run_command("{brisk} --depth 2").exit_code == 0
     main_host().edit_disk(disk => disk.denied = ["backup/cases/2026"])
@@ -1553,7 +1542,7 @@ test "a restore gives the state that was in place at the end of a day, minute or
 }
 
 test "a whole tree is restored as it was, without the cases that came later" with scenarios {
-  scenarios.run(main, autostart: false, () => {
+  on_new_machine(() => {
     for name in ["2026/A", "2027/B"] { type_case(name, "Mon") }
     expect run_command("{brisk} --depth 2").exit_code == 0
     were = [details("court/2026/A"), details("court/2027/B")]
@@ -1675,8 +1664,7 @@ test "a loose file keeps its date in the report when a state that shares it is r
     with scenarios {
   after_copying(["A/index", "register"], () => {
     mode = snapshot("court/register").entries[0].mode
-    main_host()
-      .run_function(() => file_details.chmod("court/register", mode) catch e { panic("{e}") })
+    on_machine(() => file_details.chmod("court/register", mode))
     expect run_command(brisk).stdout.contains("1 copied") and history_of("register").size == 2
     remove_file("court/register")
     wait(1h)
@@ -1708,14 +1696,14 @@ test "a shelf that can't be read costs no other case its copy or its tidying" wi
   after_copying(["A/index", "B/index"], () => {
     _ = save_and_copy(["A/index", "B/index"], "Tue")
     for file in ["A/index", "B/index"] { write_file("court/{file}", "Wed") }
-    shelf = "backup/.evening-copy/earlier/{codec.hex(sha256.sha256("A"))}"
-    main_host().edit_disk(disk => disk.denied = [shelf])
+    shelf = shelf_of("A")
+    main_host().edit_disk(disk => disk.denied = ["{shelf}"])
     ended = run_command("{brisk} --keep 0s")
     main_host().edit_disk(disk => disk.denied = [])
 
     expect ended.exit_code == 1
       and ended.stdout.contains("\nfailed\tA\t")
-      and ended.stderr.contains(shelf)
+      and ended.stderr.contains("{shelf}")
     expect copy_of("A/index") == "Tue" and copy_of("B/index") == "Wed"
     expect dates_of("A").size == 2 and dates_of("B").size == 2
   })
@@ -1806,19 +1794,15 @@ table Retention | option: Str  | days: Int? {
 
 type Evenings = List<(Work, Retention)> where it.size <= 7
 
-// A state as the ticket describes it, with its days counted from the first evening.
+// A state as README.md describes it, with its days counted from the first evening.
 data Modeled { details: List<Text>, placed: Int, replaced: Int? = none }
 
 fn overwrite_and_backdate(path: Str, text: Str) {
-  main_host().run_function(() => {
-    {
-      here = io.Folder.open_to_edit(".")
-      modified = here.stat(path)?.modified
-      here.open_to_write(path).write_at(0, text)
-      file_details.set_metadata(here, path, modified: modified)
-    } catch e {
-      panic("{e}")
-    }
+  on_machine(() => {
+    here = io.Folder.open_to_edit(".")
+    modified = here.stat(path)?.modified
+    here.open_to_write(path).write_at(0, text)
+    file_details.set_metadata(here, path, modified: modified)
   })
 }
 
@@ -1865,7 +1849,7 @@ test "after any evenings, each day restores as it was until its time is up" (eve
 }
 
 test "a case's earlier states are restored even if its year has become a link" with scenarios {
-  scenarios.run(main, autostart: false, () => {
+  on_new_machine(() => {
     type_case("2026/A", "Mon")
     first = details("court/2026/A")
     expect run_command("{brisk} --depth 2").exit_code == 0
@@ -1873,9 +1857,7 @@ test "a case's earlier states are restored even if its year has become a link" w
     expect run_command("{brisk} --depth 2").exit_code == 0
     rename("court/2026", "2026")
     rename("backup/cases/2026", "old-2026")
-    main_host().run_function(() => file_details.make_symlink("../2026", "court/2026") catch e {
-      panic("{e}")
-    })
+    on_machine(() => file_details.make_symlink("../2026", "court/2026"))
 
     expect run_command("{brisk} --depth 2").exit_code == 0
 
@@ -1887,7 +1869,7 @@ const nightly = "{brisk} --depth 2"
 
 // Runs a scene once these three cases have been copied. Each holds an order that says its letter.
 fn with_docket(scene: fn()) {
-  scenarios.run(main, autostart: false, () => {
+  on_new_machine(() => {
     for name in ["pending/A", "pending/B", "disposed/C"] {
       write_file("court/{name}/order", name.last_bytes(1))
     }
@@ -1900,9 +1882,7 @@ fn with_docket(scene: fn()) {
 
 fn dispose_of_a() { rename("court/pending/A", "court/disposed/A") }
 
-fn delete(path: Path) {
-  main_host().run_function(() => io.remove_tree(path) catch e { panic("{e}") })
-}
+fn delete(path: Path) { on_machine(() => io.remove_tree(path)) }
 
 fn expect_run(options: Str, exit_code: Int, lines: [Text]) {
   ended = run_command("{nightly} {options}")
@@ -2022,8 +2002,8 @@ test "a mistaken --clear is refused, and changes nothing" with scenarios {
 test "a case that can't be cleared is listed as failed, and the others go on" with scenarios {
   with_docket(() => {
     delete("court/pending")
-    shelf = "backup/.evening-copy/earlier/{codec.hex(sha256.sha256("pending/A"))}"
-    main_host().edit_disk(disk => disk.denied = [shelf])
+    shelf = shelf_of("pending/A")
+    main_host().edit_disk(disk => disk.denied = ["{shelf}"])
     expect_run("--clear pending", 1, [
       "0 copied, 1 unchanged, 1 left behind, 1 gone",
       "failed\tpending/A\t{shelf}: access is denied\t{first_copy}",
@@ -2093,9 +2073,7 @@ test "a loose file or link is cleared, and a folder of cases may then take its n
     with scenarios {
   with_docket(() => {
     write_file("court/appeals", "none yet")
-    main_host().run_function(() => file_details.make_symlink("pending", "court/latest") catch e {
-      panic("{e}")
-    })
+    on_machine(() => file_details.make_symlink("pending", "court/latest"))
 
     expect run_command(nightly).exit_code == 0
     for name in ["appeals", "latest"] { delete("court/{name}") }
@@ -2282,7 +2260,7 @@ test "the line for a tree that has emptied says nothing of a copy" with scenario
 type Mishap = unreadable | unreadable_for_a_while | copy_unreadable | takes_other_kind
 
 test "only a case's line tells of a copy, however a folder comes to be listed" with scenarios {
-  scenarios.run(main, autostart: false, () => {
+  on_new_machine(() => {
     (name, depth) = each(("heard", 2), ("heard", 3), ("room/heard", 3))
     (is_folder, is_copied, mishap) = (each(true, false), each(true, false), each(Mishap.all))
     run = "{brisk} --depth {depth}"
@@ -2295,9 +2273,7 @@ test "only a case's line tells of a copy, however a folder comes to be listed" w
     if not is_copied and (not is_folder or mishap is :takes_other_kind) { return }
     write_file("court/room/other/B/order", "decided")
     if mishap is :takes_other_kind {
-      main_host().run_function(() => io.Folder.open_to_edit("court").remove_tree(name) catch e {
-        panic("{e}")
-      })
+      on_machine(() => io.Folder.open_to_edit("court").remove_tree(name))
 
       write_file(if is_folder { "court/{name}" } else { "court/{name}/2027/A/order" }, "A")
     } else {
@@ -2309,9 +2285,7 @@ test "only a case's line tells of a copy, however a folder comes to be listed" w
     wait(1s)
     if mishap is :unreadable_for_a_while {
       main_host().edit_disk(disk => disk.denied = [])
-      main_host().run_function(() => io.Folder.open_to_edit("court").remove_tree(name) catch e {
-        panic("{e}")
-      })
+      on_machine(() => io.Folder.open_to_edit("court").remove_tree(name))
     }
 
     expect copying.wait_for_exit(1m) == 1
@@ -2401,13 +2375,11 @@ test "whatever leaves the tree, its cases are cleared unless one is below an emp
   named: Spot,
 ) with scenarios {
   set_time_limit(120s)
-  scenarios.run(main, autostart: false, () => {
+  on_new_machine(() => {
     cases: [Str] = ["annex/2026/D", "room/2026/A", "room/2026/B", "room/20260/C"]
     for name in cases + ["hall/2027/E"] { write_file("court/{name}/order", name) }
     expect run_command("{brisk} --depth 3").exit_code == 0
-    for (spot, upheaval) in upheavals {
-      main_host().run_function(() => upheave(spot.path, upheaval) catch e { panic("{e}") })
-    }
+    for (spot, upheaval) in upheavals { on_machine(() => upheave(spot.path, upheaval)) }
 
     due = cases.filter(
       name => snapshot("court/{name}").is_absent()
@@ -2607,8 +2579,7 @@ test "any --keep with a part in m is refused, and any other is remembered as it'
 // Puts a `cp -a` of the backup in its place.
 fn move_backup() {
   rename("backup", "old-disk")
-  main_host()
-    .run_function(() => moving.copy_with_links("old-disk", "backup") catch e { panic("{e}") })
+  on_machine(() => moving.copy_with_links("old-disk", "backup"))
 }
 
 test "a backup that's moved after a kill at any point restores as the original does"
@@ -2639,7 +2610,7 @@ test "where it can't be told which copy was in place, only that time fails, unti
     third = save_and_copy(["A/index"], "Wed")
 
     // This is what an older version left, if it was killed just after that exchange.
-    shelf: Path = "backup/.evening-copy/earlier/{codec.hex(sha256.sha256("A"))}"
+    shelf = shelf_of("A")
     label = names_in(shelf)[1]
     rename("{shelf}/{label}", "{shelf}/{label}_{snapshot("backup/cases/A").entries[0].inode}")
     move_backup()
