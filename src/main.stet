@@ -263,7 +263,7 @@ const default_limit = 12h
 
 const exit_left_behind: u8 = 1
 const exit_trouble: u8 = 2
-const time_to_stop = 30s
+pub const time_to_stop = 30s
 
 table Mistake  | message: Str {
   nested       | "SOURCE and COPY can't be inside one another"

@@ -1,68 +1,28 @@
 // These tests run the real main on a simulated machine.
-import codec
 import file_details
-import sha256
 import sim
-import tasks
 import time
 import server/scenarios {
   CommandResult, main_host, move_clock, power_loss, read_file, remove_file, run_command,
   set_disk_fault, start_command, wait, write_file,
 }
 import ./moving
-import ./survey
-
-fn on_new_machine(scene: fn()) { scenarios.run(main, autostart: false, scene) }
-
-const command = "court backup --patience 2m"
-
-// A typist saves an order and then the index, so a settled case has the same text in both.
-fn files_of(name: Str) -> List<Text> { ["{name}/orders/1", "{name}/index"] }
-
-fn type_case(name: Str, text: Str) {
-  for file in files_of(name) { write_file("court/{file}", text) }
+import ./scenes/helpers/checks {
+  all_restored, cleared_line, copy_of, dates_of, emptied_tree, expect_missing, expect_refusal,
+  expect_restore, expect_run, findings, first_copy, gone_line, has_copy, history_of, is_in_copy,
+  key_of, leftover, one_restored, restored, shelf_of, unused_name,
+}
+import ./scenes/helpers/court {
+  after_copying, brisk, clear_all, command, dispose_of_a, keep_saving, keep_typing, nightly,
+  on_tuesday, save_and_copy, type_case, with_docket, with_two_states, without_a,
+}
+import ./scenes/helpers/machine {
+  a_year, at_every_file_operation, delete, details, everything, kill_at_every_file_operation,
+  make_folder, names_in, on_machine, overwrite_and_backdate, rename, snapshot,
+  stop_at_every_file_operation,
 }
 
-// Saves the files again and again, for that long.
-fn keep_saving(files: [Text], time: Duration, interval: Duration = 200ms) {
-  for draft in 0..time / interval {
-    for file in files { write_file("court/{file}", "draft {draft}") }
-    wait(interval)
-  }
-}
-
-fn keep_typing(names: [Str], time: Duration) {
-  keep_saving(names.flat_map(name => files_of(name)), time, interval: 5s)
-}
-
-// Uses the simulated machine's disk directly. Any failure fails the test.
-fn on_machine<R, E: Shown>(action: fn() -> R fails E) -> R {
-  main_host().run_function(() => action() catch e { panic("{e}") })
-}
-
-// `read_file` finds a file under only one of its names, and a copy shares its files.
-fn text_at(path: Str) -> Text? {
-  on_machine(() => {
-    some(io.Folder.open_to_read(".").read_text(path)) catch io.Error { reason: :missing, .. } {
-      none
-    }
-  })
-}
-
-fn copy_of(file: Str) -> Text? { text_at("backup/cases/{file}") }
-
-fn has_copy(name: Str, text: Str) -> Bool { files_of(name).all(file => copy_of(file) == text) }
-
-// Runs a scene on Tuesday evening. These cases were copied on Monday, and have been edited since.
-fn on_tuesday(names: [Str], scene: fn()) {
-  on_new_machine(() => {
-    for name in names { type_case(name, "Mon") }
-    expect run_command(command).exit_code == 0
-    for name in names { type_case(name, "Tue") }
-    wait(1m)
-    scene()
-  })
-}
+pub fn on_new_machine(scene: fn()) { scenarios.run(main, autostart: false, scene) }
 
 test "a quiet tree is copied in full" with scenarios {
   on_tuesday(["OS-1", "OS-2"], () => {
@@ -74,12 +34,6 @@ test "a quiet tree is copied in full" with scenarios {
     expect has_copy("OS-1", "Tue") and has_copy("OS-2", "Tue")
     expect copy_of("cause-list") == "OS-1"
   })
-}
-
-fn expect_refusal(arguments: Str, message: Str) {
-  refused = run_command(arguments)
-  expect refused.exit_code == 2 and refused.stdout == ""
-  expect refused.stderr.contains(message)
 }
 
 test "a mistaken command is refused" with scenarios {
@@ -143,33 +97,6 @@ test "a case on a disk that has hung doesn't hold up the others" with scenarios 
     expect copying.wait_for_exit(1m) == 0
     expect has_copy("OS-1", "Tue")
   })
-}
-
-// Runs the test once for each file operation of `work`, which `interruption` comes just before.
-// There have to be fewer than `most` of them.
-fn at_every_file_operation<R>(
-  most: Int,
-  work: concurrent fn() -> R,
-  interruption: concurrent fn(),
-) -> R {
-  operation = each(1..=most)
-  (outcome, interrupted) = sim.pause_at_file_operation(operation, 1m, work, _ => interruption())
-  if operation == most { expect interrupted is none }  // So no operation was left out.
-  outcome
-}
-
-fn kill_at_every_file_operation(most: Int, arguments: Str) {
-  copying = start_command(arguments)
-  at_every_file_operation(most, () => wait(10s), () => copying.signal(:kill))
-}
-
-// Stops the run with SIGTERM, and returns its exit code and its report, which it has to have saved.
-fn stop_at_every_file_operation(most: Int, arguments: Str) -> (Int?, Text) {
-  copying = start_command(arguments)
-  exit_code =
-    at_every_file_operation(most, () => copying.wait_for_exit(1m), () => copying.signal(:term))
-  expect copying.stderr() == "" and read_file("backup/report.txt") == copying.stdout()
-  (exit_code, copying.stdout())
 }
 
 test "a save at any point of the copy never leaves a mixed case" with scenarios {
@@ -333,8 +260,6 @@ test "a run that's told to stop lists what it hadn't finished" with scenarios {
   })
 }
 
-const leftover = "backup/.evening-copy/staging/left"
-
 test "a run that's killed while it clears up doesn't leave Monday's report" with scenarios {
   on_tuesday(["OS-1"], () => {
     write_file("{leftover}/scan", "half")
@@ -402,8 +327,6 @@ test "a signal at any point ends the run with a true report" with scenarios {
     }
   })
 }
-
-fn rename(from: Path, to: Path) { on_machine(() => io.rename(from, to)) }
 
 test "a case that comes back after it was found gone is copied" with scenarios {
   on_tuesday(["OS-1", "OS-2"], () => {
@@ -662,12 +585,6 @@ test "a leftover that can't be removed doesn't stop the evening's copy" with sce
   })
 }
 
-// What a case is filed under in .evening-copy.
-fn key_of(name: Str) -> Text { codec.hex(sha256.sha256(name)) }
-
-// Where a case's earlier states are.
-fn shelf_of(name: Str) -> Path { "backup/.evening-copy/earlier/{key_of(name)}" }
-
 // What the archive holds of OS-1 after a run that broke off.
 fn parts_of_first_case() -> List<Text> {
   key = key_of("OS-1")
@@ -839,23 +756,6 @@ test "cases with like names are kept apart, even when they're copied at once" wi
     for name in names { expect has_copy(name, name) }
     expect run_command("{command} --depth 2").stdout.contains("0 copied, 4 unchanged")
   })
-}
-
-const brisk = "court backup --quiet 2s --patience 6s"
-
-// Runs a scene once these files have been copied. Each says "Mon", and none has been edited since.
-fn after_copying(files: [Str], scene: fn()) {
-  on_new_machine(() => {
-    for file in files { write_file("court/{file}", "Mon") }
-    expect run_command(brisk).exit_code == 0
-    wait(1m)
-    scene()
-  })
-}
-
-// A report's counts and its list, without the dates of the copies.
-fn findings(printed: Str) -> List<Text> {
-  printed.lines()[1..].map(line => copy line.cut_last('\t').0)
 }
 
 test "a document that's moved into a case that has had its turn is copied" with scenarios {
@@ -1070,8 +970,6 @@ test "a year that's found hung before the second look doesn't keep the run going
   })
 }
 
-fn make_folder(path: Path) { on_machine(() => io.make_folders(path)) }
-
 test "an emptied case keeps its copy and is listed, until it has a file again" with scenarios {
   after_copying(["A/order", "A/scans/1.pdf", "B/order"], () => {
     for file in ["order", "scans/1.pdf"] { remove_file("court/A/{file}") }
@@ -1155,8 +1053,6 @@ test "an empty folder doesn't replace a loose file's copy, or one that can't be 
     expect copy_of("A/scans/1.pdf") == "Mon" and copy_of("register") == "Mon"
   })
 }
-
-const emptied_tree = "failed\t.\tSOURCE is empty, so its disk may not be mounted"
 
 test "a tree that empties during the run is listed as failed" with scenarios {
   after_copying(["A/index", "B/index"], () => {
@@ -1266,23 +1162,6 @@ test "a scan that hasn't changed needs no room, and doesn't make its case look c
   })
 }
 
-fn history_of(name: Str) -> List<Text> {
-  ended = run_command("backup --history {name}")
-  expect ended.exit_code == 0 and ended.stderr == ""
-  ended.stdout.lines().map(line => copy line)
-}
-
-// Runs a scene once A has been copied at 09:00:02, and in another state at 09:01:04.
-fn with_two_states(scene: fn()) {
-  after_copying(["A/index", "A/order"], () => {
-    write_file("court/A/index", "Tue")
-    remove_file("court/A/order")
-    write_file("court/A/scans/1.pdf", "Tue")
-    for _ in 0..2 { expect run_command(brisk).exit_code == 0 }
-    scene()
-  })
-}
-
 test "a case's history has its states, newest first, and what changed in each" with scenarios {
   with_two_states(() => {
     expect history_of(each("A", "A/", "./A")) == [
@@ -1323,32 +1202,6 @@ test "a history is refused while a run is using the copy" with scenarios {
     expect history_of("OS-1").size == 4
   })
 }
-
-fn names_in(path: Path) -> List<Text> { on_machine(() => io.list_names(path)) }
-
-// Everything at or below a path, with all that a check records.
-fn snapshot(path: Str) -> survey.Survey {
-  on_machine(() => survey.of(io.Folder.open_to_read("."), path)) else panic("it's at rest")
-}
-
-fn everything() -> List<survey.Survey> { names_in(".").map(name => snapshot(name)) }
-
-// What a copy keeps of everything at or below a path.
-fn details(path: Str) -> List<Text> {
-  snapshot(path).entries.map(entry => {
-    contents = if entry.kind is :file { text_at("{path}{entry.suffix}") } else { none }
-    "{entry.suffix} {entry.kind} {entry.mode} {entry.user} {entry.group} {entry.modified} {contents else ""}"
-  })
-}
-
-fn expect_restore(arguments: Str, lines: [Str]) {
-  expect run_command("backup {arguments}") == CommandResult {
-    exit_code: if lines.size > 1 { 1 } else { 0 },
-    stdout: "{lines.join("\n")}\n",
-  }
-}
-
-const one_restored = "1 restored, 0 not restored"
 
 test "a restore gives the current copy in a private folder, and only reads COPY" with scenarios {
   with_two_states(() => {
@@ -1490,32 +1343,6 @@ test "whatever fails during a restore, each case is whole or absent" with scenar
   })
 }
 
-// The times of a case's states, newest first.
-fn dates_of(name: Str) -> List<Text> {
-  history_of(name).filter(line => not line.starts_with("\t")).map(line => copy line.cut('\t').0)
-}
-
-fn unused_name() -> Text { "out-{names_in(".").size}" }
-
-// The details of a case, as it's restored from that time.
-fn restored(name: Str, time: Str) -> List<Text> {
-  to = unused_name()
-  expect_restore("{to} --restore {name} --at '{time}'", [one_restored])
-  details("{to}/{name}")
-}
-
-// The details of each state of a case, newest first.
-fn all_restored(name: Str) -> List<List<Text>> { dates_of(name).map(time => restored(name, time)) }
-
-fn expect_missing(name: Str, time: Str) {
-  to = unused_name()
-  expect_restore("{to} --restore {name} --at '{time}'", [
-    "0 restored, 1 not restored",
-    "missing\t{name}\tno state from that time",
-  ])
-  expect names_in("./{to}") == []
-}
-
 test "a restore gives the state that was in place at the end of a day, minute or second"
     with scenarios {
   after_copying(["A/index", "A/order"], () => {
@@ -1598,13 +1425,6 @@ test "states keep their order if the clock is set back" with scenarios {
       == ["2027-02-28 09:01", "2027-03-01 09:01", "2027-03-01 09:00"]
     expect restored("A", "2027-03-02") == details("court/A")
   })
-}
-
-// Saves the files, copies the tree, and returns the details that A then has.
-fn save_and_copy(files: [Str], text: Str, options: Str = "") -> List<Text> {
-  for file in files { write_file("court/{file}", text) }
-  expect run_command("{brisk} {options}").exit_code == 0
-  details("court/A")
 }
 
 test "states are removed once their time is up, and COPY remembers that time" with scenarios {
@@ -1797,15 +1617,6 @@ type Evenings = List<(Work, Retention)> where it.size <= 7
 // A state as README.md describes it, with its days counted from the first evening.
 data Modeled { details: List<Text>, placed: Int, replaced: Int? = none }
 
-fn overwrite_and_backdate(path: Str, text: Str) {
-  on_machine(() => {
-    here = io.Folder.open_to_edit(".")
-    modified = here.stat(path)?.modified
-    here.open_to_write(path).write_at(0, text)
-    file_details.set_metadata(here, path, modified: modified)
-  })
-}
-
 fn do_work(work: Work, day: Int) {
   match work {
     :nothing => {}
@@ -1864,40 +1675,6 @@ test "a case's earlier states are restored even if its year has become a link" w
     expect all_restored("2026/A") == [first]
   })
 }
-
-const nightly = "{brisk} --depth 2"
-
-// Runs a scene once these three cases have been copied. Each holds an order that says its letter.
-fn with_docket(scene: fn()) {
-  on_new_machine(() => {
-    for name in ["pending/A", "pending/B", "disposed/C"] {
-      write_file("court/{name}/order", name.last_bytes(1))
-    }
-
-    expect run_command(nightly).exit_code == 0
-    wait(1m)
-    scene()
-  })
-}
-
-fn dispose_of_a() { rename("court/pending/A", "court/disposed/A") }
-
-fn delete(path: Path) { on_machine(() => io.remove_tree(path)) }
-
-fn expect_run(options: Str, exit_code: Int, lines: [Text]) {
-  ended = run_command("{nightly} {options}")
-  expect ended.stdout.lines()[1..].join("\n") == lines.join("\n")
-  expect ended.exit_code == exit_code and ended.stderr == ""
-  expect read_file("backup/report.txt") == ended.stdout
-}
-
-const first_copy = "copy made 2027-03-01 09:00 UTC"
-
-fn gone_line(name: Str, last_column: Str) -> Text {
-  "gone\t{name}\tit's no longer in the typists' tree\t{last_column}"
-}
-
-fn cleared_line(name: Str) -> Text { gone_line(name, "copy cleared") }
 
 fn expect_to_clear_a(options: Str = "") {
   expect_run("--clear pending {options}", 0, [
@@ -2091,10 +1868,6 @@ test "a loose file or link is cleared, and a folder of cases may then take its n
   })
 }
 
-const clear_all = "{nightly} --clear ."
-
-fn is_in_copy(name: Str) -> Bool { not snapshot("backup/cases/{name}").is_absent() }
-
 // Checks that a case that's left the tree has the one state that it had, whole, and that a plain
 // restore goes by whether that's still in COPY/cases.
 fn expect_whole_or_cleared(name: Str, was: List<Text>) {
@@ -2104,15 +1877,6 @@ fn expect_whole_or_cleared(name: Str, was: List<Text>) {
   for top in ["backup/cases", to] {
     expect details("{top}/{name}") == if is_in_copy(name) { was } else { [] }
   }
-}
-
-// Runs a scene once pending/A, which had these details, has been deleted.
-fn without_a(scene: fn(List<Text>)) {
-  with_docket(() => {
-    was = details("court/pending/A")
-    delete("court/pending/A")
-    scene(was)
-  })
 }
 
 fn expect_next_run_to_clear_a(was: List<Text>) {
@@ -2414,8 +2178,6 @@ test "whenever a folder's disk is unmounted, no case that was on it is cleared" 
     }
   })
 }
-
-const a_year = 365 * 24h
 
 // Does something with the clock out by that much, and then puts the clock right.
 fn with_clock_out<R>(by: Duration, action: fn() -> R) -> R {
