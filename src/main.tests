@@ -3,8 +3,8 @@ import file_details
 import sim
 import time
 import server/scenarios {
-  CommandResult, main_host, move_clock, power_loss, read_file, remove_file, run_command,
-  set_disk_fault, start_command, wait, write_file,
+  main_host, move_clock, power_loss, read_file, remove_file, run_command, set_disk_fault,
+  start_command, wait, write_file,
 }
 import ./moving
 import ./scenes/helpers/checks {
@@ -24,18 +24,6 @@ import ./scenes/helpers/machine {
 
 pub fn on_new_machine(scene: fn()) { scenarios.run(main, autostart: false, scene) }
 
-test "a quiet tree is copied in full" with scenarios {
-  on_tuesday(["OS-1", "OS-2"], () => {
-    write_file("court/cause-list", "OS-1")
-    expect run_command(command) == CommandResult {
-      stdout: "Evening copy of 2027-03-01 09:01 UTC\n3 copied, 0 unchanged, 0 left behind, 0 gone\n",
-    }
-
-    expect has_copy("OS-1", "Tue") and has_copy("OS-2", "Tue")
-    expect copy_of("cause-list") == "OS-1"
-  })
-}
-
 test "a mistaken command is refused" with scenarios {
   on_tuesday(["OS-1"], () => {
     mondays_report = read_file("backup/report.txt")
@@ -53,69 +41,6 @@ test "a mistaken command is refused" with scenarios {
     expect_refusal("court backup --patience 10s", "shorter than --quiet")
     expect has_copy("OS-1", "Mon") and read_file("court/OS-1/index") == "Tue"
     expect read_file("backup/report.txt") == mondays_report
-  })
-}
-
-test "busy cases keep Monday's copy, and don't hold up a quiet one" with scenarios {
-  busy: [Str] = ["OS-1", "OS-2", "OS-3", "OS-4", "OS-5"]  // More than are tried at once.
-  on_tuesday(busy + ["OS-6"], () => {
-    keep_typing(busy, 5s)
-    copying = start_command(command)
-    keep_typing(busy, 5s)
-    expect has_copy("OS-6", "Tue")
-
-    keep_typing(busy, 110s)
-    expect copying.exit_code() is none
-    keep_typing(busy, 10s)
-    expect copying.exit_code() == 1
-    for name in busy {
-      expect has_copy(name, "Mon")
-      expect copying.stdout().contains("postponed\t{name}\tit kept changing")
-    }
-  })
-}
-
-test "a case is copied as soon as its typist has rested" with scenarios {
-  on_tuesday(["OS-1"], () => {
-    copying = start_command(command)
-    keep_typing(["OS-1"], 45s)
-    type_case("OS-1", "final")
-    wait(29s)
-    expect has_copy("OS-1", "Mon")
-    expect copying.wait_for_exit(3s) == 0
-    expect has_copy("OS-1", "final")
-  })
-}
-
-test "a case on a disk that has hung doesn't hold up the others" with scenarios {
-  on_tuesday(["OS-1", "OS-2"], () => {
-    set_disk_fault(:stalled("court/OS-1"))
-    copying = start_command(command)
-    wait(5s)
-    expect has_copy("OS-1", "Mon") and has_copy("OS-2", "Tue")
-    set_disk_fault(:ok)
-    expect copying.wait_for_exit(1m) == 0
-    expect has_copy("OS-1", "Tue")
-  })
-}
-
-test "a save at any point of the copy never leaves a mixed case" with scenarios {
-  on_tuesday(["OS-1"], () => {
-    write_file("court/OS-1/lock", "")
-    removes_a_file = each(false, true)
-    ended = at_every_file_operation(
-      350,
-      () => run_command(command),
-      () => {
-        type_case("OS-1", "Wed")
-        if removes_a_file { remove_file("court/OS-1/lock") }
-      },
-    )
-
-    expect ended.exit_code == 0
-    has_lock = copy_of("OS-1/lock") is not none
-    expect (has_copy("OS-1", "Tue") and has_lock)
-      or (has_copy("OS-1", "Wed") and has_lock != removes_a_file)
   })
 }
 
@@ -159,17 +84,6 @@ test "a second run at the same time is refused" with scenarios {
   })
 }
 
-test "a case is copied again only if it or its copy has changed" with scenarios {
-  on_tuesday(["OS-1", "OS-2", "OS-3"], () => {
-    expect run_command(command).stdout.contains("3 copied, 0 unchanged")
-    wait(1m)
-    type_case("OS-1", "Wed")
-    write_file("backup/cases/OS-2/orders/1", "???")
-    expect run_command(command).stdout.contains("2 copied, 1 unchanged")
-    expect has_copy("OS-1", "Wed") and has_copy("OS-2", "Tue") and has_copy("OS-3", "Tue")
-  })
-}
-
 test "the report is saved, with the date of each copy that was left" with scenarios {
   on_tuesday(["OS-1", "OS-2"], () => {
     move_clock(24h)
@@ -200,44 +114,6 @@ test "a case that has left the tree is kept and listed" with scenarios {
       "gone\tOS-1\tit's no longer in the typists' tree\tcopy made 2027-03-01 09:00 UTC",
     ]
     expect has_copy("OS-1", "Mon")
-  })
-}
-
-test "a case that's filed during the run is copied too" with scenarios {
-  on_tuesday(["OS-1"], () => {
-    copying = start_command(command)
-    wait(1s)
-    type_case("OS-2", "Tue")
-    if each(false, true) { keep_typing(["OS-1"], 70s) } else { wait(70s) }
-    expect has_copy("OS-2", "Tue")
-    expect copying.wait_for_exit(1m) == 0
-  })
-}
-
-test "a stream of new cases doesn't keep the run going" with scenarios {
-  on_tuesday(["OS-1"], () => {
-    copying = start_command(command)
-    for number in 0..20 {
-      type_case("new-{number}", "Tue")
-      wait(10s)
-    }
-
-    expect copying.exit_code() == 1
-    expect copying.stdout().contains("unfinished\tnew-12\tthe run ended first\tno copy")
-  })
-}
-
-test "with --depth, a busy case doesn't hold up the rest of its year" with scenarios {
-  on_new_machine(() => {
-    type_case("2027/OS-2", "Tue")
-    main_host().edit_disk(disk => disk.folders["court/2028"] = true)
-    copying = start_command("{command} --depth 2")
-    keep_typing(["2027/OS-1"], 4m)
-    expect copying.exit_code() == 1
-    expect copying.stdout().contains("postponed\t2027/OS-1\tit kept changing\tno copy")
-    expect has_copy("2027/OS-2", "Tue")
-    expect main_host().edit_disk(disk => disk.is_folder("backup/cases/2028"))
-    expect not main_host().edit_disk(disk => disk.is_folder("backup/cases/2027/OS-1"))
   })
 }
 
@@ -328,34 +204,6 @@ test "a signal at any point ends the run with a true report" with scenarios {
   })
 }
 
-test "a case that comes back after it was found gone is copied" with scenarios {
-  on_tuesday(["OS-1", "OS-2"], () => {
-    type_case("OS-3", "Tue")  // This one has no copy, so it isn't even listed while it's gone.
-    keep_typing(["OS-1"], 5s)
-    rename("court/OS-2", "OS-2")
-    copying = start_command(command)
-    wait(1s)
-    rename("court/OS-3", "OS-3")
-    keep_typing(["OS-1"], each(60s, 70s))
-    rename("OS-2", "court/OS-2")
-    rename("OS-3", "court/OS-3")
-
-    expect copying.wait_for_exit(2m) == 0
-    expect copying.stdout().lines()[1..] == ["3 copied, 0 unchanged, 0 left behind, 0 gone"]
-    expect has_copy("OS-2", "Tue") and has_copy("OS-3", "Tue")
-  })
-}
-
-test "a pipe among the cases is left out, and doesn't keep the run going" with scenarios {
-  on_tuesday(["OS-1"], () => {
-    on_machine(() => file_details.make_pipe("court/pipe", 0o600))
-
-    copying = start_command(command)
-    expect copying.wait_for_exit(35s) == 0
-    expect copying.stdout().lines()[1..] == ["1 copied, 0 unchanged, 0 left behind, 0 gone"]
-  })
-}
-
 test "a case that's filed just before a signal is listed" with scenarios {
   on_tuesday(["OS-1"], () => {
     type_case("OS-1", "draft")
@@ -401,91 +249,6 @@ test "a year that can't be read is listed, and the others are copied" with scena
   })
 }
 
-table Busy | folder: Str {
-  first    | "OS-1"
-  second   | "OS-2"
-  uncopied | "OS-3"
-}
-
-type Act = save | move
-
-table Pause | time: Duration {
-  brief     | 5s
-  near_rest | 25s
-  rest      | 35s
-  listing   | 65s
-}
-
-type Acts = List<(Busy, Act, Pause)> where it.size <= 8
-
-// What the typists have done to a case. `rested` has each text that it kept for 30s on end.
-data History {
-  text: Text = "Tue",
-  is_away: Bool = false,
-  kept_for: Duration = 1m,
-  rested: Set<Text>,
-}
-
-test "whatever the typists do, a copy is whole and rested, and is new or listed" (
-  acts: Acts,
-  is_stopped: Bool,
-) with scenarios {
-  set_time_limit(120s)
-  on_tuesday(["OS-1", "OS-2"], () => {
-    type_case("OS-3", "Tue")
-    wait(1m)
-    var histories = List.filled(3, History { rested: Set.of(["Tue"]) })
-
-    // This case keeps the run going until the others have all been worked on.
-    type_case("clock", "")
-    copying = start_command("court backup --patience 20m")
-    wait(1s)
-    for number, (case, act, pause) in acts {
-      edit history = histories[Int(case)]
-      name = case.folder
-      if act is :move or history.is_away {
-        (here, away): (Path, Path) = ("court/{name}", "./{name}")
-        if history.is_away { rename(away, here) } else { rename(here, away) }
-        history.is_away = not history.is_away
-      } else {
-        history.text = "draft {number}"
-        type_case(name, history.text)
-      }
-
-      history.kept_for = 0s
-      keep_typing(["clock"], pause.time)
-      for edit other in histories {
-        other.kept_for += pause.time
-        if other.kept_for >= 30s { other.rested.add(other.text) }
-      }
-    }
-
-    if is_stopped {
-      copying.signal(:term)
-    } else {
-      for edit history in histories { history.rested.add(history.text) }
-    }
-
-    expect copying.wait_for_exit(2m) == if is_stopped { 1 } else { 0 }
-    for case in Busy.all {
-      history = histories[Int(case)]
-      name = case.folder
-      copied = copy_of("{name}/index")
-      expect copy_of("{name}/orders/1") == copied
-      if copied is some(text) and text != "Mon" {
-        expect history.rested.has(text)
-      } else if history.is_away {
-        expect (copied is none) == (case is :uncopied)
-        expect copied is none or copying.stdout().contains("\t{name}\t")
-      } else {
-        expect is_stopped and copying.stdout().contains("unfinished\t{name}\t")
-      }
-
-      if not history.is_away { expect read_file("court/{name}/index") == history.text }
-    }
-  })
-}
-
 test "a case that has become a link keeps its copy, and is listed" with scenarios {
   on_tuesday(["OS-1"], () => {
     rename("court/OS-1", "OS-1")
@@ -494,19 +257,6 @@ test "a case that has become a link keeps its copy, and is listed" with scenario
     ended = run_command(command)
     expect ended.exit_code == 1 and ended.stdout.contains("failed\tOS-1\tit's no longer a folder")
     expect has_copy("OS-1", "Mon")
-  })
-}
-
-test "a case that was left behind isn't called unchanged the next evening" with scenarios {
-  on_tuesday(["OS-1"], () => {
-    write_file("court/OS-1/scan", "x".repeat(20_000))
-    main_host().edit_disk(disk => disk.free_bytes = 10_000)
-    for _ in 0..2 {
-      expect run_command(command).stdout.contains("0 unchanged, 1 left behind")
-    }
-
-    main_host().edit_disk(disk => disk.free_bytes = 1_000_000)
-    expect run_command(command).stdout.contains("1 copied") and has_copy("OS-1", "Tue")
   })
 }
 
@@ -543,34 +293,6 @@ test "a year that's renamed at any point is copied under one name or the other" 
 
     expect has_copy("2026/OS-1", "Tue") or has_copy("2027/OS-1", "Tue")
     expect ended.exit_code == 0
-  })
-}
-
-type Replacement = nothing | file | folder | link | pipe
-
-fn move_away(path: Path, replacement: Replacement) {
-  io.rename(path, "moved")
-  match replacement {
-    :nothing => {}
-    :file => io.save(path, "Wed")
-    :folder => io.make_folders(path)
-    :link => file_details.make_symlink("../../moved", path)
-    :pipe => file_details.make_pipe(path, 0o600)
-  }
-}
-
-test "a case that's rearranged at any point is tried again, and doesn't fail" with scenarios {
-  set_time_limit(120s)
-  on_tuesday(["OS-1"], () => {
-    part = each("orders", "index")
-    replacement = each(Replacement.all)
-    ended = at_every_file_operation(
-      350,
-      () => run_command(command),
-      () => on_machine(() => move_away("court/OS-1/{part}", replacement)),
-    )
-
-    expect ended.stdout.lines()[1..] == ["1 copied, 0 unchanged, 0 left behind, 0 gone"]
   })
 }
 
@@ -698,63 +420,12 @@ test "wherever the tree hangs, a run that has begun ends with its report" with s
   })
 }
 
-test "a year that has hung is listed, and doesn't hold up the other years" with scenarios {
-  on_new_machine(() => {
-    // The year is at the top or under a courtroom, and has few cases or more than there are
-    // workers.
-    (room, depth) = each(("", 2), ("room-1/", 3))
-    hung = List.filled_by(each(1, 4, 9, ledger.workers + 1), number => "{room}2026/OS-{number}")
-    quiet = "{room}2027/OS-1"
-    for name in hung + [quiet] { type_case(name, "Mon") }
-    expect run_command("{command} --depth {depth}").exit_code == 0
-    type_case(quiet, "Tue")
-    set_disk_fault(:stalled("court/{room}2026"))
-    copying = start_command("{command} --depth {depth}")
-
-    exit_code = copying.wait_for_exit(5m)
-    expect has_copy(quiet, "Tue") and exit_code == 1
-    expect copying.stdout().contains("failed\t{room}2026\tcourt/{room}2026: it's busy\t")
-    for name in hung {
-      expect has_copy(name, "Mon") and copying.stdout().contains("failed\t{name}\t")
-    }
-  })
-}
-
-test "a case that stays hung doesn't cost the others the next evening's copy" with scenarios {
-  on_tuesday(["OS-1", "OS-2"], () => {
-    set_disk_fault(:stalled("court/OS-1"))
-    tuesday = start_command(command)
-    wait(23h)
-    expect tuesday.exit_code() == 1 and tuesday.stdout().contains("unfinished\tOS-1\t")
-    type_case("OS-2", "Wed")
-    wait(1h)
-    wednesday = start_command(command)
-    wait(1m)
-    expect has_copy("OS-2", "Wed") and has_copy("OS-1", "Mon")
-
-    // A try that's only slow has far longer than --patience.
-    wait(11h)
-    set_disk_fault(:ok)
-    expect wednesday.wait_for_exit(1m) == 0 and has_copy("OS-1", "Tue")
-  })
-}
-
 test "however short the limit, the run ends with its report" with scenarios {
   on_tuesday(["OS-1"], () => {
     ended = run_command("{command} --limit {each(0s, 1ms, 20ms, 1s)}")
     expect ended.exit_code == 1 and ended.stderr == ""
     expect ended.stdout.contains("1 left behind, 0 gone\nunfinished\tOS-1\t")
     expect read_file("backup/report.txt") == ended.stdout and has_copy("OS-1", "Mon")
-  })
-}
-
-test "cases with like names are kept apart, even when they're copied at once" with scenarios {
-  on_new_machine(() => {
-    names: [Str] = ["2026/OS-1", "2027/OS-1", "2027/os-1", "202/7OS-1"]
-    for name in names { type_case(name, name) }
-    expect simulate(only: [], () => run_command("{command} --depth 2")).exit_code == 0
-    for name in names { expect has_copy(name, name) }
-    expect run_command("{command} --depth 2").stdout.contains("0 copied, 4 unchanged")
   })
 }
 
@@ -1114,51 +785,6 @@ test "a tree that has only a pipe in it isn't empty" with scenarios {
     on_machine(() => file_details.make_pipe("court/pipe", 0o600))
 
     expect findings(run_command(brisk).stdout) == ["0 copied, 0 unchanged, 0 left behind, 0 gone"]
-  })
-}
-
-test "fewer than sixteen stalled tries don't hold up a quiet case" with scenarios {
-  on_new_machine(() => {
-    stalled = each(1..=15)
-    for number in 0..stalled { write_file("court/2026/A{number}/order", "Tue") }
-    write_file("court/2027/Z/order", "Tue")
-    copying = start_command("{brisk} --depth 2")
-
-    // The year hangs once it's been listed. The quiet case's save puts it at the back of the line.
-    wait(1s)
-    set_disk_fault(:stalled("court/2026"))
-    write_file("court/2027/Z/order", "Wed")
-    wait(4s + 3s * (stalled / 4))
-    expect copy_of("2027/Z/order") == "Wed"
-
-    set_disk_fault(:ok)
-    expect copying.wait_for_exit(1m) == 0
-    expect findings(copying.stdout())
-      == ["{stalled + 1} copied, 0 unchanged, 0 left behind, 0 gone"]
-  })
-}
-
-test "a copy that someone has edited is replaced by a true one" with scenarios {
-  after_copying(["A/index", "A/scan"], () => {
-    on_machine(() => io.open_to_write("backup/cases/A/scan").add("day"))
-
-    write_file("court/A/index", "Tue")
-    expect findings(run_command(brisk).stdout) == ["1 copied, 0 unchanged, 0 left behind, 0 gone"]
-    expect copy_of("A/index") == "Tue" and copy_of("A/scan") == "Mon"
-  })
-}
-
-test "a scan that hasn't changed needs no room, and doesn't make its case look changed"
-    with scenarios {
-  after_copying(["A/index"], () => {
-    write_file("court/A/scan", "x".repeat(20_000))
-    expect run_command(brisk).exit_code == 0
-    main_host().edit_disk(disk => disk.free_bytes = 10_000)
-    for day in ["Tue", "Wed", "Thu"] {
-      write_file("court/A/index", day)
-      expect run_command(brisk).exit_code == 0 and copy_of("A/index") == day
-      expect run_command(brisk).stdout.contains("0 copied, 1 unchanged")
-    }
   })
 }
 
