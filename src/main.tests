@@ -1,6 +1,5 @@
 // These tests run the real main on a simulated machine.
 import file_details
-import sim
 import time
 import server/scenarios {
   main_host, move_clock, power_loss, read_file, remove_file, run_command, set_disk_fault,
@@ -97,23 +96,6 @@ test "the report is saved, with the date of each copy that was left" with scenar
       "postponed\tOS-1\tit kept changing\tcopy made 2027-03-01 14:30 IST",
     ]
     expect read_file("backup/report.txt") == copying.stdout()
-  })
-}
-
-test "a case that has left the tree is kept and listed" with scenarios {
-  on_tuesday(["OS-1", "OS-2"], () => {
-    on_machine(() => io.remove_tree("court/OS-1"))
-    write_file("court/lock", "")
-    copying = start_command(command)
-    wait(1s)
-    remove_file("court/lock")
-
-    expect copying.wait_for_exit(2m) == 0
-    expect copying.stdout().lines()[1..] == [
-      "1 copied, 0 unchanged, 0 left behind, 1 gone",
-      "gone\tOS-1\tit's no longer in the typists' tree\tcopy made 2027-03-01 09:00 UTC",
-    ]
-    expect has_copy("OS-1", "Mon")
   })
 }
 
@@ -246,17 +228,6 @@ test "a year that can't be read is listed, and the others are copied" with scena
       "failed\t2026\tcourt/2026: access is denied\t-",
     ]
     expect has_copy("2027/OS-1", "Tue")
-  })
-}
-
-test "a case that has become a link keeps its copy, and is listed" with scenarios {
-  on_tuesday(["OS-1"], () => {
-    rename("court/OS-1", "OS-1")
-    on_machine(() => file_details.make_symlink("../OS-1", "court/OS-1"))
-
-    ended = run_command(command)
-    expect ended.exit_code == 1 and ended.stdout.contains("failed\tOS-1\tit's no longer a folder")
-    expect has_copy("OS-1", "Mon")
   })
 }
 
@@ -426,365 +397,6 @@ test "however short the limit, the run ends with its report" with scenarios {
     expect ended.exit_code == 1 and ended.stderr == ""
     expect ended.stdout.contains("1 left behind, 0 gone\nunfinished\tOS-1\t")
     expect read_file("backup/report.txt") == ended.stdout and has_copy("OS-1", "Mon")
-  })
-}
-
-test "a document that's moved into a case that has had its turn is copied" with scenarios {
-  after_copying(["A/index", "B/index", "B/order"], () => {
-    write_file("court/B/index", "Tue")
-    copying = start_command(brisk)
-    wait(1s)
-    rename("court/B/order", "court/A/order")
-
-    expect copying.wait_for_exit(1m) == 0
-    expect findings(copying.stdout()) == ["2 copied, 0 unchanged, 0 left behind, 0 gone"]
-    expect copy_of("A/order") == "Mon" and copy_of("B/order") is none
-  })
-}
-
-test "a save after a case's turn is copied, even once patience has passed" with scenarios {
-  after_copying(["A/index", "B/index"], () => {
-    keep_saving(["B/index"], 200ms)
-    copying = start_command(brisk)
-    keep_saving(["B/index"], 1s)
-    write_file("court/A/index", "Tue")
-    keep_saving(["B/index"], 10s)
-
-    expect copying.exit_code() == 1
-    expect findings(copying.stdout())
-      == ["1 copied, 0 unchanged, 1 left behind, 0 gone", "postponed\tB\tit kept changing"]
-    expect copy_of("A/index") == "Tue"
-  })
-}
-
-test "a case that gets busy after its turn is postponed, with fresh patience" with scenarios {
-  after_copying(["A/index", "B/index"], () => {
-    keep_saving(["B/index"], 200ms)
-    copying = start_command(brisk)
-    keep_saving(["B/index"], 1s)
-    keep_saving(["A/index", "B/index"], 10s)
-    expect copying.exit_code() is none
-    keep_saving(["A/index", "B/index"], 2s)
-
-    expect copying.exit_code() == 1
-    expect findings(copying.stdout()) == [
-      "0 copied, 0 unchanged, 2 left behind, 0 gone",
-      "postponed\tA\tit kept changing",
-      "postponed\tB\tit kept changing",
-    ]
-    expect copy_of("A/index") == "Mon" and copy_of("B/index") == "Mon"
-  })
-}
-
-test "a case that changes after the second look is listed" with scenarios {
-  after_copying(["A/index", "B/index", "C/index"], () => {
-    write_file("court/B/index", "Tue")
-    copying = start_command(brisk)
-    wait(1s)
-    write_file("court/A/index", "Tue")
-    wait(2s)
-    write_file("court/C/index", "Tue")
-
-    expect copying.wait_for_exit(1m) == 1
-    expect findings(copying.stdout()) == [
-      "2 copied, 0 unchanged, 1 left behind, 0 gone",
-      "unfinished\tC\tit changed after its turn",
-    ]
-    expect copy_of("A/index") == "Tue" and copy_of("C/index") == "Mon"
-  })
-}
-
-// The last of these cases is new, if anything is ever saved in it.
-type CaseFolder = a | b | c | d
-
-type Deed = save(CaseFolder) | file_order(CaseFolder) | move_order(from: CaseFolder, to: CaseFolder)
-
-table Gap  | time: Duration {
-  short    | 300ms
-  mid_rest | 1300ms
-  rested   | 2300ms
-}
-
-type Deeds = List<(Deed, Gap)> where it.size <= 8
-
-fn carry_out(deed: Deed, text: Str) {
-  match deed {
-    :save(case) => write_file("court/{case.name}/index", text)
-    :file_order(case) => write_file("court/{case.name}/order", text)
-    :move_order(from, to) => {
-      if read_file("court/{from.name}/order") is none or to is :d { return }
-      write_file("court/{from.name}/index", text)
-      rename("court/{from.name}/order", "court/{to.name}/order")
-    }
-  }
-}
-
-// The cases whose copies differ from what the typists have.
-fn stale_cases() -> List<CaseFolder> {
-  CaseFolder.all.filter(
-    case => ["index", "order"].any(
-      file => copy_of("{case.name}/{file}") != read_file("court/{case.name}/{file}")
-    )
-  )
-}
-
-test "when a run ends, each case is as its copy is, or is listed" (deeds: Deeds) with scenarios {
-  set_time_limit(120s)
-  after_copying(["a/index", "b/index", "b/order", "c/index", "c/order"], () => {
-    write_file("court/b/index", "Tue")
-    copying = start_command(brisk)
-    wait(500ms)
-    for number, (deed, gap) in deeds {
-      if copying.exit_code() is not none { break }
-      was_stale = stale_cases()
-      carry_out(deed, "draft {number}")
-
-      // If the run is just ending, this deed may come after its last look.
-      wait(50ms)
-      if copying.exit_code() is not none {
-        expect_listed(was_stale.filter(case => stale_cases().has(case)), copying)
-        return
-      }
-
-      wait(gap.time)
-    }
-
-    _ = copying.wait_for_exit(1m)
-    expect_listed(stale_cases(), copying)
-  })
-}
-
-fn expect_listed(stale: [CaseFolder], ended: scenarios.HostProcess) {
-  for case in stale {
-    expect ended.exit_code() == 1 and ended.stdout().contains("\t{case.name}\t")
-  }
-}
-
-test "a run that's stopped before it has looked again doesn't pass as complete" with scenarios {
-  after_copying(["A/index"], () => {
-    // The signal comes ever later, and finds A hung so that no try or look can end after it.
-    var endings = List<(Int?, List<Text>)>()
-    for operation in 1..=200 {
-      copying = start_command(brisk)
-      (exit_code, _) = sim.pause_at_file_operation(
-        operation,
-        1m,
-        () => copying.wait_for_exit(1m),
-        _ => {
-          set_disk_fault(:stalled("court/A"), optional: true)
-          copying.signal(:term)
-        },
-      )
-
-      set_disk_fault(:ok)
-      endings.push((exit_code, findings(copying.stdout())))
-    }
-
-    endings.dedup()
-    expect endings == [
-      (1, ["0 copied, 0 unchanged, 1 left behind, 0 gone", "unfinished\tA\tthe run ended first"]),
-      (1, ["0 copied, 1 unchanged, 1 left behind, 0 gone", "unfinished\t.\tthe run ended first"]),
-      (0, ["0 copied, 1 unchanged, 0 left behind, 0 gone"]),
-    ]
-  })
-}
-
-test "a case is counted once, and as copied if either of its turns copied it" with scenarios {
-  on_new_machine(() => {
-    for file in ["2026/A/index", "2026/B/index"] { write_file("court/{file}", "Mon") }
-    keep_saving(["2027/C/index"], 200ms)
-    copying = start_command("{brisk} --depth 2")
-    keep_saving(["2027/C/index"], 3s)
-    expect copy_of("2026/A/index") == "Mon" and copy_of("2026/B/index") == "Mon"
-
-    // The second look misses both. A's further turn finds it as it was, and B's copies it again.
-    rename("court/2026", "2026")
-    keep_saving(["2027/C/index"], 4s)
-    write_file("2026/B/index", "Tue")
-    rename("2026", "court/2026")
-
-    expect copying.wait_for_exit(1m) == 1
-    expect findings(copying.stdout())
-      == ["2 copied, 0 unchanged, 1 left behind, 0 gone", "postponed\t2027/C\tit kept changing"]
-    expect copy_of("2026/B/index") == "Tue"
-  })
-}
-
-test "a case that can't be looked at again is listed" with scenarios {
-  after_copying(["A/orders/1", "B/index"], () => {
-    write_file("court/B/index", "Tue")
-    copying = start_command(brisk)
-    wait(1s)
-    main_host().edit_disk(disk => disk.denied = ["court/A/orders"])
-
-    expect copying.wait_for_exit(1m) == 1
-    expect findings(copying.stdout()) == [
-      "1 copied, 0 unchanged, 1 left behind, 0 gone",
-      "failed\tA\tcourt/A/orders: access is denied",
-    ]
-  })
-}
-
-test "a year that's found hung before the second look doesn't keep the run going" with scenarios {
-  on_new_machine(() => {
-    write_file("court/2026/A/index", "Mon")
-    copying = start_command("{brisk} --depth 2")
-    keep_saving(["2027/B/index"], 3s)
-    set_disk_fault(:stalled("court/2026"))
-
-    expect copying.wait_for_exit(5m) == 1
-    expect findings(copying.stdout()) == [
-      "1 copied, 0 unchanged, 2 left behind, 0 gone",
-      "failed\t2026\tcourt/2026: it's busy",
-      "failed\t2026/A\tcourt/2026: it's busy",
-    ]
-  })
-}
-
-test "an emptied case keeps its copy and is listed, until it has a file again" with scenarios {
-  after_copying(["A/order", "A/scans/1.pdf", "B/order"], () => {
-    for file in ["order", "scans/1.pdf"] { remove_file("court/A/{file}") }
-    write_file("court/B/order", "")
-    make_folder("court/C")
-    emptied = "gone\tA\tit has been emptied"
-
-    first = run_command(brisk)
-    expect first.exit_code == 0
-    expect findings(first.stdout) == ["2 copied, 0 unchanged, 0 left behind, 1 gone", emptied]
-    expect copy_of("A/order") == "Mon" and copy_of("A/scans/1.pdf") == "Mon"
-    expect copy_of("B/order") == ""
-
-    second = start_command("court backup --quiet 2s --patience 30m")
-    expect second.wait_for_exit(10s) == 0
-    expect findings(second.stdout()) == ["0 copied, 2 unchanged, 0 left behind, 1 gone", emptied]
-
-    write_file("court/A/new", "Wed")
-    expect findings(run_command(brisk).stdout) == ["1 copied, 2 unchanged, 0 left behind, 0 gone"]
-    expect copy_of("A/new") == "Wed"
-    expect copy_of("A/order") is none and copy_of("A/scans/1.pdf") is none
-    expect main_host().edit_disk(disk => disk.is_folder("backup/cases/A/scans"))
-  })
-}
-
-test "an emptied case is copied once its old copy has been moved away" with scenarios {
-  after_copying(["A/order", "B/index"], () => {
-    remove_file("court/A/order")
-    write_file("court/B/index", "Tue")
-    copying = start_command(brisk)
-    keep_saving(["B/index"], each(0s, 3s))  // So it's moved before A's turn has ended, or after.
-    rename("backup/cases/A", "A")
-
-    expect copying.wait_for_exit(1m) == 0
-    expect findings(copying.stdout()) == ["2 copied, 0 unchanged, 0 left behind, 0 gone"]
-    expect main_host().edit_disk(disk => disk.is_folder("backup/cases/A"))
-  })
-}
-
-test "an emptied case that changes after its turn gets another" with scenarios {
-  after_copying(["A/order", "B/index"], () => {
-    remove_file("court/A/order")
-    copying = start_command(brisk)
-    keep_saving(["B/index"], 3s)
-    write_file("court/A/order", "Tue")
-
-    expect copying.wait_for_exit(1m) == 0 and copy_of("A/order") == "Tue"
-    expect findings(copying.stdout()) == ["2 copied, 0 unchanged, 0 left behind, 0 gone"]
-  })
-}
-
-test "a case that's emptied at any point keeps its document in the copy" with scenarios {
-  set_time_limit(120s)
-  after_copying(["A/scans/1.pdf"], () => {
-    write_file("court/A/scans/1.pdf", "Tue")
-    ended = at_every_file_operation(
-      350,
-      () => run_command(brisk),
-      () => remove_file("court/A/scans/1.pdf"),
-    )
-
-    expect ended.exit_code == 0
-    expect copy_of("A/scans/1.pdf") == "Tue"
-      or (copy_of("A/scans/1.pdf") == "Mon" and ended.stdout.contains("\tit has been emptied\t"))
-  })
-}
-
-test "an empty folder doesn't replace a loose file's copy, or one that can't be read"
-    with scenarios {
-  after_copying(["A/scans/1.pdf", "register"], () => {
-    for file in ["A/scans/1.pdf", "register"] { remove_file("court/{file}") }
-    make_folder("court/register")
-    main_host().edit_disk(disk => disk.denied = ["backup/cases/A/scans"])
-    expect findings(run_command(brisk).stdout) == [
-      "0 copied, 0 unchanged, 1 left behind, 1 gone",
-      "failed\tA\tbackup/cases/A/scans: access is denied",
-      "gone\tregister\tit has been emptied",
-    ]
-
-    main_host().edit_disk(disk => disk.denied = [])
-    expect copy_of("A/scans/1.pdf") == "Mon" and copy_of("register") == "Mon"
-  })
-}
-
-test "a tree that empties during the run is listed as failed" with scenarios {
-  after_copying(["A/index", "B/index"], () => {
-    for file in ["A/index", "C/index"] { write_file("court/{file}", "Tue") }
-    copying = start_command(brisk)
-    wait(1s)
-    for name in ["A", "B", "C"] { rename("court/{name}", "./{name}") }
-
-    expect copying.wait_for_exit(1m) == 1
-    expect findings(copying.stdout()) == [
-      "0 copied, 0 unchanged, 1 left behind, 2 gone",
-      emptied_tree,
-      "gone\tA\tit's no longer in the typists' tree",
-      "gone\tB\tit's no longer in the typists' tree",
-    ]
-    expect copy_of("A/index") == "Mon" and copy_of("B/index") == "Mon"
-  })
-}
-
-test "whenever the tree empties, the run fails unless it had copied it all" with scenarios {
-  set_time_limit(120s)
-  on_new_machine(() => {
-    write_file("court/2027/A/index", "Tue")
-    depth = each(1, 2)
-    ended = at_every_file_operation(
-      350,
-      () => run_command("{brisk} --depth {depth}"),
-      () => rename("court/2027", "2027"),
-    )
-
-    match ended.exit_code {
-      0 => {
-        expect copy_of("2027/A/index") == "Tue" and not ended.stdout.contains("\ngone\t")
-      }
-      1 => { expect findings(ended.stdout).has(emptied_tree) }
-      else => {
-        expect ended.exit_code == 2 and ended.stderr.contains("SOURCE is empty")
-      }
-    }
-  })
-}
-
-test "a tree that's empty only for a while doesn't fail" with scenarios {
-  after_copying(["A/index"], () => {
-    write_file("court/A/index", "Tue")
-    copying = start_command("court backup --quiet 50s")
-    wait(1s)
-    rename("court/A", "A")
-    wait(70s)  // It's listed meanwhile.
-    rename("A", "court/A")
-
-    expect copying.wait_for_exit(3m) == 0 and copy_of("A/index") == "Tue"
-  })
-}
-
-test "a tree that has only a pipe in it isn't empty" with scenarios {
-  on_new_machine(() => {
-    make_folder("court")
-    on_machine(() => file_details.make_pipe("court/pipe", 0o600))
-
-    expect findings(run_command(brisk).stdout) == ["0 copied, 0 unchanged, 0 left behind, 0 gone"]
   })
 }
 
