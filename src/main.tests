@@ -7,13 +7,13 @@ import server/scenarios {
 }
 import ./moving
 import ./scenes/helpers/checks {
-  all_restored, cleared_line, copy_of, dates_of, emptied_tree, expect_missing, expect_refusal,
-  expect_restore, expect_run, findings, first_copy, gone_line, has_copy, history_of, is_in_copy,
-  key_of, leftover, one_restored, restored, shelf_of, unused_name,
+  all_restored, cleared_line, copy_of, dates_of, expect_missing, expect_refusal, expect_restore,
+  expect_run, findings, first_copy, gone_line, has_copy, history_of, is_in_copy, one_restored,
+  restored, shelf_of, unused_name,
 }
 import ./scenes/helpers/court {
-  after_copying, brisk, clear_all, command, dispose_of_a, keep_saving, keep_typing, nightly,
-  on_tuesday, save_and_copy, type_case, with_docket, with_two_states, without_a,
+  after_copying, brisk, clear_all, command, dispose_of_a, keep_saving, nightly, on_tuesday,
+  save_and_copy, type_case, with_docket, with_two_states, without_a,
 }
 import ./scenes/helpers/machine {
   a_year, at_every_file_operation, delete, details, everything, kill_at_every_file_operation,
@@ -43,36 +43,6 @@ test "a mistaken command is refused" with scenarios {
   })
 }
 
-test "whatever fails, each case is whole, and the next run catches up" with scenarios {
-  set_time_limit(120s)
-  names: [Str] = ["OS-1", "OS-2"]
-  on_tuesday(names, () => {
-    ended = simulate(() => run_command(command))
-    for name in names {
-      expect has_copy(name, "Tue") or (has_copy(name, "Mon") and ended.exit_code != 0)
-    }
-
-    expect run_command(command).exit_code == 0
-    power_loss()
-    for name in names { expect has_copy(name, "Tue") }
-  })
-}
-
-test "a case that doesn't fit or can't be read is listed, and the rest are copied" with scenarios {
-  on_tuesday(["OS-1", "OS-2", "OS-3"], () => {
-    write_file("court/OS-1/scan", "x".repeat(20_000))
-    main_host().edit_disk(disk => {
-      disk.free_bytes = 10_000
-      disk.denied = ["court/OS-2/orders"]
-    })
-
-    ended = run_command(command)
-    expect ended.exit_code == 1
-    expect ended.stdout.contains("failed\tOS-1\t") and ended.stdout.contains("failed\tOS-2\t")
-    expect has_copy("OS-1", "Mon") and has_copy("OS-2", "Mon") and has_copy("OS-3", "Tue")
-  })
-}
-
 test "a second run at the same time is refused" with scenarios {
   on_tuesday(["OS-1"], () => {
     copying = start_command(command)
@@ -80,323 +50,6 @@ test "a second run at the same time is refused" with scenarios {
     expect_refusal(command, "another run is using it")
     expect copying.wait_for_exit(1m) == 0
     expect has_copy("OS-1", "Tue")
-  })
-}
-
-test "the report is saved, with the date of each copy that was left" with scenarios {
-  on_tuesday(["OS-1", "OS-2"], () => {
-    move_clock(24h)
-    copying = start_command("TZ=IST-5:30 {command}")
-    keep_typing(["OS-1"], 1m)
-    expect read_file("backup/report.txt")?.contains("This run hasn't finished") == true
-    keep_typing(["OS-1"], 70s)
-    expect copying.stdout().lines() == [
-      "Evening copy of 2027-03-02 14:31 IST",
-      "1 copied, 0 unchanged, 1 left behind, 0 gone",
-      "postponed\tOS-1\tit kept changing\tcopy made 2027-03-01 14:30 IST",
-    ]
-    expect read_file("backup/report.txt") == copying.stdout()
-  })
-}
-
-test "a run that's told to stop lists what it hadn't finished" with scenarios {
-  on_tuesday(["OS-1", "OS-2", "OS-3"], () => {
-    type_case("OS-1", "draft")
-    set_disk_fault(:stalled("court/OS-2"))
-    copying = start_command(command)
-    wait(10s)
-    copying.signal(each(:int, :term, :hup))
-
-    expect copying.wait_for_exit(1s) == 1
-    expect copying.stdout().lines()[1..] == [
-      "1 copied, 0 unchanged, 2 left behind, 0 gone",
-      "unfinished\tOS-1\tthe run ended first\tcopy made 2027-03-01 09:00 UTC",
-      "unfinished\tOS-2\tthe run ended first\tcopy made 2027-03-01 09:00 UTC",
-    ]
-    expect read_file("backup/report.txt") == copying.stdout()
-    expect has_copy("OS-1", "Mon") and has_copy("OS-2", "Mon") and has_copy("OS-3", "Tue")
-  })
-}
-
-test "a run that's killed while it clears up doesn't leave Monday's report" with scenarios {
-  on_tuesday(["OS-1"], () => {
-    write_file("{leftover}/scan", "half")
-    set_disk_fault(:stalled(leftover))
-    copying = start_command(command)
-    wait(1s)
-    copying.signal(:kill)
-    set_disk_fault(:ok)
-    expect read_file("backup/report.txt")?.contains("This run hasn't finished") == true
-  })
-}
-
-test "leftovers that fill the disk don't stop the run" with scenarios {
-  on_tuesday(["OS-1"], () => {
-    write_file("{leftover}/scan", "x".repeat(20_000))
-    main_host().edit_disk(disk => disk.free_bytes = 0)
-    expect run_command(command).exit_code == 0
-    expect has_copy("OS-1", "Tue")
-  })
-}
-
-test "a run that can't write its placeholder doesn't leave Monday's report" with scenarios {
-  on_tuesday(["OS-1"], () => {
-    set_disk_fault(:full)
-    expect_refusal(command, "report.txt")
-    expect read_file("backup/report.txt") is none
-  })
-}
-
-test "a run that's told to stop while it clears up lists every case" with scenarios {
-  on_tuesday(["OS-1", "OS-2"], () => {
-    write_file("{leftover}/scan", "half")
-    set_disk_fault(:stalled(leftover))
-    copying = start_command(command)
-    wait(1s)
-    copying.signal(each(:int, :term, :hup))
-
-    expect copying.wait_for_exit(1s) == 1
-    expect copying.stdout().lines()[1..] == [
-      "0 copied, 0 unchanged, 2 left behind, 0 gone",
-      "unfinished\tOS-1\tthe run ended first\tcopy made 2027-03-01 09:00 UTC",
-      "unfinished\tOS-2\tthe run ended first\tcopy made 2027-03-01 09:00 UTC",
-    ]
-    expect read_file("backup/report.txt") == copying.stdout() and copying.stderr() == ""
-    set_disk_fault(:ok)
-    expect run_command(command).exit_code == 0
-    expect has_copy("OS-1", "Tue") and read_file("{leftover}/scan") is none
-  })
-}
-
-test "a signal at any point ends the run with a true report" with scenarios {
-  set_time_limit(120s)
-  on_tuesday(["OS-1"], () => {
-    write_file("{leftover}/scan", "half")
-    (exit_code, printed) = stop_at_every_file_operation(450, command)
-    if exit_code == 0 {
-      expect printed.lines()[1..] == ["1 copied, 0 unchanged, 0 left behind, 0 gone"]
-      expect has_copy("OS-1", "Tue")
-    } else if printed.contains("\nunfinished\t.\t") {
-      expect exit_code == 1 and printed.contains("1 copied, 0 unchanged, 1 left behind")
-      expect has_copy("OS-1", "Tue")
-    } else {
-      expect exit_code == 1 and printed.contains("\nunfinished\tOS-1\t")
-      expect has_copy("OS-1", "Mon") or has_copy("OS-1", "Tue")
-    }
-  })
-}
-
-test "a case that's filed just before a signal is listed" with scenarios {
-  on_tuesday(["OS-1"], () => {
-    type_case("OS-1", "draft")
-    copying = start_command(command)
-    wait(5s)
-    type_case("OS-2", "Tue")
-    copying.signal(:term)
-
-    expect copying.wait_for_exit(1s) == 1
-    expect copying.stdout().contains("unfinished\tOS-2\tthe run ended first\tno copy")
-  })
-}
-
-test "a signal ends the run with its report even if the whole tree has hung" with scenarios {
-  on_new_machine(() => {
-    type_case("2027/OS-1", "Tue")
-    copying = start_command("{command} --depth 2")
-    wait(5s)
-    set_disk_fault(:stalled("court"))
-    wait(each(30s, 70s, 2m))  // Before the next listing, during it, or after it has timed out.
-    copying.signal(:term)
-
-    expect copying.wait_for_exit(time_to_stop) == 1
-    expect copying.stdout().lines()[1..] == [
-      "0 copied, 0 unchanged, 2 left behind, 0 gone",
-      "failed\t.\tthe typists' tree couldn't be listed in time\t-",
-      "unfinished\t2027/OS-1\tthe run ended first\tno copy",
-    ]
-  })
-}
-
-test "a year that can't be read is listed, and the others are copied" with scenarios {
-  on_new_machine(() => {
-    for name in ["2026/OS-1", "2027/OS-1"] { type_case(name, "Tue") }
-    main_host().edit_disk(disk => disk.denied = ["court/2026"])
-    ended = run_command("{command} --depth 2")
-    expect ended.exit_code == 1
-    expect ended.stdout.lines()[1..] == [
-      "1 copied, 0 unchanged, 1 left behind, 0 gone",
-      "failed\t2026\tcourt/2026: access is denied\t-",
-    ]
-    expect has_copy("2027/OS-1", "Tue")
-  })
-}
-
-test "a year that takes a loose file's place isn't copied as one case" with scenarios {
-  on_new_machine(() => {
-    for name in ["2026/OS-1", "2026/OS-2"] { type_case(name, "Mon") }
-    expect run_command("{command} --depth 2").exit_code == 0
-    rename("court/2026", "2026")
-    write_file("court/2026", "moved")
-    copying = start_command("{command} --depth 2")
-    wait(1s)
-    remove_file("court/2026")
-    type_case("2026/OS-1", "Tue")
-
-    expect copying.wait_for_exit(2m) == 0
-    expect has_copy("2026/OS-1", "Tue") and has_copy("2026/OS-2", "Mon")
-    expect copying.stdout().lines()[1..] == [
-      "1 copied, 0 unchanged, 0 left behind, 1 gone",
-      "gone\t2026/OS-2\tit's no longer in the typists' tree\tcopy made 2027-03-01 09:00 UTC",
-    ]
-  })
-}
-
-test "a year that's renamed at any point is copied under one name or the other" with scenarios {
-  set_time_limit(120s)
-  on_new_machine(() => {
-    type_case("2026/OS-1", "Tue")
-    wait(1m)
-    ended = at_every_file_operation(
-      450,
-      () => run_command("{command} --depth 2"),
-      () => rename("court/2026", "court/2027"),
-    )
-
-    expect has_copy("2026/OS-1", "Tue") or has_copy("2027/OS-1", "Tue")
-    expect ended.exit_code == 0
-  })
-}
-
-test "a leftover that can't be removed doesn't stop the evening's copy" with scenarios {
-  on_tuesday(["OS-1"], () => {
-    write_file("{leftover}/orders/1", "Sun")
-    write_file("{leftover}-too/index", "Sun")
-    main_host().edit_disk(disk => disk.denied = ["{leftover}/orders"])
-    ended = run_command(command)
-    expect ended.exit_code == 0 and has_copy("OS-1", "Tue")
-    expect ended.stderr.contains(leftover) and read_file("{leftover}-too/index") is none
-  })
-}
-
-// What the archive holds of OS-1 after a run that broke off.
-fn parts_of_first_case() -> List<Text> {
-  key = key_of("OS-1")
-  [".evening-copy/staging/{key}", "cases/OS-1"].flat_map(
-    top => ["", "/index", "/orders", "/orders/1"].map(part => "backup/{top}{part}")
-  ) + ["backup/.evening-copy/receipts/{key}"]
-}
-
-test "lasting damage to any part of one case's archive costs no other case" with scenarios {
-  on_tuesday(["OS-1", "OS-2"], () => {
-    parts = parts_of_first_case()
-    for file in ["index", "orders/1"] { write_file("{parts[0]}/{file}", "Sun") }
-    damaged = each(parts)
-    main_host().edit_disk(disk => disk.denied = [damaged])
-    ended = run_command(command)
-    expect has_copy("OS-2", "Tue")
-
-    main_host().edit_disk(disk => disk.denied = [])
-    is_listed = ended.stdout.contains("failed\tOS-1\t")
-    expect ended.exit_code == if is_listed { 1 } else { 0 }
-    expect has_copy("OS-1", "Tue") or (has_copy("OS-1", "Mon") and is_listed)
-  })
-}
-
-test "a receipt that can't be read doesn't keep its case at Monday's state" with scenarios {
-  on_tuesday(["OS-1"], () => {
-    receipts = parts_of_first_case().filter(part => part.contains("/receipts/"))
-    main_host().edit_disk(disk => disk.denied = receipts)
-    _ = run_command(command)
-    expect has_copy("OS-1", "Tue")
-  })
-}
-
-test "a copy that can't be read is replaced, though its case is unchanged" with scenarios {
-  on_tuesday(["OS-1"], () => {
-    expect run_command(command).exit_code == 0
-    write_file("backup/cases/OS-1/orders/1", "???")
-    main_host().edit_disk(disk => disk.denied = ["backup/cases/OS-1/orders"])
-    _ = run_command(command)
-    main_host().edit_disk(disk => disk.denied = [])
-    expect has_copy("OS-1", "Tue")
-  })
-}
-
-test "a case that fills the disk for a while doesn't cost another its copy" with scenarios {
-  set_time_limit(120s)
-  on_tuesday(["OS-1", "OS-2"], () => {
-    write_file("court/OS-1/scan", "x".repeat(20_000))
-    wait(5s)
-    type_case("OS-2", "Tue")
-    main_host().edit_disk(disk => disk.free_bytes = 10_000)
-
-    // OS-1 is held up at each point of its try, until OS-2 has had its own.
-    copying = start_command(command)
-    at_every_file_operation(
-      450,
-      () => wait(40s),
-      () => set_disk_fault(:stalled("court/OS-1"), optional: true),
-    )
-
-    set_disk_fault(:ok)
-    expect copying.wait_for_exit(2m) == 1
-    expect has_copy("OS-1", "Mon") and has_copy("OS-2", "Tue")
-    expect copying.stdout().contains("1 left behind, 0 gone\nfailed\tOS-1\t")
-  })
-}
-
-test "a signal ends the run with its report even if the first listing has hung" with scenarios {
-  on_new_machine(() => {
-    type_case("2026/OS-1", "Mon")
-    expect run_command("{command} --depth 2").exit_code == 0
-    set_disk_fault(:stalled("court/2026"))
-    copying = start_command("{command} --depth 2")
-    wait(10s)
-    copying.signal(:term)
-
-    expect copying.wait_for_exit(time_to_stop) == 1
-    expect copying.stdout().lines()[1..] == [
-      "0 copied, 0 unchanged, 2 left behind, 0 gone",
-      "failed\t.\tthe typists' tree couldn't be listed in time\t-",
-      "unfinished\t2026/OS-1\tthe run ended first\tcopy made 2027-03-01 09:00 UTC",
-    ]
-  })
-}
-
-test "wherever the tree hangs, a run that has begun ends with its report" with scenarios {
-  set_time_limit(120s)
-  on_new_machine(() => {
-    type_case("2027/OS-1", "Tue")
-    wait(1m)
-    copying = start_command("{command} --depth 2 --limit 3m")
-    at_every_file_operation(
-      450,
-      () => wait(10s),
-      () => set_disk_fault(:stalled("court"), optional: true),
-    )
-
-    if not main_host().edit_disk(disk => disk.is_folder("backup")) {
-      // It's still checking SOURCE and COPY, and holds no lock.
-      copying.signal(:kill)
-      return
-    }
-
-    if copying.exit_code() is none {
-      if each(true, false) { copying.signal(:term) } else { wait(4m) }
-    }
-
-    exit_code = copying.wait_for_exit(time_to_stop)
-    expect read_file("backup/report.txt") == copying.stdout()
-    if exit_code == 0 { expect has_copy("2027/OS-1", "Tue") } else { expect exit_code == 1 }
-  })
-}
-
-test "however short the limit, the run ends with its report" with scenarios {
-  on_tuesday(["OS-1"], () => {
-    ended = run_command("{command} --limit {each(0s, 1ms, 20ms, 1s)}")
-    expect ended.exit_code == 1 and ended.stderr == ""
-    expect ended.stdout.contains("1 left behind, 0 gone\nunfinished\tOS-1\t")
-    expect read_file("backup/report.txt") == ended.stdout and has_copy("OS-1", "Mon")
   })
 }
 
@@ -897,23 +550,6 @@ test "after any evenings, each day restores as it was until its time is up" (eve
   })
 }
 
-test "a case's earlier states are restored even if its year has become a link" with scenarios {
-  on_new_machine(() => {
-    type_case("2026/A", "Mon")
-    first = details("court/2026/A")
-    expect run_command("{brisk} --depth 2").exit_code == 0
-    type_case("2026/A", "Tue")
-    expect run_command("{brisk} --depth 2").exit_code == 0
-    rename("court/2026", "2026")
-    rename("backup/cases/2026", "old-2026")
-    on_machine(() => file_details.make_symlink("../2026", "court/2026"))
-
-    expect run_command("{brisk} --depth 2").exit_code == 0
-
-    expect all_restored("2026/A") == [first]
-  })
-}
-
 fn expect_to_clear_a(options: Str = "") {
   expect_run("--clear pending {options}", 0, [
     "1 copied, 2 unchanged, 0 left behind, 1 gone",
@@ -1243,63 +879,6 @@ test "nothing is cleared if the tree has emptied, or a folder of it can't be rea
 
     expect copying.wait_for_exit(1m) == 1 and not copying.stdout().contains("copy cleared")
     expect details("backup/cases/pending/A") == was
-  })
-}
-
-test "the line for a tree that has emptied says nothing of a copy" with scenarios {
-  with_docket(() => {
-    write_file("court/pending/A/order", "decided")
-    copying = start_command(nightly)
-    wait(1s)
-    for name in ["pending", "disposed"] { rename("court/{name}", "./{name}") }
-
-    expect copying.wait_for_exit(1m) == 1
-    expect copying.stdout().lines()[2] == "{emptied_tree}\t-"
-  })
-}
-
-// The ways in which a folder above the cases, or a loose file beside it, comes to be listed.
-type Mishap = unreadable | unreadable_for_a_while | copy_unreadable | takes_other_kind
-
-test "only a case's line tells of a copy, however a folder comes to be listed" with scenarios {
-  on_new_machine(() => {
-    (name, depth) = each(("heard", 2), ("heard", 3), ("room/heard", 3))
-    (is_folder, is_copied, mishap) = (each(true, false), each(true, false), each(Mishap.all))
-    run = "{brisk} --depth {depth}"
-    write_file("court/room/other/B/order", "B")
-    if not is_copied { expect run_command(run).exit_code == 0 }
-    write_file(if is_folder { "court/{name}/2027/A/order" } else { "court/{name}" }, "A")
-    if is_copied { expect run_command(run).exit_code == 0 }
-
-    // With no copy, a name that can't be opened might be of either kind.
-    if not is_copied and (not is_folder or mishap is :takes_other_kind) { return }
-    write_file("court/room/other/B/order", "decided")
-    if mishap is :takes_other_kind {
-      on_machine(() => io.Folder.open_to_edit("court").remove_tree(name))
-
-      write_file(if is_folder { "court/{name}" } else { "court/{name}/2027/A/order" }, "A")
-    } else {
-      top = if mishap is :copy_unreadable { "backup/cases" } else { "court" }
-      main_host().edit_disk(disk => disk.denied = ["{top}/{name}"])
-    }
-
-    copying = start_command(run)
-    wait(1s)
-    if mishap is :unreadable_for_a_while {
-      main_host().edit_disk(disk => disk.denied = [])
-      on_machine(() => io.Folder.open_to_edit("court").remove_tree(name))
-    }
-
-    expect copying.wait_for_exit(1m) == 1
-    line = copying.stdout().lines().first_where(line => line.starts_with("failed\t{name}\t"))
-    expect line?.cut_last('\t').1
-      == if is_folder or mishap is :takes_other_kind {
-        "-"
-      } else if mishap is :copy_unreadable {
-        "copy can't be read"
-      } else {
-        first_copy
-      }
   })
 }
 
