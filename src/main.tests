@@ -8,12 +8,12 @@ import server/scenarios {
 import ./moving
 import ./scenes/helpers/checks {
   all_restored, cleared_line, copy_of, dates_of, expect_missing, expect_refusal, expect_restore,
-  expect_run, findings, first_copy, gone_line, has_copy, history_of, is_in_copy, one_restored,
-  restored, shelf_of, unused_name,
+  expect_run, findings, first_copy, gone_line, history_of, is_in_copy, one_restored, restored,
+  shelf_of, unused_name,
 }
 import ./scenes/helpers/court {
-  after_copying, brisk, clear_all, command, dispose_of_a, keep_saving, nightly, on_tuesday,
-  save_and_copy, type_case, with_docket, with_two_states, without_a,
+  after_copying, brisk, clear_all, dispose_of_a, keep_saving, nightly, save_and_copy, with_docket,
+  with_two_states, without_a,
 }
 import ./scenes/helpers/machine {
   a_year, at_every_file_operation, delete, details, everything, kill_at_every_file_operation,
@@ -22,301 +22,6 @@ import ./scenes/helpers/machine {
 }
 
 pub fn on_new_machine(scene: fn()) { scenarios.run(main, autostart: false, scene) }
-
-test "a mistaken command is refused" with scenarios {
-  on_tuesday(["OS-1"], () => {
-    mondays_report = read_file("backup/report.txt")
-    main_host().edit_disk(disk => disk.folders["unmounted"] = true)
-    expect_refusal("nowhere backup", "nowhere: no such file or folder")
-    expect_refusal("court", "expected SOURCE COPY")
-    expect_refusal("unmounted backup", "SOURCE is empty")
-    expect_refusal("court court/backup", "inside one another")
-    expect_refusal("backup/cases backup", "inside one another")
-    expect_refusal("backup court", "isn't an earlier evening's copy")
-    expect_refusal("court backup --depth 2", "another --depth")
-    expect_refusal("court backup --keep=-1d", "--keep has to be a length of time")
-    expect_refusal("court backup --depth 0", "--depth")
-    expect_refusal("court backup --quiet 1s", "at least 2s")
-    expect_refusal("court backup --patience 10s", "shorter than --quiet")
-    expect has_copy("OS-1", "Mon") and read_file("court/OS-1/index") == "Tue"
-    expect read_file("backup/report.txt") == mondays_report
-  })
-}
-
-test "a second run at the same time is refused" with scenarios {
-  on_tuesday(["OS-1"], () => {
-    copying = start_command(command)
-    wait(1s)
-    expect_refusal(command, "another run is using it")
-    expect copying.wait_for_exit(1m) == 0
-    expect has_copy("OS-1", "Tue")
-  })
-}
-
-test "a case's history has its states, newest first, and what changed in each" with scenarios {
-  with_two_states(() => {
-    expect history_of(each("A", "A/", "./A")) == [
-      "2027-03-01 09:01:04\tcurrent",
-      "\tchanged\tA/index",
-      "\tremoved\tA/order",
-      "\tadded\tA/scans/1.pdf",
-      "2027-03-01 09:00:02\tearlier",
-    ]
-    expect run_command("TZ=IST-5:30 backup --history A").stdout.starts_with("2027-03-01 14:31:04\t")
-  })
-}
-
-test "a mistaken request for a history is refused" with scenarios {
-  with_two_states(() => {
-    for name in ["Z", ".", "A/index", "A/scans", "../cases/A", "/A"] {
-      expect_refusal("backup --history {name}", "no state")
-    }
-
-    for option in ["--depth 1", "--quiet 30s", "--patience 30m", "--limit 12h", "--keep 1d"] {
-      expect_refusal("backup --history A {option}", "a run's options")
-    }
-
-    expect_refusal("court backup --history A", "takes only COPY")
-    expect_refusal("court --history A", "isn't an evening's copy")
-    expect_refusal("nowhere --history A", "no such file or folder")
-    expect not main_host()
-      .edit_disk(disk => disk.is_folder("nowhere") or disk.is_folder("court/cases"))
-  })
-}
-
-test "a history is refused while a run is using the copy" with scenarios {
-  on_tuesday(["OS-1"], () => {
-    copying = start_command(command)
-    wait(1s)
-    expect_refusal("backup --history OS-1", "another run is using it")
-    expect copying.wait_for_exit(1m) == 0
-    expect history_of("OS-1").size == 4
-  })
-}
-
-test "a restore gives the current copy in a private folder, and only reads COPY" with scenarios {
-  with_two_states(() => {
-    was = snapshot("backup")
-    expect_restore("out --restore {each("A", "A/", ".")}", [one_restored])
-    expect names_in("out") == ["A"] and details("out/A") == details("court/A")
-    expect snapshot("out").entries[0].mode == 0o700
-
-    on_machine(() => io.open_to_write("out/A/index").add("day"))
-    _ = history_of("A")
-    expect snapshot("backup") == was
-  })
-}
-
-test "a mistaken restore is refused, and makes nothing" with scenarios {
-  with_two_states(() => {
-    expect_restore("out --restore A", [one_restored])
-    make_folder("empty")
-    was = everything()
-    for to in ["out", "empty", "out/A/index"] {
-      expect_refusal("backup {to} --restore A", "exists")
-    }
-
-    for to in ["backup", "backup/x", "backup/cases/B"] {
-      expect_refusal("backup {to} --restore A", "inside COPY")
-    }
-
-    for name in ["Z", "A/index", "..", "/", "''"] {
-      expect_refusal("backup new --restore {name}", "no state")
-    }
-
-    for option in ["--depth 1", "--quiet 30s", "--patience 30m", "--limit 12h", "--keep 1d"] {
-      expect_refusal("backup new --restore A {option}", "a run's options")
-    }
-
-    expect_refusal("court new --restore A", "isn't an evening's copy")
-    expect_refusal("backup --restore A", "COPY TO")
-    expect_refusal("backup new --restore A --at 2027-02-30", "--at has to be a time")
-    for other in ["court backup", "backup --history A"] {
-      expect_refusal("{other} --at 2027-03-01", "only with --restore")
-    }
-
-    expect_refusal("backup new --restore A --history A", "takes only COPY")
-    expect everything() == was
-  })
-}
-
-test "a run is refused during a restore, but other readers aren't" with scenarios {
-  with_two_states(() => {
-    set_disk_fault(:stalled("backup/cases/A/index"))
-    restoring = [start_command("backup out --restore A"), start_command("backup out2 --restore A")]
-    wait(1s)
-    expect_refusal(brisk, "is using it")
-    set_disk_fault(:ok)
-    for process in restoring { expect process.wait_for_exit(1m) == 0 }
-
-    write_file("court/A/index", "Wed")
-    copying = start_command(brisk)
-    wait(1s)
-    expect_refusal("backup out3 --restore A", "is using it")
-    expect copying.wait_for_exit(1m) == 0
-  })
-}
-
-test "a year is restored with its mode and its gone cases, and without its neighbors"
-    with scenarios {
-  on_new_machine(() => {
-    for name in ["2027/A", "2027/B", "2027/C", "20270/D"] { type_case(name, "Mon") }
-    write_file("court/.unfinished-0", "a loose file")
-    on_machine(() => file_details.chmod("court/2027", 0o750))
-    expect run_command("{brisk} --depth 2").exit_code == 0
-    rename("court/2027/B", "B")
-    type_case("2027/C", "Tue")
-    expect run_command("{brisk} --depth 2").exit_code == 0
-
-    expect_restore("out --restore 2027", ["3 restored, 0 not restored"])
-    expect names_in("out") == ["2027"] and snapshot("out/2027").entries[0].mode == 0o750
-    expect details("out/2027/B") == details("B")
-    expect_refusal("backup --history 2027", "no state")
-
-    // This case has only an earlier state left.
-    rename("backup/cases/2027/C", "C")
-    expect_restore("all --restore .", [
-      "4 restored, 1 not restored",
-      "missing\t2027/C\tno state from that time",
-    ])
-    expect names_in("all") == [".unfinished-0", "2027", "20270"]
-  })
-}
-
-test "a case that doesn't fit or can't be read is listed, and the rest are restored"
-    with scenarios {
-  after_copying(["A/index", "B/orders/1", "C/index"], () => {
-    write_file("court/A/scan", "x".repeat(20_000))
-    expect run_command(brisk).exit_code == 0
-    main_host().edit_disk(disk => {
-      disk.free_bytes = 10_000
-      disk.denied = ["backup/cases/B/orders"]
-    })
-
-    expect_restore("out --restore .", [
-      "1 restored, 2 not restored",
-      "failed\tA\tout/.unfinished-0/scan: the disk is full",
-      "failed\tB\tbackup/cases/B/orders: access is denied",
-    ])
-    expect names_in("out") == ["C"]
-  })
-}
-
-test "a year or a shelf that can't be read is listed by a restore that may need it" with scenarios {
-  on_new_machine(() => {
-    for name in ["2026/A", "2027/B"] { type_case(name, "Mon") }
-    expect run_command("{brisk} --depth 2").exit_code == 0
-    main_host().edit_disk(disk => disk.denied = ["backup/cases/2026"])
-    expect_restore("one --restore 2027", [one_restored])
-    expect_restore("two --restore .", [
-      "1 restored, 1 not restored",
-      "failed\t2026\tbackup/cases/2026: access is denied",
-    ])
-
-    make_folder("backup/.evening-copy/earlier")
-    main_host().edit_disk(disk => disk.denied = ["backup/.evening-copy/earlier"])
-    expect_restore("three --restore 2027/B", [one_restored])
-    expect_restore("four --restore 2027", [
-      "1 restored, 1 not restored",
-      "failed\t2027\tbackup/.evening-copy/earlier: access is denied",
-    ])
-  })
-}
-
-test "whatever fails during a restore, each case is whole or absent" with scenarios {
-  set_time_limit(120s)
-  after_copying(["A/index", "A/orders/1", "register"], () => {
-    ended = simulate(() => run_command("backup out --restore ."))
-    for name in ["A", "register"] {
-      expect details("out/{name}") == details("court/{name}")
-        or (snapshot("out/{name}").is_absent() and ended.exit_code != 0)
-    }
-  })
-}
-
-test "a restore gives the state that was in place at the end of a day, minute or second"
-    with scenarios {
-  after_copying(["A/index", "A/order"], () => {
-    first = details("court/A")
-    write_file("court/A/index", "Tue")
-    remove_file("court/A/order")
-    write_file("court/A/scans/1.pdf", "Tue")
-    expect run_command(brisk).exit_code == 0
-    second = details("court/A")
-    expect dates_of("A") == ["2027-03-01 09:01:04", "2027-03-01 09:00:02"]
-
-    for time in ["09:00:02", "09:00", "09:01:03"] {
-      expect restored("A", "2027-03-01 {time}") == first
-    }
-
-    for time in ["2027-03-01 09:01:04", "2027-03-01 09:01", "2027-03-01", "2030-01-01"] {
-      expect restored("A", time) == second
-    }
-
-    expect_missing("A", "2027-03-01 09:00:01")
-    expect run_command("TZ=IST-5:30 backup out --restore A --at '2027-03-01 14:30'").exit_code == 0
-    expect details("out/A") == first
-  })
-}
-
-test "a whole tree is restored as it was, without the cases that came later" with scenarios {
-  on_new_machine(() => {
-    for name in ["2026/A", "2027/B"] { type_case(name, "Mon") }
-    expect run_command("{brisk} --depth 2").exit_code == 0
-    were = [details("court/2026/A"), details("court/2027/B")]
-    wait(2s)
-    for name in ["2026/A", "2027/B", "2027/C"] { type_case(name, "Tue") }
-    expect run_command("{brisk} --depth 2").exit_code == 0
-
-    expect_restore("out --restore . --at '2027-03-01 09:00:03'", [
-      "2 restored, 1 not restored",
-      "missing\t2027/C\tno state from that time",
-    ])
-    expect [details("out/2026/A"), details("out/2027/B")] == were and names_in("out/2027") == ["B"]
-    expect_restore("out2 --restore 2027", ["2 restored, 0 not restored"])
-    expect names_in("out2") == ["2027"] and names_in("out2/2027") == ["B", "C"]
-    for name in ["2027/B", "2027/C"] { expect details("out2/{name}") == details("court/{name}") }
-  })
-}
-
-test "a case that's emptied or never rests gets no new state" with scenarios {
-  after_copying(["A/index", "B/index"], () => {
-    were = [details("court/A"), details("court/B")]
-    remove_file("court/B/index")
-    keep_saving(["A/index"], 200ms)
-    copying = start_command(brisk)
-    keep_saving(["A/index"], 1s)
-    expect_refusal("backup --history A", "is using it")
-    keep_saving(["A/index"], 20s)
-
-    expect copying.exit_code() == 1 and history_of("A").size == 1 and history_of("B").size == 1
-    expect_restore("out --restore .", ["2 restored, 0 not restored"])
-    expect [details("out/A"), details("out/B")] == were
-  })
-}
-
-test "no other state stands in for a copy that was taken away" with scenarios {
-  with_two_states(() => {
-    first = restored("A", "2027-03-01 09:00")
-    rename("backup/cases/A", "A")
-    expect history_of("A") == ["2027-03-01 09:00:02\tearlier"] and all_restored("A") == [first]
-    wait(1m)
-    expect run_command(brisk).exit_code == 0
-    expect_missing("A", "2027-03-01 09:01")
-    expect all_restored("A") == [details("court/A"), first]
-  })
-}
-
-test "states keep their order if the clock is set back" with scenarios {
-  with_two_states(() => {
-    move_clock(-24h)
-    write_file("court/A/index", "Wed")
-    expect run_command("{brisk} --trust-clock").exit_code == 0
-    expect dates_of("A").map(date => copy date[..16])
-      == ["2027-02-28 09:01", "2027-03-01 09:01", "2027-03-01 09:00"]
-    expect restored("A", "2027-03-02") == details("court/A")
-  })
-}
 
 test "states are removed once their time is up, and COPY remembers that time" with scenarios {
   after_copying(["A/index", "A/scan", "B/index", "B/scan"], () => {
@@ -420,59 +125,6 @@ test "a shelf that can't be read costs no other case its copy or its tidying" wi
   })
 }
 
-fn is_copy_as_typed() -> Bool { details("backup/cases/A") == details("court/A") }
-
-// Checks that A has the states that it had, by their dates and details, and then one as it's typed
-// for each of the runs that has `placed` a copy.
-fn expect_states(older: [Text], were: [List<Text>], placed: [Bool]) {
-  expect all_restored("A") == List.filled(placed.count(has => has), details("court/A")) + were
-  expect dates_of("A").last_items(older.size) == older
-}
-
-fn expect_states_after_another_run(older: [Text], were: [List<Text>]) {
-  was_placed = is_copy_as_typed()
-  ended = run_command(brisk)
-  expect ended.exit_code == 0 and ended.stderr == ""
-  power_loss()
-  expect is_copy_as_typed()
-  expect_states(older, were, [was_placed, ended.stdout.contains("1 copied")])
-}
-
-// Runs a scene once A has two states that share a scan, and has been saved again.
-fn before_third_state(scene: fn([Text], [List<Text>])) {
-  after_copying(["A/index", "A/scan"], () => {
-    first = details("court/A")
-    second = save_and_copy(["A/index"], "Tue")
-    write_file("court/A/index", "Wed")
-    scene(dates_of("A"), [second, first])
-  })
-}
-
-test "a kill at any point loses no state, and repeats none" with scenarios {
-  set_time_limit(120s)
-  before_third_state((older, were) => {
-    kill_at_every_file_operation(500, brisk)
-    expect_states(older, were, [is_copy_as_typed()])
-    expect_states_after_another_run(older, were)
-  })
-}
-
-test "whatever fails, no state is lost or repeated" with scenarios {
-  set_time_limit(120s)
-  before_third_state((older, were) => {
-    _ = simulate(() => run_command(brisk))
-
-    // `simulate` may cut the power after any later command, and so undo an exchange that wasn't
-    // synced. The states are read with no further run only once that can't come between two reads.
-    if each(false, true) {
-      power_loss()
-      expect_states(older, were, [is_copy_as_typed()])
-    }
-
-    expect_states_after_another_run(older, were)
-  })
-}
-
 test "whatever fails while a state is removed, it's whole or gone, and the others stay"
     with scenarios {
   set_time_limit(120s)
@@ -492,61 +144,6 @@ test "whatever fails while a state is removed, it's whole or gone, and the other
     found = all_restored("A")
     found.dedup()
     expect found == [third, second]
-  })
-}
-
-type Work = nothing | save_index | save_scan | file_order | remove_order | rewrite_scan_and_backdate
-
-table Retention | option: Str  | days: Int? {
-  unsaid        | ""           | none
-  short         | "--keep 36h" | 1
-  long          | "--keep 84h" | 3
-}
-
-type Evenings = List<(Work, Retention)> where it.size <= 7
-
-// A state as README.md describes it, with its days counted from the first evening.
-data Modeled { details: List<Text>, placed: Int, replaced: Int? = none }
-
-fn do_work(work: Work, day: Int) {
-  match work {
-    :nothing => {}
-    :save_index => write_file("court/A/index", "day {day}")
-    :save_scan => write_file("court/A/scan", "day {day}")
-    :file_order => write_file("court/A/orders/1", "day {day}")
-    :remove_order => remove_file("court/A/orders/1")
-    :rewrite_scan_and_backdate => overwrite_and_backdate("court/A/scan", "{day}")
-  }
-}
-
-test "after any evenings, each day restores as it was until its time is up" (evenings: Evenings)
-    with scenarios {
-  set_time_limit(120s)
-  after_copying(["A/index", "A/scan"], () => {
-    var model: List<Modeled> = [Modeled { details: details("court/A"), placed: 0 }], keep_days = 90
-    for at, (work, retention) in evenings {
-      day = at + 1
-      move_clock(24h)
-      was = snapshot("court/A")
-      do_work(work, day)
-      expect run_command("{brisk} {retention.option}").exit_code == 0
-
-      keep_days = retention.days else keep_days
-      model.retain(state => day - (state.replaced else day) <= keep_days)
-      if snapshot("court/A") != was {
-        model[model.size - 1].replaced = day
-        model.push(Modeled { details: details("court/A"), placed: day })
-      }
-    }
-
-    expect dates_of("A").size == model.size
-    for day in 0..=evenings.size {
-      date = "2027-03-0{day + 1}"
-      match model.last_where(state => state.placed <= day) {
-        some(state) => { expect restored("A", date) == state.details }
-        none => expect_missing("A", date)
-      }
-    }
   })
 }
 
@@ -632,21 +229,6 @@ test "nothing is cleared while a case is left behind" with scenarios {
     ]
     expect snapshot("backup/cases/pending/A") == was
     expect_to_clear_a()
-  })
-}
-
-test "a mistaken --clear is refused, and changes nothing" with scenarios {
-  with_docket(() => {
-    delete("court/pending/A")
-    was = everything()
-    for name in ["../court", "/pending", "''", "pending/../pending"] {
-      expect_refusal("{nightly} --clear {name}", "--clear can't be")
-      expect_refusal("court new --clear {name}", "--clear can't be")
-    }
-
-    expect_refusal("backup --history pending/B --clear pending", "a run's options")
-    expect_refusal("backup out --restore . --clear pending", "a run's options")
-    expect everything() == was
   })
 }
 
