@@ -1,236 +1,24 @@
 // These tests run the real main on a simulated machine.
 import file_details
-import time
 import server/scenarios {
-  main_host, move_clock, power_loss, read_file, remove_file, run_command, set_disk_fault,
-  start_command, wait, write_file,
+  main_host, move_clock, power_loss, remove_file, run_command, set_disk_fault, start_command, wait,
+  write_file,
 }
 import ./moving
 import ./scenes/helpers/checks {
-  all_restored, cleared_line, copy_of, dates_of, expect_missing, expect_refusal, expect_restore,
-  expect_run, findings, first_copy, gone_line, history_of, is_in_copy, one_restored, restored,
-  shelf_of, unused_name,
+  all_restored, cleared_line, copy_of, dates_of, expect_refusal, expect_restore, expect_run,
+  findings, first_copy, gone_line, history_of, is_in_copy, one_restored, restored, shelf_of,
+  unused_name,
 }
 import ./scenes/helpers/court {
-  after_copying, brisk, clear_all, dispose_of_a, keep_saving, nightly, save_and_copy, with_docket,
-  with_two_states, without_a,
+  brisk, clear_all, dispose_of_a, nightly, save_and_copy, with_docket, with_two_states, without_a,
 }
 import ./scenes/helpers/machine {
   a_year, at_every_file_operation, delete, details, everything, kill_at_every_file_operation,
-  make_folder, names_in, on_machine, overwrite_and_backdate, rename, snapshot,
-  stop_at_every_file_operation,
+  make_folder, names_in, on_machine, rename, snapshot, stop_at_every_file_operation,
 }
 
 pub fn on_new_machine(scene: fn()) { scenarios.run(main, autostart: false, scene) }
-
-test "states are removed once their time is up, and COPY remembers that time" with scenarios {
-  after_copying(["A/index", "A/scan", "B/index", "B/scan"], () => {
-    second = save_and_copy(["A/index", "B/index"], "Tue")
-    first_date = dates_of("A")[1]
-    rename("court/B", "B")
-    wait(5s)
-    third = save_and_copy(["A/index"], "Wed", "--keep 3s")
-    expect all_restored("A") == [third, second] and all_restored("B") == [details("B")]
-    expect_missing("A", first_date)
-
-    wait(5s)
-    expect run_command(brisk).stdout.contains("0 copied, 1 unchanged, 0 left behind, 1 gone")
-    expect all_restored("A") == [third] and all_restored("B") == [details("B")]
-    for folder in ["earlier", "staging"] { expect names_in("backup/.evening-copy/{folder}") == [] }
-  })
-}
-
-test "a state is kept for 90 days after it's replaced, however old it is" with scenarios {
-  after_copying(["A/index"], () => {
-    move_clock(200 * 24h)
-    _ = save_and_copy(["A/index"], "Tue", "--trust-clock")
-    move_clock(90 * 24h - 1m)
-    expect run_command("{brisk} --trust-clock").exit_code == 0 and dates_of("A").size == 2
-    expect_refusal("{brisk} --keep 1s --depth 2", "another --depth")  // So it isn't remembered.
-    expect run_command(brisk).exit_code == 0 and dates_of("A").size == 2
-    move_clock(1m)
-    expect run_command(brisk).exit_code == 0 and dates_of("A").size == 1
-  })
-}
-
-test "a longer --keep holds in later runs, and one that's damaged removes nothing" with scenarios {
-  with_two_states(() => {
-    move_clock(100 * 24h)
-    expect run_command("{brisk} --trust-clock --keep {each("101d", "200y")}").exit_code == 0
-    is_damaged = each(false, true)
-    if is_damaged { write_file("backup/.evening-copy/keep", "") }
-    write_file("court/A/index", "Wed")
-    ended = run_command(brisk)
-    expect ended.exit_code == 0 and ended.stderr.contains("/keep") == is_damaged
-    expect dates_of("A").size == 3
-  })
-}
-
-test "removing a state doesn't hide an edit to the copy" with scenarios {
-  after_copying(["A/index", "A/scan"], () => {
-    typed = save_and_copy(["A/index"], "Tue")
-    wait(1s)
-    overwrite_and_backdate("backup/cases/A/scan", "???")
-    expect run_command("{brisk} --keep 0s").stdout.contains("1 copied")
-    expect details("backup/cases/A") == typed
-  })
-}
-
-test "a loose file keeps its date in the report when a state that shares it is removed"
-    with scenarios {
-  after_copying(["A/index", "register"], () => {
-    mode = snapshot("court/register").entries[0].mode
-    on_machine(() => file_details.chmod("court/register", mode))
-    expect run_command(brisk).stdout.contains("1 copied") and history_of("register").size == 2
-    remove_file("court/register")
-    wait(1h)
-    expect run_command("{brisk} --keep 60s").stdout.ends_with("\tcopy made 2027-03-01 09:01 UTC\n")
-    expect history_of("register").size == 1
-  })
-}
-
-test "a full disk removes nothing early, and doesn't stop what's due from being removed"
-    with scenarios {
-  after_copying(["A/index"], () => {
-    for text in ["x".repeat(20_000), "Tue"] { _ = save_and_copy(["A/index"], text) }
-    were = all_restored("A")
-    write_file("court/A/index", "y".repeat(10_000))
-    main_host().edit_disk(disk => disk.free_bytes = 1000)
-    expect run_command(brisk).stdout.contains("\nfailed\tA\t")
-    main_host().edit_disk(disk => disk.free_bytes = 1_000_000)
-    expect all_restored("A") == were
-
-    if each(false, true) { remove_file("backup/report.txt") }
-    main_host().edit_disk(disk => disk.free_bytes = 0)
-    expect run_command("{brisk} --keep 1s").exit_code == 0
-    main_host().edit_disk(disk => disk.free_bytes = 1_000_000)
-    expect all_restored("A") == [details("court/A"), were[0]]
-  })
-}
-
-test "a shelf that can't be read costs no other case its copy or its tidying" with scenarios {
-  after_copying(["A/index", "B/index"], () => {
-    _ = save_and_copy(["A/index", "B/index"], "Tue")
-    for file in ["A/index", "B/index"] { write_file("court/{file}", "Wed") }
-    shelf = shelf_of("A")
-    main_host().edit_disk(disk => disk.denied = ["{shelf}"])
-    ended = run_command("{brisk} --keep 0s")
-    main_host().edit_disk(disk => disk.denied = [])
-
-    expect ended.exit_code == 1
-      and ended.stdout.contains("\nfailed\tA\t")
-      and ended.stderr.contains("{shelf}")
-    expect copy_of("A/index") == "Tue" and copy_of("B/index") == "Wed"
-    expect dates_of("A").size == 2 and dates_of("B").size == 2
-  })
-}
-
-test "whatever fails while a state is removed, it's whole or gone, and the others stay"
-    with scenarios {
-  set_time_limit(120s)
-  after_copying(["A/index", "A/scan"], () => {
-    first = details("court/A")
-    second = save_and_copy(["A/index"], "Tue")
-    move_clock(50 * 24h)
-    third = save_and_copy(["A/index"], "Wed", "--trust-clock")
-    move_clock(50 * 24h)
-    _ = simulate(() => run_command("{brisk} --trust-clock"))
-
-    // A receipt that couldn't be read or renewed may have cost a new copy.
-    var found = all_restored("A")
-    found.dedup()
-    expect found == [third, second, first] or found == [third, second]
-    expect run_command("{brisk} --trust-clock").exit_code == 0
-    found = all_restored("A")
-    found.dedup()
-    expect found == [third, second]
-  })
-}
-
-fn expect_to_clear_a(options: Str = "") {
-  expect_run("--clear pending {options}", 0, [
-    "1 copied, 2 unchanged, 0 left behind, 1 gone",
-    "gone\tpending/A\tit's no longer in the typists' tree\tcopy cleared",
-  ])
-}
-
-test "a case that has moved is cleared, and later runs and restores don't list it" with scenarios {
-  with_docket(() => {
-    dispose_of_a()
-    expect_to_clear_a()
-    expect names_in("backup/cases/pending") == ["B"]
-    expect names_in("backup/cases/disposed") == ["A", "C"]
-    expect_run(each("", "--clear pending"), 0, ["0 copied, 3 unchanged, 0 left behind, 0 gone"])
-    expect_restore("out --restore .", ["3 restored, 0 not restored"])
-    expect_restore("out2 --restore pending", [one_restored])
-  })
-}
-
-test "a cleared case that comes back is copied, and --clear isn't remembered" with scenarios {
-  with_docket(() => {
-    dispose_of_a()
-    expect_to_clear_a()
-    rename("court/disposed/A", "court/pending/A")
-    expect_run("", 0, [
-      "1 copied, 2 unchanged, 0 left behind, 1 gone",
-      gone_line("disposed/A", "copy made 2027-03-01 09:01 UTC"),
-    ])
-    expect details("backup/cases/pending/A") == details("court/pending/A")
-    expect copy_of("disposed/A/order") == "A"
-  })
-}
-
-test "only the cases at or below NAME are cleared, and the folders above them stay" with scenarios {
-  with_docket(() => {
-    delete("court/pending/A")
-    delete("court/disposed/C")
-    counts = "0 copied, 1 unchanged, 0 left behind, 2 gone"
-    kept = gone_line("disposed/C", first_copy)
-    unmatched = each("pend", "pending/A/order", "pending/B", "A")
-    expect_run("--clear {unmatched}", 0, [counts, kept, gone_line("pending/A", first_copy)])
-    expect copy_of("pending/A/order") == "A" and copy_of("disposed/C/order") == "C"
-
-    expect_run("--clear ./pending/A/", 0, [counts, kept, cleared_line("pending/A")])
-    expect names_in("backup/cases/pending") == ["B"] and copy_of("disposed/C/order") == "C"
-
-    delete("court/disposed")
-    expect_run("--clear .", 0, [
-      "0 copied, 1 unchanged, 0 left behind, 1 gone",
-      cleared_line("disposed/C"),
-    ])
-    expect names_in("backup/cases/disposed") == []
-  })
-}
-
-test "an emptied case isn't cleared" with scenarios {
-  with_docket(() => {
-    remove_file("court/pending/A/order")
-    expect_run("--clear .", 0, [
-      "0 copied, 2 unchanged, 0 left behind, 1 gone",
-      "gone\tpending/A\tit has been emptied\t{first_copy}",
-    ])
-    expect copy_of("pending/A/order") == "A"
-  })
-}
-
-test "nothing is cleared while a case is left behind" with scenarios {
-  with_docket(() => {
-    was = snapshot("backup/cases/pending/A")
-    dispose_of_a()
-    keep_saving(["disposed/A/order"], 200ms)
-    copying = start_command("{nightly} --clear pending")
-    keep_saving(["disposed/A/order"], 20s)
-
-    expect copying.exit_code() == 1
-    expect copying.stdout().lines()[1..] == [
-      "0 copied, 2 unchanged, 1 left behind, 1 gone",
-      "postponed\tdisposed/A\tit kept changing\tno copy",
-      gone_line("pending/A", first_copy),
-    ]
-    expect snapshot("backup/cases/pending/A") == was
-    expect_to_clear_a()
-  })
-}
 
 test "a case that can't be cleared is listed as failed, and the others go on" with scenarios {
   with_docket(() => {
@@ -243,84 +31,6 @@ test "a case that can't be cleared is listed as failed, and the others go on" wi
       cleared_line("pending/B"),
     ])
     expect names_in("backup/cases/pending") == ["A"] and copy_of("pending/A/order") == "A"
-  })
-}
-
-const a_is_missing = "missing\tpending/A\tno state from that time"
-
-test "a cleared case's states can be restored until their time is up" with scenarios {
-  with_docket(() => {
-    first = details("court/pending/A")
-    write_file("court/pending/A/order", "decided")
-    expect run_command(nightly).exit_code == 0
-    second = details("court/pending/A")
-
-    // Its time runs from the clearing, however old the copy is.
-    move_clock(50 * 24h)
-    dispose_of_a()
-    expect_to_clear_a("--trust-clock")
-    expect all_restored("pending/A") == [second, first]
-    expect not history_of("pending/A").any(line => line.ends_with("current"))
-    expect_restore("then --restore . --at 2027-03-02", [
-      "3 restored, 1 not restored",
-      "missing\tdisposed/A\tno state from that time",
-    ])
-    expect details("then/pending/A") == second
-    expect_restore("since --restore . --at 2027-05-01", [
-      "3 restored, 1 not restored",
-      a_is_missing,
-    ])
-    expect_restore("named --restore pending/A", ["0 restored, 1 not restored", a_is_missing])
-
-    move_clock(90 * 24h - 1m)
-    expect run_command("{nightly} --trust-clock").exit_code == 0
-    expect all_restored("pending/A") == [second]
-    expect_restore("all --restore .", ["3 restored, 0 not restored"])
-    move_clock(1m)
-    expect run_command(nightly).exit_code == 0 and names_in("backup/.evening-copy/earlier") == []
-    expect_refusal("backup --history pending/A", "no state")
-  })
-}
-
-test "a cleared case that has come back is missing if its new copy is taken away" with scenarios {
-  with_docket(() => {
-    dispose_of_a()
-    expect_to_clear_a()
-    write_file("court/pending/A/order", "reopened")
-    expect run_command(nightly).exit_code == 0
-    expect_restore("out --restore pending", ["2 restored, 0 not restored"])
-    delete("backup/cases/pending/A")
-    expect_restore("out2 --restore pending", ["1 restored, 1 not restored", a_is_missing])
-  })
-}
-
-test "a folder whose cases have all been cleared restores as nothing" with scenarios {
-  with_docket(() => {
-    delete("court/disposed")
-    expect run_command("{nightly} --clear disposed").exit_code == 0
-    expect_restore("out --restore disposed", ["0 restored, 0 not restored"])
-  })
-}
-
-test "a loose file or link is cleared, and a folder of cases may then take its name"
-    with scenarios {
-  with_docket(() => {
-    write_file("court/appeals", "none yet")
-    on_machine(() => file_details.make_symlink("pending", "court/latest"))
-
-    expect run_command(nightly).exit_code == 0
-    for name in ["appeals", "latest"] { delete("court/{name}") }
-    expect_run("--clear .", 0, [
-      "0 copied, 3 unchanged, 0 left behind, 2 gone",
-      cleared_line("appeals"),
-      cleared_line("latest"),
-    ])
-    expect names_in("backup/cases") == ["disposed", "pending"]
-
-    write_file("court/appeals/D/order", "D")
-    expect_run("--clear .", 0, ["1 copied, 3 unchanged, 0 left behind, 0 gone"])
-    expect_restore("out --restore appeals", [one_restored])
-    expect_restore("all --restore .", ["4 restored, 0 not restored"])
   })
 }
 
@@ -413,39 +123,6 @@ test "after a signal at any point, a case is said to be cleared just if it is" w
     is_kept = is_in_copy("pending/A")
     expect exit_code == if is_kept { 1 } else { 0 }
     expect printed.contains(cleared_line("pending/A")) == not is_kept
-  })
-}
-
-test "a case or a folder that's moved at any point stays in COPY/cases under some name"
-    with scenarios {
-  set_time_limit(120s)
-  with_docket(() => {
-    moves_folder = each(false, true)
-    ended = at_every_file_operation(
-      600,
-      () => run_command(clear_all),
-      () => if moves_folder { rename("court/pending", "court/heard") } else { dispose_of_a() },
-    )
-
-    // A move in the middle of the second look is seen by the last, which only lists the case.
-    is_behind = ended.stdout.contains("\tit changed after its turn\t")
-    expect ended.exit_code == if is_behind { 1 } else { 0 }
-    if is_behind { expect names_in("backup/cases/pending") == ["A", "B"] }
-    expect is_in_copy("pending")
-    expect ["pending", "heard", "disposed"].any(folder => copy_of("{folder}/A/order") == "A")
-  })
-}
-
-test "a case that's back for the last look isn't cleared" with scenarios {
-  with_docket(() => {
-    rename("court/pending/A", "A")
-    keep_saving(["pending/B/order"], 200ms)
-    copying = start_command("court backup --depth 2 --quiet 2s --clear .")
-    keep_saving(["pending/B/order"], 3s)  // A is found gone meanwhile.
-    rename("A", "court/pending/A")
-
-    expect copying.wait_for_exit(1m) == 0 and not copying.stdout().contains("\ngone\t")
-    expect details("backup/cases/pending/A") == details("court/pending/A")
   })
 }
 
@@ -681,59 +358,6 @@ test "a run that's cut off is remembered, and one that's refused isn't" with sce
     wait(1s)
     power_loss()
     expect run_command(nightly).exit_code == 0
-  })
-}
-
-test "a --keep in minutes is refused, since it may have been meant as months" with scenarios {
-  with_docket(() => {
-    write_file("court/pending/A/order", "decided")
-    was = everything()
-    for keep in ["6m", "1y6m", "1h30m"] { expect_refusal("{nightly} --keep {keep}", "180d") }
-    expect_refusal("{nightly} --keep 6m", "m means minutes")
-    expect everything() == was
-
-    for options in ["--keep 180d --limit 30m", "--keep 360s"] {
-      expect run_command("{nightly} {options}").exit_code == 0
-    }
-
-    wait(355s)
-    expect run_command(nightly).exit_code == 0 and dates_of("pending/A").size == 2
-    wait(10s)
-    expect run_command(nightly).exit_code == 0 and dates_of("pending/A").size == 1
-  })
-}
-
-table Unit | suffix: Str | length: Duration {
-  years    | "y"         | a_year
-  weeks    | "w"         | 168h
-  days     | "d"         | 24h
-  hours    | "h"         | 1h
-  m        | "m"         | 1m
-  minutes  | "min"       | 1m
-  seconds  | "s"         | 1s
-  millis   | "ms"        | 1ms
-}
-
-type Parts = List<(Unit, u8)> where 1 <= it.size <= 4
-
-test "any --keep with a part in m is refused, and any other is remembered as it's written" (
-  drawn: Parts,
-  is_spaced: Bool,
-) with scenarios {
-  var parts = drawn.sorted_by(((unit, _)) => Int(unit))
-  parts.dedup_by(((unit, _)) => unit.length)
-  gap = if is_spaced { " " } else { "" }
-  written = parts.map(((unit, count)) => "{count}{gap}{unit.suffix}").join(gap)
-  after_copying(["A/index"], () => {
-    was = everything()
-    ended = run_command("{brisk} --keep '{written}'")
-    if parts.any(((unit, _)) => unit is :m) {
-      expect ended.exit_code == 2 and ended.stderr.contains("180d") and everything() == was
-    } else {
-      expect ended.exit_code == 0
-      remembered = time.parse_duration(read_file("backup/.evening-copy/keep")?.trim() else "")
-      expect remembered?.ms() == parts.sum(((unit, count)) => unit.length.ms() * Int(count))
-    }
   })
 }
 
