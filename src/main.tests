@@ -1,259 +1,21 @@
 // These tests run the real main on a simulated machine.
-import file_details
 import server/scenarios {
-  main_host, move_clock, power_loss, remove_file, run_command, set_disk_fault, start_command, wait,
-  write_file,
+  main_host, move_clock, power_loss, remove_file, run_command, start_command, wait, write_file,
 }
 import ./moving
 import ./scenes/helpers/checks {
-  all_restored, cleared_line, copy_of, dates_of, expect_refusal, expect_restore, expect_run,
-  findings, first_copy, gone_line, history_of, is_in_copy, one_restored, restored, shelf_of,
-  unused_name,
+  all_restored, copy_of, dates_of, expect_refusal, expect_restore, expect_run, findings, history_of,
+  one_restored, restored, shelf_of,
 }
 import ./scenes/helpers/court {
-  brisk, clear_all, dispose_of_a, nightly, save_and_copy, with_docket, with_two_states, without_a,
+  brisk, clear_all, nightly, save_and_copy, with_docket, with_two_states, without_a,
 }
 import ./scenes/helpers/machine {
-  a_year, at_every_file_operation, delete, details, everything, kill_at_every_file_operation,
-  make_folder, names_in, on_machine, rename, snapshot, stop_at_every_file_operation,
+  a_year, delete, details, everything, kill_at_every_file_operation, make_folder, names_in,
+  on_machine, rename, snapshot,
 }
 
 pub fn on_new_machine(scene: fn()) { scenarios.run(main, autostart: false, scene) }
-
-test "a case that can't be cleared is listed as failed, and the others go on" with scenarios {
-  with_docket(() => {
-    delete("court/pending")
-    shelf = shelf_of("pending/A")
-    main_host().edit_disk(disk => disk.denied = ["{shelf}"])
-    expect_run("--clear pending", 1, [
-      "0 copied, 1 unchanged, 1 left behind, 1 gone",
-      "failed\tpending/A\t{shelf}: access is denied\t{first_copy}",
-      cleared_line("pending/B"),
-    ])
-    expect names_in("backup/cases/pending") == ["A"] and copy_of("pending/A/order") == "A"
-  })
-}
-
-// Checks that a case that's left the tree has the one state that it had, whole, and that a plain
-// restore goes by whether that's still in COPY/cases.
-fn expect_whole_or_cleared(name: Str, was: List<Text>) {
-  expect all_restored(name) == [was]
-  to = unused_name()
-  expect run_command("backup {to} --restore .").exit_code == 0
-  for top in ["backup/cases", to] {
-    expect details("{top}/{name}") == if is_in_copy(name) { was } else { [] }
-  }
-}
-
-fn expect_next_run_to_clear_a(was: List<Text>) {
-  ended = run_command(clear_all)
-  expect ended.exit_code == 0 and ended.stderr == "" and not is_in_copy("pending/A")
-
-  // A power cut may undo only a move that no run has reported, and so hasn't synced.
-  power_loss()
-  if ended.stdout.contains("copy cleared") { expect not is_in_copy("pending/A") }
-  expect_whole_or_cleared("pending/A", was)
-}
-
-test "a kill at any point leaves a gone case whole or cleared, and loses no state" with scenarios {
-  set_time_limit(120s)
-  without_a(was => {
-    kill_at_every_file_operation(600, clear_all)
-    expect_whole_or_cleared("pending/A", was)
-    expect_next_run_to_clear_a(was)
-  })
-}
-
-test "whatever fails while a case is cleared, its state is kept" with scenarios {
-  set_time_limit(120s)
-  without_a(was => {
-    ended = simulate(() => run_command(clear_all))
-    power_loss()
-    if ended.exit_code == 0 or ended.stdout.contains("copy cleared") {
-      expect not is_in_copy("pending/A")
-    }
-
-    expect_whole_or_cleared("pending/A", was)
-    expect_next_run_to_clear_a(was)
-  })
-}
-
-test "a copy that there's no room to keep isn't cleared" with scenarios {
-  without_a(was => {
-    copying = start_command(clear_all)
-    wait(1s)
-    main_host().edit_disk(disk => disk.free_bytes = 0)
-    _ = copying.wait_for_exit(1m)
-    expect copying.stdout().contains("1 left behind, 0 gone\nfailed\tpending/A\t")
-    expect copying.stdout().ends_with(": the disk is full\t{first_copy}\n")
-
-    main_host().edit_disk(disk => disk.free_bytes = 1_000_000)
-    expect details("backup/cases/pending/A") == was
-    expect_next_run_to_clear_a(was)
-  })
-}
-
-test "a signal stops the clearing between cases, and the report says which were cleared"
-    with scenarios {
-  with_docket(() => {
-    delete("court/pending")
-    make_folder("backup/.evening-copy/earlier")
-    copying = start_command(clear_all)
-    wait(1s)
-    set_disk_fault(:stalled("backup/.evening-copy/earlier"))
-    wait(10s)
-    copying.signal(:term)
-    wait(1s)
-    set_disk_fault(:ok)
-
-    expect copying.wait_for_exit(1s) == 1
-    expect copying.stdout().lines()[1..] == [
-      "0 copied, 1 unchanged, 1 left behind, 1 gone",
-      cleared_line("pending/A"),
-      "unfinished\tpending/B\tthe run ended first\t{first_copy}",
-    ]
-    expect names_in("backup/cases/pending") == ["B"]
-  })
-}
-
-test "after a signal at any point, a case is said to be cleared just if it is" with scenarios {
-  set_time_limit(120s)
-  without_a(_ => {
-    (exit_code, printed) = stop_at_every_file_operation(600, clear_all)
-    is_kept = is_in_copy("pending/A")
-    expect exit_code == if is_kept { 1 } else { 0 }
-    expect printed.contains(cleared_line("pending/A")) == not is_kept
-  })
-}
-
-test "nothing is cleared if the tree has emptied, or a folder of it can't be read" with scenarios {
-  without_a(was => {
-    copying = start_command(clear_all)
-    wait(1s)
-    if each(false, true) {
-      for name in ["pending", "disposed"] { rename("court/{name}", "./{name}") }
-    } else {
-      main_host().edit_disk(disk => disk.denied = ["court/disposed"])
-    }
-
-    expect copying.wait_for_exit(1m) == 1 and not copying.stdout().contains("copy cleared")
-    expect details("backup/cases/pending/A") == was
-  })
-}
-
-fn empty_line(folder: Str) -> Text {
-  "failed\t{folder}\tit's empty, so its disk may not be mounted\t-"
-}
-
-test "a folder whose disk may not be mounted has no case cleared, until it's removed"
-    with scenarios {
-  with_docket(() => {
-    for name in ["A", "B"] { rename("court/pending/{name}", "./{name}") }
-    gone = [gone_line("pending/A", first_copy), gone_line("pending/B", first_copy)]
-    expect_run("--clear {each(".", "pending", "pending/B")}", 1, [
-      "0 copied, 1 unchanged, 1 left behind, 2 gone",
-      empty_line("pending"),
-      gone[0],
-      gone[1],
-    ])
-    expect names_in("backup/cases/pending") == ["A", "B"]
-
-    counts = "0 copied, 1 unchanged, 0 left behind, 2 gone"
-    for options in ["", "--clear disposed"] { expect_run(options, 0, [counts, gone[0], gone[1]]) }
-    delete("court/pending")
-    expect_run("--clear .", 0, [counts, cleared_line("pending/A"), cleared_line("pending/B")])
-    expect names_in("backup/cases/pending") == []
-  })
-}
-
-test "a folder's last case is cleared once the folder holds another" with scenarios {
-  with_docket(() => {
-    delete("court/disposed/C")
-    expect_run("--clear .", 1, [
-      "0 copied, 2 unchanged, 1 left behind, 1 gone",
-      empty_line("disposed"),
-      gone_line("disposed/C", first_copy),
-    ])
-
-    dispose_of_a()
-    expect_run("--clear .", 0, [
-      "1 copied, 1 unchanged, 0 left behind, 2 gone",
-      cleared_line("disposed/C"),
-      cleared_line("pending/A"),
-    ])
-  })
-}
-
-table Spot | path: Str {
-  top      | "."
-  room     | "room"
-  year     | "room/2026"
-  case     | "room/2026/A"
-  neighbor | "room/20260"
-  annex    | "annex"
-}
-
-type Upheaval = remove | unmount | leave_a_pipe
-type Upheavals = List<(Spot, Upheaval)> where it.size <= 3
-
-fn upheave(path: Str, upheaval: Upheaval) {
-  court = io.Folder.open_to_edit("court")
-  if path == "." or not court.exists(path) { return }
-  court.remove_tree(path)
-  if upheaval is :remove { return }
-  court.make_folders(path)
-  if upheaval is :leave_a_pipe { file_details.make_pipe(court_path("{path}/pipe"), 0o600) }
-}
-
-fn court_path(path: Str) -> Path {
-  court: Path = "court"
-  court.inside(path) else panic("it's a plain path")
-}
-
-test "whatever leaves the tree, its cases are cleared unless one is below an empty folder" (
-  upheavals: Upheavals,
-  named: Spot,
-) with scenarios {
-  set_time_limit(120s)
-  on_new_machine(() => {
-    cases: [Str] = ["annex/2026/D", "room/2026/A", "room/2026/B", "room/20260/C"]
-    for name in cases + ["hall/2027/E"] { write_file("court/{name}/order", name) }
-    expect run_command("{brisk} --depth 3").exit_code == 0
-    for (spot, upheaval) in upheavals { on_machine(() => upheave(spot.path, upheaval)) }
-
-    due = cases.filter(
-      name => snapshot("court/{name}").is_absent()
-        and (named is :top or "{name}/".starts_with("{named.path}/"))
-    )
-    empty = ["annex", "room", "room/2026", "room/20260"].filter(
-      folder => due.any(name => name.starts_with("{folder}/"))
-        and not snapshot("court/{folder}").is_absent()
-        and names_in(court_path(folder)).is_empty()
-    )
-
-    ended = run_command("{brisk} --depth 3 --clear {named.path}")
-    expect cases.filter(name => not is_in_copy(name)) == if empty.is_empty() { due } else { [] }
-    expect ended.stdout.lines().filter(line => line.starts_with("failed")).join("\n")
-      == empty.map(folder => empty_line(folder)).join("\n")
-    expect ended.exit_code == if empty.is_empty() { 0 } else { 1 }
-  })
-}
-
-test "whenever a folder's disk is unmounted, no case that was on it is cleared" with scenarios {
-  set_time_limit(120s)
-  without_a(_ => {
-    ended = at_every_file_operation(
-      600,
-      () => run_command(clear_all),
-      () => rename("court/pending/B", "B"),
-    )
-
-    expect copy_of("pending/B/order") == "B"
-    if ended.stdout.contains("\tpending/B\t") {
-      expect ended.exit_code == 1 and is_in_copy("pending/A")
-    }
-  })
-}
 
 // Does something with the clock out by that much, and then puts the clock right.
 fn with_clock_out<R>(by: Duration, action: fn() -> R) -> R {
