@@ -1,178 +1,5 @@
-// These tests run the real main on a simulated machine.
-import server/scenarios {
-  main_host, move_clock, power_loss, remove_file, run_command, start_command, wait, write_file,
-}
-import ./moving
-import ./scenes/helpers/checks {
-  all_restored, copy_of, dates_of, expect_refusal, expect_restore, expect_run, findings, history_of,
-  one_restored, restored, shelf_of,
-}
-import ./scenes/helpers/court {
-  brisk, clear_all, nightly, save_and_copy, with_docket, with_two_states, without_a,
-}
-import ./scenes/helpers/machine {
-  a_year, delete, details, everything, kill_at_every_file_operation, make_folder, names_in,
-  on_machine, rename, snapshot,
-}
+// The tests of the whole program are in scenes/, with a file for each subject. They run the real
+// main on a simulated machine.
+import server/scenarios
 
 pub fn on_new_machine(scene: fn()) { scenarios.run(main, autostart: false, scene) }
-
-// Does something with the clock out by that much, and then puts the clock right.
-fn with_clock_out<R>(by: Duration, action: fn() -> R) -> R {
-  move_clock(by)
-  outcome = action()
-  move_clock(-by)
-  outcome
-}
-
-test "a run with a wrong clock is refused, and spoils no state" with scenarios {
-  with_docket(() => {
-    first = details("court/pending/A")
-    write_file("court/pending/A/order", "v2")
-    expect run_command(nightly).exit_code == 0
-    second = details("court/pending/A")
-    write_file("court/pending/A/order", "v3")
-
-    was = everything()
-    for error in [-a_year, -2h, 41 * 24h, a_year] {
-      with_clock_out(error, () => expect_refusal(nightly, "--trust-clock"))
-      expect everything() == was
-    }
-
-    expect_run("", 0, ["1 copied, 2 unchanged, 0 left behind, 0 gone"])
-    expect all_restored("pending/A") == [details("court/pending/A"), second, first]
-  })
-}
-
-test "each run is measured from the last, and --trust-clock lets one go ahead" with scenarios {
-  with_docket(() => {
-    unchanged: [Text] = ["0 copied, 3 unchanged, 0 left behind, 0 gone"]
-    for error in [-30m, 39 * 24h] { with_clock_out(error, () => expect_run("", 0, unchanged)) }
-    for time in ["2027-03-01 09:01:02", "2027-04-09 09:01:02"] { expect_refusal(nightly, time) }
-    expect_run("--trust-clock", 0, unchanged)
-    expect_run("", 0, unchanged)
-    with_clock_out(a_year, () => expect_refusal(nightly, "--trust-clock"))
-    expect_refusal("backup --history pending/A --trust-clock", "a run's options")
-    expect_refusal("backup out --restore . --trust-clock", "a run's options")
-  })
-}
-
-// How far the clock is from where it was for the last run that went ahead.
-table Jump      | by: Duration  | is_near: Bool {
-  far_back      | -a_year       | false
-  just_too_far  | -62m          | false
-  back          | -59m          | true
-  next_day      | 24h           | true
-  ahead         | 40 * 24h - 2m | true
-  just_too_late | 40 * 24h + 1m | false
-  far_ahead     | a_year        | false
-}
-
-type Runs = List<(Jump, Bool)> where it.size <= 6
-
-test "a run changes COPY only if its clock is near the last run's, or is vouched for" (runs: Runs)
-    with scenarios {
-  set_time_limit(120s)
-  without_a(_ => {
-    for number, (jump, is_vouched_for) in runs {
-      // Each run would have something to copy, remove, clear, remember and mend.
-      write_file("court/pending/B/order", "draft {number}")
-      delete("backup/.evening-copy/{if number % 2 == 0 { "staging" } else { "depth" }}")
-      was = everything()
-      move_clock(jump.by)
-      option = if is_vouched_for { "--trust-clock" } else { "" }
-      ended = run_command("{clear_all} --keep {number}s {option}")
-      if jump.is_near or is_vouched_for {
-        expect ended.exit_code == 0 and copy_of("pending/B/order") == "draft {number}"
-      } else {
-        expect ended.exit_code == 2 and everything() == was
-        move_clock(-jump.by)
-      }
-    }
-  })
-}
-
-const last_run = "backup/.evening-copy/last-run"
-
-type Loss = missing | damaged | denied | folder
-
-test "a run goes ahead if the last one's time is missing, or can't be read or saved"
-    with scenarios {
-  with_docket(() => {
-    loss = each(Loss.all)
-    if loss is :missing | :folder { remove_file(last_run) }
-    if loss is :folder { make_folder(last_run) }
-    if loss is :damaged { write_file(last_run, each("", "noon", "{Int.max_value()}")) }
-    if loss is :denied { main_host().edit_disk(disk => disk.denied = [last_run]) }
-    ended = with_clock_out(a_year, () => run_command(nightly))
-    expect ended.exit_code == 0 and ended.stderr.contains(last_run) == (loss is not :missing)
-    expect findings(ended.stdout) == ["0 copied, 3 unchanged, 0 left behind, 0 gone"]
-    expect run_command(nightly).exit_code == if loss is :missing | :damaged { 2 } else { 0 }
-  })
-}
-
-test "a run that's cut off is remembered, and one that's refused isn't" with scenarios {
-  without_a(_ => {
-    with_clock_out(a_year, () => expect_refusal("{brisk} --trust-clock", "another --depth"))
-    expect run_command(nightly).exit_code == 0
-    move_clock(a_year)
-    _ = start_command("{nightly} --trust-clock")
-    wait(1s)
-    power_loss()
-    expect run_command(nightly).exit_code == 0
-  })
-}
-
-// Puts a `cp -a` of the backup in its place.
-fn move_backup() {
-  rename("backup", "old-disk")
-  on_machine(() => moving.copy_with_links("old-disk", "backup"))
-}
-
-test "a backup that's moved after a kill at any point restores as the original does"
-    with scenarios {
-  set_time_limit(120s)
-  with_docket(() => {
-    (time, first) = ("2027-03-01 09:00:30", details("court/pending/A"))
-    write_file("court/pending/A/order", "a longer order")
-    kill_at_every_file_operation(700, nightly)
-    (was_placed, history) = (copy_of("pending/A/order") != "A", history_of("pending/A"))
-    move_backup()
-    expect restored("pending/A", time) == first and history_of("pending/A") == history
-
-    expect run_command(nightly).exit_code == 0 and restored("pending/A", time) == first
-    expect_restore("out --restore pending/A", [one_restored])
-    expect details("out/pending/A") == details("court/pending/A")
-
-    // No receipt holds after a move, so that run made a new copy in any case.
-    expect dates_of("pending/A").size == if was_placed { 3 } else { 2 }
-  })
-}
-
-test "where it can't be told which copy was in place, only that time fails, until it's overdue"
-    with scenarios {
-  with_two_states(() => {
-    first = restored("A", "2027-03-01 09:00")
-    wait(1m)
-    third = save_and_copy(["A/index"], "Wed")
-
-    // This is what an older version left, if it was killed just after that exchange.
-    shelf = shelf_of("A")
-    label = names_in(shelf)[1]
-    rename("{shelf}/{label}", "{shelf}/{label}_{snapshot("backup/cases/A").entries[0].inode}")
-    move_backup()
-
-    for number in 0..2 {
-      expect_restore("out{number} --restore . --at '2027-03-01 09:01'", [
-        "0 restored, 1 not restored",
-        "failed\tA\ta run broke off, and it can no longer be told which copy was in place then",
-      ])
-      expect history_of("A").has("2027-03-01 09:01:04\tuncertain")
-      expect restored("A", "2027-03-01 09:00") == first and restored("A", "2027-03-02") == third
-      ended = run_command(brisk)
-      expect ended.exit_code == 0 and ended.stderr.contains("A uncertain") == (number == 0)
-    }
-
-    expect run_command("{brisk} --keep 0s").exit_code == 0 and all_restored("A") == [third]
-  })
-}
