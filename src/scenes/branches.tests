@@ -3,9 +3,9 @@ import file_details
 import io
 import server/scenarios { main_host, remove_file, run_command, start_command, wait, write_file }
 import /src/main { on_new_machine }
-import ./helpers/checks { all_restored, emptied_tree, first_copy, has_copy }
+import ./helpers/checks { all_restored, emptied_tree, expect_run, first_copy, has_copy }
 import ./helpers/court { brisk, command, nightly, type_case, with_docket }
-import ./helpers/machine { at_every_file_operation, details, on_machine, rename }
+import ./helpers/machine { at_every_file_operation, delete, details, on_machine, rename, snapshot }
 
 test "a year that can't be read is listed, and the others are copied" with scenarios {
   on_new_machine(() => {
@@ -38,6 +38,25 @@ test "a year that takes a loose file's place isn't copied as one case" with scen
       "1 copied, 0 unchanged, 0 left behind, 1 gone",
       "gone\t2026/OS-2\tit's no longer in the typists' tree\tcopy made 2027-03-01 09:00 UTC",
     ]
+  })
+}
+
+test "a folder that takes a copied file's name fails until that copy is moved away" with scenarios {
+  with_docket(() => {
+    write_file("court/appeals", "none yet")
+    expect run_command(nightly).exit_code == 0
+    was = snapshot("backup/cases/appeals")
+    delete("court/appeals")
+    write_file("court/appeals/D/order", "D")
+    expect_run("--clear .", 1, [
+      "0 copied, 3 unchanged, 2 left behind, 0 gone",
+      "failed\tappeals\tbackup/cases/appeals: it isn't a folder\t-",
+      "failed\tappeals/D\tbackup/cases/appeals: it isn't a folder\tno copy",
+    ])
+    expect snapshot("backup/cases/appeals") == was
+
+    rename("backup/cases/appeals", "appeals")
+    expect_run("--clear .", 0, ["1 copied, 3 unchanged, 0 left behind, 0 gone"])
   })
 }
 

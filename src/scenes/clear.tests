@@ -1,11 +1,11 @@
 // Which cases --clear takes, and what can be restored of them afterward.
 import file_details
-import server/scenarios { move_clock, remove_file, run_command, start_command, write_file }
+import server/scenarios { move_clock, remove_file, run_command, start_command, wait, write_file }
 import ./helpers/checks {
   all_restored, cleared_line, copy_of, expect_refusal, expect_restore, expect_run, first_copy,
   gone_line, history_of, is_in_copy, one_restored,
 }
-import ./helpers/court { clear_all, dispose_of_a, keep_saving, nightly, with_docket }
+import ./helpers/court { clear_all, dispose_of_a, keep_saving, nightly, with_docket, without_a }
 import ./helpers/machine {
   at_every_file_operation, delete, details, names_in, on_machine, rename, snapshot,
 }
@@ -86,6 +86,18 @@ test "a loose file or link is cleared, and a folder of cases may then take its n
     expect_run("--clear .", 0, ["1 copied, 3 unchanged, 0 left behind, 0 gone"])
     expect_restore("out --restore appeals", [one_restored])
     expect_restore("all --restore .", ["4 restored, 0 not restored"])
+  })
+}
+
+test "if --clear is given twice, the last one counts" with scenarios {
+  without_a(_ => {
+    delete("court/disposed")
+    expect_run("--clear pending --clear disposed", 0, [
+      "0 copied, 1 unchanged, 0 left behind, 2 gone",
+      cleared_line("disposed/C"),
+      gone_line("pending/A", first_copy),
+    ])
+    expect copy_of("pending/A/order") == "A"
   })
 }
 
@@ -183,6 +195,20 @@ test "a cleared case's states can be restored until their time is up" with scena
     move_clock(1m)
     expect run_command(nightly).exit_code == 0 and names_in("backup/.evening-copy/earlier") == []
     expect_refusal("backup --history pending/A", "no state")
+  })
+}
+
+test "a cleared case whose states have run out isn't listed by a restore of its time"
+    with scenarios {
+  without_a(_ => {
+    at = "--at '2027-03-01 09:00:30'"
+    expect run_command("{clear_all} --keep 2s").exit_code == 0
+    expect_restore("o --restore . {at}", ["3 restored, 0 not restored"])
+    wait(3s)
+    expect run_command(nightly).exit_code == 0
+    expect_restore("p --restore . {at}", ["2 restored, 0 not restored"])
+    expect_refusal("backup q --restore pending/A {at}", "no state")
+    expect not names_in(".").has("q")
   })
 }
 

@@ -49,6 +49,35 @@ test "a folder whose disk may not be mounted has no case cleared, until it's rem
   })
 }
 
+test "an empty folder isn't listed while a case is left behind" with scenarios {
+  with_docket(() => {
+    for name in ["A", "B"] { rename("court/pending/{name}", "./{name}") }
+    gone = [gone_line("pending/A", first_copy), gone_line("pending/B", first_copy)]
+    {
+      _order = on_machine(() => {
+        order = io.open_to_write("court/disposed/C/order")
+        order.add(" is adjourned")
+        order
+      })
+
+      expect_run("--clear .", 1, [
+        "0 copied, 0 unchanged, 1 left behind, 2 gone",
+        "postponed\tdisposed/C\tdisposed/C/order is open for writing\t{first_copy}",
+        gone[0],
+        gone[1],
+      ])
+    }
+
+    expect_run("--clear .", 1, [
+      "1 copied, 0 unchanged, 1 left behind, 2 gone",
+      empty_line("pending"),
+      gone[0],
+      gone[1],
+    ])
+    expect names_in("backup/cases/pending") == ["A", "B"]
+  })
+}
+
 test "a folder's last case is cleared once the folder holds another" with scenarios {
   with_docket(() => {
     delete("court/disposed/C")
