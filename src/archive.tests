@@ -3,10 +3,12 @@ import sim
 import system { FakeDisk }
 import tasks
 import unix
+import ./copying { copy_case, stage_case }
 
 with Fs, Disk, FileInfo, FileControl = FakeDisk.new(), Process = unix.FakeProcess.new()
 
 const case = "2027/OS-1"
+const depth = 2
 const most_changes = 100  // A copy of it makes fewer changes to the disk than this.
 
 fn type_case(version: Str) {
@@ -16,21 +18,10 @@ fn type_case(version: Str) {
   io.save("court/2027/OS-1/index", version)
 }
 
-fn Archive.stage_case(self, name: Str = case) {
-  source = io.Folder.open_to_read("court")
-  @stage(source, name, survey.of(source, name) else panic("nothing moves during the survey"))
-}
-
 fn prepared() -> Archive {
-  archive = open("backup", 2)
+  archive = open("backup", depth)
   archive.prepare()
   archive
-}
-
-fn copy_case(name: Str = case) {
-  archive = prepared()
-  archive.stage_case(name)
-  archive.install(name)
 }
 
 fn copied() -> (Text, Text) {
@@ -40,10 +31,10 @@ fn copied() -> (Text, Text) {
 test "a new copy replaces all of the old one" {
   type_case("Monday")
   io.save("court/2027/OS-1/draft", "")
-  copy_case()
+  copy_case(case, depth)
   type_case("Tuesday")
   io.remove("court/2027/OS-1/draft")
-  copy_case()
+  copy_case(case, depth)
   expect copied() == ("Tuesday", "Tuesday")
   expect io.list_names("backup/cases/2027/OS-1") == ["index", "order", "scan"]
   expect io.list_names("backup/.evening-copy/staging") == []
@@ -51,11 +42,11 @@ test "a new copy replaces all of the old one" {
 
 test "a copy that's discarded, or left behind, doesn't touch the old one" {
   type_case("Monday")
-  copy_case()
+  copy_case(case, depth)
   type_case("Tuesday")
   {
     archive = prepared()
-    archive.stage_case()
+    stage_case(archive, case)
     if each(true, false) { archive.discard(case) }
   }
 
@@ -66,12 +57,12 @@ test "a copy that's discarded, or left behind, doesn't touch the old one" {
 
 test "a power cut at any point leaves the old copy or the new one" {
   type_case("Monday")
-  copy_case()
+  copy_case(case, depth)
   type_case("Tuesday")
   changes = each(0..=most_changes)
   Disk.power_loss_after = changes
   is_done = {
-    copy_case()
+    copy_case(case, depth)
     true
   } catch _ {
     false
@@ -81,16 +72,16 @@ test "a power cut at any point leaves the old copy or the new one" {
   expect copied() == ("Tuesday", "Tuesday") or (not is_done and copied() == ("Monday", "Monday"))
   if changes == most_changes { expect is_done }  // So no point was left out.
 
-  copy_case()
+  copy_case(case, depth)
   expect copied() == ("Tuesday", "Tuesday")
 }
 
 test "a folder's copy isn't replaced by a link" {
   type_case("Monday")
-  copy_case()
+  copy_case(case, depth)
   io.remove_tree("court/2027/OS-1")
   file_details.make_symlink("elsewhere", "court/2027/OS-1")
-  expect copy_case() fails Refusal.other_kind
+  expect copy_case(case, depth) fails Refusal.other_kind
   expect copied() == ("Monday", "Monday")
 }
 
@@ -119,8 +110,8 @@ test "a disk that can't swap is refused" {
 
 test "a damaged receipt vouches for nothing" {
   type_case("Monday")
-  copy_case()
-  archive = open("backup", 2)
+  copy_case(case, depth)
+  archive = open("backup", depth)
   original = Fingerprint { hex: "00" }
   archive.write_receipt(case, original)
   expect archive.is_current(case, original)
@@ -132,10 +123,10 @@ test "a damaged receipt vouches for nothing" {
 
 test "cleaning up after a run that broke off is safe against a power cut" {
   type_case("Monday")
-  copy_case()
+  copy_case(case, depth)
   type_case("Tuesday")
   Fs.failing_changes = [each(0..=most_changes)]
-  copy_case() catch _ {}
+  copy_case(case, depth) catch _ {}
   Fs.failing_changes = []
 
   _ = prepared()
@@ -145,7 +136,7 @@ test "cleaning up after a run that broke off is safe against a power cut" {
 
 // What each of the case's states says, oldest first. Each has to be whole.
 fn versions() -> List<Text> {
-  archive = open("backup", 2)
+  archive = open("backup", depth)
   archive.states(case).map(state => {
     order = archive.folder.read_text("{state.path}/order")
     expect archive.folder.read_text("{state.path}/index") == order
@@ -155,7 +146,7 @@ fn versions() -> List<Text> {
 }
 
 fn dates() -> List<(Moment, Moment?)> {
-  open("backup", 2).states(case).map(state => (state.placed, state.replaced))
+  open("backup", depth).states(case).map(state => (state.placed, state.replaced))
 }
 
 // Copies this version a day from now, and returns when that was.
@@ -163,7 +154,7 @@ fn copy_next_day(version: Str) -> Moment {
   sim.set_max_delay(0ms)  // So the copy takes no time.
   _ = tasks.sleep(24h)
   type_case(version)
-  copy_case()
+  copy_case(case, depth)
   Clock.now()
 }
 
@@ -237,7 +228,7 @@ test "a copy that's taken away leaves a gap between the states" {
 
 test "a copy with no saved date goes by its receipt, unless that's an older copy's" {
   monday = copy_next_day("Monday")
-  open("backup", 2).write_receipt(case, Fingerprint { hex: "00" })
+  open("backup", depth).write_receipt(case, Fingerprint { hex: "00" })
   io.Folder.open_to_edit("backup").remove(date_path(key_of(case)))
   _ = tasks.sleep(1h)
   io.save("backup/cases/2027/OS-1/note", "")
@@ -253,15 +244,15 @@ test "a loose file that's copied again unchanged is shared, and no break loses i
   sim.set_max_delay(0ms)
   io.make_folders("court")
   io.save("court/register", "Monday")
-  copy_case("register")
+  copy_case("register", depth)
   monday = Clock.now()
   _ = tasks.sleep(24h)
   changes = each(0..=most_changes)
   Fs.failing_changes = [changes]
-  copy_case("register") catch _ { expect changes < most_changes }
+  copy_case("register", depth) catch _ { expect changes < most_changes }
   Fs.failing_changes = []
 
-  archive = if each(false, true) { prepared() } else { open("backup", 2) }
+  archive = if each(false, true) { prepared() } else { open("backup", depth) }
   found = archive.states("register")
   periods = found.map(state => (state.placed, state.replaced))
   expect periods == [(monday, Clock.now()), (Clock.now(), none)]
@@ -274,12 +265,12 @@ test "a loose file's copy with no saved date isn't redated by being shared" {
   sim.set_max_delay(0ms)
   io.make_folders("court")
   io.save("court/register", "Monday")
-  copy_case("register")
+  copy_case("register", depth)
   monday = Clock.now().round_down(10ms)
   io.Folder.open_to_edit("backup").remove(date_path(key_of("register")))
   _ = tasks.sleep(24h)
-  copy_case("register")
-  expect open("backup", 2).states("register")[0].placed == monday
+  copy_case("register", depth)
+  expect open("backup", depth).states("register")[0].placed == monday
 }
 
 test "a copy that's cleared is kept as a state that ended then" {
@@ -348,7 +339,7 @@ test "wherever a loose file's clearing breaks off, it isn't lost, and can be cle
   set_time_limit(120s)
   io.make_folders("court/2027")
   io.save("court/2027/OS-1", "Monday")
-  copy_case()
+  copy_case(case, depth)
   _ = clear_until(each(0..=most_changes), each(false, true))
   Disk.restart(each(0..4))
 

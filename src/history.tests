@@ -1,14 +1,8 @@
 import system { FakeDisk, FileTime }
 import unix
+import ./copying { copy_case }
 
 with Fs, Disk, FileInfo, FileControl = FakeDisk.new(), Process = unix.FakeProcess.new()
-
-fn copy_case(name: Str) {
-  source = io.Folder.open_to_read("court")
-  store = archive.open("backup", 1)
-  store.stage(source, name, survey.of(source, name) else panic("nothing moves during the survey"))
-  store.install(name)
-}
 
 // The lines under the newer of two states, between which the tree was edited.
 fn changes_after<E>(name: Str, edit_tree: fn(io.Folder) fails E) -> List<Text> {

@@ -2,7 +2,7 @@ import sim
 import system { FakeDisk, FileTime }
 import tasks
 import unix
-import ./moving
+import ./copying { copy_case, copy_with_links, surveyed }
 
 with Fs, Disk, FileInfo, FileControl = FakeDisk.new(), Process = unix.FakeProcess.new()
 
@@ -11,9 +11,7 @@ const typed_at = FileTime.from_seconds(1_700_000_000)
 
 fn here() -> io.Folder { io.Folder.open_to_edit(".") }
 
-fn entries(path: Str) -> List<survey.Entry> {
-  (survey.of(here(), path) else panic("nothing moves during the survey")).entries
-}
+fn entries(path: Str) -> List<survey.Entry> { surveyed(here(), path).entries }
 
 // What a restore has to get right, at or below a path.
 fn contents(top: Str) -> List<Text> {
@@ -33,14 +31,6 @@ fn backdate(top: Str, time: FileTime) {
   for entry in entries(top) {
     file_details.set_metadata(here(), "{top}{entry.suffix}", modified: time)
   }
-}
-
-fn copy_case(name: Str) {
-  source = io.Folder.open_to_read("court")
-  store = archive.open("backup", 1)
-  store.prepare()
-  store.stage(source, name, survey.Survey { entries: entries("court/{name}") })
-  store.install(name)
 }
 
 // The case's contents at that time, or none if it's listed as failed.
@@ -105,15 +95,9 @@ fn befall(fate: Fate, name: Str, old_contents: List<Text>) {
   if fate is :older_moved_onto_like_inodes { _ = tasks.sleep(1s) }
   io.rename("backup", "old-disk")
   if fate is :moved_without_links {
-    transfer.copy_case(
-      here(),
-      "old-disk",
-      survey.Survey { entries: entries("old-disk") },
-      here(),
-      "backup",
-    )
+    transfer.copy_case(here(), "old-disk", surveyed(here(), "old-disk"), here(), "backup")
   } else {
-    moving.copy_with_links("old-disk", "backup")
+    copy_with_links("old-disk", "backup")
   }
 
   if fate is :moved_without_times { backdate("backup", FileTime.from_seconds(5)) }

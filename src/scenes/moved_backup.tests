@@ -1,6 +1,6 @@
 // A backup that's been moved never restores the wrong contents.
 import server/scenarios { run_command, wait, write_file }
-import /src/moving
+import /src/copying { copy_with_links }
 import ./helpers/checks {
   all_restored, copy_of, dates_of, expect_restore, history_of, one_restored, restored, shelf_of,
 }
@@ -12,7 +12,7 @@ import ./helpers/machine {
 // Puts a `cp -a` of the backup in its place.
 fn move_backup() {
   rename("backup", "old-disk")
-  on_machine(() => moving.copy_with_links("old-disk", "backup"))
+  on_machine(() => copy_with_links("old-disk", "backup"))
 }
 
 test "a backup that's moved after a kill at any point restores as the original does"
