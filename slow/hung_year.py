@@ -2,10 +2,13 @@
 """Runs the built program, $PROGRAM, while strace makes each listing of one year hang."""
 import os
 import subprocess
+import sys
 import tempfile
 from pathlib import Path
 
-PROGRAM = os.path.abspath(os.environ["PROGRAM"])
+sys.path.append(str(Path(__file__).resolve().parent.parent / "test"))
+from helpers import PROGRAM
+
 COMMAND = [PROGRAM, "court", "backup", "--depth", "2", "--quiet", "2s", "--limit", "200s"]
 CASES = [f"2026/OS-{number}" for number in range(5)] + ["2027/OS-1"]
 

@@ -4,11 +4,14 @@ import fcntl
 import os
 import signal
 import subprocess
+import sys
 import tempfile
 import time
 from pathlib import Path
 
-PROGRAM = os.path.abspath(os.environ["PROGRAM"])
+sys.path.append(str(Path(__file__).resolve().parent.parent / "test"))
+from helpers import PROGRAM
+
 COMMAND = [PROGRAM, "court", "backup", "--quiet", "2s", "--patience", "6s", "--limit", "200s"]
 LEASED = sorted(f"A{number}" for number in range(12))
 

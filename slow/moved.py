@@ -2,19 +2,15 @@
 """Kills the built program, $PROGRAM, on each side of an exchange, and moves COPY with a real cp -a."""
 import os
 import subprocess
+import sys
 import tempfile
 import time
 from pathlib import Path
 
-PROGRAM = os.path.abspath(os.environ["PROGRAM"])
+sys.path.append(str(Path(__file__).resolve().parent.parent / "test"))
+from helpers import PROGRAM, program
+
 OPTIONS = ["--depth", "2", "--quiet", "2s", "--patience", "6s"]
-
-
-def program(*arguments):
-    ended = subprocess.run(
-        [PROGRAM, *arguments], check=True, capture_output=True, text=True, timeout=60
-    )
-    return ended.stdout.splitlines()
 
 
 def restored(*options):

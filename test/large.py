@@ -5,17 +5,9 @@ import subprocess
 import time
 from pathlib import Path
 
-COMMAND = [os.environ["PROGRAM"], "court", "backup", "--depth", "2", "--quiet", "2s"]
+from helpers import PROGRAM, contents, program, summary
 
-
-def summary():
-    run = subprocess.run(COMMAND, check=True, timeout=300, capture_output=True, text=True)
-    return run.stdout.splitlines()[1]
-
-
-def contents(top):
-    return {path.relative_to(top): path.read_bytes() for path in top.rglob("*") if path.is_file()}
-
+RUN = ["court", "backup", "--depth", "2", "--quiet", "2s"]
 
 for number in range(1000):
     case = Path(f"court/{2023 + number % 5}/OS-{number}")
@@ -24,7 +16,7 @@ for number in range(1000):
         (case / f"order-{order}").write_text(f"{number} {order}")
 Path("court/2023/OS-0/scan").write_bytes(os.urandom(64 << 20))
 
-run = subprocess.Popen(COMMAND, stdout=subprocess.DEVNULL)
+run = subprocess.Popen([PROGRAM, *RUN], stdout=subprocess.DEVNULL)
 while run.poll() is None and not Path("backup/cases/2024").exists():
     time.sleep(0.01)
 run.kill()
@@ -32,15 +24,15 @@ run.wait()
 for copy in Path("backup/cases").glob("*/*"):
     assert contents(copy) == contents("court" / copy.relative_to("backup/cases")), copy
 
-summary()
+program(*RUN, timeout=300)
 assert contents(Path("backup/cases")) == contents(Path("court"))
 
 Path("court/2024/OS-1/order-0").write_text("amended")
-assert summary() == "1 copied, 999 unchanged, 0 left behind, 0 gone"
+assert summary(*RUN, timeout=300) == "1 copied, 999 unchanged, 0 left behind, 0 gone"
 
 # A restore that's killed leaves each case whole or absent.
-RESTORE = [os.environ["PROGRAM"], "backup", "--restore", "."]
-run = subprocess.Popen([*RESTORE, "part"], stdout=subprocess.DEVNULL)
+RESTORE = ["backup", "--restore", "."]
+run = subprocess.Popen([PROGRAM, *RESTORE, "part"], stdout=subprocess.DEVNULL)
 while run.poll() is None and not Path("part/2024").exists():
     time.sleep(0.01)
 run.kill()
@@ -48,5 +40,5 @@ run.wait()
 for copy in Path("part").glob("20*/*"):
     assert contents(copy) == contents("court" / copy.relative_to("part")), copy
 
-subprocess.run([*RESTORE, "whole"], check=True, timeout=300, stdout=subprocess.DEVNULL)
+program(*RESTORE, "whole", timeout=300)
 assert contents(Path("whole")) == contents(Path("court"))

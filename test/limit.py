@@ -1,10 +1,11 @@
 #!/usr/bin/env python3
 """Runs the built program, $PROGRAM, into its --limit while a typist's lease blocks a worker."""
 import fcntl
-import os
 import signal
 import subprocess
 from pathlib import Path
+
+from helpers import PROGRAM
 
 for case in ["leased", "quiet"]:
     Path("court", case).mkdir(parents=True)
@@ -14,7 +15,7 @@ for case in ["leased", "quiet"]:
 signal.signal(signal.SIGIO, signal.SIG_IGN)
 with open("court/leased/order", "a") as order:
     fcntl.fcntl(order, fcntl.F_SETLEASE, fcntl.F_WRLCK)
-    command = [os.environ["PROGRAM"], "court", "backup", "--quiet", "2s", "--limit", "12s"]
+    command = [PROGRAM, "court", "backup", "--quiet", "2s", "--limit", "12s"]
     run = subprocess.run(command, timeout=40, capture_output=True, text=True)
 
 assert run.returncode == 1 and run.stderr == "", run

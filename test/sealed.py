@@ -6,22 +6,13 @@ The simulated disk can't hold an ACL.
 import itertools
 import os
 import struct
-import subprocess
 from pathlib import Path
 
+from helpers import program, summary
+
+RUN = ["court", "backup", "--depth", "2", "--quiet", "2s", "--patience", "6s"]
 OWNER, USER, GROUP, MASK, OTHERS = 1, 2, 4, 16, 32
 ANYONE = 0xFFFFFFFF
-
-
-def program(*arguments):
-    ended = subprocess.run(
-        [os.environ["PROGRAM"], *arguments], check=True, capture_output=True, text=True, timeout=120
-    )
-    return ended.stdout.splitlines()
-
-
-def run():
-    return program("court", "backup", "--depth", "2", "--quiet", "2s", "--patience", "6s")[1]
 
 
 def mode(path):
@@ -46,18 +37,18 @@ os.umask(0o022)
 for name in ["pending/A", "pending/B", "disposed/C"]:
     Path("court", name).mkdir(parents=True)
     Path("court", name, "order").write_text(name)
-run()
+program(*RUN)
 
 os.chmod("court/pending/A/order", 0o600)
 give_acl("court/pending/A/order", 1001, 6)
 give_acl("court/pending/B", 1002, 0)
-assert run() == "2 copied, 1 unchanged, 0 left behind, 0 gone"
+assert summary(*RUN) == "2 copied, 1 unchanged, 0 left behind, 0 gone"
 program("backup", "out", "--restore", ".")
 for top in ["backup/cases", "out"]:
     assert mode(f"{top}/pending/A/order") == 0o600, oct(mode(f"{top}/pending/A/order"))
     assert mode(f"{top}/pending/B") == 0o700
     assert mode(f"{top}/pending/B/order") == 0o644
-assert run() == "0 copied, 3 unchanged, 0 left behind, 0 gone"
+assert summary(*RUN) == "0 copied, 3 unchanged, 0 left behind, 0 gone"
 
 
 def expect_modes(*tops):
@@ -98,7 +89,7 @@ for path in [Path("backup"), Path("backup/cases"), Path("backup/.evening-copy/st
 # This file's ACL leaves its mode as it was, so its old copy looks as if it could be shared.
 give_acl("court/disposed/C/order", 1002, 0)
 before_acl = program("backup", "--history", "disposed/C")[0].split("\t")[0]
-run()
+program(*RUN)
 program("backup", "all", "--restore", ".")
 expect_modes(Path("backup/cases"), Path("all"))
 program("backup", "then", "--restore", "disposed/C", "--at", before_acl)
@@ -108,6 +99,6 @@ assert mode("then/disposed/C/order") == 0o644
 sealed = os.stat("backup/cases/pending/A/order").st_ino
 Path("court/pending/A/index").write_text("one order")
 os.removexattr("court/disposed/C/order", "system.posix_acl_access")
-assert run().startswith("2 copied")
+assert summary(*RUN).startswith("2 copied")
 assert os.stat("backup/cases/pending/A/order").st_ino == sealed
 expect_modes(Path("backup/cases"))

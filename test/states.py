@@ -5,15 +5,9 @@ import subprocess
 import time
 from pathlib import Path
 
+from helpers import program, summary
+
 RUN = ["court", "backup", "--quiet", "2s", "--patience", "6s"]
-
-
-def program(*arguments, code=0):
-    ended = subprocess.run(
-        [os.environ["PROGRAM"], *arguments], capture_output=True, text=True, timeout=120
-    )
-    assert ended.returncode == code, ended
-    return ended.stdout.splitlines()
 
 
 def details(top):
@@ -73,7 +67,7 @@ assert not any(map(os.path.exists, ["backup/cases/x", "elsewhere", "no"]))
 
 # Removing the states that share a file doesn't make its current copy look edited.
 time.sleep(1)
-assert program(*RUN, "--keep", "1s")[1] == "0 copied, 2 unchanged, 0 left behind, 0 gone"
+assert summary(*RUN, "--keep", "1s") == "0 copied, 2 unchanged, 0 left behind, 0 gone"
 assert len(dates("A")) == 1 and len(dates(odd.name)) == 1
 assert program("backup", "all", "--restore", ".") == ["2 restored, 0 not restored"]
 assert details(Path("all/A")) == typed[-1] and details("all" / Path(odd.name)) == details(odd)

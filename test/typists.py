@@ -5,7 +5,9 @@ import subprocess
 import time
 from pathlib import Path
 
-COMMAND = [os.environ["PROGRAM"], "court", "backup", "--quiet", "4s", "--patience", "20s"]
+from helpers import PROGRAM, program
+
+RUN = ["court", "backup", "--quiet", "4s", "--patience", "20s"]
 CASES = ["backdated", "busy", "quiet", "settles", "stalled"]
 
 
@@ -24,13 +26,13 @@ def copied(case):
 
 for case in CASES:
     save(case, "Mon")
-subprocess.run(COMMAND, check=True, timeout=120, stdout=subprocess.DEVNULL)
+program(*RUN)
 
 for case in CASES:
     save(case, "Tue")
 Path("court/quiet/decree").touch()
 with open("court/stalled/order", "w"):
-    run = subprocess.Popen(["timeout", "120", *COMMAND], stdout=subprocess.PIPE, text=True)
+    run = subprocess.Popen(["timeout", "120", PROGRAM, *RUN], stdout=subprocess.PIPE, text=True)
     has_finished = False
     while run.poll() is None:
         save("busy", str(time.time()))
