@@ -9,7 +9,7 @@
 //     .evening-copy/staging/   copies that are being built, and old ones that are being removed
 //     .evening-copy/receipts/  for each case, what it was copied from, and when
 //     .evening-copy/earlier/   for each case, a shelf of the copies that were replaced or cleared
-part earlier, exchange, last_run
+part archive/last_run, archive/receipts, archive/recovery, archive/shelves
 
 import bytes { Bytes }
 import codec
@@ -306,65 +306,6 @@ pub fn Archive.survey(self, path: Str) -> Survey {
 
 // Removes whatever is staged for a case.
 pub fn Archive.discard(self, name: Str) { @folder.remove_tree(staged_path(name), durable: false) }
-
-// Says that a copy in one state was made from a case in another. It names both, so one that's out
-// of date matches nothing, and one that's lost or damaged costs only a new copy.
-data Receipt {
-  original: Fingerprint,
-  duplicate: Fingerprint,
-  placed_at: FileTime,  // The change time that the copy got when it was put in place.
-}
-
-Receipt is Bytes { is_saved = true }
-
-fn receipt_path(name: Str) -> Text { "{receipts}/{key_of(name)}" }
-
-fn Archive.receipt(self, name: Str) -> Receipt? {
-  claim if succeeds and result is not none {
-    last io.Folder.read(path: receipt_path(name)) returned saved
-      and result == bytes.try_decode<Receipt>(saved)
-  }
-
-  saved = @folder.read(receipt_path(name)) catch io.Error { reason: :missing, .. } { return none }
-  bytes.try_decode<Receipt>(saved)
-}
-
-// The receipt names this state of the case, and its copy as that has just been found.
-spec fn vouches(receipt: Receipt, name: Str, original: Fingerprint) -> Bool {
-  receipt.original == original
-    and last survey.of(name: place_of(name)) returned some(found)
-    and receipt.duplicate == found.fingerprint()
-}
-
-// Records what the copy that's just been installed was made from.
-pub fn Archive.write_receipt(self, name: Str, original: Fingerprint) {
-  claim before io.Folder.save(_, path, saved, _, _) {
-    path == receipt_path(name)
-      and last bytes.encode<Receipt>(written) returned encoded
-      and saved == encoded
-      and vouches(written, name, original)
-  }
-
-  installed = @survey(place_of(name))
-  top = installed.entries.first() else fail @folder.error(place_of(name), :missing)
-  receipt = Receipt { original, duplicate: installed.fingerprint(), placed_at: top.changed }
-  @folder.save(receipt_path(name), bytes.encode(receipt), durable: false)
-}
-
-// Whether the case was copied in just this state, and nobody has touched the copy since.
-pub fn Archive.is_current(self, name: Str, original: Fingerprint) -> Bool {
-  // No damage to the receipt or the copy gets in the way of a new copy.
-  claim succeeds
-  claim result
-    == (last Archive.receipt(_, name) returned some(saved) and vouches(saved, name, original))
-
-  {
-    receipt = @receipt(name) else return false
-    receipt.original == original and receipt.duplicate == @survey(place_of(name)).fingerprint()
-  } catch io.Error(_) {
-    false
-  }
-}
 
 // Whether the case's copy holds a file or a link. It fails if that can't be told.
 pub fn Archive.has_documents(self, name: Str) -> Bool {

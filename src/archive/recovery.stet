@@ -1,11 +1,17 @@
-// Whether an exchange that broke off had happened. COPY may have been moved since, which gives
-// everything in it another inode.
+// Exchanges that break off. Each is labeled before it begins, so that it can be told afterward
+// whether it happened, even if COPY has been moved and so everything in it has another inode.
 part of archive
 
 const no_inode = 0
 
 // What's under a label: a copy that was once in place, or a new one that never got there.
 type Occupant = old_copy | new_copy | unknown
+
+// The label for the case's current copy, if the staged one is to replace it now.
+fn Archive.next_label(self, name: Str) -> Label {
+  newcomer = @newcomer(name)
+  Label { ..@label_for_copy(name), exchange: :begun(newcomer) }
+}
 
 // What the case's staged copy can be known by, before it's exchanged with the current one.
 fn Archive.newcomer(self, name: Str) -> Newcomer {
@@ -16,6 +22,59 @@ fn Archive.newcomer(self, name: Str) -> Newcomer {
   // No damage to the old copy gets in the way of a new one.
   (mark, _) = @marks(staged_path(name), place_of(name)) catch _ { return Newcomer { inode } }
   Newcomer { inode, mark }
+}
+
+// Records an exchange that has happened and has been synced, or that may have. Either way, the copy
+// that's in place has been there since.
+fn Archive.finish_exchange(self, key: Str, label: Label, ending: Exchange) {
+  claim before io.Folder.rename_new(_, from, to, _, _) {
+    from == state_path(key, label)
+      and to == state_path(key, Label { ..label, exchange: ending })
+      and Archive.save_date(_, key, label.replaced) returned _
+  }
+
+  claim before io.Folder.rename_new(folder, from, to, _, into) {
+    folder == @folder
+      and into is none
+      and from.starts_with(".evening-copy/earlier/")
+      and to.starts_with(".evening-copy/earlier/")
+  }
+
+  // Until the label is changed, it's what dates the new copy.
+  @save_date(key, label.replaced)
+  @folder.rename_new(state_path(key, label), state_path(key, Label { ..label, exchange: ending }))
+}
+
+// Finishes or undoes an exchange that broke off.
+fn Archive.recover(self, key: Str) {
+  // It throws away only a new copy that never took its place.
+  claim before Archive.throw_away(_, shelf, label) {
+    shelf == key and last Archive.occupant(_, key, label) returned :new_copy
+  }
+
+  // It never settles a doubt by guessing.
+  claim before Archive.finish_exchange(_, _, label, ending) {
+    ending is :uncertain or last Archive.occupant(_, key, label) returned :old_copy
+  }
+
+  for label in @labels(key) {
+    if not label.is_unfinished() { continue }
+
+    // A power cut mustn't undo what's found here, after it has been acted on.
+    @folder.sync_tree()
+    match @occupant(key, label) {
+      :old_copy => @finish_exchange(key, label, :over)
+      :new_copy => @throw_away(key, label)
+      :unknown => {
+        warn_of_doubt(@name_on_shelf(key))
+        @finish_exchange(key, label, :uncertain)
+      }
+    }
+  }
+}
+
+fn warn_of_doubt(name: Str) {
+  Log.line("evening-copy: a run broke off, and has left a state of {name} uncertain")
 }
 
 fn Archive.occupant(self, key: Str, label: Label) -> Occupant {

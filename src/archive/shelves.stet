@@ -136,12 +136,6 @@ fn Archive.make_shelf(self, name: Str) {
   if not @folder.exists(date_path(key)) { @save_date(key, @estimate_date(name)) }
 }
 
-// The label for the case's current copy, if the staged one is to replace it now.
-fn Archive.next_label(self, name: Str) -> Label {
-  newcomer = @newcomer(name)
-  Label { ..@label_for_copy(name), exchange: :begun(newcomer) }
-}
-
 // The label for the case's current copy, if it leaves its place now.
 fn Archive.label_for_copy(self, name: Str) -> Label {
   // So its --keep runs from now, however old the copy is.
@@ -181,59 +175,6 @@ fn Archive.estimate_date(self, name: Str) -> Moment {
 
 fn Archive.save_date(self, key: Str, placed: Moment, mark: Str = "") {
   @folder.save(date_path(key), "{placed.micros()}{mark}")
-}
-
-// Records an exchange that has happened and has been synced, or that may have. Either way, the copy
-// that's in place has been there since.
-fn Archive.finish_exchange(self, key: Str, label: Label, ending: Exchange) {
-  claim before io.Folder.rename_new(_, from, to, _, _) {
-    from == state_path(key, label)
-      and to == state_path(key, Label { ..label, exchange: ending })
-      and Archive.save_date(_, key, label.replaced) returned _
-  }
-
-  claim before io.Folder.rename_new(folder, from, to, _, into) {
-    folder == @folder
-      and into is none
-      and from.starts_with(".evening-copy/earlier/")
-      and to.starts_with(".evening-copy/earlier/")
-  }
-
-  // Until the label is changed, it's what dates the new copy.
-  @save_date(key, label.replaced)
-  @folder.rename_new(state_path(key, label), state_path(key, Label { ..label, exchange: ending }))
-}
-
-// Finishes or undoes an exchange that broke off.
-fn Archive.recover(self, key: Str) {
-  // It throws away only a new copy that never took its place.
-  claim before Archive.throw_away(_, shelf, label) {
-    shelf == key and last Archive.occupant(_, key, label) returned :new_copy
-  }
-
-  // It never settles a doubt by guessing.
-  claim before Archive.finish_exchange(_, _, label, ending) {
-    ending is :uncertain or last Archive.occupant(_, key, label) returned :old_copy
-  }
-
-  for label in @labels(key) {
-    if not label.is_unfinished() { continue }
-
-    // A power cut mustn't undo what's found here, after it has been acted on.
-    @folder.sync_tree()
-    match @occupant(key, label) {
-      :old_copy => @finish_exchange(key, label, :over)
-      :new_copy => @throw_away(key, label)
-      :unknown => {
-        warn_of_doubt(@name_on_shelf(key))
-        @finish_exchange(key, label, :uncertain)
-      }
-    }
-  }
-}
-
-fn warn_of_doubt(name: Str) {
-  Log.line("evening-copy: a run broke off, and has left a state of {name} uncertain")
 }
 
 // Moves a case's copy to its shelf, durably, as if it had been replaced by nothing. Returns false
@@ -366,43 +307,6 @@ fn Archive.remove_states(self, key: Str, overdue: [Label]) {
   }
 
   if vouched is some(was) { @renew_receipt(was) }
-}
-
-// A case's copy, as it was found to match its receipt.
-data Vouched { name: Text, receipt: Receipt, found: Survey }
-
-fn Archive.vouched_copy(self, key: Str) -> Vouched? {
-  claim if result is some(was) {
-    Archive.receipt(_, was.name) returned some(was.receipt)
-      and survey.of(@folder, place_of(was.name)) returned some(was.found)
-      and was.receipt.duplicate == was.found.fingerprint()
-  }
-
-  {
-    name = @name_on_shelf(key)
-    receipt = try @receipt(name)
-    found = @survey(place_of(name))
-    if receipt.duplicate == found.fingerprint() { Vouched { name, receipt, found } } else { none }
-  } catch io.Error(_) {
-    none
-  }
-}
-
-fn Archive.renew_receipt(self, was: Vouched) {
-  // It's for the same state of the case, and for a copy in which only change times have moved.
-  claim before io.Folder.save(_, path, saved, _, _) {
-    path == receipt_path(was.name)
-      and last bytes.encode<Receipt>(written) returned encoded
-      and saved == encoded
-      and vouches(written, was.name, was.receipt.original)
-      and last survey.of(name: place_of(was.name)) returned some(now)
-      and now.without_change_times() == was.found.without_change_times()
-  }
-
-  found = @survey(place_of(was.name))
-  if found.without_change_times() != was.found.without_change_times() { return }
-  receipt = Receipt { ..was.receipt, duplicate: found.fingerprint() }
-  @folder.save(receipt_path(was.name), bytes.encode(receipt), durable: false)
 }
 
 fn Archive.remove_empty_shelf(self, key: Str) {
