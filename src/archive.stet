@@ -9,7 +9,8 @@
 //     .evening-copy/staging/   copies that are being built, and old ones that are being removed
 //     .evening-copy/receipts/  for each case, what it was copied from, and when
 //     .evening-copy/earlier/   for each case, a shelf of the copies that were replaced or cleared
-part archive/last_run, archive/receipts, archive/recovery, archive/shelves
+part archive/clear, archive/dates, archive/keep, archive/last_run
+part archive/receipts, archive/recovery, archive/shelves
 
 import bytes { Bytes }
 import codec
@@ -29,7 +30,6 @@ const cases = "cases"
 const report_file = "report.txt"
 const own_folder = ".evening-copy"
 const depth_file = "{own_folder}/depth"
-const keep_file = "{own_folder}/keep"
 const staging = "{own_folder}/staging"
 const receipts = "{own_folder}/receipts"
 
@@ -297,6 +297,14 @@ fn Archive.sync_staged(self, path: Str) {
       @folder.sync(staging)
     }
   }
+}
+
+fn Archive.names_if_any(self, path: Str) -> List<Text> {
+  @folder.list_names(path) catch io.Error { reason: :missing, .. } { [] }
+}
+
+fn Archive.metadata(self, path: Str) -> unix.Metadata {
+  file_details.metadata_in(@folder, path) else fail @folder.error(path, :missing)
 }
 
 // Nothing else should be changing the archive, so here that's a failure.
