@@ -39,9 +39,16 @@ pub data Label {
 // one. It's `uncertain` once a run has found that it can't be told which.
 pub type Exchange = over | begun(Newcomer) | uncertain
 
-// What a new copy is known by. It has no mark if the old copy couldn't be read, or if an older
-// version of the program made it.
-pub data Newcomer { inode: Int, mark: u64? = none }
+// What a new copy is known by.
+pub type Newcomer =
+  // A loose file that hasn't changed is one file with its old copy, so the exchange changes
+  // nothing.
+  | same_file
+  // It has no mark if the old copy couldn't be read, or if an older version of the program made it.
+  | separate(inode: Inode, mark: u64?)
+
+// Linux gives no file the number 0, so a label's name has that for `same_file`.
+pub type Inode = Int where it != 0
 
 pub fn Label.is_unfinished(self) -> Bool { @exchange is :begun(_) }
 
@@ -53,8 +60,9 @@ pub fn Label.name(self) -> Text {
   dated = "{@number}_{@placed.micros()}_{@replaced.micros()}"
   match @exchange {
     :over => dated
-    :begun(Newcomer { inode, mark: none }) => "{dated}_{inode}"
-    :begun(Newcomer { inode, mark: some(mark) }) => "{dated}_{inode}_{mark}"
+    :begun(:same_file) => "{dated}_0"
+    :begun(:separate(inode, none)) => "{dated}_{inode}"
+    :begun(:separate(inode, some(mark))) => "{dated}_{inode}_{mark}"
     :uncertain => "{dated}_uncertain"
   }
 }
@@ -70,7 +78,8 @@ pub fn parse_label(name: Str) -> Label? {
     exchange: match parts[3..] {
       [] => :over
       ["uncertain"] => :uncertain
-      [inode, ..] => :begun(Newcomer { inode: try inode.to_int(), mark: parts.get(4)?.to_u64() })
+      ["0"] => :begun(:same_file)
+      [inode, ..] => :begun(:separate(try Inode.of(try inode.to_int()), parts.get(4)?.to_u64()))
     },
   }
 

@@ -2,8 +2,6 @@
 // whether it happened, even if COPY has been moved and so everything in it has another inode.
 part of archive
 
-const no_inode = 0
-
 // What's under a label: a copy that was once in place, or a new one that never got there.
 type Occupant = old_copy | new_copy | unknown
 
@@ -15,13 +13,12 @@ fn Archive.next_label(self, name: Str) -> Label {
 
 // What the case's staged copy can be known by, before it's exchanged with the current one.
 fn Archive.newcomer(self, name: Str) -> Newcomer {
-  // A loose file that hasn't changed is one file with its old copy, so it's as good as exchanged.
   inode = @metadata(staged_path(name)).inode
-  if inode == @metadata(place_of(name)).inode { return Newcomer { inode: no_inode } }
+  if inode == @metadata(place_of(name)).inode { return :same_file }
 
   // No damage to the old copy gets in the way of a new one.
-  (mark, _) = @marks(staged_path(name), place_of(name)) catch _ { return Newcomer { inode } }
-  Newcomer { inode, mark }
+  (mark, _) = @marks(staged_path(name), place_of(name)) catch _ { return :separate(inode, none) }
+  :separate(inode, mark)
 }
 
 // Records an exchange that has happened and has been synced, or that may have. Either way, the copy
@@ -80,31 +77,30 @@ fn warn_of_doubt(name: Str) {
 fn Archive.occupant(self, key: Str, label: Label) -> Occupant {
   // It's taken for the new copy only if it has that copy's mark or inode.
   claim if succeeds and result is :new_copy {
-    label.exchange is :begun(newcomer)
+    label.exchange is :begun(:separate(new_inode, new_mark))
       and ((any Archive.marks(_, path, _) returned marks {
-        path == state_path(key, label) and newcomer.mark == marks.0 and marks.0 != marks.1
+        path == state_path(key, label) and new_mark == marks.0 and marks.0 != marks.1
       })
         or (last file_details.metadata_in(@folder, state_path(key, label)) returned some(found)
-          and newcomer.inode == found.inode))
+          and new_inode == found.inode))
   }
 
-  newcomer = match label.exchange {
-    :over => return :old_copy
+  (inode, mark) = match label.exchange {
+    :over | :begun(:same_file) => return :old_copy
     :uncertain => return :unknown
-    :begun(begun) => begun
+    :begun(:separate(its_inode, its_mark)) => (its_inode, its_mark)
   }
 
-  if newcomer.inode == no_inode { return :old_copy }
   name = @name_on_shelf(key)
   (shelved, in_place) = @marks(state_path(key, label), place_of(name)) catch e {
-    return @occupant_by_inode(key, name, label, newcomer.inode) else fail e
+    return @occupant_by_inode(key, name, label, inode) else fail e
   }
 
-  if shelved != in_place and newcomer.mark == shelved { return :new_copy }
-  if shelved != in_place and newcomer.mark == in_place { return :old_copy }
+  if shelved != in_place and mark == shelved { return :new_copy }
+  if shelved != in_place and mark == in_place { return :old_copy }
 
   // Of two copies that are just alike, either will do as the old one.
-  @occupant_by_inode(key, name, label, newcomer.inode)
+  @occupant_by_inode(key, name, label, inode)
     else if shelved == in_place { :old_copy } else { :unknown }
 }
 
