@@ -285,6 +285,15 @@ test "a copy that's cleared is kept as a state that ended then" {
   expect dates() == [(monday, tuesday), (tuesday, wednesday), (thursday, none)]
 }
 
+test "a date is saved as earlier versions of the program saved it" {
+  monday = copy_next_day("Monday")
+  archive = prepared()
+  expect archive.folder.read_text(date_path(key_of(case))) == "{monday.micros()}"
+  expect archive.clear(case)
+  expect archive.folder.read_text(date_path(key_of(case))) == "{monday.micros()} cleared"
+  expect archive.saved_date(case) == SavedDate { placed: monday, is_cleared: true }
+}
+
 test "only a case's copy is cleared" {
   _ = copy_next_day("Monday")
   expect not prepared().clear(each(".", "2027", "2027/OS-2", "2027/OS-1/scan"))

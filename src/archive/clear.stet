@@ -35,11 +35,11 @@ pub fn Archive.clear(self, name: Str) -> Bool {
   @make_shelf(name)
   label = @label_for_copy(name)
 
-  // The mark comes first, since it means nothing while the copy is in place.
-  @save_date(key, label.placed, cleared_mark)
+  // This is saved first, since it means nothing while the copy is in place.
+  @save_date(key, label.placed, is_cleared: true)
   @folder.rename_new(place, state_path(key, label))
   true
 }
 
 // Whether a case that has no copy was cleared, and didn't lose it some other way.
-pub fn Archive.was_cleared(self, name: Str) -> Bool { @saved_date(name).ends_with(cleared_mark) }
+pub fn Archive.was_cleared(self, name: Str) -> Bool { @saved_date(name).is_cleared }

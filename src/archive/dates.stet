@@ -1,8 +1,13 @@
 // When each case's current copy was put in place. An earlier state has its dates in its label.
 part of archive
 
-// This follows the saved date of a copy that's been cleared, until a new copy's date replaces both.
-const cleared_mark = " cleared"
+// What's saved of a case's latest copy. `placed` is none if it's missing or damaged.
+data SavedDate {
+  placed: Moment?,
+  is_cleared: Bool = false,  // This stands until a new copy's date is saved.
+}
+
+const cleared_suffix = " cleared"
 
 fn date_path(key: Str) -> Text {
   claim result.starts_with(".evening-copy/receipts/")
@@ -10,14 +15,22 @@ fn date_path(key: Str) -> Text {
   "{receipts}/{key}.date"
 }
 
-// When the case's copy was put in place, provided that no exchange of its is unfinished.
-fn Archive.date_of_copy(self, name: Str) -> Moment {
-  saved = @saved_date(name)
-  states.parse_date(saved.strip_suffix(cleared_mark) else saved) else @estimate_date(name)
+fn Archive.saved_date(self, name: Str) -> SavedDate {
+  saved = @folder.read(date_path(key_of(name))) catch io.Error { reason: :missing, .. } { [] }
+  match saved.strip_suffix(cleared_suffix) {
+    some(date) => SavedDate { placed: states.parse_date(date), is_cleared: true }
+    none => SavedDate { placed: states.parse_date(saved) }
+  }
 }
 
-fn Archive.saved_date(self, name: Str) -> List<u8> {
-  @folder.read(date_path(key_of(name))) catch io.Error { reason: :missing, .. } { [] }
+fn Archive.save_date(self, key: Str, placed: Moment, is_cleared: Bool = false) {
+  suffix = if is_cleared { cleared_suffix } else { "" }
+  @folder.save(date_path(key), "{placed.micros()}{suffix}")
+}
+
+// When the case's copy was put in place, provided that no exchange of its is unfinished.
+fn Archive.date_of_copy(self, name: Str) -> Moment {
+  @saved_date(name).placed else @estimate_date(name)
 }
 
 // This is for a copy that predates the saving of dates, or whose date was lost.
@@ -31,8 +44,4 @@ fn Archive.estimate_date(self, name: Str) -> Moment {
   } catch io.Error(_) {}
 
   @metadata(place_of(name)).changed.moment()
-}
-
-fn Archive.save_date(self, key: Str, placed: Moment, mark: Str = "") {
-  @folder.save(date_path(key), "{placed.micros()}{mark}")
 }

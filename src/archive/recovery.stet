@@ -111,7 +111,7 @@ fn Archive.occupant_by_inode(self, key: Str, name: Str, label: Label, inode: Int
 
   // A fast clock can hide a move from that test, so the rest of what's found has to agree.
   if @metadata(state_path(key, label)).inode == inode {
-    if states.parse_date(@saved_date(name)) == label.replaced { none } else { :new_copy }
+    if @saved_date(name) == (SavedDate { placed: label.replaced }) { none } else { :new_copy }
   } else {
     if @current_copy(name) is some(place) and @metadata(place).inode != inode {
       none
