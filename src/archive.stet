@@ -190,7 +190,7 @@ pub fn place_of(name: Str) -> Text { "{cases}/{name}" }
 fn staged_path(name: Str) -> Text { "{staging}/{key_of(name)}" }
 
 // Makes one of the folders above the cases, so that it's there even if it has none.
-pub fn Archive.add_group(self, source: io.Folder, name: Str) {
+pub fn Archive.add_branch(self, source: io.Folder, name: Str) {
   transfer.copy_folder_alone(source, name, @folder, place_of(name))
 }
 

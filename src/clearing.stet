@@ -5,7 +5,7 @@ import tasks
 import ./archive { Archive }
 import ./report { Case }
 
-const empty_group = "it's empty, so its disk may not be mounted"
+const may_be_unmounted = "it's empty, so its disk may not be mounted"
 
 pub spec fn is_at_or_below(name: Str, top: Str) -> Bool {
   top == "." or name == top or name.starts_with("{top}/")
@@ -15,15 +15,15 @@ spec fn is_due(case: Case, top: Str) -> Bool {
   case.outcome is :gone(:removed) and is_at_or_below(case.name, top)
 }
 
-spec fn is_above_due_case(group: Str, top: Str, cases: [Case]) -> Bool {
-  any case in cases { is_due(case, top) and case.name.starts_with("{group}/") }
+spec fn is_above_due_case(branch: Str, top: Str, cases: [Case]) -> Bool {
+  any case in cases { is_due(case, top) and case.name.starts_with("{branch}/") }
 }
 
 // Clears those at or below `top`, and returns all the cases as the report is to show them.
-pub fn run(store: Archive, top: Str, cases: [Case], empty_groups: [Text]) -> List<Case> {
+pub fn run(store: Archive, top: Str, cases: [Case], empty_branches: [Text]) -> List<Case> {
   spec is_complete = every case in cases { case.outcome is :copied | :unchanged | :gone(_) }
   spec may_clear = is_complete
-    and every group in empty_groups { not is_above_due_case(group, top, cases) }
+    and every branch in empty_branches { not is_above_due_case(branch, top, cases) }
   claim before Archive.clear(_, name) { is_at_or_below(name, top) }
   claim before Archive.clear(_, name) {
     is_complete and any case in cases { case.name == name and case.outcome is :gone(:removed) }
@@ -31,7 +31,7 @@ pub fn run(store: Archive, top: Str, cases: [Case], empty_groups: [Text]) -> Lis
 
   // No case is cleared from below a folder that's empty in the tree.
   claim before Archive.clear(_, name) {
-    every group in empty_groups { not name.starts_with("{group}/") }
+    every branch in empty_branches { not name.starts_with("{branch}/") }
   }
 
   // A run that has left a case behind still has.
@@ -57,13 +57,13 @@ pub fn run(store: Archive, top: Str, cases: [Case], empty_groups: [Text]) -> Lis
   claim every added in result[cases.size..] {
     is_complete
       and added.outcome is :failed(_)
-      and empty_groups.has(added.name)
+      and empty_branches.has(added.name)
       and is_above_due_case(added.name, top, cases)
   }
 
-  claim every group in empty_groups {
-    if is_complete and is_above_due_case(group, top, cases) {
-      any listed in result { listed.name == group and listed.outcome is :failed(_) }
+  claim every branch in empty_branches {
+    if is_complete and is_above_due_case(branch, top, cases) {
+      any listed in result { listed.name == branch and listed.outcome is :failed(_) }
     }
   }
 
@@ -71,10 +71,10 @@ pub fn run(store: Archive, top: Str, cases: [Case], empty_groups: [Text]) -> Lis
   if not report.is_complete(cases) { return cases }
 
   leavers = cases.filter(case => has_left(case, top))
-  unmounted = empty_groups.filter(group => is_above_any(group, leavers))
+  unmounted = empty_branches.filter(branch => is_above_any(branch, leavers))
   if not unmounted.is_empty() {
     return cases
-      + unmounted.map(name => Case { name, outcome: :failed(empty_group), kept: :not_a_case })
+      + unmounted.map(name => Case { name, outcome: :failed(may_be_unmounted), kept: :not_a_case })
   }
 
   cases.map(case => if has_left(case, top) { clear_case(store, case) } else { case })
@@ -84,8 +84,8 @@ fn has_left(case: Case, top: Str) -> Bool {
   case.outcome is :gone(:removed) and archive.is_within(case.name, top)
 }
 
-fn is_above_any(group: Str, cases: [Case]) -> Bool {
-  prefix = "{group}/"
+fn is_above_any(branch: Str, cases: [Case]) -> Bool {
+  prefix = "{branch}/"
   cases.any(case => case.name.starts_with(prefix))
 }
 

@@ -122,7 +122,7 @@ fn settle(
   to_clear: Text?,
 ) -> (List<Case>, Bool) {
   // Whatever a listing found is returned, unless a worker found it gone, and it has no copy or has
-  // become a group.
+  // become a branch.
   claim Ledger.admit(_, present) called
   claim every name: Text { not was_found(name) or is_accounted_for(result.0, name) }
 
@@ -147,7 +147,7 @@ fn settle(
 
   var evening = Evening(pace, present, archived, Clock.monotonic())
   evening.conduct(source, depth)
-  evening.copy_groups(source, store)
+  evening.copy_branches(source, store)
   if evening.latest.is_empty { evening.ledger.record_failure(".", listing.empty_source) }
   evening.ledger.close()
   var cases = tasks.uncanceled(forever, () => evening.cases(store))
@@ -167,7 +167,7 @@ fn settle(
   }
 
   if to_clear is some(top) {
-    cases = clearing.run(store, top, cases, evening.latest.empty_groups)
+    cases = clearing.run(store, top, cases, evening.latest.empty_branches)
   }
 
   (cases, evening.ledger.with_workers.is_empty())
@@ -177,8 +177,8 @@ spec fn was_found(name: Text) -> Bool {
   any Ledger.admit(_, found, _) returned _ { found.cases.has(name) or found.unreadable.has(name) }
 }
 
-spec fn was_group(name: Text) -> Bool {
-  any Ledger.admit(_, found, _) returned _ { found.groups.has(name) }
+spec fn was_branch(name: Text) -> Bool {
+  any Ledger.admit(_, found, _) returned _ { found.branches.has(name) }
 }
 
 spec fn is_attested(name: Text, outcome: Outcome) -> Bool {
@@ -196,7 +196,7 @@ spec fn is_attested_gone(name: Text) -> Bool {
 
 spec fn is_accounted_for(cases: [Case], name: Text) -> Bool {
   (any case in cases { case.name == name })
-    or (is_attested_gone(name) and (Archive.kept(_, name) returned :nothing or was_group(name)))
+    or (is_attested_gone(name) and (Archive.kept(_, name) returned :nothing or was_branch(name)))
 }
 
 // The cases have been sent for a look, and no turn has ended since.
@@ -240,7 +240,7 @@ spec fn is_kept_up(was: Ledger, now: Ledger) -> Bool {
 }
 
 spec fn are_from_listings(was: [Text], now: [Text]) -> Bool {
-  every group in now { was.has(group) or was_group(group) }
+  every branch in now { was.has(branch) or was_branch(branch) }
 }
 
 fn Evening.new(
@@ -254,23 +254,25 @@ fn Evening.new(
   fail_hung_cases(edit entered, present, archived.cases)
 
   // The archive's other cases are visited too, to find those that have left the tree.
-  groups = Set.of(present.groups)
-  archived.cases.retain(name => not groups.has(name))
+  branches = Set.of(present.branches)
+  archived.cases.retain(name => not branches.has(name))
   entered.admit(archived, now)
   Evening { ledger: entered, next_listing: now + listing_interval, latest: present }
 }
 
-// A visit to a case in a group that has hung would take up a worker for good.
+// A visit to a case in a branch that has hung would take up a worker for good.
 fn fail_hung_cases(edit entered: Ledger, present: Listing, names: [Text]) {
   claim ledger.only_adds_work((old entered).outcomes, entered.outcomes)
   claim identical(entered.agenda, (old entered).agenda)
     and identical(entered.with_workers, (old entered).with_workers)
   claim ledger.keeps_looks(old entered, entered)
 
-  for group, e in present.unreadable {
+  for branch, e in present.unreadable {
     if e.reason is not :busy { continue }
     for name in names {
-      if group == "." or name.starts_with("{group}/") { entered.record_failure(name, e.unquoted()) }
+      if branch == "." or name.starts_with("{branch}/") {
+        entered.record_failure(name, e.unquoted())
+      }
     }
   }
 }
@@ -291,12 +293,12 @@ fn Evening.conduct(edit self, source: io.Folder, depth: Depth) {
 
   claim is_kept_up(old @ledger, @ledger)
   claim is_looking_after(@ledger)
-  claim are_from_listings(old @latest.groups, @latest.groups)
+  claim are_from_listings(old @latest.branches, @latest.branches)
 
   while not @ledger.has_finished_looking() and not tasks.is_canceled() {
     invariant is_kept_up(old @ledger, @ledger)
     invariant is_looking_after(@ledger)
-    invariant are_from_listings(old @latest.groups, @latest.groups)
+    invariant are_from_listings(old @latest.branches, @latest.branches)
 
     if @ledger.is_idle() {
       fail_hung_cases(edit @ledger, @latest, @ledger.not_behind())
@@ -333,7 +335,7 @@ fn Evening.list_after_signal(edit self, source: io.Folder, depth: Depth) {
 // Fails only if it's interrupted, which it can be even if the tree's disk has hung.
 fn Evening.look_for_arrivals(edit self, source: io.Folder, depth: Depth) {
   claim is_kept_up(old @ledger, @ledger)
-  claim are_from_listings(old @latest.groups, @latest.groups)
+  claim are_from_listings(old @latest.branches, @latest.branches)
   claim ledger.only_adds_work(old @ledger.outcomes, @ledger.outcomes)
   claim ledger.keeps_looks(old @ledger, @ledger)
   claim if succeeds {
@@ -348,7 +350,7 @@ fn Evening.look_for_arrivals(edit self, source: io.Folder, depth: Depth) {
     @latest = present
   } catch io.Error(e) {
     @ledger.record_failure(".", e.unquoted())
-    @latest = Listing { groups: @latest.groups, unreadable: Map.of_pairs([(".", e)]) }
+    @latest = Listing { branches: @latest.branches, unreadable: Map.of_pairs([(".", e)]) }
   }
 
   next = Clock.monotonic() + listing_interval
@@ -399,12 +401,12 @@ fn Evening.time_to_spare(self) -> Duration {
   min(@ledger.next_start(now) else @next_listing, @next_listing) - now
 }
 
-fn Evening.copy_groups(edit self, source: io.Folder, store: Archive) {
+fn Evening.copy_branches(edit self, source: io.Folder, store: Archive) {
   claim ledger.only_adds_work(old @ledger.outcomes, @ledger.outcomes)
   claim ledger.keeps_looks(old @ledger, @ledger)
 
-  groups = @latest.groups
-  failures = despite_signal(() => add_groups(source, store, groups)) catch _ {
+  branches = @latest.branches
+  failures = despite_signal(() => add_branches(source, store, branches)) catch _ {
     @ledger.record_failure(".", "the folders above the cases couldn't be copied in time")
     return
   }
@@ -413,33 +415,33 @@ fn Evening.copy_groups(edit self, source: io.Folder, store: Archive) {
 }
 
 // Returns those that failed.
-fn add_groups(source: io.Folder, store: Archive, groups: [Text]) -> Map<Text, io.Error> {
+fn add_branches(source: io.Folder, store: Archive, branches: [Text]) -> Map<Text, io.Error> {
   var failures = Map<Text, io.Error>()
-  for name in groups {
-    store.add_group(source, name) catch e { failures[name] = e }
+  for name in branches {
+    store.add_branch(source, name) catch e { failures[name] = e }
   }
 
   failures
 }
 
 // Leaves out what came and went without being copied, as a lock file does, and a loose file
-// that has become a group.
+// that has become a branch.
 fn Evening.cases(self, store: Archive) -> List<Case> {
   claim every case in result { @ledger.outcomes.get(case.name) == case.outcome }
   claim every name, outcome in @ledger.outcomes {
     (any case in result { case.name == name })
       or (outcome is :gone(_)
-        and (Archive.kept(_, name) returned :nothing or @latest.groups.has(name)))
+        and (Archive.kept(_, name) returned :nothing or @latest.branches.has(name)))
   }
 
   var cases = List<Case>()
   for name, outcome in @ledger.outcomes {
     kept = store.kept(name)
-    if outcome is :gone(_) and (kept is :nothing or @latest.groups.has(name)) { continue }
+    if outcome is :gone(_) and (kept is :nothing or @latest.branches.has(name)) { continue }
 
     // What couldn't be listed may be a loose file, so its copy decides, if it has one.
-    is_group = @latest.groups.has(name) or (@ledger.ever_unlisted.has(name) and kept is :nothing)
-    cases.push(Case { name, outcome, kept: if is_group { :not_a_case } else { kept } })
+    is_branch = @latest.branches.has(name) or (@ledger.ever_unlisted.has(name) and kept is :nothing)
+    cases.push(Case { name, outcome, kept: if is_branch { :not_a_case } else { kept } })
   }
 
   cases
@@ -491,7 +493,7 @@ fn try_case(source: io.Folder, store: Archive, name: Str, so_far: Activity) -> R
   claim match result {
     :decided(_, :copied) => visit.visit returned :copied
     :decided(_, :unchanged) => visit.visit returned :unchanged
-    :decided(_, :gone(:removed)) => visit.visit returned :absent or visit.visit returned :group
+    :decided(_, :gone(:removed)) => visit.visit returned :absent or visit.visit returned :branch
     :decided(_, :gone(:emptied(state))) => visit.visit returned :emptied(state)
     :decided(_, :postponed(unrest)) => visit.visit returned :unsettled(unrest, :give_up)
     :decided(_, :failed(_)) => visit.visit failed _
@@ -516,7 +518,7 @@ fn try_case(source: io.Folder, store: Archive, name: Str, so_far: Activity) -> R
     :unchanged => :decided(name, :unchanged)
     :absent => :decided(name, :gone(:removed))
     :emptied(state) => :decided(name, :gone(:emptied(state)))
-    :group => :decided(name, :gone(:removed))  // The next listing finds the cases in it.
+    :branch => :decided(name, :gone(:removed))  // The next listing finds the cases in it.
     :unsettled(unrest, :give_up) => :decided(name, :postponed(unrest))
     :unsettled(_, :after(pause)) =>
       :again(Appointment { due: Clock.monotonic() + pause, name, errand: :turn(activity) })

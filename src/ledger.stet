@@ -39,7 +39,7 @@ pub type Ledger {
   // A case is entered as unfinished when it's found, so that it's reported however the run ends.
   pub readonly outcomes: Map<Text, Outcome> = Map(),
   pub readonly ever_copied: Set<Text> = Set(),
-  pub readonly ever_unlisted: Set<Text> = Set(),  // The groups that a listing couldn't read.
+  pub readonly ever_unlisted: Set<Text> = Set(),  // The branches that a listing couldn't read.
   stage: Stage = :first_turns,
 
   // Whether a turn has ended since the cases were last sent for a look, or they never have been.

@@ -14,12 +14,12 @@ pub data Listing {
   cases: List<Text> = [],
 
   // The folders above the cases, such as one for each year. Each comes before those inside it.
-  groups: List<Text> = [],
+  branches: List<Text> = [],
 
-  // The groups that had no names in them at all.
-  empty_groups: List<Text> = [],
+  // The branches that had no names in them at all.
+  empty_branches: List<Text> = [],
 
-  // The groups whose cases couldn't be listed.
+  // The branches whose cases couldn't be listed.
   unreadable: Map<Text, io.Error> = Map(),
 
   // Whether the top of the tree had no names in it at all.
@@ -51,7 +51,7 @@ pub fn of(tree: io.Folder, depth: Int) -> Listing {
 // Adds something that's above the cases' depth, and returns the paths of what it holds.
 fn Listing.enter(edit self, tree: io.Folder, name: Str) -> List<Text> {
   // No name is passed over, whatever has become of it.
-  claim if succeeds { @cases.has(name) or @groups.has(name) }
+  claim if succeeds { @cases.has(name) or @branches.has(name) }
 
   children = names_in(tree, name) catch e {
     if not survey.is_dead_end(e) { fail e }
@@ -62,8 +62,8 @@ fn Listing.enter(edit self, tree: io.Folder, name: Str) -> List<Text> {
     return []
   }
 
-  @groups.push(name)
-  if children.is_empty() { @empty_groups.push(name) }
+  @branches.push(name)
+  if children.is_empty() { @empty_branches.push(name) }
   children.map(child => "{name}/{child}")
 }
 

@@ -18,7 +18,7 @@ test "cases are at one depth, and loose files above it count too" {
   expect listed(1) == Listing { cases: ["2026", "2027", "cause-list"] }
   expect listed(2) == Listing {
     cases: ["cause-list", "2026/OS-1", "2026/register", "2027/OS-1"],
-    groups: ["2026", "2027"],
+    branches: ["2026", "2027"],
   }
 
   expect listed(Int.max_value()).cases.size == 4

@@ -26,7 +26,7 @@ pub fn at(source: io.Folder, store: Archive, name: Str) -> Outcome {
 
   {
     found = survey.of(source, name) else return :unfinished(:changed_later)
-    if found.is_absent() or visit.is_group(store, name, found) { return :gone(:removed) }
+    if found.is_absent() or visit.is_branch(store, name, found) { return :gone(:removed) }
     state = found.fingerprint()
     if store.is_current(name, state) { return :unchanged }
     if visit.is_emptied(store, name, found) { return :gone(:emptied(state)) }

@@ -161,7 +161,7 @@ claim before transfer.copy_link(_, _, folder, path) { is_staged(folder, path) or
 claim never uses FileControl.any_link_in except [transfer.copy_link]
 claim never uses file_details.make_hard_link_in except [transfer.share]
 
-// Otherwise only folders are made in COPY/cases, and only `add_group` sets a mode or an owner
+// Otherwise only folders are made in COPY/cases, and only `add_branch` sets a mode or an owner
 // there.
 claim before io.Folder.make_folders(folder, _, _, _) { is_copy(folder) or is_new(folder) }
 claim before file_details.set_metadata<io.Folder>(folder, _) { is_copy(folder) or is_new(folder) }
@@ -169,8 +169,8 @@ claim before file_details.set_metadata(_, path) { path != "" }  // So never of a
 
 claim never uses file_details.set_metadata except [
   transfer.copy_case,
-  archive.Archive.add_group,
-  restore.make_groups,
+  archive.Archive.add_branch,
+  restore.make_branches,
 ]
 
 // An earlier state leaves its shelf only by these, whose claims say when.

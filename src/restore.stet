@@ -24,12 +24,12 @@ pub fn run(store: Archive, top: Str, time: Moment?, to: Path) -> List<Case> {
 
   target = make_target(to)
   var cases = found.unreadable.map((name, e) => Case { name, outcome: :failed(e.unquoted()) })
-  var groups = Set<Text>()
+  var branches = Set<Text>()
   drafts = prefix_for_drafts(found.cases)
   omits_cleared = time is none and found.cases != [top]
   for number, name in found.cases {
     outcome = {
-      ending = restore_case(store, name, time, target, "{drafts}{number}", edit groups)
+      ending = restore_case(store, name, time, target, "{drafts}{number}", edit branches)
       if ending is :missing and omits_cleared and store.was_cleared(name) { continue }
       ending
     } catch failure {
@@ -93,7 +93,7 @@ fn restore_case(
   time: Moment?,
   target: io.Folder,
   draft: Str,
-  edit groups: Set<Text>,
+  edit branches: Set<Text>,
 ) -> Outcome {
   claim before io.Folder.rename_new(_, from, to, _, _) {
     from == draft
@@ -116,7 +116,7 @@ fn restore_case(
     target.sync_all(
       listed.entries.filter(entry => entry.kind is not :link).map(entry => "{draft}{entry.suffix}")
     )
-    make_groups(store, name, target, edit groups)
+    make_branches(store, name, target, edit branches)
     target.rename_new(draft, name)
   } catch e {
     // This makes room for the other cases. The first failure is the one to report.
@@ -128,22 +128,22 @@ fn restore_case(
 }
 
 // Makes the folders above a case, apart from those that are `made` already.
-fn make_groups(store: Archive, name: Str, target: io.Folder, edit made: Set<Text>) {
+fn make_branches(store: Archive, name: Str, target: io.Folder, edit made: Set<Text>) {
   parts = name.split('/').list()
   for count in 1..parts.size {
-    group = parts[..count].join("/")
-    if made.has(group) { continue }
+    branch = parts[..count].join("/")
+    if made.has(branch) { continue }
 
     // It may have been taken out of COPY, with its cases' current copies.
-    target.make_folders(group, mode: 0o700)
+    target.make_folders(branch, mode: 0o700)
     transfer.copy_folder_alone(
       store.folder,
-      archive.place_of(group),
+      archive.place_of(branch),
       target,
-      group,
+      branch,
       heeds_acls: false,
     )
-    made.add(group)
+    made.add(branch)
   }
 }
 

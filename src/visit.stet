@@ -7,13 +7,13 @@ import ./survey { Fingerprint, Survey }
 // Why a case can't be accepted yet.
 pub type Unrest = changing | open_for_writing(path: Text) | no_room
 
-// A `group` is a folder above the cases, which wasn't a folder when it was listed.
+// A `branch` is a folder above the cases, which wasn't a folder when it was listed.
 pub type Finding =
   | copied
   | unchanged
   | absent
   | emptied(Fingerprint)
-  | group
+  | branch
   | unsettled(Unrest, Retry)
 
 pub fn visit(source: io.Folder, store: Archive, name: Str, edit activity: Activity) -> Finding {
@@ -99,8 +99,8 @@ pub fn visit(source: io.Folder, store: Archive, name: Str, edit activity: Activi
       and Archive.has_documents(_, name) returned true
   }
 
-  // Nothing that's a case is passed over as a group.
-  claim if succeeds and result is :group {
+  // Nothing that's a case is passed over as a branch.
+  claim if succeeds and result is :branch {
     name.count("/") + 1 < store.depth
       and last survey.of(source, name) returned some(found)
       and found.entries.first()?.kind == :folder
@@ -118,7 +118,7 @@ pub fn visit(source: io.Folder, store: Archive, name: Str, edit activity: Activi
   }
 
   first = survey.of(source, name) else return :unsettled(:changing, activity.found_in_use())
-  if is_group(store, name, first) { return :group }
+  if is_branch(store, name, first) { return :branch }
   seen = sighting(first)
   if store.is_current(name, seen.state) { return :unchanged }
   if activity.see(seen) is some(retry) { return :unsettled(:changing, retry) }
@@ -149,7 +149,7 @@ pub fn visit(source: io.Folder, store: Archive, name: Str, edit activity: Activi
   :copied
 }
 
-pub fn is_group(store: Archive, name: Str, found: Survey) -> Bool {
+pub fn is_branch(store: Archive, name: Str, found: Survey) -> Bool {
   found.is_folder() and name.count("/") + 1 < store.depth
 }
 
