@@ -21,6 +21,7 @@ import system { FileTime }
 import tasks
 import time
 import unix
+import ./layout { Depth }
 import ./listing { Listing }
 import ./states { Exchange, Label, Newcomer, State }
 import ./survey { Fingerprint, Survey }
@@ -32,9 +33,6 @@ const own_folder = ".evening-copy"
 const depth_file = "{own_folder}/depth"
 const staging = "{own_folder}/staging"
 const receipts = "{own_folder}/receipts"
-
-// How far below the top of a tree its case folders are.
-pub type Depth = Int where it >= 1
 
 pub table Refusal | message: Str {
   not_an_archive  | "it has other files in it, and isn't an earlier evening's copy"
@@ -112,14 +110,7 @@ pub fn open_to_read(path: Path) -> Archive {
   Archive { folder, lock, depth: Depth.of(depth) else fail Refusal.not_a_copy }
 }
 
-// The name that someone means by a path such as A/ or ./A, or "." for the top of the tree.
-pub fn parse_name(typed: Str) -> Text? {
-  parts = typed.split('/').filter(part => part != "" and part != ".")
-  if typed == "" or typed.starts_with("/") or parts.has("..") { return none }
-  if parts.is_empty() { "." } else { parts.join("/") }
-}
-
-pub fn name_from(typed: Str) -> Text { parse_name(typed) else fail Refusal.no_state }
+pub fn name_from(typed: Str) -> Text { layout.parse_name(typed) else fail Refusal.no_state }
 
 pub fn Archive.prepare(self) {
   @make_room()
@@ -339,7 +330,7 @@ pub fn Archive.kept(self, name: Str) -> Kept {
   if name == "." { return :not_a_case }
   {
     top = file_details.metadata_in(@folder, place_of(name)) else return :nothing
-    if top.kind is :folder and name.count("/") + 1 < @depth { return :not_a_case }
+    if layout.is_branch(name, @depth, top.kind is :folder) { return :not_a_case }
     receipt = @receipt(name) else return :undated
 
     // A loose file's change time also moves when a state that shares it is removed.

@@ -3,6 +3,7 @@ import cores
 import io
 import tasks
 import ./archive { Archive }
+import ./layout
 import ./report { Case }
 
 const may_be_unmounted = "it's empty, so its disk may not be mounted"
@@ -16,7 +17,9 @@ spec fn is_due(case: Case, top: Str) -> Bool {
 }
 
 spec fn is_above_due_case(branch: Str, top: Str, cases: [Case]) -> Bool {
-  any case in cases { is_due(case, top) and case.name.starts_with("{branch}/") }
+  any case in cases {
+    is_due(case, top) and (branch == "." or case.name.starts_with("{branch}/"))
+  }
 }
 
 // Clears those at or below `top`, and returns all the cases as the report is to show them.
@@ -71,7 +74,8 @@ pub fn run(store: Archive, top: Str, cases: [Case], empty_branches: [Text]) -> L
   if not report.is_complete(cases) { return cases }
 
   leavers = cases.filter(case => has_left(case, top))
-  unmounted = empty_branches.filter(branch => is_above_any(branch, leavers))
+  unmounted =
+    empty_branches.filter(branch => leavers.any(case => layout.is_below(case.name, branch)))
   if not unmounted.is_empty() {
     return cases
       + unmounted.map(name => Case { name, outcome: :failed(may_be_unmounted), kept: :not_a_case })
@@ -81,12 +85,7 @@ pub fn run(store: Archive, top: Str, cases: [Case], empty_branches: [Text]) -> L
 }
 
 fn has_left(case: Case, top: Str) -> Bool {
-  case.outcome is :gone(:removed) and archive.is_within(case.name, top)
-}
-
-fn is_above_any(branch: Str, cases: [Case]) -> Bool {
-  prefix = "{branch}/"
-  cases.any(case => case.name.starts_with(prefix))
+  case.outcome is :gone(:removed) and layout.is_within(case.name, top)
 }
 
 // It's shown as cleared only if it was, and is left behind unless it was or had no copy to clear.

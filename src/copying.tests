@@ -1,7 +1,8 @@
 // Helpers for the tests that copy on a fake disk, without running main.
 import file_details
 import io
-import ./archive { Archive, Depth }
+import ./archive { Archive }
+import ./layout { Depth }
 import ./survey { Survey }
 import ./transfer
 

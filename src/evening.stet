@@ -4,8 +4,9 @@ import io
 import queue
 import tasks
 import ./agenda { Appointment }
-import ./archive { Archive, Depth }
+import ./archive { Archive }
 import ./clearing
+import ./layout { Depth }
 import ./ledger { Ledger, Reply, workers }
 import ./listing { Listing }
 import ./look
@@ -270,9 +271,7 @@ fn fail_hung_cases(edit entered: Ledger, present: Listing, names: [Text]) {
   for branch, e in present.unreadable {
     if e.reason is not :busy { continue }
     for name in names {
-      if branch == "." or name.starts_with("{branch}/") {
-        entered.record_failure(name, e.unquoted())
-      }
+      if layout.is_below(name, branch) { entered.record_failure(name, e.unquoted()) }
     }
   }
 }

@@ -1,6 +1,7 @@
 // A look at a case that has had its turn, to find whether it has changed since.
 import io
 import ./archive { Archive }
+import ./layout
 import ./report { Outcome }
 import ./survey
 import ./visit
@@ -26,7 +27,10 @@ pub fn at(source: io.Folder, store: Archive, name: Str) -> Outcome {
 
   {
     found = survey.of(source, name) else return :unfinished(:changed_later)
-    if found.is_absent() or visit.is_branch(store, name, found) { return :gone(:removed) }
+    if found.is_absent() or layout.is_branch(name, store.depth, found.is_folder()) {
+      return :gone(:removed)
+    }
+
     state = found.fingerprint()
     if store.is_current(name, state) { return :unchanged }
     if visit.is_emptied(store, name, found) { return :gone(:emptied(state)) }

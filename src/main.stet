@@ -14,6 +14,7 @@ import ./archive
 import ./clearing
 import ./evening
 import ./history as case_history
+import ./layout
 import ./ledger
 import ./listing
 import ./pacing
@@ -201,10 +202,10 @@ claim before archive.open(_, _, _, _) inside sockets.until_signal { true }
 data Options {
   source: cli.File,
   destination: cli.File?,
-  depth: archive.Depth?,  // how far below SOURCE the case folders are (default 1)
-  quiet: Duration?,       // how long a case has to rest before it's copied (default 30s)
-  patience: Duration?,    // how long to wait for one case before postponing it (default 30m)
-  limit: Duration?,       // when to stop and list what's unfinished (default 12h)
+  depth: layout.Depth?,  // how far below SOURCE the case folders are (default 1)
+  quiet: Duration?,      // how long a case has to rest before it's copied (default 30s)
+  patience: Duration?,   // how long to wait for one case before postponing it (default 30m)
+  limit: Duration?,      // when to stop and list what's unfinished (default 12h)
   // how long to keep a state once it's replaced (default 90d, or the last one given)
   keep: Text?,
   trust_clock: Bool,  // run even if the clock is far from when the last run began
@@ -224,7 +225,7 @@ data Options {
     "--keep can't have a part in m, since m means minutes, and not months. Give days, as 180d",
     keep is none or parse_keep(keep) is not none,
     "--keep has to be a length of time, such as 36h or 180d",
-    clear is not some(name) or archive.parse_name(name) is not none,
+    clear is not some(name) or layout.parse_name(name) is not none,
     "--clear can't be empty, begin with / or have a .. part",
     (history is none and restore is none)
       or (depth is none
@@ -319,7 +320,7 @@ fn run(options: Options, to: Path) -> u8 {
   // No case is cleared but those that the command line names.
   claim before archive.Archive.clear(_, name) {
     options.clear is some(typed)
-      and archive.parse_name(typed) is some(top)
+      and layout.parse_name(typed) is some(top)
       and clearing.is_at_or_below(name, top)
   }
 
@@ -351,7 +352,7 @@ fn run(options: Options, to: Path) -> u8 {
     patience: options.patience else default_patience,
   }
 
-  to_clear = if options.clear is some(typed) { archive.parse_name(typed) } else { none }
+  to_clear = if options.clear is some(typed) { layout.parse_name(typed) } else { none }
   evening.run(source, store, store.depth, pace, to_clear, cases => {
     conclude(store, cases, started, local)
   })

@@ -1,13 +1,14 @@
 // One try at one case: check it, copy it, check it again, and accept it if the checks agree.
 import io
 import ./archive { Archive }
+import ./layout
 import ./pacing { Activity, Retry, Sighting }
 import ./survey { Fingerprint, Survey }
 
 // Why a case can't be accepted yet.
 pub type Unrest = changing | open_for_writing(path: Text) | no_room
 
-// A `branch` is a folder above the cases, which wasn't a folder when it was listed.
+// A name is found to be a `branch` if it has become a folder since it was listed.
 pub type Finding =
   | copied
   | unchanged
@@ -118,7 +119,7 @@ pub fn visit(source: io.Folder, store: Archive, name: Str, edit activity: Activi
   }
 
   first = survey.of(source, name) else return :unsettled(:changing, activity.found_in_use())
-  if is_branch(store, name, first) { return :branch }
+  if layout.is_branch(name, store.depth, first.is_folder()) { return :branch }
   seen = sighting(first)
   if store.is_current(name, seen.state) { return :unchanged }
   if activity.see(seen) is some(retry) { return :unsettled(:changing, retry) }
@@ -147,10 +148,6 @@ pub fn visit(source: io.Folder, store: Archive, name: Str, edit activity: Activi
   store.install(name)
   store.write_receipt(name, seen.state)
   :copied
-}
-
-pub fn is_branch(store: Archive, name: Str, found: Survey) -> Bool {
-  found.is_folder() and name.count("/") + 1 < store.depth
 }
 
 pub fn is_emptied(store: Archive, name: Str, found: Survey) -> Bool {

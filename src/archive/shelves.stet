@@ -57,17 +57,16 @@ pub fn Archive.states(self, name: Str) -> List<State> {
 
 // Where the case's copy is. There's none for a folder above the cases, or for a path inside one.
 pub fn Archive.current_copy(self, name: Str) -> Text? {
-  level = name.count("/") + 1
-  if name == "." or level > @depth { return none }
+  if name == "." or layout.level_of(name, @depth) is :inside_case { return none }
 
   // A link may have been copied in place of a folder above it.
   found = try (@folder.stat(place_of(name)) catch io.Error { reason: :link, .. } { none })
-  if level < @depth and found.kind is :folder { none } else { place_of(name) }
+  if layout.is_branch(name, @depth, found.kind is :folder) { none } else { place_of(name) }
 }
 
 // The cases at or below `top` that have a state, and the folders that may hide more of them.
 pub fn Archive.cases_under(self, top: Str) -> Listing {
-  if top != "." and top.count("/") + 1 >= @depth {
+  if top != "." and layout.level_of(top, @depth) is not :above_cases {
     has_state = @current_copy(top) is not none or not @states(top).is_empty()
     return Listing { cases: if has_state { [top] } else { [] } }
   }
@@ -90,13 +89,9 @@ pub fn Archive.cases_under(self, top: Str) -> Listing {
     }
   }
 
-  found.cases.retain(name => is_within(name, top))
-  found.unreadable.retain((name, _) => is_within(name, top) or is_within(top, name))
+  found.cases.retain(name => layout.is_within(name, top))
+  found.unreadable.retain((name, _) => layout.is_within(name, top) or layout.is_within(top, name))
   found
-}
-
-pub fn is_within(name: Str, top: Str) -> Bool {
-  top == "." or name == top or name.starts_with("{top}/")
 }
 
 fn Archive.name_on_shelf(self, key: Str) -> Text {
