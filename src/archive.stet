@@ -318,19 +318,18 @@ pub fn Archive.has_documents(self, name: Str) -> Bool {
   @survey(place_of(name)).has_documents()
 }
 
-// What the archive has of a case. It's `not_a_case` for the top of the tree, or a folder above the
-// cases.
-pub type Kept = nothing | made_at(Moment) | undated | unreadable | cleared | not_a_case
+// What the archive has under a name. The top of the tree counts as a `branch`.
+pub type Kept = nothing | made_at(Moment) | undated | unreadable | cleared | branch
 
 pub fn Archive.kept(self, name: Str) -> Kept {
   // A gone case with no copy isn't listed, so only a look that found none may say so.
   claim (result is :nothing) == file_details.metadata_in(@folder, "cases/{name}") returned none
   claim result is not :cleared  // Only the run that clears it can say that.
 
-  if name == "." { return :not_a_case }
+  if name == "." { return :branch }
   {
     top = file_details.metadata_in(@folder, place_of(name)) else return :nothing
-    if layout.is_branch(name, @depth, top.kind is :folder) { return :not_a_case }
+    if layout.is_branch(name, @depth, top.kind is :folder) { return :branch }
     receipt = @receipt(name) else return :undated
 
     // A loose file's change time also moves when a state that shares it is removed.

@@ -78,7 +78,7 @@ pub fn run(store: Archive, top: Str, cases: [Case], empty_branches: [Text]) -> L
     empty_branches.filter(branch => leavers.any(case => layout.is_below(case.name, branch)))
   if not unmounted.is_empty() {
     return cases
-      + unmounted.map(name => Case { name, outcome: :failed(may_be_unmounted), kept: :not_a_case })
+      + unmounted.map(name => Case { name, outcome: :failed(may_be_unmounted), kept: :branch })
   }
 
   cases.map(case => if has_left(case, top) { clear_case(store, case) } else { case })

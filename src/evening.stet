@@ -435,12 +435,9 @@ fn Evening.cases(self, store: Archive) -> List<Case> {
 
   var cases = List<Case>()
   for name, outcome in @ledger.outcomes {
-    kept = store.kept(name)
-    if outcome is :gone(_) and (kept is :nothing or @latest.branches.has(name)) { continue }
-
-    // What couldn't be listed may be a loose file, so its copy decides, if it has one.
-    is_branch = @latest.branches.has(name) or (@ledger.ever_unlisted.has(name) and kept is :nothing)
-    cases.push(Case { name, outcome, kept: if is_branch { :not_a_case } else { kept } })
+    (role, kept) = (@ledger.role_of(name, @latest), store.kept(name))
+    if outcome is :gone(_) and (kept is :nothing or role is :branch) { continue }
+    cases.push(Case { name, outcome, kept, role })
   }
 
   cases

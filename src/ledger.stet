@@ -1,6 +1,6 @@
 // Where each of the evening's cases stands: waiting, with a worker, or decided.
 import ./agenda { Agenda, Appointment }
-import ./listing { Listing }
+import ./listing { Listing, Role }
 import ./pacing { Activity, Pace }
 import ./report { Outcome, is_behind }
 
@@ -39,7 +39,7 @@ pub type Ledger {
   // A case is entered as unfinished when it's found, so that it's reported however the run ends.
   pub readonly outcomes: Map<Text, Outcome> = Map(),
   pub readonly ever_copied: Set<Text> = Set(),
-  pub readonly ever_unlisted: Set<Text> = Set(),  // The branches that a listing couldn't read.
+  unopened: Set<Text> = Set(),  // The names that any listing has failed to open.
   stage: Stage = :first_turns,
 
   // Whether a turn has ended since the cases were last sent for a look, or they never have been.
@@ -101,9 +101,13 @@ pub fn Ledger.admit(edit self, found: Listing, now: MonotonicTime) {
   claim every name in found.cases { @outcomes.get(name) != :gone(:removed) }
   claim keeps_looks(old self, self)
 
-  @ever_unlisted.extend(found.unreadable.keys())
+  @unopened.extend(found.unreadable.keys())
   for name, e in found.unreadable { @record_failure(name, e.unquoted()) }
   for name in found.cases { @admit_case(name, now) }
+}
+
+pub fn Ledger.role_of(self, name: Str, latest: Listing) -> Role {
+  if latest.branches.has(name) { :branch } else if @unopened.has(name) { :unknown } else { :case }
 }
 
 fn Ledger.admit_case(edit self, name: Str, now: MonotonicTime) {

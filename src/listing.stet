@@ -9,6 +9,10 @@ const time_for_folder = 1m
 
 pub const empty_source = "SOURCE is empty, so its disk may not be mounted"
 
+// What listings have shown a name to be. One that couldn't be opened may be a branch or a loose
+// file.
+pub type Role = case | branch | unknown
+
 pub data Listing {
   // Everything at the cases' depth, and each loose file or link above it.
   cases: List<Text> = [],

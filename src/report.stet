@@ -2,6 +2,7 @@
 import printf
 import zone { Zone }
 import ./archive { Kept }
+import ./listing { Role }
 import ./survey { Fingerprint }
 import ./visit { Unrest }
 
@@ -18,7 +19,7 @@ pub type Loss = removed | emptied(Fingerprint)
 
 pub type Lateness = run_ended | changed_later
 
-pub data Case { name: Text, outcome: Outcome, kept: Kept }
+pub data Case { name: Text, outcome: Outcome, kept: Kept, role: Role = :case }
 
 const time_pattern = "%Y-%m-%d %H:%M %Z"
 
@@ -64,17 +65,25 @@ fn line(case: Case, local: Zone) -> Text? {
   claim if result is some(listed) { listed.contains(printf.replace_control_chars(case.name)) }
 
   why = try explanation(case.outcome)
-  kept: Text = match case.kept {
-    :nothing => "no copy"
-    :made_at(time) => "copy made {local.format(time_pattern, time)}"
-    :undated => "copy of unknown date"
-    :unreadable => "copy can't be read"
-    :cleared => "copy cleared"
-    :not_a_case => "-"
-  }
-
-  columns: List<Text> = [case.outcome.name, case.name, why, kept]
+  columns: List<Text> = [
+    case.outcome.name,
+    case.name,
+    why,
+    last_column(case.role, case.kept, local),
+  ]
   columns.map(column => printf.replace_control_chars(column)).join("\t")
+}
+
+// Only a case's line tells of a copy. Where the tree doesn't show what a name is, its copy does.
+fn last_column(role: Role, kept: Kept, local: Zone) -> Text {
+  match (role, kept) {
+    (:branch, _) | (_, :branch) | (:unknown, :nothing) => "-"
+    (_, :nothing) => "no copy"
+    (_, :made_at(time)) => "copy made {local.format(time_pattern, time)}"
+    (_, :undated) => "copy of unknown date"
+    (_, :unreadable) => "copy can't be read"
+    (_, :cleared) => "copy cleared"
+  }
 }
 
 fn heading(started: Moment, local: Zone) -> Text {

@@ -29,3 +29,11 @@ test "a name can't add a line or a column" {
   expect line(Case { name: "वाद\n1\t", outcome: :failed("a\nb"), kept: :unreadable }, india())
     == "failed\tवाद�1�\ta�b\tcopy can't be read"
 }
+
+test last_column {
+  :case, :nothing, india()    => "no copy"
+  :case, :branch, india()     => "-"
+  :branch, :undated, india()  => "-"
+  :unknown, :nothing, india() => "-"
+  :unknown, :undated, india() => "copy of unknown date"
+}
