@@ -34,6 +34,7 @@ const depth_file = "{own_folder}/depth"
 const staging = "{own_folder}/staging"
 const receipts = "{own_folder}/receipts"
 
+// Why COPY can't be used for a command.
 pub table Refusal | message: Str {
   not_an_archive  | "it has other files in it, and isn't an earlier evening's copy"
   in_use          | "another run is using it"
@@ -41,7 +42,12 @@ pub table Refusal | message: Str {
   no_state        | "it has no state of a case by that name"
   other_depth     | "it was made with another --depth"
   no_swaps        | "its disk can't exchange two folders in one step"
-  other_kind      | "it's no longer a folder, so move its old copy away"
+}
+
+// Why one case's new copy can't take the old one's place.
+pub table Obstacle | message: Str {
+  other_kind       | "it's no longer a folder, so move its old copy away"
+  no_swaps         | Refusal.no_swaps.message
 }
 
 // An open archive, which no other run can change until this is dropped.
@@ -57,7 +63,7 @@ pub fn open(
   path: Path,
   depth: Depth,
   given_keep: Duration? = none,
-  time_to_check: Moment? = none,
+  clock: ClockCheck = :trusted,
 ) -> Archive {
   claim if succeeds {
     any io.Folder.open_or_create returned opened { opened == result.folder }
@@ -74,9 +80,9 @@ pub fn open(
     io.Folder.save,
   ]
 
-  claim before io.Folder.make_folders(_, _, _, _) { has_checked_clock(time_to_check) }
-  claim before io.Folder.save(_, _, _, _, _) { has_checked_clock(time_to_check) }
-  claim if succeeds { has_checked_clock(time_to_check) }
+  claim before io.Folder.make_folders(_, _, _, _) { has_checked_clock(clock) }
+  claim before io.Folder.save(_, _, _, _, _) { has_checked_clock(clock) }
+  claim if succeeds { has_checked_clock(clock) }
 
   folder = io.Folder.open_or_create(path)
   lock = folder.lock(wait: 0s) catch io.Error { reason: :busy, .. } { fail Refusal.in_use }
@@ -85,7 +91,7 @@ pub fn open(
     fail Refusal.not_an_archive
   }
 
-  if time_to_check is some(now) { check_clock(folder, now) }
+  if clock is :against_last_run(now) { check_clock(folder, now) }
 
   // These are private because the files in them may still belong to the typists.
   folder.make_folders(own_folder, mode: 0o700)
@@ -259,11 +265,11 @@ pub fn Archive.install(self, name: Str) {
 
   if @folder.stat(place) is some(previous) {
     // A folder of cases that's been moved elsewhere and linked to mustn't cost us their copies.
-    if previous.kind is :folder and not is_folder { fail Refusal.other_kind }
+    if previous.kind is :folder and not is_folder { fail Obstacle.other_kind }
     label = @next_label(name)
     shelved = state_path(key, label)
     @folder.rename_new(staged, shelved)
-    if not @folder.swap(shelved, place) { fail Refusal.no_swaps }
+    if not @folder.swap(shelved, place) { fail Obstacle.no_swaps }
     @finish_exchange(key, label, :over)
   } else {
     @folder.make_folders(place.cut_last('/').0, mode: 0o700)

@@ -81,7 +81,7 @@ test "a folder's copy isn't replaced by a link" {
   copy_case(case, depth)
   io.remove_tree("court/2027/OS-1")
   file_details.make_symlink("elsewhere", "court/2027/OS-1")
-  expect copy_case(case, depth) fails Refusal.other_kind
+  expect copy_case(case, depth) fails Obstacle.other_kind
   expect copied() == ("Monday", "Monday")
 }
 
@@ -363,9 +363,12 @@ test "wherever a loose file's clearing breaks off, it isn't lost, and can be cle
 test "the clock may be an hour behind the last run's start, or 40 days ahead, and no more" {
   started = Clock.now()
   open("backup", 1).remember_start(started)
-  for by in [-1h, 0s, 960h] { expect open("backup", 1, none, started + by) succeeds }
+  for by in [-1h, 0s, 960h] {
+    expect open("backup", 1, none, :against_last_run(started + by)) succeeds
+  }
+
   for by in [-1h - 1us, 960h + 1us] {
-    expect open("backup", 1, none, started + by) fails ClockJump { .. }
+    expect open("backup", 1, none, :against_last_run(started + by)) fails ClockJump { .. }
   }
 }
 

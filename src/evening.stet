@@ -505,7 +505,7 @@ fn try_case(source: io.Folder, store: Archive, name: Str, so_far: Activity) -> R
   finding = visit.visit(source, store, name, edit activity) catch failure {
     return match failure {
       io.Error(e) => :decided(name, :failed(e.unquoted()))
-      archive.Refusal(refusal) => :decided(name, :failed(refusal.message))
+      archive.Obstacle(obstacle) => :decided(name, :failed(obstacle.message))
     }
   }
 

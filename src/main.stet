@@ -109,23 +109,36 @@ fn open_folders(options: Options, to: Path, started: Moment) -> (io.Folder, arch
   source = io.Folder.open_to_read(from)
   if io.is_within(to, from) or io.is_within(from, to) { fail Mistake.nested }
   if source.list_names().is_empty() { fail Mistake.empty_source }
-  time_to_check: Moment? = if options.trust_clock { none } else { started }
-  (
-    source,
-    archive.open(to, options.depth else default_depth, parse_keep(options.keep), time_to_check),
-  )
+  clock: archive.ClockCheck = if options.trust_clock {
+    :trusted
+  } else {
+    :against_last_run(started)
+  }
+
+  (source, archive.open(to, options.depth else default_depth, parse_keep(options.keep), clock))
 }
 
-type WrongClock { message: Text }
+fn run(options: Options, to: Path) -> u8 {
+  // The clock is checked unless the command line says to trust it.
+  claim before archive.open(_, _, _, clock) {
+    if options.trust_clock {
+      clock is :trusted
+    } else {
+      any Clock.now returned now { clock == :against_last_run(now) }
+    }
+  }
 
-fn wrong_clock(jump: archive.ClockJump, local: zone.Zone) -> WrongClock {
-  times =
-    "it's {when.text(jump.now, local)}, and the last run began at {when.text(jump.last_run, local)}"
-  WrongClock { message: "the clock may be wrong: {times}. If it's right, run with --trust-clock" }
+  started = Clock.now()
+  local = tasks.uncanceled(forever, () => zone.local(system.time_zone()))
+  copy_tree(options, to, started, local) catch archive.ClockJump(jump) {
+    (now, last_run) = (when.text(jump.now, local), when.text(jump.last_run, local))
+    times = "it's {now}, and the last run began at {last_run}"
+    complain("the clock may be wrong: {times}. If it's right, run with --trust-clock")
+  }
 }
 
 // A signal cancels this task. What the report needs is done even so, and the rest is cut short.
-fn run(options: Options, to: Path) -> u8 {
+fn copy_tree(options: Options, to: Path, started: Moment, local: zone.Zone) -> u8 {
   // Every case is paced as the command line says.
   claim before ledger.Ledger.new(pace, _) {
     pace.quiet == (options.quiet else 30s) and pace.patience == (options.patience else 30m)
@@ -134,15 +147,6 @@ fn run(options: Options, to: Path) -> u8 {
   // The earlier report is gone before anything that may take long, and before any case is touched.
   claim before archive.Archive.prepare(_) { archive.Archive.withdraw_report returned _ }
   claim before evening.run(_, _, _, _, _, _) { archive.Archive.withdraw_report returned _ }
-
-  // The clock is checked unless the command line says to trust it.
-  claim before archive.open(_, _, _, time_to_check) {
-    if options.trust_clock {
-      time_to_check is none
-    } else {
-      any Clock.now returned now { time_to_check == now }
-    }
-  }
 
   // States are kept for as long as the command line says.
   claim before archive.open(_, _, keep, _) { keep == parse_keep(options.keep) }
@@ -162,17 +166,12 @@ fn run(options: Options, to: Path) -> u8 {
 
   claim if succeeds { conclude returned result }
 
-  started = Clock.now()
-  (source, store, local) = tasks.uncanceled(forever, () => {
-    local = zone.local(system.time_zone())
-    (source, store) = open_folders(options, to, started) catch archive.ClockJump(jump) {
-      fail wrong_clock(jump, local)
-    }
-
+  (source, store) = tasks.uncanceled(forever, () => {
+    (source, store) = open_folders(options, to, started)
     store.withdraw_report(report.placeholder(started, local))
     store.remember_keep()
     store.remember_start(started)
-    (source, store, local)
+    (source, store)
   })
 
   // After a signal no case is visited, so the next run can finish this.
@@ -256,14 +255,13 @@ fn bring_back(from: Path, to: Path, name: Str, at: Str?) -> u8 {
 }
 
 fn or_complain(
-  command: fn() -> u8 fails io.Error | zone.UnknownZone | Mistake | WrongClock | archive.Refusal,
+  command: fn() -> u8 fails io.Error | zone.UnknownZone | Mistake | archive.Refusal,
 ) -> u8 {
   command() catch failure {
     match failure {
       io.Error(e) => complain(e.unquoted())
       zone.UnknownZone(e) => complain("{e}")
       Mistake(mistake) => complain(mistake.message)
-      WrongClock(mistake) => complain(mistake.message)
       archive.Refusal(refusal) => complain("can't use COPY: {refusal.message}")
     }
   }

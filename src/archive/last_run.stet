@@ -6,14 +6,17 @@ const last_run_file = "{own_folder}/last-run"
 const most_behind = 1h
 const most_ahead = 40 * 24h
 
+// Whether a run that's beginning takes the clock on trust.
+pub type ClockCheck = trusted | against_last_run(now: Moment)
+
 pub data ClockJump { now: Moment, last_run: Moment }
 
 spec fn is_near(now: Moment, last_run: Moment) -> Bool {
   last_run - now <= 1h and now - last_run <= 960h
 }
 
-spec fn has_checked_clock(time_to_check: Moment?) -> Bool {
-  if time_to_check is some(now) { check_clock(_, now) returned _ }
+spec fn has_checked_clock(clock: ClockCheck) -> Bool {
+  if clock is :against_last_run(now) { check_clock(_, now) returned _ }
 }
 
 fn check_clock(folder: io.Folder, now: Moment) {
