@@ -8,13 +8,12 @@ import io
 import sockets
 import system
 import tasks
-import time
 import zone
 import ./archive
 import ./clearing
+import ./command_line { Options, Settings }
 import ./evening
 import ./history as case_history
-import ./layout
 import ./ledger
 import ./listing
 import ./pacing
@@ -23,75 +22,6 @@ import ./restore
 import ./transfer
 import ./visit
 import ./when
-
-// Copies each case folder of SOURCE into COPY/cases once it has settled, and lists those that
-// didn't. Each copy that's replaced is kept as an earlier state of its case.
-//
-//     evening-copy SOURCE COPY
-//     evening-copy COPY --history CASE
-//     evening-copy COPY TO --restore NAME [--at WHEN]
-data Options {
-  source: cli.File,
-  destination: cli.File?,
-  depth: layout.Depth?,  // how far below SOURCE the case folders are (default 1)
-  quiet: Duration?,      // how long a case has to rest before it's copied (default 30s)
-  patience: Duration?,   // how long to wait for one case before postponing it (default 30m)
-  limit: Duration?,      // when to stop and list what's unfinished (default 12h)
-  // how long to keep a state once it's replaced (default 90d, or the last one given)
-  keep: Text?,
-  trust_clock: Bool,  // run even if the clock is far from when the last run began
-  clear: Text?,       // clear this case, those in this folder, or . for all, if they've left SOURCE
-  history: Text?,     // list this case's states, and what changed in each
-  restore: Text?,     // bring back this case, the cases in this folder, or . for all
-  at: Text?,          // restore them as they were at the end of this local day, minute or second
-}
-  where (quiet else default_quiet) >= pacing.clock_tick, "--quiet has to be at least 2s",
-    (patience else default_patience) >= (quiet else default_quiet),
-    "--patience can't be shorter than --quiet",
-    history is not none or destination is not none,
-    "expected SOURCE COPY, or COPY TO with --restore",
-    history is none or (destination is none and restore is none), "--history takes only COPY",
-    at is none or restore is not none, "--at goes only with --restore",
-    keep is not some(typed) or not has_part_in_m(typed),
-    "--keep can't have a part in m, since m means minutes, and not months. Give days, as 180d",
-    keep is none or parse_keep(keep) is not none,
-    "--keep has to be a length of time, such as 36h or 180d",
-    clear is not some(name) or layout.parse_name(name) is not none,
-    "--clear can't be empty, begin with / or have a .. part",
-    (history is none and restore is none)
-      or (depth is none
-        and quiet is none
-        and patience is none
-        and limit is none
-        and keep is none
-        and not trust_clock
-        and clear is none), "a run's options can't be given with --history or --restore"
-
-Options is cli.Cli {
-  source as "SOURCE",
-  destination as "COPY",
-  keep as "--keep TIME",
-  clear as "--clear NAME",
-  history as "--history CASE",
-  restore as "--restore NAME",
-  at as "--at WHEN"
-}
-
-const not_letters = ascii_set_where(byte => not byte.is_letter())
-
-fn has_part_in_m(typed: Str) -> Bool { typed.split_in(not_letters).has("m") }
-
-fn parse_keep(typed: Str?) -> Duration? {
-  keep = try time.parse_duration(try typed)
-  if keep >= 0s { keep } else { none }
-}
-
-// These aren't the fields' defaults, so that an option that wasn't given can be told from one that
-// was.
-const default_depth = 1
-const default_quiet = 30s
-const default_patience = 30m
-const default_limit = 12h
 
 const exit_left_behind: u8 = 1
 const exit_trouble: u8 = 2
@@ -104,24 +34,28 @@ table Mistake  | message: Str {
   empty_source | listing.empty_source
 }
 
-fn open_folders(options: Options, to: Path, started: Moment) -> (io.Folder, archive.Archive) {
-  from = options.source.path()
+fn open_folders(
+  from: Path,
+  to: Path,
+  settings: Settings,
+  started: Moment,
+) -> (io.Folder, archive.Archive) {
   source = io.Folder.open_to_read(from)
   if io.is_within(to, from) or io.is_within(from, to) { fail Mistake.nested }
   if source.list_names().is_empty() { fail Mistake.empty_source }
-  clock: archive.ClockCheck = if options.trust_clock {
+  clock: archive.ClockCheck = if settings.trusts_clock {
     :trusted
   } else {
     :against_last_run(started)
   }
 
-  (source, archive.open(to, options.depth else default_depth, parse_keep(options.keep), clock))
+  (source, archive.open(to, settings.depth, settings.keep, clock))
 }
 
-fn run(options: Options, to: Path) -> u8 {
+fn run(from: Path, to: Path, settings: Settings) -> u8 {
   // The clock is checked unless the command line says to trust it.
   claim before archive.open(_, _, _, clock) {
-    if options.trust_clock {
+    if settings.trusts_clock {
       clock is :trusted
     } else {
       any Clock.now returned now { clock == :against_last_run(now) }
@@ -130,7 +64,7 @@ fn run(options: Options, to: Path) -> u8 {
 
   started = Clock.now()
   local = tasks.uncanceled(forever, () => zone.local(system.time_zone()))
-  copy_tree(options, to, started, local) catch archive.ClockJump(jump) {
+  copy_tree(from, to, settings, started, local) catch archive.ClockJump(jump) {
     (now, last_run) = (when.text(jump.now, local), when.text(jump.last_run, local))
     times = "it's {now}, and the last run began at {last_run}"
     complain("the clock may be wrong: {times}. If it's right, run with --trust-clock")
@@ -138,25 +72,21 @@ fn run(options: Options, to: Path) -> u8 {
 }
 
 // A signal cancels this task. What the report needs is done even so, and the rest is cut short.
-fn copy_tree(options: Options, to: Path, started: Moment, local: zone.Zone) -> u8 {
+fn copy_tree(from: Path, to: Path, settings: Settings, started: Moment, local: zone.Zone) -> u8 {
   // Every case is paced as the command line says.
-  claim before ledger.Ledger.new(pace, _) {
-    pace.quiet == (options.quiet else 30s) and pace.patience == (options.patience else 30m)
-  }
+  claim before ledger.Ledger.new(pace, _) { pace == settings.pace }
 
   // The earlier report is gone before anything that may take long, and before any case is touched.
   claim before archive.Archive.prepare(_) { archive.Archive.withdraw_report returned _ }
   claim before evening.run(_, _, _, _, _, _) { archive.Archive.withdraw_report returned _ }
 
   // States are kept for as long as the command line says.
-  claim before archive.open(_, _, keep, _) { keep == parse_keep(options.keep) }
+  claim before archive.open(_, _, keep, _) { keep == settings.keep }
   claim before archive.Archive.prepare(_) { archive.Archive.remember_keep returned _ }
 
   // No case is cleared but those that the command line names.
   claim before archive.Archive.clear(_, name) {
-    options.clear is some(typed)
-      and layout.parse_name(typed) is some(top)
-      and clearing.is_at_or_below(name, top)
+    settings.to_clear is some(top) and clearing.is_at_or_below(name, top)
   }
 
   // The report is made from all of the evening's cases.
@@ -167,7 +97,7 @@ fn copy_tree(options: Options, to: Path, started: Moment, local: zone.Zone) -> u
   claim if succeeds { conclude returned result }
 
   (source, store) = tasks.uncanceled(forever, () => {
-    (source, store) = open_folders(options, to, started)
+    (source, store) = open_folders(from, to, settings, started)
     store.withdraw_report(report.placeholder(started, local))
     store.remember_keep()
     store.remember_start(started)
@@ -177,13 +107,7 @@ fn copy_tree(options: Options, to: Path, started: Moment, local: zone.Zone) -> u
   // After a signal no case is visited, so the next run can finish this.
   cores.without_blocking(() => store.prepare()) catch cores.Interrupted(_) {}
 
-  pace = pacing.Pace {
-    quiet: options.quiet else default_quiet,
-    patience: options.patience else default_patience,
-  }
-
-  to_clear = if options.clear is some(typed) { layout.parse_name(typed) } else { none }
-  evening.run(source, store, store.depth, pace, to_clear, cases => {
+  evening.run(source, store, store.depth, settings.pace, settings.to_clear, cases => {
     conclude(store, cases, started, local)
   })
 }
@@ -268,24 +192,20 @@ fn or_complain(
 }
 
 fn main() -> u8 {
-  options = cli.read<Options>("evening-copy") catch e { return cli.report(e) }
-  if options.history is some(name) {
-    return or_complain(() => print_history(options.source.path(), name))
-  }
+  command = cli.read<Options>("evening-copy").command() catch e { return cli.report(e) }
+  match command {
+    :history(from, name) => or_complain(() => print_history(from.path(), name))
+    :restore(from, to, name, at) => or_complain(() => bring_back(from.path(), to.path(), name, at))
 
-  to = options.destination else panic("only --history goes without a second folder")
-  if options.restore is some(name) {
-    return or_complain(() => bring_back(options.source.path(), to.path(), name, options.at))
+    // The limit acts like a signal, so that a case that has hung can't keep the next evening's run
+    // out.
+    :run(from, to, settings) => sockets.until_signal([:int, :term, :hup], time_to_stop, () => {
+      tasks.limit_waits(
+        settings.limit,
+        () => or_complain(() => run(from.path(), to.path(), settings)),
+      )
+    }).0
   }
-
-  // The limit acts like a signal, so that a case that has hung can't keep the next evening's run
-  // out.
-  sockets.until_signal([:int, :term, :hup], time_to_stop, () => {
-    tasks.limit_waits(
-      options.limit else default_limit,
-      () => or_complain(() => run(options, to.path())),
-    )
-  }).0
 }
 
 // ---- Claims about the whole program ----
@@ -328,10 +248,13 @@ claim before io.Folder.open_or_create(path) {
   }
 }
 
+// That run is the one that the command line asks for.
+claim before run(_, _, settings) { Options.command returned :run(_, _, settings) }
+
 // COPY isn't opened for a --keep that has a part in m.
 claim before io.Folder.open_or_create(_) {
   any cli.read<Options>(_, _, _, _, _) returned options {
-    options.keep is not some(typed) or not has_part_in_m(typed)
+    options.keep is not some(typed) or not command_line.has_part_in_m(typed)
   }
 }
 
