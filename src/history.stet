@@ -1,7 +1,8 @@
-// A case's states, and how each differs from the one before.
+// The command that lists a case's states, and how each differs from the one before.
 import file_details
 import io
 import printf
+import system
 import zone { Zone }
 import ./archive { Archive }
 import ./states { State }
@@ -14,7 +15,16 @@ type Change = added | changed | removed
 // A file or a link of one state, and where it is in COPY.
 data Document { entry: Entry, path: Text }
 
-pub fn text(store: Archive, name: Str, local: Zone) -> Text {
+pub fn print(from: Path, name: Str) -> u8 {
+  local = zone.local(system.time_zone())
+
+  // COPY is let go first, so that a pager that's left open can't keep the evening's run out.
+  history = text(archive.open_to_read(from), archive.name_from(name), local)
+  io.write_stdout(history)
+  0
+}
+
+fn text(store: Archive, name: Str, local: Zone) -> Text {
   claim never uses files except [files.read]
 
   found = store.states(name)

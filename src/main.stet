@@ -2,209 +2,54 @@
 // evening-copy COPY --history CASE
 // evening-copy COPY TO --restore NAME [--at WHEN]
 import cli
-import cores
 import file_details
 import io
 import sockets
-import system
 import tasks
 import zone
 import ./archive
-import ./clearing
-import ./command_line { Options, Settings }
-import ./evening
-import ./history as case_history
+import ./backup
+import ./command_line { Options }
+import ./exit
+import ./history
 import ./ledger
-import ./listing
 import ./pacing
-import ./report
 import ./restore
 import ./transfer
 import ./visit
-import ./when
+import ./clearing
 
-const exit_left_behind: u8 = 1
-const exit_trouble: u8 = 2
 pub const time_to_stop = 30s
-
-table Mistake  | message: Str {
-  nested       | "SOURCE and COPY can't be inside one another"
-  inside_copy  | "TO can't be inside COPY"
-  bad_time     | "--at has to be a time, such as 2027-03-01, 2027-03-01 18:04 or 2027-03-01 18:04:11"
-  empty_source | listing.empty_source
-}
-
-fn open_folders(
-  from: Path,
-  to: Path,
-  settings: Settings,
-  started: Moment,
-) -> (io.Folder, archive.Archive) {
-  source = io.Folder.open_to_read(from)
-  if io.is_within(to, from) or io.is_within(from, to) { fail Mistake.nested }
-  if source.list_names().is_empty() { fail Mistake.empty_source }
-  clock: archive.ClockCheck = if settings.trusts_clock {
-    :trusted
-  } else {
-    :against_last_run(started)
-  }
-
-  (source, archive.open(to, settings.depth, settings.keep, clock))
-}
-
-fn run(from: Path, to: Path, settings: Settings) -> u8 {
-  // The clock is checked unless the command line says to trust it.
-  claim before archive.open(_, _, _, clock) {
-    if settings.trusts_clock {
-      clock is :trusted
-    } else {
-      any Clock.now returned now { clock == :against_last_run(now) }
-    }
-  }
-
-  started = Clock.now()
-  local = tasks.uncanceled(forever, () => zone.local(system.time_zone()))
-  copy_tree(from, to, settings, started, local) catch archive.ClockJump(jump) {
-    (now, last_run) = (when.text(jump.now, local), when.text(jump.last_run, local))
-    times = "it's {now}, and the last run began at {last_run}"
-    complain("the clock may be wrong: {times}. If it's right, run with --trust-clock")
-  }
-}
-
-// A signal cancels this task. What the report needs is done even so, and the rest is cut short.
-fn copy_tree(from: Path, to: Path, settings: Settings, started: Moment, local: zone.Zone) -> u8 {
-  // Every case is paced as the command line says.
-  claim before ledger.Ledger.new(pace, _) { pace == settings.pace }
-
-  // The earlier report is gone before anything that may take long, and before any case is touched.
-  claim before archive.Archive.prepare(_) { archive.Archive.withdraw_report returned _ }
-  claim before evening.run(_, _, _, _, _, _) { archive.Archive.withdraw_report returned _ }
-
-  // States are kept for as long as the command line says.
-  claim before archive.open(_, _, keep, _) { keep == settings.keep }
-  claim before archive.Archive.prepare(_) { archive.Archive.remember_keep returned _ }
-
-  // No case is cleared but those that the command line names.
-  claim before archive.Archive.clear(_, name) {
-    settings.to_clear is some(top) and clearing.is_at_or_below(name, top)
-  }
-
-  // The report is made from all of the evening's cases.
-  claim before conclude(_, cases, _, _) {
-    any evening.settle returned ending { ending.0 == cases }
-  }
-
-  claim if succeeds { conclude returned result }
-
-  (source, store) = tasks.uncanceled(forever, () => {
-    (source, store) = open_folders(from, to, settings, started)
-    store.withdraw_report(report.placeholder(started, local))
-    store.remember_keep()
-    store.remember_start(started)
-    (source, store)
-  })
-
-  // After a signal no case is visited, so the next run can finish this.
-  cores.without_blocking(() => store.prepare()) catch cores.Interrupted(_) {}
-
-  evening.run(source, store, store.depth, settings.pace, settings.to_clear, cases => {
-    conclude(store, cases, started, local)
-  })
-}
-
-fn conclude(store: archive.Archive, cases: [report.Case], started: Moment, local: zone.Zone) -> u8 {
-  claim last report.text(cases) returned text and publish(_, text) called
-  claim (result == 0)
-    == (publish returned _
-      and every case in cases { case.outcome is :copied | :unchanged | :gone(_) })
-
-  publish(store, report.text(cases, started, local)) catch e { return complain(e.unquoted()) }
-  if report.is_complete(cases) { 0 } else { exit_left_behind }
-}
-
-fn publish(store: archive.Archive, text: Str) {
-  claim io.write_stdout(text.bytes) called
-  claim if succeeds {
-    io.Folder.save(_, "report.txt", text.bytes) returned _ and io.write_stdout never failed
-  }
-
-  // A full disk is when the list is most needed, so it's printed even if it can't be saved.
-  store.save_report(text) catch e {
-    io.write_stdout(text)
-    fail e
-  }
-
-  io.write_stdout(text)
-}
-
-fn complain(message: Str) -> u8 {
-  io.report(exit_trouble, "evening-copy: {system.unquoted_line(message)}")
-}
-
-fn print_history(from: Path, name: Str) -> u8 {
-  local = zone.local(system.time_zone())
-
-  // COPY is let go first, so that a pager that's left open can't keep the evening's run out.
-  text = case_history.text(archive.open_to_read(from), archive.name_from(name), local)
-  io.write_stdout(text)
-  0
-}
-
-fn bring_back(from: Path, to: Path, name: Str, at: Str?) -> u8 {
-  // Nothing is made inside COPY.
-  claim before file_details.make_folder(path, _, _) {
-    any io.is_within(inner, outer) returned false {
-      identical(inner, path) and identical(outer, from)
-    }
-  }
-
-  claim if succeeds {
-    last restore.run returned done
-      and (result == 0) == every case in done { case.outcome is :restored }
-  }
-
-  time: Moment? = match at {
-    some(written) => when.end_of(written, zone.local(system.time_zone())) else fail Mistake.bad_time
-    none => none
-  }
-
-  cases = {
-    store = archive.open_to_read(from)
-    if io.is_within(to, from) { fail Mistake.inside_copy }
-    restore.run(store, archive.name_from(name), time, to)
-  }
-
-  io.write_stdout(restore.report(cases))
-  if cases.all(case => case.outcome is :restored) { 0 } else { exit_left_behind }
-}
-
-fn or_complain(
-  command: fn() -> u8 fails io.Error | zone.UnknownZone | Mistake | archive.Refusal,
-) -> u8 {
-  command() catch failure {
-    match failure {
-      io.Error(e) => complain(e.unquoted())
-      zone.UnknownZone(e) => complain("{e}")
-      Mistake(mistake) => complain(mistake.message)
-      archive.Refusal(refusal) => complain("can't use COPY: {refusal.message}")
-    }
-  }
-}
 
 fn main() -> u8 {
   command = cli.read<Options>("evening-copy").command() catch e { return cli.report(e) }
   match command {
-    :history(from, name) => or_complain(() => print_history(from.path(), name))
-    :restore(from, to, name, at) => or_complain(() => bring_back(from.path(), to.path(), name, at))
+    :history(from, name) => or_complain(() => history.print(from.path(), name))
+    :restore(from, to, name, at) =>
+      or_complain(() => restore.bring_back(from.path(), to.path(), name, at))
 
     // The limit acts like a signal, so that a case that has hung can't keep the next evening's run
     // out.
     :run(from, to, settings) => sockets.until_signal([:int, :term, :hup], time_to_stop, () => {
       tasks.limit_waits(
         settings.limit,
-        () => or_complain(() => run(from.path(), to.path(), settings)),
+        () => or_complain(() => backup.run(from.path(), to.path(), settings)),
       )
     }).0
+  }
+}
+
+fn or_complain(
+  command: fn() -> u8 fails io.Error | zone.UnknownZone | backup.Mistake | restore.Mistake | archive.Refusal,
+) -> u8 {
+  command() catch failure {
+    match failure {
+      io.Error(e) => exit.complain(e.unquoted())
+      zone.UnknownZone(e) => exit.complain("{e}")
+      backup.Mistake(mistake) => exit.complain(mistake.message)
+      restore.Mistake(mistake) => exit.complain(mistake.message)
+      archive.Refusal(refusal) => exit.complain("can't use COPY: {refusal.message}")
+    }
   }
 }
 
@@ -249,7 +94,7 @@ claim before io.Folder.open_or_create(path) {
 }
 
 // That run is the one that the command line asks for.
-claim before run(_, _, settings) { Options.command returned :run(_, _, settings) }
+claim before backup.run(_, _, settings) { Options.command returned :run(_, _, settings) }
 
 // COPY isn't opened for a --keep that has a part in m.
 claim before io.Folder.open_or_create(_) {

@@ -1,24 +1,60 @@
-// Brings states of cases back, into a new folder.
+// The command that brings states of cases back, into a new folder.
 import file_details
 import io
 import printf
+import system
+import zone
 import ./archive { Archive }
+import ./exit
 import ./states
 import ./survey
 import ./transfer
+import ./when
 
-pub type Outcome = restored | missing | failed(reason: Text)
+type Outcome = restored | missing | failed(reason: Text)
 
-pub data Case { name: Text, outcome: Outcome }
+data Case { name: Text, outcome: Outcome }
 
 table Doubt   | message: Str {
   which_state | "a run broke off, and it can no longer be told which copy was in place then"
 }
 
+pub table Mistake | message: Str {
+  inside_copy     | "TO can't be inside COPY"
+  bad_time        | "--at has to be a time, such as 2027-03-01, 2027-03-01 18:04 or 2027-03-01 18:04:11"
+}
+
+pub fn bring_back(from: Path, to: Path, name: Str, at: Str?) -> u8 {
+  // Nothing is made inside COPY.
+  claim before file_details.make_folder(path, _, _) {
+    any io.is_within(inner, outer) returned false {
+      identical(inner, path) and identical(outer, from)
+    }
+  }
+
+  claim if succeeds {
+    last run returned done and (result == 0) == every case in done { case.outcome is :restored }
+  }
+
+  time: Moment? = match at {
+    some(written) => when.end_of(written, zone.local(system.time_zone())) else fail Mistake.bad_time
+    none => none
+  }
+
+  cases = {
+    store = archive.open_to_read(from)
+    if io.is_within(to, from) { fail Mistake.inside_copy }
+    run(store, archive.name_from(name), time, to)
+  }
+
+  io.write_stdout(report(cases))
+  if cases.all(case => case.outcome is :restored) { 0 } else { exit.left_behind }
+}
+
 // Restores the cases at or below `top`, as they were at that time, or else as they are now. A
 // case that's been cleared is no longer among them, unless it's asked for by name or by time. It
 // fails only before it has restored any.
-pub fn run(store: Archive, top: Str, time: Moment?, to: Path) -> List<Case> {
+fn run(store: Archive, top: Str, time: Moment?, to: Path) -> List<Case> {
   found = store.cases_under(top)
   if found.cases.is_empty() and found.unreadable.is_empty() { fail archive.Refusal.no_state }
 
@@ -148,7 +184,7 @@ fn make_branches(store: Archive, name: Str, target: io.Folder, edit made: Set<Te
 }
 
 // The counts, and a line for each case that wasn't restored.
-pub fn report(cases: [Case]) -> Text {
+fn report(cases: [Case]) -> Text {
   lines = cases.sorted_by(case => case.name[..]).filter_map(case => line(case))
   "{cases.size - lines.size} restored, {lines.size} not restored\n{lines.join("")}"
 }
