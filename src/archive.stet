@@ -188,19 +188,27 @@ fn staged_path(name: Str) -> Text { "{staging}/{key_of(name)}" }
 
 // Makes one of the folders above the cases, so that it's there even if it has none.
 pub fn Archive.add_branch(self, source: io.Folder, name: Str) {
-  transfer.copy_folder_alone(source, name, @folder, place_of(name))
+  transfer.copy_folder_alone(source, name, @folder, place_of(name), :typists)
 }
 
 // Builds a new copy of a case, which shares its unchanged files with the old one.
 pub fn Archive.stage(self, source: io.Folder, name: Str, listed: Survey) {
   claim if succeeds {
-    last transfer.copy_case(source, name, listed, @folder, staged_path(name), _) returned _
+    last transfer.copy_case(
+      source,
+      name,
+      listed,
+      @folder,
+      staged_path(name),
+      :typists,
+      _,
+    ) returned _
   }
 
   // The shelf takes room too, so it's made while a full disk still leads to another try.
   previous = @current_copy(name)
   if previous is not none { @make_shelf(name) }
-  transfer.copy_case(source, name, listed, @folder, staged_path(name), previous)
+  transfer.copy_case(source, name, listed, @folder, staged_path(name), :typists, previous)
 }
 
 spec fn is_synced_copy(name: Str, path: Str) -> Bool {

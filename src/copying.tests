@@ -27,7 +27,7 @@ pub fn copy_case(name: Str, depth: Depth = 1) {
 pub fn copy_with_links(from: Str, to: Str) {
   here = io.Folder.open_to_edit(".")
   listed = surveyed(here, from)
-  transfer.copy_case(here, from, listed, here, to)
+  transfer.copy_case(here, from, listed, here, to, :typists)
   var first_names = Map<Int, Text>()
   for entry in listed.entries {
     path = "{to}{entry.suffix}"

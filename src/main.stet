@@ -9,6 +9,7 @@ import tasks
 import zone
 import ./archive
 import ./backup
+import ./clearing
 import ./command_line { Options }
 import ./exit
 import ./history
@@ -17,7 +18,6 @@ import ./pacing
 import ./restore
 import ./transfer
 import ./visit
-import ./clearing
 
 pub const time_to_stop = 30s
 

@@ -136,7 +136,7 @@ fn restore_case(
       and to == name
       and last find_state(_, name, time) returned some(state)
       and last survey.of(store.folder, state) returned some(listed)
-      and transfer.copy_case(store.folder, state, listed, target, draft, none) returned _
+      and transfer.copy_case(store.folder, state, listed, target, draft, :backup, none) returned _
       and io.Folder.sync_all returned _
   }
 
@@ -148,7 +148,7 @@ fn restore_case(
   state = find_state(store, name, time) else return :missing
   listed = store.survey(state)
   {
-    transfer.copy_case(store.folder, state, listed, target, draft, heeds_acls: false)
+    transfer.copy_case(store.folder, state, listed, target, draft, :backup)
     target.sync_all(
       listed.entries.filter(entry => entry.kind is not :link).map(entry => "{draft}{entry.suffix}")
     )
@@ -172,13 +172,7 @@ fn make_branches(store: Archive, name: Str, target: io.Folder, edit made: Set<Te
 
     // It may have been taken out of COPY, with its cases' current copies.
     target.make_folders(branch, mode: 0o700)
-    transfer.copy_folder_alone(
-      store.folder,
-      archive.place_of(branch),
-      target,
-      branch,
-      heeds_acls: false,
-    )
+    transfer.copy_folder_alone(store.folder, archive.place_of(branch), target, branch, :backup)
     made.add(branch)
   }
 }

@@ -95,7 +95,7 @@ fn befall(fate: Fate, name: Str, old_contents: List<Text>) {
   if fate is :older_moved_onto_like_inodes { _ = tasks.sleep(1s) }
   io.rename("backup", "old-disk")
   if fate is :moved_without_links {
-    transfer.copy_case(here(), "old-disk", surveyed(here(), "old-disk"), here(), "backup")
+    transfer.copy_case(here(), "old-disk", surveyed(here(), "old-disk"), here(), "backup", :typists)
   } else {
     copy_with_links("old-disk", "backup")
   }

@@ -45,7 +45,7 @@ table kind_of(kind: system.FileKind) -> Kind? {
 // that at any moment by moving something, so it's no fault of the disk's.
 pub fn is_dead_end(e: io.Error) -> Bool { e.reason is :missing | :not_folder | :link }
 
-fn entry_of(suffix: Str, kind: Kind, found: unix.Metadata) -> Entry {
+pub fn entry_of(suffix: Str, kind: Kind, found: unix.Metadata) -> Entry {
   Entry {
     suffix,
     kind,

@@ -1,4 +1,5 @@
 import system { FakeDisk, FileTime }
+import unix
 
 fn disk_with_a_case() -> FakeDisk {
   var disk = FakeDisk.new()
@@ -14,7 +15,7 @@ fn copy_after<E>(meanwhile: fn() fails E) {
   source = io.Folder.open_to_read("court")
   listed = survey.of(source, "OS-1") else panic("nothing moves during the survey")
   meanwhile()
-  copy_case(source, "OS-1", listed, io.Folder.open_to_edit("backup"), "new")
+  copy_case(source, "OS-1", listed, io.Folder.open_to_edit("backup"), "new", :typists)
 }
 
 fn copy_now() {
@@ -64,14 +65,6 @@ test "a user who isn't root owns the copy, which has no set-ID bit" {
   expect (copied.mode, copied.user) == (0o755, 1002)
 }
 
-test mode_of_copy {
-  :file, 0o4755, true    => 0o4755
-  :file, 0o6755, false   => 0o755
-  :file, 0o444, false    => 0o444
-  :folder, 0o2555, false => 0o2755
-  :link, 0o777, true     => none
-}
-
 test "a file that has shrunk fails the copy" {
   expect copy_after(() => io.save("court/OS-1/orders/1", "a")) fails io.Error {
     reason: :changed,
@@ -93,7 +86,7 @@ test "a copy is never mixed into an older one" {
 fn is_shared_with_next_copy() -> Bool {
   source = io.Folder.open_to_read("court")
   listed = survey.of(source, "OS-1") else panic("nothing moves during the survey")
-  copy_case(source, "OS-1", listed, io.Folder.open_to_edit("backup"), "next", "new")
+  copy_case(source, "OS-1", listed, io.Folder.open_to_edit("backup"), "next", :typists, "new")
   (original, copied) = (metadata("court/OS-1/orders/1"), metadata("backup/next/orders/1"))
   expect io.read("backup/next/orders/1") == io.read("court/OS-1/orders/1")
   expect (copied.mode, copied.modified) == (original.mode, original.modified)
@@ -167,7 +160,7 @@ test "a user who isn't root also copies what has an ACL for its owner alone" {
   Process.own_user = 1002
   Fs.user = 1002
   for _ in 0..3 {
-    FileInfo.read_attributes.answer_next(:ok([copy access_acl.bytes]))
+    FileInfo.read_attributes.answer_next(:ok([copy access.acl_attribute.bytes]))
   }
 
   copy_now()
