@@ -46,7 +46,7 @@ fn copy_tree(from: Path, to: Path, settings: Settings, started: Moment, local: z
 
   // The earlier report is gone before anything that may take long, and before any case is touched.
   claim before archive.Archive.prepare(_) { archive.Archive.withdraw_report returned _ }
-  claim before evening.run(_, _, _, _, _, _) { archive.Archive.withdraw_report returned _ }
+  claim before evening.run(_, _, _, _, _) { archive.Archive.withdraw_report returned _ }
 
   // States are kept for as long as the command line says.
   claim before archive.open(_, _, keep, _) { keep == settings.keep }
@@ -75,7 +75,7 @@ fn copy_tree(from: Path, to: Path, settings: Settings, started: Moment, local: z
   // After a signal no case is visited, so the next run can finish this.
   cores.without_blocking(() => store.prepare()) catch cores.Interrupted(_) {}
 
-  evening.run(source, store, store.depth, settings.pace, settings.to_clear, cases => {
+  evening.run(source, store, settings.pace, settings.to_clear, cases => {
     conclude(store, cases, started, local)
   })
 }

@@ -58,15 +58,14 @@ type Evening {
 pub fn run(
   source: io.Folder,
   store: Archive,
-  depth: Depth,
   pace: Pace,
   to_clear: Text?,
   conclude: concurrent fn([Case]) -> u8,
 ) -> u8 {
-  claim before settle(from, _, _, _, present, _, _) {
+  claim before settle(from, _, _, present, _, _) {
     from == source
       and (present.unreadable.has(".") or any listing.of(tree, levels) returned found {
-        tree == source and levels == depth and identical(found, present)
+        tree == source and levels == store.depth and identical(found, present)
       })
   }
 
@@ -74,7 +73,7 @@ pub fn run(
     to_clear is some(top) and clearing.is_at_or_below(name, top)
   }
 
-  present = despite_signal(() => listing.of(source, depth)) catch failure {
+  present = despite_signal(() => listing.of(source, store.depth)) catch failure {
     cause = match failure {
       io.Error(e) => e
       cores.Interrupted(_) => source.error("", :canceled)
@@ -90,7 +89,7 @@ pub fn run(
       // Calls on files block their thread, so each worker has its own. The agenda has the first.
       () => cores.each(workers + 1, core => if core > 0 { work(source, store) }),
       () => {
-        (cases, are_workers_free) = settle(source, store, depth, pace, present, archived, to_clear)
+        (cases, are_workers_free) = settle(source, store, pace, present, archived, to_clear)
         code = tasks.uncanceled(forever, () => conclude(cases))
 
         // After a signal, the workers aren't waited for. One may be on a disk that has hung, and a
@@ -116,7 +115,6 @@ fn despite_signal<R: Owned>(step: concurrent fn() -> R fails io.Error) -> R {
 fn settle(
   source: io.Folder,
   store: Archive,
-  depth: Depth,
   pace: Pace,
   present: Listing,
   archived: Listing,
@@ -147,7 +145,7 @@ fn settle(
   }
 
   var evening = Evening(pace, present, archived, Clock.monotonic())
-  evening.conduct(source, depth)
+  evening.conduct(source, store.depth)
   evening.copy_branches(source, store)
   if evening.latest.is_empty { evening.ledger.record_failure(".", listing.empty_source) }
   evening.ledger.close()
