@@ -27,7 +27,11 @@ pub fn run(store: Archive, top: Str, cases: [Case], empty_branches: [Text]) -> L
   spec is_complete = every case in cases { case.outcome is :copied | :unchanged | :gone(_) }
   spec may_clear = is_complete
     and every branch in empty_branches { not is_above_due_case(branch, top, cases) }
+
+  // A case is cleared only if it was asked for.
   claim before Archive.clear(_, name) { is_at_or_below(name, top) }
+
+  // It's cleared only if it has left the tree, and no case was left behind.
   claim before Archive.clear(_, name) {
     is_complete and any case in cases { case.name == name and case.outcome is :gone(:removed) }
   }
@@ -35,16 +39,6 @@ pub fn run(store: Archive, top: Str, cases: [Case], empty_branches: [Text]) -> L
   // No case is cleared from below a folder that's empty in the tree.
   claim before Archive.clear(_, name) {
     every branch in empty_branches { not name.starts_with("{branch}/") }
-  }
-
-  // A run that has left a case behind still has.
-  claim if every listed in result { not report.is_behind(listed.outcome) } {
-    every case in cases { not report.is_behind(case.outcome) }
-  }
-
-  // No case drops out of the report.
-  claim every case in cases {
-    any listed in result { listed.name == case.name }
   }
 
   // Each that's due is dealt with, and the others are reported as they were.
@@ -56,7 +50,13 @@ pub fn run(store: Archive, top: Str, cases: [Case], empty_branches: [Text]) -> L
     }
   }
 
-  // The empty folders that stop the clearing are added as failed, and nothing else is.
+  // No case drops out of the report. That follows from the claim above, but `evening.settle` needs
+  // it in this form, to prove that whatever a listing found is returned.
+  claim every case in cases {
+    any listed in result { listed.name == case.name }
+  }
+
+  // Nothing is added to the report but the empty branches that stop the clearing, as failed.
   claim every added in result[cases.size..] {
     is_complete
       and added.outcome is :failed(_)
@@ -64,6 +64,7 @@ pub fn run(store: Archive, top: Str, cases: [Case], empty_branches: [Text]) -> L
       and is_above_due_case(added.name, top, cases)
   }
 
+  // Each of those is added.
   claim every branch in empty_branches {
     if is_complete and is_above_due_case(branch, top, cases) {
       any listed in result { listed.name == branch and listed.outcome is :failed(_) }

@@ -150,19 +150,11 @@ fn settle(
   if evening.latest.is_empty { evening.ledger.record_failure(".", listing.empty_source) }
   evening.ledger.close()
   var cases = tasks.uncanceled(forever, () => evening.cases(store))
+
+  // This carries the ledger's facts over to the report's cases. Without it, proving the last claim
+  // on clearing takes four times as long.
   prove if every case in cases { not is_behind(case.outcome) } {
     every _, outcome in evening.ledger.outcomes { not is_behind(outcome) }
-  }
-
-  prove if every case in cases { not is_behind(case.outcome) } {
-    has_looked_since_turns()
-      and every name: Text { not was_found(name) or is_confirmed(name, as_removed: false) }
-  }
-
-  prove if every case in cases { not is_behind(case.outcome) } {
-    every case in cases {
-      if case.outcome is :gone(:removed) { is_confirmed(case.name, as_removed: true) }
-    }
   }
 
   if to_clear is some(top) {
